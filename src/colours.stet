@@ -1,0 +1,29 @@
+// Colours, and the tinctures that a herald has names for.
+
+// Red, green and blue, as 0xRRGGBB.
+pub type Colour = Int where 0 <= it <= 0xff_ffff
+
+// A saved stack names a tincture by its row, so a new order or a new colour changes old pictures.
+pub table Tincture | letter: u8 | colour: Colour | word: Str {
+  gold             | 'o'        | 0xf2_c230      | "Or"
+  argent           | 'a'        | 0xff_ffff      | "Argent"
+  gules            | 'g'        | 0xc8_102e      | "Gules"
+  azure            | 'b'        | 0x14_47b8      | "Azure"
+  vert             | 'v'        | 0x12_853f      | "Vert"
+  purpure          | 'p'        | 0x7b_2a8e      | "Purpure"
+  sable            | 's'        | 0x00_0000      | "Sable"
+  tenne            | 't'        | 0xcd_6a1c      | "Tenné"
+  murrey           | 'm'        | 0x7a_1238      | "Murrey"
+  celeste          | 'c'        | 0x8c_c8f0      | "Bleu Celeste"
+  cendree          | 'e'        | 0x80_8080      | "Cendrée"
+  parchment        | '.'        | 0xe6_d8b5      | "Parchment"
+}
+
+pub fn tincture_of(colour: Colour) -> Tincture? {
+  Tincture.all.first_where(tincture => tincture.colour == colour)
+}
+
+test "each tincture has a colour of its own" {
+  tincture = each(Tincture.all)
+  expect tincture_of(tincture.colour) == tincture
+}

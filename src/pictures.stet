@@ -1,0 +1,20 @@
+// A picture is a small grid of colours.
+import ./colours { Colour }
+
+// A saved stack has one byte for each side.
+pub const max_side = 256
+
+pub type Side = Int where 1 <= it <= max_side
+
+pub data Frame { width: Side, height: Side }
+
+pub fn Frame.area(self) -> Size { @width * @height }
+
+// The pixels are in reading order: row by row, from the top left.
+pub data Picture { frame: Frame, pixels: List<Colour> } where pixels.size == frame.area()
+
+pub fn Picture.row(self, y: Int) -> [Colour] {
+  require 0 <= y < @frame.height
+
+  @pixels[y * @frame.width..(y + 1) * @frame.width]
+}
