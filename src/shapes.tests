@@ -1,0 +1,94 @@
+// Draws the shapes side by side.
+fn sketch(width: pictures.Side, height: pictures.Side, shapes: [Shape]) -> Text {
+  frame = Frame { width, height }
+  List.filled_by(height, y => shapes.map(shape => sketch_row(shape, frame, y)).join(" ")).join("\n")
+}
+
+fn sketch_row(shape: Shape, frame: Frame, y: Int) -> Text {
+  List.filled_by(frame.width, x => if shape.covers(frame, x, y) { "#" } else { "." }).join("")
+}
+
+test "bands and corners" {
+  band = Band { start: 1, thickness: 2 }
+  on_diagonal = Band { start: 4, thickness: 2 }
+  shapes: List<Shape> = [
+    :fess(band),
+    :pale(band),
+    :bend(:dexter, on_diagonal),
+    :bend(:sinister, on_diagonal),
+    :canton(:dexter, 1, 2),
+    :canton(:sinister, 3, 1),
+    :quarters(1, 2),
+  ]
+
+  expect sketch(4, 4, shapes) == """
+    .... .##. ##.. ..## #... .### .###
+    #### .##. .##. .##. #... .... .###
+    #### .##. ..## ##.. .... .... #...
+    .... .##. ...# #... .... .... #...
+    """
+}
+
+test "crosses and chevrons" {
+  band = Band { start: 1, thickness: 2 }
+  shapes: List<Shape> = [
+    :cross(Square { left: 1, top: 2, side: 1 }),
+    :saltire(1),
+    :chevron(:shallow, band),
+    :chevron(:square, band),
+    :chevron(:steep, band),
+    :chevron_reversed(:square, band),
+  ]
+
+  expect sketch(5, 5, shapes) == """
+    .#... #...# ..... ..... ..... #...#
+    .#... .#.#. .###. ..#.. ..#.. ##.##
+    ##### ..#.. ##### .###. ..#.. .###.
+    .#... .#.#. #...# ##.## .#.#. ..#..
+    .#... #...# ..... #...# .#.#. .....
+    """
+}
+
+test "charges, which the frame may cut off" {
+  shapes: List<Shape> = [
+    :roundel(Square { left: 0, top: 0, side: 7 }),
+    :roundel(Square { left: 1, top: 2, side: 4 }),
+    :lozenge(Square { left: 0, top: 0, side: 7 }),
+    :lozenge(Square { left: 3, top: 3, side: 6 }),
+  ]
+
+  expect sketch(7, 7, shapes) == """
+    ..###.. ....... ...#... .......
+    .#####. ....... ..###.. .......
+    ####### ..##... .#####. .......
+    ####### .####.. ####### .....##
+    ####### .####.. .#####. ....###
+    .#####. ..##... ..###.. ...####
+    ..###.. ....... ...#... ...####
+    """
+}
+
+test "the edges of shields" {
+  shapes: List<Shape> = [
+    :surround(Outline { base: :heater, shoulder: 2 }),
+    :surround(Outline { base: :round, shoulder: 2 }),
+    :surround(Outline { base: :pointed, shoulder: 2 }),
+    :bordure(Outline { base: :pointed, shoulder: 2 }, 1),
+    :bordure(Outline { base: :heater, shoulder: 6 }, 2),
+  ]
+
+  expect sketch(8, 6, shapes) == """
+    ........ ........ ........ ######## ########
+    ........ ........ ........ #......# ########
+    ........ ........ ........ #......# ##....##
+    #......# ........ #......# ##....## ##....##
+    ##....## #......# ##....## ###..### ########
+    ###..### ##....## ###..### ######## ########
+    """
+}
+
+test "any measures make a shape inside the frame" (shape: Shape, frame: Frame) {
+  for y in 0..frame.height {
+    expect shape.spans(frame, y).all(span => 0 <= span.start <= span.end <= frame.width)
+  }
+}
