@@ -6,6 +6,9 @@ pub const max_side = 256
 
 pub type Side = Int where 1 <= it <= max_side
 
+// The number of a row or a column.
+pub type Line = Int where 0 <= it < max_side
+
 pub data Frame { width: Side, height: Side }
 
 pub fn Frame.area(self) -> Size { @width * @height }

@@ -2,7 +2,7 @@
 //
 // Measures are in pixels, from the top left. Any measures make a shape, which is cut off at the
 // frame. A saved stack holds only the measures, so a change to this geometry changes old pictures.
-import ./pictures { Frame }
+import ./pictures { Frame, Line }
 
 pub type Measure = Int where 0 <= it < 1024
 
@@ -52,19 +52,20 @@ pub type Spans = [Span; 2]
 
 const nothing = Span { start: 0, end: 0 }
 
-pub fn Shape.covers(self, frame: Frame, x: Int, y: Int) -> Bool {
+pub fn Shape.covers(self, frame: Frame, x: Line, y: Line) -> Bool {
   @spans(frame, y).any(span => span.start <= x < span.end)
 }
 
 // The part of row y that the shape covers.
-pub fn Shape.spans(self, frame: Frame, y: Int) -> Spans {
+pub fn Shape.spans(self, frame: Frame, y: Line) -> Spans {
   claim every span in result { 0 <= span.start <= span.end <= frame.width }
+  claim never panics
 
   [first, second] = @uncut_spans(frame, y)
   [first.cut_to(frame), second.cut_to(frame)]
 }
 
-fn Shape.uncut_spans(self, frame: Frame, y: Int) -> Spans {
+fn Shape.uncut_spans(self, frame: Frame, y: Line) -> Spans {
   whole_row = Span { start: 0, end: frame.width }
   match self {
     :fess(band) => [if band.has(y) { whole_row } else { nothing }, nothing]
@@ -82,7 +83,7 @@ fn Shape.uncut_spans(self, frame: Frame, y: Int) -> Spans {
     :chevron(pitch, band) => chevron_spans(pitch, band, frame, y)
     :chevron_reversed(pitch, band) => chevron_spans(pitch, band, frame, frame.height - 1 - y)
     :roundel(square) => [
-      square.chord(y, rise => (square.side.pow(2) - rise.pow(2)).isqrt()),
+      square.chord(y, rise => ((square.side - rise) * (square.side + rise)).isqrt()),
       nothing,
     ]
     :lozenge(square) => [square.chord(y, rise => square.side - rise), nothing]
@@ -114,7 +115,7 @@ fn Span.seen_from(self, hand: Hand, frame: Frame) -> Span {
 fn Span.with_mirror(self, frame: Frame) -> Spans { [self, @seen_from(:sinister, frame)] }
 
 // The column where the line from the top left corner to the bottom right crosses mid-row.
-fn diagonal(frame: Frame, y: Int) -> Int { (2 * y + 1) * frame.width / (2 * frame.height) }
+fn diagonal(frame: Frame, y: Line) -> Int { (2 * y + 1) * frame.width / (2 * frame.height) }
 
 fn chevron_spans(pitch: Pitch, band: Band, frame: Frame, y: Int) -> Spans {
   middle = frame.width / 2
@@ -134,14 +135,14 @@ fn Pitch.reach(self, depth: Int) -> Int {
 
 // Row y of a figure that's centred in the square. `reach` gives how far the figure goes to each
 // side, at a distance above or below its centre. Both are in half pixels, so that they're whole.
-fn Square.chord(self, y: Int, reach: fn(Int) -> Int) -> Span {
+fn Square.chord(self, y: Line, reach: fn(Int) -> Int) -> Span {
   if y < @top or y >= @top + @side { return nothing }
   margin = (@side - reach((2 * (y - @top) + 1 - @side).abs())) / 2
   Span { start: @left + margin, end: @left + @side - margin }
 }
 
 // The part of row y that's outside the outline, once that's moved in by `inset` all round.
-fn Outline.outside(self, inset: Measure, frame: Frame, y: Int) -> Spans {
+fn Outline.outside(self, inset: Measure, frame: Frame, y: Line) -> Spans {
   width = frame.width - 2 * inset
   foot = frame.height - inset
   if y < inset or y >= foot or width <= 0 { return [run(0, frame.width), nothing] }
@@ -150,7 +151,10 @@ fn Outline.outside(self, inset: Measure, frame: Frame, y: Int) -> Spans {
   // These are in half pixels below the shoulder.
   depth = 2 * (y - @shoulder) + 1
   full_depth = 2 * (foot - @shoulder)
-  squares_left = full_depth * full_depth - depth * depth
+  squares_left = (full_depth - depth) * (full_depth + depth)
+  prove 0 < depth < full_depth
+  prove squares_left >= 0
+  prove width * width >= 0
   inside = match @base {
     :heater => width * squares_left / (full_depth * full_depth)
     :round => (width * width * squares_left).isqrt() / full_depth
