@@ -111,10 +111,8 @@ fn pair(left: Int, top: Int, side: Int) -> List<Square> {
 // Half of all shields have a few stray pixels, which no shape will fit.
 fn battle_scars(edit rng: Rng) -> List<Patch> {
   count = if rng.chance(0.5) { rng.between(1, 3) } else { 0 }
-  List.filled_by(count, _ => Patch {
-    at: rng.below(frame.area() / 2),
-    colour: Tincture.cendree.colour,
-  })
+  top_half = List.filled_by(frame.area() / 2, at => at)
+  rng.sample(top_half, count).sorted().map(at => Patch { at, colour: Tincture.cendree.colour })
 }
 
 fn pick<T: Copy>(edit rng: Rng, choices: [T]) -> T {

@@ -11,7 +11,8 @@ pub data Patch { at: Size, colour: Colour }
 // The field is painted first, then the layers in order, and then the patches. A patch has its
 // pixel's final colour, so nothing would be gained by putting one under a layer.
 pub data Stack { frame: Frame, field: Colour, layers: List<Layer>, patches: List<Patch> }
-  where every patch in patches { patch.at < frame.area() }
+  where every patch in patches { patch.at < frame.area() },
+    every i in 1..patches.size { patches[i - 1].at < patches[i].at }
 
 // How many coats of paint there are. The field is one, and so is each patch.
 pub fn Stack.depth(self) -> Int { 1 + @layers.size + @patches.size }

@@ -1,0 +1,81 @@
+import ./invent
+import ./samples { Noise }
+
+// Makes a file with a good seal from zeros and ones. Spaces are only for the reader.
+fn file_of(digits: Str) -> List<u8> {
+  var writer = Writer.append_to("CoA1".bytes)
+  for digit in digits.bytes {
+    if digit != ' ' { writer.put(Int(digit - '0'), 1) }
+  }
+
+  seals.seal(writer.finish())
+}
+
+const four_by_three = "00000011 00000010"
+
+test "the format, worked by hand" {
+  stack = Stack {
+    frame: Frame { width: 4, height: 3 },
+    field: Tincture.gold.colour,
+    layers: [
+      Layer { shape: :pale(Band { start: 1, thickness: 2 }), colour: Tincture.gules.colour },
+    ],
+    patches: [Patch { at: 9, colour: 0x80_0001 }],
+  }
+
+  palette = "00100 0000 0010 1111 10000000 00000000 00000001"
+  file = file_of("{four_by_three} {palette}  010 0010 00001 01 10 01  010 01 001 10")
+  expect encode(stack) == file
+  expect decode(file) == stack
+}
+
+test "decoding undoes encoding" (noise: Noise, field: Colour, layers: List<Layer>) {
+  stack = stacks.mend(noise.picture(), field, layers)
+  expect decode(encode(stack)) == stack
+}
+
+test "patches may be anywhere in the largest frame" (places: List<u16>, colour: Colour) {
+  var sorted = (places + [0xffff]).sorted()
+  sorted.dedup()
+  patches = sorted.map(at => Patch { at, colour })
+  stack = Stack { frame: Frame { width: 256, height: 256 }, field: 0, layers: [], patches }
+  expect decode(encode(stack)) == stack
+}
+
+test "a file is refused if it's cut short, has more after it or has a bit flipped" {
+  file = encode(invent.shield(each(0..10)))
+  expect decode(file + [0]) fails :broken_seal
+  for at in 0..file.size {
+    reason: Refusal = if at < 4 { :not_a_stack } else { :broken_seal }
+    expect refusal(file[..at]) == reason
+    for bit in 0..8 {
+      var damaged = copy file
+      damaged[at] ^= u8(1) << bit
+      expect refusal(damaged) == reason
+    }
+  }
+}
+
+fn refusal(file: [u8]) -> Refusal? {
+  _ = decode(file) catch e { return e }
+  none
+}
+
+test "nonsense is refused even under a good seal" {
+  expect decode(file_of("{four_by_three} 010 0000  1 0000  1")).depth() == 1
+
+  nonsense = each(
+    "1  1 0000  1",                                  // no colours
+    "010 1100  1 0000  1",                           // an unknown tincture
+    "010 0000  1 1011  1",                           // measures that are too wide
+    "010 0000  010 0000 10111  1",                   // an unknown shape
+    "00100 0000 0001 0010  010 0000 00000 11  1",    // a colour that's past the palette
+    "010 0000  1 0000  010 01 100",                  // a patch that's past the frame
+    "010 0000  0000000000 1 1111111111 0000 00000",  // fewer layers than its count
+    "000000000000000000000000000000000 1",           // an absurd count
+    "010 0000  1 0000  1  1",                        // padding that isn't zero
+    "010 0000  1 0000  1  000 00000000",             // a spare byte
+  )
+
+  expect decode(file_of("{four_by_three} {nonsense}")) fails :malformed
+}
