@@ -97,6 +97,8 @@ pub type MaskIndex { tiles: List<TileEntries> = [], mask_count: u32 = 0 }
 // The masks that have pixels in one tile, and the word that each has there.
 type TileEntries { masks: List<u32> = [], words: List<u64> = [] }
 
+pub fn MaskIndex.new() -> MaskIndex { MaskIndex {} }
+
 // Masks are numbered from 0, in the order that they're added.
 pub fn MaskIndex.add(edit self, mask: Mask) {
   @tiles.grow_to(mask.words.size, TileEntries {})

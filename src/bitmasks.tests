@@ -69,7 +69,7 @@ test "an index counts overlaps, and keeps up as pixels are lost" (
   seeds: [u32; 5],
 ) {
   [target, eraser, a, b, c] = arrays.map(seeds, seed => speckle(width, height, seed))
-  var index = MaskIndex {}, left = lit_mask(target)
+  var index = MaskIndex(), left = lit_mask(target)
   for picture in [a, b, c] { index.add(lit_mask(picture)) }
   var counts = index.overlaps(left)
   index.deduct(edit counts, left.remove(lit_mask(eraser)))
