@@ -1,5 +1,5 @@
 // Sets of pixels as bits, so that one instruction handles 64 of them.
-import ./pictures { Frame, Picture }
+import ./pictures { Frame, Line, Picture }
 import ./colours { Colour }
 import ./shapes { Shape }
 
@@ -23,15 +23,19 @@ pub fn Mask.of_shape(shape: Shape, frame: Frame) -> Mask {
   mask
 }
 
-pub fn Mask.of_pixels(picture: Picture, is_wanted: fn(Colour) -> Bool) -> Mask {
-  var mask = Mask.empty(picture.frame)
-  for y in 0..picture.frame.height {
-    for x, colour in picture.row(y) {
-      if is_wanted(colour) { mask.add_run(y, x, x + 1) }
+pub fn Mask.of_pixels(frame: Frame, is_wanted: fn(Line, Line) -> Bool) -> Mask {
+  var mask = Mask.empty(frame)
+  for y in 0..frame.height {
+    for x in 0..frame.width {
+      if is_wanted(x, y) { mask.add_run(y, x, x + 1) }
     }
   }
 
   mask
+}
+
+pub fn Mask.of_colour(picture: Picture, colour: Colour) -> Mask {
+  Mask.of_pixels(picture.frame, (x, y) => picture.row(y)[x] == colour)
 }
 
 inline fn Mask.add_run(edit self, y: Size, start: Size, end: Size) {

@@ -21,7 +21,7 @@ fn is_lit(picture: Picture, x: Size, y: Size) -> Bool {
   x < picture.frame.width and y < picture.frame.height and picture.row(y)[x] == 1
 }
 
-fn lit_mask(picture: Picture) -> Mask { Mask.of_pixels(picture, colour => colour == 1) }
+fn lit_mask(picture: Picture) -> Mask { Mask.of_colour(picture, 1) }
 
 test "a shape's mask has just the pixels that it covers" (
   shape: Shape,

@@ -1,0 +1,157 @@
+// Finds a short stack for a picture, by peeling layers off it from the top down.
+//
+// Taking the largest shape of one colour works badly, as it carves up the background around each
+// charge. A shape that was really painted shows at its border, where the colour changes. So shapes
+// are weighed mostly by the seams along their borders (see bitmasks.stet).
+import ./bitmasks { Mask, MaskIndex }
+import ./catalogues { Catalogue }
+import ./colours { Colour }
+import ./pictures { Line, Picture }
+import ./shapes { Shape }
+import ./stacks { Layer, Stack }
+
+// Layers are only sought in this many of the commonest colours. Any others are left to patches.
+const max_layer_colours = 16
+
+pub fn find_stack(picture: Picture, catalogue: Catalogue) -> Stack {
+  require catalogue.frame == picture.frame
+
+  claim result.paint() == picture
+
+  var remains = Remains(picture, catalogue), layers = List<Layer>()
+  while remains.best_choice(catalogue) is some(choice) {
+    layers.push(Layer { shape: choice.shape, colour: remains.paints[choice.paint].colour })
+    remains.peel(choice.shape, catalogue)
+  }
+
+  layers.reverse()
+  stacks.mend(picture, remains.field(), layers)
+}
+
+// How well a shape in one colour suits what remains of the picture.
+data Fit {
+  matches: Int,    // its pixels of that colour
+  strays: Int,     // its other pixels, which have to come off first as patches
+  edges: Int,      // the seams on its border where the colour changes
+  cuts: Int,       // the seams on its border where it doesn't
+  is_field: Bool,  // whether that colour is the field's
+}
+
+// A layer is one coat, and each stray is another. Together they have to beat patching the matches.
+fn saves_coats(matches: Int, strays: Int) -> Bool { 1 + strays < matches }
+
+// The weights come from trials on made-up shields, where halving or doubling one changed little.
+// Area in the field's colour counts for less, since the field may well paint it for nothing.
+fn Fit.score(self) -> F64 {
+  area_weight = if @is_field { 1 } else { 4 }
+  F64(64 * @edges + area_weight * @matches) / F64(4 + @cuts + @strays)
+}
+
+// `paint` is a place in the Remains' paints.
+data Choice { shape: Shape, paint: Size, fit: Fit }
+
+// What's left of a picture as layers come off it. A pixel that has been peeled is a wildcard, so
+// neither it nor its seams are in any of the masks.
+type Remains {
+  paints: List<Paint>,  // commonest first
+  pixels: Tally,
+  edges: Tally,   // the seams between two colours
+  smooth: Tally,  // the seams within one
+}
+
+type Paint { colour: Colour, pixels: Tally }
+
+// A mask, and how much of it each shape in the catalogue overlaps.
+type Tally { mask: Mask, overlaps: List<i32> }
+
+fn Tally.new(take mask: Mask, index: MaskIndex) -> Tally {
+  Tally { overlaps: index.overlaps(mask), mask }
+}
+
+fn Tally.remove(edit self, lost: Mask, index: MaskIndex) {
+  index.deduct(edit @overlaps, @mask.remove(lost))
+}
+
+// Specks come off first, or shapes would bend to avoid them, and they'd still need their patches.
+fn Remains.new(picture: Picture, catalogue: Catalogue) -> Remains {
+  specks = Mask.of_pixels(picture.frame, (x, y) => is_speck(picture, x, y))
+  paints = commonest_colours(picture).map(colour => {
+    var mask = Mask.of_colour(picture, colour)
+    mask.remove(specks)
+    Paint { colour, pixels: Tally(mask, catalogue.areas) }
+  })
+
+  var everything = Mask.of_pixels(picture.frame, (_, _) => true)
+  everything.remove(specks)
+  var edges = everything.inner_seams(), smooth = everything.inner_seams()
+  for paint in paints { edges.remove(paint.pixels.mask.inner_seams()) }
+  smooth.remove(edges)
+  Remains {
+    paints,
+    pixels: Tally(everything, catalogue.areas),
+    edges: Tally(edges, catalogue.borders),
+    smooth: Tally(smooth, catalogue.borders),
+  }
+}
+
+// Whether none of a pixel's eight neighbours has its colour.
+fn is_speck(picture: Picture, x: Line, y: Line) -> Bool {
+  colour = picture.row(y)[x]
+  var alike = 0
+  for near_y in max(y - 1, 0)..min(y + 2, picture.frame.height) {
+    near = picture.row(near_y)[max(x - 1, 0)..min(x + 2, picture.frame.width)]
+    alike += near.count(pixel => pixel == colour)
+  }
+
+  alike == 1
+}
+
+fn commonest_colours(picture: Picture) -> List<Colour> {
+  var counts = Map<Colour, Int>()
+  for colour in picture.pixels { counts.increment(colour) }
+  ranked = counts.entry_list().sorted_by(entry => -entry.value)
+  ranked.first_items(max_layer_colours).map(entry => entry.key)
+}
+
+// The colour that the field would have if the peeling stopped now.
+fn Remains.field(self) -> Colour {
+  commonest = @paints.max_by(paint => paint.pixels.mask.count())
+    else panic("a picture has at least one pixel")
+  commonest.colour
+}
+
+// Weighs every shape in every colour. Returns none when the field and patches should do the rest.
+fn Remains.best_choice(self, catalogue: Catalogue) -> Choice? {
+  field = @field()
+  if not @paints.any(paint => paint.colour != field and paint.is_worth_a_layer()) { return none }
+
+  var best: Choice? = none, best_score = 0.0
+  for place, paint in @paints {
+    if not paint.is_worth_a_layer() { continue }
+    is_field = paint.colour == field
+    for i, matches in paint.pixels.overlaps {
+      strays = Int(@pixels.overlaps[i]) - matches
+      if not saves_coats(matches, strays) { continue }
+      fit = Fit { matches, strays, edges: @edges.overlaps[i], cuts: @smooth.overlaps[i], is_field }
+      if fit.score() > best_score {
+        best_score = fit.score()
+        best = Choice { shape: catalogue.shapes[i], paint: place, fit }
+      }
+    }
+  }
+
+  best
+}
+
+fn Paint.is_worth_a_layer(self) -> Bool { saves_coats(@pixels.mask.count(), 0) }
+
+// Turns the shape's pixels into wildcards, strays and all. `stacks.mend` finds the strays again.
+fn Remains.peel(edit self, shape: Shape, catalogue: Catalogue) {
+  mask = Mask.of_shape(shape, catalogue.frame)
+  @pixels.remove(mask, catalogue.areas)
+  for edit paint in @paints { paint.pixels.remove(mask, catalogue.areas) }
+
+  seams = mask.touched_seams()
+  @edges.remove(seams, catalogue.borders)
+  @smooth.remove(seams, catalogue.borders)
+}
