@@ -59,11 +59,16 @@ pub fn Mask.add(edit self, other: Mask) {
   for i, edit word in @words { word |= other.words[i] }
 }
 
+pub fn Mask.shared_with(self, other: Mask) -> Mask {
+  words = List.filled_by(@words.size, i => @words[i] & other.words[i])
+  Mask { tiles_across: @tiles_across, words }
+}
+
 // Removes the pixels that are also in `other`, and returns them.
 pub fn Mask.remove(edit self, other: Mask) -> ignorable Mask {
-  removed = List.filled_by(@words.size, i => @words[i] & other.words[i])
-  for i, edit word in @words { word ^= removed[i] }
-  Mask { tiles_across: @tiles_across, words: removed }
+  removed = @shared_with(other)
+  for i, edit word in @words { word ^= removed.words[i] }
+  removed
 }
 
 // A seam lies between two neighbouring pixels. A mask of seams is twice as long as one of pixels:

@@ -9,6 +9,7 @@ import ./colours { Colour }
 import ./pictures { Line, Picture }
 import ./shapes { Shape }
 import ./stacks { Layer, Stack }
+import ./tidy
 
 // Layers are only sought in this many of the commonest colours. Any others are left to patches.
 const max_layer_colours = 16
@@ -25,7 +26,12 @@ pub fn find_stack(picture: Picture, catalogue: Catalogue) -> Stack {
   }
 
   layers.reverse()
-  stacks.mend(picture, remains.field(), layers)
+  field = remains.field()
+  peeled = stacks.mend(picture, field, tidy.without_idle_layers(picture, field, layers))
+
+  // In noise, the peeling can end on a field that does worse than the commonest colour alone.
+  bare = stacks.mend(picture, remains.paints[0].colour, [])
+  if peeled.depth() < bare.depth() { peeled } else { bare }
 }
 
 // How well a shape in one colour suits what remains of the picture.

@@ -44,6 +44,14 @@ test "noise is repainted exactly" (noise: Noise) {
   expect stack_of(noise.picture()).paint() == noise.picture()
 }
 
+test "no stack is longer than a plain field with patches" (noise: Noise) {
+  picture = noise.picture()
+  depth = stack_of(picture).depth()
+  for field in Tincture.all {
+    expect depth <= 1 + picture.pixels.count(pixel => pixel != field.colour)
+  }
+}
+
 test "more colours than are searched are repainted exactly" {
   frame = pictures.Frame { width: 6, height: 20 }
   picture = Picture { frame, pixels: List.filled_by(120, at => at / 6) }
