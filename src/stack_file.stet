@@ -5,7 +5,7 @@
 //   palette  a count, and then for each colour a tincture's row in 4 bits, or else 15 and 24 bits
 //            of RGB. The first is the field's
 //   layers   a count, and 4 bits that give the width of every measure. Then each layer has 5 bits
-//            for its kind of shape, the shape's measures and a colour
+//            for its kind of shape, the shape's measures (see shape_codes.stet) and a colour
 //   patches  a count. Then each patch has the number of pixels skipped since the last, and a colour
 //
 // A count is the Elias gamma code of one more than it. A colour is a place in the palette, in just
@@ -16,7 +16,8 @@ import cursor/bits { Reader, Writer }
 import ./colours { Colour, Tincture }
 import ./pictures { Frame }
 import ./seals
-import ./shapes { Band, Base, Hand, Measure, Outline, Pitch, Shape, Square }
+import ./shape_codes { Code, Kind }
+import ./shapes { Measure, Shape }
 import ./stacks { Layer, Patch, Stack }
 
 const signature = "CoA1"
@@ -45,8 +46,8 @@ pub fn encode(stack: Stack) -> List<u8> {
   write_count(edit writer, palette.size)
   for colour, _ in palette { write_colour(edit writer, colour) }
 
-  measures = stack.layers.flat_map(layer => kind_and_measures(layer.shape).1)
-  measure_bits = bits_for(measures.max() else 0)
+  largest_measures = stack.layers.filter_map(layer => Code.of(layer.shape).measures.max())
+  measure_bits = bits_for(largest_measures.max() else 0)
   write_count(edit writer, stack.layers.size)
   writer.put(measure_bits, 4)
   for layer in stack.layers {
@@ -165,72 +166,17 @@ fn read_colour(edit reader: Reader) -> Colour {
 }
 
 fn write_shape(edit writer: Writer, shape: Shape, width: MeasureBits) {
-  (kind, measures) = kind_and_measures(shape)
+  Code { kind, measures } = Code.of(shape)
   writer.put(kind, kind_bits)
-  for measure in measures { writer.put(measure, width) }
-}
-
-fn kind_and_measures(shape: Shape) -> (Int, List<Measure>) {
-  match shape {
-    :fess(band) => (0, [band.start, band.thickness])
-    :pale(band) => (1, [band.start, band.thickness])
-    :bend(hand, band) => (2 + Int(hand), [band.start, band.thickness])
-    :cross(square) => (4, [square.left, square.top, square.side])
-    :saltire(thickness) => (5, [thickness])
-    :chevron(pitch, band) => (6 + Int(pitch), [band.start, band.thickness])
-    :chevron_reversed(pitch, band) => (9 + Int(pitch), [band.start, band.thickness])
-    :roundel(square) => (12, [square.left, square.top, square.side])
-    :lozenge(square) => (13, [square.left, square.top, square.side])
-    :canton(hand, width, height) => (14 + Int(hand), [width, height])
-    :quarters(left, top) => (16, [left, top])
-    :bordure(outline, thickness) => (17 + Int(outline.base), [outline.shoulder, thickness])
-    :surround(outline) => (20 + Int(outline.base), [outline.shoulder])
-  }
+  for i in 0..shape_codes.measure_count(kind) { writer.put(measures[i], width) }
 }
 
 fn read_shape(edit reader: Reader, width: MeasureBits) -> Shape {
-  kind = reader.unsigned(kind_bits)
-  match kind {
-    0 => :fess(read_band(edit reader, width))
-    1 => :pale(read_band(edit reader, width))
-    2..=3 => :bend(Hand.all[kind - 2], read_band(edit reader, width))
-    4 => :cross(read_square(edit reader, width))
-    5 => :saltire(read_measure(edit reader, width))
-    6..=8 => :chevron(Pitch.all[kind - 6], read_band(edit reader, width))
-    9..=11 => :chevron_reversed(Pitch.all[kind - 9], read_band(edit reader, width))
-    12 => :roundel(read_square(edit reader, width))
-    13 => :lozenge(read_square(edit reader, width))
-    14..=15 => {
-      hand = Hand.all[kind - 14]
-      :canton(hand, read_measure(edit reader, width), read_measure(edit reader, width))
-    }
-    16 => :quarters(read_measure(edit reader, width), read_measure(edit reader, width))
-    17..=19 => {
-      outline = read_outline(edit reader, Base.all[kind - 17], width)
-      :bordure(outline, read_measure(edit reader, width))
-    }
-    20..=22 => :surround(read_outline(edit reader, Base.all[kind - 20], width))
-    else => fail Refusal.malformed
-  }
+  kind = Kind.of(reader.unsigned(kind_bits)) else fail Refusal.malformed
+  var measures: [Measure; 3] = [0, 0, 0]
+  for i in 0..shape_codes.measure_count(kind) { measures[i] = reader.unsigned(width) }
+  Code { kind, measures }.shape()
 }
-
-fn read_band(edit reader: Reader, width: MeasureBits) -> Band {
-  Band { start: read_measure(edit reader, width), thickness: read_measure(edit reader, width) }
-}
-
-fn read_square(edit reader: Reader, width: MeasureBits) -> Square {
-  Square {
-    left: read_measure(edit reader, width),
-    top: read_measure(edit reader, width),
-    side: read_measure(edit reader, width),
-  }
-}
-
-fn read_outline(edit reader: Reader, base: Base, width: MeasureBits) -> Outline {
-  Outline { base, shoulder: read_measure(edit reader, width) }
-}
-
-fn read_measure(edit reader: Reader, width: MeasureBits) -> Measure { reader.unsigned(width) }
 
 fn write_count(edit writer: Writer, count: Size) {
   low_bits = bits_for(count + 1) - 1

@@ -1,5 +1,6 @@
 import ./invent
 import ./samples { Noise }
+import ./shapes { Band }
 
 // Makes a file with a good seal from zeros and ones. Spaces are only for the reader.
 fn file_of(digits: Str) -> List<u8> {
