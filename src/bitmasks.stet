@@ -49,7 +49,7 @@ inline fn Mask.add_run(edit self, y: Size, start: Size, end: Size) {
 
 pub fn Mask.count(self) -> Int { @words.sum(word => word.count_ones()) }
 
-pub fn Mask.count_shared(self, other: Mask) -> Int {
+pub simd fn Mask.count_shared(self, other: Mask) -> Int {
   var count = 0
   for i, word in @words { count += (word & other.words[i]).count_ones() }
   count

@@ -2,12 +2,14 @@
 // any number of pictures. A saved stack doesn't refer to it, so it's free to change.
 import ./bitmasks { Mask, MaskIndex }
 import ./pictures { Frame }
+import ./shape_codes { Code, Kind }
 import ./shapes { Band, Base, Hand, Outline, Pitch, Shape, Square }
 
-// The indexes number the shapes as the list does.
+// The kinds and the indexes number the shapes as their list does.
 pub type Catalogue {
   pub readonly frame: Frame,
   pub readonly shapes: List<Shape>,
+  pub readonly kinds: List<Kind>,
   pub readonly areas: MaskIndex,
   pub readonly borders: MaskIndex,
 }
@@ -21,7 +23,8 @@ pub fn Catalogue.new(frame: Frame) -> Catalogue {
     borders.add(mask.border())
   }
 
-  Catalogue { frame, shapes, areas, borders }
+  kinds = shapes.map(shape => Code.of(shape).kind)
+  Catalogue { frame, shapes, kinds, areas, borders }
 }
 
 // How many pixels apart the catalogue's measures are. Every place and size is tried in a small

@@ -6,7 +6,8 @@
 import ./bitmasks { Mask, MaskIndex }
 import ./catalogues { Catalogue }
 import ./colours { Colour }
-import ./pictures { Line, Picture }
+import ./pictures { Frame, Line, Picture }
+import ./shape_codes { kind_count }
 import ./shapes { Shape }
 import ./stacks { Layer, Stack }
 import ./tidy
@@ -63,6 +64,7 @@ type Remains {
   pixels: Tally,
   edges: Tally,   // the seams between two colours
   smooth: Tally,  // the seams within one
+  refinements: Map<Choice, Choice> = Map(),
 }
 
 type Paint { colour: Colour, pixels: Tally }
@@ -126,27 +128,90 @@ fn Remains.field(self) -> Colour {
   commonest.colour
 }
 
-// Weighs every shape in every colour. Returns none when the field and patches should do the rest.
-fn Remains.best_choice(self, catalogue: Catalogue) -> Choice? {
+// Returns none when the field and patches should do the rest.
+fn Remains.best_choice(edit self, catalogue: Catalogue) -> Choice? {
   field = @field()
   if not @paints.any(paint => paint.colour != field and paint.is_worth_a_layer()) { return none }
 
-  var best: Choice? = none, best_score = 0.0
-  for place, paint in @paints {
-    if not paint.is_worth_a_layer() { continue }
-    is_field = paint.colour == field
-    for i, matches in paint.pixels.overlaps {
-      strays = Int(@pixels.overlaps[i]) - matches
-      if not saves_coats(matches, strays) { continue }
-      fit = Fit { matches, strays, edges: @edges.overlaps[i], cuts: @smooth.overlaps[i], is_field }
-      if fit.score() > best_score {
-        best_score = fit.score()
-        best = Choice { shape: catalogue.shapes[i], paint: place, fit }
-      }
+  var choices = List<Choice>()
+  for paint in 0..@paints.size {
+    if not @paints[paint].is_worth_a_layer() { continue }
+    for choice in @best_of_each_kind(paint, @paints[paint].colour == field, catalogue) {
+      choices.push(@refined(choice, catalogue.frame))
     }
   }
 
-  best
+  choices.max_by(choice => choice.fit.score())
+}
+
+// Weighs every shape in the catalogue in one colour.
+fn Remains.best_of_each_kind(
+  self,
+  paint: Size,
+  is_field: Bool,
+  catalogue: Catalogue,
+) -> List<Choice> {
+  var best: [Choice?; kind_count] = [none; kind_count], scores = [0.0; kind_count]
+  for i, matches in @paints[paint].pixels.overlaps {
+    strays = Int(@pixels.overlaps[i]) - matches
+    if not saves_coats(matches, strays) { continue }
+    fit = Fit { matches, strays, edges: @edges.overlaps[i], cuts: @smooth.overlaps[i], is_field }
+    kind = catalogue.kinds[i]
+    if fit.score() > scores[kind] {
+      scores[kind] = fit.score()
+      best[kind] = Choice { shape: catalogue.shapes[i], paint, fit }
+    }
+  }
+
+  best.filter_map(choice => choice)
+}
+
+// A large frame's catalogue is on a grid, so its best shape may be a few pixels out. Most peels are
+// far from most choices, so an earlier answer stands for as long as its fit hasn't changed.
+fn Remains.refined(edit self, choice: Choice, frame: Frame) -> Choice {
+  if catalogues.grid_step(frame) == 1 { return choice }
+  if @refinements.get(choice) is some(known) and @with_shape(known, known.shape, frame) == known {
+    return known
+  }
+
+  better = @nudged(choice, frame)
+  @refinements[choice] = better
+  better
+}
+
+// Moves and resizes a shape, by ever smaller strides, for as long as that improves it.
+fn Remains.nudged(self, take choice: Choice, frame: Frame) -> Choice {
+  var stride = catalogues.grid_step(frame) / 2
+  while stride > 0 {
+    start = choice.shape
+    for shape in shape_codes.neighbours(start, stride) {
+      other = @with_shape(choice, shape, frame)
+      fit = other.fit
+      if saves_coats(fit.matches, fit.strays) and fit.score() > choice.fit.score() {
+        choice = other
+      }
+    }
+
+    if choice.shape == start { stride -= 1 }
+  }
+
+  choice
+}
+
+// Weighs a shape, which needn't be in the catalogue, in the same colour as the choice.
+fn Remains.with_shape(self, choice: Choice, shape: Shape, frame: Frame) -> Choice {
+  mask = Mask.of_shape(shape, frame)
+  border = mask.border()
+  matches = mask.count_shared(@paints[choice.paint].pixels.mask)
+  fit = Fit {
+    matches,
+    strays: mask.count_shared(@pixels.mask) - matches,
+    edges: border.count_shared(@edges.mask),
+    cuts: border.count_shared(@smooth.mask),
+    is_field: choice.fit.is_field,
+  }
+
+  Choice { shape, paint: choice.paint, fit }
 }
 
 fn Paint.is_worth_a_layer(self) -> Bool { saves_coats(@pixels.mask.count(), 0) }

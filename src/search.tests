@@ -53,7 +53,7 @@ test "no stack is longer than a plain field with patches" (noise: Noise) {
 }
 
 test "more colours than are searched are repainted exactly" {
-  frame = pictures.Frame { width: 6, height: 20 }
+  frame = Frame { width: 6, height: 20 }
   picture = Picture { frame, pixels: List.filled_by(120, at => at / 6) }
   expect stack_of(picture).paint() == picture
 }
@@ -67,6 +67,18 @@ test "made-up shields come back about as short as they were made" {
     expect found.paint() == made.paint()
     expect found.depth() <= made.depth() + 1
   }
+}
+
+test "shapes that are off a large frame's grid are found exactly" {
+  frame = Frame { width: 100, height: 30 }
+  layers: List<Layer> = [
+    Layer { shape: :pale(Band { start: 13, thickness: 10 }), colour: 1 },
+    Layer { shape: :roundel(Square { left: 17, top: 7, side: 14 }), colour: 2 },
+  ]
+
+  made = Stack { frame, field: 0, layers, patches: [] }
+  expect catalogues.grid_step(frame) == 3
+  expect stack_of(made.paint()) == made
 }
 
 fn is_wild(picture: Picture, peeled: [Shape], x: Line, y: Line) -> Bool {
@@ -107,10 +119,13 @@ test "after any peels, the tallies match a count by pixels" (
   for shape in peeled { remains.peel(shape, catalogue) }
 
   i = Int(pick) * 101 % catalogue.shapes.size
-  for paint in remains.paints {
+  for place, paint in remains.paints {
     fit = plain_fit(picture, peeled, catalogue.shapes[i], paint.colour)
     expect paint.pixels.overlaps[i] == fit.matches
     expect remains.pixels.overlaps[i] == fit.matches + fit.strays
     expect remains.edges.overlaps[i] == fit.edges and remains.smooth.overlaps[i] == fit.cuts
+
+    choice = Choice { shape: catalogue.shapes[i], paint: place, fit }
+    expect remains.with_shape(choice, choice.shape, picture.frame) == choice
   }
 }
