@@ -23,6 +23,21 @@ pub fn tincture_of(colour: Colour) -> Tincture? {
   Tincture.all.first_where(tincture => tincture.colour == colour)
 }
 
+pub fn nearest_tincture(colour: Colour) -> Tincture {
+  Tincture.all.min_by(tincture => squared_distance(tincture.colour, colour))
+    else panic("there are tinctures")
+}
+
+fn squared_distance(a: Colour, b: Colour) -> Int {
+  [0, 1, 2].sum(i => (Int(channels(a)[i]) - channels(b)[i]).pow(2))
+}
+
+pub fn channels(colour: Colour) -> [u8; 3] {
+  [u8(colour >> 16), u8.wrap(colour >> 8), u8.wrap(colour)]
+}
+
+expect nearest_tincture(0xff_0000) == :gules and nearest_tincture(0x00_00ff) == :azure
+
 test "each tincture has a colour of its own" {
   tincture = each(Tincture.all)
   expect tincture_of(tincture.colour) == tincture

@@ -1,0 +1,173 @@
+// Recites a stack as a herald would, with a clause for each coat of paint. A pace is a pixel.
+import ./colours { Colour, Tincture }
+import ./numerals
+import ./pictures { Frame }
+import ./shapes { Band, Base, Hand, Outline, Pitch, Square }
+import ./stacks { Layer, Patch, Stack }
+
+// Returns the lines to be spoken: a greeting, the field, the layers, the patches and a farewell.
+pub fn proclaim(stack: Stack) -> List<Text> {
+  claim result.size == 3 + stack.layers.size + stack.patches.size
+  claim result[1] == field_clause(stack.field)
+  claim every i, layer in stack.layers { result[2 + i] == layer_clause(layer, stack.frame) }
+  claim every i, patch in stack.patches {
+    result[2 + stack.layers.size + i] == patch_clause(patch, stack.frame)
+  }
+
+  var lines: List<Text> = [greeting(stack), field_clause(stack.field)]
+  lines.append(stack.layers.map(layer => layer_clause(layer, stack.frame)))
+  lines.append(stack.patches.map(patch => patch_clause(patch, stack.frame)))
+  lines.push(farewell(stack.depth()))
+  lines
+}
+
+fn greeting(stack: Stack) -> Text {
+  size = "{paces(stack.frame.width)} broad and {paces(stack.frame.height)} tall"
+  coats = numerals.count(stack.depth(), "coat")
+  "Oyez! Oyez! Oyez! Behold these arms, {size}, lawfully borne in {coats} of paint!"
+}
+
+table farewell(depth: Int) -> Str {
+  1       => "And nothing more, for true nobility needs no ornament. God save the King!"
+  2..=12  => "So it is blazoned, and let none bear the like on pain of ridicule. God save the King!"
+  13..=99 => "So it is blazoned, for a house of more means than restraint. God save the King!"
+  else    => "So it is blazoned. God save the King, and somebody fetch the herald a drink."
+}
+
+fn field_clause(colour: Colour) -> Text {
+  "  Imprimis, a field {colour_name(colour)}, in token of {virtue(colours.nearest_tincture(colour))}."
+}
+
+fn layer_clause(layer: Layer, frame: Frame) -> Text {
+  colour = colour_name(layer.colour)
+  description = match layer.shape {
+    :fess(band) =>
+      "{fess_name(band, frame)} {colour}, {paces(band.thickness)} deep, {from_top(band.start)}"
+    :pale(band) =>
+      "{pale_name(band, frame)} {colour}, {broad(band.thickness)}, {from_dexter(band.start)}"
+    :bend(hand, band) =>
+      "{bend_name(hand)} {colour}, {broad(band.thickness)}, {bend_place(band, frame)}"
+    :cross(square) =>
+      "a most solemn cross {colour}, its arms {broad(square.side)}, meeting {place(square)}"
+    :saltire(thickness) => "a defiant saltire {colour}, its arms {broad(thickness)}"
+    :chevron(pitch, band) => {
+      "{chevron_name(pitch)} {colour}, {paces(band.thickness)} deep, its point {from_top(band.start)}"
+    }
+    :chevron_reversed(pitch, band) => {
+      point = distance(band.start, "the base")
+      "{chevron_name(pitch)} reversed {colour}, {paces(band.thickness)} deep, its point {point}"
+    }
+    :roundel(square) => {
+      nickname = roundel_name(colours.nearest_tincture(layer.colour))
+      "a roundel {colour}, which the learned call {nickname}, {broad(square.side)}, {place(square)}"
+    }
+    :lozenge(square) => "a lozenge {colour} of great price, {broad(square.side)}, {place(square)}"
+    :canton(hand, width, height) => {
+      "a canton {hand.name} {colour}, granted by royal favour, {broad(width)} and {paces(height)} deep"
+    }
+    :quarters(left, top) => {
+      "the second and third quarters {colour}, got by marriage, parted {point_name(left, top)}"
+    }
+    :bordure(outline, thickness) => {
+      "an impregnable bordure {colour}, {broad(thickness)}, within {outline_name(outline, frame)}"
+    }
+    :surround(outline) => "a cloth of honour {colour}, draped about {outline_name(outline, frame)}"
+  }
+
+  "  Item, {description}."
+}
+
+fn patch_clause(patch: Patch, frame: Frame) -> Text {
+  point = point_name(patch.at % frame.width, patch.at / frame.width)
+  "  Item, a goutte {colour_name(patch.colour)}, entirely deliberate, {point}."
+}
+
+// A colour that isn't a tincture has its number too, so that no two colours sound alike.
+fn colour_name(colour: Colour) -> Text {
+  nearest = colours.nearest_tincture(colour)
+  if nearest.colour == colour { nearest.word } else { "{nearest.word} of the dye #{colour.hex(6)}" }
+}
+
+table virtue(tincture: Tincture) -> Str {
+  :gold      => "wealth beyond counting"
+  :argent    => "a conscience as yet unused"
+  :gules     => "valour, and a short temper"
+  :azure     => "loyalty to whoever is winning"
+  :vert      => "hope, and extensive lawns"
+  :purpure   => "a distant claim to the throne"
+  :sable     => "grief for a rich uncle"
+  :tenne     => "worthy ambition"
+  :murrey    => "patience, and a deep cellar"
+  :celeste   => "lofty thoughts"
+  :cendree   => "a castle that was not insured"
+  :parchment => "much litigation"
+}
+
+table roundel_name(tincture: Tincture) -> Str {
+  :gold              => "a bezant"
+  :argent            => "a plate"
+  :gules             => "a torteau"
+  :azure or :celeste => "a hurt"
+  :vert              => "a pomme"
+  :purpure           => "a golpe"
+  :sable             => "an ogress"
+  :tenne             => "an orange"
+  :murrey            => "a guze"
+  :cendree           => "a gunstone"
+  :parchment         => "a biscuit"
+}
+
+fn fess_name(band: Band, frame: Frame) -> Str {
+  if band.start == 0 { return "a commanding chief" }
+  if band.start + band.thickness >= frame.height { return "an unshakeable base" }
+  if 6 * band.thickness < frame.height { "a trusty bar" } else { "a most honourable fess" }
+}
+
+fn pale_name(band: Band, frame: Frame) -> Str {
+  if band.start == 0 or band.start + band.thickness >= frame.width { return "a well-guarded flank" }
+  if 6 * band.thickness < frame.width { "a slender pallet" } else { "an upright pale" }
+}
+
+table bend_name(hand: Hand) -> Str {
+  :dexter   => "a gallant bend"
+  :sinister => "a much-whispered-of bend sinister"
+}
+
+fn bend_place(band: Band, frame: Frame) -> Text {
+  shift = band.start - frame.width
+  if shift == 0 { return "its lower edge upon the diagonal" }
+  "its lower edge {if shift > 0 { "enhanced" } else { "abased" }} by {paces(shift.abs())}"
+}
+
+table chevron_name(pitch: Pitch) -> Str {
+  :shallow => "a humble chevron"
+  :square  => "a stalwart chevron"
+  :steep   => "a haughty chevron"
+}
+
+fn outline_name(outline: Outline, frame: Frame) -> Text {
+  if outline.shoulder >= frame.height { return "a square banner" }
+  "{base_name(outline.base)} whose shoulder stands {from_top(outline.shoulder)}"
+}
+
+table base_name(base: Base) -> Str {
+  :heater  => "a heater shield"
+  :round   => "a round-footed shield"
+  :pointed => "a pointed shield"
+}
+
+fn place(square: Square) -> Text { point_name(square.left, square.top) }
+
+fn point_name(x: Size, y: Size) -> Text { "{from_dexter(x)} and {from_top(y)}" }
+
+fn from_dexter(x: Size) -> Text { distance(x, "the dexter edge") }
+
+fn from_top(y: Size) -> Text { distance(y, "the top") }
+
+fn distance(length: Size, edge: Str) -> Text {
+  if length == 0 { "hard by {edge}" } else { "{paces(length)} from {edge}" }
+}
+
+fn broad(length: Size) -> Text { "{paces(length)} broad" }
+
+fn paces(length: Size) -> Text { numerals.count(length, "pace") }
