@@ -36,6 +36,10 @@ pub fn channels(colour: Colour) -> [u8; 3] {
   [u8(colour >> 16), u8.wrap(colour >> 8), u8.wrap(colour)]
 }
 
+pub fn from_channels(red: u8, green: u8, blue: u8) -> Colour {
+  (Int(red) << 16) + (Int(green) << 8) + blue
+}
+
 expect nearest_tincture(0xff_0000) == :gules and nearest_tincture(0x00_00ff) == :azure
 
 test "each tincture has a colour of its own" {
