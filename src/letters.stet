@@ -8,7 +8,7 @@ pub type Unreadable = bad_size | ragged(line: Int) | unknown_letter(line: Int, c
 pub Unreadable is Shown {
   fn text(self) -> Text {
     match self {
-      :bad_size => "a picture has to be from 1 to {pictures.max_side} pixels on each side"
+      :bad_size => pictures.size_rule
       :ragged(line) => "line {line} isn't the same length as line 1"
       :unknown_letter(line, column) => {
         known = Tincture.all.map(tincture => "{Char(tincture.letter)}").join(" ")

@@ -3,12 +3,18 @@
 import ./colours
 import ./pictures { Frame, Picture, Side }
 
-pub table Unreadable | message: Str {
-  bad_header         | "expected a PPM header, such as P6 32 36 255"
-  bad_size           | "a picture has to be from 1 to 256 pixels on each side"
-  not_eight_bit      | "a PPM's largest value has to be 255"
-  bad_sample         | "a plain PPM's values have to be numbers from 0 to 255"
-  wrong_length       | "the PPM doesn't have as many pixels as its header says"
+pub type Unreadable = bad_header | bad_size | not_eight_bit | bad_sample | wrong_length
+
+pub Unreadable is Shown {
+  fn text(self) -> Text {
+    match self {
+      :bad_header => "expected a PPM header, such as P6 32 36 255"
+      :bad_size => pictures.size_rule
+      :not_eight_bit => "a PPM's largest value has to be 255"
+      :bad_sample => "a plain PPM's values have to be numbers from 0 to 255"
+      :wrong_length => "the PPM has more or fewer pixels than its header says"
+    }
+  }
 }
 
 const digits = ascii_set("0123456789")
