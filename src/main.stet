@@ -4,13 +4,14 @@ import cli
 import io
 import system
 import ./catalogues { Catalogue }
+import ./compressor
 import ./formats { Format }
 import ./invent
 import ./pictures { Picture }
 import ./proclamation
-import ./search
 import ./stack_file
 import ./stacks { Stack }
+import ./tourney { ShieldCount }
 
 // Turns a picture of a shield into a short stack of paint layers, and recites it.
 type Command =
@@ -18,6 +19,7 @@ type Command =
   | paint(stack: cli.FileOrDash, Painting)     // repaint a saved stack
   | proclaim(stack: cli.FileOrDash)            // recite a saved stack
   | invent(seed: Int, Painting)                // paint a made-up shield
+  | tourney(count: ShieldCount)                // compress that many made-up shields, and report
 
 data Saving {
   out: cli.FileOrDash,  // where to save the stack
@@ -57,8 +59,7 @@ fn run(command: Command) fails Failure {
     :compress(file, saving) => {
       keep_apart(file.path(), saving.out.path())
       picture = read_picture(file.path())
-      stack = search.find_stack(picture, Catalogue(picture.frame))
-      write(saving.out.path(), stack_file.encode(stack))
+      write(saving.out.path(), compressor.compress(picture, Catalogue(picture.frame)).file)
     }
     :paint(file, painting) => {
       keep_apart(file.path(), painting.out?.path())
@@ -66,6 +67,7 @@ fn run(command: Command) fails Failure {
     }
     :proclaim(file) => print_lines(proclamation.proclaim(read_stack(file.path())))
     :invent(seed, painting) => write_picture(invent.shield(seed).paint(), painting)
+    :tourney(count) => print_lines(tourney.hold(count))
   }
 }
 
