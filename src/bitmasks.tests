@@ -1,5 +1,4 @@
 // These compare the bit tricks with plain versions that go a pixel at a time.
-import arrays
 import random
 
 // Up to three tiles each way, so that there's a middle one.
@@ -68,7 +67,8 @@ test "an index counts overlaps, and keeps up as pixels are lost" (
   height: TestSide,
   seeds: [u32; 5],
 ) {
-  [target, eraser, a, b, c] = arrays.map(seeds, seed => speckle(width, height, seed))
+  [target, eraser, a, b, c] =
+    seeds.map(seed => speckle(width, height, seed)) else panic("there are five seeds")
   var index = MaskIndex(), left = lit_mask(target)
   for picture in [a, b, c] { index.add(lit_mask(picture)) }
   var counts = index.overlaps(left)

@@ -1,6 +1,7 @@
+import codec
 import ./invent
 import ./samples { Noise }
-import ./shapes { Band }
+import ./shapes { Band, Outline, Square }
 
 // Makes a file with a good seal from zeros and ones. Spaces are only for the reader.
 fn file_of(digits: Str) -> List<u8> {
@@ -79,4 +80,45 @@ test "nonsense is refused even under a good seal" {
   )
 
   expect decode(file_of("{four_by_three} {nonsense}")) fails :malformed
+}
+
+// A round trip wouldn't notice if kinds or tinctures were renumbered, but old files would.
+test "a file from the first version means what it did" {
+  digits = "436f413108081ac02468af1356183034216884d18da423514ad8cd01da7435096a54d52d"
+    + "ab63505ad427346f6920d2c5a69341369e8e2ae6cea02fcb5984"
+  stack = decode(codec.from_hex(digits) else panic("they're hex digits"))
+
+  band = Band { start: 3, thickness: 2 }
+  square = Square { left: 3, top: 2, side: 4 }
+  heater = Outline { base: :heater, shoulder: 3 }
+  round = Outline { ..heater, base: :round }
+  pointed = Outline { ..heater, base: :pointed }
+  expect stack.layers.map(layer => layer.shape) == [
+    :fess(band),
+    :pale(band),
+    :bend(:dexter, band),
+    :bend(:sinister, band),
+    :cross(square),
+    :saltire(3),
+    :chevron(:shallow, band),
+    :chevron(:square, band),
+    :chevron(:steep, band),
+    :chevron_reversed(:shallow, band),
+    :chevron_reversed(:square, band),
+    :chevron_reversed(:steep, band),
+    :roundel(square),
+    :lozenge(square),
+    :canton(:dexter, 3, 2),
+    :canton(:sinister, 3, 2),
+    :quarters(3, 2),
+    :bordure(heater, 2),
+    :bordure(round, 2),
+    :bordure(pointed, 2),
+    :surround(heater),
+    :surround(round),
+    :surround(pointed),
+  ]
+
+  expect stack.layers.first_items(12).map(layer => layer.colour.hex(6)).join(" ")
+    == "f2c230 ffffff c8102e 1447b8 12853f 7b2a8e 000000 cd6a1c 7a1238 8cc8f0 808080 e6d8b5"
 }

@@ -21,16 +21,20 @@ blocks() {
 
 # round_trip FILE MOST_BYTES
 round_trip() {
-  "$PROGRAM" compress "$1" -o stack
-  "$PROGRAM" paint stack -o "again-$1"
+  "$PROGRAM" compress "$1" -o "$1.coa"
+  "$PROGRAM" paint "$1.coa" -o "again-$1"
   cmp "$1" "again-$1"
-  [ "$(wc -c < stack)" -le "$2" ]
-  "$PROGRAM" proclaim stack > speech
-  tail -n 1 speech | grep -q 'God save the King'
+  [ "$(wc -c < "$1.coa")" -le "$2" ]
+  "$PROGRAM" proclaim "$1.coa" > "$1.speech"
+  tail -n 1 "$1.speech" | grep -q 'God save the King'
 }
 
+# This is the slowest, so it runs beside the others.
 blocks 256 256 1 os > noise.txt
-round_trip noise.txt 20000
+round_trip noise.txt 20000 &
+noise=$!
+trap wait EXIT
+
 blocks 256 256 5 oagbvpstmce. > mosaic.txt
 round_trip mosaic.txt 25000
 blocks 256 1 1 ogb > row.txt
@@ -45,3 +49,5 @@ awk 'BEGIN {
   for (i = 0; i < 3 * 256 * 256; i++) printf "%c", 1 + int(rand() * 127)
 }' > rainbow.ppm
 round_trip rainbow.ppm 400000
+
+wait "$noise"
