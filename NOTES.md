@@ -13,3 +13,14 @@
    takes more layers than a plain field with patches would.
 6. A hundred made-up shields take seconds.
 7. A run that fails leaves my files as they were, and the output never replaces the input.
+
+## Other rules
+- Only a picture's pixels are kept. A PPM comes back as P6 with no comments, and letters with LF.
+- Spaces at the end of a row of letters, and blank lines at the end of the picture, are ignored.
+- A PPM whose largest value isn't 255 is refused, since scaling would change its numbers.
+- A picture with a colour that isn't exactly a tincture can't be painted as letters. The herald
+  names such a colour by the nearest tincture, and adds its hex code.
+- Only the 16 commonest colours can have layers. Any others are patched.
+- Patches are painted and recited after all the shapes, in reading order.
+- An existing output file is replaced without asking, unless it's the named input.
+- The same picture always gives the same file, and the same seed the same shield.
