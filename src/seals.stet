@@ -38,12 +38,7 @@ pub proof fn any_changed_byte_breaks_the_seal(file: [u8], at: Size, byte: u8) {
   claim not is_intact(file.with_item_at(at, byte))
 
   end = file.size - seal_size
-  if at < end {
-    crc.crc32_shows_change(0, file[..end], at, byte)
-    prove file.with_item_at(at, byte)[..end] == file[..end].with_item_at(at, byte)
-  } else {
-    prove file.with_item_at(at, byte)[..end] == file[..end]
-  }
+  if at < end { crc.crc32_shows_change(0, file[..end], at, byte) }
 }
 
 test "the seal is the standard CRC-32" {

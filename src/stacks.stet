@@ -23,11 +23,7 @@ pub fn Stack.paint(self) -> Picture {
   claim never panics
 
   var pixels = undercoat(@frame, @field, @layers)
-  for i, patch in @patches {
-    invariant pixels == patched(undercoat(@frame, @field, @layers), @patches[..i])
-
-    pixels[patch.at] = patch.colour
-  }
+  for patch in @patches { pixels[patch.at] = patch.colour }
 
   Picture { frame: @frame, pixels }
 }
@@ -40,7 +36,6 @@ pub fn mend(picture: Picture, field: Colour, layers: [Layer]) -> Stack {
   painted = undercoat(picture.frame, field, layers)
   var patches = List<Patch>()
   for at, colour in picture.pixels {
-    invariant every patch in patches { patch.at < at }
     invariant patched(painted, patches) == picture.pixels[..at] + painted[at..]
 
     if painted[at] != colour { patches.push(Patch { at, colour }) }
