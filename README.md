@@ -64,8 +64,9 @@ the search, and src/stack_file.stet describes the file.
 
 A hundred made-up shields take under a second on one core. They average 7 layers and 28 bytes, and
 98 come back at least as short as they were made. They're made from the catalogue's own kinds of
-shape, so a lion will cost far more. Noise comes back exactly, but can take twice the bytes of its
-packed pixels. The slowest picture tried, two-colour noise at 256 by 256, takes 10 s and 280 MB.
+shape, so a lion will cost far more. Noise comes back exactly, but can take nearly four times the
+bytes of its packed pixels. The slowest picture tried, two-colour noise at 256 by 256, takes 10 s
+and 280 MB.
 
 ## What's proved, and what isn't
 Proved, for every input:
