@@ -12,7 +12,7 @@ fn speckle(width: TestSide, height: TestSide, seed: u32) -> Picture {
   var rng = random.new(seed)
   Picture {
     frame: Frame { width, height },
-    pixels: List.filled_by(width * height, _ => rng.below(2)),
+    pixels: List.filled_by(width * height, _ => u32(rng.below(2))),
   }
 }
 

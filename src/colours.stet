@@ -1,7 +1,7 @@
 // Colours, and the tinctures that a herald has names for.
 
 // Red, green and blue, as 0xRRGGBB.
-pub type Colour = Int where 0 <= it <= 0xff_ffff
+pub type Colour = u32 where it <= 0xff_ffff
 
 // A saved stack names a tincture by its row, so a new order or a new colour changes old pictures.
 pub table Tincture | letter: u8 | colour: Colour | word: Str {
@@ -37,7 +37,7 @@ pub fn channels(colour: Colour) -> [u8; 3] {
 }
 
 pub fn from_channels(red: u8, green: u8, blue: u8) -> Colour {
-  (Int(red) << 16) + (Int(green) << 8) + blue
+  (u32(red) << 16) + (u32(green) << 8) + blue
 }
 
 expect nearest_tincture(0xff_0000) == :gules and nearest_tincture(0x00_00ff) == :azure

@@ -18,19 +18,31 @@ pub Unreadable is Shown {
   }
 }
 
+const no_colour = u32.max_value()
+const colour_by_letter: [u32; 256] = colour_table()
+
+fn colour_table() -> [u32; 256] {
+  var by_letter = [no_colour; 256]
+  for tincture in Tincture.all { by_letter[tincture.letter] = tincture.colour }
+  by_letter
+}
+
 pub fn parse(input: [u8]) -> Picture fails Unreadable {
   rows = input.trim_end().split('\n').map(line => line.trim_end())
   height = Side.of(rows.size) else fail :bad_size
   width = Side.of(rows[0].size) else fail :bad_size
-  var pixels = List<Colour>()
+  var pixels = List<Colour>.filled(width * height, 0)
   for y, row in rows {
-    for x, letter in row {
-      tincture = Tincture.all.first_where(known => known.letter == letter)
-        else fail :unknown_letter(y + 1, x + 1)
-      pixels.push(tincture.colour)
+    if row.size > width {
+      x = row.find_where(letter => colour_by_letter[letter] == no_colour) else fail :ragged(y + 1)
+      fail :unknown_letter(y + 1, x + 1)
     }
 
-    if row.size != width { fail :ragged(y + 1) }
+    for x, edit pixel in pixels[y * width..y * width + row.size] {
+      pixel = Colour.of(colour_by_letter[row[x]]) else fail :unknown_letter(y + 1, x + 1)
+    }
+
+    if row.size < width { fail :ragged(y + 1) }
   }
 
   Picture { frame: Frame { width, height }, pixels }
@@ -38,14 +50,15 @@ pub fn parse(input: [u8]) -> Picture fails Unreadable {
 
 // Returns none if the picture has a colour that isn't a tincture.
 pub fn write(picture: Picture) -> List<u8>? {
-  var output = List<u8>()
-  for y in 0..picture.frame.height {
-    for colour in picture.row(y) {
-      tincture = try colours.tincture_of(colour)
-      output.push(tincture.letter)
+  Frame { width, height } = picture.frame
+  var output = List<u8>.filled((width + 1) * height, '\n')
+  var tincture = Tincture.gold  // Most pixels are the same as the one before.
+  for y in 0..height {
+    edit line = output.chunk(y, width + 1)
+    for x, colour in picture.row(y) {
+      if colour != tincture.colour { tincture = try colours.tincture_of(colour) }
+      line[x] = tincture.letter
     }
-
-    output.push('\n')
   }
 
   output

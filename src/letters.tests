@@ -16,6 +16,8 @@ test "a mistake is refused, with its place" {
   expect parse("oo\noz\n") fails :unknown_letter(2, 2)
   expect parse("oo\n\noo\n") fails :ragged(2)
   expect parse("oo\noo\nooo\n") fails :ragged(3)
+  expect parse("oo\nooz\n") fails :unknown_letter(2, 3)
+  expect parse("oo\nz\n") fails :unknown_letter(2, 1)
 }
 
 test "a side has from 1 to 256 pixels" {

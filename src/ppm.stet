@@ -32,9 +32,16 @@ pub fn parse(input: [u8]) -> Picture fails Unreadable {
   if at == input.size or not input[at].is_space() { fail :bad_header }
 
   frame = Frame { width, height }
-  samples = if is_raw { copy input[at + 1..] } else { plain_samples(input[at + 1..]) }
+  body = input[at + 1..]
+  if is_raw { picture_of(frame, body) } else { picture_of(frame, plain_samples(body)) }
+}
+
+fn picture_of(frame: Frame, samples: [u8]) -> Picture fails Unreadable {
   if samples.size != 3 * frame.area() { fail :wrong_length }
-  pixels = samples.chunks(3).map(rgb => colours.from_channels(rgb[0], rgb[1], rgb[2]))
+  pixels = List.filled_by(frame.area(), at => {
+    colours.from_channels(samples[3 * at], samples[3 * at + 1], samples[3 * at + 2])
+  })
+
   Picture { frame, pixels }
 }
 
@@ -64,6 +71,9 @@ fn plain_samples(body: [u8]) -> List<u8> fails Unreadable {
 
 pub fn write(picture: Picture) -> List<u8> {
   var output = "P6\n{picture.frame.width} {picture.frame.height}\n255\n".into_bytes()
-  for colour in picture.pixels { output.extend(colours.channels(colour)) }
+  start = output.size
+  output.grow_by(3 * picture.pixels.size, 0)
+  edit samples = output[start..]
+  for at, colour in picture.pixels { samples.chunk(at, 3).copy_from(colours.channels(colour)) }
   output
 }

@@ -13,7 +13,7 @@ test "both kinds give the same picture" {
 test "reading undoes writing" (width: Side, is_tall: Bool, seed: u32) {
   frame = if is_tall { Frame { width: 2, height: width } } else { Frame { width, height: 2 } }
   var rng = random.new(seed)
-  picture = Picture { frame, pixels: List.filled_by(frame.area(), _ => rng.below(1 << 24)) }
+  picture = Picture { frame, pixels: List.filled_by(frame.area(), _ => u32(rng.below(1 << 24))) }
   expect parse(write(picture)) == picture
 }
 

@@ -54,7 +54,7 @@ test "no stack is longer than a plain field with patches" (noise: Noise) {
 
 test "more colours than are searched are repainted exactly" {
   frame = Frame { width: 6, height: 20 }
-  picture = Picture { frame, pixels: List.filled_by(120, at => at / 6) }
+  picture = Picture { frame, pixels: List.filled_by(120, at => u32(at / 6)) }
   expect stack_of(picture).paint() == picture
 }
 

@@ -44,7 +44,7 @@ pub type Shape =
   | bordure(Outline, thickness: Measure)           // a rim inside the outline, and all outside it
   | surround(Outline)                              // all that's outside the outline
 
-// The columns from `start` up to, but not including, `end`.
+// The columns or rows from `start` up to, but not including, `end`.
 pub data Span { start: Int, end: Int }
 
 // No shape crosses a row more than twice. The two spans may overlap, and either may be empty.
@@ -54,6 +54,21 @@ const nothing = Span { start: 0, end: 0 }
 
 pub fn Shape.covers(self, frame: Frame, x: Line, y: Line) -> Bool {
   @spans(frame, y).any(span => span.start <= x < span.end)
+}
+
+// The shape covers nothing outside these rows.
+pub fn Shape.rows(self, frame: Frame) -> Span {
+  claim 0 <= result.start <= result.end <= frame.height
+  claim never panics
+
+  uncut = match self {
+    :fess(band) => run(band.start, band.thickness)
+    :roundel(square) | :lozenge(square) => run(square.top, square.side)
+    :canton(_, _, height) => run(0, height)
+    else => run(0, frame.height)
+  }
+
+  Span { start: min(uncut.start, frame.height), end: min(uncut.end, frame.height) }
 }
 
 // The part of row y that the shape covers.

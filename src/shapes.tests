@@ -1,3 +1,5 @@
+import ./shape_codes { Code, Kind }
+
 // Draws the shapes side by side.
 fn sketch(width: pictures.Side, height: pictures.Side, shapes: [Shape]) -> Text {
   frame = Frame { width, height }
@@ -90,5 +92,14 @@ test "the edges of shields" {
 test "any measures make a shape inside the frame" (shape: Shape, frame: Frame) {
   for y in 0..frame.height {
     expect shape.spans(frame, y).all(span => 0 <= span.start <= span.end <= frame.width)
+  }
+}
+
+test "a shape covers nothing outside its rows" (kind: Kind, measures: [u8; 3], frame: Frame) {
+  shape = Code { kind, measures: [measures[0], measures[1], measures[2]] }.shape()
+  rows = shape.rows(frame)
+  for y in 0..frame.height {
+    if rows.start <= y < rows.end { continue }
+    expect shape.spans(frame, y).all(span => span.start == span.end)
   }
 }

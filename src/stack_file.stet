@@ -160,7 +160,7 @@ fn write_colour(edit writer: Writer, colour: Colour) {
 
 fn read_colour(edit reader: Reader) -> Colour {
   row = reader.unsigned(4)
-  if row == not_a_tincture { return reader.unsigned(24) }
+  if row == not_a_tincture { return u32(reader.unsigned(24)) }
   tincture = Tincture.all.get(row) else fail Refusal.malformed
   tincture.colour
 }

@@ -50,7 +50,8 @@ fn undercoat(frame: Frame, field: Colour, layers: [Layer]) -> List<Colour> {
 
   var pixels = List.filled(frame.area(), field)
   for layer in layers {
-    for y in 0..frame.height {
+    rows = layer.shape.rows(frame)
+    for y in rows.start..rows.end {
       row = y * frame.width
       for span in layer.shape.spans(frame, y) {
         pixels[row + span.start..row + span.end].fill(layer.colour)
