@@ -1,7 +1,10 @@
 // Pictures for the other tests.
-import random
+import random { Rng }
 import ./colours { Tincture }
 import ./pictures { Frame, Picture }
+import ./shape_codes { Code, Kind, kind_count }
+import ./shapes { Shape }
+import ./stacks { Layer, Stack }
 
 pub type SmallSide = Int where 1 <= it <= 12
 pub type ColourCount = Int where 1 <= it <= 12
@@ -14,4 +17,63 @@ pub fn Noise.picture(self) -> Picture {
   var rng = random.new(@seed)
   pixels = List.filled_by(frame.area(), _ => Tincture.all[rng.below(@colour_count)].colour)
   Picture { frame, pixels }
+}
+
+// A few shapes and some stray pixels, in a frame that may be long or tall but is never both.
+pub data Blots { seed: u32 }
+
+pub fn Blots.frame(self) -> Frame {
+  var rng = random.stream(@seed, 0)
+  sides = [rng.between(1, 40), rng.between(41, 90), rng.between(91, 256), 64 * rng.between(1, 4)]
+  long = sides[rng.below(sides.size)]
+  short = rng.between(1, min(1200 / long, 40))
+  if rng.chance(0.5) {
+    Frame { width: long, height: short }
+  } else {
+    Frame { width: short, height: long }
+  }
+}
+
+pub fn Blots.picture(self) -> Picture {
+  var rng = random.stream(@seed, 1)
+  blotted(edit rng, @frame())
+}
+
+// A shape for the same frame, which isn't one of the picture's own.
+pub fn Blots.shape(self) -> Shape {
+  var rng = random.stream(@seed, 2)
+  any_shape(edit rng, @frame())
+}
+
+pub fn blotted(edit rng: Rng, frame: Frame) -> Picture {
+  colour_count = [2, 3, 6, 20][rng.below(4)]
+  var layers = List<Layer>()
+  for _ in 0..rng.below(10) {
+    shape = any_shape(edit rng, frame)
+    layers.push(Layer { shape, colour: u32(rng.below(colour_count)) })
+  }
+
+  var picture = Stack { frame, field: 0, layers, patches: [] }.paint()
+  for _ in 0..[0, 3, frame.area() / 10, frame.area()][rng.below(4)] {
+    picture.pixels[rng.below(frame.area())] = u32(rng.below(colour_count))
+  }
+
+  picture
+}
+
+pub fn any_shape(edit rng: Rng, frame: Frame) -> Shape {
+  kind = rng.below(kind_count)
+  any_code(edit rng, kind, frame).shape()
+}
+
+// Most measures are about the size of the frame, but some are tiny and a few are far too large.
+pub fn any_code(edit rng: Rng, kind: Kind, frame: Frame) -> Code {
+  Frame { width, height } = frame
+  limits = [3, width / 2, height / 2, width, height, width, height, 2 * width, 1023]
+  var code = Code { kind, measures: [0, 0, 0] }
+  for i in 0..shape_codes.measure_count(kind) {
+    code.measures[i] = rng.between(0, limits[rng.below(limits.size)])
+  }
+
+  code
 }
