@@ -1,0 +1,352 @@
+// Counts what's under a shape by looking only at its corners, as a summed-area table does.
+//
+// A channel of pixels has one table, which gives for each point of the frame how many are above
+// and to the left of it. For a channel of seams, let V be how many are on the line straight up from
+// the point, and H how many are on the line to its left. One table has V + H and another V - H, so
+// that a corner takes one look whichever way it turns.
+import masks
+import ./bit_rows { Run }
+import ./channels { Change, Channel, Counts, Paint }
+import ./outlines { Openings }
+import ./pictures { Frame }
+import ./shapes { Measure, Outline, Shape, Square }
+import ./vectors { Lanes, add_to, lane_count, lanes_of, load }
+
+// In a row of a table, the points that are `step` apart lie side by side. So one load serves a
+// corner of sixteen shapes that are next to each other on the catalogue's grid.
+pub type CornerSums {
+  frame: Frame,
+  pitch: Size,  // the cells in a row
+  table_size: Size,
+  places: List<u16>,   // the cell in a row for each x
+  columns: List<u16>,  // the x for each cell in a row
+  cells: List<u16>,
+  increase: List<u16>,  // scratch space for one row
+}
+
+data Rect { left: Int, top: Int, right: Int, bottom: Int }
+
+// Where a rectangle's corners are in a table.
+pub data Corners { top_left: u32, top_right: u32, bottom_left: u32, bottom_right: u32 }
+
+pub fn CornerSums.new(frame: Frame, step: Size, paint_count: Size) -> CornerSums {
+  require step > 0
+
+  per_phase = frame.width / step + 1
+  pitch = (step * per_phase).round_up(lane_count)
+  places = List.filled_by(frame.width + 1, x => u16(x % step * per_phase + x / step))
+  var columns = List.filled(pitch, u16(0))
+  for x, place in places { columns[place] = u16(x) }
+  table_size = pitch * (frame.height + 1) + lane_count
+  cells = List.filled(table_size * (5 + paint_count), u16(0))
+  CornerSums { frame, pitch, table_size, places, columns, cells, increase: List.filled(pitch, 0) }
+}
+
+// Where the table starts for corners like the top left and the bottom right.
+inline fn CornerSums.main_table(self, channel: Channel) -> Size { (channel + 2) * @table_size }
+
+// The same for the other two corners. For pixels it's the same table.
+inline fn CornerSums.cross_table(self, channel: Channel) -> Size {
+  if channels.is_of_seams(channel) { channel * @table_size } else { @main_table(channel) }
+}
+
+pub simd fn CornerSums.apply(edit self, change: Change) {
+  (main, cross) = (@main_table(change.channel), @cross_table(change.channel))
+  match change.part {
+    :pixel => @sweep(change, main, none, (run, x) => count_left_of(run, x))
+    :seam_beside => @sweep(change, main, cross, (run, x) => u16((run.start < x) & (x <= run.end)))
+    :seam_below => for run in change.runs {
+      row = (run.y + 1) * @pitch
+      for at in 0..@pitch by lane_count {
+        columns = load(@columns, at)
+        amounts = lanes_of(k => change.sign *% count_left_of(run, columns[k]))
+        add_to(edit @cells, main + row + at, amounts)
+        add_to(edit @cells, cross + row + at, lanes_of(k => 0 -% amounts[k]))
+      }
+    }
+  }
+}
+
+inline fn count_left_of(run: Run, x: u16) -> u16 { min(x, run.end).saturating_sub(run.start) }
+
+// Adds each run's amounts to every row below it. Only differences between rows are ever used, so
+// where it's less work, this takes them from every row above it instead.
+inline fn CornerSums.sweep(
+  edit self,
+  change: Change,
+  table: Size,
+  twin: Size?,
+  amount: fn(Run, u16) -> u16,
+) {
+  runs = change.runs
+  (first, last) = (Int(runs[0].y), Int(runs[runs.size - 1].y))
+  var y = first + 1, end = @frame.height + 1
+  @increase.fill(0)
+  if first + 2 * runs.size < @frame.height - last {
+    for run in runs { @raise(run, 0 -% change.sign, amount) }
+    (y, end) = (0, last + 1)
+  }
+
+  for run in runs {
+    @add_rows(y, run.y + 1, table, twin)
+    y = run.y + 1
+    @raise(run, change.sign, amount)
+  }
+
+  @add_rows(y, end, table, twin)
+}
+
+inline fn CornerSums.raise(edit self, run: Run, sign: u16, amount: fn(Run, u16) -> u16) {
+  for at in 0..@pitch by lane_count {
+    columns = load(@columns, at)
+    add_to(edit @increase, at, lanes_of(k => sign *% amount(run, columns[k])))
+  }
+}
+
+inline fn CornerSums.add_rows(edit self, start: Int, end: Int, table: Size, twin: Size?) {
+  for y in start..end {
+    row = y * @pitch
+    for at in 0..@pitch by lane_count {
+      amounts = load(@increase, at)
+      add_to(edit @cells, table + row + at, amounts)
+      if twin is some(other) { add_to(edit @cells, other + row + at, amounts) }
+    }
+  }
+}
+
+// Any part of the rectangle that's past the frame is cut off.
+inline fn CornerSums.corners(self, rect: Rect) -> Corners {
+  Frame { width, height } = @frame
+  (top, bottom) = (min(rect.top, height) * @pitch, min(rect.bottom, height) * @pitch)
+  (left, right) = (@places[min(rect.left, width)], @places[min(rect.right, width)])
+  Corners {
+    top_left: u32(top + left),
+    top_right: u32(top + right),
+    bottom_left: u32(bottom + left),
+    bottom_right: u32(bottom + right),
+  }
+}
+
+// A rectangle's two sides add up to its border, and their difference is its area.
+inline fn join_sides(channel: Channel, left: u16, right: u16) -> u16 {
+  if channels.is_of_seams(channel) { right +% left } else { right -% left }
+}
+
+// Visits rectangles that make a charge if they're added and taken away by turns. Those to add get
+// wider and shorter, and between each two comes their overlap.
+inline fn each_rect(square: Square, is_round: Bool, visit: fn(Rect)) {
+  Square { left, top, side } = square
+  var margin = (side + 1) / 2
+  for row in 0..(side + 1) / 2 {
+    rise = side - 1 - 2 * row
+    var next = margin - 1
+    if is_round {
+      next = margin
+      while next > 0 and (side + 1 - 2 * next).pow(2) <= (side - rise) * (side + rise) { next -= 1 }
+      if next == margin { continue }
+    }
+
+    (upper, lower) = (top + row, top + side - row)
+    if row > 0 {
+      visit(Rect { left: left + margin, top: upper, right: left + side - margin, bottom: lower })
+    }
+
+    margin = next
+    visit(Rect { left: left + margin, top: upper, right: left + side - margin, bottom: lower })
+  }
+}
+
+// The tables that one paint needs.
+data Tables {
+  matches: [u16],
+  pixels: [u16],
+  edges: [u16],
+  cross_edges: [u16],
+  cuts: [u16],
+  cross_cuts: [u16],
+}
+
+inline fn CornerSums.table(self, start: Size) -> [u16] { @cells[start..][..@table_size] }
+
+inline fn CornerSums.tables(self, paint: Paint) -> Tables {
+  Tables {
+    matches: @table(@main_table(channels.of_paint(paint))),
+    pixels: @table(@main_table(channels.pixels)),
+    edges: @table(@main_table(channels.edges)),
+    cross_edges: @table(@cross_table(channels.edges)),
+    cuts: @table(@main_table(channels.cuts)),
+    cross_cuts: @table(@cross_table(channels.cuts)),
+  }
+}
+
+// What the bottom two corners of a rectangle add to its counts. The top two take the same away,
+// apart from turning the other way.
+inline fn Tables.ledge(self, left: Size, right: Size) -> Counts {
+  Counts {
+    matches: @matches[right] -% @matches[left],
+    pixels: @pixels[right] -% @pixels[left],
+    edges: @edges[right] +% @cross_edges[left],
+    cuts: @cuts[right] +% @cross_cuts[left],
+  }
+}
+
+inline fn Tables.lintel(self, left: Size, right: Size) -> Counts {
+  Counts {
+    matches: @matches[right] -% @matches[left],
+    pixels: @pixels[right] -% @pixels[left],
+    edges: @cross_edges[right] +% @edges[left],
+    cuts: @cross_cuts[right] +% @cuts[left],
+  }
+}
+
+inline fn Tables.rect(self, at: Corners) -> Counts {
+  @ledge(at.bottom_left, at.bottom_right).minus(@lintel(at.top_left, at.top_right))
+}
+
+// Counts one shape, which needn't be on the grid. Returns none for a band or a saltire, which would
+// have too many corners.
+pub fn CornerSums.count(self, shape: Shape, paint: Paint) -> Counts? {
+  Frame { width, height } = @frame
+  tables = @tables(paint)
+  match shape {
+    :cross(Square { left, top, side }) => {
+      if side == 0 { return Counts {} }
+      (right, bottom) = (left + side, top + side)
+      fess = tables.rect(@corners(Rect { left: 0, top, right: width, bottom }))
+      pale = tables.rect(@corners(Rect { left, top: 0, right, bottom: height }))
+      fess.plus(pale).minus(tables.rect(@corners(Rect { left, top, right, bottom })))
+    }
+    :canton(hand, breadth, bottom) => {
+      left = if hand is :dexter { 0 } else { max(width - breadth, 0) }
+      tables.rect(@corners(Rect { left, top: 0, right: left + breadth, bottom }))
+    }
+    :quarters(x, y) => {
+      upper = tables.rect(@corners(Rect { left: x, top: 0, right: width, bottom: y }))
+      upper.plus(tables.rect(@corners(Rect { left: 0, top: y, right: x, bottom: height })))
+    }
+    :roundel(square) | :lozenge(square) => {
+      var sum = Counts {}
+      each_rect(square, shape is :roundel(_), rect => {
+        sum = tables.rect(@corners(rect)).minus(sum)
+      })
+
+      sum
+    }
+    :bordure(outline, thickness) => @count_outside(outline, thickness, paint)
+    :surround(outline) => @count_outside(outline, 0, paint)
+    else => none
+  }
+}
+
+simd fn CornerSums.count_outside(self, outline: Outline, inset: Measure, paint: Paint) -> Counts {
+  Frame { width, height } = @frame
+  tables = @tables(paint)
+  var openings: Openings = [0; 256 + 32]
+  outlines.find_openings(outline, inset, @frame, edit openings)
+
+  // The opening only narrows from its top, so there are corners just where it changes.
+  (middle, mirror) = (width / 2, channels.half_width(@frame))
+  var inside = Counts {}
+  if inset < height and openings[inset] > 0 {
+    var row = inset * @pitch
+    var left = @places[mirror - openings[inset]], right = @places[middle + openings[inset]]
+    inside = inside.minus(tables.lintel(row + left, row + right))
+    for block in inset..height by 32 {
+      (upper, lower) = (openings[block..block + 32], openings[block + 1..block + 33])
+      var changes = u64(masks.bitmask_x32(k => upper[k] != lower[k]))
+      while changes != 0 {
+        y = block + 1 + masks.first_set_bit(changes)
+        changes = masks.clear_first_set_bit(changes)
+        row = y * @pitch
+        inside = inside.plus(tables.ledge(row + left, row + right))
+        if openings[y] == 0 { break }
+        (left, right) = (@places[mirror - openings[y]], @places[middle + openings[y]])
+        inside = inside.minus(tables.ledge(row + left, row + right))
+      }
+    }
+  }
+
+  whole = tables.rect(@corners(Rect { left: 0, top: 0, right: width, bottom: height }))
+  Counts { ..whole.minus(inside), edges: inside.edges, cuts: inside.cuts }
+}
+
+// The rest of this file counts one channel of sixteen shapes. The first has the measures given, and
+// each of the others is a step to the right of the last. Those that leave the frame get nonsense.
+
+// The corners of a roundel or a lozenge that's at the top left of the frame.
+pub fn CornerSums.add_stencil(self, side: Measure, is_round: Bool, edit stencil: List<Corners>) {
+  each_rect(Square { left: 0, top: 0, side }, is_round, rect => stencil.push(@corners(rect)))
+}
+
+// `left` has to be on the grid.
+pub inline fn CornerSums.count_charges(
+  self,
+  channel: Channel,
+  stencil: [Corners],
+  left: Size,
+  top: Size,
+) -> Lanes {
+  origin = top * @pitch + @places[left]
+  size = @table_size - origin
+  main = @cells[@main_table(channel) + origin..][..size]
+  cross = @cells[@cross_table(channel) + origin..][..size]
+  var lefts = [u16(0); lane_count], rights = [u16(0); lane_count]
+  for at in stencil {
+    (top_left, top_right) = (load(main, at.top_left), load(cross, at.top_right))
+    (bottom_left, bottom_right) = (load(cross, at.bottom_left), load(main, at.bottom_right))
+    lefts = lanes_of(k => bottom_left[k] -% top_left[k] -% lefts[k])
+    rights = lanes_of(k => bottom_right[k] -% top_right[k] -% rights[k])
+  }
+
+  lanes_of(k => join_sides(channel, lefts[k], rights[k]))
+}
+
+pub inline fn CornerSums.count_squares(self, channel: Channel, square: Square) -> Lanes {
+  Square { left, top, side } = square
+  @count_rects(channel, Rect { left, top, right: left + side, bottom: top + side }, true, true)
+}
+
+pub inline fn CornerSums.count_crosses(self, channel: Channel, square: Square) -> Lanes {
+  Frame { width, height } = @frame
+  Square { left, top, side } = square
+  fess =
+    @count_rects(channel, Rect { left: 0, top, right: width, bottom: top + side }, false, false)
+  pale =
+    @count_rects(channel, Rect { left, top: 0, right: left + side, bottom: height }, true, true)
+  middle = @count_squares(channel, square)
+  lanes_of(k => fess[k] +% pale[k] -% middle[k])
+}
+
+pub inline fn CornerSums.count_top_left(self, channel: Channel, x: Size, y: Size) -> Lanes {
+  @count_rects(channel, Rect { left: 0, top: 0, right: x, bottom: y }, false, true)
+}
+
+pub inline fn CornerSums.count_top_right(self, channel: Channel, x: Size, y: Size) -> Lanes {
+  @count_rects(channel, Rect { left: x, top: 0, right: @frame.width, bottom: y }, true, false)
+}
+
+pub inline fn CornerSums.count_quarters(self, channel: Channel, x: Size, y: Size) -> Lanes {
+  upper = @count_top_right(channel, x, y)
+  lower =
+    @count_rects(channel, Rect { left: 0, top: y, right: x, bottom: @frame.height }, false, true)
+  lanes_of(k => upper[k] +% lower[k])
+}
+
+inline fn CornerSums.count_rects(
+  self,
+  channel: Channel,
+  rect: Rect,
+  left_moves: Bool,
+  right_moves: Bool,
+) -> Lanes {
+  (at, main, cross) = (@corners(rect), @main_table(channel), @cross_table(channel))
+  lefts = @differences(cross + at.bottom_left, main + at.top_left, left_moves)
+  rights = @differences(main + at.bottom_right, cross + at.top_right, right_moves)
+  lanes_of(k => join_sides(channel, lefts[k], rights[k]))
+}
+
+inline fn CornerSums.differences(self, bottom: Size, top: Size, moves: Bool) -> Lanes {
+  if not moves { return [@cells[bottom] -% @cells[top]; lane_count] }
+  (lower, upper) = (load(@cells, bottom), load(@cells, top))
+  lanes_of(k => lower[k] -% upper[k])
+}

@@ -1,0 +1,37 @@
+import random
+import ./samples { Blots }
+import ./scatters { Scatter }
+
+test "a shape's corners give the same counts as its pixels" (blots: Blots) {
+  frame = blots.frame()
+  var rng = random.new(blots.seed)
+  var sums = CornerSums(frame, rng.between(1, 7), 1)
+  scatter = Scatter(edit rng, frame, change => sums.apply(change))
+  for kind in [4, 12, 13, 14, 15, 16, 17, 18, 19, 20, 21, 22] {
+    shape = samples.any_code(edit rng, kind, frame).shape()
+    expect sums.count(shape, 0) == scatter.counts(shape)
+  }
+}
+
+test "each lane is a step further right" {
+  (frame, step, channel) = (Frame { width: 23, height: 11 }, each(1, 3), each(0..4))
+  var rng = random.new(step), sums = CornerSums(frame, step, 1)
+  scatter = Scatter(edit rng, frame, change => sums.apply(change))
+  var roundel = List<Corners>(), lozenge = List<Corners>()
+  sums.add_stencil(7, true, edit roundel)
+  sums.add_stencil(7, false, edit lozenge)
+  first = Square { left: 3, top: 2, side: 7 }
+  for k in 0..=13 / step {
+    square = Square { ..first, left: 3 + k * step }
+    for (lanes, shape) in [
+      (sums.count_charges(channel, roundel, 3, 2), Shape.roundel(square)),
+      (sums.count_charges(channel, lozenge, 3, 2), Shape.lozenge(square)),
+      (sums.count_crosses(channel, first), Shape.cross(square)),
+      (sums.count_top_left(channel, 3, 5), Shape.canton(:dexter, square.left, 5)),
+      (sums.count_top_right(channel, 3, 5), Shape.canton(:sinister, 23 - square.left, 5)),
+      (sums.count_quarters(channel, 3, 5), Shape.quarters(square.left, 5)),
+    ] {
+      expect lanes[k] == scatter.count(shape, channel)
+    }
+  }
+}

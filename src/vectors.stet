@@ -1,0 +1,21 @@
+// Sixteen counts side by side, which a `simd fn` keeps in one register.
+
+pub const lane_count = 16
+
+pub type Lanes = [u16; lane_count]
+
+pub inline fn lanes_of(value: fn(Size) -> u16) -> Lanes {
+  var lanes = [u16(0); lane_count]
+  for k in 0..lane_count { lanes[k] = value(k) }
+  lanes
+}
+
+pub inline fn load(cells: [u16], at: Int) -> Lanes {
+  window = cells[at..at + lane_count]
+  lanes_of(k => window[k])
+}
+
+pub inline fn add_to(edit cells: [u16], at: Int, amounts: Lanes) {
+  edit window = cells[at..at + lane_count]
+  for k in 0..lane_count { window[k] = window[k] +% amounts[k] }
+}
