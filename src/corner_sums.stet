@@ -8,7 +8,7 @@ import masks
 import ./bit_rows { Run }
 import ./channels { Change, Channel, Counts, Paint }
 import ./outlines { Openings }
-import ./pictures { Frame }
+import ./pictures { Frame, Rect }
 import ./shapes { Measure, Outline, Shape, Square }
 import ./vectors { Lanes, add_to, lane_count, lanes_of, load }
 
@@ -23,8 +23,6 @@ pub type CornerSums {
   cells: List<u16>,
   increase: List<u16>,  // scratch space for one row
 }
-
-data Rect { left: Int, top: Int, right: Int, bottom: Int }
 
 // Where a rectangle's corners are in a table.
 pub data Corners { top_left: u32, top_right: u32, bottom_left: u32, bottom_right: u32 }

@@ -130,7 +130,7 @@ fn Span.seen_from(self, hand: Hand, frame: Frame) -> Span {
 fn Span.with_mirror(self, frame: Frame) -> Spans { [self, @seen_from(:sinister, frame)] }
 
 // The column where the line from the top left corner to the bottom right crosses mid-row.
-fn diagonal(frame: Frame, y: Line) -> Int { (2 * y + 1) * frame.width / (2 * frame.height) }
+pub fn diagonal(frame: Frame, y: Line) -> Int { (2 * y + 1) * frame.width / (2 * frame.height) }
 
 fn chevron_spans(pitch: Pitch, band: Band, frame: Frame, y: Int) -> Spans {
   middle = frame.width / 2

@@ -1,0 +1,288 @@
+// Counts what's under a fess, a pale, a bend or a chevron in a few steps, however long it is.
+//
+// For each kind of band, every pixel has a level, and a band covers the levels from its start up to
+// its end. So a running sum over the levels gives its pixels. A seam goes by the lower of its two
+// pixels' levels, with a sum for each rise that there can be from that one to the other.
+import ./bit_rows { Part, Run }
+import ./channels { Change, Channel }
+import ./pictures { Frame, Rect }
+import ./shape_codes { Kind }
+import ./shapes { Pitch, Span }
+import ./vectors { Lanes, add_to, lane_count, lanes_of, load }
+
+pub type BandSums {
+  frame: Frame,
+  diagonals: List<Int>,  // the column where the diagonal crosses each row
+  families: List<Family>,
+  cells: List<u16>,
+  slopes: List<u16>,  // scratch space, which is all zeros between uses
+}
+
+// The sums for one kind of band. Each has, for each level, how much there is below it.
+data Family {
+  length: Size,  // no pixel's level is this high
+  rises: [Size; 3],
+  rise_count: Size,
+  depth: Size,  // how many levels below 0 each sum has, for the seams that start there
+  start: Size,
+  sum_size: Size,
+}
+
+pub fn is_band(kind: Kind) -> Bool { kind is 0..=3 | 6..=11 }
+
+// How far a band of this kind can start or end from level 0.
+pub fn length(kind: Kind, frame: Frame) -> Size {
+  match kind {
+    1 => frame.width
+    2 | 3 => 2 * frame.width
+    else => frame.height
+  }
+}
+
+fn fall(kind: Kind) -> Size { Pitch.all[(kind - 6) % 3].fall }
+
+pub fn BandSums.new(frame: Frame, paint_count: Size) -> BandSums {
+  var families = List<Family>(), start = 0
+  for kind in 0..12 {
+    // From row to row, a diagonal moves over by this many columns, or by one more.
+    stride = frame.width / frame.height
+    has_two_strides = frame.width % frame.height != 0
+    var rises: [Size; 3] = [1, 0, 0], rise_count = 1
+    for rise in [2, stride, stride + 1] {
+      is_of_bends = kind is 2 | 3 and stride <= rise <= stride + Int(has_two_strides)
+      is_of_steep_chevrons = kind is 8 | 11 and rise == 2
+      if (is_of_bends or is_of_steep_chevrons) and not rises.has(rise) and rise > 0 {
+        rises[rise_count] = rise
+        rise_count += 1
+      }
+    }
+
+    depth = max(rises[rise_count - 1], 2)
+    sum_size = if is_band(kind) { depth + length(kind, frame) + 2 + lane_count } else { 0 }
+    families.push(Family { length: length(kind, frame), rises, rise_count, depth, start, sum_size })
+    start += sum_size * (2 * rise_count + 1 + paint_count)
+  }
+
+  BandSums {
+    frame,
+    diagonals: List.filled_by(frame.height, y => shapes.diagonal(frame, y)),
+    cells: List.filled(start, 0),
+    slopes: List.filled(max(families[0].sum_size, families[2].sum_size), 0),
+    families,
+  }
+}
+
+// Where a sum starts. `rise_place` is a place in the family's rises, and is 0 for pixels.
+inline fn Family.sum_at(self, channel: Channel, rise_place: Size) -> Size {
+  number = if channels.is_of_seams(channel) {
+    channel * @rise_count + rise_place
+  } else {
+    2 * @rise_count + channel - channels.pixels
+  }
+
+  @start + number * @sum_size
+}
+
+// `folded` has the change's runs as distances from the middle.
+pub simd fn BandSums.apply(edit self, change: Change, folded: [Run]) {
+  if change.part is not :seam_beside { @apply_to_fesses(change) }
+  if change.part is not :seam_below { @apply_to_pales(change) }
+  for kind in 2..=3 {
+    rise_count = if change.part is :seam_below { @families[kind].rise_count } else { 1 }
+    for rise_place in 0..rise_count { @apply_to_bends(kind, rise_place, change) }
+  }
+
+  @apply_to_chevrons(6, 1, change, folded)
+  @apply_to_chevrons(7, 2, change, folded)
+  @apply_to_chevrons(8, 4, change, folded)
+  @apply_to_chevrons(9, 1, change, folded)
+  @apply_to_chevrons(10, 2, change, folded)
+  @apply_to_chevrons(11, 4, change, folded)
+}
+
+// A run adds to a range of levels. Only the range's ends are noted, in `slopes`, and they're summed
+// once all of the runs are in. These are the lowest and the highest that have been noted.
+data Noted { low: Int = Int.max_value(), high: Int = 0 }
+
+inline fn Noted.add(edit self, edit slopes: [u16], start: Int, end: Int, amount: u16) {
+  slopes[start] = slopes[start] +% amount
+  slopes[end] = slopes[end] -% amount
+  (@low, @high) = (min(@low, start), max(@high, end))
+}
+
+inline fn BandSums.apply_to_fesses(edit self, change: Change) {
+  family = @families[0]
+  var noted = Noted {}
+  for run in change.runs {
+    level = family.depth + run.y
+    noted.add(edit @slopes, level, level + 1, change.sign *% (run.end - run.start))
+  }
+
+  @sum_up(family, family.sum_at(change.channel, 0), noted, 1)
+}
+
+inline fn BandSums.apply_to_pales(edit self, change: Change) {
+  family = @families[1]
+  var noted = Noted {}
+  for run in change.runs {
+    noted.add(edit @slopes, family.depth + run.start, family.depth + run.end, change.sign)
+  }
+
+  @sum_up(family, family.sum_at(change.channel, 0), noted, 1)
+}
+
+inline fn BandSums.apply_to_bends(edit self, kind: Kind, rise_place: Size, change: Change) {
+  family = @families[kind]
+  mirror = @frame.width - Int(change.part is :seam_beside)
+  var noted = Noted {}
+  for run in change.runs {
+    var diagonal = @diagonals[run.y]
+    if change.part is :seam_below {
+      if @diagonals[run.y + 1] - diagonal != family.rises[rise_place] { continue }
+      diagonal = @diagonals[run.y + 1]
+    }
+
+    shift = family.depth + @frame.width - diagonal
+    start = if kind == 2 { Int(run.start) } else { mirror - run.end }
+    noted.add(edit @slopes, shift + start, shift + start + (run.end - run.start), change.sign)
+  }
+
+  @sum_up(family, family.sum_at(change.channel, rise_place), noted, 1)
+}
+
+// A pixel's level is its row, less half of `fall` for each column that it is from the middle.
+inline fn BandSums.apply_to_chevrons(
+  edit self,
+  kind: Kind,
+  fall: Size,
+  change: Change,
+  folded: [Run],
+) {
+  family = @families[kind]
+  outward = Int(change.part is :seam_beside)  // The outer pixel is the lower.
+  last_row = @frame.height - 1 - Int(change.part is :seam_below)
+  stride = max(fall / 2, 1)
+  var noted = Noted {}
+  for run in folded {
+    row = family.depth + (if kind < 9 { Int(run.y) } else { last_row - run.y })
+    start = run.start + outward
+    end = min(run.end + outward, 2 * row / fall + 1)  // Any further is too low to matter.
+    if start >= end { continue }
+    top = row + stride
+    if fall > 1 {
+      noted.add(edit @slopes, top - end * stride, top - start * stride, change.sign)
+      continue
+    }
+
+    // A shallow arm has two columns at each level, and the seam between them doesn't rise.
+    noted.add(edit @slopes, top - (end + 1) / 2, top - (start + 1) / 2, change.sign)
+    if outward == 0 {
+      noted.add(edit @slopes, top - end / 2, top - start / 2, change.sign)
+    }
+  }
+
+  rise_place = if fall == 4 { outward } else { 0 }
+  @sum_up(family, family.sum_at(change.channel, rise_place), noted, stride)
+}
+
+// With a stride of 2, each range only has every other level.
+inline fn BandSums.sum_up(edit self, family: Family, sum_at: Size, noted: Noted, stride: Size) {
+  if noted.low > noted.high { return }
+  edit sums = @cells[sum_at + noted.low + 1..sum_at + noted.high + 2]
+  edit slopes = @slopes[noted.low..noted.high + 1]
+  var here: u16 = 0, before: u16 = 0, below: u16 = 0
+  for i, edit slope in slopes {
+    (before, here) = (here, (if stride == 1 { here } else { before }) +% slope)
+    slope = 0
+    below = below +% here
+    sums[i] = sums[i] +% below
+  }
+
+  for at in sum_at + noted.high + 2..=sum_at + family.depth + family.length by lane_count {
+    add_to(edit @cells, at, [below; lane_count])
+  }
+}
+
+// The seams that have one end in a band and one outside it. The sums are those at its start and its
+// end, and at one rise below each. None of them has wrapped.
+inline fn crossings(start: u16, below_start: u16, end: u16, below_end: u16) -> u16 {
+  end -% below_start -% (max(below_end, start) - min(below_end, start))
+}
+
+// Counts one band, which may run past the last level.
+pub inline fn BandSums.count(self, kind: Kind, channel: Channel, start: Size, end: Size) -> u16 {
+  family = @families[kind]
+  (low, high) = (family.depth + min(start, family.length), family.depth + min(end, family.length))
+  if not channels.is_of_seams(channel) {
+    at = family.sum_at(channel, 0)
+    return @cells[at + high] -% @cells[at + low]
+  }
+
+  var count: u16 = 0
+  for place in 0..family.rise_count {
+    (at, rise) = (family.sum_at(channel, place), family.rises[place])
+    count += crossings(
+      @cells[at + low],
+      @cells[at + low - rise],
+      @cells[at + high],
+      @cells[at + high - rise],
+    )
+  }
+
+  count
+}
+
+// Counts sixteen bands that share a start, and whose ends are `step` apart. Lanes after the first
+// that reaches the last level get nonsense.
+pub inline fn BandSums.count_lanes(
+  self,
+  kind: Kind,
+  channel: Channel,
+  start: Size,
+  end: Size,
+  step: Size,
+) -> Lanes {
+  family = @families[kind]
+  if not channels.is_of_seams(channel) {
+    at = family.sum_at(channel, 0) + family.depth
+    (first, ends) = (@cells[at + start], @gather(at, end, step, family.length))
+    return lanes_of(k => ends[k] -% first)
+  }
+
+  var counts = [u16(0); lane_count]
+  for place in 0..family.rise_count {
+    (at, rise) = (family.sum_at(channel, place) + family.depth, family.rises[place])
+    (first, below_first) = (@cells[at + start], @cells[at + start - rise])
+    ends = @gather(at, end, step, family.length)
+    below_ends = @gather(at - rise, end, step, family.length)
+    counts = lanes_of(k => counts[k] +% crossings(first, below_first, ends[k], below_ends[k]))
+  }
+
+  counts
+}
+
+inline fn BandSums.gather(self, at: Size, first: Size, step: Size, last: Size) -> Lanes {
+  if step == 1 { return load(@cells, at + first) }
+  sums = @cells[at..][..last + 1]
+  lanes_of(k => sums[min(first + k * step, last)])
+}
+
+// The levels that the pixels of a rectangle have. It mustn't be empty.
+pub fn BandSums.levels(self, kind: Kind, rect: Rect) -> Span {
+  Frame { width, height } = @frame
+  Rect { left, top, right, bottom } = rect
+  match kind {
+    0 => Span { start: top, end: bottom }
+    1 => Span { start: left, end: right }
+    2 | 3 => {
+      (start, end) = if kind == 2 { (left, right) } else { (width - right, width - left) }
+      Span { start: start + width - @diagonals[bottom - 1], end: end + width - @diagonals[top] }
+    }
+    else => {
+      (start, end) = if kind < 9 { (top, bottom) } else { (height - bottom, height - top) }
+      nearest = max(max(left, width - right) - width / 2, 0)
+      furthest = max(right - 1, width - 1 - left) - width / 2
+      Span { start: start - furthest * fall(kind) / 2, end: end - nearest * fall(kind) / 2 }
+    }
+  }
+}

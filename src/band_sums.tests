@@ -1,0 +1,62 @@
+import random
+import ./samples { Blots }
+import ./scatters { Scatter }
+import ./shape_codes { Code }
+import ./shapes { Shape }
+
+const band_kinds: List<Kind> = [0, 1, 2, 3, 6, 7, 8, 9, 10, 11]
+
+fn band(kind: Kind, start: Size, end: Size) -> Shape {
+  Code { kind, measures: [start, end - start, 0] }.shape()
+}
+
+fn scatter_into(edit sums: BandSums, edit rng: random.Rng) -> Scatter {
+  frame = sums.frame
+  Scatter(edit rng, frame, change => {
+    var folded = List<Run>()
+    change.fold(frame, edit folded)
+    sums.apply(change, folded)
+  })
+}
+
+test "a band's levels give the same counts as its pixels" (blots: Blots) {
+  var rng = random.new(blots.seed), sums = BandSums(blots.frame(), 1)
+  scatter = scatter_into(edit sums, edit rng)
+  for kind in band_kinds {
+    [start, thickness, _] = samples.any_code(edit rng, kind, sums.frame).measures
+    counts = channels.Counts.of(0, channel => sums.count(kind, channel, start, start + thickness))
+    expect counts == scatter.counts(band(kind, start, start + thickness))
+  }
+}
+
+test "each lane is a step thicker, even where a seam can leap a whole band" {
+  (frame, step) = (Frame { width: each(4, 17), height: each(5, 8) }, each(1, 3))
+  var rng = random.new(step), sums = BandSums(frame, 1)
+  scatter = scatter_into(edit sums, edit rng)
+  for kind in band_kinds {
+    last = length(kind, frame)
+    for start in 0..last by step {
+      channel = rng.below(4)
+      lanes = sums.count_lanes(kind, channel, start, start + step, step)
+      for k in 0..min((last - start).ceil_div(step), lane_count) {
+        expect lanes[k] == scatter.count(band(kind, start, start + (k + 1) * step), channel)
+      }
+    }
+  }
+}
+
+test "a rectangle's levels are those of the bands that meet it" (blots: Blots) {
+  frame = blots.frame()
+  var rng = random.new(blots.seed)
+  (left, top) = (rng.below(frame.width), rng.below(frame.height))
+  (right, bottom) = (rng.between(left + 1, frame.width), rng.between(top + 1, frame.height))
+  kind = band_kinds[rng.below(band_kinds.size)]
+  levels = BandSums(frame, 0).levels(kind, Rect { left, top, right, bottom })
+  for level in 0..length(kind, frame) {
+    for y in top..bottom {
+      spans = band(kind, level, level + 1).spans(frame, y)
+      meets = spans.any(span => max(span.start, left) < min(span.end, right))
+      expect not meets or levels.start <= level < levels.end
+    }
+  }
+}
