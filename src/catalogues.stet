@@ -1,137 +1,215 @@
 // The shapes that the search chooses from. They depend only on the frame, so one catalogue serves
 // any number of pictures. A saved stack doesn't refer to it, so it's free to change.
-import ./bitmasks { Mask, MaskIndex }
-import ./pictures { Frame }
-import ./shape_codes { Code, Kind }
-import ./shapes { Band, Base, Hand, Outline, Pitch, Shape, Square }
+//
+// Shapes aren't listed one by one. They come in batches that are weighed together, in which each
+// shape differs from the last by a step in one measure.
+import ./band_sums
+import ./mirror_counts { Mirrors, Rim }
+import ./pictures { Frame, Rect }
+import ./shape_codes { Code, Kind, kind_count }
+import ./shapes { Base, Outline }
+import ./vectors { Lanes, lane_count }
 
-// The kinds and the indexes number the shapes as their list does.
-pub type Catalogue {
-  pub readonly frame: Frame,
-  pub readonly shapes: List<Shape>,
-  pub readonly kinds: List<Kind>,
-  pub readonly areas: MaskIndex,
-  pub readonly borders: MaskIndex,
+// `measures` are the first shape's. For a saltire or an outline, so is `slot` (see Mirrors).
+pub data Batch { measures: [u16; 3] = [0, 0, 0], size: u16 = 0, slot: u16 = 0 }
+
+// Up to sixteen batches of one kind, and the rectangle that each one's shapes lie in. For bands,
+// `lefts` and `rights` are levels (see band_sums.stet).
+pub data Block {
+  kind: Kind,
+  size: Size = 0,
+  batches: [Batch; lane_count] = [Batch {}; lane_count],
+  lefts: Lanes = [0; lane_count],
+  tops: Lanes = [0; lane_count],
+  rights: Lanes = [0; lane_count],
+  bottoms: Lanes = [0; lane_count],
 }
 
-pub fn Catalogue.new(frame: Frame) -> Catalogue {
-  shapes = shapes_for(frame)
-  var areas = MaskIndex(), borders = MaskIndex()
-  for shape in shapes {
-    mask = Mask.of_shape(shape, frame)
-    areas.add(mask)
-    borders.add(mask.border())
-  }
-
-  kinds = shapes.map(shape => Code.of(shape).kind)
-  Catalogue { frame, shapes, kinds, areas, borders }
+pub type Catalogue {
+  pub readonly frame: Frame,
+  pub readonly step: Size,
+  pub readonly shape_count: Size,
+  pub readonly blocks: List<Block>,  // in order of kind
+  pub readonly mirrors: Mirrors,
 }
 
 // How many pixels apart the catalogue's measures are. Every place and size is tried in a small
 // frame, but in a large one that would be millions of shapes.
-pub fn grid_step(frame: Frame) -> Int { max(frame.width, frame.height).ceil_div(40) }
+pub fn grid_step(frame: Frame) -> Size { max(frame.width, frame.height).ceil_div(40) }
 
-// The search settles a tie in favour of the earlier shape, so the plainer ones come first.
-fn shapes_for(frame: Frame) -> List<Shape> {
-  Frame { width, height } = frame
-  step = grid_step(frame)
-  shorter_side = min(width, height)
-  var all = List<Shape>()
-
-  for band in bands(height, step) { all.push(:fess(band)) }
-  for band in bands(width, step) { all.push(:pale(band)) }
-  for outline in outlines(height, step) { all.push(:surround(outline)) }
-  for outline in outlines(height, step) {
-    for thickness in step..=shorter_side / 5 by step { all.push(:bordure(outline, thickness)) }
-  }
-
-  for hand in Hand.all {
-    for band in bands(2 * width, step) { all.push(:bend(hand, band)) }
-  }
-
-  places = squares(frame, step)
-  for square in places {
-    if suits_a_cross(square, frame) { all.push(:cross(square)) }
-  }
-
-  for thickness in 1..=width / 2 { all.push(:saltire(thickness)) }
-  for pitch in Pitch.all {
-    for band in bands(height, step) {
-      all.push(:chevron(pitch, band))
-      all.push(:chevron_reversed(pitch, band))
+pub fn Catalogue.new(frame: Frame) -> Catalogue {
+  var draft = Draft { frame, step: grid_step(frame) }
+  for kind in 0..kind_count {
+    match kind {
+      4 => draft.add_crosses()
+      5 => draft.add_saltires()
+      12 | 13 => draft.add_charges(kind)
+      14..=16 => draft.add_corners(kind)
+      17..=22 => draft.add_outlines(kind)
+      else => draft.add_bands(kind)
     }
   }
 
-  for x in step..width by step {
-    for y in step..height by step {
-      all.push(:quarters(x, y))
-      for hand in Hand.all { all.push(:canton(hand, x, y)) }
+  // On a grid, a saltire may be nudged to be thicker than any that's listed.
+  saltire_count = if draft.step == 1 { frame.width / 2 } else { mirror_counts.full_saltire(frame) }
+  mirrors = Mirrors(frame, draft.rims, saltire_count)
+  for edit block in draft.blocks {
+    if block.kind != 5 { continue }
+    for edit batch in block.batches[..block.size] {
+      batch.slot = u16(mirrors.saltire_slot(batch.measures[0]))
     }
   }
 
-  // Any smaller, and a roundel would be a patch, and a lozenge would be a roundel.
-  for square in places {
-    if square.side >= 2 { all.push(:roundel(square)) }
-    if square.side >= 3 { all.push(:lozenge(square)) }
+  Catalogue {
+    frame,
+    step: draft.step,
+    shape_count: draft.shape_count,
+    blocks: take draft.blocks,
+    mirrors,
+  }
+}
+
+// One of a batch's shapes. A band's end and an outline's shoulder stop at the frame's edge, even if
+// that's off the grid.
+pub fn Catalogue.code(self, kind: Kind, batch: Batch, lane: Size) -> Code {
+  [first, second, third] = batch.measures
+  shift = lane * @step
+  measures: [Int; 3] = match kind {
+    4 | 12..=14 | 16 => [first + shift, second, third]
+    15 => [first - shift, second, 0]
+    5 => [first + lane, 0, 0]
+    17..=22 => [min(first + shift, @frame.height), second, 0]
+    else => [first, min(second + shift, band_sums.length(kind, @frame) - first), 0]
   }
 
-  all
+  Code { kind, measures: [measures[0], measures[1], measures[2]] }
 }
 
-// The grid's marks along a length, with both of its ends.
-fn marks(length: Int, step: Int) -> List<Int> {
-  List.filled_by(length.ceil_div(step), i => i * step) + [length]
-}
-
-fn bands(length: Int, step: Int) -> List<Band> {
-  ends = marks(length, step)
-  var all = List<Band>()
-  for i, start in ends {
-    for end in ends[i + 1..] { all.push(Band { start, thickness: end - start }) }
+// Among shapes of one kind, the search settles a tie in favour of the lower rank.
+pub fn rank(code: Code) -> Int {
+  [first, second, third] = code.measures
+  if shape_codes.measure_count(code.kind) == 3 {
+    (third << 20) + (second << 10) + first
+  } else {
+    (first << 10) + second
   }
-
-  all
 }
 
-fn outlines(height: Int, step: Int) -> List<Outline> {
-  Base.all.flat_map(base => marks(height, step).map(shoulder => Outline { base, shoulder }))
+type Draft {
+  frame: Frame,
+  step: Size,
+  shape_count: Size = 0,
+  blocks: List<Block> = [],
+  rims: List<Rim> = [],
 }
 
-fn squares(frame: Frame, step: Int) -> List<Square> {
-  var all = List<Square>()
-  for side in step..=min(frame.width, frame.height) by step {
-    for top in 0..=frame.height - side by step {
-      for left in 0..=frame.width - side by step { all.push(Square { left, top, side }) }
+// Adds `count` shapes. `describe` gives the measures of a batch and the rectangle that it lies in,
+// from the numbers of its first and last shapes.
+inline fn Draft.add(edit self, kind: Kind, count: Int, describe: fn(Int, Int) -> ([Int; 3], Rect)) {
+  for first in 0..count by lane_count {
+    size = min(count - first, lane_count)
+    (measures, rect) = describe(first, first + size - 1)
+    if not (@blocks.last() is some(last) and last.kind == kind and last.size < lane_count) {
+      @blocks.push(Block { kind })
     }
-  }
 
-  all
+    edit block = @blocks[@blocks.size - 1]
+    at = block.size
+    block.batches[at] = Batch {
+      measures: [u16(measures[0]), u16(measures[1]), u16(measures[2])],
+      size: u16(size),
+      slot: u16(@rims.size + first),
+    }
+
+    (block.lefts[at], block.tops[at]) = (u16(rect.left), u16(rect.top))
+    (block.rights[at], block.bottoms[at]) = (u16(rect.right), u16(rect.bottom))
+    block.size += 1
+    @shape_count += size
+  }
+}
+
+fn whole(frame: Frame) -> Rect {
+  Rect { left: 0, top: 0, right: frame.width, bottom: frame.height }
+}
+
+fn Draft.add_bands(edit self, kind: Kind) {
+  (length, step, frame) = (band_sums.length(kind, @frame), @step, @frame)
+  for start in 0..length by step {
+    @add(
+      kind,
+      (length - start).ceil_div(step),
+      (first, last) => (
+        [start, min((first + 1) * step, length - start), 0],
+        Rect { ..whole(frame), left: start, right: start + (last + 1) * step },
+      ),
+    )
+  }
 }
 
 // A cross's arms meet in the middle half of the frame, and are at most half as thick as the frame.
-fn suits_a_cross(square: Square, frame: Frame) -> Bool {
-  [(square.left, frame.width), (square.top, frame.height)].all(((start, length)) => {
-    2 * square.side <= length and length <= 4 * start + 2 * square.side <= 3 * length
-  })
+fn Draft.add_crosses(edit self) {
+  (step, frame) = (@step, @frame)
+  for side in step..=min(frame.width, frame.height) / 2 by step {
+    left = (frame.width - 2 * side).ceil_div(4).round_up(step)
+    count = ((3 * frame.width - 2 * side) / 4 - left).floor_div(step) + 1
+    highest = (frame.height - 2 * side).ceil_div(4).round_up(step)
+    for top in highest..=(3 * frame.height - 2 * side) / 4 by step {
+      @add(4, count, (first, _) => ([left + first * step, top, side], whole(frame)))
+    }
+  }
 }
 
-test "a small frame has each shape once, at every place and size" {
-  all = shapes_for(Frame { width: 32, height: 36 })
-  expect Set.of(all).size == all.size
-  expect all.count(shape => shape is :fess(_)) == 36 * 37 / 2
-  expect all.count(shape => shape is :roundel(square) and square.side == 5) == 28 * 32
-  expect all.has(:cross(Square { left: 9, top: 16, side: 4 }))
+fn Draft.add_saltires(edit self) {
+  frame = @frame
+  @add(5, frame.width / 2, (first, _) => ([first + 1, 0, 0], whole(frame)))
 }
 
-test "a larger frame has thousands of shapes, and not millions" {
-  side = each(32, 40, 41, 100, 256)
-  expect 5000 < shapes_for(Frame { width: side, height: side }).size < 100_000
+// Any smaller, and a roundel would be a patch, and a lozenge would be a roundel.
+fn Draft.add_charges(edit self, kind: Kind) {
+  (step, frame) = (@step, @frame)
+  smallest = if kind == 12 { 2 } else { 3 }
+  for side in smallest.round_up(step)..=min(frame.width, frame.height) by step {
+    count = (frame.width - side) / step + 1
+    for top in 0..=frame.height - side by step {
+      @add(
+        kind,
+        count,
+        (first, last) => (
+          [first * step, top, side],
+          Rect { left: first * step, top, right: last * step + side, bottom: top + side },
+        ),
+      )
+    }
+  }
 }
 
-test "the indexes number the shapes as the list does" {
-  frame = Frame { width: 9, height: 5 }
-  catalogue = Catalogue(frame)
-  everything = Mask.of_shape(:fess(Band { start: 0, thickness: 5 }), frame)
-  areas = catalogue.areas.overlaps(everything)
-  for i, shape in catalogue.shapes { expect areas[i] == Mask.of_shape(shape, frame).count() }
+// Cantons and quarters. A batch's corner moves to the right, so a sinister canton gets narrower.
+fn Draft.add_corners(edit self, kind: Kind) {
+  (step, frame) = (@step, @frame)
+  count = (frame.width - 1) / step
+  for y in step..frame.height by step {
+    @add(kind, count, (first, last) => {
+      x = if kind == 15 { (count - first) * step } else { (first + 1) * step }
+      rect = match kind {
+        14 => Rect { left: 0, top: 0, right: (last + 1) * step, bottom: y }
+        15 => Rect { left: frame.width - x, top: 0, right: frame.width, bottom: y }
+        else => whole(frame)
+      }
+
+      ([x, y, 0], rect)
+    })
+  }
+}
+
+fn Draft.add_outlines(edit self, kind: Kind) {
+  (step, frame) = (@step, @frame)
+  (thinnest, thickest) = if kind < 20 { (step, min(frame.width, frame.height) / 5) } else { (0, 0) }
+  count = frame.height.ceil_div(step) + 1
+  for thickness in thinnest..=thickest by step {
+    @add(kind, count, (first, _) => ([min(first * step, frame.height), thickness, 0], whole(frame)))
+    for i in 0..count {
+      outline = Outline { base: Base.all[(kind - 17) % 3], shoulder: min(i * step, frame.height) }
+      @rims.push(Rim { outline, thickness })
+    }
+  }
 }

@@ -1,4 +1,4 @@
-import ./catalogues { Catalogue }
+import ./plain_catalogues { Catalogue }
 import ./shapes { Shape }
 
 const shield_frame = Frame { width: 32, height: 36 }

@@ -4,7 +4,7 @@
 // charge. A shape that was really painted shows at its border, where the colour changes. So shapes
 // are weighed mostly by the seams along their borders (see bitmasks.stet).
 import ./bitmasks { Mask, MaskIndex }
-import ./catalogues { Catalogue }
+import ./plain_catalogues { Catalogue }
 import ./colours { Colour }
 import ./pictures { Frame, Line, Picture }
 import ./shape_codes { kind_count }
@@ -169,7 +169,7 @@ fn Remains.best_of_each_kind(
 // A large frame's catalogue is on a grid, so its best shape may be a few pixels out. Most peels are
 // far from most choices, so an earlier answer stands for as long as its fit hasn't changed.
 fn Remains.refined(edit self, choice: Choice, frame: Frame) -> Choice {
-  if catalogues.grid_step(frame) == 1 { return choice }
+  if plain_catalogues.grid_step(frame) == 1 { return choice }
   if @refinements.get(choice) is some(known) and @with_shape(known, known.shape, frame) == known {
     return known
   }
@@ -181,7 +181,7 @@ fn Remains.refined(edit self, choice: Choice, frame: Frame) -> Choice {
 
 // Moves and resizes a shape, by ever smaller strides, for as long as that improves it.
 fn Remains.nudged(self, take choice: Choice, frame: Frame) -> Choice {
-  var stride = catalogues.grid_step(frame) / 2
+  var stride = plain_catalogues.grid_step(frame) / 2
   while stride > 0 {
     start = choice.shape
     for shape in shape_codes.neighbours(start, stride) {

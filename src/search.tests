@@ -77,7 +77,7 @@ test "shapes that are off a large frame's grid are found exactly" {
   ]
 
   made = Stack { frame, field: 0, layers, patches: [] }
-  expect catalogues.grid_step(frame) == 3
+  expect plain_catalogues.grid_step(frame) == 3
   expect stack_of(made.paint()) == made
 }
 

@@ -1,6 +1,6 @@
 // Tries the compressor on many made-up shields.
 import parallel
-import ./catalogues { Catalogue }
+import ./plain_catalogues { Catalogue }
 import ./compressor
 import ./invent
 
