@@ -271,9 +271,20 @@ simd fn CornerSums.count_outside(self, outline: Outline, inset: Measure, paint: 
 // The rest of this file counts one channel of sixteen shapes. The first has the measures given, and
 // each of the others is a step to the right of the last. Those that leave the frame get nonsense.
 
-// The corners of a roundel or a lozenge that's at the top left of the frame.
-pub fn CornerSums.add_stencil(self, side: Measure, is_round: Bool, edit stencil: List<Corners>) {
-  each_rect(Square { left: 0, top: 0, side }, is_round, rect => stencil.push(@corners(rect)))
+// Adds the corners of a roundel or a lozenge at the top left of the frame, and returns its area.
+pub fn CornerSums.add_stencil(
+  self,
+  side: Measure,
+  is_round: Bool,
+  edit stencil: List<Corners>,
+) -> Int {
+  var area = 0
+  each_rect(Square { left: 0, top: 0, side }, is_round, rect => {
+    stencil.push(@corners(rect))
+    area = (rect.right - rect.left) * (rect.bottom - rect.top) - area
+  })
+
+  area
 }
 
 // `left` has to be on the grid.

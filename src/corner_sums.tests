@@ -18,8 +18,8 @@ test "each lane is a step further right" {
   var rng = random.new(step), sums = CornerSums(frame, step, 1)
   scatter = Scatter(edit rng, frame, change => sums.apply(change))
   var roundel = List<Corners>(), lozenge = List<Corners>()
-  sums.add_stencil(7, true, edit roundel)
-  sums.add_stencil(7, false, edit lozenge)
+  expect sums.add_stencil(7, true, edit roundel) == 37
+  expect sums.add_stencil(7, false, edit lozenge) == 25
   first = Square { left: 3, top: 2, side: 7 }
   for k in 0..=13 / step {
     square = Square { ..first, left: 3 + k * step }

@@ -103,7 +103,7 @@ fn Remains.new(picture: Picture, catalogue: Catalogue) -> Remains {
 }
 
 // Whether none of a pixel's eight neighbours has its colour.
-fn is_speck(picture: Picture, x: Line, y: Line) -> Bool {
+pub fn is_speck(picture: Picture, x: Line, y: Line) -> Bool {
   colour = picture.row(y)[x]
   var alike = 0
   for near_y in max(y - 1, 0)..min(y + 2, picture.frame.height) {
