@@ -1,0 +1,141 @@
+// Limits on how well a batch of shapes can score, which hold even after later peels. They let the
+// search pass over most batches without counting anything.
+//
+// A peel only takes things away. So a shape's merit never rises, and its burden falls by no more
+// than the cuts and strays that were taken.
+import masks
+import ./fits { area_weight, edge_weight, least_burden }
+import ./vectors { Lanes, lane_count, lanes_of }
+
+type Scores = [F32; lane_count]
+
+// What's known of a batch's shapes in one or more paints. No shape has more edges or matches than
+// this, or fewer cuts or strays. A lane that has no shape has no matches.
+pub data Estimate {
+  edges: Lanes,
+  cuts: Lanes,
+  strays: Lanes,
+  matches: Lanes,
+  figure_matches: Lanes,  // the same, but only for the paints that aren't the field's
+}
+
+// These are whole numbers below 2^24, so they're exact.
+inline fn Estimate.merit(self, k: Size) -> F32 {
+  area = max(area_weight * i32(@figure_matches[k]), i32(@matches[k]))
+  F32(edge_weight * i32(@edges[k]) + area)
+}
+
+inline fn Estimate.burden(self, k: Size) -> F32 {
+  F32(least_burden + i32(@cuts[k]) + i32(@strays[k]))
+}
+
+const hopeless: u16 = 0xffff
+
+// How many strays a shape would have to lose before it saved coats.
+inline fn Estimate.excess(self, k: Size) -> u16 {
+  if @matches[k] < 2 { hopeless } else { @strays[k].saturating_sub(@matches[k] -% 2) }
+}
+
+// A bit for each shape that may save coats, with a score of at least `bar`.
+pub inline fn Estimate.contenders(self, bar: F32) -> u16 {
+  masks.bitmask_x16(k => @excess(k) == 0) & masks.bitmask_x16(k => @merit(k) >= bar * @burden(k))
+}
+
+// Bounds are rounded to F32s. A bar that's this far below a score allows for that.
+pub fn bar_for(score: F64) -> F32 { F32(score * 0.99999) }
+
+// The bounds for a block's batches, with a lane for each. A batch is stale if a peel has touched it
+// since it was last estimated. No shape in it can score more than its reach over its burden.
+pub type Bounds {
+  stale: u16,
+  bests: Scores,     // the highest score that saves coats, unless it's stale
+  ceilings: Scores,  // the highest score that any peels could lead to
+  reaches: Scores,
+  burdens: Lanes,
+  strays: Lanes,  // how much of the burden strays can account for
+  excesses: Lanes,
+}
+
+// Nothing is known at first of the block's `size` batches.
+pub fn Bounds.new(size: Size) -> Bounds {
+  var ceilings = [F32(0); lane_count]
+  ceilings[..size].fill(F32.infinity())
+  zeros = [u16(0); lane_count]
+  Bounds {
+    stale: u16((1 << size) - 1),
+    bests: ceilings,
+    ceilings,
+    reaches: ceilings,
+    burdens: zeros,
+    strays: zeros,
+    excesses: zeros,
+  }
+}
+
+pub inline fn Bounds.record(edit self, lane: Size, estimate: Estimate) {
+  excesses = lanes_of(k => estimate.excess(k))
+  var merits = [F32(0); lane_count], scores = copy merits, saving = copy merits
+  for k in 0..lane_count {
+    merits[k] = if estimate.matches[k] < 2 { 0.0 } else { estimate.merit(k) }
+    scores[k] = merits[k] / estimate.burden(k)
+    saving[k] = if excesses[k] == 0 { scores[k] } else { 0.0 }
+  }
+
+  var burden = u16.max_value(), strays: u16 = 0, excess = hopeless
+  for k in 0..lane_count {
+    its_burden = estimate.cuts[k].saturating_add(estimate.strays[k]).saturating_add(least_burden)
+    burden = min(burden, if estimate.matches[k] < 2 { hopeless } else { its_burden })
+    strays = max(strays, if estimate.matches[k] < 2 { 0 } else { estimate.strays[k] })
+    excess = min(excess, excesses[k])
+  }
+
+  @stale &= ~(u16(1) << lane)
+  @bests[lane] = highest(saving)
+  @ceilings[lane] = highest(merits) / F32(least_burden)
+  @reaches[lane] = highest(scores) * F32(i32(burden))
+  (@burdens[lane], @strays[lane], @excesses[lane]) = (burden, strays, excess)
+}
+
+// Scores aren't negative, so their bits are in the same order as they are.
+inline fn highest(scores: Scores) -> F32 {
+  var bits: u32 = 0
+  for k in 0..lane_count { bits = max(bits, scores[k].bits()) }
+  F32.from_bits(bits)
+}
+
+const lane_bits: Lanes = lanes_of(k => u16(1) << k)
+
+// Allows for a peel that may have taken this many cuts and strays from each batch in `touched`.
+pub inline fn Bounds.loosen(edit self, touched: u16, cuts: u16, strays: u16) {
+  @stale |= touched
+  lost_cuts = lanes_of(k => if touched & lane_bits[k] != 0 { cuts } else { 0 })
+  lost_strays = lanes_of(k => if touched & lane_bits[k] != 0 { strays } else { 0 })
+  @burdens = lanes_of(k => {
+    @burdens[k].saturating_sub(lost_cuts[k]).saturating_sub(min(lost_strays[k], @strays[k]))
+  })
+
+  @strays = lanes_of(k => @strays[k].saturating_sub(lost_strays[k]))
+  @excesses = lanes_of(k => @excesses[k].saturating_sub(lost_strays[k]))
+}
+
+// Allows for a paint that's no longer the field's.
+pub fn Bounds.reweigh(edit self) {
+  for k in 0..lane_count {
+    @bests[k] *= F32(area_weight)
+    @ceilings[k] *= F32(area_weight)
+    @reaches[k] *= F32(area_weight)
+  }
+}
+
+// A bit for each stale batch that may have a shape that saves coats and reaches the bar.
+pub inline fn Bounds.stale_contenders(self, bar: F32) -> u16 {
+  candidates = @stale & masks.bitmask_x16(k => @excesses[k] == 0)
+  if candidates == 0 { return 0 }
+  candidates
+    & masks.bitmask_x16(k => (@ceilings[k] >= bar) & (@reaches[k] >= bar * F32(i32(@burdens[k]))))
+}
+
+// The same for the other batches.
+pub inline fn Bounds.fresh_contenders(self, bar: F32) -> u16 {
+  ~@stale & masks.bitmask_x16(k => @bests[k] >= bar)
+}

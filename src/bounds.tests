@@ -1,0 +1,55 @@
+import random { Rng }
+import ./fits { Fit }
+
+fn any_count(edit rng: Rng) -> u16 { u16(rng.below([4, 30, 1000, 65_536][rng.below(4)])) }
+
+fn any_fits(edit rng: Rng) -> List<Fit> {
+  is_field = rng.chance(0.5)
+  List.filled_by(rng.between(1, lane_count), _ => {
+    (matches, strays) = (any_count(edit rng), any_count(edit rng))
+    (edges, cuts) = (any_count(edit rng) / 16, any_count(edit rng) / 16)
+    Fit { matches, strays, edges, cuts, is_field }
+  })
+}
+
+fn estimate_of(batch: [Fit]) -> Estimate {
+  Estimate {
+    edges: lanes_of(k => batch.get(k)?.edges else 9),
+    cuts: lanes_of(k => batch.get(k)?.cuts else 0),
+    strays: lanes_of(k => batch.get(k)?.strays else 0),
+    matches: lanes_of(k => batch.get(k)?.matches else 0),
+    figure_matches: lanes_of(k => if batch[0].is_field { 0 } else { batch.get(k)?.matches else 0 }),
+  }
+}
+
+test "a fresh batch contends just if one of its shapes does" (seed: u32) {
+  var rng = random.new(seed), bounds = Bounds(5)
+  batch = any_fits(edit rng)
+  bounds.record(3, estimate_of(batch))
+  best = batch.filter(fit => fit.saves_coats()).map(fit => fit.score()).max() else 0.0
+  if best > 0.0 {
+    expect bounds.fresh_contenders(bar_for(best)) == 0b1000
+    expect estimate_of(batch).contenders(bar_for(best)) != 0
+  }
+
+  too_high = F32(best * 1.001 + 0.0001)
+  expect bounds.fresh_contenders(too_high) == 0 and estimate_of(batch).contenders(too_high) == 0
+  expect bounds.stale_contenders(too_high) == 0b1_0111
+}
+
+test "whatever the peels take, no shape that could win is passed over" (seed: u32) {
+  var rng = random.new(seed), bounds = Bounds(1), batch = any_fits(edit rng)
+  bounds.record(0, estimate_of(batch))
+  for _ in 0..4 {
+    (cuts, strays) = (any_count(edit rng), any_count(edit rng))
+    bounds.loosen(1, cuts, strays)
+    stops_being_field = batch[0].is_field and rng.chance(0.3)
+    if stops_being_field { bounds.reweigh() }
+    for edit fit in batch {
+      fit.cuts = fit.cuts.saturating_sub(cuts)
+      fit.strays = fit.strays.saturating_sub(strays)
+      if stops_being_field { fit.is_field = false }
+      if fit.saves_coats() { expect bounds.stale_contenders(bar_for(fit.score())) == 1 }
+    }
+  }
+}

@@ -1,0 +1,38 @@
+// How the search judges a shape.
+import ./channels { Counts, Paint }
+import ./shape_codes { Code }
+
+// How well a shape in one colour suits what remains of the picture.
+pub data Fit {
+  matches: u16,    // its pixels of that colour
+  strays: u16,     // its other pixels, which have to come off first as patches
+  edges: u16,      // the seams on its border where the colour changes
+  cuts: u16,       // the seams on its border where it doesn't
+  is_field: Bool,  // whether that colour is the field's
+}
+
+pub data Choice { code: Code, paint: Paint, fit: Fit }
+
+pub fn Fit.of(counts: Counts, is_field: Bool) -> Fit {
+  Counts { matches, pixels, edges, cuts } = counts
+  Fit { matches, strays: pixels -% matches, edges, cuts, is_field }
+}
+
+// A layer is one coat, and each stray is another. Together they have to beat patching the matches.
+pub fn Fit.saves_coats(self) -> Bool { 1 + Int(@strays) < @matches }
+
+// The weights come from trials on made-up shields, where halving or doubling one changed little.
+// Area in the field's colour counts for less, since the field may well paint it for nothing.
+pub const edge_weight = 64
+pub const area_weight = 4
+pub const least_burden = 4
+
+// A score is a merit divided by a burden.
+pub fn Fit.score(self) -> F64 {
+  merit = edge_weight * Int(@edges) + (if @is_field { 1 } else { area_weight }) * Int(@matches)
+  F64(merit) / F64(least_burden + Int(@cuts) + @strays)
+}
+
+// A shape that saves coats has fewer strays than matches, and at most four cuts for each pixel. So
+// its score is higher than this.
+pub const lowest_score: F32 = 0.1
