@@ -204,15 +204,18 @@ inline fn BandSums.sum_up(edit self, family: Family, sum_at: Size, noted: Noted,
 }
 
 // The seams that have one end in a band and one outside it. The sums are those at its start and its
-// end, and at one rise below each. None of them has wrapped.
-inline fn crossings(start: u16, below_start: u16, end: u16, below_end: u16) -> u16 {
-  end -% below_start -% (max(below_end, start) - min(below_end, start))
+// end, and at one rise below each. A seam that rises more than 1 can leap a thin band, and then the
+// middle two sums change places. Only the sums for a rise of 1 have enough seams to wrap.
+inline fn crossings(rise: Size, start: u16, below_start: u16, end: u16, below_end: u16) -> u16 {
+  is_leapt = (rise > 1) & (below_end < start)
+  end -% below_start -% (if is_leapt { start -% below_end } else { below_end -% start })
 }
 
 // Counts one band, which may run past the last level.
 pub inline fn BandSums.count(self, kind: Kind, channel: Channel, start: Size, end: Size) -> u16 {
   family = @families[kind]
   (low, high) = (family.depth + min(start, family.length), family.depth + min(end, family.length))
+  if low == high { return 0 }
   if not channels.is_of_seams(channel) {
     at = family.sum_at(channel, 0)
     return @cells[at + high] -% @cells[at + low]
@@ -222,6 +225,7 @@ pub inline fn BandSums.count(self, kind: Kind, channel: Channel, start: Size, en
   for place in 0..family.rise_count {
     (at, rise) = (family.sum_at(channel, place), family.rises[place])
     count += crossings(
+      rise,
       @cells[at + low],
       @cells[at + low - rise],
       @cells[at + high],
@@ -255,7 +259,7 @@ pub inline fn BandSums.count_lanes(
     (first, below_first) = (@cells[at + start], @cells[at + start - rise])
     ends = @gather(at, end, step, family.length)
     below_ends = @gather(at - rise, end, step, family.length)
-    counts = lanes_of(k => counts[k] +% crossings(first, below_first, ends[k], below_ends[k]))
+    counts = lanes_of(k => counts[k] +% crossings(rise, first, below_first, ends[k], below_ends[k]))
   }
 
   counts

@@ -60,3 +60,17 @@ test "a rectangle's levels are those of the bands that meet it" (blots: Blots) {
     }
   }
 }
+
+test "a band is counted exactly where the sums of seams wrap" {
+  frame = Frame { width: 256, height: 256 }
+  var sums = BandSums(frame, 0)
+  for part in [Part.seam_beside, Part.seam_below] {
+    (width, height) = if part is :seam_beside { (255, 256) } else { (256, 255) }
+    runs = List.filled_by(height, y => Run { y: u16(y), start: 0, end: u16(width) })
+    sums.apply(Change { channel: channels.cuts, part, runs, sign: channels.gain }, [])
+  }
+
+  // Each side of this bend is a staircase, of 199 steps and of 212.
+  expect sums.count(2, channels.cuts, 200, 300) == 2 * 199 + 2 * 212
+  expect sums.count_lanes(2, channels.cuts, 200, 300, 7)[0] == 2 * 199 + 2 * 212
+}

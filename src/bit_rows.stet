@@ -6,7 +6,7 @@ import ./shapes { Shape, Span }
 
 // The leftmost pixel of a word is its lowest bit. There's a spare row of zeros at the bottom, so
 // that every word of the picture has one after it and one below it.
-pub type Mask { words_across: Size, words: List<u64> }
+pub type Mask { words_across: Size, pub readonly words: List<u64> }
 
 // A seam lies between two neighbouring pixels. In a mask or a run, a pixel can stand for itself,
 // for the seam on its right or for the seam below it.
@@ -27,7 +27,7 @@ pub fn Mask.of_shape(shape: Shape, frame: Frame) -> Mask {
 }
 
 // Visits the words of a shape's mask that aren't zero.
-inline fn each_word(shape: Shape, frame: Frame, visit: fn(Size, u64)) {
+pub inline fn each_word(shape: Shape, frame: Frame, visit: fn(Size, u64)) {
   words_across = frame.width.ceil_div(64)
   rows = shape.rows(frame)
   for y in rows.start..rows.end {

@@ -1,4 +1,4 @@
-import ./plain_catalogues
+import ./plain/catalogues as plain_catalogues
 import ./samples { Blots }
 
 fn Catalogue.codes(self) -> List<Code> {

@@ -1,5 +1,5 @@
 // The whole way from a picture to a saved stack.
-import ./plain_catalogues { Catalogue }
+import ./catalogues { Catalogue }
 import ./pictures { Picture }
 import ./search
 import ./stack_file

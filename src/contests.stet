@@ -130,7 +130,7 @@ inline fn batches_meeting(block: Block, rect: Rect) -> u16 {
 // can have a better one. Otherwise the contest is open to all.
 fn Bracket.review_leader(edit self, scene: Scene, number: Size) {
   edit contest = @contests[number]
-  contest.is_running = true
+  contest.is_running = scene.remains.has_layers_for(contest.paints)
   old_leader = contest.leader else return
   place = contest.leader_place
   if not contest.is_open and (@touched[place.block] >> place.lane) & 1 == 0 { return }

@@ -3,7 +3,7 @@
 import cli
 import io
 import system
-import ./plain_catalogues { Catalogue }
+import ./catalogues { Catalogue }
 import ./compressor
 import ./formats { Format }
 import ./invent

@@ -1,4 +1,4 @@
-import ./plain_catalogues { Catalogue }
+import ./plain/catalogues { Catalogue }
 import ./shapes { Shape }
 
 const shield_frame = Frame { width: 32, height: 36 }

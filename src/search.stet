@@ -2,227 +2,97 @@
 //
 // Taking the largest shape of one colour works badly, as it carves up the background around each
 // charge. A shape that was really painted shows at its border, where the colour changes. So shapes
-// are weighed mostly by the seams along their borders (see bitmasks.stet).
-import ./bitmasks { Mask, MaskIndex }
-import ./plain_catalogues { Catalogue }
-import ./colours { Colour }
-import ./pictures { Frame, Line, Picture }
+// are weighed mostly by the seams along their borders (see bit_rows.stet).
+import ./catalogues { Catalogue }
+import ./channels { Paint }
+import ./contests { Bracket, Scene }
+import ./fits { Choice }
+import ./nudges { Refiner }
+import ./pictures { Picture, Rect }
+import ./remains { Loss, Remains }
 import ./shape_codes { kind_count }
-import ./shapes { Shape }
+import ./shapes { Span }
 import ./stacks { Layer, Stack }
+import ./tallies { Tallies }
 import ./tidy
-
-// Layers are only sought in this many of the commonest colours. Any others are left to patches.
-const max_layer_colours = 16
 
 pub fn find_stack(picture: Picture, catalogue: Catalogue) -> Stack {
   require catalogue.frame == picture.frame
 
-  claim result.paint() == picture
+  tested claim result.paint() == picture
 
-  var remains = Remains(picture, catalogue), layers = List<Layer>()
-  while remains.best_choice(catalogue) is some(choice) {
-    layers.push(Layer { shape: choice.shape, colour: remains.paints[choice.paint].colour })
-    remains.peel(choice.shape, catalogue)
-  }
-
-  layers.reverse()
-  field = remains.field()
+  var remains = Remains(picture)
+  layers = peel_layers(edit remains, catalogue).reversed()
+  (field, commonest) = (remains.colours[remains.field()], remains.colours[0])
   peeled = stacks.mend(picture, field, tidy.without_idle_layers(picture, field, layers))
 
   // In noise, the peeling can end on a field that does worse than the commonest colour alone.
-  bare = stacks.mend(picture, remains.paints[0].colour, [])
-  if peeled.depth() < bare.depth() { peeled } else { bare }
+  bare_depth = 1 + picture.pixels.count(pixel => pixel != commonest)
+  if peeled.depth() < bare_depth { peeled } else { stacks.mend(picture, commonest, []) }
 }
 
-// How well a shape in one colour suits what remains of the picture.
-data Fit {
-  matches: Int,    // its pixels of that colour
-  strays: Int,     // its other pixels, which have to come off first as patches
-  edges: Int,      // the seams on its border where the colour changes
-  cuts: Int,       // the seams on its border where it doesn't
-  is_field: Bool,  // whether that colour is the field's
+// Returns the layers from the top down.
+fn peel_layers(edit remains: Remains, catalogue: Catalogue) -> List<Layer> {
+  var layers = List<Layer>()
+  if remains.is_finished() { return layers }
+
+  var tallies = Tallies(remains, catalogue), heats = heats_for(catalogue, tallies.paint_count)
+  var last_peel: Peel? = none
+  loop {
+    scene = Scene { catalogue, remains, tallies, field: remains.field() }
+    for edit heat in heats { heat.run(scene, last_peel) }
+
+    var best: Choice? = none
+    for heat in heats { keep_better(edit best, heat.best) }
+    choice = best else return layers
+    layers.push(Layer { shape: choice.code.shape(), colour: remains.colours[choice.paint] })
+    old_field = scene.field
+    last_peel = Peel { loss: remains.peel(choice.code.shape()), old_field }
+    if remains.is_finished() { return layers }
+    tallies.catch_up(remains, catalogue)
+  }
 }
 
-// A layer is one coat, and each stray is another. Together they have to beat patching the matches.
-fn saves_coats(matches: Int, strays: Int) -> Bool { 1 + strays < matches }
+data Peel { loss: Loss, old_field: Paint }
 
-// The weights come from trials on made-up shields, where halving or doubling one changed little.
-// Area in the field's colour counts for less, since the field may well paint it for nothing.
-fn Fit.score(self) -> F64 {
-  area_weight = if @is_field { 1 } else { 4 }
-  F64(64 * @edges + area_weight * @matches) / F64(4 + @cuts + @strays)
+// A part of the catalogue, and the best that it has to offer.
+type Heat {
+  bracket: Bracket,
+  refiners: List<Refiner>,  // one for each contest, if the catalogue is on a grid
+  best: Choice? = none,
 }
 
-// `paint` is a place in the Remains' paints.
-data Choice { shape: Shape, paint: Size, fit: Fit }
+// A small frame needs just the best shape of all. On a grid, the best of each kind in each paint is
+// nudged into place before they're compared, so each of those takes a contest.
+fn heats_for(catalogue: Catalogue, paint_count: Size) -> List<Heat> {
+  blocks = catalogue.blocks
+  if catalogue.step == 1 {
+    all_paints = Span { start: 0, end: paint_count }
+    bracket = Bracket(catalogue, Span { start: 0, end: blocks.size }, [all_paints])
+    return [Heat { bracket, refiners: [] }]
+  }
 
-// What's left of a picture as layers come off it. A pixel that has been peeled is a wildcard, so
-// neither it nor its seams are in any of the masks.
-type Remains {
-  paints: List<Paint>,  // commonest first
-  pixels: Tally,
-  edges: Tally,   // the seams between two colours
-  smooth: Tally,  // the seams within one
-  refinements: Map<Choice, Choice> = Map(),
-}
-
-type Paint { colour: Colour, pixels: Tally }
-
-// A mask, and how much of it each shape in the catalogue overlaps.
-type Tally { mask: Mask, overlaps: List<i32> }
-
-fn Tally.new(take mask: Mask, index: MaskIndex) -> Tally {
-  Tally { overlaps: index.overlaps(mask), mask }
-}
-
-fn Tally.remove(edit self, lost: Mask, index: MaskIndex) {
-  index.deduct(edit @overlaps, @mask.remove(lost))
-}
-
-// Specks come off first, or shapes would bend to avoid them, and they'd still need their patches.
-fn Remains.new(picture: Picture, catalogue: Catalogue) -> Remains {
-  specks = Mask.of_pixels(picture.frame, (x, y) => is_speck(picture, x, y))
-  paints = commonest_colours(picture).map(colour => {
-    var mask = Mask.of_colour(picture, colour)
-    mask.remove(specks)
-    Paint { colour, pixels: Tally(mask, catalogue.areas) }
+  paints = List.filled_by(paint_count, paint => Span { start: paint, end: paint + 1 })
+  List.filled_by(kind_count, kind => {
+    start = blocks.partition_point(block => block.kind < kind)
+    end = blocks.partition_point(block => block.kind <= kind)
+    Heat {
+      bracket: Bracket(catalogue, Span { start, end }, paints),
+      refiners: List.filled_by(paint_count, _ => Refiner()),
+    }
   })
+}
 
-  var everything = Mask.of_pixels(picture.frame, (_, _) => true)
-  everything.remove(specks)
-  var edges = everything.inner_seams(), smooth = everything.inner_seams()
-  for paint in paints { edges.remove(paint.pixels.mask.inner_seams()) }
-  smooth.remove(edges)
-  Remains {
-    paints,
-    pixels: Tally(everything, catalogue.areas),
-    edges: Tally(edges, catalogue.borders),
-    smooth: Tally(smooth, catalogue.borders),
+fn Heat.run(edit self, scene: Scene, last_peel: Peel?) {
+  if last_peel is some(peel) { @bracket.take_loss(scene, peel.loss, peel.old_field) }
+  @bracket.decide(scene)
+  @best = if @refiners.is_empty() { @bracket.winner(0) } else { none }
+  changed = last_peel?.loss.rect else Rect { left: 0, top: 0, right: 1, bottom: 1 }
+  for contest, edit refiner in @refiners {
+    keep_better(edit @best, refiner.refine(@bracket.winner(contest), scene, changed))
   }
 }
 
-// Whether none of a pixel's eight neighbours has its colour.
-pub fn is_speck(picture: Picture, x: Line, y: Line) -> Bool {
-  colour = picture.row(y)[x]
-  var alike = 0
-  for near_y in max(y - 1, 0)..min(y + 2, picture.frame.height) {
-    near = picture.row(near_y)[max(x - 1, 0)..min(x + 2, picture.frame.width)]
-    alike += near.count(pixel => pixel == colour)
-  }
-
-  alike == 1
-}
-
-fn commonest_colours(picture: Picture) -> List<Colour> {
-  var counts = Map<Colour, Int>()
-  for colour in picture.pixels { counts.increment(colour) }
-  ranked = counts.entry_list().sorted_by(entry => -entry.value)
-  ranked.first_items(max_layer_colours).map(entry => entry.key)
-}
-
-// The colour that the field would have if the peeling stopped now.
-fn Remains.field(self) -> Colour {
-  commonest = @paints.max_by(paint => paint.pixels.mask.count())
-    else panic("a picture has at least one pixel")
-  commonest.colour
-}
-
-// Returns none when the field and patches should do the rest.
-fn Remains.best_choice(edit self, catalogue: Catalogue) -> Choice? {
-  field = @field()
-  if not @paints.any(paint => paint.colour != field and paint.is_worth_a_layer()) { return none }
-
-  var choices = List<Choice>()
-  for paint in 0..@paints.size {
-    if not @paints[paint].is_worth_a_layer() { continue }
-    for choice in @best_of_each_kind(paint, @paints[paint].colour == field, catalogue) {
-      choices.push(@refined(choice, catalogue.frame))
-    }
-  }
-
-  choices.max_by(choice => choice.fit.score())
-}
-
-// Weighs every shape in the catalogue in one colour.
-fn Remains.best_of_each_kind(
-  self,
-  paint: Size,
-  is_field: Bool,
-  catalogue: Catalogue,
-) -> List<Choice> {
-  var best: [Choice?; kind_count] = [none; kind_count], scores = [0.0; kind_count]
-  for i, matches in @paints[paint].pixels.overlaps {
-    strays = Int(@pixels.overlaps[i]) - matches
-    if not saves_coats(matches, strays) { continue }
-    fit = Fit { matches, strays, edges: @edges.overlaps[i], cuts: @smooth.overlaps[i], is_field }
-    kind = catalogue.kinds[i]
-    if fit.score() > scores[kind] {
-      scores[kind] = fit.score()
-      best[kind] = Choice { shape: catalogue.shapes[i], paint, fit }
-    }
-  }
-
-  best.filter_map(choice => choice)
-}
-
-// A large frame's catalogue is on a grid, so its best shape may be a few pixels out. Most peels are
-// far from most choices, so an earlier answer stands for as long as its fit hasn't changed.
-fn Remains.refined(edit self, choice: Choice, frame: Frame) -> Choice {
-  if plain_catalogues.grid_step(frame) == 1 { return choice }
-  if @refinements.get(choice) is some(known) and @with_shape(known, known.shape, frame) == known {
-    return known
-  }
-
-  better = @nudged(choice, frame)
-  @refinements[choice] = better
-  better
-}
-
-// Moves and resizes a shape, by ever smaller strides, for as long as that improves it.
-fn Remains.nudged(self, take choice: Choice, frame: Frame) -> Choice {
-  var stride = plain_catalogues.grid_step(frame) / 2
-  while stride > 0 {
-    start = choice.shape
-    for shape in shape_codes.neighbours(start, stride) {
-      other = @with_shape(choice, shape, frame)
-      fit = other.fit
-      if saves_coats(fit.matches, fit.strays) and fit.score() > choice.fit.score() {
-        choice = other
-      }
-    }
-
-    if choice.shape == start { stride -= 1 }
-  }
-
-  choice
-}
-
-// Weighs a shape, which needn't be in the catalogue, in the same colour as the choice.
-fn Remains.with_shape(self, choice: Choice, shape: Shape, frame: Frame) -> Choice {
-  mask = Mask.of_shape(shape, frame)
-  border = mask.border()
-  matches = mask.count_shared(@paints[choice.paint].pixels.mask)
-  fit = Fit {
-    matches,
-    strays: mask.count_shared(@pixels.mask) - matches,
-    edges: border.count_shared(@edges.mask),
-    cuts: border.count_shared(@smooth.mask),
-    is_field: choice.fit.is_field,
-  }
-
-  Choice { shape, paint: choice.paint, fit }
-}
-
-fn Paint.is_worth_a_layer(self) -> Bool { saves_coats(@pixels.mask.count(), 0) }
-
-// Turns the shape's pixels into wildcards, strays and all. `stacks.mend` finds the strays again.
-fn Remains.peel(edit self, shape: Shape, catalogue: Catalogue) {
-  mask = Mask.of_shape(shape, catalogue.frame)
-  @pixels.remove(mask, catalogue.areas)
-  for edit paint in @paints { paint.pixels.remove(mask, catalogue.areas) }
-
-  seams = mask.touched_seams()
-  @edges.remove(seams, catalogue.borders)
-  @smooth.remove(seams, catalogue.borders)
+fn keep_better(edit best: Choice?, other: Choice?) {
+  if other is some(choice) and contests.beats(choice, best) { best = choice }
 }

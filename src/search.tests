@@ -1,7 +1,10 @@
 import ./colours { Tincture }
 import ./invent
 import ./letters
-import ./samples { Noise }
+import ./pictures { Frame }
+import ./plain/catalogues as plain_catalogues
+import ./plain/search as plain_search
+import ./samples { Blots, Noise }
 import ./shapes { Band, Square }
 
 fn stack_of(picture: Picture) -> Stack { find_stack(picture, Catalogue(picture.frame)) }
@@ -77,55 +80,19 @@ test "shapes that are off a large frame's grid are found exactly" {
   ]
 
   made = Stack { frame, field: 0, layers, patches: [] }
-  expect plain_catalogues.grid_step(frame) == 3
+  expect catalogues.grid_step(frame) == 3
   expect stack_of(made.paint()) == made
 }
 
-fn is_wild(picture: Picture, peeled: [Shape], x: Line, y: Line) -> Bool {
-  is_speck(picture, x, y) or peeled.any(shape => shape.covers(picture.frame, x, y))
+fn plain_stack_of(picture: Picture) -> Stack {
+  plain_search.find_stack(picture, plain_catalogues.Catalogue(picture.frame))
 }
 
-// Works out a fit a pixel at a time, with no masks.
-fn plain_fit(picture: Picture, peeled: [Shape], shape: Shape, colour: Colour) -> Fit {
-  frame = picture.frame
-  var fit = Fit { matches: 0, strays: 0, edges: 0, cuts: 0, is_field: false }
-  for at, pixel in picture.pixels {
-    (x, y) = (at % frame.width, at / frame.width)
-    if is_wild(picture, peeled, x, y) { continue }
-    is_inside = shape.covers(frame, x, y)
-    if is_inside {
-      if pixel == colour { fit.matches += 1 } else { fit.strays += 1 }
-    }
-
-    for (next_x, next_y) in [(x + 1, y), (x, y + 1)] {
-      if next_x == frame.width or next_y == frame.height { continue }
-      if is_wild(picture, peeled, next_x, next_y) { continue }
-      if shape.covers(frame, next_x, next_y) == is_inside { continue }
-      if picture.row(next_y)[next_x] == pixel { fit.cuts += 1 } else { fit.edges += 1 }
-    }
-  }
-
-  fit
+test "the stack is the one that the plain search finds" (blots: Blots) {
+  set_time_limit(120s)
+  expect stack_of(blots.picture()) == plain_stack_of(blots.picture())
 }
 
-test "after any peels, the tallies match a count by pixels" (
-  noise: Noise,
-  peeled: [Shape; 2],
-  pick: u16,
-) {
-  picture = noise.picture()
-  catalogue = Catalogue(picture.frame)
-  var remains = Remains(picture, catalogue)
-  for shape in peeled { remains.peel(shape, catalogue) }
-
-  i = Int(pick) * 101 % catalogue.shapes.size
-  for place, paint in remains.paints {
-    fit = plain_fit(picture, peeled, catalogue.shapes[i], paint.colour)
-    expect paint.pixels.overlaps[i] == fit.matches
-    expect remains.pixels.overlaps[i] == fit.matches + fit.strays
-    expect remains.edges.overlaps[i] == fit.edges and remains.smooth.overlaps[i] == fit.cuts
-
-    choice = Choice { shape: catalogue.shapes[i], paint: place, fit }
-    expect remains.with_shape(choice, choice.shape, picture.frame) == choice
-  }
+test "so it is for noise" (noise: Noise) {
+  expect stack_of(noise.picture()) == plain_stack_of(noise.picture())
 }

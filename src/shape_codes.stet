@@ -62,33 +62,6 @@ pub fn Code.shape(self) -> Shape {
   }
 }
 
-// The shapes of the same kind whose measures are a stride away. The last measure is a size, and may
-// change by two strides, so that a shape can grow or shrink about its centre.
-pub fn neighbours(shape: Shape, stride: Int) -> List<Shape> {
-  var codes: List<Code> = [Code.of(shape)]
-  count = measure_count(codes[0].kind)
-  for i in 0..count {
-    reach = if i == count - 1 { 2 } else { 1 }
-    var moved = List<Code>()
-    for code in codes {
-      for strides in -reach..=reach {
-        var next = code
-        next.measures[i] = Measure.of(code.measures[i] + strides * stride) else continue
-        moved.push(next)
-      }
-    }
-
-    codes = moved
-  }
-
-  codes.map(code => code.shape()).filter(other => other != shape)
-}
-
-test "a neighbour's measures stay in range" {
-  expect neighbours(:saltire(3), 2) == [:saltire(1), :saltire(5), :saltire(7)]
-  expect neighbours(:roundel(Square { left: 5, top: 5, side: 5 }), 1).size == 3 * 3 * 5 - 1
-}
-
 test "each kind uses just as many measures as it says" {
   kind = each(0..kind_count)
   code = Code.of(Code(kind, 7, 8, 9).shape())

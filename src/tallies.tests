@@ -2,7 +2,7 @@ import random
 import ./colours { Colour }
 import ./pictures { Line, Picture }
 import ./samples { Blots }
-import ./search
+import ./plain/search
 import ./shapes { Shape }
 
 // Works out a shape's counts a pixel at a time, with no masks.

@@ -1,5 +1,5 @@
 // A layer can look worthwhile when it's peeled, and turn out to repeat what lies under it.
-import ./bitmasks { Mask }
+import ./bit_rows { Mask }
 import ./colours { Colour }
 import ./pictures { Frame, Picture }
 import ./stacks { Layer }
@@ -10,38 +10,66 @@ pub fn without_idle_layers(
   field: Colour,
   take layers: List<Layer>,
 ) -> List<Layer> {
+  if layers.is_empty() { return layers }
+  var by_colour = Map<Colour, Mask>()
+  for colour in layers.map(layer => layer.colour) + [field] {
+    _ = by_colour.get_or_insert_by(colour, () => Mask.of_colour(picture, colour))
+  }
+
   loop {
-    kept = sweep(picture, field, layers)
+    kept = sweep(picture.frame, by_colour, field, layers)
     if kept.size == layers.size { return kept }
     layers = kept
   }
 }
 
 // Judges each layer from the bottom up, against those that have been kept below it.
-fn sweep(picture: Picture, field: Colour, layers: [Layer]) -> List<Layer> {
-  var by_colour = Map<Colour, Mask>(), kept = List<Layer>()
-  var correct = Mask.of_colour(picture, field)
-  for i, visible in visible_parts(picture.frame, layers) {
-    layer = layers[i]
-    wanted = by_colour.get_or_insert_by(layer.colour, () => Mask.of_colour(picture, layer.colour))
-    patches_saved = visible.count_shared(wanted) - visible.count_shared(correct)
-    if patches_saved < 2 { continue }
+simd fn sweep(
+  frame: Frame,
+  by_colour: Map<Colour, Mask>,
+  field: Colour,
+  layers: [Layer],
+) -> List<Layer> {
+  var correct = copy words_of(by_colour, field), kept = List<Layer>()
+  var visible = visible_parts(frame, layers, correct.size)
+  for number, layer in layers {
+    wanted = words_of(by_colour, layer.colour)
+    var patches_saved = 0
+    while visible.last() is some(Part { layer: owner, at, bits }) and owner == number {
+      patches_saved += (bits & wanted[at]).count_ones() - (bits & correct[at]).count_ones()
+      _ = visible.pop()
+    }
 
+    if patches_saved < 2 { continue }
     kept.push(layer)
-    painted = Mask.of_shape(layer.shape, picture.frame)
-    correct.remove(painted)
-    correct.add(painted.shared_with(wanted))
+    bit_rows.each_word(layer.shape, frame, (at, bits) => {
+      correct[at] = (correct[at] & ~bits) | (wanted[at] & bits)
+    })
   }
 
   kept
 }
 
-// The pixels of each layer that no later one hides.
-fn visible_parts(frame: Frame, layers: [Layer]) -> List<Mask> {
-  var parts = layers.map(layer => Mask.of_shape(layer.shape, frame)), hidden = Mask.empty(frame)
-  for i in reverse 0..parts.size {
-    parts[i].remove(hidden)
-    hidden.add(parts[i])
+fn words_of(by_colour: Map<Colour, Mask>, colour: Colour) -> [u64] {
+  mask = by_colour.get(colour) else panic("each colour in the stack has a mask")
+  mask.words
+}
+
+// Some of a layer's pixels, in one word of a mask.
+data Part { layer: u32, at: u32, bits: u64 }
+
+// The pixels of each layer that no later one hides, from the top layer down.
+fn visible_parts(frame: Frame, layers: [Layer], word_count: Size) -> List<Part> {
+  var parts = List<Part>(), hidden = List.filled(word_count, u64(0))
+  for number, layer in reverse layers {
+    bit_rows.each_word(layer.shape, frame, (at, bits) => {
+      shown = bits & ~hidden[at]
+      if shown != 0 {
+        parts.push(Part { layer: u32(number), at: u32(at), bits: shown })
+      }
+
+      hidden[at] |= bits
+    })
   }
 
   parts

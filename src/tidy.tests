@@ -1,5 +1,6 @@
 import ./colours { Tincture }
 import ./letters
+import ./plain/tidy as plain_tidy
 import ./samples { Noise }
 import ./shapes { Band, Square }
 
@@ -32,6 +33,7 @@ test "the stack gets no longer, and would without any layer that's kept" (
   picture = noise.picture()
   layers = spots.map(spot => spot.layer())
   kept = without_idle_layers(picture, Tincture.gules.colour, layers)
+  expect kept == plain_tidy.without_idle_layers(picture, Tincture.gules.colour, layers)
   expect depth_with(picture, kept) <= depth_with(picture, layers)
   for i in 0..kept.size {
     expect depth_with(picture, kept[..i] + kept[i + 1..]) > depth_with(picture, kept)

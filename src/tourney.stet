@@ -1,6 +1,6 @@
 // Tries the compressor on many made-up shields.
 import parallel
-import ./plain_catalogues { Catalogue }
+import ./catalogues { Catalogue }
 import ./compressor
 import ./invent
 
@@ -21,7 +21,7 @@ pub fn hold(count: ShieldCount) -> List<Text> {
 
   [
     "shields: {count}, of {invent.frame.width} by {invent.frame.height} pixels",
-    "shapes weighed for each peel: {catalogue.shapes.size}",
+    "shapes weighed for each peel: {catalogue.shape_count}",
     "mean coats as made: {mean(totals.coats_made, count)}",
     "mean coats as found: {mean(totals.coats_found, count)}",
     "found as short as made, or shorter: {totals.as_short}",

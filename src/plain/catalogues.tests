@@ -1,9 +1,9 @@
 // The shapes that the search chooses from. They depend only on the frame, so one catalogue serves
 // any number of pictures. A saved stack doesn't refer to it, so it's free to change.
 import ./bitmasks { Mask, MaskIndex }
-import ./pictures { Frame }
-import ./shape_codes { Code, Kind }
-import ./shapes { Band, Base, Hand, Outline, Pitch, Shape, Square }
+import ../pictures { Frame }
+import ../shape_codes { Code, Kind }
+import ../shapes { Band, Base, Hand, Outline, Pitch, Shape, Square }
 
 // The kinds and the indexes number the shapes as their list does.
 pub type Catalogue {

@@ -1,0 +1,118 @@
+// A large frame's catalogue is on a grid, so its best shape may be a few pixels out.
+import ./contests { Scene }
+import ./fits { Choice, Fit }
+import ./pictures { Rect }
+import ./shape_codes { Code }
+import ./shapes { Measure }
+
+// Refines the winners of one contest. Most peels are far from most choices, so an earlier answer
+// stands for as long as its fit hasn't changed.
+pub type Refiner {
+  refinements: Map<Choice, Choice> = Map(),
+  latest: (Choice, Choice)? = none,  // the winner before the last peel, and its refinement
+}
+
+pub fn Refiner.new() -> Refiner { Refiner {} }
+
+// This has to be called after each peel. `changed` is that peel's rectangle.
+pub fn Refiner.refine(edit self, winner: Choice?, scene: Scene, changed: Rect) -> Choice? {
+  latest = @latest.take()
+  choice = try winner
+  var better = choice
+  if latest is some((earlier, known))
+      and earlier == choice
+      and is_clear_of(known.code, changed, scene) {
+    better = known
+  } else if @refinements.get(choice) is some(known)
+      and with_code(known, known.code, scene) == known {
+    better = known
+  } else {
+    better = nudged(choice, scene)
+    @refinements[choice] = better
+  }
+
+  @latest = (choice, better)
+  better
+}
+
+// Whether a shape surely has no pixel in the rectangle. It's only worth asking of the shapes that
+// are slow to count.
+fn is_clear_of(code: Code, rect: Rect, scene: Scene) -> Bool {
+  shape = code.shape()
+  match shape {
+    :roundel(square) | :lozenge(square) => {
+      max(square.left, rect.left) >= min(square.left + square.side, rect.right)
+        or max(square.top, rect.top) >= min(square.top + square.side, rect.bottom)
+    }
+    // What an outline leaves bare only narrows from its top down.
+    :bordure(_, _) | :surround(_) => [rect.top, rect.bottom - 1].all(y => {
+      [left, right] = shape.spans(scene.catalogue.frame, y)
+      left.end <= rect.left and rect.right <= right.start
+    })
+    else => false
+  }
+}
+
+// Moves and resizes a shape, by ever smaller strides, for as long as that improves it.
+fn nudged(start: Choice, scene: Scene) -> Choice {
+  var choice = start, score = start.fit.score(), stride = scene.catalogue.step / 2
+  var tried: Neighbourhood? = none
+  while stride > 0 {
+    around = Neighbourhood(choice.code, stride)
+    around.each_new(tried, code => {
+      other = with_code(start, code, scene)
+      if other.fit.saves_coats() and other.fit.score() > score {
+        (choice, score) = (other, other.fit.score())
+      }
+    })
+
+    tried = around
+    if choice.code == around.centre { stride -= 1 }
+  }
+
+  choice
+}
+
+// Weighs a shape, which needn't be in the catalogue, in the same paint as the choice.
+inline fn with_code(choice: Choice, code: Code, scene: Scene) -> Choice {
+  counts = scene.tallies.count(scene.catalogue, code, choice.paint)
+  Choice { code, paint: choice.paint, fit: Fit.of(counts, choice.fit.is_field) }
+}
+
+// The shapes of the same kind whose measures are a stride away. The last measure is a size, and may
+// change by two strides, so that a shape can grow or shrink about its centre.
+data Neighbourhood { centre: Code, stride: Int, reaches: [Int; 3] }
+
+fn Neighbourhood.new(centre: Code, stride: Int) -> Neighbourhood {
+  reaches = match shape_codes.measure_count(centre.kind) {
+    1 => [2, 0, 0]
+    2 => [1, 2, 0]
+    else => [1, 1, 2]
+  }
+
+  Neighbourhood { centre, stride, reaches }
+}
+
+inline fn Neighbourhood.has(self, place: Size, measure: Int) -> Bool {
+  distance = (measure - @centre.measures[place]).abs()
+  (distance <= @reaches[place] * @stride)
+    & ((distance == 0) | (distance == @stride) | (distance == 2 * @stride))
+}
+
+// Visits the neighbours in order. Any that were in `tried` have already lost, so they're left out.
+inline fn Neighbourhood.each_new(self, tried: Neighbourhood?, visit: fn(Code)) {
+  [first, second, third] = @centre.measures
+  old = tried else Neighbourhood { ..self, reaches: [0, 0, 0] }
+  for i in -@reaches[0]..=@reaches[0] {
+    a = Measure.of(first + i * @stride) else continue
+    for j in -@reaches[1]..=@reaches[1] {
+      b = Measure.of(second + j * @stride) else continue
+      may_be_old = old.has(0, a) & old.has(1, b)
+      for k in -@reaches[2]..=@reaches[2] {
+        c = Measure.of(third + k * @stride) else continue
+        if may_be_old & old.has(2, c) { continue }
+        visit(Code { kind: @centre.kind, measures: [a, b, c] })
+      }
+    }
+  }
+}
