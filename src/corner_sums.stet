@@ -16,27 +16,42 @@ import ./vectors { Lanes, add_to, lane_count, lanes_of, load }
 // corner of sixteen shapes that are next to each other on the catalogue's grid.
 pub type CornerSums {
   frame: Frame,
-  pitch: Size,  // the cells in a row
-  table_size: Size,
-  places: List<u16>,   // the cell in a row for each x
-  columns: List<u16>,  // the x for each cell in a row
+  pub readonly pitch: Pitch,
+  pub readonly table_size: Size,
+  places: [Place; 257],  // the cell in a row for each x
+  columns: List<u16>,    // the x for each cell in a row
   cells: List<u16>,
   increase: List<u16>,  // scratch space for one row
 }
 
+// The most cells in a row, and in a table, of any frame.
+const max_pitch = 272
+const max_table_size = 257 * max_pitch
+
+type Pitch = Int where 0 < it <= max_pitch
+type Place = u16 where it < max_pitch
+pub type Offset = u32 where it < max_table_size
+
+// A table is read through a window that would hold the largest, so that no offset needs checking.
+// The cells have spare room at their end for that, which costs nothing as it's never touched.
+pub const window_size = max_table_size + lane_count
+
 // Where a rectangle's corners are in a table.
-pub data Corners { top_left: u32, top_right: u32, bottom_left: u32, bottom_right: u32 }
+pub data Corners { top_left: Offset, top_right: Offset, bottom_left: Offset, bottom_right: Offset }
 
 pub fn CornerSums.new(frame: Frame, step: Size, paint_count: Size) -> CornerSums {
-  require step > 0
+  require 1 <= step <= 7
 
-  per_phase = frame.width / step + 1
+  per_phase = frame.width / step + 2
   pitch = (step * per_phase).round_up(lane_count)
-  places = List.filled_by(frame.width + 1, x => u16(x % step * per_phase + x / step))
-  var columns = List.filled(pitch, u16(0))
-  for x, place in places { columns[place] = u16(x) }
-  table_size = pitch * (frame.height + 1) + lane_count
-  cells = List.filled(table_size * (5 + paint_count), u16(0))
+  var places: [Place; 257] = [0; 257], columns = List.filled(pitch, u16(0))
+  for x in 0..=frame.width {
+    places[x] = u16(x % step * per_phase + x / step)
+    columns[places[x]] = u16(x)
+  }
+
+  table_size = pitch * (frame.height + 1)
+  cells = List.filled(table_size * (5 + paint_count) + window_size, u16(0))
   CornerSums { frame, pitch, table_size, places, columns, cells, increase: List.filled(pitch, 0) }
 }
 
@@ -154,6 +169,11 @@ inline fn each_rect(square: Square, is_round: Bool, visit: fn(Rect)) {
   }
 }
 
+// A channel's table for corners like the top left, and its table for those like the top right.
+pub inline fn CornerSums.tables_of(self, channel: Channel) -> ([u16], [u16]) {
+  (@cells[@main_table(channel)..][..@table_size], @cells[@cross_table(channel)..][..@table_size])
+}
+
 // The tables that one paint needs.
 data Tables {
   matches: [u16],
@@ -163,8 +183,14 @@ data Tables {
   cuts: [u16],
   cross_cuts: [u16],
 }
+  where matches.size == window_size,
+    pixels.size == window_size,
+    edges.size == window_size,
+    cross_edges.size == window_size,
+    cuts.size == window_size,
+    cross_cuts.size == window_size
 
-inline fn CornerSums.table(self, start: Size) -> [u16] { @cells[start..][..@table_size] }
+inline fn CornerSums.table(self, start: Size) -> [u16] { @cells[start..start + window_size] }
 
 inline fn CornerSums.tables(self, paint: Paint) -> Tables {
   Tables {
@@ -179,7 +205,7 @@ inline fn CornerSums.tables(self, paint: Paint) -> Tables {
 
 // What the bottom two corners of a rectangle add to its counts. The top two take the same away,
 // apart from turning the other way.
-inline fn Tables.ledge(self, left: Size, right: Size) -> Counts {
+inline fn Tables.ledge(self, left: Offset, right: Offset) -> Counts {
   Counts {
     matches: @matches[right] -% @matches[left],
     pixels: @pixels[right] -% @pixels[left],
@@ -188,7 +214,7 @@ inline fn Tables.ledge(self, left: Size, right: Size) -> Counts {
   }
 }
 
-inline fn Tables.lintel(self, left: Size, right: Size) -> Counts {
+inline fn Tables.lintel(self, left: Offset, right: Offset) -> Counts {
   Counts {
     matches: @matches[right] -% @matches[left],
     pixels: @pixels[right] -% @pixels[left],
@@ -246,7 +272,7 @@ simd fn CornerSums.count_outside(self, outline: Outline, inset: Measure, paint: 
   (middle, mirror) = (width / 2, channels.half_width(@frame))
   var inside = Counts {}
   if inset < height and openings[inset] > 0 {
-    var row = inset * @pitch
+    var row = u32(inset * @pitch)
     var left = @places[mirror - openings[inset]], right = @places[middle + openings[inset]]
     inside = inside.minus(tables.lintel(row + left, row + right))
     for block in inset..height by 32 {
@@ -255,7 +281,7 @@ simd fn CornerSums.count_outside(self, outline: Outline, inset: Measure, paint: 
       while changes != 0 {
         y = block + 1 + masks.first_set_bit(changes)
         changes = masks.clear_first_set_bit(changes)
-        row = y * @pitch
+        row = u32(y * @pitch)
         inside = inside.plus(tables.ledge(row + left, row + right))
         if openings[y] == 0 { break }
         (left, right) = (@places[mirror - openings[y]], @places[middle + openings[y]])
@@ -296,9 +322,19 @@ pub inline fn CornerSums.count_charges(
   top: Size,
 ) -> Lanes {
   origin = top * @pitch + @places[left]
-  size = @table_size - origin
-  main = @cells[@main_table(channel) + origin..][..size]
-  cross = @cells[@cross_table(channel) + origin..][..size]
+  main = @table(@main_table(channel) + origin)
+  cross = @table(@cross_table(channel) + origin)
+  sum_stencil(channel, main, cross, stencil)
+}
+
+pub inline fn sum_stencil(
+  channel: Channel,
+  main: [u16],
+  cross: [u16],
+  stencil: [Corners],
+) -> Lanes {
+  require main.size == window_size, cross.size == window_size
+
   var lefts = [u16(0); lane_count], rights = [u16(0); lane_count]
   for at in stencil {
     (top_left, top_right) = (load(main, at.top_left), load(cross, at.top_right))
@@ -348,14 +384,17 @@ inline fn CornerSums.count_rects(
   left_moves: Bool,
   right_moves: Bool,
 ) -> Lanes {
-  (at, main, cross) = (@corners(rect), @main_table(channel), @cross_table(channel))
-  lefts = @differences(cross + at.bottom_left, main + at.top_left, left_moves)
-  rights = @differences(main + at.bottom_right, cross + at.top_right, right_moves)
-  lanes_of(k => join_sides(channel, lefts[k], rights[k]))
+  at = @corners(rect)
+  (main, cross) = (@table(@main_table(channel)), @table(@cross_table(channel)))
+  (top_left, top_right) =
+    (look(main, at.top_left, left_moves), look(cross, at.top_right, right_moves))
+  bottom_left = look(cross, at.bottom_left, left_moves)
+  bottom_right = look(main, at.bottom_right, right_moves)
+  lanes_of(k => {
+    join_sides(channel, bottom_left[k] -% top_left[k], bottom_right[k] -% top_right[k])
+  })
 }
 
-inline fn CornerSums.differences(self, bottom: Size, top: Size, moves: Bool) -> Lanes {
-  if not moves { return [@cells[bottom] -% @cells[top]; lane_count] }
-  (lower, upper) = (load(@cells, bottom), load(@cells, top))
-  lanes_of(k => lower[k] -% upper[k])
+inline fn look(table: [u16], at: Offset, moves: Bool) -> Lanes {
+  if moves { load(table, at) } else { [table[at]; lane_count] }
 }

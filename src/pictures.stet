@@ -16,7 +16,7 @@ pub data Frame { width: Side, height: Side }
 pub fn Frame.area(self) -> Size { @width * @height }
 
 // The columns from `left` up to `right`, in the rows from `top` up to `bottom`.
-pub data Rect { left: Int, top: Int, right: Int, bottom: Int }
+pub data Rect { left: Size, top: Size, right: Size, bottom: Size }
 
 // The pixels are in reading order: row by row, from the top left.
 pub data Picture { frame: Frame, pixels: List<Colour> } where pixels.size == frame.area()
