@@ -271,6 +271,51 @@ inline fn BandSums.gather(self, at: Size, first: Size, step: Size, last: Size) -
   lanes_of(k => sums[min(first + k * step, last)])
 }
 
+// One kind of band's sums at the marks of the catalogue's grid, side by side. For seams, they're
+// the number that cross each mark.
+pub type Marks { sums: List<[u16; 112]> }
+
+pub type Mark = Int where 0 <= it <= 80
+
+pub fn Marks.new() -> Marks { Marks { sums: [] } }
+
+// Fills in the marks for the seams, for all pixels, and for each paint that has a bit in `paints`.
+pub simd fn BandSums.mark(self, kind: Kind, step: Size, paints: u32, edit marks: Marks) {
+  family = @families[kind]
+  wanted = (paints << channels.of_paint(0)) | 0b111
+  marks.sums.grow_to(u64(wanted).bit_width(), [0; 112])
+  for channel, edit sums in marks.sums {
+    if (wanted >> channel) & 1 == 0 { continue }
+    for mark in 0..=family.length.ceil_div(step) by lane_count {
+      var values = [u16(0); lane_count]
+      is_of_seams = channels.is_of_seams(channel)
+      for place in 0..(if is_of_seams { family.rise_count } else { 1 }) {
+        at = family.sum_at(channel, place) + family.depth
+        below = @gather(at, mark * step, step, family.length)
+        values = lanes_of(k => values[k] +% below[k])
+        if is_of_seams {
+          wholly_below = @gather(at - family.rises[place], mark * step, step, family.length)
+          values = lanes_of(k => values[k] -% wholly_below[k])
+        }
+      }
+
+      edit window = sums[mark..mark + lane_count]
+      for k in 0..lane_count { window[k] = values[k] }
+    }
+  }
+}
+
+// The marks only serve for bands that are this thick, so that no seam can leap one.
+pub fn BandSums.thinnest_marked(self, kind: Kind) -> Size {
+  @families[kind].rises[@families[kind].rise_count - 1]
+}
+
+// Counts the sixteen bands that go from one mark to each of those from `end` on.
+pub inline fn Marks.count(self, channel: Channel, start: Mark, end: Mark) -> Lanes {
+  (first, ends) = (@sums[channel][start], load(@sums[channel], end))
+  lanes_of(k => if channels.is_of_seams(channel) { ends[k] +% first } else { ends[k] -% first })
+}
+
 // The levels that the pixels of a rectangle have. It mustn't be empty.
 pub fn BandSums.levels(self, kind: Kind, rect: Rect) -> Span {
   Frame { width, height } = @frame

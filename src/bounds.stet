@@ -4,45 +4,18 @@
 // A peel only takes things away. So a shape's merit never rises, and its burden falls by no more
 // than the cuts and strays that were taken.
 import masks
-import ./fits { area_weight, edge_weight, least_burden }
+import ./estimates { Estimate }
+import ./fits { area_weight, least_burden }
 import ./vectors { Lanes, lane_count, lanes_of }
 
 type Scores = [F32; lane_count]
 
-// What's known of a batch's shapes in one or more paints. No shape has more edges or matches than
-// this, or fewer cuts or strays. A lane that has no shape has no matches.
-pub data Estimate {
-  edges: Lanes,
-  cuts: Lanes,
-  strays: Lanes,
-  matches: Lanes,
-  figure_matches: Lanes,  // the same, but only for the paints that aren't the field's
-}
-
-// These are whole numbers below 2^24, so they're exact.
-inline fn Estimate.merit(self, k: Size) -> F32 {
-  area = max(area_weight * i32(@figure_matches[k]), i32(@matches[k]))
-  F32(edge_weight * i32(@edges[k]) + area)
-}
-
-inline fn Estimate.burden(self, k: Size) -> F32 {
-  F32(least_burden + i32(@cuts[k]) + i32(@strays[k]))
-}
-
 const hopeless: u16 = 0xffff
 
 // How many strays a shape would have to lose before it saved coats.
-inline fn Estimate.excess(self, k: Size) -> u16 {
-  if @matches[k] < 2 { hopeless } else { @strays[k].saturating_sub(@matches[k] -% 2) }
+inline fn excess_of(matches: u16, strays: u16) -> u16 {
+  if matches < 2 { hopeless } else { strays.saturating_sub(matches -% 2) }
 }
-
-// A bit for each shape that may save coats, with a score of at least `bar`.
-pub inline fn Estimate.contenders(self, bar: F32) -> u16 {
-  masks.bitmask_x16(k => @excess(k) == 0) & masks.bitmask_x16(k => @merit(k) >= bar * @burden(k))
-}
-
-// Bounds are rounded to F32s. A bar that's this far below a score allows for that.
-pub fn bar_for(score: F64) -> F32 { F32(score * 0.99999) }
 
 // The bounds for a block's batches, with a lane for each. A batch is stale if a peel has touched it
 // since it was last estimated. No shape in it can score more than its reach over its burden.
@@ -73,7 +46,7 @@ pub fn Bounds.new(size: Size) -> Bounds {
 }
 
 pub inline fn Bounds.record(edit self, lane: Size, estimate: Estimate) {
-  excesses = lanes_of(k => estimate.excess(k))
+  excesses = lanes_of(k => excess_of(estimate.matches[k], estimate.strays[k]))
   var merits = [F32(0); lane_count], scores = copy merits, saving = copy merits
   for k in 0..lane_count {
     merits[k] = if estimate.matches[k] < 2 { 0.0 } else { estimate.merit(k) }

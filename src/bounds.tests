@@ -1,4 +1,5 @@
 import random { Rng }
+import ./estimates { bar_for }
 import ./fits { Fit }
 
 fn any_count(edit rng: Rng) -> u16 { u16(rng.below([4, 30, 1000, 65_536][rng.below(4)])) }
@@ -18,7 +19,7 @@ fn estimate_of(batch: [Fit]) -> Estimate {
     cuts: lanes_of(k => batch.get(k)?.cuts else 0),
     strays: lanes_of(k => batch.get(k)?.strays else 0),
     matches: lanes_of(k => batch.get(k)?.matches else 0),
-    figure_matches: lanes_of(k => if batch[0].is_field { 0 } else { batch.get(k)?.matches else 0 }),
+    is_field: batch[0].is_field,
   }
 }
 

@@ -10,8 +10,14 @@ import ./shape_codes { Code, Kind, kind_count }
 import ./shapes { Base, Outline }
 import ./vectors { Lanes, lane_count }
 
-// `measures` are the first shape's. For a saltire or an outline, so is `slot` (see Mirrors).
-pub data Batch { measures: [u16; 3] = [0, 0, 0], size: u16 = 0, slot: u16 = 0 }
+// `measures` are the first shape's. Its `slot` is where its counts are found: for a band, the mark
+// that it ends at, for a charge, its side in steps, and otherwise its slot in the Mirrors.
+pub data Batch {
+  measures: [u16; 3] = [0, 0, 0],
+  size: u16 = 0,
+  slot: u16 = 0,
+  start_mark: u16 = 0,  // where a band starts
+}
 
 // Up to sixteen batches of one kind, and the rectangle that each one's shapes lie in. For bands,
 // `lefts` and `rights` are levels (see band_sums.stet).
@@ -95,6 +101,9 @@ pub fn rank(code: Code) -> Int {
   }
 }
 
+// Whether rank falls from each lane of a batch to the next.
+pub fn ranks_backward(kind: Kind) -> Bool { kind == 15 }
+
 type Draft {
   frame: Frame,
   step: Size,
@@ -118,7 +127,12 @@ inline fn Draft.add(edit self, kind: Kind, count: Int, describe: fn(Int, Int) ->
     block.batches[at] = Batch {
       measures: [u16(measures[0]), u16(measures[1]), u16(measures[2])],
       size: u16(size),
-      slot: u16(@rims.size + first),
+      slot: u16(match kind {
+        12 | 13 => measures[2] / @step
+        5 | 17..=22 => @rims.size + first
+        else => (measures[0] + measures[1]).ceil_div(@step)
+      }),
+      start_mark: u16(measures[0] / @step),
     }
 
     (block.lefts[at], block.tops[at]) = (u16(rect.left), u16(rect.top))

@@ -9,6 +9,7 @@ import ./bit_rows { Run }
 import ./channels { Change, Channel, Counts, Paint }
 import ./outlines { Openings }
 import ./pictures { Frame, Rect }
+import ./shape_codes { Kind }
 import ./shapes { Measure, Outline, Shape, Square }
 import ./vectors { Lanes, add_to, lane_count, lanes_of, load }
 
@@ -347,44 +348,66 @@ pub inline fn sum_stencil(
 }
 
 pub inline fn CornerSums.count_squares(self, channel: Channel, square: Square) -> Lanes {
-  Square { left, top, side } = square
-  @count_rects(channel, Rect { left, top, right: left + side, bottom: top + side }, true, true)
+  @count_rects(channel, @locate_cross(square).middle, true, true)
 }
 
-pub inline fn CornerSums.count_crosses(self, channel: Channel, square: Square) -> Lanes {
+pub data Cross { fess: Corners, pale: Corners, middle: Corners }
+
+pub inline fn CornerSums.locate_cross(self, square: Square) -> Cross {
   Frame { width, height } = @frame
   Square { left, top, side } = square
-  fess =
-    @count_rects(channel, Rect { left: 0, top, right: width, bottom: top + side }, false, false)
-  pale =
-    @count_rects(channel, Rect { left, top: 0, right: left + side, bottom: height }, true, true)
-  middle = @count_squares(channel, square)
+  (right, bottom) = (left + side, top + side)
+  Cross {
+    fess: @corners(Rect { left: 0, top, right: width, bottom }),
+    pale: @corners(Rect { left, top: 0, right, bottom: height }),
+    middle: @corners(Rect { left, top, right, bottom }),
+  }
+}
+
+pub inline fn CornerSums.count_crosses(self, channel: Channel, cross: Cross) -> Lanes {
+  fess = @count_rects(channel, cross.fess, false, false)
+  pale = @count_rects(channel, cross.pale, true, true)
+  middle = @count_rects(channel, cross.middle, true, true)
   lanes_of(k => fess[k] +% pale[k] -% middle[k])
 }
 
-pub inline fn CornerSums.count_top_left(self, channel: Channel, x: Size, y: Size) -> Lanes {
-  @count_rects(channel, Rect { left: 0, top: 0, right: x, bottom: y }, false, true)
+// A canton or quarters, as a rectangle that's against the frame's left side and one that's against
+// its right. A canton's other one has no height.
+pub data Parts { on_left: Corners, on_right: Corners }
+
+pub inline fn CornerSums.locate_parts(self, kind: Kind, first: Size, y: Size) -> Parts {
+  Frame { width, height } = @frame
+  x = if kind == 15 { width - first } else { first }
+  (top, bottom) = match kind {
+    14 => (0, y)
+    15 => (0, 0)
+    else => (y, height)
+  }
+
+  Parts {
+    on_left: @corners(Rect { left: 0, top, right: x, bottom }),
+    on_right: @corners(Rect {
+      left: x,
+      top: 0,
+      right: width,
+      bottom: if kind == 14 { 0 } else { y },
+    }),
+  }
 }
 
-pub inline fn CornerSums.count_top_right(self, channel: Channel, x: Size, y: Size) -> Lanes {
-  @count_rects(channel, Rect { left: x, top: 0, right: @frame.width, bottom: y }, true, false)
-}
-
-pub inline fn CornerSums.count_quarters(self, channel: Channel, x: Size, y: Size) -> Lanes {
-  upper = @count_top_right(channel, x, y)
-  lower =
-    @count_rects(channel, Rect { left: 0, top: y, right: x, bottom: @frame.height }, false, true)
-  lanes_of(k => upper[k] +% lower[k])
+pub inline fn CornerSums.count_parts(self, channel: Channel, parts: Parts) -> Lanes {
+  on_left = @count_rects(channel, parts.on_left, false, true)
+  on_right = @count_rects(channel, parts.on_right, true, false)
+  lanes_of(k => on_left[k] +% on_right[k])
 }
 
 inline fn CornerSums.count_rects(
   self,
   channel: Channel,
-  rect: Rect,
+  at: Corners,
   left_moves: Bool,
   right_moves: Bool,
 ) -> Lanes {
-  at = @corners(rect)
   (main, cross) = (@table(@main_table(channel)), @table(@cross_table(channel)))
   (top_left, top_right) =
     (look(main, at.top_left, left_moves), look(cross, at.top_right, right_moves))

@@ -26,10 +26,16 @@ test "each lane is a step further right" {
     for (lanes, shape) in [
       (sums.count_charges(channel, roundel, 3, 2), Shape.roundel(square)),
       (sums.count_charges(channel, lozenge, 3, 2), Shape.lozenge(square)),
-      (sums.count_crosses(channel, first), Shape.cross(square)),
-      (sums.count_top_left(channel, 3, 5), Shape.canton(:dexter, square.left, 5)),
-      (sums.count_top_right(channel, 3, 5), Shape.canton(:sinister, 23 - square.left, 5)),
-      (sums.count_quarters(channel, 3, 5), Shape.quarters(square.left, 5)),
+      (sums.count_crosses(channel, sums.locate_cross(first)), Shape.cross(square)),
+      (
+        sums.count_parts(channel, sums.locate_parts(14, 3, 5)),
+        Shape.canton(:dexter, square.left, 5),
+      ),
+      (
+        sums.count_parts(channel, sums.locate_parts(15, 20, 5)),
+        Shape.canton(:sinister, 23 - square.left, 5),
+      ),
+      (sums.count_parts(channel, sums.locate_parts(16, 3, 5)), Shape.quarters(square.left, 5)),
     ] {
       expect lanes[k] == scatter.count(shape, channel)
     }

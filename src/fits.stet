@@ -1,4 +1,5 @@
 // How the search judges a shape.
+import ./catalogues
 import ./channels { Counts, Paint }
 import ./shape_codes { Code }
 
@@ -27,10 +28,21 @@ pub const edge_weight = 64
 pub const area_weight = 4
 pub const least_burden = 4
 
-// A score is a merit divided by a burden.
-pub fn Fit.score(self) -> F64 {
-  merit = edge_weight * Int(@edges) + (if @is_field { 1 } else { area_weight }) * Int(@matches)
-  F64(merit) / F64(least_burden + Int(@cuts) + @strays)
+pub fn Fit.merit(self) -> Int {
+  edge_weight * Int(@edges) + (if @is_field { 1 } else { area_weight }) * Int(@matches)
+}
+
+pub fn Fit.burden(self) -> Int { least_burden + Int(@cuts) + @strays }
+
+pub fn Fit.score(self) -> F64 { F64(@merit()) / F64(@burden()) }
+
+// A tie goes to the earlier paint, then to the earlier kind, and then to the lower rank.
+pub fn Choice.beats(self, rival: Choice?) -> Bool {
+  other = rival else return true
+  lead = @fit.merit() * other.fit.burden() - other.fit.merit() * @fit.burden()
+  if lead != 0 { return lead > 0 }
+  (@paint, @code.kind, catalogues.rank(@code))
+    < (other.paint, other.code.kind, catalogues.rank(other.code))
 }
 
 // A shape that saves coats has fewer strays than matches, and at most four cuts for each pixel. So

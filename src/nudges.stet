@@ -1,7 +1,6 @@
 // A large frame's catalogue is on a grid, so its best shape may be a few pixels out.
-import ./contests { Scene }
 import ./fits { Choice, Fit }
-import ./pictures { Rect }
+import ./scenes { Scene }
 import ./shape_codes { Code }
 import ./shapes { Measure }
 
@@ -14,14 +13,12 @@ pub type Refiner {
 
 pub fn Refiner.new() -> Refiner { Refiner {} }
 
-// This has to be called after each peel. `changed` is that peel's rectangle.
-pub fn Refiner.refine(edit self, winner: Choice?, scene: Scene, changed: Rect) -> Choice? {
+// This has to be called after each peel.
+pub fn Refiner.refine(edit self, winner: Choice?, scene: Scene) -> Choice? {
   latest = @latest.take()
   choice = try winner
   var better = choice
-  if latest is some((earlier, known))
-      and earlier == choice
-      and is_clear_of(known.code, changed, scene) {
+  if latest is some((earlier, known)) and earlier == choice and is_untouched(known.code, scene) {
     better = known
   } else if @refinements.get(choice) is some(known)
       and with_code(known, known.code, scene) == known {
@@ -35,9 +32,10 @@ pub fn Refiner.refine(edit self, winner: Choice?, scene: Scene, changed: Rect) -
   better
 }
 
-// Whether a shape surely has no pixel in the rectangle. It's only worth asking of the shapes that
-// are slow to count.
-fn is_clear_of(code: Code, rect: Rect, scene: Scene) -> Bool {
+// Whether the last peel surely left a shape's counts alone. It's only worth asking of the shapes
+// that are slow to count.
+fn is_untouched(code: Code, scene: Scene) -> Bool {
+  rect = scene.last_peel?.loss.rect else return false
   shape = code.shape()
   match shape {
     :roundel(square) | :lozenge(square) => {

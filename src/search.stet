@@ -4,14 +4,15 @@
 // charge. A shape that was really painted shows at its border, where the colour changes. So shapes
 // are weighed mostly by the seams along their borders (see bit_rows.stet).
 import ./catalogues { Catalogue }
-import ./channels { Paint }
-import ./contests { Bracket, Scene }
+import ./contests { Bracket }
 import ./fits { Choice }
 import ./nudges { Refiner }
-import ./pictures { Picture, Rect }
-import ./remains { Loss, Remains }
+import ./pictures { Picture }
+import ./remains { Remains }
+import ./scenes { Peel, Scene }
 import ./shape_codes { kind_count }
 import ./shapes { Span }
+import ./shortlists { Shortlists }
 import ./stacks { Layer, Stack }
 import ./tallies { Tallies }
 import ./tidy
@@ -36,11 +37,11 @@ fn peel_layers(edit remains: Remains, catalogue: Catalogue) -> List<Layer> {
   var layers = List<Layer>()
   if remains.is_finished() { return layers }
 
-  var tallies = Tallies(remains, catalogue), heats = heats_for(catalogue, tallies.paint_count)
-  var last_peel: Peel? = none
+  var counter = Tallies(remains, catalogue), heats = List<Heat>(), last_peel: Peel? = none
   loop {
-    scene = Scene { catalogue, remains, tallies, field: remains.field() }
-    for edit heat in heats { heat.run(scene, last_peel) }
+    scene = Scene { catalogue, remains, tallies: counter, field: remains.field(), last_peel }
+    if last_peel is none { heats = heats_for(scene) }
+    for edit heat in heats { heat.run(scene) }
 
     var best: Choice? = none
     for heat in heats { keep_better(edit best, heat.best) }
@@ -49,50 +50,62 @@ fn peel_layers(edit remains: Remains, catalogue: Catalogue) -> List<Layer> {
     old_field = scene.field
     last_peel = Peel { loss: remains.peel(choice.code.shape()), old_field }
     if remains.is_finished() { return layers }
-    tallies.catch_up(remains, catalogue)
+    counter.catch_up(remains, catalogue)
   }
 }
-
-data Peel { loss: Loss, old_field: Paint }
 
 // A part of the catalogue, and the best that it has to offer.
 type Heat {
-  bracket: Bracket,
-  refiners: List<Refiner>,  // one for each contest, if the catalogue is on a grid
+  judge: Judge,
+  refiners: List<Refiner>,  // one for each paint, if the catalogue is on a grid
   best: Choice? = none,
 }
 
+type Judge = quick(Shortlists) | slow(Bracket)
+
 // A small frame needs just the best shape of all. On a grid, the best of each kind in each paint is
-// nudged into place before they're compared, so each of those takes a contest.
-fn heats_for(catalogue: Catalogue, paint_count: Size) -> List<Heat> {
-  blocks = catalogue.blocks
-  if catalogue.step == 1 {
-    all_paints = Span { start: 0, end: paint_count }
-    bracket = Bracket(catalogue, Span { start: 0, end: blocks.size }, [all_paints])
-    return [Heat { bracket, refiners: [] }]
+// nudged into place before they're compared.
+fn heats_for(scene: Scene) -> List<Heat> {
+  blocks = scene.catalogue.blocks
+  if scene.catalogue.step == 1 {
+    return [
+      Heat { judge: :quick(Shortlists(Span { start: 0, end: blocks.size }, scene)), refiners: [] },
+    ]
   }
 
-  paints = List.filled_by(paint_count, paint => Span { start: paint, end: paint + 1 })
   List.filled_by(kind_count, kind => {
     start = blocks.partition_point(block => block.kind < kind)
-    end = blocks.partition_point(block => block.kind <= kind)
+    span = Span { start, end: blocks.partition_point(block => block.kind <= kind) }
     Heat {
-      bracket: Bracket(catalogue, Span { start, end }, paints),
-      refiners: List.filled_by(paint_count, _ => Refiner()),
+      judge: if tallies.is_charge(kind) {
+        :slow(Bracket(span, scene))
+      } else {
+        :quick(Shortlists(span, scene))
+      },
+      refiners: List.filled_by(scene.tallies.paint_count, _ => Refiner()),
     }
   })
 }
 
-fn Heat.run(edit self, scene: Scene, last_peel: Peel?) {
-  if last_peel is some(peel) { @bracket.take_loss(scene, peel.loss, peel.old_field) }
-  @bracket.decide(scene)
-  @best = if @refiners.is_empty() { @bracket.winner(0) } else { none }
-  changed = last_peel?.loss.rect else Rect { left: 0, top: 0, right: 1, bottom: 1 }
-  for contest, edit refiner in @refiners {
-    keep_better(edit @best, refiner.refine(@bracket.winner(contest), scene, changed))
+fn Heat.run(edit self, scene: Scene) {
+  match edit @judge {
+    :quick(lists) => lists.decide(scene)
+    :slow(bracket) => bracket.decide(scene)
+  }
+
+  @best = if @refiners.is_empty() { @judge.winner(0) } else { none }
+  for paint, edit refiner in @refiners {
+    keep_better(edit @best, refiner.refine(@judge.winner(paint), scene))
+  }
+}
+
+fn Judge.winner(self, paint: Size) -> Choice? {
+  match self {
+    :quick(lists) => lists.winner(paint)
+    :slow(bracket) => bracket.winner(paint)
   }
 }
 
 fn keep_better(edit best: Choice?, other: Choice?) {
-  if other is some(choice) and contests.beats(choice, best) { best = choice }
+  if other is some(choice) and choice.beats(best) { best = choice }
 }

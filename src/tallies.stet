@@ -8,14 +8,16 @@ import ./mirror_counts { MirrorCounts }
 import ./remains { Remains }
 import ./shape_codes { Code, Kind }
 import ./shapes { Square }
+import ./small_charges { SmallCharges }
 import ./vectors { Lanes }
 
 pub type Tallies {
   pub readonly paint_count: Size,  // any later paints aren't worth a layer, and aren't counted
   pub readonly corners: CornerSums,
   pub readonly bands: BandSums,
-  mirrors: MirrorCounts,
-  stencils: List<Stencil>,  // a roundel's and a lozenge's for each side on the grid
+  pub readonly mirrors: MirrorCounts,
+  small_charges: SmallCharges,  // only for a frame that has no grid
+  stencils: List<Stencil>,      // a roundel's and a lozenge's for each side on the grid
   stencil_corners: List<Corners>,
   folded: List<Run> = [],  // scratch space
 }
@@ -40,6 +42,10 @@ pub fn Tallies.new(remains: Remains, catalogue: Catalogue) -> Tallies {
 
   var tallies = Tallies {
     paint_count,
+    small_charges: SmallCharges(
+      corners,
+      if step == 1 { min(frame.width, frame.height) } else { 0 },
+    ),
     corners,
     bands: BandSums(frame, paint_count),
     mirrors: MirrorCounts(catalogue.mirrors, paint_count),
@@ -48,12 +54,14 @@ pub fn Tallies.new(remains: Remains, catalogue: Catalogue) -> Tallies {
   }
 
   remains.each_gain(change => tallies.apply(change, catalogue))
+  if step == 1 { tallies.small_charges.refresh(tallies.corners) }
   tallies
 }
 
 // This has to be called after each peel.
 pub fn Tallies.catch_up(edit self, remains: Remains, catalogue: Catalogue) {
   remains.each_loss(change => @apply(change, catalogue))
+  if catalogue.step == 1 { @small_charges.refresh(@corners) }
 }
 
 fn Tallies.apply(edit self, change: Change, catalogue: Catalogue) {
@@ -83,13 +91,35 @@ pub inline fn square_of(batch: Batch) -> Square {
   Square { left: batch.measures[0], top: batch.measures[1], side: batch.measures[2] }
 }
 
-inline fn Tallies.stencil(self, catalogue: Catalogue, kind: Kind, batch: Batch) -> Stencil {
-  @stencils[2 * (batch.measures[2] / u16(catalogue.step)) + kind - 14]
+inline fn Tallies.stencil(self, kind: Kind, batch: Batch) -> Stencil {
+  @stencils[2 * Int(batch.slot) + kind - 14]
+}
+
+inline fn Tallies.corners_of(self, kind: Kind, batch: Batch) -> [Corners] {
+  stencil = @stencil(kind, batch)
+  @stencil_corners[stencil.start..stencil.end]
 }
 
 // How many pixels each of a batch of charges covers.
-pub inline fn Tallies.charge_area(self, catalogue: Catalogue, kind: Kind, batch: Batch) -> u16 {
-  @stencil(catalogue, kind, batch).area
+pub inline fn Tallies.charge_area(self, kind: Kind, batch: Batch) -> u16 {
+  @stencil(kind, batch).area
+}
+
+pub inline fn Tallies.count_charges(self, kind: Kind, batch: Batch, channel: Channel) -> Lanes {
+  @corners.count_charges(channel, @corners_of(kind, batch), batch.measures[0], batch.measures[1])
+}
+
+// These two are for charges in a frame that has no grid. Edges are in each count's high byte.
+pub inline fn Tallies.count_small_seams(self, kind: Kind, batch: Batch) -> Lanes {
+  [left, top, side] = batch.measures
+  if kind == 13 { return @small_charges.lozenge_seams(side, left, top) }
+  @small_charges.roundel_seams(@corners_of(kind, batch), left, top)
+}
+
+pub inline fn Tallies.count_small_pixels(self, kind: Kind, batch: Batch) -> Lanes {
+  [left, top, side] = batch.measures
+  if kind == 13 { return @small_charges.lozenge_pixels(side, left, top) }
+  @count_charges(kind, batch, channels.pixels)
 }
 
 // Counts one channel for each shape of a batch. Any lanes after those get nonsense.
@@ -102,14 +132,9 @@ pub simd fn Tallies.count_batch(
 ) -> Lanes {
   [first, second, _] = batch.measures
   match kind {
-    12 | 13 => {
-      stencil = @stencil(catalogue, kind, batch)
-      @corners.count_charges(channel, @stencil_corners[stencil.start..stencil.end], first, second)
-    }
-    4 => @corners.count_crosses(channel, square_of(batch))
-    14 => @corners.count_top_left(channel, first, second)
-    15 => @corners.count_top_right(channel, catalogue.frame.width - first, second)
-    16 => @corners.count_quarters(channel, first, second)
+    12 | 13 => @count_charges(kind, batch, channel)
+    4 => @corners.count_crosses(channel, @corners.locate_cross(square_of(batch)))
+    14..=16 => @corners.count_parts(channel, @corners.locate_parts(kind, first, second))
     5 | 17..=22 => @mirrors.count_lanes(channel, batch.slot)
     else => @bands.count_lanes(kind, channel, first, first + second, catalogue.step)
   }
