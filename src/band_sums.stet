@@ -299,8 +299,7 @@ pub simd fn BandSums.mark(self, kind: Kind, step: Size, paints: u32, edit marks:
         }
       }
 
-      edit window = sums[mark..mark + lane_count]
-      for k in 0..lane_count { window[k] = values[k] }
+      vectors.store(edit sums, mark, values)
     }
   }
 }

@@ -16,7 +16,8 @@ pub data Batch {
   measures: [u16; 3] = [0, 0, 0],
   size: u16 = 0,
   slot: u16 = 0,
-  start_mark: u16 = 0,  // where a band starts
+  first_mark: u8 = 0,  // the first measure, in steps
+  top_mark: u8 = 0,    // the second
 }
 
 // Up to sixteen batches of one kind, and the rectangle that each one's shapes lie in. For bands,
@@ -132,7 +133,8 @@ inline fn Draft.add(edit self, kind: Kind, count: Int, describe: fn(Int, Int) ->
         5 | 17..=22 => @rims.size + first
         else => (measures[0] + measures[1]).ceil_div(@step)
       }),
-      start_mark: u16(measures[0] / @step),
+      first_mark: u8(measures[0] / @step),
+      top_mark: u8(measures[1] / @step),
     }
 
     (block.lefts[at], block.tops[at]) = (u16(rect.left), u16(rect.top))

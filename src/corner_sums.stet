@@ -142,7 +142,7 @@ inline fn CornerSums.corners(self, rect: Rect) -> Corners {
 }
 
 // A rectangle's two sides add up to its border, and their difference is its area.
-inline fn join_sides(channel: Channel, left: u16, right: u16) -> u16 {
+pub inline fn join_sides(channel: Channel, left: u16, right: u16) -> u16 {
   if channels.is_of_seams(channel) { right +% left } else { right -% left }
 }
 
@@ -173,6 +173,20 @@ inline fn each_rect(square: Square, is_round: Bool, visit: fn(Rect)) {
 // A channel's table for corners like the top left, and its table for those like the top right.
 pub inline fn CornerSums.tables_of(self, channel: Channel) -> ([u16], [u16]) {
   (@cells[@main_table(channel)..][..@table_size], @cells[@cross_table(channel)..][..@table_size])
+}
+
+// Three vectors of a table's row y from column x, and the same of the row below it.
+pub inline fn CornerSums.rows_from(
+  self,
+  channel: Channel,
+  is_main: Bool,
+  x: Size,
+  y: Size,
+) -> ([u16], [u16]) {
+  at = (if is_main { @main_table(channel) } else { @cross_table(channel) })
+    + y * @pitch
+    + @places[x]
+  (@cells[at..at + 3 * lane_count], @cells[at + @pitch..at + @pitch + 3 * lane_count])
 }
 
 // The tables that one paint needs.
@@ -312,6 +326,20 @@ pub fn CornerSums.add_stencil(
   })
 
   area
+}
+
+// Adds the corners that a lozenge still needs if `done` rows at its top and bottom are counted by
+// their ends alone. Where that's all of its rows, it's the line between its halves.
+pub fn CornerSums.add_middle_stencil(self, side: Measure, done: Size, edit stencil: List<Corners>) {
+  if 2 * done == side {
+    stencil.push(@corners(Rect { left: 0, top: done, right: side, bottom: done }))
+  }
+
+  var number = 0
+  each_rect(Square { left: 0, top: 0, side }, false, rect => {
+    if number >= 2 * done { stencil.push(@corners(rect)) }
+    number += 1
+  })
 }
 
 // `left` has to be on the grid.

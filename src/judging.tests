@@ -44,7 +44,8 @@ pub fn peel_a_few(
     choice = judge(Scene { catalogue, remains, tallies: counter, field, last_peel })
     other = samples.any_shape(edit rng, picture.frame)
     shape = if rng.chance(0.7) { choice?.code.shape() else other } else { other }
-    last_peel = Peel { loss: remains.peel(shape), old_field: field }
-    counter.catch_up(remains, catalogue)
+    loss = remains.peel(shape)
+    last_peel = Peel { loss, old_field: field }
+    counter.catch_up(remains, loss, catalogue)
   }
 }

@@ -48,9 +48,10 @@ fn peel_layers(edit remains: Remains, catalogue: Catalogue) -> List<Layer> {
     choice = best else return layers
     layers.push(Layer { shape: choice.code.shape(), colour: remains.colours[choice.paint] })
     old_field = scene.field
-    last_peel = Peel { loss: remains.peel(choice.code.shape()), old_field }
+    loss = remains.peel(choice.code.shape())
+    last_peel = Peel { loss, old_field }
     if remains.is_finished() { return layers }
-    counter.catch_up(remains, catalogue)
+    counter.catch_up(remains, loss, catalogue)
   }
 }
 

@@ -143,7 +143,7 @@ simd fn Shortlists.skim_bands(edit self, scene: Scene, block: Block, at: Size, p
     if batch.measures[1] < thinnest {
       weigh_slowly(edit @lists, scene, block, at, lane, paints)
     } else {
-      (start, end) = (band_sums.Mark(batch.start_mark), band_sums.Mark(batch.slot))
+      (start, end) = (band_sums.Mark(batch.first_mark), band_sums.Mark(batch.slot))
       weigh(
         edit @lists,
         scene,

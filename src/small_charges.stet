@@ -82,8 +82,7 @@ inline fn pack(cuts: Lanes, edges: Lanes) -> Lanes { lanes_of(k => cuts[k] +% (e
 inline fn SmallCharges.start_of(self, table: Size) -> Size { table * @table_size + 2 * @pitch }
 
 inline fn SmallCharges.put(edit self, table: Size, at: Size, values: Lanes) {
-  edit window = @cells[@start_of(table) + at..][..lane_count]
-  for k in 0..lane_count { window[k] = values[k] }
+  vectors.store(edit @cells, @start_of(table) + at, values)
 }
 
 // The main table is summed down to the left, and the cross table down to the right.

@@ -4,12 +4,13 @@ import ./bit_rows { Run }
 import ./catalogues { Batch, Catalogue }
 import ./channels { Change, Channel, Counts, Paint }
 import ./corner_sums { CornerSums, Corners }
+import ./lozenge_strips { LozengeStrips }
 import ./mirror_counts { MirrorCounts }
-import ./remains { Remains }
+import ./remains { Loss, Remains }
 import ./shape_codes { Code, Kind }
-import ./shapes { Square }
+import ./shapes { Span, Square }
 import ./small_charges { SmallCharges }
-import ./vectors { Lanes }
+import ./vectors { Lanes, lanes_of }
 
 pub type Tallies {
   pub readonly paint_count: Size,  // any later paints aren't worth a layer, and aren't counted
@@ -17,6 +18,7 @@ pub type Tallies {
   pub readonly bands: BandSums,
   pub readonly mirrors: MirrorCounts,
   small_charges: SmallCharges,  // only for a frame that has no grid
+  strips: LozengeStrips,        // only for one that has
   stencils: List<Stencil>,      // a roundel's and a lozenge's for each side on the grid
   stencil_corners: List<Corners>,
   folded: List<Run> = [],  // scratch space
@@ -36,6 +38,11 @@ pub fn Tallies.new(remains: Remains, catalogue: Catalogue) -> Tallies {
     for is_round in [true, false] {
       start = stencil_corners.size
       area = corners.add_stencil(side, is_round, edit stencil_corners)
+      if step > 1 and not is_round {
+        stencil_corners.truncate(start)
+        corners.add_middle_stencil(side, side / step / 2 * step, edit stencil_corners)
+      }
+
       stencils.push(Stencil { start, end: stencil_corners.size, area: u16(area) })
     }
   }
@@ -49,19 +56,29 @@ pub fn Tallies.new(remains: Remains, catalogue: Catalogue) -> Tallies {
     corners,
     bands: BandSums(frame, paint_count),
     mirrors: MirrorCounts(catalogue.mirrors, paint_count),
+    strips: LozengeStrips(frame, step, paint_count),
     stencils,
     stencil_corners,
   }
 
   remains.each_gain(change => tallies.apply(change, catalogue))
   if step == 1 { tallies.small_charges.refresh(tallies.corners) }
+  for channel in 0..3 + paint_count {
+    tallies.strips.refresh(tallies.corners, channel, Span { start: 0, end: frame.height })
+  }
+
   tallies
 }
 
 // This has to be called after each peel.
-pub fn Tallies.catch_up(edit self, remains: Remains, catalogue: Catalogue) {
+pub fn Tallies.catch_up(edit self, remains: Remains, loss: Loss, catalogue: Catalogue) {
   remains.each_loss(change => @apply(change, catalogue))
   if catalogue.step == 1 { @small_charges.refresh(@corners) }
+  rows = Span { start: loss.rect.top, end: loss.rect.bottom }
+  for channel in 0..=channels.pixels { @strips.refresh(@corners, channel, rows) }
+  for paint in 0..@paint_count {
+    if loss.of_paint[paint] > 0 { @strips.refresh(@corners, channels.of_paint(paint), rows) }
+  }
 }
 
 fn Tallies.apply(edit self, change: Change, catalogue: Catalogue) {
@@ -106,7 +123,11 @@ pub inline fn Tallies.charge_area(self, kind: Kind, batch: Batch) -> u16 {
 }
 
 pub inline fn Tallies.count_charges(self, kind: Kind, batch: Batch, channel: Channel) -> Lanes {
-  @corners.count_charges(channel, @corners_of(kind, batch), batch.measures[0], batch.measures[1])
+  by_corners =
+    @corners.count_charges(channel, @corners_of(kind, batch), batch.measures[0], batch.measures[1])
+  if kind == 12 or not @strips.are_in_use() { return by_corners }
+  by_strips = @strips.count(channel, batch.first_mark, batch.top_mark, batch.slot)
+  lanes_of(k => by_corners[k] +% by_strips[k])
 }
 
 // These two are for charges in a frame that has no grid. Edges are in each count's high byte.

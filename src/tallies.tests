@@ -42,8 +42,8 @@ test "after any peels, the tallies match a count by pixels" (blots: Blots) {
   if tallies.paint_count == 0 { return }
   peeled = List.filled_by(rng.below(3), _ => samples.any_shape(edit rng, frame))
   for shape in peeled {
-    _ = remains.peel(shape)
-    tallies.catch_up(remains, catalogue)
+    loss = remains.peel(shape)
+    tallies.catch_up(remains, loss, catalogue)
   }
 
   is_wild = List.filled_by(frame.area(), at => {

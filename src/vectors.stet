@@ -19,3 +19,8 @@ pub inline fn add_to(edit cells: [u16], at: Int, amounts: Lanes) {
   edit window = cells[at..at + lane_count]
   for k in 0..lane_count { window[k] = window[k] +% amounts[k] }
 }
+
+pub inline fn store(edit cells: [u16], at: Int, values: Lanes) {
+  edit window = cells[at..at + lane_count]
+  for k in 0..lane_count { window[k] = values[k] }
+}
