@@ -236,46 +236,50 @@ pub inline fn BandSums.count(self, kind: Kind, channel: Channel, start: Size, en
   count
 }
 
-// Counts sixteen bands that share a start, and whose ends are `step` apart. Lanes after the first
-// that reaches the last level get nonsense.
+// Counts sixteen bands of one thickness, whose starts are `step` apart. Those that end more than a
+// step past the last level get nonsense.
 pub inline fn BandSums.count_lanes(
   self,
   kind: Kind,
   channel: Channel,
   start: Size,
-  end: Size,
+  thickness: Size,
   step: Size,
 ) -> Lanes {
   family = @families[kind]
+  end = start + thickness
   if not channels.is_of_seams(channel) {
     at = family.sum_at(channel, 0) + family.depth
-    (first, ends) = (@cells[at + start], @gather(at, end, step, family.length))
-    return lanes_of(k => ends[k] -% first)
+    (starts, ends) = (@gather(family, at, start, step), @gather(family, at, end, step))
+    return lanes_of(k => ends[k] -% starts[k])
   }
 
   var counts = [u16(0); lane_count]
   for place in 0..family.rise_count {
     (at, rise) = (family.sum_at(channel, place) + family.depth, family.rises[place])
-    (first, below_first) = (@cells[at + start], @cells[at + start - rise])
-    ends = @gather(at, end, step, family.length)
-    below_ends = @gather(at - rise, end, step, family.length)
-    counts = lanes_of(k => counts[k] +% crossings(rise, first, below_first, ends[k], below_ends[k]))
+    (starts, ends) = (@gather(family, at, start, step), @gather(family, at, end, step))
+    below_starts = @gather(family, at - rise, start, step)
+    below_ends = @gather(family, at - rise, end, step)
+    counts = lanes_of(
+      k => counts[k] +% crossings(rise, starts[k], below_starts[k], ends[k], below_ends[k])
+    )
   }
 
   counts
 }
 
-inline fn BandSums.gather(self, at: Size, first: Size, step: Size, last: Size) -> Lanes {
+inline fn BandSums.gather(self, family: Family, at: Size, first: Size, step: Size) -> Lanes {
   if step == 1 { return load(@cells, at + first) }
-  sums = @cells[at..][..last + 1]
-  lanes_of(k => sums[min(first + k * step, last)])
+  sums = @cells[at..=at + family.length]
+  lanes_of(k => sums[min(first + k * step, family.length)])
 }
 
 // One kind of band's sums at the marks of the catalogue's grid, side by side. For seams, they're
 // the number that cross each mark.
-pub type Marks { sums: List<[u16; 112]> }
+pub type Marks { sums: List<[u16; 176]> }
 
-pub type Mark = Int where 0 <= it <= 80
+// A place on the grid, or a distance between two.
+pub type Mark = u8 where it <= 80
 
 pub fn Marks.new() -> Marks { Marks { sums: [] } }
 
@@ -283,24 +287,57 @@ pub fn Marks.new() -> Marks { Marks { sums: [] } }
 pub simd fn BandSums.mark(self, kind: Kind, step: Size, paints: u32, edit marks: Marks) {
   family = @families[kind]
   wanted = (paints << channels.of_paint(0)) | 0b111
-  marks.sums.grow_to(u64(wanted).bit_width(), [0; 112])
+  marks.sums.grow_to(u64(wanted).bit_width(), [0; 176])
   for channel, edit sums in marks.sums {
     if (wanted >> channel) & 1 == 0 { continue }
-    for mark in 0..=family.length.ceil_div(step) by lane_count {
-      var values = [u16(0); lane_count]
-      is_of_seams = channels.is_of_seams(channel)
-      for place in 0..(if is_of_seams { family.rise_count } else { 1 }) {
-        at = family.sum_at(channel, place) + family.depth
-        below = @gather(at, mark * step, step, family.length)
-        values = lanes_of(k => values[k] +% below[k])
-        if is_of_seams {
-          wholly_below = @gather(at - family.rises[place], mark * step, step, family.length)
-          values = lanes_of(k => values[k] -% wholly_below[k])
-        }
-      }
-
-      vectors.store(edit sums, mark, values)
+    if not channels.is_of_seams(channel) {
+      at = family.sum_at(channel, 0) + family.depth
+      @each_mark(family, at, at, step, edit sums, (_, below, _) => below)
+      continue
     }
+
+    for place in 0..family.rise_count {
+      at = family.sum_at(channel, place) + family.depth
+      @each_mark(
+        family,
+        at,
+        at - family.rises[place],
+        step,
+        edit sums,
+        (so_far, below, wholly_below) => {
+          (if place == 0 { 0 } else { so_far }) +% below -% wholly_below
+        },
+      )
+    }
+  }
+}
+
+// Works out each mark's new value from its old one, and from the two sums that start at `at` and at
+// `lower`. The last mark is at the last level, even if that's off the grid.
+inline fn BandSums.each_mark(
+  self,
+  family: Family,
+  at: Size,
+  lower: Size,
+  step: Size,
+  edit values: [u16],
+  value: fn(u16, u16, u16) -> u16,
+) {
+  length = family.length
+  if step == 1 {
+    for mark in 0..=length by lane_count {
+      (was, these, those) =
+        (load(values, mark), load(@cells, at + mark), load(@cells, lower + mark))
+      vectors.store(edit values, mark, lanes_of(k => value(was[k], these[k], those[k])))
+    }
+
+    return
+  }
+
+  (these, those) = (@cells[at..=at + length], @cells[lower..=lower + length])
+  for mark, edit slot in values[..=length.ceil_div(step)] {
+    level = min(mark * step, length)
+    slot = value(slot, these[level], those[level])
   }
 }
 
@@ -309,10 +346,15 @@ pub fn BandSums.thinnest_marked(self, kind: Kind) -> Size {
   @families[kind].rises[@families[kind].rise_count - 1]
 }
 
-// Counts the sixteen bands that go from one mark to each of those from `end` on.
-pub inline fn Marks.count(self, channel: Channel, start: Mark, end: Mark) -> Lanes {
-  (first, ends) = (@sums[channel][start], load(@sums[channel], end))
-  lanes_of(k => if channels.is_of_seams(channel) { ends[k] +% first } else { ends[k] -% first })
+// Counts sixteen bands of one thickness, that start at each of the marks from `start` on. Those
+// that would end past the last mark get nonsense.
+pub inline fn Marks.count(self, channel: Channel, start: Mark, thickness: Mark) -> Lanes {
+  (starts, ends) = (load(@sums[channel], start), load(@sums[channel], start + thickness))
+  lanes_of(k => if channels.is_of_seams(channel) {
+    ends[k] +% starts[k]
+  } else {
+    ends[k] -% starts[k]
+  })
 }
 
 // The levels that the pixels of a rectangle have. It mustn't be empty.

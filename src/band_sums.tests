@@ -29,17 +29,21 @@ test "a band's levels give the same counts as its pixels" (blots: Blots) {
   }
 }
 
-test "each lane is a step thicker, even where a seam can leap a whole band" {
+test "each lane starts a step later, even where a seam can leap a whole band" {
   (frame, step) = (Frame { width: each(4, 17), height: each(5, 8) }, each(1, 3))
-  var rng = random.new(step), sums = BandSums(frame, 1)
+  var rng = random.new(step), sums = BandSums(frame, 1), marks = Marks()
   scatter = scatter_into(edit sums, edit rng)
   for kind in band_kinds {
-    last = length(kind, frame)
-    for start in 0..last by step {
-      channel = rng.below(4)
-      lanes = sums.count_lanes(kind, channel, start, start + step, step)
-      for k in 0..min((last - start).ceil_div(step), lane_count) {
-        expect lanes[k] == scatter.count(band(kind, start, start + (k + 1) * step), channel)
+    sums.mark(kind, step, 1, edit marks)
+    last = length(kind, frame).ceil_div(step)
+    for steps in 1..=last {
+      (channel, thickness) = (rng.below(4), steps * step)
+      lanes = sums.count_lanes(kind, channel, 0, thickness, step)
+      for k in 0..min(last - steps + 1, lane_count) {
+        expect lanes[k] == scatter.count(band(kind, k * step, k * step + thickness), channel)
+        if thickness >= sums.thinnest_marked(kind) {
+          expect marks.count(channel, 0, u8(steps))[k] == lanes[k]
+        }
       }
     }
   }
@@ -72,5 +76,7 @@ test "a band is counted exactly where the sums of seams wrap" {
 
   // Each side of this bend is a staircase, of 199 steps and of 212.
   expect sums.count(2, channels.cuts, 200, 300) == 2 * 199 + 2 * 212
-  expect sums.count_lanes(2, channels.cuts, 200, 300, 7)[0] == 2 * 199 + 2 * 212
+  var marks = Marks()
+  sums.mark(2, 10, 0, edit marks)
+  expect marks.count(channels.cuts, 20, 10)[0] == 2 * 199 + 2 * 212
 }

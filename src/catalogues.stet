@@ -3,21 +3,20 @@
 //
 // Shapes aren't listed one by one. They come in batches that are weighed together, in which each
 // shape differs from the last by a step in one measure.
-import ./band_sums
+import ./band_sums { Mark }
 import ./mirror_counts { Mirrors, Rim }
 import ./pictures { Frame, Rect }
 import ./shape_codes { Code, Kind, kind_count }
 import ./shapes { Base, Outline }
 import ./vectors { Lanes, lane_count }
 
-// `measures` are the first shape's. Its `slot` is where its counts are found: for a band, the mark
-// that it ends at, for a charge, its side in steps, and otherwise its slot in the Mirrors.
+// `measures` are the first shape's. A charge's `slot` is its side in steps, and a saltire's or an
+// outline's is its slot in the Mirrors.
 pub data Batch {
   measures: [u16; 3] = [0, 0, 0],
   size: u16 = 0,
   slot: u16 = 0,
-  first_mark: u8 = 0,  // the first measure, in steps
-  top_mark: u8 = 0,    // the second
+  marks: [Mark; 2] = [0, 0],  // the first two measures, in steps
 }
 
 // Up to sixteen batches of one kind, and the rectangle that each one's shapes lie in. For bands,
@@ -86,10 +85,20 @@ pub fn Catalogue.code(self, kind: Kind, batch: Batch, lane: Size) -> Code {
     15 => [first - shift, second, 0]
     5 => [first + lane, 0, 0]
     17..=22 => [min(first + shift, @frame.height), second, 0]
-    else => [first, min(second + shift, band_sums.length(kind, @frame) - first), 0]
+    else => [first + shift, min(second, band_sums.length(kind, @frame) - first - shift), 0]
   }
 
   Code { kind, measures: [measures[0], measures[1], measures[2]] }
+}
+
+// Visits each batch of a block that has a bit in `wanted`, with its lane.
+pub inline fn Block.each(self, wanted: u16, visit: fn(Size, Batch)) {
+  var unseen = u32(wanted)
+  while unseen != 0 {
+    lane = unseen.trailing_zeros()
+    unseen &= unseen - 1
+    visit(lane, @batches[lane])
+  }
 }
 
 // Among shapes of one kind, the search settles a tie in favour of the lower rank.
@@ -128,13 +137,8 @@ inline fn Draft.add(edit self, kind: Kind, count: Int, describe: fn(Int, Int) ->
     block.batches[at] = Batch {
       measures: [u16(measures[0]), u16(measures[1]), u16(measures[2])],
       size: u16(size),
-      slot: u16(match kind {
-        12 | 13 => measures[2] / @step
-        5 | 17..=22 => @rims.size + first
-        else => (measures[0] + measures[1]).ceil_div(@step)
-      }),
-      first_mark: u8(measures[0] / @step),
-      top_mark: u8(measures[1] / @step),
+      slot: u16(if kind is 12 | 13 { measures[2] / @step } else { @rims.size + first }),
+      marks: [u8(measures[0] / @step), u8(measures[1] / @step)],
     }
 
     (block.lefts[at], block.tops[at]) = (u16(rect.left), u16(rect.top))
@@ -150,13 +154,14 @@ fn whole(frame: Frame) -> Rect {
 
 fn Draft.add_bands(edit self, kind: Kind) {
   (length, step, frame) = (band_sums.length(kind, @frame), @step, @frame)
-  for start in 0..length by step {
+  marks = length.ceil_div(step)
+  for steps in 1..=marks {
     @add(
       kind,
-      (length - start).ceil_div(step),
+      marks - steps + 1,
       (first, last) => (
-        [start, min((first + 1) * step, length - start), 0],
-        Rect { ..whole(frame), left: start, right: start + (last + 1) * step },
+        [first * step, steps * step, 0],
+        Rect { ..whole(frame), left: first * step, right: (last + steps) * step },
       ),
     )
   }

@@ -8,7 +8,6 @@ import ./estimates { Estimate, only_in }
 import ./fits { Choice, lowest_score }
 import ./scenes { Peel, Scene }
 import ./shapes { Span }
-import ./tallies
 import ./vectors { Lanes, lane_count, lanes_of }
 
 // A contest for each paint, among a range of the catalogue's blocks.
@@ -145,7 +144,7 @@ simd fn Bracket.weigh(edit self, scene: Scene, block: Block, at: Size, wanted: L
       batch = block.batches[lane]
 
       // What the paint has in a charge's square often rules the charge out.
-      nearby = scene.tallies.corners.count_squares(channel, tallies.square_of(batch))
+      nearby = scene.tallies.corners.pair(channel).count_squares(scene.tallies.cross_at(batch))
       most = only_in(batch, lanes_of(k => min(nearby[k], unclaimed[lane][k])))
       var estimate = Estimate {
         matches: most,

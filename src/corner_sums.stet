@@ -142,8 +142,8 @@ inline fn CornerSums.corners(self, rect: Rect) -> Corners {
 }
 
 // A rectangle's two sides add up to its border, and their difference is its area.
-pub inline fn join_sides(channel: Channel, left: u16, right: u16) -> u16 {
-  if channels.is_of_seams(channel) { right +% left } else { right -% left }
+pub inline fn join_sides(is_of_seams: Bool, left: u16, right: u16) -> u16 {
+  if is_of_seams { right +% left } else { right -% left }
 }
 
 // Visits rectangles that make a charge if they're added and taken away by turns. Those to add get
@@ -168,11 +168,6 @@ inline fn each_rect(square: Square, is_round: Bool, visit: fn(Rect)) {
     margin = next
     visit(Rect { left: left + margin, top: upper, right: left + side - margin, bottom: lower })
   }
-}
-
-// A channel's table for corners like the top left, and its table for those like the top right.
-pub inline fn CornerSums.tables_of(self, channel: Channel) -> ([u16], [u16]) {
-  (@cells[@main_table(channel)..][..@table_size], @cells[@cross_table(channel)..][..@table_size])
 }
 
 // Three vectors of a table's row y from column x, and the same of the row below it.
@@ -342,28 +337,22 @@ pub fn CornerSums.add_middle_stencil(self, side: Measure, done: Size, edit stenc
   })
 }
 
-// `left` has to be on the grid.
-pub inline fn CornerSums.count_charges(
-  self,
-  channel: Channel,
-  stencil: [Corners],
-  left: Size,
-  top: Size,
-) -> Lanes {
-  origin = top * @pitch + @places[left]
-  main = @table(@main_table(channel) + origin)
-  cross = @table(@cross_table(channel) + origin)
-  sum_stencil(channel, main, cross, stencil)
+// A channel's two tables, each with all the cells that come after it.
+pub data Pair { main: [u16], cross: [u16], is_of_seams: Bool }
+
+pub inline fn CornerSums.pair(self, channel: Channel) -> Pair {
+  Pair {
+    main: @cells[@main_table(channel)..],
+    cross: @cells[@cross_table(channel)..],
+    is_of_seams: channels.is_of_seams(channel),
+  }
 }
 
-pub inline fn sum_stencil(
-  channel: Channel,
-  main: [u16],
-  cross: [u16],
-  stencil: [Corners],
-) -> Lanes {
-  require main.size == window_size, cross.size == window_size
+pub inline fn CornerSums.point(self, x: Size, y: Size) -> Size { y * @pitch + @places[x] }
 
+// `origin` is the point at the first charge's top left, which has to be on the grid.
+pub inline fn Pair.count_charges(self, stencil: [Corners], origin: Size) -> Lanes {
+  (main, cross) = (@main[origin..origin + window_size], @cross[origin..origin + window_size])
   var lefts = [u16(0); lane_count], rights = [u16(0); lane_count]
   for at in stencil {
     (top_left, top_right) = (load(main, at.top_left), load(cross, at.top_right))
@@ -372,18 +361,13 @@ pub inline fn sum_stencil(
     rights = lanes_of(k => bottom_right[k] -% top_right[k] -% rights[k])
   }
 
-  lanes_of(k => join_sides(channel, lefts[k], rights[k]))
-}
-
-pub inline fn CornerSums.count_squares(self, channel: Channel, square: Square) -> Lanes {
-  @count_rects(channel, @locate_cross(square).middle, true, true)
+  lanes_of(k => join_sides(@is_of_seams, lefts[k], rights[k]))
 }
 
 pub data Cross { fess: Corners, pale: Corners, middle: Corners }
 
-pub inline fn CornerSums.locate_cross(self, square: Square) -> Cross {
+pub inline fn CornerSums.locate_cross(self, left: Size, top: Size, side: Size) -> Cross {
   Frame { width, height } = @frame
-  Square { left, top, side } = square
   (right, bottom) = (left + side, top + side)
   Cross {
     fess: @corners(Rect { left: 0, top, right: width, bottom }),
@@ -392,11 +376,16 @@ pub inline fn CornerSums.locate_cross(self, square: Square) -> Cross {
   }
 }
 
-pub inline fn CornerSums.count_crosses(self, channel: Channel, cross: Cross) -> Lanes {
-  fess = @count_rects(channel, cross.fess, false, false)
-  pale = @count_rects(channel, cross.pale, true, true)
-  middle = @count_rects(channel, cross.middle, true, true)
+pub inline fn Pair.count_crosses(self, cross: Cross) -> Lanes {
+  fess = @count_rects(cross.fess, :frame, :frame)
+  pale = @count_rects(cross.pale, :moving, :moving)
+  middle = @count_squares(cross)
   lanes_of(k => fess[k] +% pale[k] -% middle[k])
+}
+
+// The squares where the crosses' arms meet.
+pub inline fn Pair.count_squares(self, cross: Cross) -> Lanes {
+  @count_rects(cross.middle, :moving, :moving)
 }
 
 // A canton or quarters, as a rectangle that's against the frame's left side and one that's against
@@ -412,40 +401,35 @@ pub inline fn CornerSums.locate_parts(self, kind: Kind, first: Size, y: Size) ->
     else => (y, height)
   }
 
+  right_bottom = if kind == 14 { 0 } else { y }
   Parts {
     on_left: @corners(Rect { left: 0, top, right: x, bottom }),
-    on_right: @corners(Rect {
-      left: x,
-      top: 0,
-      right: width,
-      bottom: if kind == 14 { 0 } else { y },
-    }),
+    on_right: @corners(Rect { left: x, top: 0, right: width, bottom: right_bottom }),
   }
 }
 
-pub inline fn CornerSums.count_parts(self, channel: Channel, parts: Parts) -> Lanes {
-  on_left = @count_rects(channel, parts.on_left, false, true)
-  on_right = @count_rects(channel, parts.on_right, true, false)
+pub inline fn Pair.count_parts(self, parts: Parts) -> Lanes {
+  on_left = @count_rects(parts.on_left, :frame, :moving)
+  on_right = @count_rects(parts.on_right, :moving, :frame)
   lanes_of(k => on_left[k] +% on_right[k])
 }
 
-inline fn CornerSums.count_rects(
-  self,
-  channel: Channel,
-  at: Corners,
-  left_moves: Bool,
-  right_moves: Bool,
-) -> Lanes {
-  (main, cross) = (@table(@main_table(channel)), @table(@cross_table(channel)))
-  (top_left, top_right) =
-    (look(main, at.top_left, left_moves), look(cross, at.top_right, right_moves))
-  bottom_left = look(cross, at.bottom_left, left_moves)
-  bottom_right = look(main, at.bottom_right, right_moves)
-  lanes_of(k => {
-    join_sides(channel, bottom_left[k] -% top_left[k], bottom_right[k] -% top_right[k])
-  })
+// A side of some rectangles either moves from lane to lane, or stays on the frame.
+type Upright = moving | frame
+
+inline fn Pair.count_rects(self, at: Corners, left: Upright, right: Upright) -> Lanes {
+  (main, cross) = (@main[..window_size], @cross[..window_size])
+  lefts = match left {
+    :moving => minus(load(cross, at.bottom_left), load(main, at.top_left))
+    :frame => [u16(0); lane_count]
+  }
+
+  rights = match right {
+    :moving => minus(load(main, at.bottom_right), load(cross, at.top_right))
+    :frame => [main[at.bottom_right] -% cross[at.top_right]; lane_count]
+  }
+
+  lanes_of(k => join_sides(@is_of_seams, lefts[k], rights[k]))
 }
 
-inline fn look(table: [u16], at: Offset, moves: Bool) -> Lanes {
-  if moves { load(table, at) } else { [table[at]; lane_count] }
-}
+inline fn minus(these: Lanes, those: Lanes) -> Lanes { lanes_of(k => these[k] -% those[k]) }

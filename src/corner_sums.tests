@@ -20,22 +20,19 @@ test "each lane is a step further right" {
   var roundel = List<Corners>(), lozenge = List<Corners>()
   expect sums.add_stencil(7, true, edit roundel) == 37
   expect sums.add_stencil(7, false, edit lozenge) == 25
-  first = Square { left: 3, top: 2, side: 7 }
+  pair = sums.pair(channel)
   for k in 0..=13 / step {
-    square = Square { ..first, left: 3 + k * step }
+    square = Square { left: 3 + k * step, top: 2, side: 7 }
     for (lanes, shape) in [
-      (sums.count_charges(channel, roundel, 3, 2), Shape.roundel(square)),
-      (sums.count_charges(channel, lozenge, 3, 2), Shape.lozenge(square)),
-      (sums.count_crosses(channel, sums.locate_cross(first)), Shape.cross(square)),
+      (pair.count_charges(roundel, sums.point(3, 2)), Shape.roundel(square)),
+      (pair.count_charges(lozenge, sums.point(3, 2)), Shape.lozenge(square)),
+      (pair.count_crosses(sums.locate_cross(3, 2, 7)), Shape.cross(square)),
+      (pair.count_parts(sums.locate_parts(14, 3, 5)), Shape.canton(:dexter, square.left, 5)),
       (
-        sums.count_parts(channel, sums.locate_parts(14, 3, 5)),
-        Shape.canton(:dexter, square.left, 5),
-      ),
-      (
-        sums.count_parts(channel, sums.locate_parts(15, 20, 5)),
+        pair.count_parts(sums.locate_parts(15, 20, 5)),
         Shape.canton(:sinister, 23 - square.left, 5),
       ),
-      (sums.count_parts(channel, sums.locate_parts(16, 3, 5)), Shape.quarters(square.left, 5)),
+      (pair.count_parts(sums.locate_parts(16, 3, 5)), Shape.quarters(square.left, 5)),
     ] {
       expect lanes[k] == scatter.count(shape, channel)
     }

@@ -106,5 +106,5 @@ pub inline fn LozengeStrips.count(
     rights = lanes_of(k => rights[k] +% c[k] +% d[k])
   }
 
-  lanes_of(k => corner_sums.join_sides(channel, lefts[k], rights[k]))
+  lanes_of(k => corner_sums.join_sides(channels.is_of_seams(channel), lefts[k], rights[k]))
 }

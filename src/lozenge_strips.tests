@@ -21,7 +21,7 @@ test "a lozenge's strips and its middle add up to its count by pixels" {
     sums.add_middle_stencil(side, steps / 2 * step, edit middle)
     for channel in 0..4 {
       count = strips.count(channel, left, top, steps)[lane]
-        +% sums.count_charges(channel, middle, left * step, top * step)[lane]
+        +% sums.pair(channel).count_charges(middle, sums.point(left * step, top * step))[lane]
       square = Square { left: (left + lane) * step, top: top * step, side }
       expect count == scatter.count(:lozenge(square), channel)
     }

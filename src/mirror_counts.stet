@@ -1,6 +1,6 @@
 // Keeps a count for each of many saltires and outlines. They have too many corners to be counted
 // afresh, but each is its own mirror image, so a byte or two describe a row of one. A run can then
-// be compared with 32 of them at once.
+// be compared with 64 of them at once.
 import ./bit_rows { Run }
 import ./channels { Change, Channel }
 import ./outlines { Openings }
@@ -8,7 +8,7 @@ import ./pictures { Frame }
 import ./shapes { Measure, Outline }
 import ./vectors { Lanes, lane_count }
 
-const block_size = 32
+const block_size = 64
 
 // The shapes' rows, which depend only on the frame. Each shape has a slot, with the outlines first.
 // In a row, it covers the distances from the middle that go from its `near` up to its `far`.
@@ -103,7 +103,7 @@ inline fn add_outlines(edit sums: [u8], mirrors: Mirrors, change: Change, run: R
   (start, end) = (u8(run.start), u8(run.end))
   nears = mirrors.openings.chunk(run.y, sums.size)
   match change.part {
-    :pixel => add_each(edit sums, i => end.saturating_sub(max(nears[i], start)))
+    :pixel => add_each(edit sums, i => end -% min(max(nears[i], start), end))
     :seam_beside => add_each(edit sums, i => is_across(nears[i], start, end))
     :seam_below => {
       lower_nears = mirrors.openings.chunk(run.y + 1, sums.size)

@@ -6,13 +6,14 @@
 import hint
 import masks
 import ./band_sums { Marks }
-import ./catalogues { Batch, Block }
+import ./catalogues { Block }
 import ./channels { Channel, Paint, max_paints }
 import ./estimates { Estimate, only_in }
-import ./fits { Choice, area_weight, edge_weight, least_burden, lowest_score }
+import ./fits { Choice, lowest_score }
 import ./scenes { Scene }
 import ./shapes { Span }
-import ./tallies
+import ./sieves
+import ./small_sums
 import ./vectors { Lanes, lane_count, lanes_of }
 
 // The shortlists for a range of the catalogue's blocks. On a grid there's one for each paint, and
@@ -114,186 +115,132 @@ fn Shortlist.settle(edit self) -> Bool {
   false
 }
 
+// The batches of one block that are to be weighed, and the paints to weigh them in.
+data Round { scene: read Scene, block: read Block, at: Size, batches: u16, paints: Paints }
+
 // Counts the touched batches, and enters the best of each in each of these paints.
 fn Shortlists.skim(edit self, scene: Scene, blocks: [Block], paints: Paints) {
   var marked_kind = -1
   for at, block in blocks {
-    if @touched[at] == 0 { continue }
-    match block.kind {
-      4 => @skim_crosses(scene, block, at, paints)
-      12 | 13 => @skim_small_charges(scene, block, at, paints)
-      14..=16 => @skim_corners(scene, block, at, paints)
-      5 | 17..=22 => @skim_mirrors(scene, block, at, paints)
-      else => {
-        if block.kind != marked_kind {
-          scene.tallies.bands.mark(block.kind, scene.catalogue.step, paints, edit @marks)
-          marked_kind = block.kind
-        }
+    var batches = @touched[at]
+    if batches == 0 { continue }
+    is_band = band_sums.is_band(block.kind)
+    if is_band and block.kind != marked_kind {
+      scene.tallies.bands.mark(block.kind, scene.catalogue.step, paints, edit @marks)
+      marked_kind = block.kind
+    }
 
-        @skim_bands(scene, block, at, paints)
-      }
+    if scene.catalogue.step == 1 {
+      batches = sieves.sift(scene.tallies, @marks, block, batches, @lists[0].bar)
+      if batches == 0 { continue }
+    }
+
+    round = Round { scene, block, at, batches, paints }
+    match block.kind {
+      4 => weigh_crosses(edit @lists, round)
+      12 | 13 => weigh_small_charges(edit @lists, round)
+      14..=16 => weigh_corners(edit @lists, round)
+      _ if is_band => weigh_bands(edit @lists, round, @marks)
+      else => weigh_any(edit @lists, round)
     }
   }
 }
 
-simd fn Shortlists.skim_bands(edit self, scene: Scene, block: Block, at: Size, paints: Paints) {
-  thinnest = scene.tallies.bands.thinnest_marked(block.kind)
-  marks = @marks
-  each_batch(block, @touched[at], (lane, batch) => {
+simd fn weigh_bands(edit lists: [Shortlist], round: Round, marks: Marks) {
+  thinnest = round.scene.tallies.bands.thinnest_marked(round.block.kind)
+  var too_thin: u16 = 0
+  round.block.each(round.batches, (lane, batch) => {
     if batch.measures[1] < thinnest {
-      weigh_slowly(edit @lists, scene, block, at, lane, paints)
+      too_thin |= u16(1) << lane
     } else {
-      (start, end) = (band_sums.Mark(batch.first_mark), band_sums.Mark(batch.slot))
       weigh(
-        edit @lists,
-        scene,
-        block,
-        at,
+        edit lists,
+        round,
         lane,
-        paints,
-        channel => marks.count(channel, start, end),
+        channel => marks.count(channel, batch.marks[0], batch.marks[1]),
       )
     }
   })
+
+  if too_thin != 0 { weigh_any(edit lists, Round { ..round, batches: too_thin }) }
 }
 
-simd fn Shortlists.skim_crosses(edit self, scene: Scene, block: Block, at: Size, paints: Paints) {
-  sums = scene.tallies.corners
-  each_batch(block, @touched[at], (lane, batch) => {
-    cross = sums.locate_cross(tallies.square_of(batch))
+simd fn weigh_crosses(edit lists: [Shortlist], round: Round) {
+  counter = round.scene.tallies
+  round.block.each(round.batches, (lane, batch) => {
+    cross = counter.cross_at(batch)
+    weigh(edit lists, round, lane, channel => counter.corners.pair(channel).count_crosses(cross))
+  })
+}
+
+simd fn weigh_corners(edit lists: [Shortlist], round: Round) {
+  counter = round.scene.tallies
+  round.block.each(round.batches, (lane, batch) => {
+    parts = counter.parts_at(round.block.kind, batch)
+    weigh(edit lists, round, lane, channel => counter.corners.pair(channel).count_parts(parts))
+  })
+}
+
+simd fn weigh_small_charges(edit lists: [Shortlist], round: Round) {
+  counter = round.scene.tallies
+  round.block.each(round.batches, (lane, batch) => {
+    (seams, pixels, stencil) = counter.small_charge_tables(round.block.kind, batch)
+    origin = counter.corners.point(batch.measures[0], batch.measures[1])
+    packed = seams.count_charges(stencil, origin)
+    weigh(edit lists, round, lane, channel => match channel {
+      channels.cuts => small_sums.cuts_in(packed)
+      channels.edges => small_sums.edges_in(packed)
+      channels.pixels => pixels.count_charges(stencil, origin)
+      else => counter.count_charges(round.block.kind, batch, channel)
+    })
+  })
+}
+
+simd fn weigh_any(edit lists: [Shortlist], round: Round) {
+  Scene { catalogue, tallies: counter, .. } = round.scene
+  round.block.each(round.batches, (lane, batch) => {
     weigh(
-      edit @lists,
-      scene,
-      block,
-      at,
+      edit lists,
+      round,
       lane,
-      paints,
-      channel => sums.count_crosses(channel, cross),
+      channel => counter.count_batch(catalogue, round.block.kind, batch, channel),
     )
   })
 }
 
-simd fn Shortlists.skim_corners(edit self, scene: Scene, block: Block, at: Size, paints: Paints) {
-  sums = scene.tallies.corners
-  each_batch(block, @touched[at], (lane, batch) => {
-    parts = sums.locate_parts(block.kind, batch.measures[0], batch.measures[1])
-    weigh(edit @lists, scene, block, at, lane, paints, channel => sums.count_parts(channel, parts))
-  })
-}
-
-simd fn Shortlists.skim_mirrors(edit self, scene: Scene, block: Block, at: Size, paints: Paints) {
-  counts = scene.tallies.mirrors
-  each_batch(block, @touched[at], (lane, batch) => {
-    weigh(
-      edit @lists,
-      scene,
-      block,
-      at,
-      lane,
-      paints,
-      channel => counts.count_lanes(channel, batch.slot),
-    )
-  })
-}
-
-// Most charges are ruled out by their seams, and most of the rest by how few pixels they have left.
-simd fn Shortlists.skim_small_charges(
-  edit self,
-  scene: Scene,
-  block: Block,
-  at: Size,
-  paints: Paints,
-) {
-  counter = scene.tallies
-  bar = whole_bar(@lists[0].bar)
-  each_batch(block, @touched[at], (lane, batch) => {
-    seams = counter.count_small_seams(block.kind, batch)
-    (cuts, edges) = (lanes_of(k => seams[k] & 0xff), lanes_of(k => seams[k] >> 8))
-    area = [counter.charge_area(block.kind, batch); lane_count]
-    if may_reach(bar, batch, area, edges, cuts)
-        and may_reach(bar, batch, counter.count_small_pixels(block.kind, batch), edges, cuts) {
-      weigh_slowly(edit @lists, scene, block, at, lane, paints)
-    }
-  })
-}
-
-inline fn each_batch(block: Block, wanted: u16, visit: fn(Size, Batch)) {
-  var unseen = wanted
-  while unseen != 0 {
-    lane = unseen.trailing_zeros()
-    unseen &= unseen - 1
-    visit(lane, block.batches[lane])
-  }
-}
-
-// A small frame's bar, rounded down.
-inline fn whole_bar(bar: F32) -> u16 { u16(bar.to_int_clamped(0, 255)) }
-
-// Whether a shape of the batch might reach the bar, if it had no strays. The counts have to be
-// those of a small frame, where a merit fits in 16 bits.
-inline fn may_reach(bar: u16, batch: Batch, pixels: Lanes, edges: Lanes, cuts: Lanes) -> Bool {
-  reaching = masks.bitmask_x16(k => {
-    merit = edge_weight *% edges[k] +% area_weight *% pixels[k]
-    merit > (bar *% (least_burden +% min(cuts[k], 250))).saturating_sub(1)
-  })
-
-  u32(reaching) & ((u32(1) << batch.size) - 1) != 0
-}
-
-simd fn weigh_slowly(
-  edit lists: [Shortlist],
-  scene: Scene,
-  block: Block,
-  at: Size,
-  lane: Size,
-  paints: Paints,
-) {
-  weigh(edit lists, scene, block, at, lane, paints, channel => {
-    scene.tallies.count_batch(scene.catalogue, block.kind, block.batches[lane], channel)
-  })
-}
-
-inline fn weigh(
-  edit lists: [Shortlist],
-  scene: Scene,
-  block: Block,
-  at: Size,
-  lane: Size,
-  paints: Paints,
-  count: fn(Channel) -> Lanes,
-) {
-  batch = block.batches[lane]
+inline fn weigh(edit lists: [Shortlist], round: Round, lane: Size, count: fn(Channel) -> Lanes) {
+  batch = round.block.batches[lane]
   (cuts, edges, pixels) = (count(channels.cuts), count(channels.edges), count(channels.pixels))
-  is_small = scene.catalogue.step == 1
-  if is_small and not may_reach(whole_bar(lists[0].bar), batch, pixels, edges, cuts) { return }
-
-  var unseen = paints
+  var unseen = round.paints, claimed = [u16(0); lane_count]
   while unseen != 0 {
     paint = unseen.trailing_zeros()
     unseen &= unseen - 1
     matches = only_in(batch, count(channels.of_paint(paint)))
     strays = lanes_of(k => pixels[k] -% matches[k])
-    estimate = Estimate { matches, strays, edges, cuts, is_field: paint == scene.field }
-    if estimate.savers() == 0 { continue }
-    edit list = lists[list_for(paint, scene)]
-    contenders = estimate.contenders(list.bar)
-    if contenders != 0 {
-      list.enter(scene, block, at, lane, paint, estimate, contenders)
+    estimate = Estimate { matches, strays, edges, cuts, is_field: paint == round.scene.field }
+    if estimate.savers() != 0 {
+      edit list = lists[list_for(paint, round.scene)]
+      contenders = estimate.contenders(list.bar)
+      if contenders != 0 { list.enter(round, lane, paint, copy estimate, contenders) }
     }
+
+    // A shape only saves coats in a paint that has most of its pixels.
+    claimed = lanes_of(k => claimed[k] +% matches[k])
+    open = masks.bitmask_x16(k => (pixels[k] -% claimed[k]).saturating_sub(claimed[k]) > 1)
+    if open.trailing_zeros() >= batch.size { return }
   }
 }
 
 fn Shortlist.enter(
   edit self,
-  scene: Scene,
-  block: Block,
-  at: Size,
+  round: Round,
   lane: Size,
   paint: Paint,
   estimate: Estimate,
   contenders: u16,
 ) {
   hint.no_inline()
+  Round { scene, block, at, .. } = round
   (k, fit) = estimate.best(contenders, catalogues.ranks_backward(block.kind))
   choice = Choice { code: scene.catalogue.code(block.kind, block.batches[lane], k), paint, fit }
   score = fit.score()

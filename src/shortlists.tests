@@ -2,6 +2,7 @@ import random
 import ./catalogues { Catalogue }
 import ./judging
 import ./samples { Blots }
+import ./tallies
 
 test "after any peels, each winner is the one that weighing every shape gives" (blots: Blots) {
   catalogue = Catalogue(blots.frame())

@@ -3,13 +3,13 @@ import ./band_sums { BandSums }
 import ./bit_rows { Run }
 import ./catalogues { Batch, Catalogue }
 import ./channels { Change, Channel, Counts, Paint }
-import ./corner_sums { CornerSums, Corners }
+import ./corner_sums { CornerSums, Corners, Cross, Pair, Parts }
 import ./lozenge_strips { LozengeStrips }
 import ./mirror_counts { MirrorCounts }
 import ./remains { Loss, Remains }
 import ./shape_codes { Code, Kind }
-import ./shapes { Span, Square }
-import ./small_charges { SmallCharges }
+import ./shapes { Span }
+import ./small_sums { SmallSums }
 import ./vectors { Lanes, lanes_of }
 
 pub type Tallies {
@@ -17,9 +17,9 @@ pub type Tallies {
   pub readonly corners: CornerSums,
   pub readonly bands: BandSums,
   pub readonly mirrors: MirrorCounts,
-  small_charges: SmallCharges,  // only for a frame that has no grid
-  strips: LozengeStrips,        // only for one that has
-  stencils: List<Stencil>,      // a roundel's and a lozenge's for each side on the grid
+  pub readonly small_sums: SmallSums,  // only for a frame that has no grid
+  strips: LozengeStrips,               // only for one that has
+  stencils: List<Stencil>,             // a roundel's and a lozenge's for each side on the grid
   stencil_corners: List<Corners>,
   folded: List<Run> = [],  // scratch space
 }
@@ -49,10 +49,7 @@ pub fn Tallies.new(remains: Remains, catalogue: Catalogue) -> Tallies {
 
   var tallies = Tallies {
     paint_count,
-    small_charges: SmallCharges(
-      corners,
-      if step == 1 { min(frame.width, frame.height) } else { 0 },
-    ),
+    small_sums: SmallSums(corners, if step == 1 { min(frame.width, frame.height) } else { 0 }),
     corners,
     bands: BandSums(frame, paint_count),
     mirrors: MirrorCounts(catalogue.mirrors, paint_count),
@@ -62,7 +59,7 @@ pub fn Tallies.new(remains: Remains, catalogue: Catalogue) -> Tallies {
   }
 
   remains.each_gain(change => tallies.apply(change, catalogue))
-  if step == 1 { tallies.small_charges.refresh(tallies.corners) }
+  if step == 1 { tallies.small_sums.refresh(tallies.corners) }
   for channel in 0..3 + paint_count {
     tallies.strips.refresh(tallies.corners, channel, Span { start: 0, end: frame.height })
   }
@@ -73,7 +70,7 @@ pub fn Tallies.new(remains: Remains, catalogue: Catalogue) -> Tallies {
 // This has to be called after each peel.
 pub fn Tallies.catch_up(edit self, remains: Remains, loss: Loss, catalogue: Catalogue) {
   remains.each_loss(change => @apply(change, catalogue))
-  if catalogue.step == 1 { @small_charges.refresh(@corners) }
+  if catalogue.step == 1 { @small_sums.refresh(@corners) }
   rows = Span { start: loss.rect.top, end: loss.rect.bottom }
   for channel in 0..=channels.pixels { @strips.refresh(@corners, channel, rows) }
   for paint in 0..@paint_count {
@@ -104,8 +101,13 @@ pub fn Tallies.count(self, catalogue: Catalogue, code: Code, paint: Paint) -> Co
 
 pub fn is_charge(kind: Kind) -> Bool { kind is 12 | 13 }
 
-pub inline fn square_of(batch: Batch) -> Square {
-  Square { left: batch.measures[0], top: batch.measures[1], side: batch.measures[2] }
+// The cross that has a batch's first measures.
+pub inline fn Tallies.cross_at(self, batch: Batch) -> Cross {
+  @corners.locate_cross(batch.measures[0], batch.measures[1], batch.measures[2])
+}
+
+pub inline fn Tallies.parts_at(self, kind: Kind, batch: Batch) -> Parts {
+  @corners.locate_parts(kind, batch.measures[0], batch.measures[1])
 }
 
 inline fn Tallies.stencil(self, kind: Kind, batch: Batch) -> Stencil {
@@ -123,24 +125,25 @@ pub inline fn Tallies.charge_area(self, kind: Kind, batch: Batch) -> u16 {
 }
 
 pub inline fn Tallies.count_charges(self, kind: Kind, batch: Batch, channel: Channel) -> Lanes {
-  by_corners =
-    @corners.count_charges(channel, @corners_of(kind, batch), batch.measures[0], batch.measures[1])
+  origin = @corners.point(batch.measures[0], batch.measures[1])
+  by_corners = @corners.pair(channel).count_charges(@corners_of(kind, batch), origin)
   if kind == 12 or not @strips.are_in_use() { return by_corners }
-  by_strips = @strips.count(channel, batch.first_mark, batch.top_mark, batch.slot)
+  by_strips = @strips.count(channel, batch.marks[0], batch.marks[1], batch.slot)
   lanes_of(k => by_corners[k] +% by_strips[k])
 }
 
-// These two are for charges in a frame that has no grid. Edges are in each count's high byte.
-pub inline fn Tallies.count_small_seams(self, kind: Kind, batch: Batch) -> Lanes {
-  [left, top, side] = batch.measures
-  if kind == 13 { return @small_charges.lozenge_seams(side, left, top) }
-  @small_charges.roundel_seams(@corners_of(kind, batch), left, top)
-}
+// In a frame that has no grid, the quickest tables for a charge's packed seams and for its pixels,
+// and its stencil for those.
+pub inline fn Tallies.small_charge_tables(
+  self,
+  kind: Kind,
+  batch: Batch,
+) -> (Pair, Pair, [Corners]) {
+  if kind == 12 {
+    return (@small_sums.seams(), @corners.pair(channels.pixels), @corners_of(12, batch))
+  }
 
-pub inline fn Tallies.count_small_pixels(self, kind: Kind, batch: Batch) -> Lanes {
-  [left, top, side] = batch.measures
-  if kind == 13 { return @small_charges.lozenge_pixels(side, left, top) }
-  @count_charges(kind, batch, channels.pixels)
+  (@small_sums.lozenge_seams(), @small_sums.lozenge_pixels(), @small_sums.lozenge(batch.slot))
 }
 
 // Counts one channel for each shape of a batch. Any lanes after those get nonsense.
@@ -151,12 +154,11 @@ pub simd fn Tallies.count_batch(
   batch: Batch,
   channel: Channel,
 ) -> Lanes {
-  [first, second, _] = batch.measures
   match kind {
     12 | 13 => @count_charges(kind, batch, channel)
-    4 => @corners.count_crosses(channel, @corners.locate_cross(square_of(batch)))
-    14..=16 => @corners.count_parts(channel, @corners.locate_parts(kind, first, second))
+    4 => @corners.pair(channel).count_crosses(@cross_at(batch))
+    14..=16 => @corners.pair(channel).count_parts(@parts_at(kind, batch))
     5 | 17..=22 => @mirrors.count_lanes(channel, batch.slot)
-    else => @bands.count_lanes(kind, channel, first, first + second, catalogue.step)
+    else => @bands.count_lanes(kind, channel, batch.measures[0], batch.measures[1], catalogue.step)
   }
 }

@@ -1,14 +1,15 @@
-// Quicker counts for the roundels and lozenges of a frame that has no grid. Its tables are small
-// enough to be copied into better forms after every peel.
+// Quicker counts for a frame that has no grid. Its tables of corners are small enough to be copied
+// into better forms after every peel.
 //
-// A charge there has fewer than 256 seams on its border, so one count can have its cuts in the low
-// byte and its edges in the high byte. And a lozenge's corners lie along four diagonals, so with
-// tables that are summed along their diagonals, it takes sixteen looks whatever its size.
-import ./channels { Channel }
-import ./corner_sums { CornerSums, Corners, window_size }
+// A shape there that's counted by its corners has fewer than 256 seams on its border, so one count
+// can have its cuts in the low byte and its edges in the high byte. And a lozenge's corners lie
+// along four diagonals, so with tables that are summed along their diagonals, it takes sixteen
+// looks whatever its size.
+import ./channels
+import ./corner_sums { CornerSums, Corners, Pair, window_size }
 import ./vectors { Lanes, lane_count, lanes_of, load }
 
-pub type SmallCharges {
+pub type SmallSums {
   pitch: Size,
   table_size: Size,
   cells: List<u16>,
@@ -20,12 +21,12 @@ const both_seams = 0
 const slanted_seams = 2
 const slanted_pixels = 4
 
-pub fn SmallCharges.new(sums: CornerSums, longest_side: Size) -> SmallCharges {
+pub fn SmallSums.new(sums: CornerSums, longest_side: Size) -> SmallSums {
   require longest_side <= 40
 
   // Each table starts with two spare rows, since a slanted sum looks just past a lozenge's top.
   table_size = sums.table_size + 2 * sums.pitch
-  SmallCharges {
+  SmallSums {
     pitch: sums.pitch,
     table_size,
     cells: List.filled(6 * table_size + window_size, 0),
@@ -63,13 +64,12 @@ fn corners_at(points: [(Int, Int); 4], pitch: Size) -> Corners {
 }
 
 // This has to be called whenever the sums have changed.
-pub simd fn SmallCharges.refresh(edit self, sums: CornerSums) {
-  (cuts, cross_cuts) = sums.tables_of(channels.cuts)
-  (edges, cross_edges) = sums.tables_of(channels.edges)
-  (pixels, _) = sums.tables_of(channels.pixels)
-  for at in 0..pixels.size by lane_count {
-    main = pack(load(cuts, at), load(edges, at))
-    cross = pack(load(cross_cuts, at), load(cross_edges, at))
+pub simd fn SmallSums.refresh(edit self, sums: CornerSums) {
+  (cuts, edges) = (sums.pair(channels.cuts), sums.pair(channels.edges))
+  pixels = sums.pair(channels.pixels).main
+  for at in 0..sums.table_size by lane_count {
+    main = pack(load(cuts.main, at), load(edges.main, at))
+    cross = pack(load(cuts.cross, at), load(edges.cross, at))
     @put(both_seams, at, main)
     @put(both_seams + 1, at, cross)
     @put_slanted(slanted_seams, at, main, cross)
@@ -79,35 +79,34 @@ pub simd fn SmallCharges.refresh(edit self, sums: CornerSums) {
 
 inline fn pack(cuts: Lanes, edges: Lanes) -> Lanes { lanes_of(k => cuts[k] +% (edges[k] <<% 8)) }
 
-inline fn SmallCharges.start_of(self, table: Size) -> Size { table * @table_size + 2 * @pitch }
+pub inline fn cuts_in(packed: Lanes) -> Lanes { lanes_of(k => packed[k] & 0xff) }
 
-inline fn SmallCharges.put(edit self, table: Size, at: Size, values: Lanes) {
+pub inline fn edges_in(packed: Lanes) -> Lanes { lanes_of(k => packed[k] >> 8) }
+
+inline fn SmallSums.start_of(self, table: Size) -> Size { table * @table_size + 2 * @pitch }
+
+inline fn SmallSums.put(edit self, table: Size, at: Size, values: Lanes) {
   vectors.store(edit @cells, @start_of(table) + at, values)
 }
 
 // The main table is summed down to the left, and the cross table down to the right.
-inline fn SmallCharges.put_slanted(edit self, pair: Size, at: Size, main: Lanes, cross: Lanes) {
+inline fn SmallSums.put_slanted(edit self, pair: Size, at: Size, main: Lanes, cross: Lanes) {
   above_right = load(@cells, @start_of(pair) + at - @pitch + 1)
   above_left = load(@cells, @start_of(pair + 1) + at - @pitch - 1)
   @put(pair, at, lanes_of(k => main[k] +% above_right[k]))
   @put(pair + 1, at, lanes_of(k => cross[k] +% above_left[k]))
 }
 
-inline fn SmallCharges.sum(self, channel: Channel, start: Size, stencil: [Corners]) -> Lanes {
-  (main, cross) = (@cells[start..start + window_size], @cells[start + @table_size..][..window_size])
-  corner_sums.sum_stencil(channel, main, cross, stencil)
+inline fn SmallSums.pair(self, start: Size, is_of_seams: Bool) -> Pair {
+  Pair { main: @cells[start..], cross: @cells[start + @table_size..], is_of_seams }
 }
 
-// Each of these counts sixteen charges, from the one at `left` and `top`. Seams are packed.
+// These give packed counts for any shape that the corner sums can count.
+pub inline fn SmallSums.seams(self) -> Pair { @pair(@start_of(both_seams), true) }
 
-pub inline fn SmallCharges.roundel_seams(self, stencil: [Corners], left: Size, top: Size) -> Lanes {
-  @sum(channels.cuts, @start_of(both_seams) + top * @pitch + left, stencil)
-}
+// These two are only for use with `lozenge`.
+pub inline fn SmallSums.lozenge_seams(self) -> Pair { @pair(slanted_seams * @table_size, true) }
 
-pub inline fn SmallCharges.lozenge_seams(self, side: Size, left: Size, top: Size) -> Lanes {
-  @sum(channels.cuts, slanted_seams * @table_size + top * @pitch + left, @lozenges[side - 1])
-}
+pub inline fn SmallSums.lozenge_pixels(self) -> Pair { @pair(slanted_pixels * @table_size, false) }
 
-pub inline fn SmallCharges.lozenge_pixels(self, side: Size, left: Size, top: Size) -> Lanes {
-  @sum(channels.pixels, slanted_pixels * @table_size + top * @pitch + left, @lozenges[side - 1])
-}
+pub inline fn SmallSums.lozenge(self, side: Size) -> [Corners] { @lozenges[side - 1] }

@@ -13,7 +13,7 @@ test "the quick counts are the same as a count by pixels" (
   frame = Frame { width, height }
   var rng = random.new(seed), sums = CornerSums(frame, 1, 1)
   scatter = Scatter(edit rng, frame, change => sums.apply(change))
-  var charges = SmallCharges(sums, min(width, height))
+  var charges = SmallSums(sums, min(width, height))
   charges.refresh(sums)
   for side in [rng.between(1, min(width, height)), min(width, height)] {
     (left, top) = (rng.between(0, width - side), rng.between(0, height - side))
@@ -22,8 +22,11 @@ test "the quick counts are the same as a count by pixels" (
     var stencil = List<Corners>()
     _ = sums.add_stencil(side, true, edit stencil)
     (roundel, lozenge) = (scatter.counts(:roundel(square)), scatter.counts(:lozenge(square)))
-    expect charges.roundel_seams(stencil, left, top)[lane] == roundel.cuts + 256 * roundel.edges
-    expect charges.lozenge_seams(side, left, top)[lane] == lozenge.cuts + 256 * lozenge.edges
-    expect charges.lozenge_pixels(side, left, top)[lane] == lozenge.pixels
+    (origin, slanted) = (sums.point(left, top), charges.lozenge(side))
+    expect charges.seams().count_charges(stencil, origin)[lane]
+      == roundel.cuts + 256 * roundel.edges
+    expect charges.lozenge_seams().count_charges(slanted, origin)[lane]
+      == lozenge.cuts + 256 * lozenge.edges
+    expect charges.lozenge_pixels().count_charges(slanted, origin)[lane] == lozenge.pixels
   }
 }

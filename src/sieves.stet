@@ -1,0 +1,88 @@
+// Rules out most of a small frame's batches before any paint is counted. A batch is kept only if
+// one of its shapes would reach the bar with no strays. In a small frame, that can all be worked
+// out in 16 bits.
+import masks
+import ./band_sums { Marks }
+import ./catalogues { Batch, Block }
+import ./channels
+import ./fits { area_weight, edge_weight, least_burden }
+import ./shape_codes { Kind }
+import ./small_sums
+import ./tallies { Tallies }
+import ./vectors { Lanes, lane_count }
+
+// Returns the bits of `wanted` whose batches are kept. For bands, `marks` has to be up to date.
+pub fn sift(counter: Tallies, marks: Marks, block: Block, wanted: u16, bar: F32) -> u16 {
+  whole_bar = u16(bar.to_int_clamped(0, 255))  // A lower bar only keeps more.
+  match block.kind {
+    4 => sift_crosses(counter, block, wanted, whole_bar)
+    12 => sift_roundels(counter, block, wanted, whole_bar)
+    13 => sift_lozenges(counter, block, wanted, whole_bar)
+    14..=16 => sift_corners(counter, block, wanted, whole_bar)
+    5 | 17..=22 => wanted
+    else => sift_bands(marks, counter.bands.thinnest_marked(block.kind), block, wanted, whole_bar)
+  }
+}
+
+simd fn sift_bands(marks: Marks, thinnest: Size, block: Block, wanted: u16, bar: u16) -> u16 {
+  keep(block, wanted, batch => {
+    [start, thickness] = batch.marks
+    (cuts, edges) =
+      (marks.count(channels.cuts, start, thickness), marks.count(channels.edges, start, thickness))
+    may_reach(bar, batch, marks.count(channels.pixels, start, thickness), edges, cuts)
+      | (thickness < thinnest)
+  })
+}
+
+simd fn sift_crosses(counter: Tallies, block: Block, wanted: u16, bar: u16) -> u16 {
+  (seams, pixels) = (counter.small_sums.seams(), counter.corners.pair(channels.pixels))
+  keep(block, wanted, batch => {
+    cross = counter.cross_at(batch)
+    may_reach_packed(bar, batch, pixels.count_crosses(cross), seams.count_crosses(cross))
+  })
+}
+
+simd fn sift_corners(counter: Tallies, block: Block, wanted: u16, bar: u16) -> u16 {
+  (seams, pixels) = (counter.small_sums.seams(), counter.corners.pair(channels.pixels))
+  keep(block, wanted, batch => {
+    parts = counter.parts_at(block.kind, batch)
+    may_reach_packed(bar, batch, pixels.count_parts(parts), seams.count_parts(parts))
+  })
+}
+
+simd fn sift_roundels(counter: Tallies, block: Block, wanted: u16, bar: u16) -> u16 {
+  keep(block, wanted, batch => charge_may_reach(counter, 12, batch, bar))
+}
+
+simd fn sift_lozenges(counter: Tallies, block: Block, wanted: u16, bar: u16) -> u16 {
+  keep(block, wanted, batch => charge_may_reach(counter, 13, batch, bar))
+}
+
+// Most charges wouldn't reach the bar even if none of their pixels had been peeled.
+inline fn charge_may_reach(counter: Tallies, kind: Kind, batch: Batch, bar: u16) -> Bool {
+  (seams, pixels, stencil) = counter.small_charge_tables(kind, batch)
+  origin = Int(batch.marks[1]) * counter.corners.pitch + batch.marks[0]
+  packed = seams.count_charges(stencil, origin)
+  may_reach_packed(bar, batch, [counter.charge_area(kind, batch); lane_count], packed)
+    and may_reach_packed(bar, batch, pixels.count_charges(stencil, origin), packed)
+}
+
+inline fn keep(block: Block, wanted: u16, is_kept: fn(Batch) -> Bool) -> u16 {
+  var kept: u16 = 0
+  block.each(wanted, (lane, batch) => { kept |= u16(is_kept(batch)) << lane })
+  kept
+}
+
+inline fn may_reach_packed(bar: u16, batch: Batch, pixels: Lanes, seams: Lanes) -> Bool {
+  may_reach(bar, batch, pixels, small_sums.edges_in(seams), small_sums.cuts_in(seams))
+}
+
+// No border here has over 250 seams, so only the lanes that have no shape can wrap.
+inline fn may_reach(bar: u16, batch: Batch, pixels: Lanes, edges: Lanes, cuts: Lanes) -> Bool {
+  reaching = masks.bitmask_x16(k => {
+    merit = edge_weight *% edges[k] +% area_weight *% pixels[k]
+    merit > (bar *% (least_burden +% cuts[k])).saturating_sub(1)
+  })
+
+  reaching.trailing_zeros() < batch.size
+}
