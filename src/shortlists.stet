@@ -35,9 +35,10 @@ type Paints = u32
 // These only affect the speed. A bar that's too low lets in many shapes, and one that's too high
 // soon has to be lowered.
 const first_small_bar: F32 = 200.0
-const small_share_of_best: F32 = 0.5
+const small_share_of_best: F32 = 0.75
 const large_share_of_best: F32 = 0.8
-const share_after_a_miss: F32 = 0.6
+const share_after_a_miss: F32 = 0.5
+const bar_too_low_to_help: F32 = 45.0
 
 pub fn Shortlists.new(blocks: Span, scene: Scene) -> Shortlists {
   lists = if scene.catalogue.step == 1 {
@@ -110,7 +111,7 @@ fn Shortlist.settle(edit self) -> Bool {
   }
 
   if estimates.bar_for(best) >= @bar or @bar == lowest_score { return true }
-  @bar = if @bar < 2.0 { lowest_score } else { @bar * share_after_a_miss }
+  @bar = if @bar < bar_too_low_to_help { lowest_score } else { @bar * share_after_a_miss }
   @entries.clear()
   false
 }
