@@ -236,8 +236,8 @@ pub inline fn BandSums.count(self, kind: Kind, channel: Channel, start: Size, en
   count
 }
 
-// Counts sixteen bands of one thickness, whose starts are `step` apart. Those that end more than a
-// step past the last level get nonsense.
+// Counts a batch of bands of one thickness, whose starts are `step` apart. Those that end more than
+// a step past the last level get nonsense.
 pub inline fn BandSums.count_lanes(
   self,
   kind: Kind,
@@ -276,7 +276,7 @@ inline fn BandSums.gather(self, family: Family, at: Size, first: Size, step: Siz
 
 // One kind of band's sums at the marks of the catalogue's grid, side by side. For seams, they're
 // the number that cross each mark.
-pub type Marks { sums: List<[u16; 176]> }
+pub type Marks { sums: List<[u16; 192]> }
 
 // A place on the grid, or a distance between two.
 pub type Mark = u8 where it <= 80
@@ -287,7 +287,7 @@ pub fn Marks.new() -> Marks { Marks { sums: [] } }
 pub simd fn BandSums.mark(self, kind: Kind, step: Size, paints: u32, edit marks: Marks) {
   family = @families[kind]
   wanted = (paints << channels.of_paint(0)) | 0b111
-  marks.sums.grow_to(u64(wanted).bit_width(), [0; 176])
+  marks.sums.grow_to(u64(wanted).bit_width(), [0; 192])
   for channel, edit sums in marks.sums {
     if (wanted >> channel) & 1 == 0 { continue }
     if not channels.is_of_seams(channel) {
@@ -346,7 +346,7 @@ pub fn BandSums.thinnest_marked(self, kind: Kind) -> Size {
   @families[kind].rises[@families[kind].rise_count - 1]
 }
 
-// Counts sixteen bands of one thickness, that start at each of the marks from `start` on. Those
+// Counts a batch of bands of one thickness, that start at each of the marks from `start` on. Those
 // that would end past the last mark get nonsense.
 pub inline fn Marks.count(self, channel: Channel, start: Mark, thickness: Mark) -> Lanes {
   (starts, ends) = (load(@sums[channel], start), load(@sums[channel], start + thickness))

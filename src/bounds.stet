@@ -3,10 +3,9 @@
 //
 // A peel only takes things away. So a shape's merit never rises, and its burden falls by no more
 // than the cuts and strays that were taken.
-import masks
 import ./estimates { Estimate }
 import ./fits { area_weight, least_burden }
-import ./vectors { Lanes, lane_count, lanes_of }
+import ./vectors { LaneBits, Lanes, bits_where, lane_count, lanes_of }
 
 type Scores = [F32; lane_count]
 
@@ -20,7 +19,7 @@ inline fn excess_of(matches: u16, strays: u16) -> u16 {
 // The bounds for a block's batches, with a lane for each. A batch is stale if a peel has touched it
 // since it was last estimated. No shape in it can score more than its reach over its burden.
 pub type Bounds {
-  stale: u16,
+  stale: LaneBits,
   bests: Scores,     // the highest score that saves coats, unless it's stale
   ceilings: Scores,  // the highest score that any peels could lead to
   reaches: Scores,
@@ -35,7 +34,7 @@ pub fn Bounds.new(size: Size) -> Bounds {
   ceilings[..size].fill(F32.infinity())
   zeros = [u16(0); lane_count]
   Bounds {
-    stale: u16((1 << size) - 1),
+    stale: LaneBits((1 << size) - 1),
     bests: ceilings,
     ceilings,
     reaches: ceilings,
@@ -62,7 +61,7 @@ pub inline fn Bounds.record(edit self, lane: Size, estimate: Estimate) {
     excess = min(excess, excesses[k])
   }
 
-  @stale &= ~(u16(1) << lane)
+  @stale &= ~(u32(1) << lane)
   @bests[lane] = highest(saving)
   @ceilings[lane] = highest(merits) / F32(least_burden)
   @reaches[lane] = highest(scores) * F32(i32(burden))
@@ -76,13 +75,11 @@ inline fn highest(scores: Scores) -> F32 {
   F32.from_bits(bits)
 }
 
-const lane_bits: Lanes = lanes_of(k => u16(1) << k)
-
 // Allows for a peel that may have taken this many cuts and strays from each batch in `touched`.
-pub inline fn Bounds.loosen(edit self, touched: u16, cuts: u16, strays: u16) {
+pub inline fn Bounds.loosen(edit self, touched: LaneBits, cuts: u16, strays: u16) {
   @stale |= touched
-  lost_cuts = lanes_of(k => if touched & lane_bits[k] != 0 { cuts } else { 0 })
-  lost_strays = lanes_of(k => if touched & lane_bits[k] != 0 { strays } else { 0 })
+  lost_cuts = lanes_of(k => if (touched >> k) & 1 == 1 { cuts } else { 0 })
+  lost_strays = lanes_of(k => if (touched >> k) & 1 == 1 { strays } else { 0 })
   @burdens = lanes_of(k => {
     @burdens[k].saturating_sub(lost_cuts[k]).saturating_sub(min(lost_strays[k], @strays[k]))
   })
@@ -101,14 +98,13 @@ pub fn Bounds.reweigh(edit self) {
 }
 
 // A bit for each stale batch that may have a shape that saves coats and reaches the bar.
-pub inline fn Bounds.stale_contenders(self, bar: F32) -> u16 {
-  candidates = @stale & masks.bitmask_x16(k => @excesses[k] == 0)
+pub inline fn Bounds.stale_contenders(self, bar: F32) -> LaneBits {
+  candidates = @stale & bits_where(k => @excesses[k] == 0)
   if candidates == 0 { return 0 }
-  candidates
-    & masks.bitmask_x16(k => (@ceilings[k] >= bar) & (@reaches[k] >= bar * F32(i32(@burdens[k]))))
+  candidates & bits_where(k => (@ceilings[k] >= bar) & (@reaches[k] >= bar * F32(i32(@burdens[k]))))
 }
 
 // The same for the other batches.
-pub inline fn Bounds.fresh_contenders(self, bar: F32) -> u16 {
-  ~@stale & masks.bitmask_x16(k => @bests[k] >= bar)
+pub inline fn Bounds.fresh_contenders(self, bar: F32) -> LaneBits {
+  ~@stale & bits_where(k => @bests[k] >= bar)
 }

@@ -8,7 +8,7 @@ import ./mirror_counts { Mirrors, Rim }
 import ./pictures { Frame, Rect }
 import ./shape_codes { Code, Kind, kind_count }
 import ./shapes { Base, Outline }
-import ./vectors { Lanes, lane_count }
+import ./vectors { LaneBits, Lanes, lane_count }
 
 // `measures` are the first shape's. A charge's `slot` is its side in steps, and a saltire's or an
 // outline's is its slot in the Mirrors.
@@ -19,8 +19,8 @@ pub data Batch {
   marks: [Mark; 2] = [0, 0],  // the first two measures, in steps
 }
 
-// Up to sixteen batches of one kind, and the rectangle that each one's shapes lie in. For bands,
-// `lefts` and `rights` are levels (see band_sums.stet).
+// A lane for each of some batches of one kind, with the rectangle that each one's shapes lie in.
+// For bands, `lefts` and `rights` are levels (see band_sums.stet).
 pub data Block {
   kind: Kind,
   size: Size = 0,
@@ -92,8 +92,8 @@ pub fn Catalogue.code(self, kind: Kind, batch: Batch, lane: Size) -> Code {
 }
 
 // Visits each batch of a block that has a bit in `wanted`, with its lane.
-pub inline fn Block.each(self, wanted: u16, visit: fn(Size, Batch)) {
-  var unseen = u32(wanted)
+pub inline fn Block.each(self, wanted: LaneBits, visit: fn(Size, Batch)) {
+  var unseen = wanted
   while unseen != 0 {
     lane = unseen.trailing_zeros()
     unseen &= unseen - 1

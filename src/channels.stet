@@ -1,6 +1,6 @@
 // The things that the search counts under a shape, and the changes that a peel makes to them.
 //
-// Running sums are kept modulo 2^16, so that sixteen fit in a vector. They wrap freely, and the
+// Running sums are kept modulo 2^16, so that many fit in a vector. They wrap freely, and the
 // count that's worked out from them is still exact if it's below 2^16. The only one that isn't is
 // all the pixels of the largest frame.
 import ./bit_rows { Part, Run }

@@ -3,18 +3,18 @@
 // beating the leader.
 import ./bounds { Bounds }
 import ./catalogues { Block }
-import ./channels { Channel, Paint }
+import ./channels { Channel, Paint, max_paints }
 import ./estimates { Estimate, only_in }
 import ./fits { Choice, lowest_score }
 import ./scenes { Peel, Scene }
 import ./shapes { Span }
-import ./vectors { Lanes, lane_count, lanes_of }
+import ./vectors { LaneBits, Lanes, lane_count, lanes_of }
 
 // A contest for each paint, among a range of the catalogue's blocks.
 pub type Bracket {
   blocks: Span,
   contests: List<Contest>,
-  touched: List<u16>,  // for each block, a bit for each batch
+  touched: List<LaneBits>,  // for each block, a bit for each batch
 }
 
 type Contest {
@@ -26,6 +26,9 @@ type Contest {
   hope: F32 = lowest_score,  // a score that the winner is expected to reach
   bar: F32 = lowest_score,   // the hope or the leader's score, whichever is higher
 }
+
+// For each paint, the batches of a block that have to be weighed.
+type Wanted = [LaneBits; max_paints]
 
 // A batch in the bracket.
 data Place { block: Size, lane: Size }
@@ -62,7 +65,7 @@ pub simd fn Bracket.decide(edit self, scene: Scene) {
   for paint in 0..@contests.size { @review_leader(scene, blocks, paint) }
   while @contests.any(contest => contest.is_running) {
     for at, block in blocks {
-      var wanted: Lanes = [0; lane_count], any: u16 = 0
+      var wanted: Wanted = [0; max_paints], any: LaneBits = 0
       for paint, contest in @contests {
         if not contest.is_running or (not contest.is_open and @touched[at] == 0) { continue }
         wanted[paint] = contest.bounds[at].stale_contenders(contest.bar)
@@ -82,7 +85,7 @@ pub simd fn Bracket.decide(edit self, scene: Scene) {
   }
 }
 
-inline fn Contest.loosen(edit self, paint: Paint, peel: Peel, scene: Scene, touched: [u16]) {
+inline fn Contest.loosen(edit self, paint: Paint, peel: Peel, scene: Scene, touched: [LaneBits]) {
   // A charge's border crosses each row and each column at most twice.
   rect = peel.loss.rect
   cuts = u16(min(peel.loss.cuts, 2 * (rect.right - rect.left + rect.bottom - rect.top)))
@@ -105,7 +108,9 @@ fn Bracket.review_leader(edit self, scene: Scene, blocks: [Block], paint: Paint)
   if not @contests[paint].is_open and (@touched[block] >> lane) & 1 == 0 { return }
 
   (@contests[paint].leader, @contests[paint].bar) = (none, lowest_score)
-  @weigh(scene, blocks[block], block, lanes_of(k => u16(k == paint) << lane))
+  var wanted: Wanted = [0; max_paints]
+  wanted[paint] = u32(1) << lane
+  @weigh(scene, blocks[block], block, wanted)
   edit contest = @contests[paint]
   if old_leader.beats(contest.leader) { contest.is_open = true }
   if contest.is_open {
@@ -126,8 +131,8 @@ fn Contest.finish_round(edit self) {
 
 // Weighs the batches of a block that each paint wants. It counts one channel at a time for all of
 // them, as neighbouring batches read the same parts of a table.
-simd fn Bracket.weigh(edit self, scene: Scene, block: Block, at: Size, wanted: Lanes) {
-  var any: u16 = 0
+simd fn Bracket.weigh(edit self, scene: Scene, block: Block, at: Size, wanted: Wanted) {
+  var any: LaneBits = 0
   for batches in wanted { any |= batches }
   var cuts = [[u16(0); lane_count]; lane_count], edges = copy cuts, pixels = copy cuts
   count_all(scene, block, any, channels.cuts, edit cuts)
@@ -172,7 +177,7 @@ simd fn Bracket.weigh(edit self, scene: Scene, block: Block, at: Size, wanted: L
 inline fn count_all(
   scene: Scene,
   block: Block,
-  wanted: u16,
+  wanted: LaneBits,
   channel: Channel,
   edit counts: [Lanes; lane_count],
 ) {
@@ -191,7 +196,7 @@ fn Contest.offer(
   place: Place,
   paint: Paint,
   exact: Estimate,
-  contenders: u16,
+  contenders: LaneBits,
 ) {
   (k, fit) = exact.best(contenders, false)
   choice = Choice {

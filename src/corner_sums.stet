@@ -14,7 +14,7 @@ import ./shapes { Measure, Outline, Shape, Square }
 import ./vectors { Lanes, add_to, lane_count, lanes_of, load }
 
 // In a row of a table, the points that are `step` apart lie side by side. So one load serves a
-// corner of sixteen shapes that are next to each other on the catalogue's grid.
+// corner of a batch of shapes that are next to each other on the catalogue's grid.
 pub type CornerSums {
   frame: Frame,
   pub readonly pitch: Pitch,
@@ -26,7 +26,7 @@ pub type CornerSums {
 }
 
 // The most cells in a row, and in a table, of any frame.
-const max_pitch = 272
+const max_pitch = 288
 const max_table_size = 257 * max_pitch
 
 type Pitch = Int where 0 < it <= max_pitch
@@ -170,7 +170,7 @@ inline fn each_rect(square: Square, is_round: Bool, visit: fn(Rect)) {
   }
 }
 
-// Three vectors of a table's row y from column x, and the same of the row below it.
+// Two vectors of a table's row y from column x, and the same of the row below it.
 pub inline fn CornerSums.rows_from(
   self,
   channel: Channel,
@@ -181,7 +181,7 @@ pub inline fn CornerSums.rows_from(
   at = (if is_main { @main_table(channel) } else { @cross_table(channel) })
     + y * @pitch
     + @places[x]
-  (@cells[at..at + 3 * lane_count], @cells[at + @pitch..at + @pitch + 3 * lane_count])
+  (@cells[at..at + 2 * lane_count], @cells[at + @pitch..at + @pitch + 2 * lane_count])
 }
 
 // The tables that one paint needs.
@@ -304,7 +304,7 @@ simd fn CornerSums.count_outside(self, outline: Outline, inset: Measure, paint: 
   Counts { ..whole.minus(inside), edges: inside.edges, cuts: inside.cuts }
 }
 
-// The rest of this file counts one channel of sixteen shapes. The first has the measures given, and
+// The rest of this file counts one channel of a batch. The first shape has the measures given, and
 // each of the others is a step to the right of the last. Those that leave the frame get nonsense.
 
 // Adds the corners of a roundel or a lozenge at the top left of the frame, and returns its area.

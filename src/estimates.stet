@@ -1,8 +1,7 @@
-// The fits of a batch's sixteen shapes, side by side.
-import masks
+// The fits of a batch's shapes, side by side.
 import ./catalogues { Batch }
 import ./fits { Fit, area_weight, edge_weight, least_burden }
-import ./vectors { Lanes, lanes_of }
+import ./vectors { LaneBits, Lanes, bits_where, lanes_of }
 
 // No shape has more matches than this, or fewer strays. A lane that has no shape has no matches.
 pub data Estimate { matches: Lanes, strays: Lanes, edges: Lanes, cuts: Lanes, is_field: Bool }
@@ -25,18 +24,14 @@ pub inline fn Estimate.burden(self, k: Size) -> F32 {
 }
 
 // A bit for each shape that may save coats.
-pub inline fn Estimate.savers(self) -> u16 {
-  masks.bitmask_x16(k => @matches[k].saturating_sub(@strays[k]) > 1)
+pub inline fn Estimate.savers(self) -> LaneBits {
+  bits_where(k => @matches[k].saturating_sub(@strays[k]) > 1)
 }
 
 // A bit for each of those that may have a score of at least `bar`.
-pub inline fn Estimate.contenders(self, bar: F32) -> u16 {
+pub inline fn Estimate.contenders(self, bar: F32) -> LaneBits {
   savers = @savers()
-  if savers == 0 {
-    0
-  } else {
-    savers & masks.bitmask_x16(k => @merit(k) >= bar * @burden(k))
-  }
+  if savers == 0 { 0 } else { savers & bits_where(k => @merit(k) >= bar * @burden(k)) }
 }
 
 // Scores are compared with a bar as F32s. One that's this far below a score allows for rounding.
@@ -44,7 +39,7 @@ pub fn bar_for(score: F64) -> F32 { F32(score * 0.99999) }
 
 // The lane with the highest score, among those that have a bit in `lanes`. A tie goes to the first,
 // or else to the last. The estimate has to be exact.
-pub fn Estimate.best(self, lanes: u16, prefers_last: Bool) -> (Size, Fit) {
+pub fn Estimate.best(self, lanes: LaneBits, prefers_last: Bool) -> (Size, Fit) {
   require lanes != 0
 
   var unseen = lanes, best = 0, best_merit = -1, best_burden = 1

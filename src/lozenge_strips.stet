@@ -59,17 +59,17 @@ pub simd fn LozengeStrips.refresh(edit self, sums: CornerSums, channel: Channel,
       for edge in Edge.all {
         phase = @tip(steps, edge.is_left) % @step
         start = @row_at(channel, steps, edge, strip)
-        var totals = [[u16(0); lane_count]; 3]
+        var totals = [[u16(0); lane_count]; 2]
         for row in 0..@step {
           x = phase + (if edge.falls_left { @step - 1 - row } else { row })
           (upper, lower) = sums.rows_from(channel, edge.falls_left, x, strip * @step + row)
-          for part in 0..3 {
+          for part in 0..2 {
             (above, below) = (load(upper, part * lane_count), load(lower, part * lane_count))
             totals[part] = lanes_of(k => totals[part][k] +% below[k] -% above[k])
           }
         }
 
-        for part in 0..3 {
+        for part in 0..2 {
           if part * lane_count < @pitch {
             vectors.store(edit @cells, start + part * lane_count, totals[part])
           }
@@ -79,7 +79,7 @@ pub simd fn LozengeStrips.refresh(edit self, sums: CornerSums, channel: Channel,
   }
 }
 
-// Counts all but the middle of sixteen lozenges. The measures are in steps.
+// Counts all but the middle of each of a batch of lozenges. The measures are in steps.
 pub inline fn LozengeStrips.count(
   self,
   channel: Channel,

@@ -76,7 +76,7 @@ pub inline fn MirrorCounts.count(self, channel: Channel, slot: Size) -> u16 {
   @counts[channel * @slot_count + slot]
 }
 
-// Counts the shapes in sixteen slots from this one.
+// Counts the shapes in this slot and in those after it.
 pub inline fn MirrorCounts.count_lanes(self, channel: Channel, slot: Size) -> Lanes {
   vectors.load(@counts, channel * @slot_count + slot)
 }

@@ -1,5 +1,4 @@
 // What the search for the next layer has to go on.
-import masks
 import ./band_sums
 import ./catalogues { Block, Catalogue }
 import ./channels { Paint }
@@ -7,6 +6,7 @@ import ./pictures { Rect }
 import ./remains { Loss, Remains }
 import ./shape_codes { Kind }
 import ./tallies { Tallies }
+import ./vectors { LaneBits, bits_where }
 
 pub data Scene {
   catalogue: read Catalogue,
@@ -24,7 +24,7 @@ pub fn Scene.has_reweighed(self, paint: Paint) -> Bool {
 }
 
 // For each block, sets a bit for each batch whose counts the last peel may have changed.
-pub simd fn Scene.find_touched(self, blocks: [Block], edit touched: [u16]) {
+pub simd fn Scene.find_touched(self, blocks: [Block], edit touched: [LaneBits]) {
   peel = @last_peel else return
   var kind = -1, extent = peel.loss.rect
   for at, block in blocks {
@@ -34,7 +34,7 @@ pub simd fn Scene.find_touched(self, blocks: [Block], edit touched: [u16]) {
 
     (left, top) = (u16(extent.left), u16(extent.top))
     (right, bottom) = (u16(extent.right), u16(extent.bottom))
-    touched[at] = masks.bitmask_x16(k => {
+    touched[at] = bits_where(k => {
       (max(block.lefts[k], left) < min(block.rights[k], right))
         & (max(block.tops[k], top) < min(block.bottoms[k], bottom))
     })

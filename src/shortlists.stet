@@ -4,7 +4,6 @@
 // batches that were touched are counted again. If that leaves the list empty, the bar is lowered
 // and they all are.
 import hint
-import masks
 import ./band_sums { Marks }
 import ./catalogues { Block }
 import ./channels { Channel, Paint, max_paints }
@@ -14,15 +13,15 @@ import ./scenes { Scene }
 import ./shapes { Span }
 import ./sieves
 import ./small_sums
-import ./vectors { Lanes, lane_count, lanes_of }
+import ./vectors { LaneBits, Lanes, bits_where, lane_count, lanes_of }
 
 // The shortlists for a range of the catalogue's blocks. On a grid there's one for each paint, and
 // otherwise one serves them all.
 pub type Shortlists {
   blocks: Span,
   lists: List<Shortlist>,
-  touched: List<u16>,  // for each block, a bit for each batch
-  marks: Marks,        // scratch space
+  touched: List<LaneBits>,  // for each block, a bit for each batch
+  marks: Marks,             // scratch space
 }
 
 type Shortlist { bar: F32, entries: List<Entry> = [], winner: Choice? = none }
@@ -47,7 +46,7 @@ pub fn Shortlists.new(blocks: Span, scene: Scene) -> Shortlists {
     List.filled(scene.tallies.paint_count, Shortlist { bar: lowest_score })
   }
 
-  touched = List.filled(blocks.end - blocks.start, u16(0))
+  touched = List.filled(blocks.end - blocks.start, u32(0))
   Shortlists { blocks, lists, touched, marks: Marks() }
 }
 
@@ -82,7 +81,7 @@ pub fn Shortlists.decide(edit self, scene: Scene) {
   if live & ~restarted != 0 { @skim(scene, blocks, live & ~restarted) }
   loop {
     if live & restarted != 0 {
-      for at, block in blocks { @touched[at] = u16((1 << block.size) - 1) }
+      for at, block in blocks { @touched[at] = vectors.first_lanes(block.size) }
       @skim(scene, blocks, live & restarted)
     }
 
@@ -117,7 +116,7 @@ fn Shortlist.settle(edit self) -> Bool {
 }
 
 // The batches of one block that are to be weighed, and the paints to weigh them in.
-data Round { scene: read Scene, block: read Block, at: Size, batches: u16, paints: Paints }
+data Round { scene: read Scene, block: read Block, at: Size, batches: LaneBits, paints: Paints }
 
 // Counts the touched batches, and enters the best of each in each of these paints.
 fn Shortlists.skim(edit self, scene: Scene, blocks: [Block], paints: Paints) {
@@ -149,10 +148,10 @@ fn Shortlists.skim(edit self, scene: Scene, blocks: [Block], paints: Paints) {
 
 simd fn weigh_bands(edit lists: [Shortlist], round: Round, marks: Marks) {
   thinnest = round.scene.tallies.bands.thinnest_marked(round.block.kind)
-  var too_thin: u16 = 0
+  var too_thin: LaneBits = 0
   round.block.each(round.batches, (lane, batch) => {
     if batch.measures[1] < thinnest {
-      too_thin |= u16(1) << lane
+      too_thin |= u32(1) << lane
     } else {
       weigh(
         edit lists,
@@ -227,7 +226,7 @@ inline fn weigh(edit lists: [Shortlist], round: Round, lane: Size, count: fn(Cha
 
     // A shape only saves coats in a paint that has most of its pixels.
     claimed = lanes_of(k => claimed[k] +% matches[k])
-    open = masks.bitmask_x16(k => (pixels[k] -% claimed[k]).saturating_sub(claimed[k]) > 1)
+    open = bits_where(k => (pixels[k] -% claimed[k]).saturating_sub(claimed[k]) > 1)
     if open.trailing_zeros() >= batch.size { return }
   }
 }
@@ -238,7 +237,7 @@ fn Shortlist.enter(
   lane: Size,
   paint: Paint,
   estimate: Estimate,
-  contenders: u16,
+  contenders: LaneBits,
 ) {
   hint.no_inline()
   Round { scene, block, at, .. } = round

@@ -1,7 +1,6 @@
 // Rules out most of a small frame's batches before any paint is counted. A batch is kept only if
 // one of its shapes would reach the bar with no strays. In a small frame, that can all be worked
 // out in 16 bits.
-import masks
 import ./band_sums { Marks }
 import ./catalogues { Batch, Block }
 import ./channels
@@ -9,10 +8,10 @@ import ./fits { area_weight, edge_weight, least_burden }
 import ./shape_codes { Kind }
 import ./small_sums
 import ./tallies { Tallies }
-import ./vectors { Lanes, lane_count }
+import ./vectors { LaneBits, Lanes, bits_where, lane_count }
 
 // Returns the bits of `wanted` whose batches are kept. For bands, `marks` has to be up to date.
-pub fn sift(counter: Tallies, marks: Marks, block: Block, wanted: u16, bar: F32) -> u16 {
+pub fn sift(counter: Tallies, marks: Marks, block: Block, wanted: LaneBits, bar: F32) -> LaneBits {
   whole_bar = u16(bar.to_int_clamped(0, 255))  // A lower bar only keeps more.
   match block.kind {
     4 => sift_crosses(counter, block, wanted, whole_bar)
@@ -24,7 +23,13 @@ pub fn sift(counter: Tallies, marks: Marks, block: Block, wanted: u16, bar: F32)
   }
 }
 
-simd fn sift_bands(marks: Marks, thinnest: Size, block: Block, wanted: u16, bar: u16) -> u16 {
+simd fn sift_bands(
+  marks: Marks,
+  thinnest: Size,
+  block: Block,
+  wanted: LaneBits,
+  bar: u16,
+) -> LaneBits {
   keep(block, wanted, batch => {
     [start, thickness] = batch.marks
     (cuts, edges) =
@@ -34,7 +39,7 @@ simd fn sift_bands(marks: Marks, thinnest: Size, block: Block, wanted: u16, bar:
   })
 }
 
-simd fn sift_crosses(counter: Tallies, block: Block, wanted: u16, bar: u16) -> u16 {
+simd fn sift_crosses(counter: Tallies, block: Block, wanted: LaneBits, bar: u16) -> LaneBits {
   (seams, pixels) = (counter.small_sums.seams(), counter.corners.pair(channels.pixels))
   keep(block, wanted, batch => {
     cross = counter.cross_at(batch)
@@ -42,7 +47,7 @@ simd fn sift_crosses(counter: Tallies, block: Block, wanted: u16, bar: u16) -> u
   })
 }
 
-simd fn sift_corners(counter: Tallies, block: Block, wanted: u16, bar: u16) -> u16 {
+simd fn sift_corners(counter: Tallies, block: Block, wanted: LaneBits, bar: u16) -> LaneBits {
   (seams, pixels) = (counter.small_sums.seams(), counter.corners.pair(channels.pixels))
   keep(block, wanted, batch => {
     parts = counter.parts_at(block.kind, batch)
@@ -50,11 +55,11 @@ simd fn sift_corners(counter: Tallies, block: Block, wanted: u16, bar: u16) -> u
   })
 }
 
-simd fn sift_roundels(counter: Tallies, block: Block, wanted: u16, bar: u16) -> u16 {
+simd fn sift_roundels(counter: Tallies, block: Block, wanted: LaneBits, bar: u16) -> LaneBits {
   keep(block, wanted, batch => charge_may_reach(counter, 12, batch, bar))
 }
 
-simd fn sift_lozenges(counter: Tallies, block: Block, wanted: u16, bar: u16) -> u16 {
+simd fn sift_lozenges(counter: Tallies, block: Block, wanted: LaneBits, bar: u16) -> LaneBits {
   keep(block, wanted, batch => charge_may_reach(counter, 13, batch, bar))
 }
 
@@ -67,9 +72,9 @@ inline fn charge_may_reach(counter: Tallies, kind: Kind, batch: Batch, bar: u16)
     and may_reach_packed(bar, batch, pixels.count_charges(stencil, origin), packed)
 }
 
-inline fn keep(block: Block, wanted: u16, is_kept: fn(Batch) -> Bool) -> u16 {
-  var kept: u16 = 0
-  block.each(wanted, (lane, batch) => { kept |= u16(is_kept(batch)) << lane })
+inline fn keep(block: Block, wanted: LaneBits, is_kept: fn(Batch) -> Bool) -> LaneBits {
+  var kept: LaneBits = 0
+  block.each(wanted, (lane, batch) => { kept |= u32(is_kept(batch)) << lane })
   kept
 }
 
@@ -79,7 +84,7 @@ inline fn may_reach_packed(bar: u16, batch: Batch, pixels: Lanes, seams: Lanes) 
 
 // No border here has over 250 seams, so only the lanes that have no shape can wrap.
 inline fn may_reach(bar: u16, batch: Batch, pixels: Lanes, edges: Lanes, cuts: Lanes) -> Bool {
-  reaching = masks.bitmask_x16(k => {
+  reaching = bits_where(k => {
     merit = edge_weight *% edges[k] +% area_weight *% pixels[k]
     merit > (bar *% (least_burden +% cuts[k])).saturating_sub(1)
   })
