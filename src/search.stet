@@ -10,7 +10,7 @@ import ./nudges { Refiner }
 import ./pictures { Picture }
 import ./remains { Remains }
 import ./scenes { Peel, Scene }
-import ./shape_codes { kind_count }
+import ./shape_codes { Kind, kind_count }
 import ./shapes { Span }
 import ./shortlists { Shortlists }
 import ./stacks { Layer, Stack }
@@ -41,7 +41,7 @@ fn peel_layers(edit remains: Remains, catalogue: Catalogue) -> List<Layer> {
   loop {
     scene = Scene { catalogue, remains, tallies: counter, field: remains.field(), last_peel }
     if last_peel is none { heats = heats_for(scene) }
-    for edit heat in heats { heat.run(scene) }
+    heats.parallel_chunks(1, (_, edit one) => one[0].run(scene))
 
     var best: Choice? = none
     for heat in heats { keep_better(edit best, heat.best) }
@@ -64,6 +64,13 @@ type Heat {
 
 type Judge = quick(Shortlists) | slow(Bracket)
 
+// The heats share the cores, which finish soonest if the long ones start first.
+const slowest_first: [Kind; kind_count] = [
+  12, 13, 4, 17, 18, 19, 2, 3, 20, 21, 22, 16, 14, 15, 0, 1, 5, 6, 7, 8, 9, 10, 11,
+]
+
+expect Set.of(slowest_first).size == kind_count
+
 // A small frame needs just the best shape of all. On a grid, the best of each kind in each paint is
 // nudged into place before they're compared.
 fn heats_for(scene: Scene) -> List<Heat> {
@@ -74,7 +81,7 @@ fn heats_for(scene: Scene) -> List<Heat> {
     ]
   }
 
-  List.filled_by(kind_count, kind => {
+  slowest_first.map(kind => {
     start = blocks.partition_point(block => block.kind < kind)
     span = Span { start, end: blocks.partition_point(block => block.kind <= kind) }
     Heat {
