@@ -24,6 +24,7 @@ pub fn tincture_of(colour: Colour) -> Tincture? {
 }
 
 pub fn nearest_tincture(colour: Colour) -> Tincture {
+  if tincture_of(colour) is some(exact) { return exact }
   Tincture.all.min_by(tincture => squared_distance(tincture.colour, colour))
     else panic("there are tinctures")
 }

@@ -65,9 +65,15 @@ fn run(command: Command) fails Failure {
       keep_apart(file.path(), painting.out?.path())
       write_picture(read_stack(file.path()).paint(), painting)
     }
-    :proclaim(file) => print_lines(proclamation.proclaim(read_stack(file.path())))
+    :proclaim(file) => {
+      stack = read_stack(file.path())
+      print_lines(proclamation.line_count(stack), number => proclamation.line(stack, number))
+    }
     :invent(seed, painting) => write_picture(invent.shield(seed).paint(), painting)
-    :tourney(count) => print_lines(tourney.hold(count))
+    :tourney(count) => {
+      lines = tourney.hold(count)
+      print_lines(lines.size, number => lines[number])
+    }
   }
 }
 
@@ -106,7 +112,16 @@ fn default_format(out: Path?) -> Format {
   }
 }
 
-fn print_lines(lines: [Text]) fails Failure { write(none, lines.join("\n") + "\n") }
+fn print_lines(count: Size, line: fn(Size) -> Text) fails Failure {
+  io.with_stdout(add => {
+    for number in 0..count {
+      add(line(number))
+      add("\n")
+    }
+  }) catch e {
+    fail :output_lost("{e}")
+  }
+}
 
 fn write(path: Path?, output: [u8]) fails Failure {
   io.save_or_print(path, add => add(output)) catch e { fail :output_lost("{e}") }

@@ -21,7 +21,9 @@ fn failure(exit_code: u8, message: Str) -> CommandResult {
 test "a saved stack is repainted and recited" with scenarios {
   with_arms(() => {
     expect run_command("paint arms.coa") == CommandResult { stdout: arms }
-    expect run_command("proclaim arms.coa").stdout.lines()[1..4] == [
+    speech = run_command("proclaim arms.coa").stdout
+    expect speech.starts_with("Oyez!") and speech.ends_with("King!\n") and speech.lines().size == 5
+    expect speech.lines()[1..4] == [
       "  Imprimis, a field Or, in token of wealth beyond counting.",
       "  Item, a most honourable fess Gules, two paces deep, one pace from the top.",
       "  Item, a goutte Sable, entirely deliberate, two paces from the dexter edge and two paces from the top.",

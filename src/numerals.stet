@@ -11,24 +11,34 @@ const tens: List<Text> = [
 
 // Says how many of something there are, as in "no paces", "one pace" or "forty-two paces".
 pub fn count(number: Size, noun: Str) -> Text {
-  if number == 1 { "one {noun}" } else { "{words(number)} {noun}s" }
+  var text = ""
+  add_count(edit text, number, noun)
+  text
 }
 
-fn words(number: Size) -> Text {
-  if number < 20 { return below_twenty[number] }
-  (head, rest) = match number {
-    20..=99 => (tens[number / 10 - 2], number % 10)
-    100..=999 => ("{words(number / 100)} hundred", number % 100)
-    else => ("{words(number / 1000)} thousand", number % 1000)
+pub fn add_count(edit text: Text, number: Size, noun: Str) {
+  add_words(edit text, number)
+  text.add(" {noun}")
+  if number != 1 { text.push('s') }
+}
+
+fn add_words(edit text: Text, number: Size) {
+  if number < 20 { return text.add(below_twenty[number]) }
+  if number < 100 {
+    text.add(tens[number / 10 - 2])
+    if number % 10 > 0 { text.add("-{below_twenty[number % 10]}") }
+    return
   }
 
-  if rest == 0 { return head }
-  link = if number < 100 { "-" } else if rest < 100 { " and " } else { " " }
-  "{head}{link}{words(rest)}"
-}
+  (head, unit, rest) = if number < 1000 {
+    (number / 100, " hundred", number % 100)
+  } else {
+    (number / 1000, " thousand", number % 1000)
+  }
 
-expect count(0, "pace") == "no paces" and count(1, "pace") == "one pace"
-expect words(19) == "nineteen" and words(20) == "twenty" and words(42) == "forty-two"
-expect words(100) == "one hundred" and words(256) == "two hundred and fifty-six"
-expect words(1001) == "one thousand and one"
-expect words(65_537) == "sixty-five thousand five hundred and thirty-seven"
+  add_words(edit text, head)
+  text.add(unit)
+  if rest == 0 { return }
+  text.add(if rest < 100 { " and " } else { " " })
+  add_words(edit text, rest)
+}

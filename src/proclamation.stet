@@ -5,20 +5,34 @@ import ./pictures { Frame }
 import ./shapes { Band, Base, Hand, Outline, Pitch, Square }
 import ./stacks { Layer, Patch, Stack }
 
-// Returns the lines to be spoken: a greeting, the field, the layers, the patches and a farewell.
-pub fn proclaim(stack: Stack) -> List<Text> {
-  claim result.size == 3 + stack.layers.size + stack.patches.size
-  claim result[1] == field_clause(stack.field)
-  claim every i, layer in stack.layers { result[2 + i] == layer_clause(layer, stack.frame) }
-  claim every i, patch in stack.patches {
-    result[2 + stack.layers.size + i] == patch_clause(patch, stack.frame)
+// The lines to be spoken are a greeting, the field, the layers, the patches and a farewell. Noise
+// has tens of thousands, so they're made one at a time.
+pub fn line_count(stack: Stack) -> Int {
+  claim result == 3 + stack.layers.size + stack.patches.size
+
+  2 + stack.depth()
+}
+
+pub fn line(stack: Stack, number: Size) -> Text {
+  require number < line_count(stack)
+
+  claim if number == 1 { result == field_clause(stack.field) }
+  claim every i, layer in stack.layers {
+    if number == 2 + i { result == layer_clause(layer, stack.frame) }
   }
 
-  var lines: List<Text> = [greeting(stack), field_clause(stack.field)]
-  lines.append(stack.layers.map(layer => layer_clause(layer, stack.frame)))
-  lines.append(stack.patches.map(patch => patch_clause(patch, stack.frame)))
-  lines.push(farewell(stack.depth()))
-  lines
+  claim every i, patch in stack.patches {
+    if number == 2 + stack.layers.size + i { result == patch_clause(patch, stack.frame) }
+  }
+
+  if number == 0 { return greeting(stack) }
+  if number == 1 { return field_clause(stack.field) }
+  if stack.layers.get(number - 2) is some(layer) { return layer_clause(layer, stack.frame) }
+  if stack.patches.get(number - 2 - stack.layers.size) is some(patch) {
+    return patch_clause(patch, stack.frame)
+  }
+
+  farewell(stack.depth())
 }
 
 fn greeting(stack: Stack) -> Text {
@@ -78,14 +92,32 @@ fn layer_clause(layer: Layer, frame: Frame) -> Text {
 }
 
 fn patch_clause(patch: Patch, frame: Frame) -> Text {
-  point = point_name(patch.at % frame.width, patch.at / frame.width)
-  "  Item, a goutte {colour_name(patch.colour)}, entirely deliberate, {point}."
+  var clause = ""
+  clause.reserve(192)
+  clause.add("  Item, a goutte ")
+  add_colour_name(edit clause, patch.colour)
+  clause.add(", entirely deliberate, ")
+  add_point_name(edit clause, patch.at % frame.width, patch.at / frame.width)
+  clause.push('.')
+  clause
+}
+
+// Most lines are for patches, so their parts are added in place. This makes one by itself.
+inline fn written(add: fn(edit Text)) -> Text {
+  var text = ""
+  add(edit text)
+  text
+}
+
+fn colour_name(colour: Colour) -> Text {
+  written((edit text) => add_colour_name(edit text, colour))
 }
 
 // A colour that isn't a tincture has its number too, so that no two colours sound alike.
-fn colour_name(colour: Colour) -> Text {
+fn add_colour_name(edit text: Text, colour: Colour) {
   nearest = colours.nearest_tincture(colour)
-  if nearest.colour == colour { nearest.word } else { "{nearest.word} of the dye #{colour.hex(6)}" }
+  text.add(nearest.word)
+  if nearest.colour != colour { text.add(" of the dye #{colour.hex(6)}") }
 }
 
 table virtue(tincture: Tincture) -> Str {
@@ -158,14 +190,32 @@ table base_name(base: Base) -> Str {
 
 fn place(square: Square) -> Text { point_name(square.left, square.top) }
 
-fn point_name(x: Size, y: Size) -> Text { "{from_dexter(x)} and {from_top(y)}" }
+fn point_name(x: Size, y: Size) -> Text { written((edit text) => add_point_name(edit text, x, y)) }
 
-fn from_dexter(x: Size) -> Text { distance(x, "the dexter edge") }
+const dexter_edge = "the dexter edge"
+const top_edge = "the top"
 
-fn from_top(y: Size) -> Text { distance(y, "the top") }
+fn add_point_name(edit text: Text, x: Size, y: Size) {
+  add_distance(edit text, x, dexter_edge)
+  text.add(" and ")
+  add_distance(edit text, y, top_edge)
+}
+
+fn from_dexter(x: Size) -> Text { distance(x, dexter_edge) }
+
+fn from_top(y: Size) -> Text { distance(y, top_edge) }
 
 fn distance(length: Size, edge: Str) -> Text {
-  if length == 0 { "hard by {edge}" } else { "{paces(length)} from {edge}" }
+  written((edit text) => add_distance(edit text, length, edge))
+}
+
+fn add_distance(edit text: Text, length: Size, edge: Str) {
+  if length == 0 {
+    text.add("hard by {edge}")
+  } else {
+    numerals.add_count(edit text, length, "pace")
+    text.add(" from {edge}")
+  }
 }
 
 fn broad(length: Size) -> Text { "{paces(length)} broad" }

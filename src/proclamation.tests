@@ -1,6 +1,8 @@
 import ./plain/catalogues { Catalogue }
 import ./shapes { Shape }
 
+fn proclaim(stack: Stack) -> List<Text> { List.filled_by(line_count(stack), i => line(stack, i)) }
+
 const shield_frame = Frame { width: 32, height: 36 }
 
 test "the coats are named in painting order" {
