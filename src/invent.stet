@@ -112,7 +112,9 @@ fn pair(left: Int, top: Int, side: Int) -> List<Square> {
 fn battle_scars(edit rng: Rng) -> List<Patch> {
   count = if rng.chance(0.5) { rng.between(1, 3) } else { 0 }
   top_half = List.filled_by(frame.area() / 2, at => at)
-  rng.sample(top_half, count).sorted().map(at => Patch { at, colour: Tincture.cendree.colour })
+  rng.sample(top_half, count)
+    .sorted()
+    .map(at => Patch { at: u16(at), colour: Tincture.cendree.colour })
 }
 
 fn pick<T: Copy>(edit rng: Rng, choices: [T]) -> T {

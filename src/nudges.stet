@@ -7,8 +7,19 @@ import ./shapes { Measure }
 // Refines the winners of one contest. Most peels are far from most choices, so an earlier answer
 // stands for as long as its fit hasn't changed.
 pub type Refiner {
-  refinements: Map<Choice, Choice> = Map(),
+  // Counts only fall, so a shape never goes back to an earlier fit. Only its latest answer is kept.
+  refinements: Map<Measures, Refinement> = Map(),
   latest: (Choice, Choice)? = none,  // the winner before the last peel, and its refinement
+}
+
+// A shape's measures, and whether its paint was the field's. A contest has one kind and one paint.
+data Measures { values: [u16; 3], is_field: Bool }
+
+data Refinement { first_fit: Fit, measures: Measures, fit: Fit }
+
+fn Measures.of(choice: Choice) -> Measures {
+  [first, second, third] = choice.code.measures
+  Measures { values: [u16(first), u16(second), u16(third)], is_field: choice.fit.is_field }
 }
 
 pub fn Refiner.new() -> Refiner { Refiner {} }
@@ -17,18 +28,34 @@ pub fn Refiner.new() -> Refiner { Refiner {} }
 pub fn Refiner.refine(edit self, winner: Choice?, scene: Scene) -> Choice? {
   latest = @latest.take()
   choice = try winner
-  var better = choice
-  if latest is some((earlier, known)) and earlier == choice and is_untouched(known.code, scene) {
-    better = known
-  } else if @refinements.get(choice) is some(known)
-      and with_code(known, known.code, scene) == known {
-    better = known
+  better = if latest is some((earlier, known))
+      and earlier == choice
+      and is_untouched(known.code, scene) {
+    known
   } else {
-    better = nudged(choice, scene)
-    @refinements[choice] = better
+    @recall(choice, scene) else @nudge(choice, scene)
   }
 
   @latest = (choice, better)
+  better
+}
+
+fn Refiner.recall(self, choice: Choice, scene: Scene) -> Choice? {
+  known = try @refinements.get(Measures.of(choice))
+  if known.first_fit != choice.fit { return none }
+  [first, second, third] = known.measures.values
+  now = with_code(choice, Code { kind: choice.code.kind, measures: [first, second, third] }, scene)
+  if now.fit == known.fit { now } else { none }
+}
+
+fn Refiner.nudge(edit self, choice: Choice, scene: Scene) -> Choice {
+  better = nudged(choice, scene)
+  @refinements[Measures.of(choice)] = Refinement {
+    first_fit: choice.fit,
+    measures: Measures.of(better),
+    fit: better.fit,
+  }
+
   better
 }
 

@@ -97,7 +97,7 @@ fn patch_clause(patch: Patch, frame: Frame) -> Text {
   clause.add("  Item, a goutte ")
   add_colour_name(edit clause, patch.colour)
   clause.add(", entirely deliberate, ")
-  add_point_name(edit clause, patch.at % frame.width, patch.at / frame.width)
+  add_point_name(edit clause, Int(patch.at) % frame.width, Int(patch.at) / frame.width)
   clause.push('.')
   clause
 }

@@ -45,18 +45,18 @@ pub fn Remains.new(picture: Picture) -> Remains {
 
 // Of two colours that are as common, the one that appears first is put first.
 fn commonest_colours(picture: Picture) -> List<Colour> {
-  var counts = Map<Colour, Int>(), current = picture.pixels[0], start = 0
+  var counts = Map<Colour, u32>(), current = picture.pixels[0], start = 0
   for at, colour in picture.pixels {
     if colour == current { continue }
-    counts.get_or_insert(current, 0) += at - start
+    counts.get_or_insert(current, 0) += u32(at - start)
     (current, start) = (colour, at)
   }
 
-  counts.get_or_insert(current, 0) += picture.pixels.size - start
-  var ranked = List<(Colour, Int)>()
+  counts.get_or_insert(current, 0) += u32(picture.pixels.size - start)
+  var ranked = List<(Colour, u32)>()
   for colour, count in counts {
+    if ranked.size == max_paints and ranked[max_paints - 1].1 >= count { continue }
     place = ranked.partition_point(((_, other)) => other >= count)
-    if place == max_paints { continue }
     ranked.insert(place, (colour, count))
     ranked.truncate(max_paints)
   }

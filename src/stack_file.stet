@@ -58,9 +58,9 @@ pub fn encode(stack: Stack) -> List<u8> {
   write_count(edit writer, stack.patches.size)
   var next = 0
   for patch in stack.patches {
-    write_skip(edit writer, patch.at - next, skip_bits(stack.frame, stack.patches.size))
+    write_skip(edit writer, Int(patch.at) - next, skip_bits(stack.frame, stack.patches.size))
     writer.put(place_in(palette, patch.colour), place_bits)
-    next = patch.at + 1
+    next = Int(patch.at) + 1
   }
 
   seals.seal(writer.finish())
@@ -121,7 +121,7 @@ fn read_patches(edit reader: Reader, palette: [Colour], frame: Frame) -> List<Pa
 
     skip = read_skip(edit reader, skip_bits(frame, count))
     if skip >= frame.area() - next { fail Refusal.malformed }
-    patches.push(Patch { at: next + skip, colour: read_place(edit reader, palette) })
+    patches.push(Patch { at: u16(next + skip), colour: read_place(edit reader, palette) })
     next += skip + 1
   }
 
@@ -129,17 +129,15 @@ fn read_patches(edit reader: Reader, palette: [Colour], frame: Frame) -> List<Pa
 }
 
 // Gives each colour a place, in the order that they're first used.
-fn palette_of(stack: Stack) -> Map<Colour, Size> {
-  var palette = Map<Colour, Size>()
+fn palette_of(stack: Stack) -> Map<Colour, u32> {
+  var palette = Map<Colour, u32>()
   palette[stack.field] = 0
-  for colour in stack.layers.map(layer => layer.colour) + stack.patches.map(patch => patch.colour) {
-    if not palette.has(colour) { palette[colour] = palette.size }
-  }
-
+  for layer in stack.layers { _ = palette.get_or_insert(layer.colour, u32(palette.size)) }
+  for patch in stack.patches { _ = palette.get_or_insert(patch.colour, u32(palette.size)) }
   palette
 }
 
-fn place_in(palette: Map<Colour, Size>, colour: Colour) -> Size {
+fn place_in(palette: Map<Colour, u32>, colour: Colour) -> Size {
   palette.get(colour) else panic("the palette has every colour in the stack")
 }
 

@@ -6,7 +6,7 @@ import ./shapes { Shape }
 pub data Layer { shape: Shape, colour: Colour }
 
 // One pixel of paint. `at` counts pixels in reading order.
-pub data Patch { at: Size, colour: Colour }
+pub data Patch { at: u16, colour: Colour }
 
 // The field is painted first, then the layers in order, and then the patches. A patch has its
 // pixel's final colour, so nothing would be gained by putting one under a layer.
@@ -38,7 +38,7 @@ pub fn mend(picture: Picture, field: Colour, layers: [Layer]) -> Stack {
   for at, colour in picture.pixels {
     invariant patched(painted, patches) == picture.pixels[..at] + painted[at..]
 
-    if painted[at] != colour { patches.push(Patch { at, colour }) }
+    if painted[at] != colour { patches.push(Patch { at: u16(at), colour }) }
   }
 
   Stack { frame: picture.frame, field, layers, patches }
