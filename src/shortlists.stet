@@ -3,7 +3,6 @@
 // A shortlist has the best shape of every batch that reaches its bar. After a peel, only the
 // batches that were touched are counted again. If that leaves the list empty, the bar is lowered
 // and they all are.
-import hint
 import ./band_sums { Marks }
 import ./catalogues { Block }
 import ./channels { Channel, Paint, max_paints }
@@ -239,7 +238,6 @@ fn Shortlist.enter(
   estimate: Estimate,
   contenders: LaneBits,
 ) {
-  hint.no_inline()
   Round { scene, block, at, .. } = round
   (k, fit) = estimate.best(contenders, catalogues.ranks_backward(block.kind))
   choice = Choice { code: scene.catalogue.code(block.kind, block.batches[lane], k), paint, fit }
