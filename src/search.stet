@@ -20,7 +20,7 @@ import ./tidy
 pub fn find_stack(picture: Picture, catalogue: Catalogue) -> Stack {
   require catalogue.frame == picture.frame
 
-  tested claim result.paint() == picture
+  claim result.paint() == picture
 
   var remains = Remains(picture)
   layers = peel_layers(edit remains, catalogue).reversed()
