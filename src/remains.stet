@@ -4,7 +4,7 @@ import ./bit_rows { Mask, Part, Run }
 import ./channels { Change, Channel, Paint, max_paints }
 import ./colours { Colour }
 import ./pictures { Frame, Picture, Rect }
-import ./shapes { Shape, Span }
+import ./shapes { Shape }
 
 pub type Remains {
   frame: Frame,
@@ -71,10 +71,6 @@ pub fn Remains.field(self) -> Paint {
 
 // A layer is one coat, so it has to save two patches.
 pub fn Remains.is_worth_a_layer(self, paint: Paint) -> Bool { @amounts[paint] >= 2 }
-
-pub fn Remains.has_layers_for(self, paints: Span) -> Bool {
-  @amounts[paints.start..paints.end].any(amount => amount >= 2)
-}
 
 // Whether the field and patches should do the rest.
 pub fn Remains.is_finished(self) -> Bool {
