@@ -56,17 +56,41 @@ or rows of these letters:
 
 ## How it works
 The catalogue has bands (fesses, pales and bends), crosses, saltires, chevrons, roundels, lozenges,
-cantons, quarters, bordures and shield outlines: 42,001 bitmasks for a picture of 32 by 36. Each
-peel weighs them all, and takes the one whose border best follows the changes of colour. Any stray
-pixels inside it come off first as patches, so that what it has left is one colour. Above 40 pixels
-a side the catalogue is on a grid, and the best shapes are nudged into place. src/search.stet has
-the search, and src/stack_file.stet describes the file.
+cantons, quarters, bordures and shield outlines: 42,001 shapes for a picture of 32 by 36. Each peel
+takes the one whose border best follows the changes of colour. Any stray pixels inside it come off
+first as patches, so that what it has left is one colour. Above 40 pixels a side the catalogue is on
+a grid, and the best shapes are nudged into place. src/search.stet has the search, and
+src/stack_file.stet describes the file.
 
-A hundred made-up shields take under a second on one core. They average 7 layers and 28 bytes, and
-98 come back at least as short as they were made. They're made from the catalogue's own kinds of
-shape, so a lion will cost far more. Noise comes back exactly, but can take nearly four times the
-bytes of its packed pixels. The slowest picture tried, two-colour noise at 256 by 256, takes 10 s
-and 280 MB.
+What remains of the picture is a set of bitmasks, and a shape is peeled off as a bitmask too
+(src/remains.stet). Candidates are weighed 32 at a time, from running sums over those masks
+(src/tallies.stet). After a peel, those that it didn't touch or that can't win are mostly skipped
+(src/shortlists.stet and src/contests.stet). The tests keep a plain search in src/plain, which has a
+mask for every candidate and weighs them all.
+
+Made-up shields average 7 layers and 28 bytes, and 98 of the first hundred come back at least as
+short as they were made. They're made from the catalogue's own kinds of shape, so a lion will cost
+far more. Noise comes back exactly, but can take nearly four times the bytes of its packed pixels.
+
+## Speed
+These are whole runs, on four cores with AVX-512. A tourney uses every core, and so does a picture
+that's over 40 pixels a side.
+
+| To compress | Time | Memory |
+|-|-|-|
+| A shield of 32 by 36 | 5 ms if it's made up, and 8 ms if it's drawn | 3 MB |
+| A drawn shield of 256 by 256 | 0.2 s | 6 MB |
+| Two-colour noise at 256 by 256 | 0.9 s | 7 MB |
+| The slowest of 4,000 generated pictures | 1.7 s | 8 MB |
+| A tourney of 4,000 | 0.6 s | 6 MB |
+
+To time a whole roll of arms:
+
+    python3 bench/make_roll.py tmp/herald tmp/roll
+    python3 bench/time_roll.py tmp/herald tmp/roll
+
+src/main.counts is a profile that saves a few percent. After rewriting the search, take it again
+with `stet build --profile`. Use a sample of the roll, on one core, as counting is very slow.
 
 ## What's proved, and what isn't
 Proved, for every input:
@@ -74,14 +98,16 @@ Proved, for every input:
 - A saved file is refused if any one byte of it has changed, and so is any file whose checksum
   doesn't match.
 - No file can make the decoder panic, and no stack can make the painter panic.
-- The proclamation has a line for the field, then for each layer and then for each patch, in the
-  stack's order, and just two lines more. What those lines say is only tested.
+- The proclamation has a numbered line for the field, then for each layer and then for each patch,
+  in the stack's order, and just two lines more. What those lines say is only tested, and so is
+  printing each of them in turn.
 
 Checked on every run: before a file is written, it's decoded and compared with its stack.
 
 Only tested:
 - That each shape looks as it should, and that later layers hide earlier ones.
 - That stacks are short, are never longer than a plain field with patches, and are found quickly.
+- That the search finds the same stack as the plain one, and that it ends without a panic.
 - Reading and writing pictures, as letters or PPM.
 - That a file is refused if it's cut short or has more after it. The checksum is a CRC-32, so wider
   damage has about one chance in four billion of matching it, and it won't stop a forger.
