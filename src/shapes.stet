@@ -59,6 +59,12 @@ pub fn Shape.covers(self, frame: Frame, x: Line, y: Line) -> Bool {
 // The shape covers nothing outside these rows.
 pub fn Shape.rows(self, frame: Frame) -> Span {
   claim 0 <= result.start <= result.end <= frame.height
+  claim every y in 0..frame.height {
+    every x in 0..frame.width {
+      if @covers(frame, x, y) { result.start <= y < result.end }
+    }
+  }
+
   claim never panics
 
   uncut = match self {

@@ -1,6 +1,6 @@
 // A stack of paint, and the picture that it makes.
 import ./colours { Colour }
-import ./pictures { Frame, Picture }
+import ./pictures { Frame, Line, Picture }
 import ./shapes { Shape }
 
 pub data Layer { shape: Shape, colour: Colour }
@@ -17,8 +17,32 @@ pub data Stack { frame: Frame, field: Colour, layers: List<Layer>, patches: List
 // How many coats of paint there are. The field is one, and so is each patch.
 pub fn Stack.depth(self) -> Int { 1 + @layers.size + @patches.size }
 
+// What painting order means: a pixel shows its patch, or else the last layer that covers it, or
+// else the field.
+pub spec fn Stack.colour_at(self, at: Int) -> Colour {
+  require 0 <= at < @frame.area()
+
+  if @patches.find_where(patch => patch.at == at) is some(i) { return @patches[i].colour }
+  top_colour(@frame, @field, @layers, at)
+}
+
+spec fn top_colour(frame: Frame, field: Colour, layers: [Layer], at: Int) -> Colour {
+  require 0 <= at < frame.area()
+
+  last = layers.last() else return field
+  if covers(last.shape, frame, at) { return last.colour }
+  top_colour(frame, field, layers[..layers.size - 1], at)
+}
+
+spec fn covers(shape: Shape, frame: Frame, at: Int) -> Bool {
+  require 0 <= at < frame.area()
+
+  shape.covers(frame, at % frame.width, at / frame.width)
+}
+
 pub fn Stack.paint(self) -> Picture {
   claim result.frame == @frame
+  claim every at, colour in result.pixels { colour == @colour_at(at) }
   claim result.pixels == patched(undercoat(@frame, @field, @layers), @patches)
   claim never panics
 
@@ -47,23 +71,69 @@ pub fn mend(picture: Picture, field: Colour, layers: [Layer]) -> Stack {
 // The pixels as they are before any patches.
 fn undercoat(frame: Frame, field: Colour, layers: [Layer]) -> List<Colour> {
   claim result.size == frame.area()
+  claim every at, colour in result { colour == top_colour(frame, field, layers, at) }
 
   var pixels = List.filled(frame.area(), field)
-  for layer in layers {
-    rows = layer.shape.rows(frame)
-    for y in rows.start..rows.end {
-      row = y * frame.width
-      for span in layer.shape.spans(frame, y) {
-        pixels[row + span.start..row + span.end].fill(layer.colour)
-      }
-    }
+  for i, layer in layers {
+    invariant pixels.size == frame.area()
+    invariant every at, colour in pixels { colour == top_colour(frame, field, layers[..i], at) }
+
+    layer.paint(frame, edit pixels)
   }
 
   pixels
 }
 
+fn Layer.paint(self, frame: Frame, edit pixels: [Colour]) {
+  require pixels.size == frame.area()
+
+  claim every at, colour in pixels {
+    colour == if covers(@shape, frame, at) { @colour } else { (old pixels)[at] }
+  }
+
+  rows = @shape.rows(frame)
+  for y in rows.start..rows.end {
+    invariant every at, colour in pixels {
+      colour
+        == if at / frame.width < y and covers(@shape, frame, at) {
+          @colour
+        } else {
+          (old pixels)[at]
+        }
+    }
+
+    @paint_row(frame, y, edit pixels)
+  }
+}
+
+inline fn Layer.paint_row(self, frame: Frame, y: Line, edit pixels: [Colour]) {
+  require pixels.size == frame.area(), y < frame.height
+
+  claim every at, colour in pixels {
+    colour
+      == if at / frame.width == y and covers(@shape, frame, at) {
+        @colour
+      } else {
+        (old pixels)[at]
+      }
+  }
+
+  row = y * frame.width
+  for span in @shape.spans(frame, y) { pixels[row + span.start..row + span.end].fill(@colour) }
+}
+
 spec fn patched(pixels: [Colour], patches: [Patch]) -> [Colour] {
   claim result.size == pixels.size
+  claim every at, colour in result {
+    colour == pixels[at] or any patch in patches { patch.at == at }
+  }
+
+  claim if every i in 1..patches.size { patches[i - 1].at < patches[i].at } {
+    every patch in patches {
+      patch.at <= patches[patches.size - 1].at
+        and if patch.at < result.size { result[patch.at] == patch.colour }
+    }
+  }
 
   last = patches.last() else return pixels
   before = patched(pixels, patches[..patches.size - 1])
