@@ -7,6 +7,7 @@ pub const seal_size = 4
 
 pub fn seal(take contents: List<u8>) -> List<u8> {
   claim is_intact(result)
+  claim result[..result.size - seal_size] == old contents
 
   sum = crc.crc32(0, contents)
   contents.put_le32(sum)
@@ -16,6 +17,7 @@ pub fn seal(take contents: List<u8>) -> List<u8> {
 // Returns what was sealed, or none if the seal doesn't match it.
 pub fn open(file: [u8]) -> [u8]? {
   claim (result is not none) == is_intact(file)
+  claim if result is some(contents) { contents == file[..file.size - seal_size] }
 
   if file.size < seal_size { return none }
   end = file.size - seal_size

@@ -19,6 +19,7 @@ pub fn measure_count(kind: Kind) -> Int {
 
 pub fn Code.of(shape: Shape) -> Code {
   claim result.shape() == shape
+  claim every i in measure_count(result.kind)..3 { result.measures[i] == 0 }
 
   match shape {
     :fess(band) => Code(0, band.start, band.thickness)

@@ -11,9 +11,14 @@
 // A count is the Elias gamma code of one more than it. A colour is a place in the palette, in just
 // enough bits for the last. A skip is a Rice code that's tuned to the average gap, so that dense
 // noise pays a bit or two for a patch's position.
+//
+// Each part has a spec function that gives its bits. Its writer claims to add those. Its reader
+// claims that if the input agrees with them, it returns the same value and moves past them, unless
+// the input ends first.
 import cursor
-import cursor/bits { Reader, Writer }
+import ./bit_streams { Reader, Width, Writer, agree, binary, bits_in, is_padded, unary }
 import ./colours { Colour, Tincture }
+import ./palettes { Palette }
 import ./pictures { Frame }
 import ./seals
 import ./shape_codes { Code, Kind }
@@ -36,118 +41,189 @@ pub table Refusal | message: Str {
 
 pub fn encode(stack: Stack) -> List<u8> {
   claim seals.is_intact(result)
+  claim is_file_of(result, stack, Palette(stack).colours, measure_bits_for(stack.layers))
+  claim never panics
 
-  var writer = Writer.append_to(signature.bytes)
-  writer.put(stack.frame.width - 1, 8)
-  writer.put(stack.frame.height - 1, 8)
-
-  palette = palette_of(stack)
-  place_bits = bits_for(palette.size - 1)
-  write_count(edit writer, palette.size)
-  for colour, _ in palette { write_colour(edit writer, colour) }
-
-  largest_measures = stack.layers.filter_map(layer => Code.of(layer.shape).measures.max())
-  measure_bits = bits_for(largest_measures.max() else 0)
-  write_count(edit writer, stack.layers.size)
-  writer.put(measure_bits, 4)
-  for layer in stack.layers {
-    write_shape(edit writer, layer.shape, measure_bits)
-    writer.put(place_in(palette, layer.colour), place_bits)
-  }
-
-  write_count(edit writer, stack.patches.size)
-  var next = 0
-  for patch in stack.patches {
-    write_skip(edit writer, Int(patch.at) - next, skip_bits(stack.frame, stack.patches.size))
-    writer.put(place_in(palette, patch.colour), place_bits)
-    next = Int(patch.at) + 1
-  }
-
-  seals.seal(writer.finish())
+  var writer = Writer()
+  write_stack(edit writer, stack, Palette(stack), measure_bits_for(stack.layers))
+  seals.seal(signature.bytes + writer.finish())
 }
 
 pub fn decode(file: [u8]) -> Stack fails Refusal {
   claim if not seals.is_intact(file) { fails }
+  claim if succeeds { file.size >= signature.size + seals.seal_size }
+  claim every plan: Plan {
+    if plan.is_sound() and agree(bits_in(body_of(file)), plan.bits()) {
+      if succeeds {
+        result == plan.stack and is_padded(bits_in(body_of(file)), plan.bits())
+      } else {
+        not is_file_of(file, plan.stack, plan.palette, plan.width)
+      }
+    }
+  }
+
   claim never panics
 
   if not file.starts_with(signature) { fail :not_a_stack }
   contents = seals.open(file) else fail :broken_seal
-  var reader = bits.reader(contents.strip_prefix(signature) else fail :malformed)
+  body = contents.strip_prefix(signature) else fail :malformed
+  prove body == body_of(file)
+  var reader = Reader(body)
   read_stack(edit reader) catch cursor.Error(_) { fail :malformed }
+}
+
+// Every stack can be saved, and reads back as itself.
+pub proof fn a_saved_stack_reads_back(stack: Stack) {
+  claim decode(encode(stack)) == stack
+
+  plan = Plan { stack, palette: Palette(stack).colours, width: measure_bits_for(stack.layers) }
+  prove plan.is_sound() and agree(bits_in(body_of(encode(stack))), plan.bits())
+}
+
+// A stack, and what the writer chose for saving it.
+data Plan { stack: Stack, palette: List<Colour>, width: MeasureBits }
+
+spec fn Plan.is_sound(self) -> Bool {
+  @palette.first() == @stack.field
+    and layers_fit(@stack.layers, @palette, @width)
+    and patches_fit(@stack.patches, @palette, @stack.frame)
+}
+
+spec fn Plan.bits(self) -> [Int] { stack_bits(@stack, @palette, @width) }
+
+spec fn is_file_of(file: [u8], stack: Stack, palette: [Colour], width: MeasureBits) -> Bool {
+  seals.is_intact(file)
+    and file.starts_with(signature)
+    and file.size >= signature.size + seals.seal_size
+    and is_padded(bits_in(body_of(file)), stack_bits(stack, palette, width))
+}
+
+spec fn body_of(file: [u8]) -> [u8] {
+  end = file.size - seals.seal_size
+  if end < signature.size { [] } else { file[signature.size..end] }
+}
+
+// ## A stack
+
+spec fn stack_bits(stack: Stack, palette: [Colour], width: MeasureBits) -> [Int] {
+  frame_bits(stack.frame)
+    + palette_bits(palette)
+    + layers_bits(stack.layers, palette, width)
+    + patches_bits(stack.patches, palette, stack.frame)
+}
+
+fn write_stack(edit writer: Writer, stack: Stack, palette: Palette, width: MeasureBits) {
+  proved require layers_fit(stack.layers, palette.colours, width)
+  proved require patches_fit(stack.patches, palette.colours, stack.frame)
+
+  claim writer.written() == old writer.written() + stack_bits(stack, palette.colours, width)
+
+  writer.put(stack.frame.width - 1, 8)
+  writer.put(stack.frame.height - 1, 8)
+  write_palette(edit writer, palette.colours)
+  write_layers(edit writer, stack.layers, palette, width)
+  write_patches(edit writer, stack.patches, palette, stack.frame)
 }
 
 // No list is sized by a count from the file. Each item takes at least a bit, so a false count just
 // runs out of input.
 fn read_stack(edit reader: Reader) -> Stack {
-  frame = Frame { width: reader.unsigned(8) + 1, height: reader.unsigned(8) + 1 }
-  var palette = List<Colour>()
-  for _ in 0..read_count(edit reader) { palette.push(read_colour(edit reader)) }
+  claim every plan: Plan {
+    if plan.is_sound() and agree(old reader.rest(), plan.bits()) {
+      succeeds == is_padded(old reader.rest(), plan.bits()) and if succeeds { result == plan.stack }
+    }
+  }
+
+  frame = read_frame(edit reader)
+  palette = read_palette(edit reader)
   field = palette.first() else fail Refusal.malformed
   layers = read_layers(edit reader, palette)
   patches = read_patches(edit reader, palette, frame)
 
   padding = reader.remaining()
-  if padding >= 8 or reader.unsigned(padding) != 0 { fail Refusal.malformed }
+  if padding >= 8 or reader.next(padding) != 0 { fail Refusal.malformed }
   Stack { frame, field, layers, patches }
 }
 
-fn read_layers(edit reader: Reader, palette: [Colour]) -> List<Layer> {
+spec fn frame_bits(frame: Frame) -> [Int] {
+  binary(frame.width - 1, 8) + binary(frame.height - 1, 8)
+}
+
+fn read_frame(edit reader: Reader) -> Frame {
+  claim every frame: Frame {
+    if agree(old reader.rest(), frame_bits(frame)) {
+      if succeeds {
+        result == frame and old reader.rest() == frame_bits(frame) + reader.rest()
+      } else {
+        old reader.rest().size < frame_bits(frame).size
+      }
+    }
+  }
+
+  Frame { width: reader.next(8) + 1, height: reader.next(8) + 1 }
+}
+
+// ## The palette
+
+spec fn palette_bits(palette: [Colour]) -> [Int] {
+  opaque
+
+  count_bits(palette.size) + palette.flat_map(colour_bits)
+}
+
+fn write_palette(edit writer: Writer, palette: [Colour]) {
+  claim writer.written() == old writer.written() + palette_bits(palette)
+
+  write_count(edit writer, palette.size)
+  for i, colour in palette {
+    invariant writer.written()
+      == old writer.written() + count_bits(palette.size) + palette[..i].flat_map(colour_bits)
+
+    write_colour(edit writer, colour)
+  }
+}
+
+fn read_palette(edit reader: Reader) -> List<Colour> {
+  claim every palette: List<Colour> {
+    if agree(old reader.rest(), palette_bits(palette)) {
+      if succeeds {
+        result == palette and old reader.rest() == palette_bits(palette) + reader.rest()
+      } else {
+        old reader.rest().size < palette_bits(palette).size
+      }
+    }
+  }
+
   count = read_count(edit reader)
-  measure_bits = MeasureBits.of(reader.unsigned(4)) else fail Refusal.malformed
-  var layers = List<Layer>()
-  for _ in 0..count {
-    shape = read_shape(edit reader, measure_bits)
-    layers.push(Layer { shape, colour: read_place(edit reader, palette) })
+  var found = List<Colour>()
+  for i in 0..count {
+    invariant every palette: List<Colour> {
+      if agree(old reader.rest(), palette_bits(palette)) {
+        count == palette.size
+          and found == palette[..i]
+          and old reader.rest()
+            == count_bits(count) + palette[..i].flat_map(colour_bits) + reader.rest()
+      }
+    }
+
+    found.push(read_colour(edit reader))
   }
 
-  layers
+  found
 }
 
-fn read_patches(edit reader: Reader, palette: [Colour], frame: Frame) -> List<Patch> {
-  claim if succeeds {
-    every patch in result { patch.at < frame.area() }
+spec fn colour_bits(colour: Colour) -> [Int] {
+  opaque
+
+  match colours.tincture_of(colour) {
+    some(tincture) => binary(Int(tincture), 4)
+    none => binary(not_a_tincture, 4) + binary(Int(colour), 24)
   }
-
-  claim if succeeds {
-    every i in 1..result.size { result[i - 1].at < result[i].at }
-  }
-
-  count = read_count(edit reader)
-  var patches = List<Patch>(), next = 0
-  for _ in 0..count {
-    invariant 0 <= next <= frame.area()
-    invariant every patch in patches { patch.at < next }
-    invariant every i in 1..patches.size { patches[i - 1].at < patches[i].at }
-
-    skip = read_skip(edit reader, skip_bits(frame, count))
-    if skip >= frame.area() - next { fail Refusal.malformed }
-    patches.push(Patch { at: u16(next + skip), colour: read_place(edit reader, palette) })
-    next += skip + 1
-  }
-
-  patches
-}
-
-// Gives each colour a place, in the order that they're first used.
-fn palette_of(stack: Stack) -> Map<Colour, u32> {
-  var palette = Map<Colour, u32>()
-  palette[stack.field] = 0
-  for layer in stack.layers { _ = palette.get_or_insert(layer.colour, u32(palette.size)) }
-  for patch in stack.patches { _ = palette.get_or_insert(patch.colour, u32(palette.size)) }
-  palette
-}
-
-fn place_in(palette: Map<Colour, u32>, colour: Colour) -> Size {
-  palette.get(colour) else panic("the palette has every colour in the stack")
-}
-
-fn read_place(edit reader: Reader, palette: [Colour]) -> Colour {
-  require not palette.is_empty()
-
-  palette.get(reader.unsigned(bits_for(palette.size - 1))) else fail Refusal.malformed
 }
 
 fn write_colour(edit writer: Writer, colour: Colour) {
+  claim writer.written() == old writer.written() + colour_bits(colour)
+
   if colours.tincture_of(colour) is some(tincture) {
     writer.put(Int(tincture), 4)
   } else {
@@ -157,54 +233,473 @@ fn write_colour(edit writer: Writer, colour: Colour) {
 }
 
 fn read_colour(edit reader: Reader) -> Colour {
-  row = reader.unsigned(4)
-  if row == not_a_tincture { return u32(reader.unsigned(24)) }
+  claim every colour: Colour {
+    if agree(old reader.rest(), colour_bits(colour)) {
+      if succeeds {
+        result == colour and old reader.rest() == colour_bits(colour) + reader.rest()
+      } else {
+        old reader.rest().size < colour_bits(colour).size
+      }
+    }
+  }
+
+  row = reader.next(4)
+  if row == not_a_tincture { return u32(reader.next(24)) }
   tincture = Tincture.all.get(row) else fail Refusal.malformed
   tincture.colour
 }
 
-fn write_shape(edit writer: Writer, shape: Shape, width: MeasureBits) {
-  Code { kind, measures } = Code.of(shape)
-  writer.put(kind, kind_bits)
-  for i in 0..shape_codes.measure_count(kind) { writer.put(measures[i], width) }
+spec fn place_bits(colour: Colour, palette: [Colour]) -> [Int] {
+  opaque
+
+  binary(palette.find(colour) else 0, width_of(palette.size - 1))
 }
 
-fn read_shape(edit reader: Reader, width: MeasureBits) -> Shape {
-  kind = Kind.of(reader.unsigned(kind_bits)) else fail Refusal.malformed
-  var measures: [Measure; 3] = [0, 0, 0]
-  for i in 0..shape_codes.measure_count(kind) { measures[i] = reader.unsigned(width) }
-  Code { kind, measures }.shape()
+fn write_place(edit writer: Writer, colour: Colour, palette: Palette) {
+  proved require palette.colours.has(colour)
+
+  claim writer.written() == old writer.written() + place_bits(colour, palette.colours)
+
+  writer.put(palette.place_of(colour), bits_for(palette.colours.size - 1))
 }
 
-fn write_count(edit writer: Writer, count: Size) {
-  low_bits = bits_for(count + 1) - 1
-  writer.unary(u32(low_bits))
-  writer.put(count + 1, low_bits)
+fn read_place(edit reader: Reader, palette: [Colour]) -> Colour {
+  require not palette.is_empty()
+
+  claim every colour: Colour {
+    if palette.has(colour) and agree(old reader.rest(), place_bits(colour, palette)) {
+      if succeeds {
+        result == colour and old reader.rest() == place_bits(colour, palette) + reader.rest()
+      } else {
+        old reader.rest().size < place_bits(colour, palette).size
+      }
+    }
+  }
+
+  palette.get(reader.next(bits_for(palette.size - 1))) else fail Refusal.malformed
 }
 
-fn read_count(edit reader: Reader) -> Size {
-  low_bits = reader.unary()
-  if low_bits > 32 { fail Refusal.malformed }
-  (1 << low_bits) + reader.unsigned(low_bits) - 1
+// ## Layers
+
+spec fn layers_bits(layers: [Layer], palette: [Colour], width: MeasureBits) -> [Int] {
+  opaque
+
+  count_bits(layers.size) + binary(width, 4) + each_layer_bits(layers, palette, width)
+}
+
+spec fn each_layer_bits(layers: [Layer], palette: [Colour], width: MeasureBits) -> [Int] {
+  layers.flat_map(layer => layer_bits(layer, palette, width))
+}
+
+spec fn layer_bits(layer: Layer, palette: [Colour], width: MeasureBits) -> [Int] {
+  opaque
+
+  code_bits(Code.of(layer.shape), width) + place_bits(layer.colour, palette)
+}
+
+spec fn layers_fit(layers: [Layer], palette: [Colour], width: MeasureBits) -> Bool {
+  every layer in layers { layer_fits(layer, palette, width) }
+}
+
+spec fn layer_fits(layer: Layer, palette: [Colour], width: MeasureBits) -> Bool {
+  opaque
+
+  palette.has(layer.colour) and code_fits(Code.of(layer.shape), width)
+}
+
+fn measure_bits_for(layers: [Layer]) -> MeasureBits {
+  claim every layer in layers { code_fits(Code.of(layer.shape), result) }
+
+  var largest: Measure = 0
+  for i, layer in layers {
+    invariant every j in 0..i {
+      every measure in Code.of(layers[j].shape).measures { measure <= largest }
+    }
+
+    for measure in Code.of(layer.shape).measures { largest = max(largest, measure) }
+  }
+
+  bits_for(largest)
+}
+
+fn write_layers(edit writer: Writer, layers: [Layer], palette: Palette, width: MeasureBits) {
+  proved require layers_fit(layers, palette.colours, width)
+
+  claim writer.written() == old writer.written() + layers_bits(layers, palette.colours, width)
+
+  write_count(edit writer, layers.size)
+  writer.put(width, 4)
+  spec start = writer.written()
+  for i, layer in layers {
+    invariant writer.written() == start + each_layer_bits(layers[..i], palette.colours, width)
+
+    write_code(edit writer, Code.of(layer.shape), width)
+    write_place(edit writer, layer.colour, palette)
+  }
+}
+
+fn read_layers(edit reader: Reader, palette: [Colour]) -> List<Layer> {
+  require not palette.is_empty()
+
+  claim every width: MeasureBits {
+    every layers: List<Layer> {
+      if layers_fit(layers, palette, width)
+          and agree(old reader.rest(), layers_bits(layers, palette, width)) {
+        if succeeds {
+          result == layers
+            and old reader.rest() == layers_bits(layers, palette, width) + reader.rest()
+        } else {
+          old reader.rest().size < layers_bits(layers, palette, width).size
+        }
+      }
+    }
+  }
+
+  count = read_count(edit reader)
+  measure_bits = MeasureBits.of(reader.next(4)) else fail Refusal.malformed
+  prove every width: MeasureBits {
+    every layers: List<Layer> {
+      if agree(old reader.rest(), layers_bits(layers, palette, width)) {
+        count == layers.size and measure_bits == width
+      }
+    }
+  }
+
+  var found = List<Layer>()
+  for i in 0..count {
+    invariant every layers: List<Layer> {
+      if layers_fit(layers, palette, measure_bits)
+          and agree(old reader.rest(), layers_bits(layers, palette, measure_bits)) {
+        found == layers[..i]
+          and old reader.rest()
+            == count_bits(count)
+              + binary(measure_bits, 4)
+              + each_layer_bits(layers[..i], palette, measure_bits)
+              + reader.rest()
+      }
+    }
+
+    prove every layers: List<Layer> {
+      if layers_fit(layers, palette, measure_bits)
+          and agree(old reader.rest(), layers_bits(layers, palette, measure_bits)) {
+        agree(reader.rest(), layer_bits(layers[i], palette, measure_bits))
+          and each_layer_bits(layers[..i + 1], palette, measure_bits)
+            == each_layer_bits(layers[..i], palette, measure_bits)
+              + layer_bits(layers[i], palette, measure_bits)
+      }
+    }
+
+    found.push(read_layer(edit reader, palette, measure_bits))
+  }
+
+  found
+}
+
+fn read_layer(edit reader: Reader, palette: [Colour], width: MeasureBits) -> Layer {
+  require not palette.is_empty()
+
+  claim every layer: Layer {
+    if layer_fits(layer, palette, width)
+        and agree(old reader.rest(), layer_bits(layer, palette, width)) {
+      if succeeds {
+        result == layer and old reader.rest() == layer_bits(layer, palette, width) + reader.rest()
+      } else {
+        old reader.rest().size < layer_bits(layer, palette, width).size
+      }
+    }
+  }
+
+  shape = read_code(edit reader, width).shape()
+  Layer { shape, colour: read_place(edit reader, palette) }
+}
+
+spec fn code_bits(code: Code, width: MeasureBits) -> [Int] {
+  opaque
+
+  binary(code.kind, kind_bits)
+    + binary(code.measures[0], width)
+    + binary(code.measures[1], measure_width(code.kind, 1, width))
+    + binary(code.measures[2], measure_width(code.kind, 2, width))
+}
+
+spec fn code_fits(code: Code, width: MeasureBits) -> Bool {
+  every i in 0..3 { code.measures[i] < 1 << measure_width(code.kind, i, width) }
+}
+
+// A measure that a kind doesn't have takes no bits.
+fn measure_width(kind: Kind, i: Int, width: MeasureBits) -> MeasureBits {
+  if i < shape_codes.measure_count(kind) { width } else { 0 }
+}
+
+fn write_code(edit writer: Writer, code: Code, width: MeasureBits) {
+  proved require code_fits(code, width)
+
+  claim writer.written() == old writer.written() + code_bits(code, width)
+
+  writer.put(code.kind, kind_bits)
+  for i in 0..3 {
+    writer.put(code.measures[i], measure_width(code.kind, i, width))
+  }
+}
+
+fn read_code(edit reader: Reader, width: MeasureBits) -> Code {
+  claim every code: Code {
+    if code_fits(code, width) and agree(old reader.rest(), code_bits(code, width)) {
+      if succeeds {
+        result == code and old reader.rest() == code_bits(code, width) + reader.rest()
+      } else {
+        old reader.rest().size < code_bits(code, width).size
+      }
+    }
+  }
+
+  kind = Kind.of(reader.next(kind_bits)) else fail Refusal.malformed
+  first = reader.next(width)
+  second = reader.next(measure_width(kind, 1, width))
+  third = reader.next(measure_width(kind, 2, width))
+  Code { kind, measures: [first, second, third] }
+}
+
+// ## Patches
+
+spec fn patches_bits(patches: [Patch], palette: [Colour], frame: Frame) -> [Int] {
+  opaque
+
+  count_bits(patches.size) + first_patches_bits(patches, patches.size, palette, frame)
+}
+
+spec fn first_patches_bits(patches: [Patch], count: Int, palette: [Colour], frame: Frame) -> [Int] {
+  require 0 <= count <= patches.size
+
+  if count == 0 { return [] }
+  low_bits = width_of(frame.area() / patches.size / 2)
+  first_patches_bits(patches, count - 1, palette, frame)
+    + patch_bits(patches[count - 1], pixel_after(patches, count - 1), low_bits, palette)
+}
+
+// Where the skip to patch i is counted from.
+spec fn pixel_after(patches: [Patch], i: Int) -> Int {
+  if 0 < i <= patches.size { Int(patches[i - 1].at) + 1 } else { 0 }
+}
+
+spec fn patches_fit(patches: [Patch], palette: [Colour], frame: Frame) -> Bool {
+  every i, patch in patches {
+    pixel_after(patches, i) <= patch.at < frame.area() and palette.has(patch.colour)
+  }
+}
+
+fn write_patches(edit writer: Writer, patches: [Patch], palette: Palette, frame: Frame) {
+  proved require patches_fit(patches, palette.colours, frame)
+
+  claim writer.written() == old writer.written() + patches_bits(patches, palette.colours, frame)
+
+  write_count(edit writer, patches.size)
+  spec start = writer.written()
+  var next = 0
+  for i, patch in patches {
+    invariant next == pixel_after(patches, i)
+    invariant writer.written() == start + first_patches_bits(patches, i, palette.colours, frame)
+
+    write_skip(edit writer, u16(Int(patch.at) - next), low_skip_bits(frame, patches.size))
+    write_place(edit writer, patch.colour, palette)
+    next = Int(patch.at) + 1
+  }
+}
+
+fn read_patches(edit reader: Reader, palette: [Colour], frame: Frame) -> List<Patch> {
+  require not palette.is_empty()
+
+  claim if succeeds {
+    every patch in result { patch.at < frame.area() }
+  }
+
+  claim if succeeds {
+    every i in 1..result.size { result[i - 1].at < result[i].at }
+  }
+
+  claim every patches: List<Patch> {
+    if patches_fit(patches, palette, frame)
+        and agree(old reader.rest(), patches_bits(patches, palette, frame)) {
+      if succeeds {
+        result == patches
+          and old reader.rest() == patches_bits(patches, palette, frame) + reader.rest()
+      } else {
+        old reader.rest().size < patches_bits(patches, palette, frame).size
+      }
+    }
+  }
+
+  count = read_count(edit reader)
+  var found = List<Patch>(), next = 0
+  for i in 0..count {
+    invariant 0 <= next <= frame.area()
+    invariant every patch in found { patch.at < next }
+    invariant every j in 1..found.size { found[j - 1].at < found[j].at }
+    invariant every patches: List<Patch> {
+      if patches_fit(patches, palette, frame)
+          and agree(old reader.rest(), patches_bits(patches, palette, frame)) {
+        count == patches.size
+          and found == patches[..i]
+          and next == pixel_after(patches, i)
+          and old reader.rest()
+            == count_bits(count) + first_patches_bits(patches, i, palette, frame) + reader.rest()
+      }
+    }
+
+    prove every patches: List<Patch> {
+      if patches.size == count {
+        first_patches_bits(patches, i + 1, palette, frame)
+          .is_prefix_of(first_patches_bits(patches, count, palette, frame))
+      }
+    } by {
+      earlier_patches_come_first(patches, i + 1, count, palette, frame)
+    }
+
+    patch = read_patch(edit reader, next, low_skip_bits(frame, count), palette, frame)
+    found.push(patch)
+    next = Int(patch.at) + 1
+  }
+
+  found
+}
+
+proof fn earlier_patches_come_first(
+  patches: [Patch],
+  few: Int,
+  more: Int,
+  palette: [Colour],
+  frame: Frame,
+) {
+  require 0 <= few <= more <= patches.size
+  decreases more
+
+  claim first_patches_bits(patches, few, palette, frame)
+    .is_prefix_of(first_patches_bits(patches, more, palette, frame))
+
+  if few < more {
+    earlier_patches_come_first(patches, few, more - 1, palette, frame)
+  }
+}
+
+spec fn patch_bits(patch: Patch, next: Int, low_bits: Width, palette: [Colour]) -> [Int] {
+  opaque
+
+  skip_bits(Int(patch.at) - next, low_bits) + place_bits(patch.colour, palette)
+}
+
+inline fn read_patch(
+  edit reader: Reader,
+  next: Size,
+  low_bits: SkipBits,
+  palette: [Colour],
+  frame: Frame,
+) -> Patch {
+  require not palette.is_empty()
+
+  claim if succeeds { next <= result.at < frame.area() }
+  claim every patch: Patch {
+    if next <= patch.at < frame.area()
+        and palette.has(patch.colour)
+        and agree(old reader.rest(), patch_bits(patch, next, low_bits, palette)) {
+      if succeeds {
+        result == patch
+          and old reader.rest() == patch_bits(patch, next, low_bits, palette) + reader.rest()
+      } else {
+        old reader.rest().size < patch_bits(patch, next, low_bits, palette).size
+      }
+    }
+  }
+
+  skip = read_skip(edit reader, low_bits)
+  if skip >= frame.area() - next { fail Refusal.malformed }
+  Patch { at: u16(next + skip), colour: read_place(edit reader, palette) }
 }
 
 type SkipBits = Int where 0 <= it <= 16
 
 // How many of a skip's low bits are written out. The rest of it is in unary.
-fn skip_bits(frame: Frame, patch_count: Size) -> SkipBits {
+fn low_skip_bits(frame: Frame, patch_count: Size) -> SkipBits {
   require patch_count > 0
 
   bits_for(frame.area() / patch_count / 2)
 }
 
-fn write_skip(edit writer: Writer, skip: Size, low_bits: SkipBits) {
-  writer.unary(u32(skip >> low_bits))
-  writer.put(skip, low_bits)
+// ## Numbers
+
+spec fn skip_bits(skip: Int, low_bits: Width) -> [Int] {
+  opaque
+
+  unary(skip >> low_bits) + binary(skip - ((skip >> low_bits) << low_bits), low_bits)
+}
+
+fn write_skip(edit writer: Writer, skip: u16, low_bits: SkipBits) {
+  claim writer.written() == old writer.written() + skip_bits(Int(skip), low_bits)
+
+  high = Int(skip) >> low_bits
+  writer.put_unary(high)
+  writer.put(Int(skip) - (high << low_bits), low_bits)
 }
 
 fn read_skip(edit reader: Reader, low_bits: SkipBits) -> Size {
-  high = u16.of(reader.unary()) else fail Refusal.malformed
-  (Int(high) << low_bits) + reader.unsigned(low_bits)
+  claim every skip: Size {
+    if skip <= 0xffff and agree(old reader.rest(), skip_bits(skip, low_bits)) {
+      if succeeds {
+        result == skip and old reader.rest() == skip_bits(skip, low_bits) + reader.rest()
+      } else {
+        old reader.rest().size < skip_bits(skip, low_bits).size
+      }
+    }
+  }
+
+  high = u16.of(reader.next_unary()) else fail Refusal.malformed
+  (Int(high) << low_bits) + reader.next(low_bits)
 }
 
-fn bits_for(largest: Size) -> Int { u64(largest).bit_width() }
+spec fn count_bits(count: Int) -> [Int] {
+  opaque
+
+  low_bits = max(width_of(count + 1) - 1, 0)
+  unary(low_bits) + binary(count + 1 - (1 << low_bits), low_bits)
+}
+
+// No list is longer than this.
+const max_count_bits = 48
+
+type Count = Int where 0 <= it <= 1 << max_count_bits
+
+fn write_count(edit writer: Writer, count: Count) {
+  claim writer.written() == old writer.written() + count_bits(count)
+
+  low_bits = bits_for(count + 1) - 1
+  writer.put_unary(low_bits)
+  writer.put(count + 1 - (1 << low_bits), low_bits)
+}
+
+fn read_count(edit reader: Reader) -> Size {
+  claim every count: Count {
+    if agree(old reader.rest(), count_bits(count)) {
+      if succeeds {
+        result == count and old reader.rest() == count_bits(count) + reader.rest()
+      } else {
+        old reader.rest().size < count_bits(count).size
+      }
+    }
+  }
+
+  low_bits = reader.next_unary()
+  if low_bits > max_count_bits { fail Refusal.malformed }
+  (1 << low_bits) + reader.next(low_bits) - 1
+}
+
+spec fn width_of(largest: Int) -> Width {
+  if 0 <= largest < 1 << bit_streams.max_width { bits_for(largest) } else { 0 }
+}
+
+fn bits_for(largest: Size) -> Width {
+  require largest < 1 << bit_streams.max_width
+
+  claim largest < 1 << result
+  claim if largest == 0 { result == 0 } else { result > 0 and 1 << (result - 1) <= largest }
+
+  u64(largest).bit_width()
+}

@@ -1,11 +1,12 @@
 import codec
+import cursor/bits
 import ./invent
 import ./samples { Noise }
 import ./shapes { Band, Outline, Square }
 
 // Makes a file with a good seal from zeros and ones. Spaces are only for the reader.
 fn file_of(digits: Str) -> List<u8> {
-  var writer = Writer.append_to("CoA1".bytes)
+  var writer = bits.Writer.append_to("CoA1".bytes)
   for digit in digits.bytes {
     if digit != ' ' { writer.put(Int(digit - '0'), 1) }
   }
@@ -80,6 +81,11 @@ test "nonsense is refused even under a good seal" {
   )
 
   expect decode(file_of("{four_by_three} {nonsense}")) fails :malformed
+}
+
+test "a count that's longer than any list is refused" {
+  zeros = "0".repeat(each(48, 49, 64))
+  expect decode(file_of("{four_by_three} {zeros} 1 {zeros} 0000")) fails :malformed
 }
 
 // A round trip wouldn't notice if kinds or tinctures were renumbered, but old files would.
