@@ -33,6 +33,12 @@ pub spec fn bits_in(bytes: [u8]) -> [Int] {
   range_list(0, 8 * bytes.size).map(i => bit_at(bytes, i))
 }
 
+pub proof fn a_prefix_has_the_first_bits(prefix: [u8], bytes: [u8]) {
+  require prefix.is_prefix_of(bytes)
+
+  claim bits_in(prefix).is_prefix_of(bits_in(bytes))
+}
+
 // Whether these are the same for as far as both go. Each reader claims what it does if its input
 // agrees with a value's bits, which covers input that's cut short and input that goes on.
 pub spec fn agree(input: [Int], expected: [Int]) -> Bool {
@@ -165,6 +171,7 @@ pub fn Reader.next_unary(edit self) -> Int fails cursor.Error {
   loop {
     invariant 0 <= zeros <= (old self).rest().size and @rest() == (old self).rest()[zeros..]
     invariant every i in 0..zeros { (old self).rest()[i] == 0 }
+    decreases @remaining()
 
     if @next(1) == 1 { return zeros }
     zeros += 1

@@ -43,6 +43,7 @@ pub fn encode(stack: Stack) -> List<u8> {
   claim seals.is_intact(result)
   claim is_file_of(result, stack, Palette(stack).colours, measure_bits_for(stack.layers))
   claim never panics
+  claim terminates
 
   var writer = Writer()
   write_stack(edit writer, stack, Palette(stack), measure_bits_for(stack.layers))
@@ -63,6 +64,7 @@ pub fn decode(file: [u8]) -> Stack fails Refusal {
   }
 
   claim never panics
+  claim terminates
 
   if not file.starts_with(signature) { fail :not_a_stack }
   contents = seals.open(file) else fail :broken_seal
@@ -78,6 +80,43 @@ pub proof fn a_saved_stack_reads_back(stack: Stack) {
 
   plan = Plan { stack, palette: Palette(stack).colours, width: measure_bits_for(stack.layers) }
   prove plan.is_sound() and agree(bits_in(body_of(encode(stack))), plan.bits())
+}
+
+// These two don't rest on the checksum, so they hold even if it happens to match.
+pub proof fn a_file_cut_short_is_refused(stack: Stack, file: [u8]) {
+  claim if file.size < encode(stack).size and file.is_prefix_of(encode(stack)) {
+    decode(file) fails
+  }
+
+  plan = Plan { stack, palette: Palette(stack).colours, width: measure_bits_for(stack.layers) }
+  whole = encode(stack)
+  if signature.size + seals.seal_size <= file.size < whole.size and file.is_prefix_of(whole) {
+    bit_streams.a_prefix_has_the_first_bits(body_of(file), body_of(whole))
+    prove plan.is_sound() and agree(bits_in(body_of(file)), plan.bits())
+  }
+}
+
+pub proof fn a_file_with_more_after_it_is_refused(stack: Stack, file: [u8]) {
+  claim if file.size > encode(stack).size and encode(stack).is_prefix_of(file) {
+    decode(file) fails
+  }
+
+  plan = Plan { stack, palette: Palette(stack).colours, width: measure_bits_for(stack.layers) }
+  whole = encode(stack)
+  if whole.size < file.size and whole.is_prefix_of(file) {
+    bit_streams.a_prefix_has_the_first_bits(body_of(whole), body_of(file))
+    prove plan.is_sound() and agree(bits_in(body_of(file)), plan.bits())
+  }
+}
+
+pub proof fn a_file_with_a_changed_byte_is_refused(stack: Stack, at: Size, byte: u8) {
+  claim if at < encode(stack).size and byte != encode(stack)[at] {
+    decode(encode(stack).with_item_at(at, byte)) fails
+  }
+
+  if at < encode(stack).size and byte != encode(stack)[at] {
+    seals.any_changed_byte_breaks_the_seal(encode(stack), at, byte)
+  }
 }
 
 // A stack, and what the writer chose for saving it.
