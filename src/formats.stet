@@ -14,12 +14,33 @@ pub NoLetterForColour is Shown {
   }
 }
 
+pub spec fn depicts(file: [u8], picture: Picture) -> Bool {
+  opaque
+
+  if file.starts_with("P") { ppm.depicts(file, picture) } else { letters.depicts(file, picture) }
+}
+
 // A capital P isn't a tincture's letter, so the first byte tells the formats apart.
 pub fn parse(input: [u8]) -> Picture {
+  claim if succeeds { depicts(input, result) }
+  claim every picture: Picture {
+    if depicts(input, picture) { succeeds and result == picture }
+  }
+
+  claim never panics
+
   if input.starts_with("P") { ppm.parse(input) } else { letters.parse(input) }
 }
 
 pub fn write(picture: Picture, format: Format) -> List<u8> {
+  claim if succeeds and format is not :ansi {
+    depicts(result, picture) and parse(result) == picture
+  }
+
+  claim if fails {
+    format is :letters and any colour in picture.pixels { colours.tincture_of(colour) is none }
+  }
+
   match format {
     :letters => letters.write(picture) else fail NoLetterForColour {}
     :ppm => ppm.write(picture)
