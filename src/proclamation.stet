@@ -4,6 +4,7 @@ import ./numerals
 import ./pictures { Frame }
 import ./shapes { Band, Base, Hand, Outline, Pitch, Square }
 import ./stacks { Layer, Patch, Stack }
+import ./wording
 
 // The lines to be spoken are a greeting, the field, the layers, the patches and a farewell. Noise
 // has tens of thousands, so they're made one at a time.
@@ -16,13 +17,13 @@ pub fn line_count(stack: Stack) -> Int {
 pub fn line(stack: Stack, number: Size) -> Text {
   require number < line_count(stack)
 
-  claim if number == 1 { result == field_clause(stack.field) }
+  claim if number == 1 { result.bytes == wording.of_field(stack.field) }
   claim every i, layer in stack.layers {
-    if number == 2 + i { result == layer_clause(layer, stack.frame) }
+    if number == 2 + i { result.bytes == wording.of_layer(layer, stack.frame) }
   }
 
   claim every i, patch in stack.patches {
-    if number == 2 + stack.layers.size + i { result == patch_clause(patch, stack.frame) }
+    if number == 2 + stack.layers.size + i { result.bytes == wording.of_patch(patch, stack.frame) }
   }
 
   if number == 0 { return greeting(stack) }
@@ -36,12 +37,14 @@ pub fn line(stack: Stack, number: Size) -> Text {
 }
 
 fn greeting(stack: Stack) -> Text {
+  claim result.bytes == wording.of_greeting(stack)
+
   size = "{paces(stack.frame.width)} broad and {paces(stack.frame.height)} tall"
   coats = numerals.count(stack.depth(), "coat")
   "Oyez! Oyez! Oyez! Behold these arms, {size}, lawfully borne in {coats} of paint!"
 }
 
-table farewell(depth: Int) -> Str {
+pub table farewell(depth: Int) -> Str {
   1       => "And nothing more, for true nobility needs no ornament. God save the King!"
   2..=12  => "So it is blazoned, and let none bear the like on pain of ridicule. God save the King!"
   13..=99 => "So it is blazoned, for a house of more means than restraint. God save the King!"
@@ -49,10 +52,14 @@ table farewell(depth: Int) -> Str {
 }
 
 fn field_clause(colour: Colour) -> Text {
+  claim result.bytes == wording.of_field(colour)
+
   "  Imprimis, a field {colour_name(colour)}, in token of {virtue(colours.nearest_tincture(colour))}."
 }
 
 fn layer_clause(layer: Layer, frame: Frame) -> Text {
+  claim result.bytes == wording.of_layer(layer, frame)
+
   colour = colour_name(layer.colour)
   description = match layer.shape {
     :fess(band) =>
@@ -92,6 +99,8 @@ fn layer_clause(layer: Layer, frame: Frame) -> Text {
 }
 
 fn patch_clause(patch: Patch, frame: Frame) -> Text {
+  claim result.bytes == wording.of_patch(patch, frame)
+
   var clause = ""
   clause.reserve(192)
   clause.add("  Item, a goutte ")
@@ -115,12 +124,14 @@ fn colour_name(colour: Colour) -> Text {
 
 // A colour that isn't a tincture has its number too, so that no two colours sound alike.
 fn add_colour_name(edit text: Text, colour: Colour) {
+  claim text.bytes == old text.bytes + wording.of_colour(colour)
+
   nearest = colours.nearest_tincture(colour)
   text.add(nearest.word)
   if nearest.colour != colour { text.add(" of the dye #{colour.hex(6)}") }
 }
 
-table virtue(tincture: Tincture) -> Str {
+pub table virtue(tincture: Tincture) -> Str {
   :gold      => "wealth beyond counting"
   :argent    => "a conscience as yet unused"
   :gules     => "valour, and a short temper"
@@ -135,7 +146,7 @@ table virtue(tincture: Tincture) -> Str {
   :parchment => "much litigation"
 }
 
-table roundel_name(tincture: Tincture) -> Str {
+pub table roundel_name(tincture: Tincture) -> Str {
   :gold              => "a bezant"
   :argent            => "a plate"
   :gules             => "a torteau"
@@ -149,13 +160,13 @@ table roundel_name(tincture: Tincture) -> Str {
   :parchment         => "a biscuit"
 }
 
-fn fess_name(band: Band, frame: Frame) -> Str {
+pub fn fess_name(band: Band, frame: Frame) -> Str {
   if band.start == 0 { return "a commanding chief" }
   if band.start + band.thickness >= frame.height { return "an unshakeable base" }
   if 6 * band.thickness < frame.height { "a trusty bar" } else { "a most honourable fess" }
 }
 
-fn pale_name(band: Band, frame: Frame) -> Str {
+pub fn pale_name(band: Band, frame: Frame) -> Str {
   if band.start == 0 or band.start + band.thickness >= frame.width { return "a well-guarded flank" }
   if 6 * band.thickness < frame.width { "a slender pallet" } else { "an upright pale" }
 }
@@ -166,6 +177,8 @@ table bend_name(hand: Hand) -> Str {
 }
 
 fn bend_place(band: Band, frame: Frame) -> Text {
+  claim result.bytes == wording.of_bend_edge(band, frame)
+
   shift = band.start - frame.width
   if shift == 0 { return "its lower edge upon the diagonal" }
   "its lower edge {if shift > 0 { "enhanced" } else { "abased" }} by {paces(shift.abs())}"
@@ -178,6 +191,8 @@ table chevron_name(pitch: Pitch) -> Str {
 }
 
 fn outline_name(outline: Outline, frame: Frame) -> Text {
+  claim result.bytes == wording.of_outline(outline, frame)
+
   if outline.shoulder >= frame.height { return "a square banner" }
   "{base_name(outline.base)} whose shoulder stands {from_top(outline.shoulder)}"
 }
@@ -196,6 +211,8 @@ const dexter_edge = "the dexter edge"
 const top_edge = "the top"
 
 fn add_point_name(edit text: Text, x: Size, y: Size) {
+  claim text.bytes == old text.bytes + wording.of_point(x, y)
+
   add_distance(edit text, x, dexter_edge)
   text.add(" and ")
   add_distance(edit text, y, top_edge)
@@ -210,6 +227,8 @@ fn distance(length: Size, edge: Str) -> Text {
 }
 
 fn add_distance(edit text: Text, length: Size, edge: Str) {
+  claim text.bytes == old text.bytes + wording.of_distance(length, edge)
+
   if length == 0 {
     text.add("hard by {edge}")
   } else {

@@ -1,0 +1,165 @@
+// What the herald has to say, for the claims in proclamation.stet. Each colour, measure and kind of
+// shape is put into words here without that code. Only the flourishes come from there.
+import ./colours { Colour }
+import ./numerals { counted }
+import ./pictures { Frame }
+import ./proclamation { farewell, fess_name, pale_name, roundel_name, virtue }
+import ./shapes { Band, Hand, Outline, Pitch }
+import ./stacks { Layer, Patch, Stack }
+
+pub spec fn of_greeting(stack: Stack) -> [u8] {
+  opaque
+
+  coats = counted(1 + stack.layers.size + stack.patches.size, "coat")
+  size = broad(stack.frame.width) + " and " + paces(stack.frame.height) + " tall"
+  "Oyez! Oyez! Oyez! Behold these arms, " + size + ", lawfully borne in " + coats + " of paint!"
+}
+
+pub spec fn of_field(colour: Colour) -> [u8] {
+  opaque
+
+  meaning = virtue(colours.nearest_tincture(colour))
+  "  Imprimis, a field " + of_colour(colour) + ", in token of " + meaning + "."
+}
+
+pub spec fn of_layer(layer: Layer, frame: Frame) -> [u8] {
+  opaque
+
+  colour = of_colour(layer.colour)
+  description = match layer.shape {
+    :fess(band) => phrases(
+      fess_name(band, frame).bytes + " " + colour,
+      deep(band.thickness),
+      from_top(band.start),
+    )
+    :pale(band) => phrases(
+      pale_name(band, frame).bytes + " " + colour,
+      broad(band.thickness),
+      from_dexter(band.start),
+    )
+    :bend(hand, band) =>
+      phrases(of_bend(hand) + " " + colour, broad(band.thickness), of_bend_edge(band, frame))
+    :cross(square) => phrases(
+      "a most solemn cross " + colour,
+      "its arms " + broad(square.side),
+      "meeting " + of_point(square.left, square.top),
+    )
+    :saltire(thickness) => "a defiant saltire " + colour + ", its arms " + broad(thickness)
+    :chevron(pitch, band) => phrases(
+      of_chevron(pitch) + " " + colour,
+      deep(band.thickness),
+      "its point " + from_top(band.start),
+    )
+    :chevron_reversed(pitch, band) => phrases(
+      of_chevron(pitch) + " reversed " + colour,
+      deep(band.thickness),
+      "its point " + of_distance(band.start, "the base"),
+    )
+    :roundel(square) => {
+      nickname = roundel_name(colours.nearest_tincture(layer.colour))
+      name = "a roundel " + colour + ", which the learned call " + nickname
+      phrases(name, broad(square.side), of_point(square.left, square.top))
+    }
+    :lozenge(square) => phrases(
+      "a lozenge " + colour + " of great price",
+      broad(square.side),
+      of_point(square.left, square.top),
+    )
+    :canton(hand, width, height) => {
+      name = if hand is :dexter { "a canton dexter " } else { "a canton sinister " }
+      phrases(name.bytes + colour, "granted by royal favour", broad(width) + " and " + deep(height))
+    }
+    :quarters(left, top) => phrases(
+      "the second and third quarters " + colour,
+      "got by marriage",
+      "parted " + of_point(left, top),
+    )
+    :bordure(outline, thickness) => phrases(
+      "an impregnable bordure " + colour,
+      broad(thickness),
+      "within " + of_outline(outline, frame),
+    )
+    :surround(outline) =>
+      "a cloth of honour " + colour + ", draped about " + of_outline(outline, frame)
+  }
+
+  "  Item, " + description + "."
+}
+
+pub spec fn of_patch(patch: Patch, frame: Frame) -> [u8] {
+  opaque
+
+  point = of_point(Int(patch.at) % frame.width, Int(patch.at) / frame.width)
+  "  Item, a goutte " + of_colour(patch.colour) + ", entirely deliberate, " + point + "."
+}
+
+pub spec fn of_colour(colour: Colour) -> [u8] {
+  opaque
+
+  if colours.tincture_of(colour) is some(tincture) { return tincture.word.bytes }
+  colours.nearest_tincture(colour).word.bytes + " of the dye #" + colour.hex(6).bytes
+}
+
+pub spec fn of_point(x: Int, y: Int) -> [u8] {
+  opaque
+
+  from_dexter(x) + " and " + from_top(y)
+}
+
+pub spec fn of_distance(length: Int, edge: [u8]) -> [u8] {
+  opaque
+
+  if length == 0 { "hard by " + edge } else { paces(length) + " from " + edge }
+}
+
+pub spec fn of_bend_edge(band: Band, frame: Frame) -> [u8] {
+  opaque
+
+  if band.start > frame.width {
+    return "its lower edge enhanced by " + paces(band.start - frame.width)
+  }
+
+  if band.start < frame.width {
+    return "its lower edge abased by " + paces(frame.width - band.start)
+  }
+
+  "its lower edge upon the diagonal"
+}
+
+pub spec fn of_outline(outline: Outline, frame: Frame) -> [u8] {
+  opaque
+
+  if outline.shoulder >= frame.height { return "a square banner" }
+  shoulder = " shield whose shoulder stands " + from_top(outline.shoulder)
+  match outline.base {
+    :heater => "a heater" + shoulder
+    :round => "a round-footed" + shoulder
+    :pointed => "a pointed" + shoulder
+  }
+}
+
+spec fn of_bend(hand: Hand) -> [u8] {
+  if hand is :dexter { "a gallant bend" } else { "a much-whispered-of bend sinister" }
+}
+
+spec fn of_chevron(pitch: Pitch) -> [u8] {
+  match pitch {
+    :shallow => "a humble chevron"
+    :square => "a stalwart chevron"
+    :steep => "a haughty chevron"
+  }
+}
+
+spec fn phrases(first: [u8], second: [u8], third: [u8]) -> [u8] {
+  first + ", " + second + ", " + third
+}
+
+spec fn from_dexter(x: Int) -> [u8] { of_distance(x, "the dexter edge") }
+
+spec fn from_top(y: Int) -> [u8] { of_distance(y, "the top") }
+
+spec fn broad(length: Int) -> [u8] { paces(length) + " broad" }
+
+spec fn deep(length: Int) -> [u8] { paces(length) + " deep" }
+
+spec fn paces(length: Int) -> [u8] { counted(length, "pace") }
