@@ -7,11 +7,12 @@ import ./catalogues { Catalogue }
 import ./compressor
 import ./formats { Format }
 import ./invent
-import ./pictures { Picture }
+import ./pictures { Frame, Picture }
 import ./proclamation
 import ./stack_file
-import ./stacks { Stack }
+import ./stacks { Layer, Patch, Stack }
 import ./tourney { ShieldCount }
+import ./wording
 
 // Turns a picture of a shield into a short stack of paint layers, and recites it.
 type Command =
@@ -38,6 +39,10 @@ Painting is cli.Cli { out as "-o --out FILE", format as "--as" }
 type Failure = refused(Text) | unusable(Text) | output_lost(Text)
 
 fn main() -> u8 {
+  claim if result == 0 { run never failed }
+  claim run.calls.size <= 1
+  claim never uses Stdout except [run, cli.read, cli.report]
+
   command = cli.read<Command>("herald") catch e { return cli.report(e) }
   run(command) catch failure {
     return match failure {
@@ -55,6 +60,8 @@ fn report(exit_code: u8, message: Str) -> u8 {
 }
 
 fn run(command: Command) fails Failure {
+  claim if succeeds and command is :proclaim(file) { has_proclaimed(file.path()) }
+
   match command {
     :compress(file, saving) => {
       keep_apart(file.path(), saving.out.path())
@@ -65,15 +72,24 @@ fn run(command: Command) fails Failure {
       keep_apart(file.path(), painting.out?.path())
       write_picture(read_stack(file.path()).paint(), painting)
     }
-    :proclaim(file) => {
-      stack = read_stack(file.path())
-      print_lines(proclamation.line_count(stack), number => proclamation.line(stack, number))
-    }
+    :proclaim(file) => proclaim(file.path())
     :invent(seed, painting) => write_picture(invent.shield(seed).paint(), painting)
-    :tourney(count) => {
-      lines = tourney.hold(count)
-      print_lines(lines.size, number => lines[number])
-    }
+    :tourney(count) => print_lines(tourney.hold(count))
+  }
+}
+
+fn proclaim(path: Path?) fails Failure {
+  claim if succeeds { has_proclaimed(path) }
+
+  print_proclamation(read_stack(path))
+}
+
+// All that has been printed is the proclamation of the stack in that file.
+spec fn has_proclaimed(path: Path?) -> Bool {
+  any read(source) returned file {
+    source == path
+      and stack_file.decode(file) returns stack
+      and io.printed() == wording.of_stack(stack)
   }
 }
 
@@ -112,10 +128,38 @@ fn default_format(out: Path?) -> Format {
   }
 }
 
-fn print_lines(count: Size, line: fn(Size) -> Text) fails Failure {
+fn print_proclamation(stack: Stack) fails Failure {
+  claim if succeeds { io.printed() == wording.of_stack(stack) }
+
+  print_lines(proclamation.opening(stack))
+  print_layers(stack.layers, stack.frame)
+  print_patches(stack.patches, stack.frame)
+  print_lines([proclamation.farewell(stack.depth())])
+}
+
+fn print_layers(layers: [Layer], frame: Frame) fails Failure {
+  claim if succeeds { io.printed() == wording.of_layers(layers, frame) }
+
+  print_each(layers, layer => proclamation.layer_clause(layer, frame))
+}
+
+fn print_patches(patches: [Patch], frame: Frame) fails Failure {
+  claim if succeeds { io.printed() == wording.of_patches(patches, frame) }
+
+  print_each(patches, patch => proclamation.patch_clause(patch, frame))
+}
+
+fn print_lines(lines: [Text]) fails Failure {
+  claim if succeeds { io.printed() == lines.flat_map(line => line.bytes + "\n") }
+
+  print_each(lines, line => line)
+}
+
+// Noise has tens of thousands of lines, so they're made one at a time.
+inline fn print_each<T>(items: [T], line: fn(T) -> Text) fails Failure {
   io.with_stdout(add => {
-    for number in 0..count {
-      add(line(number))
+    for item in items {
+      add(line(item))
       add("\n")
     }
   }) catch e {

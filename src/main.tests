@@ -3,6 +3,8 @@ import server/scenarios {
   CommandResult, check_all_or_nothing, check_concurrent, read_file, read_file_bytes, run_command,
   write_file,
 }
+import ./colours { Tincture }
+import ./shapes { Band, Square }
 
 const arms = "ooooo\nggggg\nggsgg\nooooo\nooooo\n"
 
@@ -29,6 +31,40 @@ test "a saved stack is repainted and recited" with scenarios {
       "  Item, a goutte Sable, entirely deliberate, two paces from the dexter edge and two paces from the top.",
     ]
   })
+}
+
+fn speech_of(stack: Stack) -> Text {
+  var speech = ""
+  scenarios.run(main, autostart: false, () => {
+    write_file("arms.coa", stack_file.encode(stack))
+    proclaimed = run_command("proclaim arms.coa")
+    expect proclaimed.exit_code == 0 and proclaimed.stderr == ""
+    speech = proclaimed.stdout
+  })
+
+  speech
+}
+
+test "the coats are named in painting order" with scenarios {
+  stack = Stack {
+    frame: Frame { width: 32, height: 36 },
+    field: Tincture.azure.colour,
+    layers: [
+      Layer { shape: :fess(Band { start: 12, thickness: 8 }), colour: Tincture.gold.colour },
+      Layer { shape: :roundel(Square { left: 21, top: 1, side: 6 }), colour: 0xff_0000 },
+    ],
+    patches: [Patch { at: 64, colour: Tincture.sable.colour }],
+  }
+
+  expect speech_of(stack) == """
+    Oyez! Oyez! Oyez! Behold these arms, thirty-two paces broad and thirty-six paces tall, lawfully borne in four coats of paint!
+      Imprimis, a field Azure, in token of loyalty to whoever is winning.
+      Item, a most honourable fess Or, eight paces deep, twelve paces from the top.
+      Item, a roundel Gules of the dye #ff0000, which the learned call a torteau, six paces broad, twenty-one paces from the dexter edge and one pace from the top.
+      Item, a goutte Sable, entirely deliberate, hard by the dexter edge and two paces from the top.
+    So it is blazoned, and let none bear the like on pain of ridicule. God save the King!
+
+    """
 }
 
 test "a PPM keeps its own colours, which letters can't show" with scenarios {

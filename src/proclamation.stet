@@ -6,35 +6,8 @@ import ./shapes { Band, Base, Hand, Outline, Pitch, Square }
 import ./stacks { Layer, Patch, Stack }
 import ./wording
 
-// The lines to be spoken are a greeting, the field, the layers, the patches and a farewell. Noise
-// has tens of thousands, so they're made one at a time.
-pub fn line_count(stack: Stack) -> Int {
-  claim result == 3 + stack.layers.size + stack.patches.size
-
-  2 + stack.depth()
-}
-
-pub fn line(stack: Stack, number: Size) -> Text {
-  require number < line_count(stack)
-
-  claim if number == 1 { result.bytes == wording.of_field(stack.field) }
-  claim every i, layer in stack.layers {
-    if number == 2 + i { result.bytes == wording.of_layer(layer, stack.frame) }
-  }
-
-  claim every i, patch in stack.patches {
-    if number == 2 + stack.layers.size + i { result.bytes == wording.of_patch(patch, stack.frame) }
-  }
-
-  if number == 0 { return greeting(stack) }
-  if number == 1 { return field_clause(stack.field) }
-  if stack.layers.get(number - 2) is some(layer) { return layer_clause(layer, stack.frame) }
-  if stack.patches.get(number - 2 - stack.layers.size) is some(patch) {
-    return patch_clause(patch, stack.frame)
-  }
-
-  farewell(stack.depth())
-}
+// The lines that come before the layers.
+pub fn opening(stack: Stack) -> [Text; 2] { [greeting(stack), field_clause(stack.field)] }
 
 fn greeting(stack: Stack) -> Text {
   claim result.bytes == wording.of_greeting(stack)
@@ -57,7 +30,7 @@ fn field_clause(colour: Colour) -> Text {
   "  Imprimis, a field {colour_name(colour)}, in token of {virtue(colours.nearest_tincture(colour))}."
 }
 
-fn layer_clause(layer: Layer, frame: Frame) -> Text {
+pub fn layer_clause(layer: Layer, frame: Frame) -> Text {
   claim result.bytes == wording.of_layer(layer, frame)
 
   colour = colour_name(layer.colour)
@@ -98,7 +71,7 @@ fn layer_clause(layer: Layer, frame: Frame) -> Text {
   "  Item, {description}."
 }
 
-fn patch_clause(patch: Patch, frame: Frame) -> Text {
+pub fn patch_clause(patch: Patch, frame: Frame) -> Text {
   claim result.bytes == wording.of_patch(patch, frame)
 
   var clause = ""

@@ -1,30 +1,7 @@
 import ./plain/catalogues { Catalogue }
 import ./shapes { Shape }
 
-fn proclaim(stack: Stack) -> List<Text> { List.filled_by(line_count(stack), i => line(stack, i)) }
-
 const shield_frame = Frame { width: 32, height: 36 }
-
-test "the coats are named in painting order" {
-  stack = Stack {
-    frame: shield_frame,
-    field: Tincture.azure.colour,
-    layers: [
-      Layer { shape: :fess(Band { start: 12, thickness: 8 }), colour: Tincture.gold.colour },
-      Layer { shape: :roundel(Square { left: 21, top: 1, side: 6 }), colour: 0xff_0000 },
-    ],
-    patches: [Patch { at: 64, colour: Tincture.sable.colour }],
-  }
-
-  expect proclaim(stack).join("\n") == """
-    Oyez! Oyez! Oyez! Behold these arms, thirty-two paces broad and thirty-six paces tall, lawfully borne in four coats of paint!
-      Imprimis, a field Azure, in token of loyalty to whoever is winning.
-      Item, a most honourable fess Or, eight paces deep, twelve paces from the top.
-      Item, a roundel Gules of the dye #ff0000, which the learned call a torteau, six paces broad, twenty-one paces from the dexter edge and one pace from the top.
-      Item, a goutte Sable, entirely deliberate, hard by the dexter edge and two paces from the top.
-    So it is blazoned, and let none bear the like on pain of ridicule. God save the King!
-    """
-}
 
 fn says(shape: Shape, words: Str) -> Bool {
   layer_clause(Layer { shape, colour: Tincture.vert.colour }, shield_frame).contains(words)

@@ -7,6 +7,27 @@ import ./proclamation { farewell, fess_name, pale_name, roundel_name, virtue }
 import ./shapes { Band, Hand, Outline, Pitch }
 import ./stacks { Layer, Patch, Stack }
 
+// The whole proclamation has every coat, and no others, in painting order.
+pub spec fn of_stack(stack: Stack) -> [u8] {
+  opaque
+
+  line(of_greeting(stack))
+    + line(of_field(stack.field))
+    + of_layers(stack.layers, stack.frame)
+    + of_patches(stack.patches, stack.frame)
+    + line(farewell(stack.depth()).bytes)
+}
+
+pub spec fn of_layers(layers: [Layer], frame: Frame) -> [u8] {
+  layers.flat_map(layer => line(of_layer(layer, frame)))
+}
+
+pub spec fn of_patches(patches: [Patch], frame: Frame) -> [u8] {
+  patches.flat_map(patch => line(of_patch(patch, frame)))
+}
+
+spec fn line(words: [u8]) -> [u8] { words + "\n" }
+
 pub spec fn of_greeting(stack: Stack) -> [u8] {
   opaque
 
