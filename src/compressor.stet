@@ -11,6 +11,7 @@ pub fn compress(picture: Picture, catalogue: Catalogue) -> Compressed {
   require catalogue.frame == picture.frame
 
   claim result.stack.paint() == picture
+  claim stack_file.holds(result.file, result.stack)
   claim stack_file.decode(result.file) == result.stack
 
   stack = search.find_stack(picture, catalogue)

@@ -40,6 +40,7 @@ type Failure = refused(Text) | unusable(Text) | output_lost(Text)
 
 fn main() -> u8 {
   claim if result == 0 { run never failed }
+  claim never uses files except [files.read, write]
   claim run.calls.size <= 1
   claim never uses Stdout except [run, cli.read, cli.report]
 
@@ -63,19 +64,57 @@ fn run(command: Command) fails Failure {
   claim if succeeds and command is :proclaim(file) { has_proclaimed(file.path()) }
 
   match command {
-    :compress(file, saving) => {
-      keep_apart(file.path(), saving.out.path())
-      picture = read_picture(file.path())
-      write(saving.out.path(), compressor.compress(picture, Catalogue(picture.frame)).file)
-    }
-    :paint(file, painting) => {
-      keep_apart(file.path(), painting.out?.path())
-      write_picture(read_stack(file.path()).paint(), painting)
-    }
+    :compress(file, saving) => compress(file.path(), saving.out.path())
+    :paint(file, painting) => paint(file.path(), painting)
     :proclaim(file) => proclaim(file.path())
     :invent(seed, painting) => write_picture(invent.shield(seed).paint(), painting)
     :tourney(count) => print_lines(tourney.hold(count))
   }
+}
+
+fn compress(path: Path?, out: Path?) fails Failure {
+  // What's saved is a stack that paints the picture in the user's file.
+  claim before write(target, saved) {
+    target == out and any read(source) returned file {
+      source == path and any stack: Stack {
+        stack_file.holds(saved, stack) and formats.depicts(file, stack.paint())
+      }
+    }
+  }
+
+  claim before write(target, _) { keep_apart(path, target) returned _ }
+  claim if succeeds { write returned _ }
+
+  keep_apart(path, out)
+  picture = read_picture(path)
+  write(out, compressor.compress(picture, Catalogue(picture.frame)).file)
+}
+
+fn paint(path: Path?, painting: Painting) fails Failure {
+  // Nothing is written unless the file decodes. Then letters or a PPM show what its stack paints.
+  claim before write(_, output) {
+    any read(source) returned file {
+      source == path
+        and stack_file.decode(file) returns stack
+        and (is_for_a_terminal(painting) or formats.depicts(output, stack.paint()))
+    }
+  }
+
+  claim before write(target, _) {
+    target == painting.out?.path() and keep_apart(path, target) returned _
+  }
+
+  claim if succeeds { write returned _ }
+
+  keep_apart(path, painting.out?.path())
+  write_picture(read_stack(path).paint(), painting)
+}
+
+spec fn is_for_a_terminal(painting: Painting) -> Bool {
+  painting.format == :ansi
+    or (painting.format is none
+      and painting.out?.path() is none
+      and Terminal.is_terminal returned true)
 }
 
 fn proclaim(path: Path?) fails Failure {

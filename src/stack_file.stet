@@ -39,9 +39,26 @@ pub table Refusal | message: Str {
   malformed       | "the file is damaged: its contents make no sense"
 }
 
+// Whether the file is that stack, in the format above.
+pub spec fn holds(file: [u8], stack: Stack) -> Bool {
+  opaque
+
+  any plan: Plan {
+    plan.stack == stack and plan.is_sound() and is_file_of(file, stack, plan.palette, plan.width)
+  }
+}
+
 pub fn encode(stack: Stack) -> List<u8> {
   claim seals.is_intact(result)
   claim is_file_of(result, stack, Palette(stack).colours, measure_bits_for(stack.layers))
+  claim holds(result, stack) by {
+    prove Plan {
+      stack,
+      palette: Palette(stack).colours,
+      width: measure_bits_for(stack.layers),
+    }.is_sound()
+  }
+
   claim never panics
   claim terminates
 
@@ -61,6 +78,10 @@ pub fn decode(file: [u8]) -> Stack fails Refusal {
         not is_file_of(file, plan.stack, plan.palette, plan.width)
       }
     }
+  }
+
+  claim every stack: Stack {
+    if holds(file, stack) { succeeds and result == stack }
   }
 
   claim never panics
