@@ -1,9 +1,13 @@
 // These tests run the real main on a simulated machine.
+import random
 import server/scenarios {
   CommandResult, check_all_or_nothing, check_concurrent, read_file, read_file_bytes, run_command,
   write_file,
 }
-import ./colours { Tincture }
+import ./colours { Colour, Tincture }
+import ./listener
+import ./samples
+import ./shape_codes { kind_count }
 import ./shapes { Band, Square }
 
 const arms = "ooooo\nggggg\nggsgg\nooooo\nooooo\n"
@@ -65,6 +69,29 @@ test "the coats are named in painting order" with scenarios {
     So it is blazoned, and let none bear the like on pain of ridicule. God save the King!
 
     """
+}
+
+fn any_colour(edit rng: random.Rng) -> Colour {
+  if rng.chance(0.5) { u32(rng.below(1 << 24)) } else { Tincture.all[rng.below(12)].colour }
+}
+
+test "a listener can repaint a long stack from its proclamation" (frame: Frame, seed: u32)
+    with scenarios {
+  var rng = random.new(seed), layers = List<Layer>(), patches = List<Patch>()
+  for i in 0..2 * kind_count {
+    shape = samples.any_code(edit rng, i % kind_count, frame).shape()
+    layers.push(Layer { shape, colour: any_colour(edit rng) })
+  }
+
+  rng.shuffle(edit layers)
+  for at in 0..frame.area() by frame.area() / 100 + 1 {
+    patches.push(Patch { at: u16(at), colour: any_colour(edit rng) })
+  }
+
+  stack = Stack { frame, field: any_colour(edit rng), layers, patches }
+  heard = listener.stack_in(speech_of(stack))
+  expect heard == listener.audible(stack)
+  expect heard.paint() == stack.paint()
 }
 
 test "a PPM keeps its own colours, which letters can't show" with scenarios {

@@ -50,4 +50,13 @@ awk 'BEGIN {
 }' > rainbow.ppm
 round_trip rainbow.ppm 400000
 
+# Here every pixel has, so the herald recites the most coats that a picture can need, in order.
+awk 'BEGIN {
+  print "P3 256 256 255"
+  for (i = 0; i < 256 * 256; i++) print 1, int(i / 256), i % 256
+}' | "$PROGRAM" compress - -o - | "$PROGRAM" proclaim - > longest.speech
+awk 'BEGIN { for (i = 0; i < 256 * 256; i++) printf "#01%04x\n", i }' > dyes
+grep -o '#[0-9a-f]*' longest.speech | cmp - dyes
+[ "$(wc -l < longest.speech)" -eq 65538 ]
+
 wait "$noise"

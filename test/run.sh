@@ -17,3 +17,10 @@ code=0
 [ "$code" = 1 ]
 [ ! -s out ]
 grep -q damaged err
+
+# A proclamation that can't be printed doesn't pass for a whole one.
+if [ -w /dev/full ]; then
+  code=0
+  "$PROGRAM" proclaim arms.coa > /dev/full 2> err || code=$?
+  [ "$code" = 3 ]
+fi
