@@ -1,9 +1,9 @@
 // Pictures for the other tests.
 import random { Rng }
-import ./colours { Tincture }
+import ./colours { Colour, Tincture }
 import ./pictures { Frame, Picture }
 import ./shape_codes { Code, Kind, kind_count }
-import ./shapes { Shape }
+import ./shapes { Shape, Square }
 import ./stacks { Layer, Stack }
 
 pub type SmallSide = Int where 1 <= it <= 12
@@ -43,6 +43,33 @@ pub fn Blots.picture(self) -> Picture {
 pub fn Blots.shape(self) -> Shape {
   var rng = random.stream(@seed, 2)
   any_shape(edit rng, @frame())
+}
+
+// Pictures that push the search's counts as high as they go. Only blots can have specks, so in the
+// others every pixel is counted.
+pub type Pattern =
+  | nearly_plain  // the most matches and cuts
+  | chequers      // the most edges
+  | stripes
+  | halves  // as many strays as matches
+  | rimmed  // a charge that's as large as can be
+  | blots
+
+pub fn Pattern.picture(self, frame: Frame, edit rng: Rng) -> Picture {
+  if self is :blots { return blotted(edit rng, frame) }
+  roundel = Shape.roundel(Square { left: 0, top: 0, side: min(frame.width, frame.height) })
+  pixels = List.filled_by(frame.area(), at => {
+    (x, y) = (at % frame.width, at / frame.width)
+    Colour(u32(match self {
+      :nearly_plain => at < 2
+      :chequers => (x + y) % 2 == 1
+      :stripes => x % 2 == 1
+      :halves => 2 * y >= frame.height
+      else => roundel.covers(frame, x, y)
+    }))
+  })
+
+  Picture { frame, pixels }
 }
 
 pub fn blotted(edit rng: Rng, frame: Frame) -> Picture {

@@ -1,10 +1,11 @@
+import random
 import ./colours { Tincture }
 import ./invent
 import ./letters
 import ./pictures { Frame }
 import ./plain/catalogues as plain_catalogues
 import ./plain/search as plain_search
-import ./samples { Blots, Noise }
+import ./samples { Blots, Noise, Pattern }
 import ./shapes { Band, Square }
 
 fn stack_of(picture: Picture) -> Stack { find_stack(picture, Catalogue(picture.frame)) }
@@ -95,4 +96,34 @@ test "the stack is the one that the plain search finds" (blots: Blots) {
 
 test "so it is for noise" (noise: Noise) {
   expect stack_of(noise.picture()) == plain_stack_of(noise.picture())
+}
+
+fn expect_plain_stacks(frame: Frame, patterns: [Pattern], seed: Int) {
+  var rng = random.new(seed)
+  catalogue = plain_catalogues.Catalogue(frame)
+  for pattern in patterns {
+    picture = pattern.picture(frame, edit rng)
+    expect stack_of(picture) == plain_search.find_stack(picture, catalogue)
+  }
+}
+
+test "so it is where the counts are highest, with no grid" {
+  set_time_limit(300s)
+  expect_plain_stacks(Frame { width: 40, height: 40 }, Pattern.all, 1)
+}
+
+// The plain search is slow on the other patterns, so test/same_stacks.sh has those.
+test "so it is where the counts are highest, in the largest frame" {
+  set_time_limit(600s)
+  expect_plain_stacks(Frame { width: 256, height: 256 }, [:nearly_plain, :halves, :rimmed], 1)
+}
+
+test "so it is for blots that are both wide and tall, at each step of the grid" {
+  set_time_limit(600s)
+  step = each(2..=7)
+  var rng = random.new(step)
+  side = min(40 * step, 256)
+  frame = Frame { width: side - rng.below(16), height: side - rng.below(16) }
+  expect catalogues.grid_step(frame) == step
+  expect_plain_stacks(frame, [:blots], step)
 }

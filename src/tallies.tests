@@ -1,7 +1,8 @@
 import random
 import ./colours { Colour }
-import ./pictures { Line, Picture }
-import ./samples { Blots }
+import ./fits { Fit }
+import ./pictures { Frame, Line, Picture }
+import ./samples { Blots, Pattern }
 import ./plain/search
 import ./shapes { Shape }
 
@@ -60,5 +61,86 @@ test "after any peels, the tallies match a count by pixels" (blots: Blots) {
     expect tallies.count(catalogue, code, paint) == counts
     expect Counts.of(paint, channel => tallies.count_batch(catalogue, kind, batch, channel)[lane])
       == counts
+  }
+}
+
+// A fit in numbers that can't wrap.
+fn widened(counts: Counts) -> search.Fit {
+  Fit { matches, strays, edges, cuts, is_field } = Fit.of(counts, false)
+  search.Fit { matches, strays, edges, cuts, is_field }
+}
+
+// Checks the largest shape of every kind and some others, before a peel and after it.
+fn check_fits(picture: Picture, edit rng: random.Rng) {
+  catalogue = Catalogue(picture.frame)
+  var remains = Remains(picture)
+  if remains.is_finished() { return }
+  var tallies = Tallies(remains, catalogue), peeled = List<Shape>()
+  for paint in [0, rng.below(tallies.paint_count)] {
+    scales = search.Scales(picture, peeled, remains.colours[paint])
+    for at, block in catalogue.blocks {
+      kind = block.kind
+      is_last = catalogue.blocks.get(at + 1)?.kind != kind
+      batch = block.batches[if is_last { block.size - 1 } else { rng.below(block.size) }]
+      for lane in [rng.below(batch.size), Int(batch.size) - 1] {
+        fit = scales.weigh(catalogue.code(kind, batch, lane).shape())
+        counts =
+          Counts.of(paint, channel => tallies.count_batch(catalogue, kind, batch, channel)[lane])
+        expect widened(counts) == fit
+        expect widened(tallies.count(catalogue, catalogue.code(kind, batch, lane), paint)) == fit
+      }
+
+      if catalogue.step > 1 {
+        nudged = samples.any_code(edit rng, kind, picture.frame)
+        expect widened(tallies.count(catalogue, nudged, paint)) == scales.weigh(nudged.shape())
+      }
+    }
+
+    shape = samples.any_shape(edit rng, picture.frame)
+    peeled.push(shape)
+    loss = remains.peel(shape)
+    tallies.catch_up(remains, loss, catalogue)
+  }
+}
+
+test "no fit wraps in the largest frame, or in the largest that has no grid" {
+  set_time_limit(120s)
+  side = each(40, 256)
+  var rng = random.new(side)
+  picture = each(Pattern.all).picture(Frame { width: side, height: side }, edit rng)
+  check_fits(picture, edit rng)
+}
+
+test "nor in a frame of any size" (pattern: Pattern, seed: u32) {
+  set_time_limit(120s)
+  var rng = random.new(seed)
+  frame = Frame { width: rng.between(2, 256), height: rng.between(2, 256) }
+  picture = pattern.picture(frame, edit rng)
+  check_fits(picture, edit rng)
+}
+
+test "a shape that covers all 65,536 pixels has its true matches and strays" {
+  var rng = random.new(0)
+  picture = Pattern.nearly_plain.picture(Frame { width: 256, height: 256 }, edit rng)
+  catalogue = Catalogue(picture.frame)
+  whole = Code { kind: 0, measures: [0, 256, 0] }
+  fit = widened(Tallies(Remains(picture), catalogue).count(catalogue, whole, 0))
+  expect fit.matches == 65_534 and fit.strays == 2
+}
+
+// small_sums.stet packs two counts of seams into a lane, and sieves.stet multiplies them there.
+test "without a grid, no shape that's sifted has over 250 seams on its border" {
+  set_time_limit(120s)
+  frame = Frame { width: each(39, 40), height: each(39, 40) }
+  var rng = random.new(0)
+  catalogue = Catalogue(frame)
+  expect catalogue.step == 1 and catalogues.grid_step(Frame { width: 41, height: 1 }) > 1
+  tallies = Tallies(Remains(Pattern.chequers.picture(frame, edit rng)), catalogue)
+  for block in catalogue.blocks {
+    if block.kind is 5 | 17..=22 { continue }
+    for batch in block.batches[..block.size] {
+      seams = tallies.count_batch(catalogue, block.kind, batch, channels.edges)
+      expect seams[..batch.size].all(count => count <= 250)
+    }
   }
 }

@@ -32,7 +32,7 @@ pub fn find_stack(picture: Picture, catalogue: Catalogue) -> Stack {
 }
 
 // How well a shape in one colour suits what remains of the picture.
-data Fit {
+pub data Fit {
   matches: Int,    // its pixels of that colour
   strays: Int,     // its other pixels, which have to come off first as patches
   edges: Int,      // the seams on its border where the colour changes
@@ -248,6 +248,35 @@ pub fn neighbours(shape: Shape, stride: Int) -> List<Shape> {
 test "a neighbour's measures stay in range" {
   expect neighbours(:saltire(3), 2) == [:saltire(1), :saltire(5), :saltire(7)]
   expect neighbours(:roundel(Square { left: 5, top: 5, side: 5 }), 1).size == 3 * 3 * 5 - 1
+}
+
+// The masks that a shape's fit in one colour is counted from.
+pub type Scales { frame: Frame, matches: Mask, pixels: Mask, edges: Mask, smooth: Mask }
+
+pub fn Scales.new(picture: Picture, peeled: [Shape], colour: Colour) -> Scales {
+  frame = picture.frame
+  var pixels = Mask.of_pixels(frame, (x, y) => not is_speck(picture, x, y))
+  for shape in peeled { pixels.remove(Mask.of_shape(shape, frame)) }
+  var edges = pixels.inner_seams(), smooth = pixels.inner_seams()
+  for paint in commonest_colours(picture) {
+    edges.remove(Mask.of_colour(picture, paint).inner_seams())
+  }
+
+  smooth.remove(edges)
+  matches = Mask.of_colour(picture, colour).shared_with(pixels)
+  Scales { frame, matches, pixels, edges, smooth }
+}
+
+pub fn Scales.weigh(self, shape: Shape) -> Fit {
+  mask = Mask.of_shape(shape, @frame)
+  (border, matches) = (mask.border(), mask.count_shared(@matches))
+  Fit {
+    matches,
+    strays: mask.count_shared(@pixels) - matches,
+    edges: border.count_shared(@edges),
+    cuts: border.count_shared(@smooth),
+    is_field: false,
+  }
 }
 
 fn is_wild(picture: Picture, peeled: [Shape], x: Line, y: Line) -> Bool {
