@@ -1,5 +1,6 @@
 // The whole way from a picture to a saved stack.
 import ./catalogues { Catalogue }
+import ./colours { Colour }
 import ./pictures { Picture }
 import ./search
 import ./stack_file
@@ -11,6 +12,7 @@ pub fn compress(picture: Picture, catalogue: Catalogue) -> Compressed {
   require catalogue.frame == picture.frame
 
   claim result.stack.paint() == picture
+  claim every colour: Colour { result.stack.depth() <= stacks.bare_depth(picture, colour) }
   claim stack_file.holds(result.file, result.stack)
   claim stack_file.decode(result.file) == result.stack
 

@@ -21,6 +21,8 @@ pub data Loss { rect: Rect, cuts: Int, pixels: Int, of_paint: [Int; max_paints] 
 
 // Specks come off first, or shapes would bend to avoid them, and they'd still need their patches.
 pub fn Remains.new(picture: Picture) -> Remains {
+  claim starts_with_the_commonest(result.colours, picture)
+
   colours = commonest_colours(picture)
   everything = Mask.without_specks(picture)
   var sheets = List<Sheet>()
@@ -43,25 +45,55 @@ pub fn Remains.new(picture: Picture) -> Remains {
   Remains { frame: picture.frame, colours, amounts, sheets }
 }
 
+pub spec fn starts_with_the_commonest(colours: [Colour], picture: Picture) -> Bool {
+  colours.first() is some(first) and every other: Colour {
+    picture.pixels.count_of(other) <= picture.pixels.count_of(first)
+  }
+}
+
 // Of two colours that are as common, the one that appears first is put first.
 fn commonest_colours(picture: Picture) -> List<Colour> {
+  claim starts_with_the_commonest(result, picture)
+
+  counts = count_colours(picture)
+  var ranked = List<(Colour, u32)>()
+  for colour, count in counts {
+    invariant every entry in ranked { entry.1 <= ranked[0].1 }
+    invariant ranked.is_empty() or ranked[0].1 == picture.pixels.count_of(ranked[0].0)
+    invariant every other, its_count in counts {
+      _rest.has(other) or (ranked.size > 0 and its_count <= ranked[0].1)
+    }
+
+    if ranked.size == max_paints and ranked[max_paints - 1].1 >= count { continue }
+    place = ranked.find_where(((_, other)) => other < count) else ranked.size
+    ranked.insert(place, (colour, count))
+    ranked.truncate(max_paints)
+  }
+
+  prove counts.has(picture.pixels[0])
+  ranked.map(((colour, _)) => colour)
+}
+
+fn count_colours(picture: Picture) -> Map<Colour, u32> {
+  claim every colour: Colour {
+    (result.get(colour) else 0) == picture.pixels.count_of(colour)
+  }
+
   var counts = Map<Colour, u32>(), current = picture.pixels[0], start = 0
   for at, colour in picture.pixels {
+    invariant 0 <= start <= at
+    invariant every other: Colour {
+      Int(counts.get(other) else 0) + (if other == current { at - start } else { 0 })
+        == picture.pixels[..at].count_of(other)
+    }
+
     if colour == current { continue }
     counts.get_or_insert(current, 0) += u32(at - start)
     (current, start) = (colour, at)
   }
 
   counts.get_or_insert(current, 0) += u32(picture.pixels.size - start)
-  var ranked = List<(Colour, u32)>()
-  for colour, count in counts {
-    if ranked.size == max_paints and ranked[max_paints - 1].1 >= count { continue }
-    place = ranked.partition_point(((_, other)) => other >= count)
-    ranked.insert(place, (colour, count))
-    ranked.truncate(max_paints)
-  }
-
-  ranked.map(((colour, _)) => colour)
+  counts
 }
 
 // The paint that the field would have if the peeling stopped now.

@@ -4,6 +4,7 @@
 // charge. A shape that was really painted shows at its border, where the colour changes. So shapes
 // are weighed mostly by the seams along their borders (see bit_rows.stet).
 import ./catalogues { Catalogue }
+import ./colours { Colour }
 import ./contests { Bracket }
 import ./fits { Choice }
 import ./nudges { Refiner }
@@ -21,10 +22,12 @@ pub fn find_stack(picture: Picture, catalogue: Catalogue) -> Stack {
   require catalogue.frame == picture.frame
 
   claim result.paint() == picture
+  claim every colour: Colour { result.depth() <= stacks.bare_depth(picture, colour) }
 
   var remains = Remains(picture)
+  commonest = remains.colours[0]
   layers = peel_layers(edit remains, catalogue).reversed()
-  (field, commonest) = (remains.colours[remains.field()], remains.colours[0])
+  field = remains.colours[remains.field()]
   peeled = stacks.mend(picture, field, tidy.without_idle_layers(picture, field, layers))
 
   // In noise, the peeling can end on a field that does worse than the commonest colour alone.

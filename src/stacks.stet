@@ -56,16 +56,23 @@ pub fn Stack.paint(self) -> Picture {
 // choosing the layers can make a stack longer, but can't spoil its picture.
 pub fn mend(picture: Picture, field: Colour, layers: [Layer]) -> Stack {
   claim result.paint() == picture
+  claim if layers.is_empty() { result.depth() == bare_depth(picture, field) }
 
   painted = undercoat(picture.frame, field, layers)
   var patches = List<Patch>()
   for at, colour in picture.pixels {
     invariant patched(painted, patches) == picture.pixels[..at] + painted[at..]
+    invariant if layers.is_empty() { patches.size == at - picture.pixels[..at].count_of(field) }
 
     if painted[at] != colour { patches.push(Patch { at: u16(at), colour }) }
   }
 
   Stack { frame: picture.frame, field, layers, patches }
+}
+
+// The coats that a picture takes with no layers: its field, and a patch on every other pixel.
+pub spec fn bare_depth(picture: Picture, field: Colour) -> Int {
+  1 + picture.pixels.size - picture.pixels.count_of(field)
 }
 
 // The pixels as they are before any patches.
