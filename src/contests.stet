@@ -39,6 +39,11 @@ const highest_hope: F32 = 256.0
 const hope_after_a_fall: F32 = 0.8
 const hope_after_a_miss: F32 = 0.6
 
+// This many misses take the highest hope to the bottom.
+const max_rounds = 256
+
+expect F64(highest_hope) * F64(hope_after_a_miss).powi(max_rounds - 2) < F64(lowest_score)
+
 pub fn Bracket.new(blocks: Span, scene: Scene) -> Bracket {
   contests = List.filled_by(scene.tallies.paint_count, _ => Contest {
     bounds: scene.catalogue.blocks[blocks.start..blocks.end].map(block => Bounds(block.size)),
@@ -63,7 +68,8 @@ pub simd fn Bracket.decide(edit self, scene: Scene) {
   }
 
   for paint in 0..@contests.size { @review_leader(scene, blocks, paint) }
-  while @contests.any(contest => contest.is_running) {
+  for _ in 0..max_rounds {
+    if not @contests.any(contest => contest.is_running) { return }
     for at, block in blocks {
       var wanted: Wanted = [0; max_paints], any: LaneBits = 0
       for paint, contest in @contests {
@@ -83,6 +89,8 @@ pub simd fn Bracket.decide(edit self, scene: Scene) {
       if contest.is_running { contest.finish_round() }
     }
   }
+
+  panic("a contest ends once its hope is at the bottom")
 }
 
 inline fn Contest.loosen(edit self, paint: Paint, peel: Peel, scene: Scene, touched: [LaneBits]) {

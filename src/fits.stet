@@ -36,6 +36,26 @@ pub fn Fit.burden(self) -> Int { least_burden + Int(@cuts) + @strays }
 
 pub fn Fit.score(self) -> F64 { F64(@merit()) / F64(@burden()) }
 
+pub inline fn Fit.outscores(self, other: Fit) -> Bool {
+  claim if result { @headroom() < other.headroom() } by {
+    prove if result {
+      (@merit() << 36) >= ((other.merit() << 36) / other.burden() + 1) * @burden()
+    }
+  }
+
+  @merit() * other.burden() > other.merit() * @burden()
+}
+
+// How far a score is below a ceiling, in steps so fine that no two scores share one. So a score
+// can't rise forever.
+pub spec fn Fit.headroom(self) -> Int {
+  opaque
+
+  claim result >= 0
+
+  (1 << 60) - (@merit() << 36) / @burden()
+}
+
 // A tie goes to the earlier paint, then to the earlier kind, and then to the lower rank.
 pub fn Choice.beats(self, rival: Choice?) -> Bool {
   other = rival else return true

@@ -80,15 +80,18 @@ fn is_untouched(code: Code, scene: Scene) -> Bool {
 
 // Moves and resizes a shape, by ever smaller strides, for as long as that improves it.
 fn nudged(start: Choice, scene: Scene) -> Choice {
-  var choice = start, score = start.fit.score(), stride = scene.catalogue.step / 2
+  var choice = start, stride = scene.catalogue.step / 2
   var tried: Neighbourhood? = none
   while stride > 0 {
+    decreases (stride, choice.fit.headroom())
+
     around = Neighbourhood(choice.code, stride)
+    spec earlier = choice
     around.each_new(tried, code => {
+      invariant choice == earlier or choice.fit.headroom() < earlier.fit.headroom()
+
       other = with_code(start, code, scene)
-      if other.fit.saves_coats() and other.fit.score() > score {
-        (choice, score) = (other, other.fit.score())
-      }
+      if other.fit.saves_coats() and other.fit.outscores(choice.fit) { choice = other }
     })
 
     tried = around

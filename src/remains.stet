@@ -116,6 +116,8 @@ pub fn Remains.is_finished(self) -> Bool {
 
 // Turns the shape's pixels into wildcards, strays and all. `stacks.mend` finds the strays again.
 pub simd fn Remains.peel(edit self, shape: Shape) -> Loss {
+  claim terminates
+
   (cover, rows) = (Mask.of_shape(shape, @frame), shape.rows(@frame))
   var cuts = 0, of_paint = [0; max_paints]
   for place, edit sheet in @sheets {

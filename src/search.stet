@@ -41,7 +41,7 @@ fn peel_layers(edit remains: Remains, catalogue: Catalogue) -> List<Layer> {
   if remains.is_finished() { return layers }
 
   var counter = Tallies(remains, catalogue), heats = List<Heat>(), last_peel: Peel? = none
-  loop {
+  for _ in 0..catalogue.frame.area() {
     scene = Scene { catalogue, remains, tallies: counter, field: remains.field(), last_peel }
     if last_peel is none { heats = heats_for(scene) }
     heats.parallel_chunks(1, (_, edit one) => one[0].run(scene))
@@ -56,6 +56,8 @@ fn peel_layers(edit remains: Remains, catalogue: Catalogue) -> List<Layer> {
     if remains.is_finished() { return layers }
     counter.catch_up(remains, loss, catalogue)
   }
+
+  panic("each peel takes at least two pixels")
 }
 
 // A part of the catalogue, and the best that it has to offer.
@@ -99,6 +101,8 @@ fn heats_for(scene: Scene) -> List<Heat> {
 }
 
 fn Heat.run(edit self, scene: Scene) {
+  claim terminates
+
   match edit @judge {
     :quick(lists) => lists.decide(scene)
     :slow(bracket) => bracket.decide(scene)

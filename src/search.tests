@@ -127,3 +127,16 @@ test "so it is for blots that are both wide and tall, at each step of the grid" 
   expect catalogues.grid_step(frame) == step
   expect_plain_stacks(frame, [:blots], step)
 }
+
+// The search's tables are laid out by the frame, so a slip in an index may show at only one size.
+test "the search ends without a panic at every width and every height" {
+  set_time_limit(300s)
+  for side in each(1, 2, 3, 4)..=256 by 4 {
+    var rng = random.new(side)
+    other = if side <= 40 { rng.between(1, 40) } else { side % 15 + 1 }
+    for frame in [Frame { width: side, height: other }, Frame { width: other, height: side }] {
+      picture = samples.blotted(edit rng, frame)
+      expect stack_of(picture).paint() == picture
+    }
+  }
+}

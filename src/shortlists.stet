@@ -38,6 +38,12 @@ const large_share_of_best: F32 = 0.8
 const share_after_a_miss: F32 = 0.5
 const bar_too_low_to_help: F32 = 45.0
 
+// Each miss lowers a bar by a share, which takes even the highest F32 to the bottom in this many.
+const max_rounds = 256
+
+expect F64(F32.max_value()) * F64(share_after_a_miss).powi(max_rounds - 2)
+  < F64(bar_too_low_to_help)
+
 pub fn Shortlists.new(blocks: Span, scene: Scene) -> Shortlists {
   lists = if scene.catalogue.step == 1 {
     [Shortlist { bar: first_small_bar }].list()
@@ -78,7 +84,7 @@ pub fn Shortlists.decide(edit self, scene: Scene) {
   }
 
   if live & ~restarted != 0 { @skim(scene, blocks, live & ~restarted) }
-  loop {
+  for _ in 0..max_rounds {
     if live & restarted != 0 {
       for at, block in blocks { @touched[at] = vectors.first_lanes(block.size) }
       @skim(scene, blocks, live & restarted)
@@ -91,6 +97,8 @@ pub fn Shortlists.decide(edit self, scene: Scene) {
 
     if restarted == 0 { return }
   }
+
+  panic("a list settles once its bar is at the bottom")
 }
 
 fn Shortlists.paints_of(self, list: Size, scene: Scene) -> Paints {

@@ -28,6 +28,8 @@ pub type Tallies {
 data Stencil { start: Size, end: Size, area: u16 }
 
 pub fn Tallies.new(remains: Remains, catalogue: Catalogue) -> Tallies {
+  claim terminates
+
   (frame, step) = (catalogue.frame, catalogue.step)
   var paint_count = remains.amounts.size
   while paint_count > 0 and not remains.is_worth_a_layer(paint_count - 1) { paint_count -= 1 }
@@ -69,6 +71,8 @@ pub fn Tallies.new(remains: Remains, catalogue: Catalogue) -> Tallies {
 
 // This has to be called after each peel.
 pub fn Tallies.catch_up(edit self, remains: Remains, loss: Loss, catalogue: Catalogue) {
+  claim terminates
+
   remains.each_loss(change => @apply(change, catalogue))
   if catalogue.step == 1 { @small_sums.refresh(@corners) }
   rows = Span { start: loss.rect.top, end: loss.rect.bottom }

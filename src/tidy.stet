@@ -10,6 +10,8 @@ pub fn without_idle_layers(
   field: Colour,
   take layers: List<Layer>,
 ) -> List<Layer> {
+  claim terminates
+
   if layers.is_empty() { return layers }
   var by_colour = Map<Colour, Mask>()
   for colour in layers.map(layer => layer.colour) + [field] {
