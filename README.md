@@ -94,22 +94,44 @@ with `stet build --profile`. Use a sample of the roll, on one core, as counting 
 
 ## What's proved, and what isn't
 Proved, for every input:
-- Painting the stack that the search returns gives the picture, pixel for pixel.
-- A saved file is refused if any one byte of it has changed, and so is any file whose checksum
-  doesn't match.
-- No file can make the decoder panic, and no stack can make the painter panic.
-- The proclamation has a numbered line for the field, then for each layer and then for each patch,
-  in the stack's order, and just two lines more. What those lines say is only tested, and so is
-  printing each of them in turn.
+- **Pixel for pixel.** What `compress` writes is a stack that paints the picture in the file that it
+  read. What `paint` writes, as letters or PPM, shows the picture that its file's stack paints.
+- **Painting order.** A pixel has its patch's colour, or else that of the last layer that covers it,
+  or else the field's.
+- **Pictures.** Letters, P3 and P6 are accepted just when they depict a picture, and are read as that
+  picture (`depicts`, in src/letters.stet and src/ppm.stet). What's written reads back. Writing is
+  refused only for letters, when a colour isn't a tincture.
+- **Saving.** Every stack can be encoded, and decodes as itself.
+- **Damage.** A saved file is refused if it's cut short, has more after it or has any one byte
+  changed. So is any file whose checksum doesn't match. `paint` then writes nothing.
+- **The proclamation.** If `proclaim` succeeds, all that it has printed is a greeting, a line for
+  each coat in painting order, and a farewell. Each line has its coat's kind, colour and measures,
+  in the words of src/wording.stet.
+- **Length.** No stack that the search finds is longer than a plain field, of any colour, with patches.
+- **Panics.** There are none in reading a picture, writing letters or PPM, or encoding, decoding or
+  painting a stack.
 
-Checked on every run: before a file is written, it's decoded and compared with its stack.
+Where those proofs stop:
+- They run from the bytes that main's `read` returns to those that its `write` is given. Those two
+  one-line functions, and reading the command line, are only tested.
+- They take which pixels a shape covers from src/shapes.stet, and the tinctures' letters, colours and
+  names from the table in src/colours.stet.
+- They say nothing of a run that panics in the search or while reciting, or that runs out of memory.
+
+Checked on every run:
+- The search's indexes and sums are in range, apart from the counts that are meant to wrap.
+- The search panics, and doesn't hang, if it takes more peels or rounds than right counts could need.
+  With those limits, weighing the shapes, nudging, peeling one and tidying are each proved to end.
 
 Only tested:
-- That each shape looks as it should, and that later layers hide earlier ones.
-- That stacks are short, are never longer than a plain field with patches, and are found quickly.
-- That the search finds the same stack as the plain one, and that it ends without a panic.
-- Reading and writing pictures, as letters or PPM.
-- That a file is refused if it's cut short or has more after it. The checksum is a CRC-32, so wider
-  damage has about one chance in four billion of matching it, and it won't stop a forger.
-- That a crash or a failure leaves the old file or the new one, and that the output never replaces
-  the input.
+- That the search never panics. It's tried at every width and every height, but not every pair.
+- That its 16-bit counts are right, and that it finds the same stack as the plain one. Both are tried
+  up to 256 by 256, on the pictures that push the counts highest.
+- That stacks are short, and are found quickly.
+- That each shape looks as it should, and what's drawn on a terminal.
+- That the herald's words mean what they should, including numbers and hex codes. A listener
+  (src/listener.tests) has to rebuild the stack from them. The flourishes have only examples.
+- That other damage is refused. The checksum is a CRC-32, so wider damage has about one chance in
+  four billion of matching it, and it won't stop a forger.
+- That a crash or a failure leaves the old file or the new one.
+- That the output never replaces the input, though it's proved that the check comes before the write.
