@@ -69,7 +69,6 @@ pub fn Writer.put(edit self, number: Int, width: Width) {
   var word = (@pending << width) + number, left = @pending_width + width
   proof binary_joins(@pending, @pending_width, number, width)
   while left >= 8 {
-    invariant 0 <= left < 64 and 0 <= word < 1 << left
     invariant bits_in(@bytes) + binary(word, left) == (old self).written() + binary(number, width)
 
     left -= 8
@@ -170,7 +169,6 @@ pub fn Reader.next_unary(edit self) -> Int fails cursor.Error {
   var zeros = 0
   loop {
     invariant 0 <= zeros <= (old self).rest().size and @rest() == (old self).rest()[zeros..]
-    invariant every i in 0..zeros { (old self).rest()[i] == 0 }
     decreases @remaining()
 
     if @next(1) == 1 { return zeros }

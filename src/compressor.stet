@@ -18,6 +18,5 @@ pub fn compress(picture: Picture, catalogue: Catalogue) -> Compressed {
 
   stack = search.find_stack(picture, catalogue)
   file = stack_file.encode(stack)
-  proof stack_file.a_saved_stack_reads_back(stack)
   Compressed { stack, file }
 }

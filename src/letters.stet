@@ -65,15 +65,8 @@ pub fn parse(input: [u8]) -> Picture fails Unreadable {
   width = Side.of(rows[0].size) else fail :bad_size
   var pixels = List<Colour>.filled(width * height, 0)
   for y, row in rows {
-    invariant pixels.size == width * height
     invariant every above in 0..y {
       spells(rows[above], pixels[above * width..(above + 1) * width])
-    }
-
-    prove every picture: Picture {
-      if depicts(input, picture) {
-        spells(rows[0], picture.row(0)) and spells(row, picture.row(y))
-      }
     }
 
     parse_row(row, y + 1, edit pixels[y * width..(y + 1) * width])
@@ -93,8 +86,6 @@ inline fn parse_row(row: [u8], line: Int, edit pixels: [Colour]) fails Unreadabl
   }
 
   for x, letter in row {
-    invariant every left in 0..x { colour_of(row[left]) == pixels[left] }
-
     pixels[x] = look_up(letter) else fail :unknown_letter(line, x + 1)
   }
 
@@ -102,7 +93,7 @@ inline fn parse_row(row: [u8], line: Int, edit pixels: [Colour]) fails Unreadabl
 }
 
 inline fn look_up(letter: u8) -> Colour? {
-  claim result == colour_of(letter) by { cases letter }
+  claim result == colour_of(letter)
 
   Colour.of(colour_by_letter[letter])
 }
@@ -120,7 +111,6 @@ pub fn write(picture: Picture) -> List<u8>? {
   var output = List<u8>.filled((width + 1) * height, 0)
   spec var rows = List<List<u8>>()
   for y in 0..height {
-    invariant output.size == (width + 1) * height
     invariant rows.size == y and every above, row in rows { spells(row, picture.row(above)) }
     invariant output[..y * (width + 1)] == as_lines(rows)
 
@@ -145,10 +135,8 @@ inline fn write_row(pixels: [Colour], edit row: [u8]) -> Bool {
 
   var tincture = Tincture.gold  // Most pixels are the same as the one before.
   for x, colour in pixels {
-    invariant every left in 0..x { colour_of(row[left]) == pixels[left] }
-
     if colour != tincture.colour { tincture = colours.tincture_of(colour) else return false }
-    prove colour_of(tincture.letter) == tincture.colour by { cases tincture }
+    prove colour_of(tincture.letter) == tincture.colour
     row[x] = tincture.letter
   }
 

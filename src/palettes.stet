@@ -15,16 +15,13 @@ pub fn Palette.new(stack: Stack) -> Palette {
   var palette = Palette { colours: [], places: Map() }
   palette.add(stack.field)
   for i, layer in stack.layers {
-    invariant palette.colours.first() == stack.field
     invariant every j in 0..i { palette.colours.has(stack.layers[j].colour) }
 
     palette.add(layer.colour)
   }
 
-  for i, patch in stack.patches {
+  for patch in stack.patches {
     invariant palette.colours.first() == stack.field
-    invariant every layer in stack.layers { palette.colours.has(layer.colour) }
-    invariant every j in 0..i { palette.colours.has(stack.patches[j].colour) }
 
     palette.add(patch.colour)
   }

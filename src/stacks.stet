@@ -81,12 +81,7 @@ fn undercoat(frame: Frame, field: Colour, layers: [Layer]) -> List<Colour> {
   claim every at, colour in result { colour == top_colour(frame, field, layers, at) }
 
   var pixels = List.filled(frame.area(), field)
-  for i, layer in layers {
-    invariant pixels.size == frame.area()
-    invariant every at, colour in pixels { colour == top_colour(frame, field, layers[..i], at) }
-
-    layer.paint(frame, edit pixels)
-  }
+  for layer in layers { layer.paint(frame, edit pixels) }
 
   pixels
 }

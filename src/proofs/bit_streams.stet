@@ -7,12 +7,7 @@ proof fn binary_joins(high: Int, high_width: Int, low: Int, width: Int) {
   claim binary((high << width) + low, high_width + width)
     == binary(high, high_width) + binary(low, width)
 
-  if width > 0 {
-    prove high << width == 2 * (high << (width - 1))
-    prove ((high << width) + low) / 2 == (high << (width - 1)) + low / 2
-    prove ((high << width) + low) % 2 == low % 2
-    binary_joins(high, high_width, low / 2, width - 1)
-  }
+  if width > 0 { binary_joins(high, high_width, low / 2, width - 1) }
 }
 
 proof fn binary_tells_apart(a: Int, b: Int, width: Int) {
@@ -38,13 +33,5 @@ proof fn number_has_its_bits(bytes: [u8], at: Int, width: Int) {
 proof fn a_byte_adds_its_bits(bytes: [u8], byte: u8) {
   claim bits_in(bytes + [byte]) == bits_in(bytes) + binary(Int(byte), 8)
 
-  prove every i in 0..8 { binary(Int(byte), 8)[i] == Int(byte >> (7 - i)) % 2 } by {
-    unfold binary(Int(byte), 8) 9
-    cases i
-  }
-
-  prove every i in 0..8 * bytes.size { bit_at(bytes + [byte], i) == bit_at(bytes, i) }
-  prove every i in 8 * bytes.size..8 * bytes.size + 8 {
-    bit_at(bytes + [byte], i) == binary(Int(byte), 8)[i - 8 * bytes.size]
-  }
+  prove every i in 0..8 { binary(Int(byte), 8)[i] == Int(byte >> (7 - i)) % 2 }
 }

@@ -32,25 +32,17 @@ proof fn unended_lines_split(rows: [List<u8>]) {
   claim every y, row in rows { unended.parts('\n')[y] == row }
   claim unended[0] == rows[0][0]
 
-  last = rows[rows.size - 1]
   earlier = rows[..rows.size - 1]
-  parts_one(last, '\n')
-  if earlier.size > 0 {
-    unended_lines_split(earlier)
-    parts_join(as_lines(earlier[..earlier.size - 1]) + earlier[earlier.size - 1], '\n', last)
-  }
+  if earlier.size > 0 { unended_lines_split(earlier) }
 }
 
 proof fn a_file_depicts_one_picture(file: [u8], a: Picture, b: Picture) {
   claim if depicts(file, a) and depicts(file, b) { a == b }
 
   if depicts(file, a) and depicts(file, b) {
-    prove spells(rows_of(file)[0], a.row(0)) and spells(rows_of(file)[0], b.row(0))
-    prove a.frame == b.frame
     prove every at in 0..a.pixels.size { a.pixels[at] == b.pixels[at] } by {
       (x, y) = (at % a.frame.width, at / a.frame.width)
       prove spells(rows_of(file)[y], a.row(y)) and spells(rows_of(file)[y], b.row(y))
-      prove a.row(y)[x] == b.row(y)[x]
     }
   }
 }

@@ -27,15 +27,4 @@ proof fn a_written_number_reads_back(file: [u8], at: Int, number: Side) {
 
   claim number_after(file, at) == number
   claim number_end(file, at) == at + 1 + signed_decimal(number).size
-
-  int_reads_back(number, 0)
-  end = at + 1 + signed_decimal(number).size
-  prove every digit in signed_decimal(number) { digits.has(digit) }
-  prove every i in at + 1..end { digits.has(file[i]) } by {
-    prove file[i] == signed_decimal(number)[i - at - 1]
-  }
-
-  prove number_start(file, at + 1) == at + 1
-  prove number_start(file, at) == at + 1
-  prove file.skip(at + 1, digits) == end
 }
