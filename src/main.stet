@@ -119,6 +119,7 @@ spec fn is_for_a_terminal(painting: Painting) -> Bool {
 
 fn proclaim(path: Path?) fails Failure {
   claim if succeeds { has_proclaimed(path) }
+  claim before print_proclamation(_) { keep_apart(path, none) returned _ }
 
   print_proclamation(read_stack(path))
 }
