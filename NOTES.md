@@ -24,5 +24,6 @@
   names such a colour by the nearest tincture, and adds its hex code.
 - Only the 16 commonest colours can have layers. Any others are patched.
 - Patches are painted and recited after all the shapes, in reading order.
-- An existing output file is replaced without asking, unless it's the named input.
+- An existing output file is replaced without asking. A command whose output is its own input file
+  is refused, even if that's by a link or a redirected stream.
 - The same picture always gives the same file, and the same seed the same shield.

@@ -121,6 +121,7 @@ fn proclaim(path: Path?) fails Failure {
   claim if succeeds { has_proclaimed(path) }
   claim before print_proclamation(_) { keep_apart(path, none) returned _ }
 
+  keep_apart(path, none)
   print_proclamation(read_stack(path))
 }
 
@@ -135,9 +136,20 @@ spec fn has_proclaimed(path: Path?) -> Bool {
 
 // Here and below, no path means standard input or output.
 fn keep_apart(input: Path?, output: Path?) fails Failure {
-  (some(source), some(target)) = (input, output) else return
-  is_same = io.is_same_file(source, target) catch e { fail :unusable("{e}") }
-  if is_same { fail :unusable("the output would replace the input") }
+  source = stat_of(input, stream: "/dev/stdin") else return
+  target = stat_of(output, stream: "/dev/stdout") else return
+
+  // A terminal or a socket may well be both.
+  if source.kind is :file and source.is_same_file(target) {
+    fail :unusable("the output would replace the input")
+  }
+}
+
+fn stat_of(path: Path?, stream: Path) -> io.Stat? fails Failure {
+  match path {
+    some(named) => io.stat(named) catch e { fail :unusable("{e}") }
+    none => io.stat(stream) catch _ { none }  // Pipes have to work even where /dev is hidden.
+  }
 }
 
 fn read_picture(path: Path?) -> Picture fails Failure {
