@@ -85,6 +85,13 @@ test "shapes that are off a large frame's grid are found exactly" {
   expect stack_of(made.paint()) == made
 }
 
+test "stripes that are finer than the grid take no more than a coat each" {
+  picture =
+    letters.parse(["o", "s", "g"].map(letter => "{letter.repeat(90)}\n").join("").repeat(10))
+  expect catalogues.grid_step(picture.frame) == 3
+  expect stack_of(picture).depth() <= 30
+}
+
 fn plain_stack_of(picture: Picture) -> Stack {
   plain_search.find_stack(picture, plain_catalogues.Catalogue(picture.frame))
 }
