@@ -1,4 +1,6 @@
 import random
+import ./band_sums
+import ./bit_rows { Mask }
 import ./colours { Tincture }
 import ./invent
 import ./letters
@@ -6,7 +8,8 @@ import ./pictures { Frame }
 import ./plain/catalogues as plain_catalogues
 import ./plain/search as plain_search
 import ./samples { Blots, Noise, Pattern }
-import ./shapes { Band, Square }
+import ./shape_codes { Code }
+import ./shapes { Band, Shape, Square }
 
 fn stack_of(picture: Picture) -> Stack { find_stack(picture, Catalogue(picture.frame)) }
 
@@ -90,6 +93,39 @@ test "stripes that are finer than the grid take no more than a coat each" {
     letters.parse(["o", "s", "g"].map(letter => "{letter.repeat(90)}\n").join("").repeat(10))
   expect catalogues.grid_step(picture.frame) == 3
   expect stack_of(picture).depth() <= 30
+}
+
+fn picture_of(shape: Shape, frame: Frame) -> Picture {
+  Stack { frame, field: 0, layers: [Layer { shape, colour: 1 }], patches: [] }.paint()
+}
+
+fn speck_count(picture: Picture) -> Int {
+  picture.frame.area() - Mask.without_specks(picture).count()
+}
+
+test "a thin band of any kind is found wherever it lies, at each step of the grid" {
+  set_time_limit(300s)
+  step = each(2..=7)
+  var rng = random.new(step)
+  for kind in 0..kind_count {
+    if not band_sums.is_band(kind) { continue }
+    (long, short) = (min(40 * step, 256) - rng.below(16), rng.between(48, 64))
+    frame = if kind is 1..=3 {
+      Frame { width: long, height: short }
+    } else {
+      Frame { width: short, height: long }
+    }
+
+    catalogue = Catalogue(frame)
+    for thickness in 1..=step {
+      start = rng.between(0, band_sums.length(kind, frame) - thickness)
+      picture = picture_of(Code { kind, measures: [start, thickness, 0] }.shape(), frame)
+
+      // The field may be peeled first, from one side. A band so thin that it's dotted is all
+      // specks.
+      expect find_stack(picture, catalogue).depth() <= 3 + speck_count(picture)
+    }
+  }
 }
 
 fn plain_stack_of(picture: Picture) -> Stack {
