@@ -3,8 +3,6 @@
 ## Open questions
 - How small is "a small picture"? Here it's up to 256 pixels a side, and a larger one is refused.
 - Does "short" count layers or bytes? Here it counts layers, and a patch is one layer.
-- Should fine stripes come back short? Here they may not. At 256 by 256, one-pixel rows in three
-  colours take 43,521 coats, where 171 would do.
 
 ## What must always hold
 1. My picture comes back pixel for pixel, even if it's random noise.

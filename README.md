@@ -59,8 +59,8 @@ The catalogue has bands (fesses, pales and bends), crosses, saltires, chevrons, 
 cantons, quarters, bordures and shield outlines: 42,001 shapes for a picture of 32 by 36. Each peel
 takes the one whose border best follows the changes of colour. Any stray pixels inside it come off
 first as patches, so that what it has left is one colour. Above 40 pixels a side the catalogue is on
-a grid, and the best shapes are nudged into place. src/search.stet has the search, and
-src/stack_file.stet describes the file.
+a grid, apart from its thinnest bands, and the best shapes are nudged into place. src/search.stet has
+the search, and src/stack_file.stet describes the file.
 
 What remains of the picture is a set of bitmasks, and a shape is peeled off as a bitmask too
 (src/remains.stet). Candidates are weighed 32 at a time, from running sums over those masks

@@ -2,7 +2,7 @@
 // any number of pictures. A saved stack doesn't refer to it, so it's free to change.
 //
 // Shapes aren't listed one by one. They come in batches that are weighed together, in which each
-// shape differs from the last by a step in one measure.
+// shape differs from the last by the same amount in one measure.
 import ./band_sums { Mark }
 import ./mirror_counts { Mirrors, Rim }
 import ./pictures { Frame, Rect }
@@ -75,11 +75,17 @@ pub fn Catalogue.new(frame: Frame) -> Catalogue {
   }
 }
 
+// How many pixels apart a batch's shapes are. A band that's thinner than a step could lie between
+// the grid's marks, so it's tried at every place.
+pub inline fn Catalogue.spacing(self, kind: Kind, batch: Batch) -> Size {
+  if band_sums.is_band(kind) and batch.measures[1] < @step { 1 } else { @step }
+}
+
 // One of a batch's shapes. A band's end and an outline's shoulder stop at the frame's edge, even if
 // that's off the grid.
 pub fn Catalogue.code(self, kind: Kind, batch: Batch, lane: Size) -> Code {
   [first, second, third] = batch.measures
-  shift = lane * @step
+  shift = lane * @spacing(kind, batch)
   measures: [Int; 3] = match kind {
     4 | 12..=14 | 16 => [first + shift, second, third]
     15 => [first - shift, second, 0]
@@ -153,18 +159,21 @@ fn whole(frame: Frame) -> Rect {
 }
 
 fn Draft.add_bands(edit self, kind: Kind) {
-  (length, step, frame) = (band_sums.length(kind, @frame), @step, @frame)
+  (length, step) = (band_sums.length(kind, @frame), @step)
+  for thickness in 1..step { @add_band_places(kind, thickness, length - thickness + 1, 1) }
+
   marks = length.ceil_div(step)
   for steps in 1..=marks {
-    @add(
-      kind,
-      marks - steps + 1,
-      (first, last) => (
-        [first * step, steps * step, 0],
-        Rect { ..whole(frame), left: first * step, right: (last + steps) * step },
-      ),
-    )
+    @add_band_places(kind, steps * step, marks - steps + 1, step)
   }
+}
+
+fn Draft.add_band_places(edit self, kind: Kind, thickness: Size, count: Int, spacing: Size) {
+  frame = @frame
+  @add(kind, count, (first, last) => {
+    rect = Rect { ..whole(frame), left: first * spacing, right: last * spacing + thickness }
+    ([first * spacing, thickness, 0], rect)
+  })
 }
 
 // A cross's arms meet in the middle half of the frame, and are at most half as thick as the frame.

@@ -154,7 +154,8 @@ fn Shortlists.skim(edit self, scene: Scene, blocks: [Block], paints: Paints) {
 }
 
 simd fn weigh_bands(edit lists: [Shortlist], round: Round, marks: Marks) {
-  thinnest = round.scene.tallies.bands.thinnest_marked(round.block.kind)
+  Scene { catalogue, tallies: counter, .. } = round.scene
+  thinnest = max(counter.bands.thinnest_marked(round.block.kind), catalogue.step)
   var too_thin: LaneBits = 0
   round.block.each(round.batches, (lane, batch) => {
     if batch.measures[1] < thinnest {

@@ -163,6 +163,9 @@ pub simd fn Tallies.count_batch(
     4 => @corners.pair(channel).count_crosses(@cross_at(batch))
     14..=16 => @corners.pair(channel).count_parts(@parts_at(kind, batch))
     5 | 17..=22 => @mirrors.count_lanes(channel, batch.slot)
-    else => @bands.count_lanes(kind, channel, batch.measures[0], batch.measures[1], catalogue.step)
+    else => {
+      [start, thickness, _] = batch.measures
+      @bands.count_lanes(kind, channel, start, thickness, catalogue.spacing(kind, batch))
+    }
   }
 }

@@ -1,6 +1,6 @@
 #!/bin/sh
 # The pictures with the highest counts, or the most peels, get the stacks that the plain search
-# finds. These are the checksums of the files that it wrote, before the search was tuned.
+# finds. These are the checksums of the files that it wrote.
 set -e
 
 # Prints a picture whose pixel at x and y is the letter at that place in "osgbavptmce.". The place
@@ -26,11 +26,11 @@ check() {
   [ "$found" = "$4" ] || { echo "$1 by $2, $3: expected $4, and found $found"; exit 1; }
 }
 
-check 256 256 '(x + y) % 2' '3405550325 806'
-check 256 256 'x % 2' '3748339630 1520'
-check 256 256 'y % 3' '1486174319 19057'
-check 256 256 'r % 2' '50359215 17229'
-check 256 256 'r % 10 == 0' '918869025 4959'
-check 255 256 '(int(x / 9) * 7 + int(y / 11) * int(x / 9)) % 12' '1500027713 2833'
-check 256 255 'int(((x - 128) * (x - 128) + (y - 128) * (y - 128)) / 2000) % 3' '4279623354 4450'
+check 256 256 '(x + y) % 2' '2255703855 729'
+check 256 256 'x % 2' '2862752513 398'
+check 256 256 'y % 3' '2228990240 507'
+check 256 256 'r % 2' '4205818945 15871'
+check 256 256 'r % 10 == 0' '1120935350 5000'
+check 255 256 '(int(x / 9) * 7 + int(y / 11) * int(x / 9)) % 12' '1386239411 3096'
+check 256 255 'int(((x - 128) * (x - 128) + (y - 128) * (y - 128)) / 2000) % 3' '1948607592 4276'
 check 40 40 'r % 2' '73568837 724'

@@ -35,9 +35,9 @@ check() {
 
 # There's a frame for each step of the grid.
 check 40 40 97 '3109004956 218'
-check 64 72 9999 '3706152882 358'
-check 120 101 53 '214500863 841'
-check 128 144 99999 '3288379966 926'
-check 199 200 1009 '2690426484 1308'
-check 240 225 211 '82214239 1712'
-check 256 256 99999 '4285464340 1604'
+check 64 72 9999 '1127035307 366'
+check 120 101 53 '462858279 840'
+check 128 144 99999 '3238856066 928'
+check 199 200 1009 '3881065265 1377'
+check 240 225 211 '3254960136 1666'
+check 256 256 99999 '125295992 1641'

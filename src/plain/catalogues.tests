@@ -90,7 +90,12 @@ fn bands(length: Int, step: Int) -> List<Band> {
     for end in ends[i + 1..] { all.push(Band { start, thickness: end - start }) }
   }
 
-  all
+  // These could lie between two marks.
+  for thickness in 1..step {
+    for start in 0..=length - thickness { all.push(Band { start, thickness }) }
+  }
+
+  all.sorted_by(band => (band.start, band.thickness))
 }
 
 fn outlines(height: Int, step: Int) -> List<Outline> {
