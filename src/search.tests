@@ -128,6 +128,11 @@ test "a thin band of any kind is found wherever it lies, at each step of the gri
   }
 }
 
+test "a small roundel on a large field is a layer, and not a heap of patches" {
+  roundel = Shape.roundel(Square { left: 8, top: 100, side: 4 })
+  expect stack_of(picture_of(roundel, Frame { width: 128, height: 144 })).depth() == 2
+}
+
 fn plain_stack_of(picture: Picture) -> Stack {
   plain_search.find_stack(picture, plain_catalogues.Catalogue(picture.frame))
 }
