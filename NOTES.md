@@ -3,6 +3,9 @@
 ## Open questions
 - How small is "a small picture"? Here it's up to 256 pixels a side, and a larger one is refused.
 - Does "short" count layers or bytes? Here it counts layers, and a patch is one layer.
+- Should a dotted line be a layer? Here a speck, which is a pixel with no neighbour of its colour, is
+  patched before the search. So a steep chevron that's one pixel deep can take a coat for each dot.
+  Searching a second time with the specks left in could find it, in about twice the time.
 
 ## What must always hold
 1. My picture comes back pixel for pixel, even if it's random noise.

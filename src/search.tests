@@ -133,6 +133,21 @@ test "a small roundel on a large field is a layer, and not a heap of patches" {
   expect stack_of(picture_of(roundel, Frame { width: 128, height: 144 })).depth() == 2
 }
 
+test "the catalogue's smallest shapes of each kind aren't left to patches" {
+  set_time_limit(300s)
+  frame = Frame { width: each(16, 40, 80), height: 40 }
+  catalogue = Catalogue(frame)
+  var rng = random.new(frame.width)
+  for kind in 0..kind_count {
+    block = catalogue.blocks.first_where(block => block.kind == kind) else panic("every kind fits")
+    for batch in block.batches[..min(block.size, 2)] {
+      picture = picture_of(catalogue.code(kind, batch, rng.below(batch.size)).shape(), frame)
+      if speck_count(picture) > 0 { continue }  // A dotted line is patched (see NOTES.md).
+      expect find_stack(picture, catalogue).patches.size == 0
+    }
+  }
+}
+
 fn plain_stack_of(picture: Picture) -> Stack {
   plain_search.find_stack(picture, plain_catalogues.Catalogue(picture.frame))
 }
