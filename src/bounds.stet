@@ -11,12 +11,12 @@ type Scores = [F32; lane_count]
 
 const hopeless: u16 = 0xffff
 
-// How many strays a shape would have to lose before it saved coats.
+// A shape would have to lose at least this many strays before it saved coats.
 inline fn excess_of(matches: u16, strays: u16) -> u16 {
   if matches < 2 { hopeless } else { strays.saturating_sub(matches -% 2) }
 }
 
-// The bounds for a block's batches, with a lane for each. A batch is stale if a peel has touched it
+// The bounds for a block's batches, with a lane for each. A batch is stale if it may have changed
 // since it was last estimated. No shape in it can score more than its reach over its burden.
 pub type Bounds {
   stale: LaneBits,
@@ -46,11 +46,12 @@ pub fn Bounds.new(size: Size) -> Bounds {
 
 pub inline fn Bounds.record(edit self, lane: Size, estimate: Estimate) {
   excesses = lanes_of(k => excess_of(estimate.matches[k], estimate.strays[k]))
+  savers = estimate.savers()
   var merits = [F32(0); lane_count], scores = copy merits, saving = copy merits
   for k in 0..lane_count {
     merits[k] = if estimate.matches[k] < 2 { 0.0 } else { estimate.merit(k) }
     scores[k] = merits[k] / estimate.burden(k)
-    saving[k] = if excesses[k] == 0 { scores[k] } else { 0.0 }
+    saving[k] = if (savers >> k) & 1 == 1 { scores[k] } else { 0.0 }
   }
 
   var burden = u16.max_value(), strays: u16 = 0, excess = hopeless
@@ -88,10 +89,10 @@ pub inline fn Bounds.loosen(edit self, touched: LaneBits, cuts: u16, strays: u16
   @excesses = lanes_of(k => @excesses[k].saturating_sub(lost_strays[k]))
 }
 
-// Allows for a paint that's no longer the field's.
+// Allows for a paint that's no longer the field's. Shapes that saved no coats before may do so now.
 pub fn Bounds.reweigh(edit self) {
+  @stale = vectors.first_lanes(lane_count)
   for k in 0..lane_count {
-    @bests[k] *= F32(area_weight)
     @ceilings[k] *= F32(area_weight)
     @reaches[k] *= F32(area_weight)
   }

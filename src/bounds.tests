@@ -54,3 +54,14 @@ test "whatever the peels take, no shape that could win is passed over" (seed: u3
     }
   }
 }
+
+test "nor is one passed over when its paint stops being the field's" (seed: u32) {
+  var rng = random.new(seed), bounds = Bounds(1)
+  batch = any_fits(edit rng).map(fit => Fit { ..fit, is_field: false })
+  bounds.record(0, Estimate { ..estimate_of(batch), is_field: true })
+  bounds.reweigh()
+  for fit in batch.filter(fit => fit.saves_coats()) {
+    bar = bar_for(fit.score())
+    expect (bounds.stale_contenders(bar) | bounds.fresh_contenders(bar)) == 1
+  }
+}

@@ -25,7 +25,8 @@ pub inline fn Estimate.burden(self, k: Size) -> F32 {
 
 // A bit for each shape that may save coats.
 pub inline fn Estimate.savers(self) -> LaneBits {
-  bits_where(k => @matches[k].saturating_sub(@strays[k]) > 1)
+  savers = bits_where(k => @matches[k].saturating_sub(@strays[k]) > 1)
+  if @is_field { savers & bits_where(k => @strays[k] <= @edges[k]) } else { savers }
 }
 
 // A bit for each of those that may have a score of at least `bar`.

@@ -20,7 +20,11 @@ pub fn Fit.of(counts: Counts, is_field: Bool) -> Fit {
 }
 
 // A layer is one coat, and each stray is another. Together they have to beat patching the matches.
-pub fn Fit.saves_coats(self) -> Bool { 1 + Int(@strays) < @matches }
+// But the field's own pixels need no patches, so a shape in its colour is only of use for its
+// edges.
+pub fn Fit.saves_coats(self) -> Bool {
+  1 + Int(@strays) < @matches and (not @is_field or @strays <= @edges)
+}
 
 // The weights come from trials on made-up shields, where halving or doubling one changed little.
 // Area in the field's colour counts for less, since the field may well paint it for nothing.

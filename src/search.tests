@@ -143,7 +143,10 @@ test "the catalogue's smallest shapes of each kind aren't left to patches" {
     for batch in block.batches[..min(block.size, 2)] {
       picture = picture_of(catalogue.code(kind, batch, rng.below(batch.size)).shape(), frame)
       if speck_count(picture) > 0 { continue }  // A dotted line is patched (see NOTES.md).
-      expect find_stack(picture, catalogue).patches.size == 0
+
+      // Two patches are one coat more than a layer, which is what peeling the field first may cost.
+      found = find_stack(picture, catalogue)
+      expect found.patches.is_empty() or found.depth() <= 3
     }
   }
 }

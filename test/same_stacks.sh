@@ -34,10 +34,10 @@ check() {
 }
 
 # There's a frame for each step of the grid.
-check 40 40 97 '3109004956 218'
-check 64 72 9999 '1127035307 366'
-check 120 101 53 '462858279 840'
-check 128 144 99999 '3238856066 928'
-check 199 200 1009 '3881065265 1377'
-check 240 225 211 '3254960136 1666'
-check 256 256 99999 '125295992 1641'
+check 40 40 97 '1795154953 217'
+check 64 72 9999 '4270309483 368'
+check 120 101 53 '3577039473 874'
+check 128 144 99999 '3346543976 927'
+check 199 200 1009 '4254687947 1332'
+check 240 225 211 '929887949 1653'
+check 256 256 99999 '36428652 1635'

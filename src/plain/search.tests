@@ -43,6 +43,9 @@ pub data Fit {
 // A layer is one coat, and each stray is another. Together they have to beat patching the matches.
 fn saves_coats(matches: Int, strays: Int) -> Bool { 1 + strays < matches }
 
+// The field's own pixels need no patches, so a shape in its colour is only of use for its edges.
+fn Fit.is_idle(self) -> Bool { @is_field and @strays > @edges }
+
 // The weights come from trials on made-up shields, where halving or doubling one changed little.
 // Area in the field's colour counts for less, since the field may well paint it for nothing.
 fn Fit.score(self) -> F64 {
@@ -153,7 +156,7 @@ fn Remains.best_of_each_kind(
     if not saves_coats(matches, strays) { continue }
     fit = Fit { matches, strays, edges: @edges.overlaps[i], cuts: @smooth.overlaps[i], is_field }
     kind = catalogue.kinds[i]
-    if fit.score() > scores[kind] {
+    if not fit.is_idle() and fit.score() > scores[kind] {
       scores[kind] = fit.score()
       best[kind] = Choice { shape: catalogue.shapes[i], paint, fit }
     }
@@ -183,7 +186,9 @@ fn Remains.nudged(self, take choice: Choice, frame: Frame) -> Choice {
     for shape in neighbours(start, stride) {
       other = @with_shape(choice, shape, frame)
       fit = other.fit
-      if saves_coats(fit.matches, fit.strays) and fit.score() > choice.fit.score() {
+      if saves_coats(fit.matches, fit.strays)
+          and not fit.is_idle()
+          and fit.score() > choice.fit.score() {
         choice = other
       }
     }
