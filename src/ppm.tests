@@ -10,6 +10,11 @@ test "both kinds give the same picture" {
   expect write(picture) == raw.bytes
 }
 
+test "a comment may end with CR, or follow a plain PPM's 255 at once" {
+  expect parse(each("P3\r# by hand\r1 1\r255\r1 2 3\r", "P3 1 1 255# by hand\n1 2 3")).pixels
+    == [0x01_0203]
+}
+
 test "reading undoes writing" (width: Side, is_tall: Bool, seed: u32) {
   frame = if is_tall { Frame { width: 2, height: width } } else { Frame { width, height: 2 } }
   var rng = random.new(seed)
