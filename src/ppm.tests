@@ -1,4 +1,5 @@
 import random
+import ./samples { Noise }
 
 test "both kinds give the same picture" {
   picture = Picture { frame: Frame { width: 2, height: 1 }, pixels: [0x0a_2023, 0x41_4243] }
@@ -13,6 +14,23 @@ test "both kinds give the same picture" {
 test "a comment may end with CR, or follow a plain PPM's 255 at once" {
   expect parse(each("P3\r# by hand\r1 1\r255\r1 2 3\r", "P3 1 1 255# by hand\n1 2 3")).pixels
     == [0x01_0203]
+}
+
+const gaps: List<Text> = [" ", "\t", "\n", "\r", "\r\n", "# 7\n", "#7 # 8\r", "#\r\n"]
+
+test "any spaces and comments may part the numbers" (noise: Noise, is_raw: Bool) {
+  picture = noise.picture()
+  body = picture.pixels.flat_map(colour => colours.channels(colour).list())
+  var numbers: List<Int> = [noise.width, noise.height, 255]
+  if not is_raw { numbers += body.map(sample => Int(sample)) }
+
+  var rng = random.new(noise.seed), text: Text = if is_raw { "P6" } else { "P3" }
+  for number in numbers {
+    for _ in 0..rng.between(1, 3) { text.add(gaps[rng.below(gaps.size)]) }
+    text.add_int(number)
+  }
+
+  expect parse(if is_raw { concat([text, "\r", body]) } else { text.into_bytes() }) == picture
 }
 
 test "reading undoes writing" (width: Side, is_tall: Bool, seed: u32) {
