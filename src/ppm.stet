@@ -20,21 +20,22 @@ pub Unreadable is Shown {
 }
 
 const digits = ascii_set("0123456789")
+const line_ends = ascii_set("\r\n")
 
-// What a PPM means: its header has the picture's width and height and then 255, and after one more
-// space come each pixel's red, green and blue, and nothing else.
+// What a PPM means: its header has the picture's width and height and then 255. Then come each
+// pixel's red, green and blue, and nothing else. A raw one has just one space before those.
 pub spec fn depicts(file: [u8], picture: Picture) -> Bool {
   if not file.starts_with("P6") and not file.starts_with("P3") { return false }
   width_end = number_end(file, 2)
   height_end = number_end(file, width_end)
   end = number_end(file, height_end)
-  if end == file.size or not file[end].is_space() { return false }
-  body = file[end + 1..]
+  is_raw = file.starts_with("P6")
+  if is_raw and (end == file.size or not file[end].is_space()) { return false }
   number_after(file, 2) == picture.frame.width
     and number_after(file, width_end) == picture.frame.height
     and number_after(file, height_end) == 255
     and are_samples_of(
-      if file.starts_with("P6") { raw_values(body) } else { plain_values(body) },
+      if is_raw { raw_values(file[end + 1..]) } else { plain_values(file[end..]) },
       picture.pixels,
     )
 }
@@ -49,7 +50,7 @@ spec fn are_samples_of(samples: [Int], pixels: [Colour]) -> Bool {
 
 spec fn raw_values(body: [u8]) -> [Int] { body.map(byte => Int(byte)) }
 
-spec fn plain_values(body: [u8]) -> [Int] { body.parts('\n').flat_map(line_values) }
+spec fn plain_values(body: [u8]) -> [Int] { body.split_in(line_ends).flat_map(line_values) }
 
 // A word that isn't a number counts as -1, which is no sample.
 spec fn line_values(line: [u8]) -> [Int] {
@@ -77,7 +78,7 @@ spec fn number_start(file: [u8], at: Int) -> Int {
 
   if at == file.size { return at }
   if file[at] == '#' {
-    return number_start(file, at + (file[at..].find('\n') else (file.size - at)))
+    return number_start(file, at + (file[at..].find_in(line_ends) else (file.size - at)))
   }
 
   if file[at].is_space() { number_start(file, at + 1) } else { at }
@@ -100,11 +101,11 @@ pub fn parse(input: [u8]) -> Picture fails Unreadable {
 
   // Scaling from another depth would mean that the picture didn't come back exactly.
   if header_number(input, edit at) != 255 { fail :not_eight_bit }
-  if at == input.size or not input[at].is_space() { fail :bad_header }
 
   frame = Frame { width, height }
-  body = input[at + 1..]
-  if is_raw { picture_of(frame, body) } else { picture_of(frame, plain_samples(body)) }
+  if not is_raw { return picture_of(frame, plain_samples(input[at..])) }
+  if at == input.size or not input[at].is_space() { fail :bad_header }
+  picture_of(frame, input[at + 1..])
 }
 
 fn picture_of(frame: Frame, samples: [u8]) -> Picture fails Unreadable {
@@ -141,7 +142,7 @@ fn header_number(input: [u8], edit at: Size) -> Int fails Unreadable {
   while input.get(at) is some(byte) and (byte.is_space() or byte == '#') {
     invariant at <= input.size and number_start(input, at) == number_start(input, old at)
 
-    at += if byte == '#' { input[at..].find_or_end('\n') } else { 1 }
+    at += if byte == '#' { input[at..].find_in_or_end(line_ends) } else { 1 }
   }
 
   start = at
@@ -154,8 +155,9 @@ fn plain_samples(body: [u8]) -> List<u8> fails Unreadable {
   claim if every value in plain_values(body) { 0 <= value <= 255 } { succeeds }
 
   var samples = List<u8>()
-  for line in body.split('\n') {
-    invariant raw_values(samples) + _rest.remaining().flat_map(line_values) == plain_values(body)
+  lines = body.split_in(line_ends)
+  for i, line in lines {
+    invariant raw_values(samples) + lines[i..].flat_map(line_values) == plain_values(body)
 
     add_samples(line, edit samples)
   }
