@@ -37,6 +37,8 @@ pub fn write(picture: Picture, format: Format) -> List<u8> {
     depicts(result, picture) and parse(result) == picture
   }
 
+  claim if succeeds and format is :letters { letters.depicts(result, picture) }
+  claim if succeeds and format is :ppm { ppm.depicts(result, picture) }
   claim if fails {
     format is :letters and any colour in picture.pixels { colours.tincture_of(colour) is none }
   }

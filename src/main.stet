@@ -40,6 +40,7 @@ type Failure = refused(Text) | unusable(Text) | output_lost(Text)
 
 fn main() -> u8 {
   claim if result == 0 { run never failed }
+  claim after cli.read<Command> returned command { run(command) called }
   claim never uses files except [files.read, write]
   claim run.calls.size <= 1
   claim never uses Stdout except [run, cli.read, cli.report]
@@ -62,6 +63,13 @@ fn report(exit_code: u8, message: Str) -> u8 {
 
 fn run(command: Command) fails Failure {
   claim if succeeds and command is :proclaim(file) { has_proclaimed(file.path()) }
+  claim if succeeds and command is :compress(file, saving) {
+    compress(file.path(), saving.out.path()) returned _
+  }
+
+  claim if succeeds and command is :paint(file, painting) {
+    paint(file.path(), painting) returned _
+  }
 
   match command {
     :compress(file, saving) => compress(file.path(), saving.out.path())
@@ -84,6 +92,7 @@ fn compress(path: Path?, out: Path?) fails Failure {
 
   claim before write(target, _) { keep_apart(path, target) returned _ }
   claim if succeeds { write returned _ }
+  claim if fails { has_file_trouble() or formats.parse failed }
 
   keep_apart(path, out)
   picture = read_picture(path)
@@ -104,7 +113,11 @@ fn paint(path: Path?, painting: Painting) fails Failure {
     target == painting.out?.path() and keep_apart(path, target) returned _
   }
 
+  claim before formats.write(_, format) { painting.format is none or painting.format == format }
   claim if succeeds { write returned _ }
+  claim if fails {
+    has_file_trouble() or stack_file.decode failed or formats.write failed
+  }
 
   keep_apart(path, painting.out?.path())
   write_picture(read_stack(path).paint(), painting)
@@ -120,6 +133,9 @@ spec fn is_for_a_terminal(painting: Painting) -> Bool {
 fn proclaim(path: Path?) fails Failure {
   claim if succeeds { has_proclaimed(path) }
   claim before print_proclamation(_) { keep_apart(path, none) returned _ }
+  claim if fails {
+    has_file_trouble() or stack_file.decode failed or io.with_stdout failed
+  }
 
   keep_apart(path, none)
   print_proclamation(read_stack(path))
@@ -133,6 +149,8 @@ spec fn has_proclaimed(path: Path?) -> Bool {
       and io.printed() == wording.of_stack(stack)
   }
 }
+
+spec fn has_file_trouble() -> Bool { keep_apart failed or read failed or write failed }
 
 // Here and below, no path means standard input or output.
 fn keep_apart(input: Path?, output: Path?) fails Failure {
