@@ -151,6 +151,11 @@ test "the catalogue's smallest shapes of each kind aren't left to patches" {
   }
 }
 
+test "a roundel that's off the grid is found, though its colour is the commonest" {
+  roundel = Shape.roundel(Square { left: 4, top: 9, side: 247 })
+  expect stack_of(picture_of(roundel, Frame { width: 256, height: 256 })).depth() == 2
+}
+
 fn plain_stack_of(picture: Picture) -> Stack {
   plain_search.find_stack(picture, plain_catalogues.Catalogue(picture.frame))
 }
