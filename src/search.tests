@@ -156,6 +156,18 @@ test "a roundel that's off the grid is found, though its colour is the commonest
   expect stack_of(picture_of(roundel, Frame { width: 256, height: 256 })).depth() == 2
 }
 
+test "so are nine in ten such roundels, as nudging misses a few" {
+  set_time_limit(300s)
+  catalogue = Catalogue(Frame { width: 256, height: 256 })
+  var found = 0
+  for side in 206..256 {
+    roundel = Shape.roundel(Square { left: (256 - side) / 2, top: 256 - side, side })
+    if find_stack(picture_of(roundel, catalogue.frame), catalogue).depth() == 2 { found += 1 }
+  }
+
+  expect found >= 45
+}
+
 fn plain_stack_of(picture: Picture) -> Stack {
   plain_search.find_stack(picture, plain_catalogues.Catalogue(picture.frame))
 }
