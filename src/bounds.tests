@@ -2,6 +2,8 @@ import random { Rng }
 import ./estimates { bar_for }
 import ./fits { Fit }
 
+const slack = 2
+
 fn any_count(edit rng: Rng) -> u16 { u16(rng.below([4, 30, 1000, 65_536][rng.below(4)])) }
 
 fn any_fits(edit rng: Rng) -> List<Fit> {
@@ -20,6 +22,7 @@ fn estimate_of(batch: [Fit]) -> Estimate {
     strays: lanes_of(k => batch.get(k)?.strays else 0),
     matches: lanes_of(k => batch.get(k)?.matches else 0),
     is_field: batch[0].is_field,
+    slack,
   }
 }
 
@@ -27,7 +30,7 @@ test "a fresh batch contends just if one of its shapes does" (seed: u32) {
   var rng = random.new(seed), bounds = Bounds(5)
   batch = any_fits(edit rng)
   bounds.record(3, estimate_of(batch))
-  best = batch.filter(fit => fit.saves_coats()).map(fit => fit.score()).max() else 0.0
+  best = batch.filter(fit => fit.saves_coats(slack)).map(fit => fit.score()).max() else 0.0
   if best > 0.0 {
     expect bounds.fresh_contenders(bar_for(best)) == 0b1000
     expect estimate_of(batch).contenders(bar_for(best)) != 0
@@ -50,7 +53,7 @@ test "whatever the peels take, no shape that could win is passed over" (seed: u3
       fit.cuts = fit.cuts.saturating_sub(cuts)
       fit.strays = fit.strays.saturating_sub(strays)
       if stops_being_field { fit.is_field = false }
-      if fit.saves_coats() { expect bounds.stale_contenders(bar_for(fit.score())) == 1 }
+      if fit.saves_coats(slack) { expect bounds.stale_contenders(bar_for(fit.score())) == 1 }
     }
   }
 }
@@ -60,7 +63,7 @@ test "nor is one passed over when its paint stops being the field's" (seed: u32)
   batch = any_fits(edit rng).map(fit => Fit { ..fit, is_field: false })
   bounds.record(0, Estimate { ..estimate_of(batch), is_field: true })
   bounds.reweigh()
-  for fit in batch.filter(fit => fit.saves_coats()) {
+  for fit in batch.filter(fit => fit.saves_coats(slack)) {
     bar = bar_for(fit.score())
     expect (bounds.stale_contenders(bar) | bounds.fresh_contenders(bar)) == 1
   }

@@ -75,6 +75,11 @@ pub fn Catalogue.new(frame: Frame) -> Catalogue {
   }
 }
 
+// How many pixels out the nearest shape on the grid may be, rounded up.
+pub type Slack = Int where 1 <= it <= 4
+
+pub inline fn Catalogue.slack(self) -> Slack { @step.ceil_div(2) }
+
 // How many pixels apart a batch's shapes are. A band that's thinner than a step could lie between
 // the grid's marks, so it's tried at every place.
 pub inline fn Catalogue.spacing(self, kind: Kind, batch: Batch) -> Size {

@@ -165,6 +165,7 @@ simd fn Bracket.weigh(edit self, scene: Scene, block: Block, at: Size, wanted: W
         edges: edges[lane],
         cuts: cuts[lane],
         is_field: paint == scene.field,
+        slack: scene.catalogue.slack(),
       }
 
       if estimate.contenders(contest.bar) != 0 {

@@ -1,10 +1,17 @@
 // The fits of a batch's shapes, side by side.
-import ./catalogues { Batch }
+import ./catalogues { Batch, Slack }
 import ./fits { Fit, area_weight, edge_weight, least_burden }
 import ./vectors { LaneBits, Lanes, bits_where, lanes_of }
 
 // No shape has more matches than this, or fewer strays. A lane that has no shape has no matches.
-pub data Estimate { matches: Lanes, strays: Lanes, edges: Lanes, cuts: Lanes, is_field: Bool }
+pub data Estimate {
+  matches: Lanes,
+  strays: Lanes,
+  edges: Lanes,
+  cuts: Lanes,
+  is_field: Bool,
+  slack: Slack,
+}
 
 const lane_numbers: Lanes = lanes_of(k => u16(k))
 
@@ -26,7 +33,8 @@ pub inline fn Estimate.burden(self, k: Size) -> F32 {
 // A bit for each shape that may save coats.
 pub inline fn Estimate.savers(self) -> LaneBits {
   savers = bits_where(k => @matches[k].saturating_sub(@strays[k]) > 1)
-  if @is_field { savers & bits_where(k => @strays[k] <= @edges[k]) } else { savers }
+  if not @is_field { return savers }
+  savers & bits_where(k => i32(@strays[k]) <= i32(@slack) * i32(@edges[k]))
 }
 
 // A bit for each of those that may have a score of at least `bar`.

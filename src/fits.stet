@@ -1,5 +1,5 @@
 // How the search judges a shape.
-import ./catalogues
+import ./catalogues { Slack }
 import ./channels { Counts, Paint }
 import ./shape_codes { Code }
 
@@ -21,9 +21,9 @@ pub fn Fit.of(counts: Counts, is_field: Bool) -> Fit {
 
 // A layer is one coat, and each stray is another. Together they have to beat patching the matches.
 // But the field's own pixels need no patches, so a shape in its colour is only of use for its
-// edges.
-pub fn Fit.saves_coats(self) -> Bool {
-  1 + Int(@strays) < @matches and (not @is_field or @strays <= @edges)
+// edges. It may have `slack` strays for each.
+pub fn Fit.saves_coats(self, slack: Slack) -> Bool {
+  1 + Int(@strays) < @matches and (not @is_field or @strays <= slack * @edges)
 }
 
 // The weights come from trials on made-up shields, where halving or doubling one changed little.

@@ -19,7 +19,7 @@ pub fn plain_winner(scene: Scene, blocks: Span, paints: Span) -> Choice? {
           code = scene.catalogue.code(block.kind, batch, lane)
           fit = Fit.of(scene.tallies.count(scene.catalogue, code, paint), paint == scene.field)
           choice = Choice { code, paint, fit }
-          if fit.saves_coats() and choice.beats(best) { best = choice }
+          if fit.saves_coats(scene.catalogue.slack()) and choice.beats(best) { best = choice }
         }
       }
     }

@@ -91,7 +91,9 @@ fn nudged(start: Choice, scene: Scene) -> Choice {
       invariant choice == earlier or choice.fit.headroom() < earlier.fit.headroom()
 
       other = with_code(start, code, scene)
-      if other.fit.saves_coats() and other.fit.outscores(choice.fit) { choice = other }
+      if other.fit.saves_coats(scene.catalogue.slack()) and other.fit.outscores(choice.fit) {
+        choice = other
+      }
     })
 
     tried = around

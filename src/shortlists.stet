@@ -225,7 +225,15 @@ inline fn weigh(edit lists: [Shortlist], round: Round, lane: Size, count: fn(Cha
     unseen &= unseen - 1
     matches = only_in(batch, count(channels.of_paint(paint)))
     strays = lanes_of(k => pixels[k] -% matches[k])
-    estimate = Estimate { matches, strays, edges, cuts, is_field: paint == round.scene.field }
+    estimate = Estimate {
+      matches,
+      strays,
+      edges,
+      cuts,
+      is_field: paint == round.scene.field,
+      slack: round.scene.catalogue.slack(),
+    }
+
     if estimate.savers() != 0 {
       edit list = lists[list_for(paint, round.scene)]
       contenders = estimate.contenders(list.bar)

@@ -29,8 +29,8 @@ check() {
 check 256 256 '(x + y) % 2' '2255703855 729'
 check 256 256 'x % 2' '2862752513 398'
 check 256 256 'y % 3' '2228990240 507'
-check 256 256 'r % 2' '2799448343 16527'
+check 256 256 'r % 2' '3236955359 16539'
 check 256 256 'r % 10 == 0' '1003601488 4777'
 check 255 256 '(int(x / 9) * 7 + int(y / 11) * int(x / 9)) % 12' '3006632991 1774'
-check 256 255 'int(((x - 128) * (x - 128) + (y - 128) * (y - 128)) / 2000) % 3' '3318712993 5190'
+check 256 255 'int(((x - 128) * (x - 128) + (y - 128) * (y - 128)) / 2000) % 3' '3630658456 4891'
 check 40 40 'r % 2' '73568837 724'

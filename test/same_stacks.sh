@@ -36,8 +36,8 @@ check() {
 # There's a frame for each step of the grid.
 check 40 40 97 '1795154953 217'
 check 64 72 9999 '4270309483 368'
-check 120 101 53 '3577039473 874'
-check 128 144 99999 '3346543976 927'
-check 199 200 1009 '4254687947 1332'
-check 240 225 211 '929887949 1653'
-check 256 256 99999 '36428652 1635'
+check 120 101 53 '1054223902 864'
+check 128 144 99999 '1437632290 917'
+check 199 200 1009 '1830958465 1295'
+check 240 225 211 '3430592744 1651'
+check 256 256 99999 '729674142 1606'

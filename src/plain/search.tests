@@ -44,7 +44,10 @@ pub data Fit {
 fn saves_coats(matches: Int, strays: Int) -> Bool { 1 + strays < matches }
 
 // The field's own pixels need no patches, so a shape in its colour is only of use for its edges.
-fn Fit.is_idle(self) -> Bool { @is_field and @strays > @edges }
+// On a grid, each of those may be half a step out.
+fn Fit.is_idle(self, frame: Frame) -> Bool {
+  @is_field and @strays > (catalogues.grid_step(frame) + 1) / 2 * @edges
+}
 
 // The weights come from trials on made-up shields, where halving or doubling one changed little.
 // Area in the field's colour counts for less, since the field may well paint it for nothing.
@@ -156,7 +159,7 @@ fn Remains.best_of_each_kind(
     if not saves_coats(matches, strays) { continue }
     fit = Fit { matches, strays, edges: @edges.overlaps[i], cuts: @smooth.overlaps[i], is_field }
     kind = catalogue.kinds[i]
-    if not fit.is_idle() and fit.score() > scores[kind] {
+    if not fit.is_idle(catalogue.frame) and fit.score() > scores[kind] {
       scores[kind] = fit.score()
       best[kind] = Choice { shape: catalogue.shapes[i], paint, fit }
     }
@@ -187,7 +190,7 @@ fn Remains.nudged(self, take choice: Choice, frame: Frame) -> Choice {
       other = @with_shape(choice, shape, frame)
       fit = other.fit
       if saves_coats(fit.matches, fit.strays)
-          and not fit.is_idle()
+          and not fit.is_idle(frame)
           and fit.score() > choice.fit.score() {
         choice = other
       }
