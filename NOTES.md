@@ -6,14 +6,26 @@
 - Should a dotted line be a layer? Here a speck, which is a pixel with no neighbour of its colour, is
   patched before the search. So a steep chevron that's one pixel deep can take a coat for each dot.
   Searching a second time with the specks left in could find it, in about twice the time.
+- How short must a stack be above 40 pixels a side? Here nudging can miss a roundel, a lozenge or an
+  outline that's off the grid, and one that's finer than the grid may be built from pieces. At 256 by
+  256, about one lone roundel in twelve takes over 20 coats, and a few take 200. A finer grid would
+  be slower.
+- Should chequers and diagonal stripes come back short? Here the catalogue has no free rectangle, and
+  its bends follow the frame's diagonals, so a large one can take thousands of coats. More kinds of
+  shape would need a change to the file format.
+- Should an input's size be limited? Here it's read whole before it's refused. 100 MB of short lines
+  takes 860 MB, and an endless stream is never refused.
+- Should a forged stack be refused if it has more coats than pixels? Here it's accepted, though
+  `compress` never writes one. A megabyte of layers takes 10 s to paint, and the herald counts them in
+  thousands of thousands.
 
 ## What must always hold
 1. My picture comes back pixel for pixel, even if it's random noise.
 2. A saved stack reads back as the stack that was saved.
 3. A damaged file is refused. It's never painted wrongly, and never crashes the program.
 4. The herald names every layer, and no others, in the order that they're painted.
-5. The stack is short: a shield made of a few shapes comes back as a few layers, and no picture
-   takes more layers than a plain field with patches would.
+5. The stack is short: a shield made of a few shapes comes back as a few layers, apart from the
+   open questions above. No picture takes more layers than a plain field with patches would.
 6. A hundred made-up shields take seconds.
 7. A run that fails leaves my files as they were, and the output never replaces the input.
 

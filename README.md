@@ -42,7 +42,8 @@ So it is blazoned, and let none bear the like on pain of ridicule. God save the 
 A file may be `-`, for standard input or output. `paint` and `invent` take `-o FILE`, and `--as`
 with `letters`, `ppm` or `ansi`. Without `--as`, they write PPM to a .ppm file, draw in colour on a
 terminal, and otherwise write letters. The exit code is 1 if the input is refused, 2 for a wrong
-command line or a file that can't be read, and 3 if the output was lost.
+command line or a file that can't be read, and 3 if the output was lost. A closed pipe ends it
+quietly, with 141.
 
 ## Pictures
 A picture is up to 256 pixels a side. It's a PPM (P3 or P6, with values up to 255) in any colours,
@@ -80,8 +81,8 @@ that's over 40 pixels a side.
 |-|-|-|
 | A shield of 32 by 36 | 5 ms if it's made up, and 8 ms if it's drawn | 3 MB |
 | A drawn shield of 256 by 256 | 0.2 s | 6 MB |
-| Two-colour noise at 256 by 256 | 0.9 s | 7 MB |
-| The slowest of 4,000 generated pictures | 1.7 s | 8 MB |
+| Two-colour noise at 256 by 256 | 1.2 s | 7 MB |
+| The slowest of 3,000 generated patterns | 3 s | 10 MB |
 | A tourney of 4,000 | 0.6 s | 6 MB |
 
 To time a whole roll of arms:
@@ -96,6 +97,8 @@ with `stet build --profile`. Use a sample of the roll, on one core, as counting 
 Proved, for every input:
 - **Pixel for pixel.** What `compress` writes is a stack that paints the picture in the file that it
   read. What `paint` writes, as letters or PPM, shows the picture that its file's stack paints.
+- **No needless refusals.** `compress`, `paint` and `proclaim` report a failure only if they can't
+  parse their input, show it as letters, read, write, or keep their output apart from their input.
 - **Painting order.** A pixel has its patch's colour, or else that of the last layer that covers it,
   or else the field's.
 - **Pictures.** Letters, P3 and P6 are accepted just when they depict a picture, and are read as that
@@ -127,7 +130,7 @@ Only tested:
 - That the search never panics. It's tried at every width and every height, but not every pair.
 - That its 16-bit counts are right, and that it finds the same stack as the plain one. Both are tried
   up to 256 by 256, on the pictures that push the counts highest.
-- That stacks are short, and are found quickly.
+- That stacks are short, and are found quickly. NOTES.md lists pictures whose stacks aren't short.
 - That each shape looks as it should, and what's drawn on a terminal.
 - That the herald's words mean what they should, including numbers and hex codes. A listener
   (src/listener.tests) has to rebuild the stack from them. The flourishes have only examples.
@@ -135,3 +138,4 @@ Only tested:
   four billion of matching it, and it won't stop a forger.
 - That a crash or a failure leaves the old file or the new one.
 - That the output never replaces the input, though it's proved that the check comes before the write.
+  For a redirected stream, that check needs /dev/stdin or /dev/stdout.
