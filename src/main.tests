@@ -8,7 +8,7 @@ import ./colours { Colour, Tincture }
 import ./listener
 import ./samples
 import ./shape_codes { kind_count }
-import ./shapes { Band, Square }
+import ./shapes { Band, Outline, Shape, Square }
 
 const arms = "ooooo\nggggg\nggsgg\nooooo\nooooo\n"
 
@@ -69,6 +69,55 @@ test "the coats are named in painting order" with scenarios {
     So it is blazoned, and let none bear the like on pain of ridicule. God save the King!
 
     """
+}
+
+// Compresses a picture of one shape Or on a field Azure, which has to be recited as that one item.
+fn expect_recited_alone(shape: Shape, frame: Frame, item: Str) {
+  layer = Layer { shape, colour: Tincture.gold.colour }
+  shield = Stack { frame, field: Tincture.azure.colour, layers: [layer], patches: [] }
+  scenarios.run(main, autostart: false, () => {
+    write_file("arms.txt", formats.write(shield.paint(), :letters))
+    expect run_command("compress arms.txt -o arms.coa") == CommandResult {}
+    speech = run_command("proclaim arms.coa").stdout
+    expect speech.lines()[0].ends_with("lawfully borne in two coats of paint!")
+    expect speech.lines()[1..] == [
+      "  Imprimis, a field Azure, in token of loyalty to whoever is winning.",
+      "  Item, {item}.",
+      "So it is blazoned, and let none bear the like on pain of ridicule. God save the King!",
+    ]
+  })
+}
+
+test "a lone roundel on a large shield is recited as one" with scenarios {
+  expect_recited_alone(
+    :roundel(Square { left: 1, top: 25, side: 66 }),
+    Frame { width: 96, height: 108 },
+    "a roundel Or, which the learned call a bezant, sixty-six paces broad, one pace from the dexter edge and twenty-five paces from the top",
+  )
+}
+
+test "so is a larger roundel" with scenarios {
+  expect_recited_alone(
+    :roundel(Square { left: 34, top: 30, side: 93 }),
+    Frame { width: 128, height: 144 },
+    "a roundel Or, which the learned call a bezant, ninety-three paces broad, thirty-four paces from the dexter edge and thirty paces from the top",
+  )
+}
+
+test "so is a bordure" with scenarios {
+  expect_recited_alone(
+    :bordure(Outline { base: :heater, shoulder: 92 }, 19),
+    Frame { width: 128, height: 144 },
+    "an impregnable bordure Or, nineteen paces broad, within a heater shield whose shoulder stands ninety-two paces from the top",
+  )
+}
+
+test "so is a lozenge" with scenarios {
+  expect_recited_alone(
+    :lozenge(Square { left: 10, top: 21, side: 118 }),
+    Frame { width: 128, height: 144 },
+    "a lozenge Or of great price, one hundred and eighteen paces broad, ten paces from the dexter edge and twenty-one paces from the top",
+  )
 }
 
 fn any_colour(edit rng: random.Rng) -> Colour {
