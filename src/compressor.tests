@@ -1,6 +1,8 @@
+import random
 import ./colours { Tincture }
 import ./pictures { Frame }
 import ./shapes { Outline, Square }
+import ./simple_samples
 import ./stacks { Layer }
 
 fn stack_of(picture: Picture) -> Stack { compress(picture, Catalogue(picture.frame)).stack }
@@ -19,4 +21,42 @@ test "two roundels in a bordure come back as four coats" {
   frame = Frame { width: 224, height: 252 }
   shield = Stack { frame, field: Tincture.azure.colour, layers, patches: [] }
   expect stack_of(shield.paint()).depth() == 4
+}
+
+fn expect_no_more_coats(shield: Stack) {
+  picture = shield.paint()
+  found = stack_of(picture)
+  expect found.depth() <= shield.depth()
+  expect found.paint() == picture
+}
+
+test "a simple shield comes back in no more coats than it was painted in" (seed: u32) {
+  set_time_limit(120s)
+  var rng = random.new(seed)
+  frame = simple_samples.any_frame(edit rng)
+  expect_no_more_coats(simple_samples.shield(edit rng, frame))
+}
+
+test "so it does at every width and every height" {
+  set_time_limit(300s)
+  for side in each(24, 25, 26, 27)..=256 by 4 {
+    var rng = random.new(side)
+    for _ in 0..4 {
+      Frame { width, height } = simple_samples.any_frame(edit rng)
+      for frame in [Frame { width: side, height }, Frame { width, height: side }] {
+        expect_no_more_coats(simple_samples.shield(edit rng, frame))
+      }
+    }
+  }
+}
+
+test "so does a lone roundel or lozenge of every breadth" {
+  set_time_limit(300s)
+  (frame, is_round) = (Frame { width: 256, height: 256 }, each(true, false))
+  var rng = random.new(1)
+  for side in 6..=254 {
+    square = Square { left: rng.between(1, 255 - side), top: rng.between(1, 255 - side), side }
+    layer = Layer { shape: if is_round { :roundel(square) } else { :lozenge(square) }, colour: 1 }
+    expect_no_more_coats(Stack { frame, field: 0, layers: [layer], patches: [] })
+  }
 }
