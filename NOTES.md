@@ -6,10 +6,6 @@
 - Should a dotted line be a layer? Here a speck, which is a pixel with no neighbour of its colour, is
   patched before the search. So a steep chevron that's one pixel deep can take a coat for each dot.
   Searching a second time with the specks left in could find it, in about twice the time.
-- How short must a stack be above 40 pixels a side? Here nudging can miss a roundel, a lozenge or an
-  outline that's off the grid, and one that's finer than the grid may be built from pieces. At 256 by
-  256, about one lone roundel in twelve takes over 20 coats, and a few take 200. A finer grid would
-  be slower.
 - Should chequers and diagonal stripes come back short? Here the catalogue has no free rectangle, and
   its bends follow the frame's diagonals, so a large one can take thousands of coats. More kinds of
   shape would need a change to the file format.
@@ -24,9 +20,20 @@
 2. A saved stack reads back as the stack that was saved.
 3. A damaged file is refused. It's never painted wrongly, and never crashes the program.
 4. The herald names every layer, and no others, in the order that they're painted.
-5. The stack is short: a shield made of a few shapes comes back as a few layers, apart from the
-   open questions above. No picture takes more layers than a plain field with patches would.
-6. A hundred made-up shields take seconds.
+5. A simple shield comes back in no more coats than it was painted in, at every size. It's at least
+   24 pixels a side, and has only:
+   - a field;
+   - up to three of the program's roundels or lozenges, each at least 6 broad;
+   - at most one of its outlines or bordures, with any base, and its shoulder in the middle half of
+     the height. A bordure is from 2 pixels to an eighth of the shorter side broad.
+
+   No shape has the field's colour. The square around each charge is at least a pixel clear of the
+   others, of the outline or bordure, and of the picture's edge.
+
+   Any other shield of a few shapes comes back as a few coats too, with these exceptions: dotted
+   lines, chequers, diagonal stripes and, above 40 pixels a side, a roundel, lozenge, outline or
+   bordure that's off the search's grid. No picture takes more coats than a plain field with patches.
+6. A hundred made-up shields take seconds, and a simple shield of 256 by 256 takes under a second.
 7. A run that fails leaves my files as they were, and the output never replaces the input.
 
 ## Other rules
@@ -37,6 +44,8 @@
   names such a colour by the nearest tincture, and adds its hex code.
 - Only the 16 commonest colours can have layers. Any others are patched.
 - Patches are painted and recited after all the shapes, in reading order.
+- A simple shield's outline or bordure is painted and recited first, and then its charges, from the
+  top down. A charge may lie on either side of an outline.
 - An existing output file is replaced without asking. A command whose output is its own input file
   is refused, even if that's by a link or a redirected stream.
 - The same picture always gives the same file, and the same seed the same shield.

@@ -3,6 +3,7 @@ import ./catalogues { Catalogue }
 import ./colours { Colour }
 import ./pictures { Picture }
 import ./search
+import ./simple_shields
 import ./stack_file
 import ./stacks { Stack }
 
@@ -16,7 +17,7 @@ pub fn compress(picture: Picture, catalogue: Catalogue) -> Compressed {
   claim stack_file.holds(result.file, result.stack)
   claim stack_file.decode(result.file) == result.stack
 
-  stack = search.find_stack(picture, catalogue)
+  stack = simple_shields.find_stack(picture) else search.find_stack(picture, catalogue)
   file = stack_file.encode(stack)
   Compressed { stack, file }
 }

@@ -26,3 +26,9 @@ pub fn Picture.row(self, y: Int) -> [Colour] {
 
   @pixels[y * @frame.width..(y + 1) * @frame.width]
 }
+
+pub fn Picture.pixel(self, x: Int, y: Int) -> Colour {
+  require 0 <= x < @frame.width, 0 <= y < @frame.height
+
+  @pixels[y * @frame.width + x]
+}

@@ -52,7 +52,7 @@ pub spec fn starts_with_the_commonest(colours: [Colour], picture: Picture) -> Bo
 }
 
 // Of two colours that are as common, the one that appears first is put first.
-fn commonest_colours(picture: Picture) -> List<Colour> {
+pub fn commonest_colours(picture: Picture) -> List<Colour> {
   claim starts_with_the_commonest(result, picture)
 
   counts = count_colours(picture)

@@ -31,8 +31,7 @@ pub fn find_stack(picture: Picture, catalogue: Catalogue) -> Stack {
   peeled = stacks.mend(picture, field, tidy.without_idle_layers(picture, field, layers))
 
   // In noise, the peeling can end on a field that does worse than the commonest colour alone.
-  bare_depth = 1 + picture.pixels.count(pixel => pixel != commonest)
-  if peeled.depth() < bare_depth { peeled } else { stacks.mend(picture, commonest, []) }
+  stacks.or_bare(peeled, picture, commonest)
 }
 
 // Returns the layers from the top down.

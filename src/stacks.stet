@@ -70,6 +70,15 @@ pub fn mend(picture: Picture, field: Colour, layers: [Layer]) -> Stack {
   Stack { frame: picture.frame, field, layers, patches }
 }
 
+// Returns the stack, unless that field and patches would do as well.
+pub fn or_bare(take stack: Stack, picture: Picture, field: Colour) -> Stack {
+  claim if (old stack).paint() == picture { result.paint() == picture }
+  claim result.depth() == min((old stack).depth(), bare_depth(picture, field))
+
+  patch_count = picture.pixels.count(pixel => pixel != field)
+  if stack.depth() < 1 + patch_count { stack } else { mend(picture, field, []) }
+}
+
 // The coats that a picture takes with no layers: its field, and a patch on every other pixel.
 pub spec fn bare_depth(picture: Picture, field: Colour) -> Int {
   1 + picture.pixels.size - picture.pixels.count_of(field)
