@@ -1,7 +1,7 @@
 import random
 import ./colours { Tincture }
 import ./pictures { Frame }
-import ./shapes { Outline, Square }
+import ./shapes { Outline, Shape, Square }
 import ./simple_samples
 import ./stacks { Layer }
 
@@ -57,6 +57,16 @@ test "so does a lone roundel or lozenge of every breadth" {
   for side in 6..=254 {
     square = Square { left: rng.between(1, 255 - side), top: rng.between(1, 255 - side), side }
     layer = Layer { shape: if is_round { :roundel(square) } else { :lozenge(square) }, colour: 1 }
+    expect_no_more_coats(Stack { frame, field: 0, layers: [layer], patches: [] })
+  }
+}
+
+test "a lone roundel is found though it touches the foot, and its colour is the commonest" {
+  set_time_limit(120s)
+  frame = Frame { width: 256, height: 256 }
+  for side in 206..256 {
+    roundel = Shape.roundel(Square { left: (256 - side) / 2, top: 256 - side, side })
+    layer = Layer { shape: roundel, colour: 1 }
     expect_no_more_coats(Stack { frame, field: 0, layers: [layer], patches: [] })
   }
 }

@@ -156,6 +156,7 @@ test "a roundel that's off the grid is found, though its colour is the commonest
   expect stack_of(picture_of(roundel, Frame { width: 256, height: 256 })).depth() == 2
 }
 
+// Alone, these are all measured (see compressor.tests). Among other shapes, they rely on nudging.
 test "so are nine in ten such roundels, as nudging misses a few" {
   set_time_limit(300s)
   catalogue = Catalogue(Frame { width: 256, height: 256 })
@@ -165,7 +166,7 @@ test "so are nine in ten such roundels, as nudging misses a few" {
     if find_stack(picture_of(roundel, catalogue.frame), catalogue).depth() == 2 { found += 1 }
   }
 
-  expect found >= 45
+  expect found >= 46
 }
 
 fn plain_stack_of(picture: Picture) -> Stack {
