@@ -194,6 +194,31 @@ test "each other failure has its message and its exit code" with scenarios {
   })
 }
 
+const four_mib = 4_194_304
+
+// Spaces at the end of a picture are ignored, so this is a good one at any size.
+fn padded_arms(size: Size) -> Text { arms + " ".repeat(size - arms.size) }
+
+test "an input of over 4 MiB is refused, and nothing is written" with scenarios {
+  with_arms(() => {
+    write_file("long", padded_arms(four_mib + 1))
+    expect run_command("compress long -o plain.txt")
+      == failure(1, "the input is over 4 MiB, and a picture is at most 256 pixels a side")
+    expect run_command("paint long -o plain.txt") == failure(1, "the input is over 4 MiB")
+    expect run_command("proclaim long") == failure(1, "the input is over 4 MiB")
+    expect read_file("plain.txt") == "v\n"
+  })
+}
+
+test "an input of just 4 MiB is read" with scenarios {
+  with_arms(() => {
+    write_file("long", padded_arms(four_mib))
+    expect run_command("compress long -o long.coa") == CommandResult {}
+    expect run_command("paint long.coa") == CommandResult { stdout: arms }
+    expect run_command("paint long") == failure(1, "this isn't a saved stack")
+  })
+}
+
 test "whatever fails, a saved stack is the old one or the new one" with scenarios {
   with_arms(() => check_all_or_nothing("compress plain.txt -o arms.coa", reads: ["paint arms.coa"]))
 }
