@@ -45,6 +45,12 @@ fn main() -> u8 {
   claim run.calls.size <= 1
   claim never uses Stdout except [run, cli.read, cli.report]
 
+  // A run reads one input at most, and stops just past 4 MiB of it.
+  claim before io.Reader.read_all(_, max_bytes) { max_bytes == 4_194_304 }
+  claim io.Reader.read_all.calls.size <= 1
+  claim never uses Stdin except [io.reader_or_stdin, io.Reader.read_all]
+  claim never uses files.read except [io.reader_or_stdin, io.Reader.read_all, io.stat, write]
+
   command = cli.read<Command>("herald") catch e { return cli.report(e) }
   run(command) catch failure {
     return match failure {
