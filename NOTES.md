@@ -9,8 +9,6 @@
 - Should chequers and diagonal stripes come back short? Here the catalogue has no free rectangle, and
   its bends follow the frame's diagonals, so a large one can take thousands of coats. More kinds of
   shape would need a change to the file format.
-- Should an input's size be limited? Here it's read whole before it's refused. 100 MB of short lines
-  takes 860 MB, and an endless stream is never refused.
 - Should a forged stack be refused if it has more coats than pixels? Here it's accepted, though
   `compress` never writes one. A megabyte of layers takes 10 s to paint, and the herald counts them in
   thousands of thousands.
@@ -35,6 +33,7 @@
    bordure that's off the search's grid. No picture takes more coats than a plain field with patches.
 6. A hundred made-up shields take seconds, and a simple shield of 256 by 256 takes under a second.
 7. A run that fails leaves my files as they were, and the output never replaces the input.
+8. No input is read far past 4 MiB. A longer one is refused, without waiting for its end.
 
 ## Other rules
 - Only a picture's pixels are kept. A PPM comes back as P6 with no comments, and letters with LF.

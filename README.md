@@ -45,6 +45,9 @@ terminal, and otherwise write letters. The exit code is 1 if the input is refuse
 command line or a file that can't be read, and 3 if the output was lost. A closed pipe ends it
 quietly, with 141.
 
+An input is up to 4 MiB (4,194,304 bytes), from a file or standard input. A longer one is refused
+without waiting for its end, and nothing is written.
+
 ## Pictures
 A picture is up to 256 pixels a side. It's a PPM (P3 or P6, with values up to 255) in any colours,
 or rows of these letters:

@@ -14,6 +14,8 @@ import ./stacks { Layer, Patch, Stack }
 import ./tourney { ShieldCount }
 import ./wording
 
+const max_input_mib = 4
+
 // Turns a picture of a shield into a short stack of paint layers, and recites it.
 type Command =
   | compress(picture: cli.FileOrDash, Saving)  // find a picture's stack, and save it
@@ -177,7 +179,10 @@ fn stat_of(path: Path?, stream: Path) -> io.Stat? fails Failure {
 }
 
 fn read_picture(path: Path?) -> Picture fails Failure {
-  input = read(path)
+  input = read(path) catch :refused(message) {
+    fail :refused("{message}, and a picture is at most {pictures.max_side} pixels a side")
+  }
+
   formats.parse(input) catch e { fail :refused("{e}") }
 }
 
@@ -187,7 +192,10 @@ fn read_stack(path: Path?) -> Stack fails Failure {
 }
 
 fn read(path: Path?) -> List<u8> fails Failure {
-  (io.reader_or_stdin(path).read_all()) catch e { fail :unusable("{e}") }
+  (io.reader_or_stdin(path).read_all(max_input_mib << 20)) catch e {
+    if e.reason is :too_large { fail :refused("the input is over {max_input_mib} MiB") }
+    fail :unusable("{e}")
+  }
 }
 
 fn write_picture(picture: Picture, painting: Painting) fails Failure {

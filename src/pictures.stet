@@ -2,7 +2,7 @@
 import ./colours { Colour }
 
 // A saved stack has one byte for each side.
-const max_side = 256
+pub const max_side = 256
 
 pub const size_rule: Text = "a picture has to be from 1 to {max_side} pixels on each side"
 
