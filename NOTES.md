@@ -1,17 +1,7 @@
 # Notes
 
 ## Open questions
-- How small is "a small picture"? Here it's up to 256 pixels a side, and a larger one is refused.
-- Does "short" count layers or bytes? Here it counts layers, and a patch is one layer.
-- Should a dotted line be a layer? Here a speck, which is a pixel with no neighbour of its colour, is
-  patched before the search. So a steep chevron that's one pixel deep can take a coat for each dot.
-  Searching a second time with the specks left in could find it, in about twice the time.
-- Should chequers and diagonal stripes come back short? Here the catalogue has no free rectangle, and
-  its bends follow the frame's diagonals, so a large one can take thousands of coats. More kinds of
-  shape would need a change to the file format.
-- Should a forged stack be refused if it has more coats than pixels? Here it's accepted, though
-  `compress` never writes one. A megabyte of layers takes 10 s to paint, and the herald counts them in
-  thousands of thousands.
+None.
 
 ## What must always hold
 1. My picture comes back pixel for pixel, even if it's random noise.
@@ -29,13 +19,17 @@
    others, of the outline or bordure, and of the picture's edge.
 
    Any other shield of a few shapes comes back as a few coats too, with these exceptions: dotted
-   lines, chequers, diagonal stripes and, above 40 pixels a side, a roundel, lozenge, outline or
-   bordure that's off the search's grid. No picture takes more coats than a plain field with patches.
+   lines, chequers, diagonal stripes and, above 40 pixels a side, shapes that are off the search's
+   grid or finer than it. No picture takes more coats than a plain field with patches would.
 6. A hundred made-up shields take seconds, and a simple shield of 256 by 256 takes under a second.
 7. A run that fails leaves my files as they were, and the output never replaces the input.
 8. No input is read far past 4 MiB. A longer one is refused, without waiting for its end.
 
 ## Other rules
+- "Short" counts coats, and not bytes. The field is one, and so is each layer and each patch.
+- Bitmasks are a means to speed. A candidate shape needs no mask of its own.
+- A well-formed stack is accepted even if it has more coats than pixels, though `compress` never
+  writes one.
 - Only a picture's pixels are kept. A PPM comes back as P6 with no comments, and letters with LF.
 - Spaces at the end of a row of letters, and blank lines at the end of the picture, are ignored.
 - A PPM whose largest value isn't 255 is refused, since scaling would change its numbers.

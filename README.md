@@ -59,6 +59,11 @@ or rows of these letters:
 | `m` Murrey (wine) | `c` Bleu Celeste | `e` Cendrée (grey) | `.` Parchment (backdrop) |
 
 ## How it works
+A *simple* shield has a field, up to three roundels or lozenges that touch nothing, and at most one
+outline or bordure. Rule 5 of NOTES.md gives their exact limits. Its shapes are measured straight off
+the picture (src/simple_shields.stet), so it comes back in no more coats than it was painted in, at
+every size. Any other picture is searched.
+
 The catalogue has bands (fesses, pales and bends), crosses, saltires, chevrons, roundels, lozenges,
 cantons, quarters, bordures and shield outlines: 42,001 shapes for a picture of 32 by 36. Each peel
 takes the one whose border best follows the changes of colour. Any stray pixels inside it come off
@@ -75,6 +80,11 @@ mask for every candidate and weighs them all.
 Made-up shields average 7 layers and 28 bytes, and 98 of the first hundred come back at least as
 short as they were made. They're made from the catalogue's own kinds of shape, so a lion will cost
 far more. Noise comes back exactly, but can take nearly four times the bytes of its packed pixels.
+
+Dotted lines, chequers and diagonal stripes may stay long. A speck, which is a pixel with no
+neighbour of its colour, is patched before the search, the catalogue has no free rectangle, and its
+bends follow the frame's diagonals. Above 40 pixels a side, nudging can also miss a shape that's off
+the grid, so a shield that isn't simple can take dozens of coats for one roundel.
 
 ## Speed
 These are whole runs, on four cores with AVX-512. A tourney uses every core, and so does a picture

@@ -161,6 +161,17 @@ test "a shield is made up from a seed" with scenarios {
   })
 }
 
+test "a stack with more coats than pixels is accepted" with scenarios {
+  fess = Layer { shape: :fess(Band { start: 0, thickness: 1 }), colour: Tincture.gules.colour }
+  frame = Frame { width: 1, height: 2 }
+  stack = Stack { frame, field: Tincture.gold.colour, layers: List.filled(5, fess), patches: [] }
+  expect listener.stack_in(speech_of(stack)) == stack
+  with_arms(() => {
+    write_file("forged.coa", stack_file.encode(stack))
+    expect run_command("paint forged.coa") == CommandResult { stdout: "g\no\n" }
+  })
+}
+
 test "a damaged stack is refused, and nothing is written" with scenarios {
   with_arms(() => {
     var file = read_file_bytes("arms.coa") else panic("it was just saved")
