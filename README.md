@@ -111,7 +111,9 @@ Proved, for every input:
 - **Pixel for pixel.** What `compress` writes is a stack that paints the picture in the file that it
   read. What `paint` writes, as letters or PPM, shows the picture that its file's stack paints.
 - **No needless refusals.** `compress`, `paint` and `proclaim` report a failure only if they can't
-  parse their input, show it as letters, read, write, or keep their output apart from their input.
+  parse their input, show it as letters, read it within 4 MiB, write, or keep their output apart
+  from their input.
+- **Reading.** A run reads one input at most, and tells Stet's reader to stop past 4 MiB.
 - **Painting order.** A pixel has its patch's colour, or else that of the last layer that covers it,
   or else the field's.
 - **Pictures.** Letters, P3 and P6 are accepted just when they depict a picture, and are read as that
@@ -123,7 +125,9 @@ Proved, for every input:
 - **The proclamation.** If `proclaim` succeeds, all that it has printed is a greeting, a line for
   each coat in painting order, and a farewell. Each line has its coat's kind, colour and measures,
   in the words of src/wording.stet.
-- **Length.** No stack that the search finds is longer than a plain field, of any colour, with patches.
+- **Simple shields.** The compressor gives a simple shield no more coats than it was painted in, at
+  every size (`is_simple`, in src/simple_shields.stet).
+- **Length.** No stack that it finds is longer than a plain field, of any colour, with patches.
 - **Panics.** There are none in reading a picture, writing letters or PPM, or encoding, decoding or
   painting a stack.
 

@@ -14,6 +14,12 @@ pub fn compress(picture: Picture, catalogue: Catalogue) -> Compressed {
 
   claim result.stack.paint() == picture
   claim every colour: Colour { result.stack.depth() <= stacks.bare_depth(picture, colour) }
+  claim every shield: Stack {
+    if simple_shields.is_simple(shield) and shield.paint() == picture {
+      result.stack.depth() <= shield.depth()
+    }
+  }
+
   claim stack_file.holds(result.file, result.stack)
   claim stack_file.decode(result.file) == result.stack
 

@@ -4,13 +4,69 @@
 // The search can't promise to find those, as it's greedy and may start from a grid. But each of
 // them is in plain view, so there's nothing to weigh.
 import ./colours { Colour }
-import ./pictures { Line, Picture }
+import ./pictures { Frame, Line, Picture }
 import ./remains
 import ./shapes { Base, Measure, Outline, Shape, Square }
 import ./stacks { Layer, Stack }
 
+part proofs/simple_shields
+
 const max_charges = 3
 const narrowest_charge = 6
+
+// Rule 5 of NOTES.md. The layers may be in any order.
+pub spec fn is_simple(shield: Stack) -> Bool {
+  Stack { frame, field, layers, patches } = shield
+  min(frame.width, frame.height) >= 24
+    and patches.is_empty()
+    and layers.count(layer => square_of(layer.shape) is not none) <= 3
+    and layers.count(layer => square_of(layer.shape) is none) <= 1
+    and every layer in layers {
+      layer.colour != field and match square_of(layer.shape) {
+        some(square) => fits(square, frame)
+          and every other in layers { other == layer or is_clear_of(square, other.shape, frame) }
+        none => is_rim(layer.shape, frame)
+      }
+    }
+}
+
+spec fn square_of(shape: Shape) -> Square? {
+  match shape {
+    :roundel(square) | :lozenge(square) => square
+    else => none
+  }
+}
+
+spec fn fits(square: Square, frame: Frame) -> Bool {
+  square.side >= 6
+    and 1 <= square.left < frame.width - square.side
+    and 1 <= square.top < frame.height - square.side
+}
+
+spec fn is_clear_of(square: Square, shape: Shape, frame: Frame) -> Bool {
+  every y in 0..frame.height {
+    every x in 0..frame.width { not (is_near(square, x, y) and shape.covers(frame, x, y)) }
+  }
+}
+
+spec fn is_near(square: Square, x: Int, y: Int) -> Bool {
+  square.left - 1 <= x <= square.left + square.side
+    and square.top - 1 <= y <= square.top + square.side
+}
+
+spec fn is_rim(shape: Shape, frame: Frame) -> Bool {
+  match shape {
+    :surround(outline) => is_in_middle_half(outline.shoulder, frame.height)
+    :bordure(outline, thickness) => {
+      is_in_middle_half(outline.shoulder, frame.height)
+        and 2 <= thickness <= min(frame.width, frame.height) / 8
+    }
+    else => false
+  }
+}
+
+// A quarter that isn't whole is rounded outward.
+spec fn is_in_middle_half(row: Int, height: Int) -> Bool { height - 4 < 4 * row < 3 * height + 4 }
 
 // Returns none if the picture has to be left to the search.
 pub fn find_stack(picture: Picture) -> Stack? {
@@ -19,7 +75,29 @@ pub fn find_stack(picture: Picture) -> Stack? {
     every colour: Colour { stack.depth() <= stacks.bare_depth(picture, colour) }
   }
 
-  found = grounds(picture).filter_map(ground => with_charges(ground, max_charges, picture))
+  claim every shield: Stack {
+    if is_simple(shield) and shield.paint() == picture {
+      result is some(stack) and stack.depth() <= shield.depth()
+    }
+  }
+
+  candidates = grounds(picture)
+  found = candidates.filter_map(ground => with_charges(ground, max_charges, picture))
+  prove every shield: Stack {
+    if is_simple(shield) and shield.paint() == picture {
+      any stack in found { stack.depth() <= shield.depth() }
+    }
+  } by {
+    a_simple_shield_has_a_ground(shield, picture)
+    prove has_ground(candidates, shield.field, rims_of(shield))
+    if candidates.first_where(ground => is_ground(ground, shield.field, rims_of(shield)))
+        is some(ground) {
+      its_ground_lacks_only_its_charges(shield, picture, ground)
+      prove with_charges(ground, max_charges, picture) is some(stack)
+        and stack.depth() <= shield.depth()
+    }
+  }
+
   shortest = try found.min_by(stack => stack.depth())
   stacks.or_bare(shortest, picture, remains.commonest_colours(picture)[0])
 }
@@ -27,33 +105,90 @@ pub fn find_stack(picture: Picture) -> Stack? {
 // What may lie under the charges: a plain field, or a field and any rim whose edge is in the
 // picture.
 fn grounds(picture: Picture) -> List<Stack> {
+  claim every ground in result { ground.frame == picture.frame }
+  claim has_ground(result, picture.pixel(0, 0), [])
+  claim every rim: Layer {
+    every field: Colour {
+      if has_rim(picture, rim, field) { has_ground(result, field, [rim]) }
+    }
+  }
+
   frame = picture.frame
   var found: List<Stack> = [Stack { frame, field: picture.pixel(0, 0), layers: [], patches: [] }]
 
-  // Every rim covers the bottom corners, and only a bordure covers the top ones.
-  colour = picture.pixel(0, frame.height - 1)
-  diagonal = min(frame.width, frame.height)
-  thickness = run_length(diagonal, i => picture.pixel(i, i) == colour)
-  if thickness == diagonal { return found }
-
+  colour = picture.pixel(0, frame.height - 1)  // Every rim covers the bottom corners.
+  thickness = rim_thickness(picture, colour) else return found
   field = picture.pixel(thickness, thickness)
-  for base in Base.all {
-    for shoulder in frame.height / 4..=(3 * frame.height).ceil_div(4) {
-      outline = Outline { base, shoulder }
-      shape: Shape = if thickness == 0 { :surround(outline) } else { :bordure(outline, thickness) }
-      rim = Layer { shape, colour }
-      if shows_edge(picture, rim, field) {
-        found.push(Stack { frame, field, layers: [rim], patches: [] })
+  shapes = rim_shapes(frame, thickness)
+  for i, shape in shapes {
+    invariant has_ground(found, picture.pixel(0, 0), [])
+    invariant every ground in found { ground.frame == frame }
+    invariant every earlier in shapes[..i] {
+      if has_rim(picture, Layer { shape: earlier, colour }, field) {
+        has_ground(found, field, [Layer { shape: earlier, colour }])
       }
+    }
+
+    rim = Layer { shape, colour }
+    if shows_edge(picture, rim, field) {
+      found.push(Stack { frame, field, layers: [rim], patches: [] })
     }
   }
 
   found
 }
 
+// How far a rim of that colour reaches in from the top corner. A surround doesn't cover it at all.
+fn rim_thickness(picture: Picture, colour: Colour) -> Line? {
+  claim if result is some(thickness) { thickness < min(picture.frame.width, picture.frame.height) }
+  claim every rim: Layer {
+    every field: Colour {
+      if rim.colour == colour and has_rim(picture, rim, field) { result == thickness_of(rim.shape) }
+    }
+  }
+
+  for i in 0..min(picture.frame.width, picture.frame.height) {
+    invariant every rim: Layer {
+      every field: Colour {
+        if rim.colour == colour and has_rim(picture, rim, field) { i <= thickness_of(rim.shape) }
+      }
+    }
+
+    if picture.pixel(i, i) != colour { return i }
+  }
+
+  none
+}
+
+fn rim_shapes(frame: Frame, thickness: Measure) -> List<Shape> {
+  claim every shape: Shape {
+    if is_rim(shape, frame) and thickness_of(shape) == thickness { result.has(shape) }
+  }
+
+  var shapes = List<Shape>()
+  for shoulder in frame.height / 4..(3 * frame.height).ceil_div(4) + 1 {
+    invariant every outline: Outline {
+      if frame.height / 4 <= outline.shoulder < shoulder {
+        shapes.has(rim_shape(outline, thickness))
+      }
+    }
+
+    shapes.extend(Base.all.map(base => rim_shape(Outline { base, shoulder }, thickness)))
+  }
+
+  shapes
+}
+
+// A rim of no thickness is a surround.
+fn rim_shape(outline: Outline, thickness: Measure) -> Shape {
+  if thickness == 0 { :surround(outline) } else { :bordure(outline, thickness) }
+}
+
 // Whether the rim gives way to the field just where it should, down the dexter side. Outlines
 // differ most at the foot, so this starts there.
 fn shows_edge(picture: Picture, rim: Layer, field: Colour) -> Bool {
+  claim result == every y in 0..picture.frame.height { has_edge(picture, rim, field, y) }
+
   for y in reverse 0..picture.frame.height {
     edge = rim.shape.spans(picture.frame, y)[0].end
     if 2 * edge >= picture.frame.width { continue }
@@ -65,20 +200,55 @@ fn shows_edge(picture: Picture, rim: Layer, field: Colour) -> Bool {
 }
 
 // Adds up to `room` charges to the stack, until it paints the picture.
-fn with_charges(take stack: Stack, room: Size, picture: Picture) -> Stack? {
+fn with_charges(stack: Stack, room: Size, picture: Picture) -> Stack? {
   require stack.frame == picture.frame
 
   claim if result is some(found) { found.paint() == picture }
+  claim every charges: List<Layer> {
+    if charges.size <= room and lacks_only(stack, charges, picture) {
+      result is some(found) and found.depth() <= stack.depth() + charges.size
+    }
+  }
 
-  (x, y) = first_difference(stack.paint(), picture) else return stack
+  (x, y) = first_difference(stack, picture) else return stack
   if room == 0 { return none }
-  stack.layers.push(try charge_from(picture, x, y))
-  with_charges(stack, room - 1, picture)
+  charge = charge_from(picture, x, y)
+  prove every charges: List<Layer> {
+    if lacks_only(stack, charges, picture) { charge is some(layer) and charges.has(layer) }
+  } by {
+    prove is_covered(charges, picture.frame, x, y)
+    if charges.first_where(layer => layer.shape.covers(picture.frame, x, y)) is some(layer) {
+      a_charge_starts_at_the_first_difference(stack, charges, picture, layer, x, y)
+    }
+  }
+
+  layer = try charge
+  charged = Stack { ..stack, layers: stack.layers + [layer] }
+  best = with_charges(charged, room - 1, picture)
+  prove every charges: List<Layer> {
+    if charges.size <= room and lacks_only(stack, charges, picture) {
+      best is some(found) and found.depth() <= stack.depth() + charges.size
+    }
+  } by {
+    one_charge_fewer(stack, charges, picture, layer, charged)
+  }
+
+  best
 }
 
-fn first_difference(painted: Picture, picture: Picture) -> (Line, Line)? {
-  require painted.frame == picture.frame
+// The first pixel, in reading order, that the stack gets wrong.
+fn first_difference(stack: Stack, picture: Picture) -> (Line, Line)? {
+  require stack.frame == picture.frame
 
+  claim if result is none { stack.paint() == picture }
+  claim if result is some((x, y)) {
+    x < picture.frame.width
+      and y < picture.frame.height
+      and shown(stack, x, y) != picture.pixel(x, y)
+      and is_right_until(stack, picture, x, y)
+  }
+
+  painted = stack.paint()
   for at, colour in picture.pixels {
     if painted.pixels[at] != colour { return (at % picture.frame.width, at / picture.frame.width) }
   }
@@ -91,17 +261,45 @@ fn first_difference(painted: Picture, picture: Picture) -> (Line, Line)? {
 fn charge_from(picture: Picture, x: Line, top: Line) -> Layer? {
   require x < picture.frame.width, top < picture.frame.height
 
+  claim every charge: Layer {
+    if stands_out(charge, picture) and starts_at(charge, picture.frame, x, top) { result == charge }
+  }
+
   colour = picture.pixel(x, top)
   side = run_length(picture.frame.height - top, i => picture.pixel(x, top + i) == colour)
-  if side < narrowest_charge { return none }
-
   tip = run_length(picture.frame.width - x, i => picture.pixel(x + i, top) == colour)
+  prove every charge: Layer {
+    if stands_out(charge, picture) and starts_at(charge, picture.frame, x, top) {
+      square_of(charge.shape) is some(its)
+        and colour == charge.colour
+        and its.side == side
+        and its.top == top
+        and tip == side - 2 * (x - its.left)
+        and (tip <= 2) == (charge.shape is :lozenge(_))
+    }
+  } by {
+    if square_of(charge.shape) is some(its) {
+      its_runs_give_its_measures(charge, its, picture, x, top)
+      prove colour == charge.colour
+      prove picture.pixel(x, top + its.side) != colour
+      prove side == its.side
+      prove picture.pixel(x + (side - 2 * (x - its.left)), top) != colour
+      prove tip == side - 2 * (x - its.left)
+    }
+  }
+
+  if side < narrowest_charge { return none }
   square = Square { left: try Measure.of(x - (side - tip) / 2), top, side }
   Layer { shape: if tip <= 2 { :lozenge(square) } else { :roundel(square) }, colour }
 }
 
 inline fn run_length(limit: Size, goes_on: fn(Size) -> Bool) -> Size {
+  claim result <= limit and every i in 0..result { goes_on(i) }
+  claim result == limit or not goes_on(result)
+
   for i in 0..limit {
+    invariant every earlier in 0..i { goes_on(earlier) }
+
     if not goes_on(i) { return i }
   }
 

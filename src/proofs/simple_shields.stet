@@ -1,0 +1,488 @@
+part of simple_shields
+
+// Shapes
+
+// How far a charge's top row is from each side of its square.
+spec fn top_margin(shape: Shape, square: Square, frame: Frame) -> Int {
+  require fits(square, frame)
+
+  shape.spans(frame, square.top)[0].start - square.left
+}
+
+proof fn a_charge_stays_in_its_square(shape: Shape, square: Square, frame: Frame) {
+  require square_of(shape) == square, fits(square, frame)
+
+  claim every y in 0..frame.height {
+    every x in 0..frame.width {
+      if shape.covers(frame, x, y) {
+        square.left <= x < square.left + square.side and square.top <= y < square.top + square.side
+      }
+    }
+  }
+}
+
+proof fn its_top_row_is_centred(shape: Shape, square: Square, frame: Frame) {
+  require square_of(shape) == square, fits(square, frame)
+
+  spec margin = top_margin(shape, square, frame)
+  claim 0 <= 2 * margin < square.side
+  claim (square.side - 2 * margin <= 2) == (shape is :lozenge(_))
+  claim every x in 0..frame.width {
+    shape.covers(frame, x, square.top)
+      == (square.left + margin <= x < square.left + square.side - margin)
+  }
+}
+
+proof fn no_row_is_narrower(shape: Shape, square: Square, frame: Frame, x: Line, y: Line) {
+  require square_of(shape) == square, fits(square, frame)
+  require shape.covers(frame, x, square.top), square.top <= y < square.top + square.side
+
+  claim shape.covers(frame, x, y)
+
+  (side, rise) = (square.side, (2 * (y - square.top) + 1 - square.side).abs())
+  prove 0 <= rise < side
+  prove 2 * side - 1 <= (side - rise) * (side + rise)
+  roots_keep_order(2 * side - 1, (side - rise) * (side + rise))
+}
+
+proof fn roots_keep_order(low: Size, high: Size) {
+  require low <= high
+
+  claim low.isqrt() <= high.isqrt()
+}
+
+spec fn thickness_of(rim: Shape) -> Int {
+  if rim is :bordure(_, thickness) { thickness } else { 0 }
+}
+
+proof fn a_rim_covers_the_foot(shape: Shape, frame: Frame) {
+  require is_rim(shape, frame), frame.width >= 24, frame.height >= 24
+
+  claim shape.covers(frame, 0, frame.height - 1)
+
+  if shape is :surround(outline) {
+    (width, depth) = (frame.width, 2 * (frame.height - outline.shoulder))
+    the_last_row_is_narrow(width, depth)
+    prove shape.covers(frame, 0, frame.height - 1) by { cases outline.base }
+  }
+}
+
+// These are the widths that each base leaves open, where `depth` is in half pixels.
+proof fn the_last_row_is_narrow(width: Int, depth: Int) {
+  require 24 <= width <= 256, 8 <= depth <= 512
+
+  claim width * (2 * depth - 1) / (depth * depth) <= width - 2
+  claim (width * width * (2 * depth - 1)).isqrt() / depth <= width - 2
+  claim width / depth <= width - 2
+
+  prove 4 * (2 * depth - 1) <= depth * depth
+  prove 4 * width * (2 * depth - 1) <= width * depth * depth
+
+  quotient_bound(width * (2 * depth - 1), depth * depth, width - 1)
+  root = (width * width * (2 * depth - 1)).isqrt()
+  prove 4 * width * width * (2 * depth - 1) <= width * width * depth * depth
+  prove (2 * root) * (2 * root) <= (width * depth) * (width * depth)
+  prove 2 * root <= width * depth
+  quotient_bound(root, depth, width - 1)
+}
+
+proof fn a_rim_starts_the_diagonal(shape: Shape, frame: Frame) {
+  require is_rim(shape, frame), frame.width >= 24, frame.height >= 24
+
+  spec thickness = thickness_of(shape)
+  claim every i in 0..thickness { shape.covers(frame, i, i) }
+  claim not shape.covers(frame, thickness, thickness)
+}
+
+proof fn a_rim_ends_at_its_edge(shape: Shape, frame: Frame, y: Line) {
+  require is_rim(shape, frame), y < frame.height
+
+  spec edge = shape.spans(frame, y)[0].end
+  claim if 2 * edge < frame.width { not shape.covers(frame, edge, y) }
+  claim if edge > 0 { shape.covers(frame, edge - 1, y) }
+}
+
+// What the picture of a simple shield looks like
+
+spec fn shown(stack: Stack, x: Int, y: Int) -> Colour {
+  opaque
+
+  require 0 <= x < stack.frame.width, 0 <= y < stack.frame.height
+
+  stack.colour_at(y * stack.frame.width + x)
+}
+
+spec fn paints(stack: Stack, picture: Picture) -> Bool {
+  stack.frame == picture.frame and every y in 0..picture.frame.height {
+    every x in 0..picture.frame.width { picture.pixel(x, y) == shown(stack, x, y) }
+  }
+}
+
+proof fn a_stack_paints_its_picture(stack: Stack, picture: Picture) {
+  require stack.paint() == picture
+
+  claim paints(stack, picture)
+}
+
+spec fn is_covered(layers: [Layer], frame: Frame, x: Line, y: Line) -> Bool {
+  any layer in layers { layer.shape.covers(frame, x, y) }
+}
+
+proof fn a_pixel_shows_a_layer_or_the_field(stack: Stack, x: Line, y: Line) {
+  require stack.patches.is_empty(), x < stack.frame.width, y < stack.frame.height
+
+  claim if is_covered(stack.layers, stack.frame, x, y) {
+    any layer in stack.layers {
+      layer.shape.covers(stack.frame, x, y) and shown(stack, x, y) == layer.colour
+    }
+  } else {
+    shown(stack, x, y) == stack.field
+  }
+
+  index_splits(y, x, stack.frame.width)
+}
+
+proof fn a_new_layer_goes_on_top(before: Stack, layer: Layer, after: Stack, x: Line, y: Line) {
+  require after.frame == before.frame, after.field == before.field
+  require after.layers == before.layers + [layer],
+    before.patches.is_empty(),
+    after.patches.is_empty()
+  require x < before.frame.width, y < before.frame.height
+
+  claim shown(after, x, y)
+    == if layer.shape.covers(before.frame, x, y) { layer.colour } else { shown(before, x, y) }
+
+  index_splits(y, x, before.frame.width)
+}
+
+spec fn are_apart(a: Shape, b: Shape, frame: Frame) -> Bool {
+  every y in 0..frame.height {
+    every x in 0..frame.width { not (a.covers(frame, x, y) and b.covers(frame, x, y)) }
+  }
+}
+
+spec fn charges_of(shield: Stack) -> [Layer] {
+  shield.layers.filter(layer => square_of(layer.shape) is not none)
+}
+
+spec fn rims_of(shield: Stack) -> [Layer] {
+  shield.layers.filter(layer => square_of(layer.shape) is none)
+}
+
+proof fn its_layers_are_apart(shield: Stack, a: Layer, b: Layer) {
+  require is_simple(shield), shield.layers.has(a), shield.layers.has(b), a != b
+
+  claim are_apart(a.shape, b.shape, shield.frame)
+
+  if square_of(a.shape) is some(square) {
+    a_charge_stays_in_its_square(a.shape, square, shield.frame)
+  } else if square_of(b.shape) is some(square) {
+    a_charge_stays_in_its_square(b.shape, square, shield.frame)
+  } else {
+    prove rims_of(shield).has(a) and rims_of(shield).has(b)
+  }
+}
+
+// No layer hides any of another.
+spec fn shows_whole(shield: Stack, picture: Picture) -> Bool {
+  frame = picture.frame
+  shield.frame == frame and every y in 0..frame.height {
+    every x in 0..frame.width {
+      (is_covered(shield.layers, frame, x, y) or picture.pixel(x, y) == shield.field)
+        and every layer in shield.layers {
+          if layer.shape.covers(frame, x, y) { picture.pixel(x, y) == layer.colour }
+        }
+    }
+  }
+}
+
+proof fn a_simple_shield_shows_whole(shield: Stack, picture: Picture) {
+  require is_simple(shield), paints(shield, picture)
+
+  claim shows_whole(shield, picture)
+
+  frame = picture.frame
+  prove every a in shield.layers {
+    every b in shield.layers {
+      if a != b { are_apart(a.shape, b.shape, frame) }
+    }
+  } by {
+    its_layers_are_apart(shield, a, b)
+  }
+
+  prove every y in 0..frame.height {
+    every x in 0..frame.width {
+      (is_covered(shield.layers, frame, x, y) or picture.pixel(x, y) == shield.field)
+        and every layer in shield.layers {
+          if layer.shape.covers(frame, x, y) { picture.pixel(x, y) == layer.colour }
+        }
+    }
+  } by {
+    a_pixel_shows_a_layer_or_the_field(shield, x, y)
+  }
+}
+
+// Finding the ground
+
+spec fn has_edge(picture: Picture, rim: Layer, field: Colour, y: Line) -> Bool {
+  require y < picture.frame.height
+
+  edge = rim.shape.spans(picture.frame, y)[0].end
+  2 * edge >= picture.frame.width
+    or (picture.pixel(edge, y) == field and (edge == 0 or picture.pixel(edge - 1, y) == rim.colour))
+}
+
+spec fn has_rim(picture: Picture, rim: Layer, field: Colour) -> Bool {
+  frame = picture.frame
+  thickness = thickness_of(rim.shape)
+  is_rim(rim.shape, frame)
+    and rim.colour != field
+    and picture.pixel(0, frame.height - 1) == rim.colour
+    and picture.pixel(thickness, thickness) == field
+    and (every i in 0..thickness { picture.pixel(i, i) == rim.colour })
+    and every y in 0..frame.height { has_edge(picture, rim, field, y) }
+}
+
+// No charge comes up to the picture's edge, or to the rim.
+proof fn the_field_shows_inside_the_rim(shield: Stack, picture: Picture, x: Line, y: Line) {
+  require is_simple(shield),
+    shows_whole(shield, picture),
+    x < shield.frame.width,
+    y < shield.frame.height
+  require not is_covered(rims_of(shield), shield.frame, x, y)
+  require x == 0 or is_covered(rims_of(shield), shield.frame, x - 1, y)
+
+  claim picture.pixel(x, y) == shield.field
+
+  prove every layer in shield.layers { not layer.shape.covers(shield.frame, x, y) } by {
+    if square_of(layer.shape) is some(square) {
+      a_charge_stays_in_its_square(layer.shape, square, shield.frame)
+    } else {
+      prove rims_of(shield).has(layer)
+    }
+  }
+}
+
+proof fn its_rim_shows(shield: Stack, picture: Picture, rim: Layer) {
+  require is_simple(shield), shows_whole(shield, picture), rims_of(shield) == [rim]
+
+  claim has_rim(picture, rim, shield.field)
+
+  (frame, thickness) = (shield.frame, thickness_of(rim.shape))
+  prove shield.layers.has(rim) and is_rim(rim.shape, frame)
+  a_rim_covers_the_foot(rim.shape, frame)
+  a_rim_starts_the_diagonal(rim.shape, frame)
+  prove thickness == 0 or rim.shape.covers(frame, thickness - 1, thickness)
+  the_field_shows_inside_the_rim(shield, picture, thickness, thickness)
+  prove every y in 0..frame.height { has_edge(picture, rim, shield.field, y) } by {
+    a_rim_ends_at_its_edge(rim.shape, frame, y)
+    edge = rim.shape.spans(frame, y)[0].end
+    if 2 * edge < frame.width { the_field_shows_inside_the_rim(shield, picture, edge, y) }
+  }
+}
+
+spec fn is_ground(stack: Stack, field: Colour, rims: [Layer]) -> Bool {
+  stack.field == field and stack.layers == rims and stack.patches.is_empty()
+}
+
+// Finding the charges
+
+// In its square and for a pixel all round, the charge's colour is just where the charge is.
+spec fn stands_out(charge: Layer, picture: Picture) -> Bool {
+  frame = picture.frame
+  square_of(charge.shape) is some(square) and fits(square, frame) and every y in 0..frame.height {
+    every x in 0..frame.width {
+      if is_near(square, x, y) {
+        (picture.pixel(x, y) == charge.colour) == charge.shape.covers(frame, x, y)
+      }
+    }
+  }
+}
+
+// The stack would paint the picture if it had these charges too.
+spec fn lacks_only(stack: Stack, charges: [Layer], picture: Picture) -> Bool {
+  frame = picture.frame
+  stack.frame == frame
+    and stack.patches.is_empty()
+    and (every charge in charges { stands_out(charge, picture) })
+    and (every charge in charges {
+      every other in charges {
+        charge == other or are_apart(charge.shape, other.shape, frame)
+      }
+    })
+    and every y in 0..frame.height {
+      every x in 0..frame.width {
+        (shown(stack, x, y) != picture.pixel(x, y)) == is_covered(charges, frame, x, y)
+      }
+    }
+}
+
+proof fn its_ground_lacks_only_its_charges(shield: Stack, picture: Picture, ground: Stack) {
+  require is_simple(shield), shows_whole(shield, picture)
+  require ground.frame == shield.frame, is_ground(ground, shield.field, rims_of(shield))
+
+  claim lacks_only(ground, charges_of(shield), picture)
+
+  (frame, charges) = (shield.frame, charges_of(shield))
+  prove every a in shield.layers {
+    every b in shield.layers {
+      if a != b { are_apart(a.shape, b.shape, frame) }
+    }
+  } by {
+    its_layers_are_apart(shield, a, b)
+  }
+
+  prove every layer in shield.layers { charges.has(layer) != ground.layers.has(layer) }
+  prove every charge in charges { stands_out(charge, picture) }
+  prove every y in 0..frame.height {
+    every x in 0..frame.width {
+      (shown(ground, x, y) != picture.pixel(x, y)) == is_covered(charges, frame, x, y)
+    }
+  } by {
+    a_pixel_shows_a_layer_or_the_field(ground, x, y)
+  }
+}
+
+// The pixel is the first of the charge's, in reading order.
+spec fn starts_at(charge: Layer, frame: Frame, x: Line, y: Line) -> Bool {
+  square_of(charge.shape) is some(square)
+    and fits(square, frame)
+    and y == square.top
+    and x == square.left + top_margin(charge.shape, square, frame)
+}
+
+// The pixels before this one, in reading order, are right.
+spec fn is_right_until(stack: Stack, picture: Picture, end_x: Int, end_y: Int) -> Bool {
+  require stack.frame == picture.frame
+
+  every y in 0..picture.frame.height {
+    every x in 0..picture.frame.width {
+      if y < end_y or (y == end_y and x < end_x) { shown(stack, x, y) == picture.pixel(x, y) }
+    }
+  }
+}
+
+proof fn a_charge_starts_at_the_first_difference(
+  stack: Stack,
+  charges: [Layer],
+  picture: Picture,
+  charge: Layer,
+  x: Line,
+  y: Line,
+) {
+  require lacks_only(stack, charges, picture), is_right_until(stack, picture, x, y)
+  require x < picture.frame.width, y < picture.frame.height
+  require charges.has(charge), charge.shape.covers(picture.frame, x, y)
+
+  claim starts_at(charge, picture.frame, x, y)
+
+  frame = picture.frame
+  prove stands_out(charge, picture)
+  if square_of(charge.shape) is some(square) {
+    a_charge_stays_in_its_square(charge.shape, square, frame)
+    its_top_row_is_centred(charge.shape, square, frame)
+    first = square.left + top_margin(charge.shape, square, frame)
+    prove charge.shape.covers(frame, first, square.top)
+    prove is_covered(charges, frame, first, square.top)
+    prove shown(stack, first, square.top) != picture.pixel(first, square.top)
+  }
+}
+
+proof fn its_runs_give_its_measures(
+  charge: Layer,
+  square: Square,
+  picture: Picture,
+  x: Line,
+  top: Line,
+) {
+  require square_of(charge.shape) == square
+  require stands_out(charge, picture), starts_at(charge, picture.frame, x, top)
+
+  spec tip = square.side - 2 * (x - square.left)
+  claim 0 < tip <= square.side and (tip <= 2) == (charge.shape is :lozenge(_))
+  claim every i in 0..=square.side {
+    (picture.pixel(x, top + i) == charge.colour) == (i < square.side)
+  }
+
+  claim every i in 0..=tip { (picture.pixel(x + i, top) == charge.colour) == (i < tip) }
+
+  frame = picture.frame
+  a_charge_stays_in_its_square(charge.shape, square, frame)
+  its_top_row_is_centred(charge.shape, square, frame)
+  prove every y in top..top + square.side { charge.shape.covers(frame, x, y) } by {
+    no_row_is_narrower(charge.shape, square, frame, x, y)
+  }
+
+  prove every i in 0..square.side { picture.pixel(x, top + i) == charge.colour } by {
+    prove charge.shape.covers(frame, x, top + i)
+  }
+
+  prove not charge.shape.covers(frame, x, top + square.side)
+  prove picture.pixel(x, top + square.side) != charge.colour
+}
+
+proof fn one_charge_fewer(
+  before: Stack,
+  charges: [Layer],
+  picture: Picture,
+  charge: Layer,
+  after: Stack,
+) {
+  require lacks_only(before, charges, picture), charges.has(charge)
+  require after.frame == before.frame, is_ground(after, before.field, before.layers + [charge])
+
+  spec rest = charges.filter(other => other != charge)
+  claim lacks_only(after, rest, picture) and rest.size < charges.size
+
+  frame = picture.frame
+  prove stands_out(charge, picture)
+  if square_of(charge.shape) is some(square) {
+    a_charge_stays_in_its_square(charge.shape, square, frame)
+  }
+
+  prove every other in charges { other == charge or rest.has(other) }
+  prove every y in 0..frame.height {
+    every x in 0..frame.width {
+      (shown(after, x, y) != picture.pixel(x, y)) == is_covered(rest, frame, x, y)
+    }
+  } by {
+    a_new_layer_goes_on_top(before, charge, after, x, y)
+  }
+}
+
+proof fn a_simple_shield_has_a_ground(shield: Stack, picture: Picture) {
+  require is_simple(shield), shield.paint() == picture
+
+  spec rims = rims_of(shield)
+  claim shows_whole(shield, picture)
+  claim rims.size <= 1 and charges_of(shield).size <= 3
+  claim rims.size + charges_of(shield).size == shield.layers.size
+  claim if rims.is_empty() {
+    picture.pixel(0, 0) == shield.field
+  } else {
+    has_rim(picture, rims[0], shield.field)
+  }
+
+  a_stack_paints_its_picture(shield, picture)
+  a_simple_shield_shows_whole(shield, picture)
+  if rims.is_empty() {
+    the_field_shows_inside_the_rim(shield, picture, 0, 0)
+  } else {
+    its_rim_shows(shield, picture, rims[0])
+  }
+}
+
+spec fn has_ground(grounds: [Stack], field: Colour, rims: [Layer]) -> Bool {
+  any ground in grounds { is_ground(ground, field, rims) }
+}
+
+// The rule would hold for nothing if `is_simple` asked too much.
+pub proof fn a_lone_charge_is_simple(shield: Stack, charge: Layer, square: Square) {
+  require shield.layers == [charge], shield.patches.is_empty(), charge.colour != shield.field
+  require charge.shape == :roundel(square) or charge.shape == :lozenge(square)
+  require shield.frame.width >= 24, shield.frame.height >= 24, square.side >= 6
+  require square.left >= 1, square.left + square.side + 1 <= shield.frame.width
+  require square.top >= 1, square.top + square.side + 1 <= shield.frame.height
+
+  claim is_simple(shield)
+}
