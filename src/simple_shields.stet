@@ -89,12 +89,9 @@ pub fn find_stack(picture: Picture) -> Stack? {
     }
   } by {
     a_simple_shield_has_a_ground(shield, picture)
-    prove has_ground(candidates, shield.field, rims_of(shield))
     if candidates.first_where(ground => is_ground(ground, shield.field, rims_of(shield)))
         is some(ground) {
       its_ground_lacks_only_its_charges(shield, picture, ground)
-      prove with_charges(ground, max_charges, picture) is some(stack)
-        and stack.depth() <= shield.depth()
     }
   }
 
@@ -121,8 +118,6 @@ fn grounds(picture: Picture) -> List<Stack> {
   field = picture.pixel(thickness, thickness)
   shapes = rim_shapes(frame, thickness)
   for i, shape in shapes {
-    invariant has_ground(found, picture.pixel(0, 0), [])
-    invariant every ground in found { ground.frame == frame }
     invariant every earlier in shapes[..i] {
       if has_rim(picture, Layer { shape: earlier, colour }, field) {
         has_ground(found, field, [Layer { shape: earlier, colour }])
@@ -216,7 +211,6 @@ fn with_charges(stack: Stack, room: Size, picture: Picture) -> Stack? {
   prove every charges: List<Layer> {
     if lacks_only(stack, charges, picture) { charge is some(layer) and charges.has(layer) }
   } by {
-    prove is_covered(charges, picture.frame, x, y)
     if charges.first_where(layer => layer.shape.covers(picture.frame, x, y)) is some(layer) {
       a_charge_starts_at_the_first_difference(stack, charges, picture, layer, x, y)
     }
@@ -280,11 +274,6 @@ fn charge_from(picture: Picture, x: Line, top: Line) -> Layer? {
   } by {
     if square_of(charge.shape) is some(its) {
       its_runs_give_its_measures(charge, its, picture, x, top)
-      prove colour == charge.colour
-      prove picture.pixel(x, top + its.side) != colour
-      prove side == its.side
-      prove picture.pixel(x + (side - 2 * (x - its.left)), top) != colour
-      prove tip == side - 2 * (x - its.left)
     }
   }
 

@@ -40,8 +40,6 @@ proof fn no_row_is_narrower(shape: Shape, square: Square, frame: Frame, x: Line,
   claim shape.covers(frame, x, y)
 
   (side, rise) = (square.side, (2 * (y - square.top) + 1 - square.side).abs())
-  prove 0 <= rise < side
-  prove 2 * side - 1 <= (side - rise) * (side + rise)
   roots_keep_order(2 * side - 1, (side - rise) * (side + rise))
 }
 
@@ -63,7 +61,6 @@ proof fn a_rim_covers_the_foot(shape: Shape, frame: Frame) {
   if shape is :surround(outline) {
     (width, depth) = (frame.width, 2 * (frame.height - outline.shoulder))
     the_last_row_is_narrow(width, depth)
-    prove shape.covers(frame, 0, frame.height - 1) by { cases outline.base }
   }
 }
 
@@ -75,15 +72,9 @@ proof fn the_last_row_is_narrow(width: Int, depth: Int) {
   claim (width * width * (2 * depth - 1)).isqrt() / depth <= width - 2
   claim width / depth <= width - 2
 
-  prove 4 * (2 * depth - 1) <= depth * depth
-  prove 4 * width * (2 * depth - 1) <= width * depth * depth
-
-  quotient_bound(width * (2 * depth - 1), depth * depth, width - 1)
   root = (width * width * (2 * depth - 1)).isqrt()
-  prove 4 * width * width * (2 * depth - 1) <= width * width * depth * depth
   prove (2 * root) * (2 * root) <= (width * depth) * (width * depth)
   prove 2 * root <= width * depth
-  quotient_bound(root, depth, width - 1)
 }
 
 proof fn a_rim_starts_the_diagonal(shape: Shape, frame: Frame) {
@@ -138,8 +129,6 @@ proof fn a_pixel_shows_a_layer_or_the_field(stack: Stack, x: Line, y: Line) {
   } else {
     shown(stack, x, y) == stack.field
   }
-
-  index_splits(y, x, stack.frame.width)
 }
 
 proof fn a_new_layer_goes_on_top(before: Stack, layer: Layer, after: Stack, x: Line, y: Line) {
@@ -151,8 +140,6 @@ proof fn a_new_layer_goes_on_top(before: Stack, layer: Layer, after: Stack, x: L
 
   claim shown(after, x, y)
     == if layer.shape.covers(before.frame, x, y) { layer.colour } else { shown(before, x, y) }
-
-  index_splits(y, x, before.frame.width)
 }
 
 spec fn are_apart(a: Shape, b: Shape, frame: Frame) -> Bool {
@@ -178,8 +165,6 @@ proof fn its_layers_are_apart(shield: Stack, a: Layer, b: Layer) {
     a_charge_stays_in_its_square(a.shape, square, shield.frame)
   } else if square_of(b.shape) is some(square) {
     a_charge_stays_in_its_square(b.shape, square, shield.frame)
-  } else {
-    prove rims_of(shield).has(a) and rims_of(shield).has(b)
   }
 }
 
@@ -257,8 +242,6 @@ proof fn the_field_shows_inside_the_rim(shield: Stack, picture: Picture, x: Line
   prove every layer in shield.layers { not layer.shape.covers(shield.frame, x, y) } by {
     if square_of(layer.shape) is some(square) {
       a_charge_stays_in_its_square(layer.shape, square, shield.frame)
-    } else {
-      prove rims_of(shield).has(layer)
     }
   }
 }
@@ -377,14 +360,11 @@ proof fn a_charge_starts_at_the_first_difference(
   claim starts_at(charge, picture.frame, x, y)
 
   frame = picture.frame
-  prove stands_out(charge, picture)
   if square_of(charge.shape) is some(square) {
     a_charge_stays_in_its_square(charge.shape, square, frame)
     its_top_row_is_centred(charge.shape, square, frame)
     first = square.left + top_margin(charge.shape, square, frame)
     prove charge.shape.covers(frame, first, square.top)
-    prove is_covered(charges, frame, first, square.top)
-    prove shown(stack, first, square.top) != picture.pixel(first, square.top)
   }
 }
 
@@ -407,7 +387,6 @@ proof fn its_runs_give_its_measures(
   claim every i in 0..=tip { (picture.pixel(x + i, top) == charge.colour) == (i < tip) }
 
   frame = picture.frame
-  a_charge_stays_in_its_square(charge.shape, square, frame)
   its_top_row_is_centred(charge.shape, square, frame)
   prove every y in top..top + square.side { charge.shape.covers(frame, x, y) } by {
     no_row_is_narrower(charge.shape, square, frame, x, y)
@@ -418,7 +397,6 @@ proof fn its_runs_give_its_measures(
   }
 
   prove not charge.shape.covers(frame, x, top + square.side)
-  prove picture.pixel(x, top + square.side) != charge.colour
 }
 
 proof fn one_charge_fewer(
@@ -435,12 +413,10 @@ proof fn one_charge_fewer(
   claim lacks_only(after, rest, picture) and rest.size < charges.size
 
   frame = picture.frame
-  prove stands_out(charge, picture)
   if square_of(charge.shape) is some(square) {
     a_charge_stays_in_its_square(charge.shape, square, frame)
   }
 
-  prove every other in charges { other == charge or rest.has(other) }
   prove every y in 0..frame.height {
     every x in 0..frame.width {
       (shown(after, x, y) != picture.pixel(x, y)) == is_covered(rest, frame, x, y)
