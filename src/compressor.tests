@@ -1,6 +1,7 @@
 import random
 import ./colours { Tincture }
 import ./pictures { Frame }
+import ./samples
 import ./shapes { Outline, Shape, Square }
 import ./simple_samples
 import ./stacks { Layer }
@@ -68,5 +69,21 @@ test "a lone roundel is found though it touches the foot, and its colour is the 
     roundel = Shape.roundel(Square { left: (256 - side) / 2, top: 256 - side, side })
     layer = Layer { shape: roundel, colour: 1 }
     expect_no_more_coats(Stack { frame, field: 0, layers: [layer], patches: [] })
+  }
+}
+
+test "pictures of other shapes come back no longer than the search would make them" {
+  set_time_limit(120s)
+  var rng = random.new(each(1..=4))
+  for _ in 0..250 {
+    frame = Frame { width: rng.between(1, 30), height: rng.between(1, 30) }
+    layers = List.filled_by(rng.below(3), _ => Layer {
+      shape: samples.any_shape(edit rng, frame),
+      colour: u32(rng.below(3)),
+    })
+
+    picture = Stack { frame, field: 0, layers, patches: [] }.paint()
+    expect stack_of(picture).paint() == picture
+    expect stack_of(picture).depth() <= search.find_stack(picture, Catalogue(frame)).depth()
   }
 }

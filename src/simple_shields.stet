@@ -81,6 +81,8 @@ pub fn find_stack(picture: Picture) -> Stack? {
     }
   }
 
+  claim never panics except ["deep recursion"]  // It goes a call deeper for each charge.
+
   candidates = grounds(picture)
   found = candidates.filter_map(ground => with_charges(ground, max_charges, picture))
   prove every shield: Stack {
