@@ -144,7 +144,8 @@ fn rim_thickness(picture: Picture, colour: Colour) -> Line? {
     }
   }
 
-  for i in 0..min(picture.frame.width, picture.frame.height) {
+  // This is the catalogue's broadest. One that hid the whole field would seem to fit every outline.
+  for i in 0..min(picture.frame.width, picture.frame.height) / 5 + 1 {
     invariant every rim: Layer {
       every field: Colour {
         if rim.colour == colour and has_rim(picture, rim, field) { i <= thickness_of(rim.shape) }
