@@ -46,7 +46,8 @@ command line or a file that can't be read, and 3 if the output was lost. A close
 quietly, with 141.
 
 An input is up to 4 MiB (4,194,304 bytes), from a file or standard input. A longer one is refused
-without waiting for its end, and nothing is written.
+without waiting for its end, and nothing is written. A forged stack may have more coats than pixels,
+and 4 MiB of them can take a quarter of a minute or more to paint.
 
 ## Pictures
 A picture is up to 256 pixels a side. It's a PPM (P3 or P6, with values up to 255) in any colours,
@@ -93,6 +94,7 @@ that's over 40 pixels a side.
 | To compress | Time | Memory |
 |-|-|-|
 | A shield of 32 by 36 | 5 ms if it's made up, and 8 ms if it's drawn | 3 MB |
+| A simple shield of 256 by 256 | 10 ms | 3 MB |
 | A drawn shield of 256 by 256 | 0.2 s | 6 MB |
 | Two-colour noise at 256 by 256 | 1.2 s | 7 MB |
 | The slowest of 3,000 generated patterns | 3 s | 10 MB |
@@ -125,15 +127,17 @@ Proved, for every input:
 - **The proclamation.** If `proclaim` succeeds, all that it has printed is a greeting, a line for
   each coat in painting order, and a farewell. Each line has its coat's kind, colour and measures,
   in the words of src/wording.stet.
-- **Simple shields.** The compressor gives a simple shield no more coats than it was painted in, at
-  every size (`is_simple`, in src/simple_shields.stet).
-- **Length.** No stack that it finds is longer than a plain field, of any colour, with patches.
+- **Simple shields.** What `compress` writes for a simple shield has no more coats than it was
+  painted in, at every size (`is_simple`, in src/simple_shields.stet). A charge that lies outside an
+  outline is only tested.
+- **Length.** No stack that's measured or searched for is longer than a plain field, of any colour,
+  with patches.
 - **Panics.** There are none in reading a picture, writing letters or PPM, or encoding, decoding or
-  painting a stack.
+  painting a stack. Nor are there in measuring a simple shield, given room for four nested calls.
 
 Where those proofs stop:
 - They run from the bytes that main's `read` returns to those that its `write` is given. Those two
-  one-line functions, and reading the command line, are only tested.
+  short functions, and reading the command line, are only tested.
 - They take which pixels a shape covers from src/shapes.stet, and the tinctures' letters, colours and
   names from the table in src/colours.stet.
 - They say nothing of a run that panics in the search or while reciting, or that runs out of memory.
@@ -147,7 +151,9 @@ Only tested:
 - That the search never panics. It's tried at every width and every height, but not every pair.
 - That its 16-bit counts are right, and that it finds the same stack as the plain one. Both are tried
   up to 256 by 256, on the pictures that push the counts highest.
-- That stacks are short, and are found quickly. NOTES.md lists pictures whose stacks aren't short.
+- That other pictures' stacks are short, and that any stack is found quickly. Rule 5 of NOTES.md
+  names the pictures that may stay long.
+- That an input of over 4 MiB is refused with exit code 1, without waiting for its end.
 - That each shape looks as it should, and what's drawn on a terminal.
 - That the herald's words mean what they should, including numbers and hex codes. A listener
   (src/listener.tests) has to rebuild the stack from them. The flourishes have only examples.

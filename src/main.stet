@@ -9,6 +9,7 @@ import ./formats { Format }
 import ./invent
 import ./pictures { Frame, Picture }
 import ./proclamation
+import ./simple_shields
 import ./stack_file
 import ./stacks { Layer, Patch, Stack }
 import ./tourney { ShieldCount }
@@ -94,6 +95,15 @@ fn compress(path: Path?, out: Path?) fails Failure {
     target == out and any read(source) returned file {
       source == path and any stack: Stack {
         stack_file.holds(saved, stack) and formats.depicts(file, stack.paint())
+      }
+    }
+  }
+
+  // If that's a simple shield, the stack has no more coats than it was painted in.
+  claim before write(_, saved) {
+    stack_file.decode(saved) returns stack and every shield: Stack {
+      if simple_shields.is_simple(shield) and shield.paint() == stack.paint() {
+        stack.depth() <= shield.depth()
       }
     }
   }
