@@ -2,7 +2,7 @@
 // wording.stet, and this shows that those words are enough to paint from.
 import ./colours { Colour, Tincture }
 import ./pictures { Frame }
-import ./shapes { Band, Base, Hand, Outline, Pitch, Shape, Square }
+import ./shapes { Band, Base, Billet, Hand, Outline, Pitch, Shape, Square }
 import ./stacks { Layer, Patch, Stack }
 
 pub fn stack_in(speech: Str) -> Stack {
@@ -88,7 +88,8 @@ table tincture_called(word: Str) -> Tincture? {
 fn shape_in(clause: Str, frame: Frame) -> Shape {
   words = words_in(clause)
   hand: Hand = if words.has("sinister") { :sinister } else { :dexter }
-  [first, second, third, ..] = (numbers_in(clause) + [0, 0, 0]) else panic("it was padded")
+  [first, second, third, fourth, ..] =
+    (numbers_in(clause) + [0, 0, 0, 0]) else panic("it was padded")
   band = Band { thickness: first, start: second }
   square = Square { side: first, left: second, top: third }
   for word in words {
@@ -109,6 +110,7 @@ fn shape_in(clause: Str, frame: Frame) -> Shape {
       "quarters" => :quarters(first, second)
       "bordure" => :bordure(outline_in(words, second, frame), first)
       "cloth" => :surround(outline_in(words, first, frame))
+      "billet" => :billet(Billet { breadth: first, depth: second, left: third, top: fourth })
       else => continue
     }
   }

@@ -132,6 +132,10 @@ test "a listener can repaint a long stack from its proclamation" (frame: Frame, 
     layers.push(Layer { shape, colour: any_colour(edit rng) })
   }
 
+  for shape in samples.bespoke_shapes(edit rng, frame) {
+    layers.push(Layer { shape, colour: any_colour(edit rng) })
+  }
+
   rng.shuffle(edit layers)
   for at in 0..frame.area() by frame.area() / 100 + 1 {
     patches.push(Patch { at: u16(at), colour: any_colour(edit rng) })

@@ -8,6 +8,7 @@ fn new_neighbours(around: Neighbourhood, tried: Neighbourhood?) -> List<Code> {
 }
 
 test "the neighbours are the plain search's, less those that were tried" (shape: Shape, pick: u8) {
+  if shape.is_bespoke() { return }  // Only the catalogue's shapes are nudged.
   stride = Int(pick) % 3 + 1
   first = Neighbourhood(Code.of(shape), stride)
   tried = new_neighbours(first, none)

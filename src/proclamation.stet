@@ -66,6 +66,10 @@ pub fn layer_clause(layer: Layer, frame: Frame) -> Text {
       "an impregnable bordure {colour}, {broad(thickness)}, within {outline_name(outline, frame)}"
     }
     :surround(outline) => "a cloth of honour {colour}, draped about {outline_name(outline, frame)}"
+    :billet(billet) => {
+      size = "{broad(billet.breadth)} and {paces(billet.depth)} deep"
+      "a billet {colour}, long overdue, {size}, {point_name(billet.left, billet.top)}"
+    }
   }
 
   "  Item, {description}."

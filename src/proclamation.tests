@@ -1,5 +1,5 @@
 import ./plain/catalogues { Catalogue }
-import ./shapes { Shape }
+import ./shapes { Billet, Shape }
 
 const shield_frame = Frame { width: 32, height: 36 }
 
@@ -29,6 +29,13 @@ test "each shape is named with its colour and its measures" {
   expect says(:quarters(1, 2), "quarters Vert, got by marriage, parted {point}")
   expect says(:bordure(outline, 2), "bordure Vert, two paces broad, within a heater shield")
   expect says(:surround(outline), "Vert, draped about a heater shield whose shoulder stands twenty")
+}
+
+test "a billet against the frame is hard by it" {
+  expect says(
+    :billet(Billet { left: 0, top: 0, breadth: 1, depth: 2 }),
+    "a billet Vert, long overdue, one pace broad and two paces deep, hard by the dexter edge and hard by the top.",
+  )
 }
 
 test "layers that sound the same look the same" {

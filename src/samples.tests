@@ -3,7 +3,7 @@ import random { Rng }
 import ./colours { Colour, Tincture }
 import ./pictures { Frame, Picture }
 import ./shape_codes { Code, Kind, kind_count }
-import ./shapes { Shape, Square }
+import ./shapes { Billet, Shape, Square }
 import ./stacks { Layer, Stack }
 
 pub type SmallSide = Int where 1 <= it <= 12
@@ -103,4 +103,17 @@ pub fn any_code(edit rng: Rng, kind: Kind, frame: Frame) -> Code {
   }
 
   code
+}
+
+// One of each kind of bespoke shape, which needn't fit the frame.
+pub fn bespoke_shapes(edit rng: Rng, frame: Frame) -> List<Shape> {
+  Frame { width, height } = frame
+  billet = Billet {
+    left: rng.below(width),
+    top: rng.below(height),
+    breadth: rng.between(0, width),
+    depth: rng.between(0, height),
+  }
+
+  [:billet(billet)]
 }

@@ -1,5 +1,6 @@
 // A shape as plain numbers, for code that treats all shapes alike. Saved stacks hold these numbers,
-// so a kind has to keep its own.
+// so a kind has to keep its own. Bespoke shapes aren't in the catalogue, and have theirs in
+// bespoke_codes.stet.
 import ./shapes { Band, Base, Hand, Measure, Outline, Pitch, Shape, Square }
 
 pub const kind_count = 23
@@ -18,6 +19,8 @@ pub fn measure_count(kind: Kind) -> Int {
 }
 
 pub fn Code.of(shape: Shape) -> Code {
+  require not shape.is_bespoke()
+
   claim result.shape() == shape
   claim every i in measure_count(result.kind)..3 { result.measures[i] == 0 }
 
@@ -35,6 +38,7 @@ pub fn Code.of(shape: Shape) -> Code {
     :quarters(left, top) => Code(16, left, top)
     :bordure(outline, thickness) => Code(17 + Int(outline.base), outline.shoulder, thickness)
     :surround(outline) => Code(20 + Int(outline.base), outline.shoulder)
+    :billet(_) => panic("the shape isn't bespoke")
   }
 }
 

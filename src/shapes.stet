@@ -29,6 +29,9 @@ pub data Band { start: Measure, thickness: Measure }
 // The square that a charge fits in, or where the arms of a cross meet.
 pub data Square { left: Measure, top: Measure, side: Measure }
 
+// An upright rectangle.
+pub data Billet { left: Measure, top: Measure, breadth: Measure, depth: Measure }
+
 pub type Shape =
   | fess(Band)        // a band across
   | pale(Band)        // a band down
@@ -43,6 +46,10 @@ pub type Shape =
   | quarters(left: Measure, top: Measure)          // the top right and bottom left of that point
   | bordure(Outline, thickness: Measure)           // a rim inside the outline, and all outside it
   | surround(Outline)                              // all that's outside the outline
+  | billet(Billet)
+
+// Whether only `compress --bespoke` may use the shape.
+pub fn Shape.is_bespoke(self) -> Bool { self is :billet(_) }
 
 // The columns or rows from `start` up to, but not including, `end`.
 pub data Span { start: Int, end: Int }
@@ -71,6 +78,7 @@ pub fn Shape.rows(self, frame: Frame) -> Span {
     :fess(band) => run(band.start, band.thickness)
     :roundel(square) | :lozenge(square) => run(square.top, square.side)
     :canton(_, _, height) => run(0, height)
+    :billet(billet) => run(billet.top, billet.depth)
     else => run(0, frame.height)
   }
 
@@ -114,6 +122,9 @@ fn Shape.uncut_spans(self, frame: Frame, y: Line) -> Spans {
     :quarters(left, top) => [if y < top { run(left, frame.width) } else { run(0, left) }, nothing]
     :bordure(outline, thickness) => outline.outside(thickness, frame, y)
     :surround(outline) => outline.outside(0, frame, y)
+    :billet(Billet { left, top, breadth, depth }) => {
+      [if top <= y < top + depth { run(left, breadth) } else { nothing }, nothing]
+    }
   }
 }
 

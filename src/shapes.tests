@@ -89,6 +89,19 @@ test "the edges of shields" {
     """
 }
 
+test "billets" {
+  shapes: List<Shape> = [
+    :billet(Billet { left: 1, top: 1, breadth: 2, depth: 1 }),
+    :billet(Billet { left: 3, top: 1, breadth: 5, depth: 5 }),
+  ]
+
+  expect sketch(4, 3, shapes) == """
+    .... ....
+    .##. ...#
+    .... ...#
+    """
+}
+
 test "any measures make a shape inside the frame" (shape: Shape, frame: Frame) {
   for y in 0..frame.height {
     expect shape.spans(frame, y).all(span => 0 <= span.start <= span.end <= frame.width)

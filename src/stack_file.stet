@@ -5,7 +5,9 @@
 //   palette  a count, and then for each colour a tincture's row in 4 bits, or else 15 and 24 bits
 //            of RGB. The first is the field's
 //   layers   a count, and 4 bits that give the width of every measure. Then each layer has 5 bits
-//            for its kind of shape, the shape's measures (see shape_codes.stet) and a colour
+//            for its kind of shape, the shape's measures (see shape_codes.stet) and a colour. A
+//            bespoke shape has a count of numbers in place of measures, and then each of them as a
+//            count (see bespoke_codes.stet)
 //   patches  a count. Then each patch has the number of pixels skipped since the last, and a colour
 //
 // A count is the Elias gamma code of one more than it. A colour is a place in the palette, in just
@@ -16,6 +18,7 @@
 // claims that if the input agrees with them, it returns the same value and moves past them, unless
 // the input ends first.
 import cursor
+import ./bespoke_codes { BespokeKind, kind_of, numbers_in }
 import ./bit_streams { Reader, Width, Writer, agree, binary, bits_in, is_padded, unary }
 import ./colours { Colour, Tincture }
 import ./palettes { Palette }
@@ -350,7 +353,7 @@ spec fn each_layer_bits(layers: [Layer], palette: [Colour], width: MeasureBits) 
 spec fn layer_bits(layer: Layer, palette: [Colour], width: MeasureBits) -> [Int] {
   opaque
 
-  code_bits(Code.of(layer.shape), width) + place_bits(layer.colour, palette)
+  shape_bits(layer.shape, width) + place_bits(layer.colour, palette)
 }
 
 spec fn layers_fit(layers: [Layer], palette: [Colour], width: MeasureBits) -> Bool {
@@ -360,14 +363,15 @@ spec fn layers_fit(layers: [Layer], palette: [Colour], width: MeasureBits) -> Bo
 spec fn layer_fits(layer: Layer, palette: [Colour], width: MeasureBits) -> Bool {
   opaque
 
-  palette.has(layer.colour) and code_fits(Code.of(layer.shape), width)
+  palette.has(layer.colour) and shape_fits(layer.shape, width)
 }
 
 fn measure_bits_for(layers: [Layer]) -> MeasureBits {
-  claim every layer in layers { code_fits(Code.of(layer.shape), result) }
+  claim every layer in layers { shape_fits(layer.shape, result) }
 
   var largest: Measure = 0
   for layer in layers {
+    if layer.shape.is_bespoke() { continue }
     for measure in Code.of(layer.shape).measures { largest = max(largest, measure) }
   }
 
@@ -385,7 +389,7 @@ fn write_layers(edit writer: Writer, layers: [Layer], palette: Palette, width: M
   for i, layer in layers {
     invariant writer.written() == start + each_layer_bits(layers[..i], palette.colours, width)
 
-    write_code(edit writer, Code.of(layer.shape), width)
+    write_shape(edit writer, layer.shape, width)
     write_place(edit writer, layer.colour, palette)
   }
 }
@@ -461,15 +465,61 @@ fn read_layer(edit reader: Reader, palette: [Colour], width: MeasureBits) -> Lay
     }
   }
 
-  shape = read_code(edit reader, width).shape()
+  shape = read_shape(edit reader, width)
   Layer { shape, colour: read_place(edit reader, palette) }
 }
 
-spec fn code_bits(code: Code, width: MeasureBits) -> [Int] {
+// ## Shapes
+
+spec fn shape_bits(shape: Shape, width: MeasureBits) -> [Int] {
   opaque
 
-  binary(code.kind, kind_bits)
-    + binary(code.measures[0], width)
+  match kind_of(shape) {
+    some(kind) => binary(kind, kind_bits) + numbers_bits(numbers_in(shape))
+    none => binary(Code.of(shape).kind, kind_bits) + measures_bits(Code.of(shape), width)
+  }
+}
+
+spec fn shape_fits(shape: Shape, width: MeasureBits) -> Bool {
+  shape.is_bespoke() or code_fits(Code.of(shape), width)
+}
+
+fn write_shape(edit writer: Writer, shape: Shape, width: MeasureBits) {
+  proved require shape_fits(shape, width)
+
+  claim writer.written() == old writer.written() + shape_bits(shape, width)
+
+  if kind_of(shape) is some(kind) {
+    writer.put(kind, kind_bits)
+    write_numbers(edit writer, bespoke_codes.numbers_of(shape))
+  } else {
+    code = Code.of(shape)
+    writer.put(code.kind, kind_bits)
+    write_measures(edit writer, code, width)
+  }
+}
+
+fn read_shape(edit reader: Reader, width: MeasureBits) -> Shape {
+  claim every shape: Shape {
+    if shape_fits(shape, width) and agree(old reader.rest(), shape_bits(shape, width)) {
+      if succeeds {
+        result == shape and old reader.rest() == shape_bits(shape, width) + reader.rest()
+      } else {
+        old reader.rest().size < shape_bits(shape, width).size
+      }
+    }
+  }
+
+  number = reader.next(kind_bits)
+  if Kind.of(number) is some(kind) { return read_measures(edit reader, kind, width).shape() }
+  kind = BespokeKind.of(number) else fail Refusal.malformed
+  bespoke_codes.shape_of(kind, read_numbers(edit reader)) else fail Refusal.malformed
+}
+
+spec fn measures_bits(code: Code, width: MeasureBits) -> [Int] {
+  opaque
+
+  binary(code.measures[0], width)
     + binary(code.measures[1], measure_width(code.kind, 1, width))
     + binary(code.measures[2], measure_width(code.kind, 2, width))
 }
@@ -483,33 +533,82 @@ fn measure_width(kind: Kind, i: Int, width: MeasureBits) -> MeasureBits {
   if i < shape_codes.measure_count(kind) { width } else { 0 }
 }
 
-fn write_code(edit writer: Writer, code: Code, width: MeasureBits) {
+fn write_measures(edit writer: Writer, code: Code, width: MeasureBits) {
   proved require code_fits(code, width)
 
-  claim writer.written() == old writer.written() + code_bits(code, width)
+  claim writer.written() == old writer.written() + measures_bits(code, width)
 
-  writer.put(code.kind, kind_bits)
   for i in 0..3 {
     writer.put(code.measures[i], measure_width(code.kind, i, width))
   }
 }
 
-fn read_code(edit reader: Reader, width: MeasureBits) -> Code {
+fn read_measures(edit reader: Reader, kind: Kind, width: MeasureBits) -> Code {
   claim every code: Code {
-    if code_fits(code, width) and agree(old reader.rest(), code_bits(code, width)) {
+    if code.kind == kind
+        and code_fits(code, width)
+        and agree(old reader.rest(), measures_bits(code, width)) {
       if succeeds {
-        result == code and old reader.rest() == code_bits(code, width) + reader.rest()
+        result == code and old reader.rest() == measures_bits(code, width) + reader.rest()
       } else {
-        old reader.rest().size < code_bits(code, width).size
+        old reader.rest().size < measures_bits(code, width).size
       }
     }
   }
 
-  kind = Kind.of(reader.next(kind_bits)) else fail Refusal.malformed
   first = reader.next(width)
   second = reader.next(measure_width(kind, 1, width))
   third = reader.next(measure_width(kind, 2, width))
   Code { kind, measures: [first, second, third] }
+}
+
+spec fn numbers_bits(numbers: [Int]) -> [Int] {
+  opaque
+
+  count_bits(numbers.size) + numbers.flat_map(count_bits)
+}
+
+fn write_numbers(edit writer: Writer, numbers: [Measure]) {
+  claim writer.written() == old writer.written() + numbers_bits(numbers)
+
+  write_count(edit writer, numbers.size)
+  for i, number in numbers {
+    invariant writer.written()
+      == old writer.written() + count_bits(numbers.size) + numbers[..i].flat_map(count_bits)
+
+    write_count(edit writer, number)
+  }
+}
+
+fn read_numbers(edit reader: Reader) -> List<Measure> {
+  claim every numbers: List<Measure> {
+    if numbers.size <= bespoke_codes.max_numbers
+        and agree(old reader.rest(), numbers_bits(numbers)) {
+      if succeeds {
+        result == numbers and old reader.rest() == numbers_bits(numbers) + reader.rest()
+      } else {
+        old reader.rest().size < numbers_bits(numbers).size
+      }
+    }
+  }
+
+  count = read_count(edit reader)
+  if count > bespoke_codes.max_numbers { fail Refusal.malformed }
+  var found = List<Measure>()
+  for i in 0..count {
+    invariant every numbers: List<Measure> {
+      if agree(old reader.rest(), numbers_bits(numbers)) {
+        count == numbers.size
+          and found == numbers[..i]
+          and old reader.rest()
+            == count_bits(count) + numbers[..i].flat_map(count_bits) + reader.rest()
+      }
+    }
+
+    found.push(Measure.of(read_count(edit reader)) else fail Refusal.malformed)
+  }
+
+  found
 }
 
 // ## Patches

@@ -2,7 +2,7 @@ import codec
 import cursor/bits
 import ./invent
 import ./samples { Noise }
-import ./shapes { Band, Outline, Square }
+import ./shapes { Band, Billet, Outline, Square }
 
 // Makes a file with a good seal from zeros and ones. Spaces are only for the reader.
 fn file_of(digits: Str) -> List<u8> {
@@ -30,6 +30,21 @@ test "the format, worked by hand" {
   file = file_of("{four_by_three} {palette}  010 0010 00001 01 10 01  010 01 001 10")
   expect encode(stack) == file
   expect decode(file) == stack
+}
+
+// Checks the bits of a shape that's alone on a field of its own colour.
+fn expect_saved_as(shape: Shape, digits: Str) {
+  gold = Tincture.gold.colour
+  layers: List<Layer> = [Layer { shape, colour: gold }]
+  stack = Stack { frame: Frame { width: 4, height: 3 }, field: gold, layers, patches: [] }
+  file = file_of("{four_by_three} 010 0000  010 0000 {digits}  1")
+  expect encode(stack) == file
+  expect decode(file) == stack
+}
+
+test "a billet's format, worked by hand" {
+  billet = Billet { left: 1, top: 0, breadth: 3, depth: 2 }
+  expect_saved_as(:billet(billet), "10111 00101 010 1 00100 011")
 }
 
 test "decoding undoes encoding" (noise: Noise, field: Colour, layers: List<Layer>) {
@@ -71,7 +86,8 @@ test "nonsense is refused even under a good seal" {
     "1  1 0000  1",                                  // no colours
     "010 1100  1 0000  1",                           // an unknown tincture
     "010 0000  1 1011  1",                           // measures that are too wide
-    "010 0000  010 0000 10111  1",                   // an unknown shape
+    "010 0000  010 0000 11100  1",                   // an unknown shape
+    "010 0000  010 0000 10111 00100 1 1 1  1",       // a billet with three numbers
     "00100 0000 0001 0010  010 0000 00000 11  1",    // a colour that's past the palette
     "010 0000  1 0000  010 01 100",                  // a patch that's past the frame
     "010 0000  0000000000 1 1111111111 0000 00000",  // fewer layers than its count

@@ -102,6 +102,11 @@ pub spec fn of_layer(layer: Layer, frame: Frame) -> [u8] {
     )
     :surround(outline) =>
       "a cloth of honour " + colour + ", draped about " + of_outline(outline, frame)
+    :billet(billet) => phrases(
+      "a billet " + colour + ", long overdue",
+      broad(billet.breadth) + " and " + deep(billet.depth),
+      of_point(billet.left, billet.top),
+    )
   }
 
   "  Item, " + description + "."
