@@ -1,16 +1,20 @@
 // A bespoke shape as a kind and a list of numbers, for saving it. Its kinds follow on from those in
 // shape_codes.stet, and each has to keep its own.
+import ./patterns { Stripes }
 import ./shapes { Billet, Measure, Shape }
 
 pub const max_numbers = 4
 
-pub type BespokeKind = Int where 23 <= it <= 23
+pub type BespokeKind = Int where 23 <= it <= 26
 
 pub fn kind_of(shape: Shape) -> BespokeKind? {
   claim (result is not none) == shape.is_bespoke()
 
   match shape {
     :billet(_) => 23
+    :pattern(:barry(_)) => 24
+    :pattern(:paly(_)) => 25
+    :pattern(:chequy(_, _)) => 26
     else => none
   }
 }
@@ -22,6 +26,8 @@ pub spec fn numbers_in(shape: Shape) -> [Int] {
 
   match shape {
     :billet(billet) => [billet.left, billet.top, billet.breadth, billet.depth]
+    :pattern(:barry(stripes) | :paly(stripes)) => [stripes.breadth, stripes.first]
+    :pattern(:chequy(columns, rows)) => [columns.breadth, columns.first, rows.breadth, rows.first]
     else => []
   }
 }
@@ -31,6 +37,8 @@ pub fn numbers_of(shape: Shape) -> List<Measure> {
 
   match shape {
     :billet(billet) => [billet.left, billet.top, billet.breadth, billet.depth]
+    :pattern(:barry(stripes) | :paly(stripes)) => [stripes.breadth, stripes.first]
+    :pattern(:chequy(columns, rows)) => [columns.breadth, columns.first, rows.breadth, rows.first]
     else => []
   }
 }
@@ -43,6 +51,14 @@ pub fn shape_of(kind: BespokeKind, numbers: [Measure]) -> Shape? {
 
   match (kind, numbers) {
     (23, [left, top, breadth, depth]) => :billet(Billet { left, top, breadth, depth })
+    (24, [depth, top]) => :pattern(:barry(try stripes_of(depth, top)))
+    (25, [breadth, left]) => :pattern(:paly(try stripes_of(breadth, left)))
+    (26, [breadth, left, depth, top]) =>
+      :pattern(:chequy(try stripes_of(breadth, left), try stripes_of(depth, top)))
     else => none
   }
+}
+
+fn stripes_of(breadth: Measure, first: Measure) -> Stripes? {
+  if 1 <= first <= breadth { Stripes { breadth, first } } else { none }
 }

@@ -1,6 +1,7 @@
 // Sets of pixels as rows of bits, which can be read off as runs.
 import masks
 import ./colours { Colour }
+import ./patterns { Pattern }
 import ./pictures { Frame, Picture }
 import ./shapes { Shape, Span }
 
@@ -33,7 +34,8 @@ pub inline fn each_word(shape: Shape, frame: Frame, visit: fn(Size, u64)) {
   for y in rows.start..rows.end {
     [first, second] = shape.spans(frame, y)
     for word in 0..words_across {
-      bits = bits_of(first, 64 * word) | bits_of(second, 64 * word)
+      var bits = bits_of(first, 64 * word) | bits_of(second, 64 * word)
+      if shape is :pattern(pattern) { bits &= pattern_word(pattern, word, y) }
       if bits != 0 { visit(y * words_across + word, bits) }
     }
   }
@@ -42,6 +44,12 @@ pub inline fn each_word(shape: Shape, frame: Frame, visit: fn(Size, u64)) {
 // The part of a span that's in the word whose first column is `left`.
 inline fn bits_of(span: Span, left: Int) -> u64 {
   low_bits[(span.end - left).clamp(0, 64)] & ~low_bits[(span.start - left).clamp(0, 64)]
+}
+
+fn pattern_word(pattern: Pattern, word: Size, y: Size) -> u64 {
+  var bits: u64 = 0
+  for i in 0..64 { bits |= u64(pattern.covers(64 * word + i, y)) << i }
+  bits
 }
 
 const low_bits: List<u64> = List.filled_by(65, count => u64((i128(1) << count) - 1))

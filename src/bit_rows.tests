@@ -1,4 +1,5 @@
 // These compare the bit tricks with plain versions that go a pixel at a time.
+import random
 import ./samples { Blots }
 
 fn Mask.has(self, x: Size, y: Size) -> Bool {
@@ -25,6 +26,14 @@ fn across(part: Part, x: Size, y: Size) -> (Size, Size) {
 test "a shape's mask has just the pixels that it covers" (blots: Blots) {
   (frame, shape) = (blots.frame(), blots.shape())
   Mask.of_shape(shape, frame).expect_just(frame, (x, y) => shape.covers(frame, x, y))
+}
+
+test "so has a bespoke shape's" (blots: Blots) {
+  var rng = random.new(blots.seed)
+  frame = blots.frame()
+  for shape in samples.bespoke_shapes(edit rng, frame) {
+    Mask.of_shape(shape, frame).expect_just(frame, (x, y) => shape.covers(frame, x, y))
+  }
 }
 
 test "a speck has no neighbour of its own colour" (blots: Blots) {

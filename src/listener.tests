@@ -1,6 +1,7 @@
 // Takes down a stack from the herald's words alone. The claims show that the herald keeps to
 // wording.stet, and this shows that those words are enough to paint from.
 import ./colours { Colour, Tincture }
+import ./patterns { Stripes }
 import ./pictures { Frame }
 import ./shapes { Band, Base, Billet, Hand, Outline, Pitch, Shape, Square }
 import ./stacks { Layer, Patch, Stack }
@@ -111,6 +112,14 @@ fn shape_in(clause: Str, frame: Frame) -> Shape {
       "bordure" => :bordure(outline_in(words, second, frame), first)
       "cloth" => :surround(outline_in(words, first, frame))
       "billet" => :billet(Billet { breadth: first, depth: second, left: third, top: fourth })
+      "barry" => :pattern(:barry(Stripes { breadth: first, first: second }))
+      "paly" => :pattern(:paly(Stripes { breadth: first, first: second }))
+      "chequy" => :pattern(
+        :chequy(
+          Stripes { breadth: first, first: third },
+          Stripes { breadth: second, first: fourth },
+        )
+      )
       else => continue
     }
   }

@@ -70,6 +70,15 @@ pub fn layer_clause(layer: Layer, frame: Frame) -> Text {
       size = "{broad(billet.breadth)} and {paces(billet.depth)} deep"
       "a billet {colour}, long overdue, {size}, {point_name(billet.left, billet.top)}"
     }
+    :pattern(:barry(rows)) =>
+      "barry {colour}, in bars {paces(rows.breadth)} deep, first changing {from_top(rows.first)}"
+    :pattern(:paly(columns)) => {
+      "paly {colour}, in pallets {broad(columns.breadth)}, first changing {from_dexter(columns.first)}"
+    }
+    :pattern(:chequy(columns, rows)) => {
+      size = "{broad(columns.breadth)} and {paces(rows.breadth)} deep"
+      "chequy {colour}, in checks {size}, first changing {point_name(columns.first, rows.first)}"
+    }
   }
 
   "  Item, {description}."

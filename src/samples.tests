@@ -1,6 +1,7 @@
 // Pictures for the other tests.
 import random { Rng }
 import ./colours { Colour, Tincture }
+import ./patterns { Stripes }
 import ./pictures { Frame, Picture }
 import ./shape_codes { Code, Kind, kind_count }
 import ./shapes { Billet, Shape, Square }
@@ -115,5 +116,18 @@ pub fn bespoke_shapes(edit rng: Rng, frame: Frame) -> List<Shape> {
     depth: rng.between(0, height),
   }
 
-  [:billet(billet)]
+  (columns, rows) = (any_stripes(edit rng, width), any_stripes(edit rng, height))
+  [
+    :billet(billet),
+    :pattern(:barry(rows)),
+    :pattern(:paly(columns)),
+    :pattern(:chequy(columns, rows)),
+  ]
+}
+
+// Most are narrow, but some are as broad as the frame.
+pub fn any_stripes(edit rng: Rng, length: Int) -> Stripes {
+  limit = [2, 8, length.ceil_div(3), length][rng.below(4)]
+  breadth = rng.between(1, limit)
+  Stripes { breadth, first: if rng.chance(0.3) { breadth } else { rng.between(1, breadth) } }
 }

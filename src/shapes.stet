@@ -2,6 +2,7 @@
 //
 // Measures are in pixels, from the top left. Any measures make a shape, which is cut off at the
 // frame. A saved stack holds only the measures, so a change to this geometry changes old pictures.
+import ./patterns { Pattern }
 import ./pictures { Frame, Line }
 
 pub type Measure = Int where 0 <= it < 1024
@@ -47,19 +48,21 @@ pub type Shape =
   | bordure(Outline, thickness: Measure)           // a rim inside the outline, and all outside it
   | surround(Outline)                              // all that's outside the outline
   | billet(Billet)
+  | pattern(Pattern)
 
 // Whether only `compress --bespoke` may use the shape.
-pub fn Shape.is_bespoke(self) -> Bool { self is :billet(_) }
+pub fn Shape.is_bespoke(self) -> Bool { self is :billet(_) | :pattern(_) }
 
 // The columns or rows from `start` up to, but not including, `end`.
 pub data Span { start: Int, end: Int }
 
-// No shape crosses a row more than twice. The two spans may overlap, and either may be empty.
+// Only a pattern crosses a row more than twice. The two spans may overlap, and either may be empty.
 pub type Spans = [Span; 2]
 
 const nothing = Span { start: 0, end: 0 }
 
 pub fn Shape.covers(self, frame: Frame, x: Line, y: Line) -> Bool {
+  if self is :pattern(pattern) and not pattern.covers(x, y) { return false }
   @spans(frame, y).any(span => span.start <= x < span.end)
 }
 
@@ -85,7 +88,8 @@ pub fn Shape.rows(self, frame: Frame) -> Span {
   Span { start: min(uncut.start, frame.height), end: min(uncut.end, frame.height) }
 }
 
-// The part of row y that the shape covers.
+// The part of row y that the shape covers. A pattern has the whole row, but only covers pieces of
+// it.
 pub fn Shape.spans(self, frame: Frame, y: Line) -> Spans {
   claim every span in result { 0 <= span.start <= span.end <= frame.width }
   claim never panics
@@ -125,6 +129,7 @@ fn Shape.uncut_spans(self, frame: Frame, y: Line) -> Spans {
     :billet(Billet { left, top, breadth, depth }) => {
       [if top <= y < top + depth { run(left, breadth) } else { nothing }, nothing]
     }
+    :pattern(_) => [whole_row, nothing]
   }
 }
 

@@ -1,3 +1,4 @@
+import ./patterns { Stripes }
 import ./shape_codes { Code, Kind }
 
 // Draws the shapes side by side.
@@ -99,6 +100,25 @@ test "billets" {
     .... ....
     .##. ...#
     .... ...#
+    """
+}
+
+test "patterns, whose first and last pieces may be cut short" {
+  (whole, short) = (Stripes { breadth: 2, first: 2 }, Stripes { breadth: 3, first: 1 })
+  thin = Stripes { breadth: 1, first: 1 }
+  shapes: List<Shape> = [
+    :pattern(:barry(whole)),
+    :pattern(:paly(short)),
+    :pattern(:chequy(whole, short)),
+    :pattern(:chequy(thin, thin)),
+  ]
+
+  expect sketch(8, 5, shapes) == """
+    ........ .###...# ..##..## .#.#.#.#
+    ........ .###...# ##..##.. #.#.#.#.
+    ######## .###...# ##..##.. .#.#.#.#
+    ######## .###...# ##..##.. #.#.#.#.
+    ........ .###...# ..##..## .#.#.#.#
     """
 }
 

@@ -1,6 +1,7 @@
 import codec
 import cursor/bits
 import ./invent
+import ./patterns { Stripes }
 import ./samples { Noise }
 import ./shapes { Band, Billet, Outline, Square }
 
@@ -47,6 +48,13 @@ test "a billet's format, worked by hand" {
   expect_saved_as(:billet(billet), "10111 00101 010 1 00100 011")
 }
 
+test "the patterns' formats, worked by hand" {
+  (broad, thin) = (Stripes { breadth: 3, first: 2 }, Stripes { breadth: 1, first: 1 })
+  expect_saved_as(:pattern(:barry(broad)), "11000 011 00100 011")
+  expect_saved_as(:pattern(:paly(broad)), "11001 011 00100 011")
+  expect_saved_as(:pattern(:chequy(broad, thin)), "11010 00101 00100 011 010 010")
+}
+
 test "decoding undoes encoding" (noise: Noise, field: Colour, layers: List<Layer>) {
   stack = stacks.mend(noise.picture(), field, layers)
   expect decode(encode(stack)) == stack
@@ -88,6 +96,8 @@ test "nonsense is refused even under a good seal" {
     "010 0000  1 1011  1",                           // measures that are too wide
     "010 0000  010 0000 11100  1",                   // an unknown shape
     "010 0000  010 0000 10111 00100 1 1 1  1",       // a billet with three numbers
+    "010 0000  010 0000 11000 011 1 1  1",           // bars of no depth
+    "010 0000  010 0000 11001 011 010 011  1",       // a first pallet that's broader than the rest
     "00100 0000 0001 0010  010 0000 00000 11  1",    // a colour that's past the palette
     "010 0000  1 0000  010 01 100",                  // a patch that's past the frame
     "010 0000  0000000000 1 1111111111 0000 00000",  // fewer layers than its count

@@ -1,5 +1,6 @@
 // A stack of paint, and the picture that it makes.
 import ./colours { Colour }
+import ./patterns { Pattern }
 import ./pictures { Frame, Line, Picture }
 import ./shapes { Shape }
 
@@ -102,6 +103,7 @@ fn Layer.paint(self, frame: Frame, edit pixels: [Colour]) {
     colour == if covers(@shape, frame, at) { @colour } else { (old pixels)[at] }
   }
 
+  if @shape is :pattern(pattern) { return paint_pattern(pattern, @colour, frame, edit pixels) }
   rows = @shape.rows(frame)
   for y in rows.start..rows.end {
     invariant every at, colour in pixels {
@@ -118,7 +120,7 @@ fn Layer.paint(self, frame: Frame, edit pixels: [Colour]) {
 }
 
 inline fn Layer.paint_row(self, frame: Frame, y: Line, edit pixels: [Colour]) {
-  require pixels.size == frame.area(), y < frame.height
+  require pixels.size == frame.area(), y < frame.height, @shape is not :pattern(_)
 
   claim every at, colour in pixels {
     colour
@@ -131,6 +133,23 @@ inline fn Layer.paint_row(self, frame: Frame, y: Line, edit pixels: [Colour]) {
 
   row = y * frame.width
   for span in @shape.spans(frame, y) { pixels[row + span.start..row + span.end].fill(@colour) }
+}
+
+fn paint_pattern(pattern: Pattern, colour: Colour, frame: Frame, edit pixels: [Colour]) {
+  require pixels.size == frame.area()
+
+  claim every at, pixel in pixels {
+    pixel
+      == if pattern.covers(at % frame.width, at / frame.width) { colour } else { (old pixels)[at] }
+  }
+
+  odd_columns = List.filled_by(frame.width, x => pattern.is_odd_column(x))
+  for y in 0..frame.height {
+    (row, is_odd_row) = (y * frame.width, pattern.is_odd_row(y))
+    for x, edit pixel in pixels[row..row + frame.width] {
+      pixel = if odd_columns[x] != is_odd_row { colour } else { pixel }
+    }
+  }
 }
 
 spec fn patched(pixels: [Colour], patches: [Patch]) -> [Colour] {

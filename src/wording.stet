@@ -107,6 +107,21 @@ pub spec fn of_layer(layer: Layer, frame: Frame) -> [u8] {
       broad(billet.breadth) + " and " + deep(billet.depth),
       of_point(billet.left, billet.top),
     )
+    :pattern(:barry(rows)) => phrases(
+      "barry " + colour,
+      "in bars " + deep(rows.breadth),
+      "first changing " + from_top(rows.first),
+    )
+    :pattern(:paly(columns)) => phrases(
+      "paly " + colour,
+      "in pallets " + broad(columns.breadth),
+      "first changing " + from_dexter(columns.first),
+    )
+    :pattern(:chequy(columns, rows)) => phrases(
+      "chequy " + colour,
+      "in checks " + broad(columns.breadth) + " and " + deep(rows.breadth),
+      "first changing " + of_point(columns.first, rows.first),
+    )
   }
 
   "  Item, " + description + "."

@@ -16,6 +16,10 @@ pub fn Mask.empty(frame: Frame) -> Mask {
 }
 
 pub fn Mask.of_shape(shape: Shape, frame: Frame) -> Mask {
+  if shape is :pattern(_) {
+    return Mask.of_pixels(frame, (x, y) => shape.covers(frame, x, y))
+  }
+
   var mask = Mask.empty(frame)
   for y in 0..frame.height {
     for span in shape.spans(frame, y) { mask.add_run(y, span.start, span.end) }
