@@ -1,11 +1,15 @@
 // A bespoke shape as a kind and a list of numbers, for saving it. Its kinds follow on from those in
 // shape_codes.stet, and each has to keep its own.
+import ./curves
+import ./cuts { Cut, Reach }
 import ./patterns { Stripes }
+import ./pictures { Line }
 import ./shapes { Billet, Measure, Shape }
 
-pub const max_numbers = 4
+// A cloth has its top, and then a number for each side of each row.
+pub const max_numbers = 1 + 2 * pictures.max_side
 
-pub type BespokeKind = Int where 23 <= it <= 26
+pub type BespokeKind = Int where 23 <= it <= 27
 
 pub fn kind_of(shape: Shape) -> BespokeKind? {
   claim (result is not none) == shape.is_bespoke()
@@ -15,6 +19,7 @@ pub fn kind_of(shape: Shape) -> BespokeKind? {
     :pattern(:barry(_)) => 24
     :pattern(:paly(_)) => 25
     :pattern(:chequy(_, _)) => 26
+    :cloth(_) => 27
     else => none
   }
 }
@@ -28,6 +33,9 @@ pub spec fn numbers_in(shape: Shape) -> [Int] {
     :billet(billet) => [billet.left, billet.top, billet.breadth, billet.depth]
     :pattern(:barry(stripes) | :paly(stripes)) => [stripes.breadth, stripes.first]
     :pattern(:chequy(columns, rows)) => [columns.breadth, columns.first, rows.breadth, rows.first]
+    :cloth(cut) => [cut.top]
+      + curves.swerves_in(cut.reaches.map(reach => reach.dexter))
+      + curves.swerves_in(cut.reaches.map(reach => reach.sinister))
     else => []
   }
 }
@@ -39,6 +47,12 @@ pub fn numbers_of(shape: Shape) -> List<Measure> {
     :billet(billet) => [billet.left, billet.top, billet.breadth, billet.depth]
     :pattern(:barry(stripes) | :paly(stripes)) => [stripes.breadth, stripes.first]
     :pattern(:chequy(columns, rows)) => [columns.breadth, columns.first, rows.breadth, rows.first]
+    :cloth(cut) => {
+      var numbers: List<Measure> = [cut.top]
+      numbers.extend(curves.swerves_of(cut.reaches.map(reach => reach.dexter)))
+      numbers.extend(curves.swerves_of(cut.reaches.map(reach => reach.sinister)))
+      numbers
+    }
     else => []
   }
 }
@@ -55,10 +69,20 @@ pub fn shape_of(kind: BespokeKind, numbers: [Measure]) -> Shape? {
     (25, [breadth, left]) => :pattern(:paly(try stripes_of(breadth, left)))
     (26, [breadth, left, depth, top]) =>
       :pattern(:chequy(try stripes_of(breadth, left), try stripes_of(depth, top)))
+    (27, [top, ..]) => :cloth(try cut_of(top, numbers[1..]))
     else => none
   }
 }
 
 fn stripes_of(breadth: Measure, first: Measure) -> Stripes? {
   if 1 <= first <= breadth { Stripes { breadth, first } } else { none }
+}
+
+fn cut_of(top: Measure, swerves: [Measure]) -> Cut? {
+  rows = swerves.size / 2
+  if swerves.size % 2 == 1 or rows > pictures.max_side { return none }
+  dexter = try curves.reaches_of(swerves[..rows])
+  sinister = try curves.reaches_of(swerves[rows..])
+  reaches = List.filled_by(rows, i => Reach { dexter: dexter[i], sinister: sinister[i] })
+  Cut { top: try Line.of(top), reaches }
 }

@@ -1,6 +1,7 @@
 // Takes down a stack from the herald's words alone. The claims show that the herald keeps to
 // wording.stet, and this shows that those words are enough to paint from.
 import ./colours { Colour, Tincture }
+import ./cuts { Cut, Reach }
 import ./patterns { Stripes }
 import ./pictures { Frame }
 import ./shapes { Band, Base, Billet, Hand, Outline, Pitch, Shape, Square }
@@ -40,7 +41,7 @@ const tens: List<Text> = [
   "twenty", "thirty", "forty", "fifty", "sixty", "seventy", "eighty", "ninety",
 ]
 
-// Each number of paces or coats, in the order that they're said.
+// Each number of paces, rows or coats, in the order that they're said.
 pub fn numbers_in(clause: Str) -> List<Int> {
   var numbers = List<Int>(), thousands = 0, rest = 0
   for word in words_in(clause) {
@@ -50,7 +51,7 @@ pub fn numbers_in(clause: Str) -> List<Int> {
       "hundred" => rest *= 100
       "thousand" => (thousands, rest) = (rest, 0)
       "hard" => numbers.push(0)
-      "pace" | "paces" | "coat" | "coats" => {
+      "pace" | "paces" | "row" | "rows" | "coat" | "coats" => {
         numbers.push(1000 * thousands + rest)
         (thousands, rest) = (0, 0)
       }
@@ -87,6 +88,7 @@ table tincture_called(word: Str) -> Tincture? {
 }
 
 fn shape_in(clause: Str, frame: Frame) -> Shape {
+  if clause.cut(':') is (_, some(rows)) { return :cloth(cut_in(rows, frame)) }
   words = words_in(clause)
   hand: Hand = if words.has("sinister") { :sinister } else { :dexter }
   [first, second, third, fourth, ..] =
@@ -127,6 +129,28 @@ fn shape_in(clause: Str, frame: Frame) -> Shape {
   panic("the clause names no shape")
 }
 
+fn cut_in(rows: Str, frame: Frame) -> Cut {
+  var reaches = List<Reach>()
+  for group in rows.split(',') {
+    (reach, count) = match numbers_in(group) {
+      [count] if group.contains("right across") => (right_across, count)
+      [both, count] if group.contains("a side") =>
+        (Reach { dexter: u8(both), sinister: u8(both) }, count)
+      [dexter, sinister, count] if dexter != sinister =>
+        (Reach { dexter: u8(dexter), sinister: u8(sinister) }, count)
+      else => panic("the rows have no reach")
+    }
+
+    expect count > 0 and reaches.last() != reach
+    reaches.grow_by(count, reach)
+  }
+
+  expect reaches.size == frame.height
+  Cut { top: 0, reaches }
+}
+
+const right_across = Reach { dexter: 255, sinister: 255 }
+
 fn pitch_in(words: [Str]) -> Pitch {
   if words.has("humble") { :shallow } else if words.has("haughty") { :steep } else { :square }
 }
@@ -146,7 +170,8 @@ fn outline_in(words: [Str], shoulder: Int, frame: Frame) -> Outline {
 
 fn banner(frame: Frame) -> Outline { Outline { base: :heater, shoulder: frame.height } }
 
-// All that can be heard of a stack. Outlines whose shoulders are below the frame sound alike.
+// All that can be heard of a stack. Outlines whose shoulders are below the frame sound alike, and
+// so do all the ways for a cloth to go right across.
 pub fn audible(take stack: Stack) -> Stack {
   frame = stack.frame
   for edit layer in stack.layers {
@@ -154,6 +179,10 @@ pub fn audible(take stack: Stack) -> Stack {
       :bordure(outline, thickness) if outline.shoulder >= frame.height =>
         :bordure(banner(frame), thickness)
       :surround(outline) if outline.shoulder >= frame.height => :surround(banner(frame))
+      :cloth(cut) => {
+        reaches = List.filled_by(frame.height, y => cut.reach(frame, y) else right_across)
+        :cloth(Cut { top: 0, reaches })
+      }
       else => layer.shape
     }
   }

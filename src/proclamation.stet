@@ -1,5 +1,6 @@
 // Recites a stack as a herald would, with a clause for each coat of paint. A pace is a pixel.
 import ./colours { Colour, Tincture }
+import ./cuts { Cut, Reach }
 import ./numerals
 import ./pictures { Frame }
 import ./shapes { Band, Base, Hand, Outline, Pitch, Square }
@@ -79,6 +80,8 @@ pub fn layer_clause(layer: Layer, frame: Frame) -> Text {
       size = "{broad(columns.breadth)} and {paces(rows.breadth)} deep"
       "chequy {colour}, in checks {size}, first changing {point_name(columns.first, rows.first)}"
     }
+    :cloth(cut) =>
+      "a cloth of honour {colour}, cut to measure from the top down: {cut_name(cut, frame)}"
   }
 
   "  Item, {description}."
@@ -187,6 +190,33 @@ table base_name(base: Base) -> Str {
   :heater  => "a heater shield"
   :round   => "a round-footed shield"
   :pointed => "a pointed shield"
+}
+
+// Neighbouring rows with the same reach go together.
+fn cut_name(cut: Cut, frame: Frame) -> Text {
+  claim result.bytes == wording.of_rows(cut, frame, frame.height)
+
+  var name = "", start = 0
+  for y in 0..frame.height {
+    invariant name.bytes == wording.of_rows(cut, frame, y)
+    invariant y == frame.height or start == wording.first_like(cut, frame, y)
+
+    reach = cut.reach(frame, y)
+    if y + 1 < frame.height and cut.reach(frame, y + 1) == reach { continue }
+    if start > 0 { name.add(", then ") }
+    name.add("{reach_name(reach)} for {numerals.count(y + 1 - start, "row")}")
+    start = y + 1
+  }
+
+  name
+}
+
+fn reach_name(reach: Reach?) -> Text {
+  claim result.bytes == wording.of_reach(reach)
+
+  Reach { dexter, sinister } = reach else return "right across"
+  if dexter == sinister { return "{paces(dexter)} a side" }
+  "{paces(dexter)} dexter and {paces(sinister)} sinister"
 }
 
 fn place(square: Square) -> Text { point_name(square.left, square.top) }

@@ -38,6 +38,18 @@ test "a billet against the frame is hard by it" {
   )
 }
 
+test "a cloth's rows are recited from the top, in groups" {
+  reaches = [(0, 0), (0, 0), (0, 1), (2, 2), (16, 16)].map(((dexter, sinister)) => Reach {
+    dexter: u8(dexter),
+    sinister: u8(sinister),
+  })
+
+  expect says(
+    :cloth(Cut { top: 1, reaches }),
+    "Vert, cut to measure from the top down: right across for one row, then no paces a side for two rows, then no paces dexter and one pace sinister for one row, then two paces a side for one row, then right across for thirty-one rows.",
+  )
+}
+
 test "layers that sound the same look the same" {
   frame = Frame { width: 10, height: 11 }
   var heard = Map<Text, List<Colour>>()

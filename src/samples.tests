@@ -1,6 +1,7 @@
 // Pictures for the other tests.
 import random { Rng }
 import ./colours { Colour, Tincture }
+import ./cuts { Cut, Reach }
 import ./patterns { Stripes }
 import ./pictures { Frame, Picture }
 import ./shape_codes { Code, Kind, kind_count }
@@ -116,12 +117,20 @@ pub fn bespoke_shapes(edit rng: Rng, frame: Frame) -> List<Shape> {
     depth: rng.between(0, height),
   }
 
+  limit = [1, width / 2, width - 1][rng.below(3)]
+  reaches = List.filled_by(rng.between(0, height), _ => Reach {
+    dexter: u8(rng.between(0, limit)),
+    sinister: u8(rng.between(0, limit)),
+  })
+
+  cut = Cut { top: rng.below(height.ceil_div(4)), reaches }
   (columns, rows) = (any_stripes(edit rng, width), any_stripes(edit rng, height))
   [
     :billet(billet),
     :pattern(:barry(rows)),
     :pattern(:paly(columns)),
     :pattern(:chequy(columns, rows)),
+    :cloth(cut),
   ]
 }
 

@@ -38,7 +38,7 @@ pub fn Code.of(shape: Shape) -> Code {
     :quarters(left, top) => Code(16, left, top)
     :bordure(outline, thickness) => Code(17 + Int(outline.base), outline.shoulder, thickness)
     :surround(outline) => Code(20 + Int(outline.base), outline.shoulder)
-    :billet(_) | :pattern(_) => panic("the shape isn't bespoke")
+    :billet(_) | :pattern(_) | :cloth(_) => panic("the shape isn't bespoke")
   }
 }
 

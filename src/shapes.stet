@@ -2,6 +2,7 @@
 //
 // Measures are in pixels, from the top left. Any measures make a shape, which is cut off at the
 // frame. A saved stack holds only the measures, so a change to this geometry changes old pictures.
+import ./cuts { Cut }
 import ./patterns { Pattern }
 import ./pictures { Frame, Line }
 
@@ -49,9 +50,10 @@ pub type Shape =
   | surround(Outline)                              // all that's outside the outline
   | billet(Billet)
   | pattern(Pattern)
+  | cloth(Cut)
 
 // Whether only `compress --bespoke` may use the shape.
-pub fn Shape.is_bespoke(self) -> Bool { self is :billet(_) | :pattern(_) }
+pub fn Shape.is_bespoke(self) -> Bool { self is :billet(_) | :pattern(_) | :cloth(_) }
 
 // The columns or rows from `start` up to, but not including, `end`.
 pub data Span { start: Int, end: Int }
@@ -130,6 +132,10 @@ fn Shape.uncut_spans(self, frame: Frame, y: Line) -> Spans {
       [if top <= y < top + depth { run(left, breadth) } else { nothing }, nothing]
     }
     :pattern(_) => [whole_row, nothing]
+    :cloth(cut) => {
+      reach = cut.reach(frame, y) else return [whole_row, nothing]
+      [run(0, reach.dexter), run(0, reach.sinister).seen_from(:sinister, frame)]
+    }
   }
 }
 

@@ -1,3 +1,4 @@
+import ./cuts { Reach }
 import ./patterns { Stripes }
 import ./shape_codes { Code, Kind }
 
@@ -119,6 +120,22 @@ test "patterns, whose first and last pieces may be cut short" {
     ######## .###...# ##..##.. .#.#.#.#
     ######## .###...# ##..##.. #.#.#.#.
     ........ .###...# ..##..## .#.#.#.#
+    """
+}
+
+test "a cloth goes right across the rows that have no reach, and those where its sides meet" {
+  reaches = [(0, 0), (2, 1), (3, 4), (0, 4)].map(((dexter, sinister)) => Reach {
+    dexter: u8(dexter),
+    sinister: u8(sinister),
+  })
+
+  expect sketch(5, 6, [:cloth(Cut { top: 1, reaches })]) == """
+    #####
+    .....
+    ##..#
+    #####
+    .####
+    #####
     """
 }
 

@@ -1,9 +1,10 @@
 import codec
 import cursor/bits
+import ./cuts { Cut, Reach }
 import ./invent
 import ./patterns { Stripes }
 import ./samples { Noise }
-import ./shapes { Band, Billet, Outline, Square }
+import ./shapes { Band, Base, Billet, Outline, Square }
 
 // Makes a file with a good seal from zeros and ones. Spaces are only for the reader.
 fn file_of(digits: Str) -> List<u8> {
@@ -55,6 +56,43 @@ test "the patterns' formats, worked by hand" {
   expect_saved_as(:pattern(:chequy(broad, thin)), "11010 00101 00100 011 010 010")
 }
 
+test "a cloth's format, worked by hand" {
+  cut = Cut {
+    top: 1,
+    reaches: [Reach { dexter: 1, sinister: 0 }, Reach { dexter: 0, sinister: 2 }],
+  }
+
+  expect_saved_as(:cloth(cut), "11011 00110 010  010 011  1 00100")
+}
+
+test "the longest and most ragged cloth reads back" {
+  reaches =
+    List.filled_by(256, y => Reach { dexter: u8(y % 2 * 255), sinister: u8(255 - y % 2 * 255) })
+  layers: List<Layer> = [Layer { shape: :cloth(Cut { top: 0, reaches }), colour: 1 }]
+  stack = Stack { frame: Frame { width: 256, height: 256 }, field: 0, layers, patches: [] }
+  expect decode(encode(stack)) == stack
+}
+
+// Each side is that of one of the program's outlines, but with its own shoulder and a margin.
+test "a smooth cut costs at most a byte a row" {
+  set_time_limit(120s)
+  frame = Frame { width: each(24, 33, 100, 256), height: each(24, 36, 101, 256) }
+  (base, margin) = (each(Base.all), each(0, 1, 3))
+  bare = Stack { frame, field: Tincture.gules.colour, layers: [], patches: [] }
+  for shoulder in 0..=3 * frame.height / 4 {
+    side = [shoulder, shoulder + shoulder % 3].map(
+      row => Shape.bordure(Outline { base, shoulder: row }, margin)
+    )
+    reaches = List.filled_by(frame.height - 2 * margin, i => Reach {
+      dexter: u8(side[0].spans(frame, margin + i)[0].end),
+      sinister: u8(side[1].spans(frame, margin + i)[0].end),
+    })
+
+    cloth = Layer { shape: :cloth(Cut { top: margin, reaches }), colour: Tincture.parchment.colour }
+    expect encode(Stack { ..bare, layers: [cloth] }).size - encode(bare).size <= frame.height
+  }
+}
+
 test "decoding undoes encoding" (noise: Noise, field: Colour, layers: List<Layer>) {
   stack = stacks.mend(noise.picture(), field, layers)
   expect decode(encode(stack)) == stack
@@ -98,6 +136,8 @@ test "nonsense is refused even under a good seal" {
     "010 0000  010 0000 10111 00100 1 1 1  1",       // a billet with three numbers
     "010 0000  010 0000 11000 011 1 1  1",           // bars of no depth
     "010 0000  010 0000 11001 011 010 011  1",       // a first pallet that's broader than the rest
+    "010 0000  010 0000 11011 011 1 1  1",           // a cloth with one side
+    "010 0000  010 0000 11011 00100 1 011 1  1",     // a cloth that reaches outward
     "00100 0000 0001 0010  010 0000 00000 11  1",    // a colour that's past the palette
     "010 0000  1 0000  010 01 100",                  // a patch that's past the frame
     "010 0000  0000000000 1 1111111111 0000 00000",  // fewer layers than its count

@@ -1,8 +1,9 @@
 // What the herald has to say, for the claims in proclamation.stet. Each colour, measure and kind of
 // shape is put into words here without that code. Only the flourishes come from there.
 import ./colours { Colour }
+import ./cuts { Cut, Reach }
 import ./numerals { counted }
-import ./pictures { Frame }
+import ./pictures { Frame, Line }
 import ./proclamation { farewell, fess_name, pale_name, roundel_name, virtue }
 import ./shapes { Band, Hand, Outline, Pitch }
 import ./stacks { Layer, Patch, Stack }
@@ -122,6 +123,10 @@ pub spec fn of_layer(layer: Layer, frame: Frame) -> [u8] {
       "in checks " + broad(columns.breadth) + " and " + deep(rows.breadth),
       "first changing " + of_point(columns.first, rows.first),
     )
+    :cloth(cut) => {
+      rows = of_rows(cut, frame, frame.height)
+      "a cloth of honour " + colour + ", cut to measure from the top down: " + rows
+    }
   }
 
   "  Item, " + description + "."
@@ -176,6 +181,40 @@ pub spec fn of_outline(outline: Outline, frame: Frame) -> [u8] {
     :heater => "a heater" + shoulder
     :round => "a round-footed" + shoulder
     :pointed => "a pointed" + shoulder
+  }
+}
+
+// The groups of a cloth's rows that end above row `end`.
+pub spec fn of_rows(cut: Cut, frame: Frame, end: Int) -> [u8] {
+  require 0 <= end <= frame.height
+
+  if end == 0 { return [] }
+  (earlier, reach) = (of_rows(cut, frame, end - 1), cut.reach(frame, end - 1))
+  if end < frame.height and cut.reach(frame, end) == reach { return earlier }
+  start = first_like(cut, frame, end - 1)
+  group = of_reach(reach) + " for " + counted(end - start, "row")
+  if start == 0 { earlier + group } else { earlier + ", then " + group }
+}
+
+// The first row of the group that has row y.
+pub spec fn first_like(cut: Cut, frame: Frame, y: Line) -> Int {
+  claim 0 <= result <= y
+
+  if y > 0 and cut.reach(frame, y - 1) == cut.reach(frame, y) {
+    first_like(cut, frame, y - 1)
+  } else {
+    y
+  }
+}
+
+pub spec fn of_reach(reach: Reach?) -> [u8] {
+  opaque
+
+  match reach {
+    none => "right across"
+    some(both) if both.dexter == both.sinister => paces(both.dexter) + " a side"
+    some(each_side) =>
+      paces(each_side.dexter) + " dexter and " + paces(each_side.sinister) + " sinister"
   }
 }
 
