@@ -178,7 +178,7 @@ fn rim_shapes(frame: Frame, thickness: Measure) -> List<Shape> {
 }
 
 // A rim of no thickness is a surround.
-fn rim_shape(outline: Outline, thickness: Measure) -> Shape {
+pub fn rim_shape(outline: Outline, thickness: Measure) -> Shape {
   if thickness == 0 { :surround(outline) } else { :bordure(outline, thickness) }
 }
 
