@@ -255,7 +255,7 @@ fn first_difference(stack: Stack, picture: Picture) -> (Line, Line)? {
 
 // The charge whose first pixel in reading order would be this one. That pixel's column runs the
 // whole height of the charge, and its row is centred. Only a lozenge starts with a point.
-fn charge_from(picture: Picture, x: Line, top: Line) -> Layer? {
+pub fn charge_from(picture: Picture, x: Line, top: Line) -> Layer? {
   require x < picture.frame.width, top < picture.frame.height
 
   claim every charge: Layer {
@@ -285,7 +285,7 @@ fn charge_from(picture: Picture, x: Line, top: Line) -> Layer? {
   Layer { shape: if tip <= 2 { :lozenge(square) } else { :roundel(square) }, colour }
 }
 
-inline fn run_length(limit: Size, goes_on: fn(Size) -> Bool) -> Size {
+pub inline fn run_length(limit: Size, goes_on: fn(Size) -> Bool) -> Size {
   claim result <= limit and every i in 0..result { goes_on(i) }
   claim result == limit or not goes_on(result)
 

@@ -1,0 +1,57 @@
+// Traces cut cloths in from the sides of a picture, from the top layer down.
+import ./colours { Colour }
+import ./cuts { Cut, Reach }
+import ./pictures { Frame, Line, Picture }
+import ./shapes { Span }
+import ./stacks { Layer }
+
+// What a cloth leaves bare of each row. A row that it covers has a span that ends where it starts.
+pub data Opening { frame: Frame, rows: List<Span> }
+  where rows.size == frame.height, every row in rows { 0 <= row.start <= row.end <= frame.width }
+
+pub fn Opening.whole(frame: Frame) -> Opening {
+  Opening { frame, rows: List.filled(frame.height, Span { start: 0, end: frame.width }) }
+}
+
+pub fn Opening.has(self, x: Int, y: Int) -> Bool {
+  @rows.get(y) is some(row) and row.start <= x < row.end
+}
+
+// What's left if a cloth reaches in as far as this one, and then for as long as it has that colour.
+pub fn Opening.narrowed(self, picture: Picture, colour: Colour) -> Opening {
+  require picture.frame == @frame
+
+  rows = List.filled_by(@frame.height, y => {
+    var Span { start, end } = @rows[y]
+    while start < end and picture.pixel(start, y) == colour { start += 1 }
+    while start < end and picture.pixel(end - 1, y) == colour { end -= 1 }
+    Span { start, end }
+  })
+
+  Opening { frame: @frame, rows }
+}
+
+// Returns none if no cloth may be cut like that.
+pub fn Opening.cut(self) -> Cut? {
+  Frame { width, height } = @frame
+  top = try @rows.find_where(row => row.start < row.end)
+  bottom = try @rows.find_last_where(row => row.start < row.end)
+  if @rows[top..=bottom].any(row => row.start == row.end) { return none }
+  if @has(0, height - 1) or @has(width - 1, height - 1) { return none }
+  if 3 * @rows.sum(row => row.end - row.start) < @frame.area() { return none }
+
+  reaches =
+    @rows[top..=bottom].map(row => Reach { dexter: u8(row.start), sinister: u8(width - row.end) })
+  Cut { top, reaches }
+}
+
+// Up to two cut cloths, in painting order, and what they leave bare.
+pub data Drape { cloths: List<Layer>, opening: Opening }
+
+pub fn Drape.undraped(frame: Frame) -> Drape { Drape { cloths: [], opening: Opening.whole(frame) } }
+
+// Adds a cloth under the others, if one may be cut to that opening.
+pub fn Drape.over(self, opening: Opening, colour: Colour) -> Drape? {
+  cloth = Layer { shape: :cloth(try opening.cut()), colour }
+  Drape { cloths: [cloth] + @cloths, opening }
+}
