@@ -6,6 +6,7 @@ import ./search
 import ./simple_shields
 import ./stack_file
 import ./stacks { Stack }
+import ./tailored_shields
 
 pub data Compressed { stack: Stack, file: List<u8> }
 
@@ -26,4 +27,17 @@ pub fn compress(picture: Picture, catalogue: Catalogue) -> Compressed {
   stack = simple_shields.find_stack(picture) else search.find_stack(picture, catalogue)
   file = stack_file.encode(stack)
   Compressed { stack, file }
+}
+
+// Takes what `compress` made of the picture, and keeps it unless bespoke coats make a shorter
+// stack.
+pub fn with_bespoke_coats(plain: Compressed, picture: Picture) -> Compressed {
+  claim result == plain or result.stack.depth() < plain.stack.depth()
+  claim result == plain or result.stack.paint() == picture
+  claim result == plain or stack_file.holds(result.file, result.stack)
+  claim result == plain or stack_file.decode(result.file) == result.stack
+
+  stack = tailored_shields.find_stack(picture) else return plain
+  if stack.depth() >= plain.stack.depth() { return plain }
+  Compressed { stack, file: stack_file.encode(stack) }
 }

@@ -27,6 +27,7 @@ type Command =
 
 data Saving {
   out: cli.FileOrDash,  // where to save the stack
+  bespoke: Bool,        // also use cut cloths, patterns and billets, if they save coats
 }
 
 data Painting {
@@ -73,7 +74,7 @@ fn report(exit_code: u8, message: Str) -> u8 {
 fn run(command: Command) fails Failure {
   claim if succeeds and command is :proclaim(file) { has_proclaimed(file.path()) }
   claim if succeeds and command is :compress(file, saving) {
-    compress(file.path(), saving.out.path()) returned _
+    compress(file.path(), saving.out.path(), saving.bespoke) returned _
   }
 
   claim if succeeds and command is :paint(file, painting) {
@@ -81,7 +82,7 @@ fn run(command: Command) fails Failure {
   }
 
   match command {
-    :compress(file, saving) => compress(file.path(), saving.out.path())
+    :compress(file, saving) => compress(file.path(), saving.out.path(), saving.bespoke)
     :paint(file, painting) => paint(file.path(), painting)
     :proclaim(file) => proclaim(file.path())
     :invent(seed, painting) => write_picture(invent.shield(seed).paint(), painting)
@@ -89,7 +90,7 @@ fn run(command: Command) fails Failure {
   }
 }
 
-fn compress(path: Path?, out: Path?) fails Failure {
+fn compress(path: Path?, out: Path?, is_bespoke: Bool) fails Failure {
   // What's saved is a stack that paints the picture in the user's file.
   claim before write(target, saved) {
     target == out and any read(source) returned file {
@@ -108,13 +109,25 @@ fn compress(path: Path?, out: Path?) fails Failure {
     }
   }
 
+  // It's the file that's made without bespoke coats, unless they were asked for and it has fewer.
+  claim before write(_, saved) {
+    any compressor.compress(_, _) returned plain {
+      saved == plain.file
+        or (is_bespoke
+          and stack_file.decode(saved) returns stack
+          and stack.depth() < plain.stack.depth())
+    }
+  }
+
   claim before write(target, _) { keep_apart(path, target) returned _ }
   claim if succeeds { write returned _ }
   claim if fails { has_file_trouble() or formats.parse failed }
 
   keep_apart(path, out)
   picture = read_picture(path)
-  write(out, compressor.compress(picture, Catalogue(picture.frame)).file)
+  plain = compressor.compress(picture, Catalogue(picture.frame))
+  if not is_bespoke { return write(out, plain.file) }
+  write(out, compressor.with_bespoke_coats(plain, picture).file)
 }
 
 fn paint(path: Path?, painting: Painting) fails Failure {

@@ -5,6 +5,7 @@ import server/scenarios {
   write_file,
 }
 import ./colours { Colour, Tincture }
+import ./drawings
 import ./listener
 import ./samples
 import ./shape_codes { kind_count }
@@ -118,6 +119,30 @@ test "so is a lozenge" with scenarios {
     Frame { width: 128, height: 144 },
     "a lozenge Or of great price, one hundred and eighteen paces broad, ten paces from the dexter edge and twenty-one paces from the top",
   )
+}
+
+test "a drawn shield is recited in a few bespoke coats" with scenarios {
+  drawing = each(drawings.austria, drawings.chequy, drawings.grey, drawings.aragon)
+  scenarios.run(main, autostart: false, files: [("arms.txt", drawing.picture)], () => {
+    expect run_command("compress --bespoke arms.txt -o arms.coa") == CommandResult {}
+    expect run_command("proclaim arms.coa") == CommandResult { stdout: drawing.speech }
+    expect run_command("paint arms.coa") == CommandResult { stdout: drawing.picture }
+  })
+}
+
+test "there are no bespoke coats unless they're asked for" with scenarios {
+  scenarios.run(main, autostart: false, files: [("arms.txt", drawings.austria.picture)], () => {
+    expect run_command("compress arms.txt -o arms.coa") == CommandResult {}
+    stack = listener.stack_in(run_command("proclaim arms.coa").stdout)
+    expect stack.depth() == 19 and not stack.layers.any(layer => layer.shape.is_bespoke())
+  })
+}
+
+test "if bespoke coats save none, the file is the same" with scenarios {
+  with_arms(() => {
+    expect run_command("compress --bespoke arms.txt -o bespoke.coa") == CommandResult {}
+    expect read_file_bytes("bespoke.coa") == read_file_bytes("arms.coa")
+  })
 }
 
 fn any_colour(edit rng: random.Rng) -> Colour {
