@@ -112,6 +112,10 @@ inline fn Mask.add_equal(edit self, y: Size, these: [Colour], those: [Colour]) {
   }
 }
 
+pub fn Mask.has(self, x: Size, y: Size) -> Bool {
+  (@words[y * @words_across + x / 64] >> (x % 64)) & 1 == 1
+}
+
 pub simd fn Mask.count(self) -> Int { @words.sum(word => word.count_ones()) }
 
 pub fn Mask.keep_shared(edit self, other: Mask) {

@@ -2,10 +2,6 @@
 import random
 import ./samples { Blots }
 
-fn Mask.has(self, x: Size, y: Size) -> Bool {
-  (@words[y * @words_across + x / 64] >> (x % 64)) & 1 == 1
-}
-
 // Checks each pixel of the frame, and that there are none outside it.
 fn Mask.expect_just(self, frame: Frame, is_wanted: fn(Size, Size) -> Bool) {
   var count = 0

@@ -1,4 +1,5 @@
 // The whole way from a picture to a saved stack.
+import ./bespoke_search
 import ./catalogues { Catalogue }
 import ./colours { Colour }
 import ./pictures { Picture }
@@ -31,13 +32,16 @@ pub fn compress(picture: Picture, catalogue: Catalogue) -> Compressed {
 
 // Takes what `compress` made of the picture, and keeps it unless bespoke coats make a shorter
 // stack.
-pub fn with_bespoke_coats(plain: Compressed, picture: Picture) -> Compressed {
+pub fn with_bespoke_coats(plain: Compressed, picture: Picture, catalogue: Catalogue) -> Compressed {
+  require catalogue.frame == picture.frame
+
   claim result == plain or result.stack.depth() < plain.stack.depth()
   claim result == plain or result.stack.paint() == picture
   claim result == plain or stack_file.holds(result.file, result.stack)
   claim result == plain or stack_file.decode(result.file) == result.stack
 
-  stack = tailored_shields.find_stack(picture) else return plain
+  stack = tailored_shields.find_stack(picture)
+    else bespoke_search.find_stack(picture, catalogue, plain.stack)
   if stack.depth() >= plain.stack.depth() { return plain }
   Compressed { stack, file: stack_file.encode(stack) }
 }

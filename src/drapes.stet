@@ -1,7 +1,7 @@
 // Traces cut cloths in from the sides of a picture, from the top layer down.
 import ./colours { Colour }
 import ./cuts { Cut, Reach }
-import ./pictures { Frame, Line, Picture }
+import ./pictures { Frame, Line }
 import ./shapes { Span }
 import ./stacks { Layer }
 
@@ -17,16 +17,32 @@ pub fn Opening.has(self, x: Int, y: Int) -> Bool {
   @rows.get(y) is some(row) and row.start <= x < row.end
 }
 
-// What's left if a cloth reaches in as far as this one, and then for as long as it has that colour.
-pub fn Opening.narrowed(self, picture: Picture, colour: Colour) -> Opening {
-  require picture.frame == @frame
-
+// What's left if a cloth reaches in as far as this one, and then over every pixel that it can.
+pub inline fn Opening.narrowed(self, can_cover: fn(Line, Line) -> Bool) -> Opening {
   rows = List.filled_by(@frame.height, y => {
     var Span { start, end } = @rows[y]
-    while start < end and picture.pixel(start, y) == colour { start += 1 }
-    while start < end and picture.pixel(end - 1, y) == colour { end -= 1 }
+    while start < end and can_cover(start, y) { start += 1 }
+    while start < end and can_cover(end - 1, y) { end -= 1 }
     Span { start, end }
   })
+
+  Opening { frame: @frame, rows }
+}
+
+// A band in the cloth's own colour covers whole rows, but the bare rows have to be consecutive. So
+// each of those is opened like the row above it, though never past the outer cloth.
+pub fn Opening.bridged(self, outer: Opening) -> Opening {
+  require outer.frame == @frame
+
+  top = @rows.find_where(row => row.start < row.end) else return self
+  bottom = @rows.find_last_where(row => row.start < row.end) else return self
+  var rows = copy @rows
+  for y in top + 1..bottom {
+    if rows[y].start < rows[y].end { continue }
+    start = max(rows[y - 1].start, outer.rows[y].start)
+    end = min(rows[y - 1].end, outer.rows[y].end)
+    rows[y] = if start < end { Span { start, end } } else { outer.rows[y] }
+  }
 
   Opening { frame: @frame, rows }
 }

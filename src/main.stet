@@ -125,9 +125,10 @@ fn compress(path: Path?, out: Path?, is_bespoke: Bool) fails Failure {
 
   keep_apart(path, out)
   picture = read_picture(path)
-  plain = compressor.compress(picture, Catalogue(picture.frame))
+  catalogue = Catalogue(picture.frame)
+  plain = compressor.compress(picture, catalogue)
   if not is_bespoke { return write(out, plain.file) }
-  write(out, compressor.with_bespoke_coats(plain, picture).file)
+  write(out, compressor.with_bespoke_coats(plain, picture, catalogue).file)
 }
 
 fn paint(path: Path?, painting: Painting) fails Failure {

@@ -26,7 +26,7 @@ pub fn find_stack(picture: Picture, catalogue: Catalogue) -> Stack {
 
   var remains = Remains(picture)
   commonest = remains.colours[0]
-  layers = peel_layers(edit remains, catalogue).reversed()
+  layers = peel_layers(edit remains, catalogue, Terms {}).reversed()
   field = remains.colours[remains.field()]
   peeled = stacks.mend(picture, field, tidy.without_idle_layers(picture, field, layers))
 
@@ -34,8 +34,10 @@ pub fn find_stack(picture: Picture, catalogue: Catalogue) -> Stack {
   stacks.or_bare(peeled, picture, commonest)
 }
 
+pub data Terms { max_peels: Size? = none }
+
 // Returns the layers from the top down.
-fn peel_layers(edit remains: Remains, catalogue: Catalogue) -> List<Layer> {
+pub fn peel_layers(edit remains: Remains, catalogue: Catalogue, terms: Terms) -> List<Layer> {
   var layers = List<Layer>()
   if remains.is_finished() { return layers }
 
@@ -52,7 +54,7 @@ fn peel_layers(edit remains: Remains, catalogue: Catalogue) -> List<Layer> {
     old_field = scene.field
     loss = remains.peel(choice.code.shape())
     last_peel = Peel { loss, old_field }
-    if remains.is_finished() { return layers }
+    if remains.is_finished() or layers.size == terms.max_peels { return layers }
     counter.catch_up(remains, loss, catalogue)
   }
 

@@ -142,8 +142,23 @@ fn deepened(edit rng: Rng, cut: Cut, frame: Frame) -> Cut {
   Cut { top: cut.top + skipped, reaches: further }
 }
 
-// The ticket's rule for a cut cloth.
-pub fn is_well_cut(cut: Cut, frame: Frame) -> Bool {
+// Any cut cloths are among the last two layers, and the lower covers all that the upper does.
+pub fn expect_well_cut(stack: Stack) {
+  Stack { frame, layers, .. } = stack
+  for i, layer in layers {
+    if layer.shape is :cloth(cut) { expect i >= layers.size - 2 and is_well_cut(cut, frame) }
+  }
+
+  [.., lower, upper] = layers else return
+  if lower.shape is not :cloth(_) or upper.shape is not :cloth(_) { return }
+  for y in 0..frame.height {
+    for x in 0..frame.width {
+      expect lower.shape.covers(frame, x, y) or not upper.shape.covers(frame, x, y)
+    }
+  }
+}
+
+fn is_well_cut(cut: Cut, frame: Frame) -> Bool {
   (cloth, foot) = (Shape.cloth(cut), frame.height - 1)
   bare = List.filled_by(frame.height, y => {
     frame.width - cloth.spans(frame, y).sum(span => span.end - span.start)

@@ -56,10 +56,12 @@ fn readings(picture: Picture) -> List<Stack> {
 fn drapes_of(picture: Picture, colours: [Colour]) -> List<Drape> {
   undraped = Drape.undraped(picture.frame)
   backdrop = picture.pixel(0, picture.frame.height - 1)  // A cloth covers the bottom corners.
-  upper =
-    undraped.over(undraped.opening.narrowed(picture, backdrop), backdrop) else return [undraped]
-  lined = colours.filter_map(colour => upper.over(upper.opening.narrowed(picture, colour), colour))
-  [undraped, upper] + lined
+  upper = with_cloth(undraped, picture, backdrop) else return [undraped]
+  [undraped, upper] + colours.filter_map(colour => with_cloth(upper, picture, colour))
+}
+
+fn with_cloth(drape: Drape, picture: Picture, colour: Colour) -> Drape? {
+  drape.over(drape.opening.narrowed((x, y) => picture.pixel(x, y) == colour), colour)
 }
 
 // The stack that has those cloths and that field, and an ordinary in the figure's colour if the two

@@ -30,12 +30,7 @@ fn expect_measured(shield: Stack) -> Stack {
     )
   }
 
-  for i, layer in found.layers {
-    if layer.shape is :cloth(cut) {
-      expect i >= found.layers.size - 2 and tailored_samples.is_well_cut(cut, found.frame)
-    }
-  }
-
+  tailored_samples.expect_well_cut(found)
   found
 }
 

@@ -1,0 +1,94 @@
+// Searches for a short stack with bespoke coats, for a picture that isn't a tailored shield.
+//
+// Cloths are traced first, and the usual search peels what they leave bare. Nothing says which
+// cloths are best, so a few plans each get a short trial, and the best of them is then carried on.
+import ./bit_rows { Mask }
+import ./catalogues { Catalogue }
+import ./colours { Colour }
+import ./drapes { Drape, Opening }
+import ./pictures { Picture }
+import ./remains { Remains }
+import ./search { Terms }
+import ./stacks { Layer, Stack }
+import ./stand_ins
+import ./tidy
+
+// These keep the busiest pictures to a few seconds.
+const trial_terms = Terms { max_peels: 24 }
+const final_terms = Terms { max_peels: 1000 }
+const max_linings = 3
+
+// `plain` is the picture's stack without bespoke coats.
+pub fn find_stack(picture: Picture, catalogue: Catalogue, plain: Stack) -> Stack {
+  require catalogue.frame == picture.frame
+
+  claim result.paint() == picture
+
+  plans = likely_drapes(picture).map(drape => Plan { drape })
+  trials = plans.map(plan => plan.follow(picture, catalogue, trial_terms))
+  leader =
+    trials.find_min_by(trial => trial.stack.depth()) else panic("there's a plan with no cloths")
+  if trials[leader].is_finished { return stand_ins.with_stand_ins(trials[leader].stack) }
+
+  // If that's cut short too, the plain stack's layers may do the rest.
+  longer = plans[leader].follow(picture, catalogue, final_terms).stack
+  backed = mended(picture, plain.field, plain.layers + longer.layers)
+  stand_ins.with_stand_ins(if backed.depth() < longer.depth() { backed } else { longer })
+}
+
+data Plan { drape: Drape }
+
+data Outcome { stack: Stack, is_finished: Bool }
+
+fn Plan.follow(self, picture: Picture, catalogue: Catalogue, terms: Terms) -> Outcome {
+  require catalogue.frame == picture.frame
+
+  claim result.stack.paint() == picture
+
+  var remains = Remains(picture)
+  if @drape.cloths.first() is some(lowest) { _ = remains.peel(lowest.shape) }
+  peeled = search.peel_layers(edit remains, catalogue, terms)
+  stack = mended(picture, remains.colours[remains.field()], peeled.reversed() + @drape.cloths)
+  Outcome { stack, is_finished: peeled.size != terms.max_peels }
+}
+
+fn mended(picture: Picture, field: Colour, layers: [Layer]) -> Stack {
+  claim result.paint() == picture
+
+  stacks.mend(picture, field, tidy.without_idle_layers(picture, field, layers))
+}
+
+// No cloth, the backdrop alone, and the backdrop with each of the commonest colours just inside it.
+fn likely_drapes(picture: Picture) -> List<Drape> {
+  solid = Mask.without_specks(picture)
+  undraped = Drape.undraped(picture.frame)
+  backdrop = picture.pixel(0, picture.frame.height - 1)
+  upper = with_cloth(undraped, picture, solid, backdrop) else return [undraped]
+  linings = colours_at_edge(picture, upper.opening)
+  lined =
+    linings.first_items(max_linings).filter_map(colour => with_cloth(upper, picture, solid, colour))
+  [undraped, upper] + lined
+}
+
+// A speck that's between two of the cloth's pixels doesn't stop it, as it needs its patch anyway.
+fn with_cloth(drape: Drape, picture: Picture, solid: Mask, colour: Colour) -> Drape? {
+  inner = drape.opening.narrowed((x, y) => {
+    row = picture.row(y)
+    row[x] == colour
+      or (not solid.has(x, y) and [x - 1, x + 1].all(side => (row.get(side) else colour) == colour))
+  })
+
+  drape.over(inner.bridged(drape.opening), colour)
+}
+
+// The commonest comes first.
+fn colours_at_edge(picture: Picture, opening: Opening) -> List<Colour> {
+  var counts = Map<Colour, Int>()
+  for y, row in opening.rows {
+    if row.start == row.end { continue }
+    counts.increment(picture.pixel(row.start, y))
+    counts.increment(picture.pixel(row.end - 1, y))
+  }
+
+  counts.entry_list().sorted_by(entry => -entry.value).map(entry => entry.key)
+}

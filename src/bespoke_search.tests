@@ -1,0 +1,117 @@
+import random { Rng }
+import ./compressor
+import ./cuts { Cut, Reach }
+import ./pictures { Frame }
+import ./plain/stand_ins as plain_stand_ins
+import ./samples { Blots }
+import ./shapes { Band, Outline, Shape, Square }
+import ./tailored_samples
+
+fn stack_of(picture: Picture) -> Stack {
+  catalogue = Catalogue(picture.frame)
+  found = find_stack(picture, catalogue, compressor.compress(picture, catalogue).stack)
+  expect found.paint() == picture
+  found
+}
+
+// The field's colour is 0.
+fn picture_of(frame: Frame, layers: [Layer]) -> Picture {
+  Stack { frame, field: 0, layers, patches: [] }.paint()
+}
+
+// A notched shield with a margin, whose outline is none of the program's.
+fn drawn_cloth(frame: Frame, inset: Int, colour: Colour) -> Layer {
+  Frame { width, height } = frame
+  margin = width / 32 + inset
+  reaches = List.filled_by(height - 2 * margin, i => {
+    closing =
+      max(2 * i - height, 0).pow(3) * (width / 2 - margin - 1) / (height - 4 * margin).pow(3)
+    notch = if height / 8 <= i < height / 5 { width / 10 } else { 0 }
+    Reach { dexter: u8(margin + closing + notch), sinister: u8(margin + closing) }
+  })
+
+  Layer { shape: :cloth(Cut { top: margin, reaches }), colour }
+}
+
+fn ordinaries(frame: Frame) -> List<Shape> {
+  Frame { width, height } = frame
+  [
+    :cross(Square { left: 2 * width / 5, top: height / 3, side: width / 5 }),
+    :bend(:dexter, Band { start: width - width / 8, thickness: width / 4 }),
+    :chevron(:square, Band { start: height / 4, thickness: height / 5 }),
+  ]
+}
+
+const frames: List<Frame> = [Frame { width: 32, height: 36 }, Frame { width: 93, height: 101 }]
+
+test "a cross, a bend or a chevron takes one coat in a drawn outline, with or without a border" {
+  set_time_limit(120s)
+  frame = each(frames)
+  (ordinary, backdrop) =
+    (Layer { shape: each(ordinaries(frame)), colour: 1 }, drawn_cloth(frame, 0, 2))
+  expect stack_of(picture_of(frame, [ordinary, backdrop])).depth() == 3
+  expect stack_of(picture_of(frame, [ordinary, drawn_cloth(frame, 2, 3), backdrop])).depth() == 4
+}
+
+test "so it does in any cut" (seed: u32) {
+  set_time_limit(120s)
+  var rng = random.new(seed)
+  frame = frames[0]
+  var layers: List<Layer> = [Layer { shape: ordinaries(frame)[rng.below(3)], colour: 1 }]
+  for shape in tailored_samples.any_cloths(edit rng, frame, rng.between(1, 2)) {
+    layers.push(Layer { shape, colour: u32(layers.size + 1) })
+  }
+
+  expect stack_of(picture_of(frame, layers)).depth() <= layers.size + 2
+}
+
+test "a fess in the backdrop's colour doesn't part the cloth" {
+  frame = frames[0]
+  fess = Layer { shape: :fess(Band { start: 12, thickness: 9 }), colour: 1 }
+  expect stack_of(picture_of(frame, [fess, drawn_cloth(frame, 0, 1)])).depth() == 3
+}
+
+test "a speck on the backdrop costs one patch" {
+  frame = frames[0]
+  var picture = picture_of(frame, [drawn_cloth(frame, 0, 1)])
+  picture.pixels[33 * frame.width + 3] = 2
+  expect stack_of(picture).depth() == 3
+}
+
+test "a picture with more shapes than a trial peels is searched to its end" {
+  set_time_limit(120s)
+  frame = frames[1]
+  var rng = random.new(1)
+  dots = List.filled_by(120, i => Layer {
+    shape: :roundel(Square { left: 16 + i % 12 * 5, top: 8 + i / 12 * 5, side: 4 }),
+    colour: u32(rng.between(1, 3)),
+  })
+
+  expect stack_of(picture_of(frame, dots + [drawn_cloth(frame, 0, 4)])).depth() <= 122
+}
+
+test "any picture's cloths keep the rules, and no bespoke coat is needless" (seed: u32) {
+  set_time_limit(120s)
+  var rng = random.new(seed)
+  frame = Frame { width: rng.between(1, 14), height: rng.between(1, 14) }
+  var layers = List<Layer>()
+  for _ in 0..rng.below(4) {
+    shape =
+      (samples.bespoke_shapes(edit rng, frame) + [samples.any_shape(edit rng, frame)])[rng.below(6)]
+    layers.push(Layer { shape, colour: u32(rng.below(3)) })
+  }
+
+  found = stack_of(
+    picture_of(
+      frame,
+      layers + [Layer { shape: samples.bespoke_shapes(edit rng, frame)[4], colour: 2 }],
+    )
+  )
+  tailored_samples.expect_well_cut(found)
+  expect plain_stand_ins.missed_stand_in(found) is none
+}
+
+test "blots are repainted exactly" (blots: Blots) {
+  set_time_limit(120s)
+  tailored_samples.expect_well_cut(stack_of(blots.picture()))
+}
