@@ -1,7 +1,8 @@
 // Searches for a short stack with bespoke coats, for a picture that isn't a tailored shield.
 //
 // Cloths are traced first, and the usual search peels what they leave bare. Nothing says which
-// cloths are best, so a few plans each get a short trial, and the best of them is then carried on.
+// cloths are best, and billets can mislead a greedy search. So a few plans each get a short trial,
+// and the best of them is then carried on.
 import ./bit_rows { Mask }
 import ./catalogues { Catalogue }
 import ./colours { Colour }
@@ -14,8 +15,9 @@ import ./stand_ins
 import ./tidy
 
 // These keep the busiest pictures to a few seconds.
-const trial_terms = Terms { max_peels: 24 }
-const final_terms = Terms { max_peels: 1000 }
+const trial_peels = 24
+const final_peels = 1000
+const billet_peels = 100
 const max_linings = 3
 
 // `plain` is the picture's stack without bespoke coats.
@@ -24,32 +26,37 @@ pub fn find_stack(picture: Picture, catalogue: Catalogue, plain: Stack) -> Stack
 
   claim result.paint() == picture
 
-  plans = likely_drapes(picture).map(drape => Plan { drape })
-  trials = plans.map(plan => plan.follow(picture, catalogue, trial_terms))
+  var plans = List<Plan>()
+  for drape in likely_drapes(picture) {
+    for has_billets in [false, true] { plans.push(Plan { drape, has_billets }) }
+  }
+
+  trials = plans.map(plan => plan.follow(picture, catalogue, trial_peels))
   leader =
     trials.find_min_by(trial => trial.stack.depth()) else panic("there's a plan with no cloths")
   if trials[leader].is_finished { return stand_ins.with_stand_ins(trials[leader].stack) }
 
   // If that's cut short too, the plain stack's layers may do the rest.
-  longer = plans[leader].follow(picture, catalogue, final_terms).stack
+  longer = plans[leader].follow(picture, catalogue, final_peels).stack
   backed = mended(picture, plain.field, plain.layers + longer.layers)
   stand_ins.with_stand_ins(if backed.depth() < longer.depth() { backed } else { longer })
 }
 
-data Plan { drape: Drape }
+data Plan { drape: Drape, has_billets: Bool }
 
 data Outcome { stack: Stack, is_finished: Bool }
 
-fn Plan.follow(self, picture: Picture, catalogue: Catalogue, terms: Terms) -> Outcome {
+fn Plan.follow(self, picture: Picture, catalogue: Catalogue, max_peels: Size) -> Outcome {
   require catalogue.frame == picture.frame
 
   claim result.stack.paint() == picture
 
   var remains = Remains(picture)
   if @drape.cloths.first() is some(lowest) { _ = remains.peel(lowest.shape) }
+  terms = Terms { max_peels, billet_peels: if @has_billets { billet_peels } else { 0 } }
   peeled = search.peel_layers(edit remains, catalogue, terms)
   stack = mended(picture, remains.colours[remains.field()], peeled.reversed() + @drape.cloths)
-  Outcome { stack, is_finished: peeled.size != terms.max_peels }
+  Outcome { stack, is_finished: peeled.size < max_peels }
 }
 
 fn mended(picture: Picture, field: Colour, layers: [Layer]) -> Stack {

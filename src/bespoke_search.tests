@@ -4,7 +4,7 @@ import ./cuts { Cut, Reach }
 import ./pictures { Frame }
 import ./plain/stand_ins as plain_stand_ins
 import ./samples { Blots }
-import ./shapes { Band, Outline, Shape, Square }
+import ./shapes { Band, Billet, Outline, Shape, Square }
 import ./tailored_samples
 
 fn stack_of(picture: Picture) -> Stack {
@@ -63,6 +63,20 @@ test "so it does in any cut" (seed: u32) {
   }
 
   expect stack_of(picture_of(frame, layers)).depth() <= layers.size + 2
+}
+
+test "a cross that stops short of the edges is two billets" {
+  set_time_limit(120s)
+  frame = each(frames)
+  Frame { width, height } = frame
+  arms: List<Billet> = [
+    Billet { left: width / 5, top: height / 3, breadth: 3 * width / 5, depth: width / 7 },
+    Billet { left: 3 * width / 7, top: height / 9, breadth: width / 7, depth: 2 * height / 3 },
+  ]
+
+  layers = arms.map(arm => Layer { shape: :billet(arm), colour: 1 })
+  expect stack_of(picture_of(frame, layers)).depth() == 3
+  expect stack_of(picture_of(frame, layers + [drawn_cloth(frame, 0, 2)])).depth() == 4
 }
 
 test "a fess in the backdrop's colour doesn't part the cloth" {

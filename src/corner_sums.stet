@@ -10,7 +10,7 @@ import ./channels { Change, Channel, Counts, Paint }
 import ./outlines { Openings }
 import ./pictures { Frame, Rect }
 import ./shape_codes { Kind }
-import ./shapes { Measure, Outline, Shape, Square }
+import ./shapes { Billet, Measure, Outline, Shape, Square }
 import ./vectors { Lanes, add_to, lane_count, lanes_of, load }
 
 // In a row of a table, the points that are `step` apart lie side by side. So one load serves a
@@ -270,6 +270,11 @@ pub fn CornerSums.count(self, shape: Shape, paint: Paint) -> Counts? {
     :surround(outline) => @count_outside(outline, 0, paint)
     else => none
   }
+}
+
+pub inline fn CornerSums.count_billet(self, billet: Billet, paint: Paint) -> Counts {
+  Billet { left, top, breadth, depth } = billet
+  @tables(paint).rect(@corners(Rect { left, top, right: left + breadth, bottom: top + depth }))
 }
 
 simd fn CornerSums.count_outside(self, outline: Outline, inset: Measure, paint: Paint) -> Counts {

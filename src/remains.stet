@@ -104,6 +104,13 @@ pub fn Remains.field(self) -> Paint {
 // A layer is one coat, so it has to save two patches.
 pub fn Remains.is_worth_a_layer(self, paint: Paint) -> Bool { @amounts[paint] >= 2 }
 
+// The pixels that would be strays in a shape of that paint.
+pub fn Remains.strays_for(self, paint: Paint) -> Mask {
+  var strays = copy @sheets[@sheets.size - 1].mask
+  strays.remove(@sheets[paint].mask)
+  strays
+}
+
 // Whether the field and patches should do the rest.
 pub fn Remains.is_finished(self) -> Bool {
   field = @field()

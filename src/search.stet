@@ -3,7 +3,9 @@
 // Taking the largest shape of one colour works badly, as it carves up the background around each
 // charge. A shape that was really painted shows at its border, where the colour changes. So shapes
 // are weighed mostly by the seams along their borders (see bit_rows.stet).
+import ./billets
 import ./catalogues { Catalogue }
+import ./channels { Paint }
 import ./colours { Colour }
 import ./contests { Bracket }
 import ./fits { Choice }
@@ -12,7 +14,7 @@ import ./pictures { Picture }
 import ./remains { Remains }
 import ./scenes { Peel, Scene }
 import ./shape_codes { Kind, kind_count }
-import ./shapes { Span }
+import ./shapes { Shape, Span }
 import ./shortlists { Shortlists }
 import ./stacks { Layer, Stack }
 import ./tallies { Tallies }
@@ -34,7 +36,10 @@ pub fn find_stack(picture: Picture, catalogue: Catalogue) -> Stack {
   stacks.or_bare(peeled, picture, commonest)
 }
 
-pub data Terms { max_peels: Size? = none }
+pub data Terms {
+  max_peels: Size? = none,
+  billet_peels: Size = 0,  // how many of the first peels may be billets
+}
 
 // Returns the layers from the top down.
 pub fn peel_layers(edit remains: Remains, catalogue: Catalogue, terms: Terms) -> List<Layer> {
@@ -49,16 +54,28 @@ pub fn peel_layers(edit remains: Remains, catalogue: Catalogue, terms: Terms) ->
 
     var best: Choice? = none
     for heat in heats { keep_better(edit best, heat.best) }
-    choice = best else return layers
-    layers.push(Layer { shape: choice.code.shape(), colour: remains.colours[choice.paint] })
+    (shape, paint) = next_peel(best, scene, layers.size < terms.billet_peels) else return layers
+    layers.push(Layer { shape, colour: remains.colours[paint] })
     old_field = scene.field
-    loss = remains.peel(choice.code.shape())
+    loss = remains.peel(shape)
     last_peel = Peel { loss, old_field }
     if remains.is_finished() or layers.size == terms.max_peels { return layers }
     counter.catch_up(remains, loss, catalogue)
   }
 
   panic("each peel takes at least two pixels")
+}
+
+// The catalogue's best shape, unless a billet is allowed and outscores it.
+fn next_peel(best: Choice?, scene: Scene, allows_billet: Bool) -> (Shape, Paint)? {
+  if allows_billet
+      and billets.best_offer(scene) is some(offer)
+      and (best is not some(rival) or offer.fit.outscores(rival.fit)) {
+    return (:billet(offer.billet), offer.paint)
+  }
+
+  choice = try best
+  (choice.code.shape(), choice.paint)
 }
 
 // A part of the catalogue, and the best that it has to offer.
