@@ -1,8 +1,8 @@
 // Searches for a short stack with bespoke coats, for a picture that isn't a tailored shield.
 //
-// Cloths are traced first, and the usual search peels what they leave bare. Nothing says which
-// cloths are best, and billets can mislead a greedy search. So a few plans each get a short trial,
-// and the best of them is then carried on.
+// Cloths are traced first, and the usual search peels what they leave bare. It ends on a plain
+// field or on a pattern. Nothing says which cloths or ending are best, and billets can mislead a
+// greedy search. So a few plans each get a short trial, and the best of them is then carried on.
 import ./bit_rows { Mask }
 import ./catalogues { Catalogue }
 import ./colours { Colour }
@@ -13,6 +13,7 @@ import ./search { Terms }
 import ./stacks { Layer, Stack }
 import ./stand_ins
 import ./tidy
+import ./underlays { Underlay }
 
 // These keep the busiest pictures to a few seconds.
 const trial_peels = 24
@@ -28,7 +29,11 @@ pub fn find_stack(picture: Picture, catalogue: Catalogue, plain: Stack) -> Stack
 
   var plans = List<Plan>()
   for drape in likely_drapes(picture) {
-    for has_billets in [false, true] { plans.push(Plan { drape, has_billets }) }
+    likeliest = underlays.likeliest(picture, drape.opening)
+    for has_billets in [false, true] {
+      plans.push(Plan { drape, underlay: none, has_billets })
+      if likeliest is not none { plans.push(Plan { drape, underlay: likeliest, has_billets }) }
+    }
   }
 
   trials = plans.map(plan => plan.follow(picture, catalogue, trial_peels))
@@ -42,7 +47,7 @@ pub fn find_stack(picture: Picture, catalogue: Catalogue, plain: Stack) -> Stack
   stand_ins.with_stand_ins(if backed.depth() < longer.depth() { backed } else { longer })
 }
 
-data Plan { drape: Drape, has_billets: Bool }
+data Plan { drape: Drape, underlay: Underlay?, has_billets: Bool }
 
 data Outcome { stack: Stack, is_finished: Bool }
 
@@ -51,12 +56,32 @@ fn Plan.follow(self, picture: Picture, catalogue: Catalogue, max_peels: Size) ->
 
   claim result.stack.paint() == picture
 
-  var remains = Remains(picture)
+  var remains = if @underlay is some(underlay) {
+    remains_over(underlay, picture)
+  } else {
+    Remains(picture)
+  }
+
   if @drape.cloths.first() is some(lowest) { _ = remains.peel(lowest.shape) }
   terms = Terms { max_peels, billet_peels: if @has_billets { billet_peels } else { 0 } }
   peeled = search.peel_layers(edit remains, catalogue, terms)
-  stack = mended(picture, remains.colours[remains.field()], peeled.reversed() + @drape.cloths)
+  layers = peeled.reversed() + @drape.cloths
+  stack = match @underlay {
+    some(underlay) => mended(picture, underlay.field, [underlay.layer()] + layers)
+    none => mended(picture, remains.colours[remains.field()], layers)
+  }
+
   Outcome { stack, is_finished: peeled.size < max_peels }
+}
+
+fn remains_over(underlay: Underlay, picture: Picture) -> Remains {
+  used = Set.of(picture.pixels)
+  var unused: Colour = 0
+  while used.has(unused) { unused += 1 }
+
+  var remains = Remains(underlay.flattened(picture, unused))
+  remains.pin_field(unused)
+  remains
 }
 
 fn mended(picture: Picture, field: Colour, layers: [Layer]) -> Stack {
@@ -71,9 +96,8 @@ fn likely_drapes(picture: Picture) -> List<Drape> {
   undraped = Drape.undraped(picture.frame)
   backdrop = picture.pixel(0, picture.frame.height - 1)
   upper = with_cloth(undraped, picture, solid, backdrop) else return [undraped]
-  linings = colours_at_edge(picture, upper.opening)
-  lined =
-    linings.first_items(max_linings).filter_map(colour => with_cloth(upper, picture, solid, colour))
+  linings = underlays.commonest(colours_at_edge(picture, upper.opening), max_linings)
+  lined = linings.filter_map(colour => with_cloth(upper, picture, solid, colour))
   [undraped, upper] + lined
 }
 
@@ -88,8 +112,7 @@ fn with_cloth(drape: Drape, picture: Picture, solid: Mask, colour: Colour) -> Dr
   drape.over(inner.bridged(drape.opening), colour)
 }
 
-// The commonest comes first.
-fn colours_at_edge(picture: Picture, opening: Opening) -> List<Colour> {
+fn colours_at_edge(picture: Picture, opening: Opening) -> Map<Colour, Int> {
   var counts = Map<Colour, Int>()
   for y, row in opening.rows {
     if row.start == row.end { continue }
@@ -97,5 +120,5 @@ fn colours_at_edge(picture: Picture, opening: Opening) -> List<Colour> {
     counts.increment(picture.pixel(row.end - 1, y))
   }
 
-  counts.entry_list().sorted_by(entry => -entry.value).map(entry => entry.key)
+  counts
 }

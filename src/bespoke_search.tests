@@ -1,6 +1,7 @@
 import random { Rng }
 import ./compressor
 import ./cuts { Cut, Reach }
+import ./patterns { Stripes }
 import ./pictures { Frame }
 import ./plain/stand_ins as plain_stand_ins
 import ./samples { Blots }
@@ -42,7 +43,7 @@ fn ordinaries(frame: Frame) -> List<Shape> {
   ]
 }
 
-const frames: List<Frame> = [Frame { width: 32, height: 36 }, Frame { width: 93, height: 101 }]
+const frames: List<Frame> = [Frame { width: 32, height: 36 }, Frame { width: 83, height: 71 }]
 
 test "a cross, a bend or a chevron takes one coat in a drawn outline, with or without a border" {
   set_time_limit(120s)
@@ -77,6 +78,38 @@ test "a cross that stops short of the edges is two billets" {
   layers = arms.map(arm => Layer { shape: :billet(arm), colour: 1 })
   expect stack_of(picture_of(frame, layers)).depth() == 3
   expect stack_of(picture_of(frame, layers + [drawn_cloth(frame, 0, 2)])).depth() == 4
+}
+
+test "a chequy fess is a pattern, a chief and a base, whatever colour they are" {
+  set_time_limit(120s)
+  (frame, check, rows) = (frames[0], each(1, 3, 4), each(2, 3))
+  (top, bottom) = (frame.height / 3, frame.height / 3 + rows * check)
+  (columns, bars) =
+    (Stripes { breadth: check, first: 1 }, Stripes { breadth: check, first: (top - 1) % check + 1 })
+  colour: Colour = each(0, 1, 2)
+  layers: List<Layer> = [
+    Layer { shape: :pattern(:chequy(columns, bars)), colour: 1 },
+    Layer { shape: :fess(Band { start: 0, thickness: top }), colour },
+    Layer { shape: :fess(Band { start: bottom, thickness: frame.height }), colour },
+  ]
+
+  expect stack_of(picture_of(frame, layers)).depth() <= 4
+  expect stack_of(picture_of(frame, layers + [drawn_cloth(frame, 0, 3)])).depth() <= 5
+}
+
+test "a cross, a bend or a chevron takes one coat on a pattern" {
+  set_time_limit(120s)
+  (frame, stripes) = (frames[0], Stripes { breadth: 3, first: 2 })
+  layers: List<Layer> = [
+    Layer {
+      shape: :pattern(each(:barry(stripes), :paly(stripes), :chequy(stripes, stripes))),
+      colour: 1,
+    },
+    Layer { shape: each(ordinaries(frame)), colour: 2 },
+    drawn_cloth(frame, 0, 3),
+  ]
+
+  expect stack_of(picture_of(frame, layers)).depth() == 4
 }
 
 test "a fess in the backdrop's colour doesn't part the cloth" {

@@ -11,6 +11,7 @@ pub type Remains {
   pub readonly colours: List<Colour>,  // each paint's
   pub readonly amounts: List<Int>,     // how many pixels each paint has left
   sheets: List<Sheet>,
+  pinned_field: Paint? = none,
 }
 
 // One part of a channel, and the runs that it lost in the last peel.
@@ -98,7 +99,16 @@ fn count_colours(picture: Picture) -> Map<Colour, u32> {
 
 // The paint that the field would have if the peeling stopped now.
 pub fn Remains.field(self) -> Paint {
+  if @pinned_field is some(paint) { return paint }
   @amounts.find_max_by(amount => amount) else panic("a picture has at least one pixel")
+}
+
+// Makes a colour the field's however little it has, and keeps any layer from having it.
+pub fn Remains.pin_field(edit self, colour: Colour) {
+  paint = @colours.find(colour) else return
+  @pinned_field = paint
+  @sheets[paint].mask = Mask.empty(@frame)
+  @amounts[paint] = 0
 }
 
 // A layer is one coat, so it has to save two patches.
