@@ -16,10 +16,11 @@ import ./tidy
 import ./underlays { Underlay }
 
 // These keep the busiest pictures to a few seconds.
-const trial_peels = 24
-const final_peels = 1000
-const billet_peels = 100
 const max_linings = 3
+const max_billet_trials = 6
+const trial_peels = 16
+const final_peels = 1000
+const billet_peels = 48
 
 // `plain` is the picture's stack without bespoke coats.
 pub fn find_stack(picture: Picture, catalogue: Catalogue, plain: Stack) -> Stack {
@@ -27,29 +28,46 @@ pub fn find_stack(picture: Picture, catalogue: Catalogue, plain: Stack) -> Stack
 
   claim result.paint() == picture
 
+  trial = best_trial(picture, catalogue)
+  goes_on = not trial.is_finished and plain.layers.size < final_peels
+  leader = if goes_on { trial.plan.follow(picture, catalogue, final_peels) } else { trial }
+
+  if leader.is_finished { return stand_ins.with_stand_ins(leader.stack) }
+
+  // The picture is too busy to search twice, so the plain stack's layers may do the rest.
+  backed = mended(picture, plain.field, plain.layers + leader.stack.layers)
+  stand_ins.with_stand_ins(
+    if backed.depth() < leader.stack.depth() { backed } else { leader.stack }
+  )
+}
+
+fn best_trial(picture: Picture, catalogue: Catalogue) -> Outcome {
+  require catalogue.frame == picture.frame
+
+  var trials = plans_for(picture).map(plan => plan.follow(picture, catalogue, trial_peels))
+  trials.sort_by(trial => trial.stack.depth())
+  trials += trials.first_items(max_billet_trials).map(trial => {
+    Plan { ..trial.plan, has_billets: true }.follow(picture, catalogue, trial_peels)
+  })
+
+  trials.min_by(trial => trial.stack.depth()) else panic("there's a plan with no cloths")
+}
+
+data Plan { drape: Drape, underlay: Underlay?, has_billets: Bool = false }
+
+fn plans_for(picture: Picture) -> List<Plan> {
   var plans = List<Plan>()
   for drape in likely_drapes(picture) {
-    likeliest = underlays.likeliest(picture, drape.opening)
-    for has_billets in [false, true] {
-      plans.push(Plan { drape, underlay: none, has_billets })
-      if likeliest is not none { plans.push(Plan { drape, underlay: likeliest, has_billets }) }
+    plans.push(Plan { drape, underlay: none })
+    for underlay in underlays.likeliest(picture, drape.opening) {
+      plans.push(Plan { drape, underlay })
     }
   }
 
-  trials = plans.map(plan => plan.follow(picture, catalogue, trial_peels))
-  leader =
-    trials.find_min_by(trial => trial.stack.depth()) else panic("there's a plan with no cloths")
-  if trials[leader].is_finished { return stand_ins.with_stand_ins(trials[leader].stack) }
-
-  // If that's cut short too, the plain stack's layers may do the rest.
-  longer = plans[leader].follow(picture, catalogue, final_peels).stack
-  backed = mended(picture, plain.field, plain.layers + longer.layers)
-  stand_ins.with_stand_ins(if backed.depth() < longer.depth() { backed } else { longer })
+  plans
 }
 
-data Plan { drape: Drape, underlay: Underlay?, has_billets: Bool }
-
-data Outcome { stack: Stack, is_finished: Bool }
+data Outcome { plan: Plan, stack: Stack, is_finished: Bool }
 
 fn Plan.follow(self, picture: Picture, catalogue: Catalogue, max_peels: Size) -> Outcome {
   require catalogue.frame == picture.frame
@@ -71,7 +89,7 @@ fn Plan.follow(self, picture: Picture, catalogue: Catalogue, max_peels: Size) ->
     none => mended(picture, remains.colours[remains.field()], layers)
   }
 
-  Outcome { stack, is_finished: peeled.size < max_peels }
+  Outcome { plan: self, stack, is_finished: peeled.size < max_peels }
 }
 
 fn remains_over(underlay: Underlay, picture: Picture) -> Remains {

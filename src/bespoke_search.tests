@@ -97,6 +97,17 @@ test "a chequy fess is a pattern, a chief and a base, whatever colour they are" 
   expect stack_of(picture_of(frame, layers + [drawn_cloth(frame, 0, 3)])).depth() <= 5
 }
 
+test "so is one whose first and last checks are cut short" {
+  (columns, rows) = (Stripes { breadth: 4, first: 4 }, Stripes { breadth: 3, first: 3 })
+  layers: List<Layer> = [
+    Layer { shape: :pattern(:chequy(columns, rows)), colour: 1 },
+    Layer { shape: :fess(Band { start: 0, thickness: 10 }), colour: 0 },
+    Layer { shape: :fess(Band { start: 16, thickness: 20 }), colour: 0 },
+  ]
+
+  expect stack_of(picture_of(frames[0], layers)).depth() == 4
+}
+
 test "a cross, a bend or a chevron takes one coat on a pattern" {
   set_time_limit(120s)
   (frame, stripes) = (frames[0], Stripes { breadth: 3, first: 2 })

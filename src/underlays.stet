@@ -16,10 +16,11 @@ const max_guesses = 3
 // A seam between two colours, by the pixel on its right or below it.
 data Change { x: Line, y: Line, is_beside: Bool, is_into_second: Bool }
 
-// The pattern that accounts for the most changes of colour in the opening.
-pub fn likeliest(picture: Picture, opening: Opening) -> Underlay? {
+// The two patterns that account for the most changes of colour in the opening. A fine pattern can
+// account for a coarse one's changes and more, so the best isn't always right.
+pub fn likeliest(picture: Picture, opening: Opening) -> List<Underlay> {
   Frame { width, height } = picture.frame
-  var best: Underlay? = none, most = 0
+  var counts = Map<Underlay, Int>()
   for (first, second), changes in commonest_changes(picture, opening) {
     across = changes.filter(change => change.is_beside).map(change => (change.y, change.x))
     down = changes.filter(change => not change.is_beside).map(change => (change.x, change.y))
@@ -27,15 +28,15 @@ pub fn likeliest(picture: Picture, opening: Opening) -> Underlay? {
     for columns in likely_stripes(across, width) {
       for rows in all_rows {
         pattern = Pattern.chequy(columns, rows)
-        for (field, colour, is_second_painted) in [(first, second, true), (second, first, false)] {
-          count = changes.count(change => change.suits(pattern, is_second_painted))
-          if count > most { (best, most) = (Underlay { field, pattern, colour }, count) }
+        for (field, colour) in [(first, second), (second, first)] {
+          count = changes.count(change => change.suits(pattern, colour == second))
+          if count > 0 { counts[Underlay { field, pattern, colour }] = count }
         }
       }
     }
   }
 
-  best
+  commonest(counts, 2)
 }
 
 fn Change.suits(self, pattern: Pattern, is_second_painted: Bool) -> Bool {
