@@ -53,81 +53,61 @@ fn best_trial(picture: Picture, catalogue: Catalogue) -> Outcome {
   trials.min_by(trial => trial.stack.depth()) else panic("there's a plan with no cloths")
 }
 
-data Plan { drape: Drape, underlay: Underlay?, has_billets: Bool = false }
+data Plan { drape: Drape, ground: Ground, has_billets: Bool = false }
 
+// What a plan expects to find under the layers that it peels.
+type Ground =
+  | plain
+  | patterned(Underlay)
+  | cloth_coloured(Tracing)  // a field that can't be told from one more cloth
+
+// A cloth that goes in as far as its colour does.
+data Tracing { colour: Colour, opening: Opening }
+
+// No cloth, the backdrop alone, and the backdrop with each of the commonest colours just inside it.
 fn plans_for(picture: Picture) -> List<Plan> {
-  var plans = List<Plan>()
-  for drape in likely_drapes(picture) {
-    plans.push(Plan { drape, underlay: none })
-    for underlay in underlays.likeliest(picture, drape.opening) {
-      plans.push(Plan { drape, underlay })
-    }
+  undraped = Drape.undraped(picture.frame)
+  backdrop = picture.pixel(0, picture.frame.height - 1)
+  var plans = plans_under(undraped, picture)
+  upper = add_cloth_plans(edit plans, undraped, backdrop, picture) else return plans
+  for colour in underlays.commonest(colours_at_edge(picture, upper.opening), max_linings) {
+    _ = add_cloth_plans(edit plans, upper, colour, picture)
   }
 
   plans
 }
 
-data Outcome { plan: Plan, stack: Stack, is_finished: Bool }
+fn plans_under(drape: Drape, picture: Picture) -> List<Plan> {
+  patterned =
+    underlays.likeliest(picture, drape.opening).map(underlay => Ground.patterned(underlay))
+  ([Ground.plain] + patterned).map(ground => Plan { drape, ground })
+}
 
-fn Plan.follow(self, picture: Picture, catalogue: Catalogue, max_peels: Size) -> Outcome {
-  require catalogue.frame == picture.frame
-
-  claim result.stack.paint() == picture
-
-  var remains = if @underlay is some(underlay) {
-    remains_over(underlay, picture)
-  } else {
-    Remains(picture)
+// Returns the drape with a cloth of that colour under it, if the cloth can be cut as it's traced.
+fn add_cloth_plans(
+  edit plans: List<Plan>,
+  drape: Drape,
+  colour: Colour,
+  picture: Picture,
+) -> Drape? {
+  opening = traced(picture, drape.opening, colour)
+  deeper = drape.over(opening.bridged(drape.opening), colour)
+  match deeper {
+    some(found) => plans += plans_under(found, picture)
+    none => plans.push(Plan { drape, ground: :cloth_coloured(Tracing { colour, opening }) })
   }
 
-  if @drape.cloths.first() is some(lowest) { _ = remains.peel(lowest.shape) }
-  terms = Terms { max_peels, billet_peels: if @has_billets { billet_peels } else { 0 } }
-  peeled = search.peel_layers(edit remains, catalogue, terms)
-  layers = peeled.reversed() + @drape.cloths
-  stack = match @underlay {
-    some(underlay) => mended(picture, underlay.field, [underlay.layer()] + layers)
-    none => mended(picture, remains.colours[remains.field()], layers)
-  }
-
-  Outcome { plan: self, stack, is_finished: peeled.size < max_peels }
-}
-
-fn remains_over(underlay: Underlay, picture: Picture) -> Remains {
-  used = Set.of(picture.pixels)
-  var unused: Colour = 0
-  while used.has(unused) { unused += 1 }
-
-  var remains = Remains(underlay.flattened(picture, unused))
-  remains.pin_field(unused)
-  remains
-}
-
-fn mended(picture: Picture, field: Colour, layers: [Layer]) -> Stack {
-  claim result.paint() == picture
-
-  stacks.mend(picture, field, tidy.without_idle_layers(picture, field, layers))
-}
-
-// No cloth, the backdrop alone, and the backdrop with each of the commonest colours just inside it.
-fn likely_drapes(picture: Picture) -> List<Drape> {
-  solid = Mask.without_specks(picture)
-  undraped = Drape.undraped(picture.frame)
-  backdrop = picture.pixel(0, picture.frame.height - 1)
-  upper = with_cloth(undraped, picture, solid, backdrop) else return [undraped]
-  linings = underlays.commonest(colours_at_edge(picture, upper.opening), max_linings)
-  lined = linings.filter_map(colour => with_cloth(upper, picture, solid, colour))
-  [undraped, upper] + lined
+  deeper
 }
 
 // A speck that's between two of the cloth's pixels doesn't stop it, as it needs its patch anyway.
-fn with_cloth(drape: Drape, picture: Picture, solid: Mask, colour: Colour) -> Drape? {
-  inner = drape.opening.narrowed((x, y) => {
+fn traced(picture: Picture, outer: Opening, colour: Colour) -> Opening {
+  solid = Mask.without_specks(picture)
+  outer.narrowed((x, y) => {
     row = picture.row(y)
     row[x] == colour
       or (not solid.has(x, y) and [x - 1, x + 1].all(side => (row.get(side) else colour) == colour))
   })
-
-  drape.over(inner.bridged(drape.opening), colour)
 }
 
 fn colours_at_edge(picture: Picture, opening: Opening) -> Map<Colour, Int> {
@@ -139,4 +119,71 @@ fn colours_at_edge(picture: Picture, opening: Opening) -> Map<Colour, Int> {
   }
 
   counts
+}
+
+data Outcome { plan: Plan, stack: Stack, is_finished: Bool }
+
+fn Plan.follow(self, picture: Picture, catalogue: Catalogue, max_peels: Size) -> Outcome {
+  require catalogue.frame == picture.frame
+
+  claim result.stack.paint() == picture
+
+  var remains = @ground.remains(picture)
+  if @drape.cloths.first() is some(lowest) { _ = remains.peel(lowest.shape) }
+  terms = Terms { max_peels, billet_peels: if @has_billets { billet_peels } else { 0 } }
+  peeled = search.peel_layers(edit remains, catalogue, terms).reversed()
+  stack = match @ground {
+    :plain => mended(picture, remains.colours[remains.field()], peeled + @drape.cloths)
+    :patterned(underlay) =>
+      mended(picture, underlay.field, [underlay.layer()] + peeled + @drape.cloths)
+    :cloth_coloured(tracing) =>
+      mended(picture, tracing.colour, peeled + tracing.cloths_over(peeled, @drape))
+  }
+
+  Outcome { plan: self, stack, is_finished: peeled.size < max_peels }
+}
+
+fn Ground.remains(self, picture: Picture) -> Remains {
+  match self {
+    :plain => Remains(picture)
+    :patterned(underlay) => {
+      unused = unused_colour(picture)
+      var remains = Remains(underlay.flattened(picture, unused))
+      remains.pin_field(unused)
+      remains
+    }
+    // The cloth may hide any of its colour, but a pixel of it is kept to show the shapes' edges.
+    :cloth_coloured(tracing) => {
+      var remains = Remains(picture)
+      _ = remains.peel(:cloth(tracing.opening.grown().outside()))
+      remains.pin_field(tracing.colour)
+      remains
+    }
+  }
+}
+
+fn unused_colour(picture: Picture) -> Colour {
+  used = Set.of(picture.pixels)
+  var colour: Colour = 0
+  while used.has(colour) { colour += 1 }
+  colour
+}
+
+// As it was traced, the cloth left too little bare. So it's let out wherever the layers leave the
+// field showing, and goes under the drape's cloths if that's enough.
+fn Tracing.cloths_over(self, layers: [Layer], drape: Drape) -> List<Layer> {
+  frame = @opening.frame
+  under = Stack { frame, field: @colour, layers, patches: [] }.paint()
+  opening = @opening.let_out((x, y) => {
+    is_corner = y == frame.height - 1 and (x == 0 or x == frame.width - 1)
+    under.pixel(x, y) == @colour and drape.opening.has(x, y) and not is_corner
+  })
+
+  drape.over(opening.bridged(drape.opening), @colour)?.cloths else drape.cloths
+}
+
+fn mended(picture: Picture, field: Colour, layers: [Layer]) -> Stack {
+  claim result.paint() == picture
+
+  stacks.mend(picture, field, tidy.without_idle_layers(picture, field, layers))
 }

@@ -54,6 +54,14 @@ test "a cross, a bend or a chevron takes one coat in a drawn outline, with or wi
   expect stack_of(picture_of(frame, [ordinary, drawn_cloth(frame, 2, 3), backdrop])).depth() == 4
 }
 
+test "so it does where the backdrop or the border has the field's colour" {
+  frame = frames[0]
+  ordinary = Layer { shape: each(ordinaries(frame)), colour: 1 }
+  expect stack_of(picture_of(frame, [ordinary, drawn_cloth(frame, 0, 0)])).depth() == 3
+  bordered = [ordinary, drawn_cloth(frame, 2, 0), drawn_cloth(frame, 0, 2)]
+  expect stack_of(picture_of(frame, bordered)).depth() == 4
+}
+
 test "so it does in any cut" (seed: u32) {
   set_time_limit(120s)
   var rng = random.new(seed)

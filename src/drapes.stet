@@ -47,6 +47,47 @@ pub fn Opening.bridged(self, outer: Opening) -> Opening {
   Opening { frame: @frame, rows }
 }
 
+// The opening and a pixel all round it.
+pub fn Opening.grown(self) -> Opening {
+  rows = List.filled_by(@frame.height, y => {
+    near = @rows[max(y - 1, 0)..min(y + 2, @frame.height)].filter(row => row.start < row.end)
+    start = near.map(row => row.start).min() else return @rows[y]
+    end = near.map(row => row.end).max() else return @rows[y]
+    Span { start: max(start - 1, 0), end: min(end + 1, @frame.width) }
+  })
+
+  Opening { frame: @frame, rows }
+}
+
+// Draws the cloth back from every pixel that it can. A covered row is opened at its longest
+// stretch.
+pub inline fn Opening.let_out(self, can_bare: fn(Line, Line) -> Bool) -> Opening {
+  rows = List.filled_by(@frame.height, y => {
+    row = @rows[y]
+    var best = row, start = 0
+    for x in 0..=@frame.width {
+      if x < @frame.width and (@has(x, y) or can_bare(x, y)) { continue }
+      has_row = row.start == row.end or start <= row.start < x
+      if has_row and x - start > best.end - best.start { best = Span { start, end: x } }
+      start = x + 1
+    }
+
+    best
+  })
+
+  Opening { frame: @frame, rows }
+}
+
+// The cloth with that opening, whether or not it may be cut like that.
+pub fn Opening.outside(self) -> Cut {
+  reaches = @rows.map(row => {
+    if row.start == row.end { return Reach { dexter: 255, sinister: 255 } }
+    Reach { dexter: u8(row.start), sinister: u8(@frame.width - row.end) }
+  })
+
+  Cut { top: 0, reaches }
+}
+
 // Returns none if no cloth may be cut like that.
 pub fn Opening.cut(self) -> Cut? {
   Frame { width, height } = @frame
@@ -56,9 +97,7 @@ pub fn Opening.cut(self) -> Cut? {
   if @has(0, height - 1) or @has(width - 1, height - 1) { return none }
   if 3 * @rows.sum(row => row.end - row.start) < @frame.area() { return none }
 
-  reaches =
-    @rows[top..=bottom].map(row => Reach { dexter: u8(row.start), sinister: u8(width - row.end) })
-  Cut { top, reaches }
+  Cut { top, reaches: @outside().reaches[top..=bottom] }
 }
 
 // Up to two cut cloths, in painting order, and what they leave bare.
