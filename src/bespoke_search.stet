@@ -128,7 +128,7 @@ fn Plan.follow(self, picture: Picture, catalogue: Catalogue, max_peels: Size) ->
 
   claim result.stack.paint() == picture
 
-  var remains = @ground.remains(picture)
+  var remains = @ground.remains(picture, catalogue)
   if @drape.cloths.first() is some(lowest) { _ = remains.peel(lowest.shape) }
   terms = Terms { max_peels, billet_peels: if @has_billets { billet_peels } else { 0 } }
   peeled = search.peel_layers(edit remains, catalogue, terms).reversed()
@@ -143,7 +143,7 @@ fn Plan.follow(self, picture: Picture, catalogue: Catalogue, max_peels: Size) ->
   Outcome { plan: self, stack, is_finished: peeled.size < max_peels }
 }
 
-fn Ground.remains(self, picture: Picture) -> Remains {
+fn Ground.remains(self, picture: Picture, catalogue: Catalogue) -> Remains {
   match self {
     :plain => Remains(picture)
     :patterned(underlay) => {
@@ -152,10 +152,10 @@ fn Ground.remains(self, picture: Picture) -> Remains {
       remains.pin_field(unused)
       remains
     }
-    // The cloth may hide any of its colour, but a pixel of it is kept to show the shapes' edges.
+    // The cloth may hide any of its colour, but a margin is kept to show the shapes' edges.
     :cloth_coloured(tracing) => {
       var remains = Remains(picture)
-      _ = remains.peel(:cloth(tracing.opening.grown().outside()))
+      _ = remains.peel(:cloth(tracing.opening.grown(max(catalogue.step / 2, 1)).outside()))
       remains.pin_field(tracing.colour)
       remains
     }

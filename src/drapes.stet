@@ -47,13 +47,15 @@ pub fn Opening.bridged(self, outer: Opening) -> Opening {
   Opening { frame: @frame, rows }
 }
 
-// The opening and a pixel all round it.
-pub fn Opening.grown(self) -> Opening {
+// The opening and a margin all round it.
+pub fn Opening.grown(self, margin: Size) -> Opening {
   rows = List.filled_by(@frame.height, y => {
-    near = @rows[max(y - 1, 0)..min(y + 2, @frame.height)].filter(row => row.start < row.end)
+    near = @rows[max(y - margin, 0)..min(y + margin + 1, @frame.height)].filter(
+      row => row.start < row.end
+    )
     start = near.map(row => row.start).min() else return @rows[y]
     end = near.map(row => row.end).max() else return @rows[y]
-    Span { start: max(start - 1, 0), end: min(end + 1, @frame.width) }
+    Span { start: max(start - margin, 0), end: min(end + margin, @frame.width) }
   })
 
   Opening { frame: @frame, rows }
