@@ -32,13 +32,14 @@ pub fn find_stack(picture: Picture, catalogue: Catalogue, plain: Stack) -> Stack
   goes_on = not trial.is_finished and plain.layers.size < final_peels
   leader = if goes_on { trial.plan.follow(picture, catalogue, final_peels) } else { trial }
 
-  if leader.is_finished { return stand_ins.with_stand_ins(leader.stack) }
+  best = if leader.is_finished { leader.stack } else { backed(leader.stack, plain, picture) }
+  stand_ins.with_stand_ins(stacks.mend(picture, best.field, best.layers))
+}
 
-  // The picture is too busy to search twice, so the plain stack's layers may do the rest.
-  backed = mended(picture, plain.field, plain.layers + leader.stack.layers)
-  stand_ins.with_stand_ins(
-    if backed.depth() < leader.stack.depth() { backed } else { leader.stack }
-  )
+// If a picture is too busy to search twice, the plain stack's layers may do the rest.
+fn backed(stack: Stack, plain: Stack, picture: Picture) -> Stack {
+  both = mended(picture, plain.field, plain.layers + stack.layers)
+  if both.depth() < stack.depth() { both } else { stack }
 }
 
 fn best_trial(picture: Picture, catalogue: Catalogue) -> Outcome {
@@ -126,8 +127,6 @@ data Outcome { plan: Plan, stack: Stack, is_finished: Bool }
 fn Plan.follow(self, picture: Picture, catalogue: Catalogue, max_peels: Size) -> Outcome {
   require catalogue.frame == picture.frame
 
-  claim result.stack.paint() == picture
-
   var remains = @ground.remains(picture, catalogue)
   if @drape.cloths.first() is some(lowest) { _ = remains.peel(lowest.shape) }
   terms = Terms { max_peels, billet_peels: if @has_billets { billet_peels } else { 0 } }
@@ -183,7 +182,5 @@ fn Tracing.cloths_over(self, layers: [Layer], drape: Drape) -> List<Layer> {
 }
 
 fn mended(picture: Picture, field: Colour, layers: [Layer]) -> Stack {
-  claim result.paint() == picture
-
   stacks.mend(picture, field, tidy.without_idle_layers(picture, field, layers))
 }

@@ -111,11 +111,8 @@ fn compress(path: Path?, out: Path?, is_bespoke: Bool) fails Failure {
 
   // It's the file that's made without bespoke coats, unless they were asked for and it has fewer.
   claim before write(_, saved) {
-    any compressor.compress(_, _) returned plain {
-      saved == plain.file
-        or (is_bespoke
-          and stack_file.decode(saved) returns stack
-          and stack.depth() < plain.stack.depth())
+    stack_file.decode(saved) returns stack and any compressor.compress(_, _) returned plain {
+      saved == plain.file or (is_bespoke and stack.depth() < plain.stack.depth())
     }
   }
 

@@ -512,7 +512,20 @@ fn read_shape(edit reader: Reader, width: MeasureBits) -> Shape {
 
   number = reader.next(kind_bits)
   if Kind.of(number) is some(kind) { return read_measures(edit reader, kind, width).shape() }
-  kind = BespokeKind.of(number) else fail Refusal.malformed
+  read_bespoke(edit reader, BespokeKind.of(number) else fail Refusal.malformed)
+}
+
+fn read_bespoke(edit reader: Reader, kind: BespokeKind) -> Shape {
+  claim every shape: Shape {
+    if kind_of(shape) == kind and agree(old reader.rest(), numbers_bits(numbers_in(shape))) {
+      if succeeds {
+        result == shape and old reader.rest() == numbers_bits(numbers_in(shape)) + reader.rest()
+      } else {
+        old reader.rest().size < numbers_bits(numbers_in(shape)).size
+      }
+    }
+  }
+
   bespoke_codes.shape_of(kind, read_numbers(edit reader)) else fail Refusal.malformed
 }
 
@@ -565,7 +578,7 @@ fn read_measures(edit reader: Reader, kind: Kind, width: MeasureBits) -> Code {
 spec fn numbers_bits(numbers: [Int]) -> [Int] {
   opaque
 
-  count_bits(numbers.size) + numbers.flat_map(count_bits)
+  count_bits(numbers.size) + counts_bits(numbers)
 }
 
 fn write_numbers(edit writer: Writer, numbers: [Measure]) {
@@ -574,20 +587,20 @@ fn write_numbers(edit writer: Writer, numbers: [Measure]) {
   write_count(edit writer, numbers.size)
   for i, number in numbers {
     invariant writer.written()
-      == old writer.written() + count_bits(numbers.size) + numbers[..i].flat_map(count_bits)
+      == old writer.written() + count_bits(numbers.size) + counts_bits(numbers[..i])
 
     write_count(edit writer, number)
   }
 }
 
 fn read_numbers(edit reader: Reader) -> List<Measure> {
-  claim every numbers: List<Measure> {
-    if numbers.size <= bespoke_codes.max_numbers
-        and agree(old reader.rest(), numbers_bits(numbers)) {
+  claim every shape: Shape {
+    if agree(old reader.rest(), numbers_bits(numbers_in(shape))) {
       if succeeds {
-        result == numbers and old reader.rest() == numbers_bits(numbers) + reader.rest()
+        result == numbers_in(shape)
+          and old reader.rest() == numbers_bits(numbers_in(shape)) + reader.rest()
       } else {
-        old reader.rest().size < numbers_bits(numbers).size
+        old reader.rest().size < numbers_bits(numbers_in(shape)).size
       }
     }
   }
@@ -596,19 +609,50 @@ fn read_numbers(edit reader: Reader) -> List<Measure> {
   if count > bespoke_codes.max_numbers { fail Refusal.malformed }
   var found = List<Measure>()
   for i in 0..count {
-    invariant every numbers: List<Measure> {
-      if agree(old reader.rest(), numbers_bits(numbers)) {
-        count == numbers.size
-          and found == numbers[..i]
+    invariant every shape: Shape {
+      if agree(old reader.rest(), numbers_bits(numbers_in(shape))) {
+        count == numbers_in(shape).size
+          and found == numbers_in(shape)[..i]
           and old reader.rest()
-            == count_bits(count) + numbers[..i].flat_map(count_bits) + reader.rest()
+            == count_bits(count) + counts_bits(numbers_in(shape)[..i]) + reader.rest()
       }
     }
 
-    found.push(Measure.of(read_count(edit reader)) else fail Refusal.malformed)
+    prove every shape: Shape {
+      if agree(old reader.rest(), numbers_bits(numbers_in(shape))) {
+        agree(reader.rest(), number_bits(numbers_in(shape)[i]))
+          and counts_bits(numbers_in(shape)[..i + 1])
+            == counts_bits(numbers_in(shape)[..i]) + number_bits(numbers_in(shape)[i])
+          and counts_bits(numbers_in(shape)[..i + 1]).size <= counts_bits(numbers_in(shape)).size
+      }
+    }
+
+    found.push(read_number(edit reader))
   }
 
   found
+}
+
+spec fn counts_bits(numbers: [Int]) -> [Int] { numbers.flat_map(number_bits) }
+
+spec fn number_bits(number: Int) -> [Int] {
+  opaque
+
+  count_bits(number)
+}
+
+fn read_number(edit reader: Reader) -> Measure {
+  claim every number: Measure {
+    if agree(old reader.rest(), number_bits(number)) {
+      if succeeds {
+        result == number and old reader.rest() == number_bits(number) + reader.rest()
+      } else {
+        old reader.rest().size < number_bits(number).size
+      }
+    }
+  }
+
+  Measure.of(read_count(edit reader)) else fail Refusal.malformed
 }
 
 // ## Patches
