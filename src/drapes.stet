@@ -1,9 +1,11 @@
 // Traces cut cloths in from the sides of a picture, from the top layer down.
 import ./colours { Colour }
 import ./cuts { Cut, Reach }
-import ./pictures { Frame, Line }
-import ./shapes { Span }
+import ./pictures { Frame, Line, Picture }
+import ./shapes { Shape, Span }
 import ./stacks { Layer }
+
+part proofs/drapes
 
 // What a cloth leaves bare of each row. A row that it covers has a span that ends where it starts.
 pub data Opening { frame: Frame, rows: List<Span> }
@@ -19,14 +21,32 @@ pub fn Opening.has(self, x: Int, y: Int) -> Bool {
 
 // What's left if a cloth reaches in as far as this one, and then over every pixel that it can.
 pub inline fn Opening.narrowed(self, can_cover: fn(Line, Line) -> Bool) -> Opening {
-  rows = List.filled_by(@frame.height, y => {
-    var Span { start, end } = @rows[y]
-    while start < end and can_cover(start, y) { start += 1 }
-    while start < end and can_cover(end - 1, y) { end -= 1 }
-    Span { start, end }
-  })
+  claim result.frame == @frame
+  claim every y, row in result.rows { is_narrowed(@rows[y], row, x => can_cover(x, y)) }
 
+  rows = List.filled_by(@frame.height, y => narrowed_row(@rows[y], x => can_cover(x, y)))
   Opening { frame: @frame, rows }
+}
+
+inline fn narrowed_row(row: Span, can_cover: fn(Line) -> Bool) -> Span {
+  require 0 <= row.start <= row.end <= pictures.max_side
+
+  claim is_narrowed(row, result, can_cover)
+
+  var Span { start, end } = row
+  while start < end and can_cover(start) {
+    invariant row.start <= start <= end and every x in row.start..start { can_cover(x) }
+
+    start += 1
+  }
+
+  while start < end and can_cover(end - 1) {
+    invariant start <= end <= row.end and every x in end..row.end { can_cover(x) }
+
+    end -= 1
+  }
+
+  Span { start, end }
 }
 
 // A band in the cloth's own colour covers whole rows, but the bare rows have to be consecutive. So
@@ -82,6 +102,8 @@ pub inline fn Opening.let_out(self, can_bare: fn(Line, Line) -> Bool) -> Opening
 
 // The cloth with that opening, whether or not it may be cut like that.
 pub fn Opening.outside(self) -> Cut {
+  claim result.top == 0 and result.reaches.size == @frame.height and @is_left_by(result)
+
   reaches = @rows.map(row => {
     if row.start == row.end { return Reach { dexter: 255, sinister: 255 } }
     Reach { dexter: u8(row.start), sinister: u8(@frame.width - row.end) }
@@ -92,6 +114,18 @@ pub fn Opening.outside(self) -> Cut {
 
 // Returns none if no cloth may be cut like that.
 pub fn Opening.cut(self) -> Cut? {
+  claim if result is some(cut) { @is_left_by(cut) }
+  claim every cut: Cut {
+    if @is_left_by(cut) { cut.is_proper(@frame) == (result is not none) }
+  }
+
+  prove every cut: Cut {
+    if @is_left_by(cut) {
+      range_list(0, @frame.height).sum(y => cut.bare_breadth(@frame, y))
+        == @rows.sum(row => row.end - row.start)
+    }
+  }
+
   Frame { width, height } = @frame
   top = try @rows.find_where(row => row.start < row.end)
   bottom = try @rows.find_last_where(row => row.start < row.end)
@@ -109,6 +143,58 @@ pub fn Drape.undraped(frame: Frame) -> Drape { Drape { cloths: [], opening: Open
 
 // Adds a cloth under the others, if one may be cut to that opening.
 pub fn Drape.over(self, opening: Opening, colour: Colour) -> Drape? {
+  claim if result is some(drape) {
+    drape.opening == opening
+      and drape.cloths.first() is some(cloth)
+      and drape.cloths == [cloth] + @cloths
+      and cloth.colour == colour
+      and cloth.shape is :cloth(cut)
+      and opening.is_left_by(cut)
+      and cut.is_proper(opening.frame)
+  }
+
+  claim every cut: Cut {
+    if opening.is_left_by(cut) and cut.is_proper(opening.frame) { result is not none }
+  }
+
   cloth = Layer { shape: :cloth(try opening.cut()), colour }
   Drape { cloths: [cloth] + @cloths, opening }
+}
+
+// Adds a cloth that goes in as far as its colour does.
+pub fn Drape.over_all_of(self, colour: Colour, picture: Picture) -> Drape? {
+  require picture.frame == @opening.frame
+
+  claim if result is some(drape) {
+    drape.opening.frame == picture.frame and drape.cloths.size == @cloths.size + 1
+  }
+
+  claim if @hangs_on(picture) and result is some(drape) { drape.hangs_on(picture) }
+  claim every cut: Cut {
+    if cut.is_proper(picture.frame) and @opening.shows_cloth(cut, colour, picture) {
+      result is some(drape) and drape.opening.is_left_by(cut)
+    }
+  }
+
+  opening = @opening.narrowed((x, y) => picture.pixel(x, y) == colour)
+  prove every cut: Cut {
+    if @opening.shows_cloth(cut, colour, picture) { opening.is_left_by(cut) }
+  } by {
+    prove every y, row in opening.rows { leaves(cut, picture.frame, y, row) } by {
+      a_row_is_narrowed_to_its_cloth(@opening, cut, colour, picture, y, row)
+    }
+  }
+
+  drape = try @over(opening, colour)
+  prove if @hangs_on(picture) { drape.hangs_on(picture) } by {
+    prove every y in 0..picture.frame.height {
+      every x in 0..picture.frame.width { drape.is_right_at(picture, x, y) }
+    } by {
+      stacks.later_layers_go_on_top([drape.cloths[0]], @cloths, picture.frame, x, y)
+      prove @is_right_at(picture, x, y)
+      prove drape.cloths[0].shape.covers(picture.frame, x, y) != opening.has(x, y)
+    }
+  }
+
+  drape
 }

@@ -15,10 +15,11 @@ test "a pattern is found, however much of it is hidden" (seed: u32) {
     if pattern.covers(x, y) { :covered } else { :bare }
   })
 
-  found = needs.checks() else panic("there's a pattern")
+  (columns, found_rows) = needs.checks() else panic("there's a pattern")
+  found = Pattern.chequy(columns, found_rows)
   for y in 0..frame.height {
     for x in 0..frame.width {
-      expect needs.at(x, y) == :either or found.covers(x, y) == pattern.covers(x, y)
+      expect needs.rows[y][x] == :either or found.covers(x, y) == pattern.covers(x, y)
     }
   }
 }

@@ -41,6 +41,84 @@ spec fn covers(shape: Shape, frame: Frame, at: Int) -> Bool {
   shape.covers(frame, at % frame.width, at / frame.width)
 }
 
+// The colour of the last layer that covers a pixel.
+pub spec fn top_paint(layers: [Layer], frame: Frame, x: Line, y: Line) -> Colour? {
+  claim match result {
+    some(colour) => any layer in layers {
+      layer.shape.covers(frame, x, y) and layer.colour == colour
+    }
+    none => every layer in layers { not layer.shape.covers(frame, x, y) }
+  }
+
+  last = try layers.last()
+  if last.shape.covers(frame, x, y) { return last.colour }
+  top_paint(layers[..layers.size - 1], frame, x, y)
+}
+
+pub proof fn later_layers_go_on_top(
+  lower: [Layer],
+  upper: [Layer],
+  frame: Frame,
+  x: Line,
+  y: Line,
+) {
+  decreases upper.size
+
+  claim top_paint(lower + upper, frame, x, y)
+    == (top_paint(upper, frame, x, y) else top_paint(lower, frame, x, y))
+
+  if upper.size > 0 {
+    later_layers_go_on_top(lower, upper[..upper.size - 1], frame, x, y)
+  }
+}
+
+// Whether the field and the layers paint the picture, with no patches.
+pub spec fn Stack.shows(self, picture: Picture) -> Bool {
+  @frame == picture.frame and every y in 0..@frame.height {
+    every x in 0..@frame.width {
+      picture.pixel(x, y) == (top_paint(@layers, @frame, x, y) else @field)
+    }
+  }
+}
+
+pub proof fn a_stack_shows_what_it_paints(stack: Stack, picture: Picture) {
+  require stack.patches.is_empty()
+
+  claim stack.shows(picture) == (stack.paint() == picture)
+
+  Stack { frame, field, layers, .. } = stack
+  prove every at in 0..frame.area() {
+    stack.colour_at(at) == (top_paint(layers, frame, at % frame.width, at / frame.width) else field)
+  } by {
+    the_top_colour_is_the_top_paint(frame, field, layers, at)
+  }
+
+  if stack.shows(picture) {
+    prove every at in 0..frame.area() { picture.pixels[at] == stack.colour_at(at) } by {
+      prove picture.pixel(at % frame.width, at / frame.width) == picture.pixels[at]
+    }
+  }
+
+  if stack.paint() == picture {
+    prove every y in 0..frame.height {
+      every x in 0..frame.width {
+        picture.pixel(x, y) == (top_paint(layers, frame, x, y) else field)
+      }
+    } by {
+      at = y * frame.width + x
+      prove at % frame.width == x and at / frame.width == y
+      prove picture.pixel(x, y) == stack.colour_at(at)
+    }
+  }
+}
+
+proof fn the_top_colour_is_the_top_paint(frame: Frame, field: Colour, layers: [Layer], at: Int) {
+  require 0 <= at < frame.area()
+
+  claim top_colour(frame, field, layers, at)
+    == (top_paint(layers, frame, at % frame.width, at / frame.width) else field)
+}
+
 pub fn Stack.paint(self) -> Picture {
   claim result.frame == @frame
   claim every at, colour in result.pixels { colour == @colour_at(at) }

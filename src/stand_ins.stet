@@ -57,12 +57,10 @@ fn with_shape(stack: Stack, i: Size, shape: Shape) -> Stack {
 
 // The other two pictures are what's painted if the layer covers nothing, and if it covers all.
 fn needs_of(picture: Picture, without: Picture, flooded: Picture) -> Needs {
-  pixels = List<Need>.filled_by(picture.pixels.size, at => {
-    if without.pixels[at] != picture.pixels[at] { return :covered }
-    if flooded.pixels[at] != picture.pixels[at] { :bare } else { :either }
+  Needs.of(picture.frame, (x, y) => {
+    if without.pixel(x, y) != picture.pixel(x, y) { return :covered }
+    if flooded.pixel(x, y) != picture.pixel(x, y) { :bare } else { :either }
   })
-
-  Needs { frame: picture.frame, pixels }
 }
 
 // If any shape of a kind meets the needs, then the one that's proposed for that kind does.
@@ -87,8 +85,8 @@ fn proposals(needs: Needs, bespoke: Shape) -> List<Shape> {
 // starts at the row's end, and ends at its start.
 fn extents(needs: Needs, need: Need) -> List<Span> {
   List.filled_by(needs.frame.height, y => Span {
-    start: needs.row(y).find(need) else needs.frame.width,
-    end: needs.row(y).find_last_where(other => other == need).map(x => x + 1) else 0,
+    start: needs.rows[y].find(need) else needs.frame.width,
+    end: needs.rows[y].find_last_where(other => other == need).map(x => x + 1) else 0,
   })
 }
 
@@ -125,7 +123,7 @@ fn rim(needs: Needs) -> Shape? {
   var least = List.filled(frame.height, 0), most = List.filled(frame.height, Int(frame.width))
   var thickest = min(frame.width, frame.height) / 2
   for y in 0..frame.height {
-    for x, need in needs.row(y) {
+    for x, need in needs.rows[y] {
       margin = min(x, frame.width - 1 - x)
       if need == :covered { least[y] = max(least[y], margin + 1) }
       if need == :bare {

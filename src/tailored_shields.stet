@@ -56,12 +56,8 @@ fn readings(picture: Picture) -> List<Stack> {
 fn drapes_of(picture: Picture, colours: [Colour]) -> List<Drape> {
   undraped = Drape.undraped(picture.frame)
   backdrop = picture.pixel(0, picture.frame.height - 1)  // A cloth covers the bottom corners.
-  upper = with_cloth(undraped, picture, backdrop) else return [undraped]
-  [undraped, upper] + colours.filter_map(colour => with_cloth(upper, picture, colour))
-}
-
-fn with_cloth(drape: Drape, picture: Picture, colour: Colour) -> Drape? {
-  drape.over(drape.opening.narrowed((x, y) => picture.pixel(x, y) == colour), colour)
+  upper = undraped.over_all_of(backdrop, picture) else return [undraped]
+  [undraped, upper] + colours.filter_map(colour => upper.over_all_of(colour, picture))
 }
 
 // The stack that has those cloths and that field, and an ordinary in the figure's colour if the two
@@ -78,20 +74,12 @@ fn reading(picture: Picture, drape: Drape, field: Colour, figure: Colour) -> Sta
       if colour == figure { :covered } else if colour == field { :bare } else { :either }
     })
 
-    layers.push(Layer { shape: try ordinary_for(needs), colour: figure })
+    layers.push(Layer { shape: try needs.ordinary(), colour: figure })
   }
 
   layers += charges + drape.cloths
   stack = Stack { frame: picture.frame, field, layers, patches: [] }
   if stack.paint() == picture { stack } else { none }
-}
-
-// Barry and paly are found as chequy, and stand in for it later.
-fn ordinary_for(needs: Needs) -> Shape? {
-  if not needs.pixels.has(:covered) { return none }
-  if needs.band() is some(band) { return :fess(band) }
-  if needs.transposed().band() is some(band) { return :pale(band) }
-  :pattern(try needs.checks())
 }
 
 data Charge { layer: Layer, box: Billet }
