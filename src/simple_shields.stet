@@ -30,14 +30,14 @@ pub spec fn is_simple(shield: Stack) -> Bool {
     }
 }
 
-spec fn square_of(shape: Shape) -> Square? {
+pub spec fn square_of(shape: Shape) -> Square? {
   match shape {
     :roundel(square) | :lozenge(square) => square
     else => none
   }
 }
 
-spec fn fits(square: Square, frame: Frame) -> Bool {
+pub spec fn fits(square: Square, frame: Frame) -> Bool {
   square.side >= 6
     and 1 <= square.left < frame.width - square.side
     and 1 <= square.top < frame.height - square.side

@@ -3,6 +3,7 @@
 // It has few colours, and each belongs to one kind of coat. Once it's known which are the cloths',
 // the field's and the ordinary's, every coat is in plain view. So each way to share them out is
 // tried. Here an ordinary is a fess, a pale or a pattern.
+import ./charges { Ground }
 import ./colours { Colour }
 import ./drapes { Drape, Opening }
 import ./needs { Need, Needs }
@@ -13,7 +14,6 @@ import ./simple_shields
 import ./stacks { Layer, Stack }
 import ./stand_ins
 
-const max_charges = 3
 const max_coats = 7
 
 // Returns none if the picture has to be left to the search.
@@ -65,7 +65,7 @@ fn drapes_of(picture: Picture, colours: [Colour]) -> List<Drape> {
 fn reading(picture: Picture, drape: Drape, field: Colour, figure: Colour) -> Stack? {
   claim if result is some(stack) { stack.paint() == picture }
 
-  charges = try charges_in(picture, drape.opening, field, figure)
+  found = try Ground { picture, opening: drape.opening, field, figure }.charges()
   var layers = List<Layer>()
   if figure != field {
     needs = Needs.of(picture.frame, (x, y) => {
@@ -77,59 +77,7 @@ fn reading(picture: Picture, drape: Drape, field: Colour, figure: Colour) -> Sta
     layers.push(Layer { shape: try needs.ordinary(), colour: figure })
   }
 
-  layers += charges + drape.cloths
+  layers += found + drape.cloths
   stack = Stack { frame: picture.frame, field, layers, patches: [] }
   if stack.paint() == picture { stack } else { none }
-}
-
-data Charge { layer: Layer, box: Billet }
-
-// Returns them in the reading order of their boxes.
-fn charges_in(picture: Picture, opening: Opening, field: Colour, figure: Colour) -> List<Layer>? {
-  var found = List<Charge>()
-  for y, row in opening.rows {
-    for x in row.start..row.end {
-      colour = picture.pixel(x, y)
-      if colour == field or colour == figure { continue }
-      if found.any(charge => charge.layer.shape.covers(picture.frame, x, y)) { continue }
-      if found.size == max_charges { return none }
-      found.push(try charge_from(picture, opening, x, y))
-    }
-  }
-
-  found.sorted_by(charge => (charge.box.top, charge.box.left)).map(charge => charge.layer)
-}
-
-// The charge whose first pixel in reading order is this one.
-fn charge_from(picture: Picture, opening: Opening, x: Line, y: Line) -> Charge? {
-  Frame { width, height } = picture.frame
-  colour = picture.pixel(x, y)
-  breadth = simple_shields.run_length(width - x, i => picture.pixel(x + i, y) == colour)
-  depth = simple_shields.run_length(height - y, i => picture.pixel(x, y + i) == colour)
-  box = Billet { left: x, top: y, breadth, depth }
-  billet = Charge { layer: Layer { shape: :billet(box), colour }, box }
-  if billet.stands_out(picture, opening) { return billet }
-
-  layer = try simple_shields.charge_from(picture, x, y)
-  (:roundel(square) | :lozenge(square)) = layer.shape else return none
-  other = Charge {
-    layer,
-    box: Billet { left: square.left, top: square.top, breadth: square.side, depth: square.side },
-  }
-
-  if other.stands_out(picture, opening) { other } else { none }
-}
-
-// Whether its box is bare for a pixel all round, and has its colour just where it covers.
-fn Charge.stands_out(self, picture: Picture, opening: Opening) -> Bool {
-  for y in @box.top - 1..=@box.top + @box.depth {
-    for x in @box.left - 1..=@box.left + @box.breadth {
-      if not opening.has(x, y) { return false }
-      if (picture.pixel(x, y) == @layer.colour) != @layer.shape.covers(picture.frame, x, y) {
-        return false
-      }
-    }
-  }
-
-  true
 }

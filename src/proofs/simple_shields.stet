@@ -3,13 +3,13 @@ part of simple_shields
 // Shapes
 
 // How far a charge's top row is from each side of its square.
-spec fn top_margin(shape: Shape, square: Square, frame: Frame) -> Int {
+pub spec fn top_margin(shape: Shape, square: Square, frame: Frame) -> Int {
   require fits(square, frame)
 
   shape.spans(frame, square.top)[0].start - square.left
 }
 
-proof fn a_charge_stays_in_its_square(shape: Shape, square: Square, frame: Frame) {
+pub proof fn a_charge_stays_in_its_square(shape: Shape, square: Square, frame: Frame) {
   require square_of(shape) == square, fits(square, frame)
 
   claim every y in 0..frame.height {
@@ -21,7 +21,7 @@ proof fn a_charge_stays_in_its_square(shape: Shape, square: Square, frame: Frame
   }
 }
 
-proof fn its_top_row_is_centred(shape: Shape, square: Square, frame: Frame) {
+pub proof fn its_top_row_is_centred(shape: Shape, square: Square, frame: Frame) {
   require square_of(shape) == square, fits(square, frame)
 
   spec margin = top_margin(shape, square, frame)
@@ -142,7 +142,7 @@ proof fn a_new_layer_goes_on_top(before: Stack, layer: Layer, after: Stack, x: L
     == if layer.shape.covers(before.frame, x, y) { layer.colour } else { shown(before, x, y) }
 }
 
-spec fn are_apart(a: Shape, b: Shape, frame: Frame) -> Bool {
+pub spec fn are_apart(a: Shape, b: Shape, frame: Frame) -> Bool {
   every y in 0..frame.height {
     every x in 0..frame.width { not (a.covers(frame, x, y) and b.covers(frame, x, y)) }
   }
@@ -271,7 +271,7 @@ spec fn is_ground(stack: Stack, field: Colour, rims: [Layer]) -> Bool {
 // Finding the charges
 
 // In its square and for a pixel all round, the charge's colour is just where the charge is.
-spec fn stands_out(charge: Layer, picture: Picture) -> Bool {
+pub spec fn stands_out(charge: Layer, picture: Picture) -> Bool {
   frame = picture.frame
   square_of(charge.shape) is some(square) and fits(square, frame) and every y in 0..frame.height {
     every x in 0..frame.width {
@@ -327,7 +327,7 @@ proof fn its_ground_lacks_only_its_charges(shield: Stack, picture: Picture, grou
 }
 
 // The pixel is the first of the charge's, in reading order.
-spec fn starts_at(charge: Layer, frame: Frame, x: Line, y: Line) -> Bool {
+pub spec fn starts_at(charge: Layer, frame: Frame, x: Line, y: Line) -> Bool {
   square_of(charge.shape) is some(square)
     and fits(square, frame)
     and y == square.top
@@ -368,7 +368,7 @@ proof fn a_charge_starts_at_the_first_difference(
   }
 }
 
-proof fn its_runs_give_its_measures(
+pub proof fn its_runs_give_its_measures(
   charge: Layer,
   square: Square,
   picture: Picture,
