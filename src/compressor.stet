@@ -37,6 +37,12 @@ pub fn with_bespoke_coats(plain: Compressed, picture: Picture, catalogue: Catalo
 
   claim result == plain or result.stack.depth() < plain.stack.depth()
   claim result == plain or result.stack.paint() == picture
+  claim every shield: Stack {
+    if tailored_shields.is_tailored(shield) and shield.paint() == picture {
+      result.stack.depth() <= shield.depth()
+    }
+  }
+
   claim result == plain or stack_file.holds(result.file, result.stack)
   claim result == plain or stack_file.decode(result.file) == result.stack
 

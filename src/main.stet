@@ -12,6 +12,7 @@ import ./proclamation
 import ./simple_shields
 import ./stack_file
 import ./stacks { Layer, Patch, Stack }
+import ./tailored_shields
 import ./tourney { ShieldCount }
 import ./wording
 
@@ -104,6 +105,15 @@ fn compress(path: Path?, out: Path?, is_bespoke: Bool) fails Failure {
   claim before write(_, saved) {
     stack_file.decode(saved) returns stack and every shield: Stack {
       if simple_shields.is_simple(shield) and shield.paint() == stack.paint() {
+        stack.depth() <= shield.depth()
+      }
+    }
+  }
+
+  // So it has if that's a tailored shield, and bespoke coats were asked for.
+  claim before write(_, saved) {
+    stack_file.decode(saved) returns stack and every shield: Stack {
+      if is_bespoke and tailored_shields.is_tailored(shield) and shield.paint() == stack.paint() {
         stack.depth() <= shield.depth()
       }
     }
