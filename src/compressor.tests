@@ -87,3 +87,14 @@ test "pictures of other shapes come back no longer than the search would make th
     expect stack_of(picture).depth() <= search.find_stack(picture, Catalogue(frame)).depth()
   }
 }
+
+test "bespoke coats give a shorter stack, or else the same file" (seed: u32) {
+  set_time_limit(120s)
+  var rng = random.new(seed)
+  frame = Frame { width: rng.between(1, 20), height: rng.between(1, 20) }
+  (picture, catalogue) = (samples.blotted(edit rng, frame), Catalogue(frame))
+  plain = compress(picture, catalogue)
+  found = with_bespoke_coats(plain, picture, catalogue)
+  expect found.file == plain.file or found.stack.depth() < plain.stack.depth()
+  expect stack_file.decode(found.file).paint() == picture
+}

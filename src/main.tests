@@ -213,6 +213,23 @@ test "a damaged stack is refused, and nothing is written" with scenarios {
   })
 }
 
+test "so is a damaged stack with bespoke coats" with scenarios {
+  scenarios.run(main, autostart: false, files: [("arms.txt", drawings.aragon.picture)], () => {
+    expect run_command("compress --bespoke arms.txt -o arms.coa") == CommandResult {}
+    file = read_file_bytes("arms.coa") else panic("it was just saved")
+    refusal = failure(1, "the file is damaged: its checksum is wrong")
+    for at in 4..file.size {
+      var changed = copy file
+      changed[at] ^= 16
+      for damaged in [changed[..], file[..at]] {
+        write_file("damaged.coa", damaged)
+        expect run_command("paint damaged.coa") == refusal
+        expect run_command("proclaim damaged.coa") == refusal
+      }
+    }
+  })
+}
+
 test "the output never replaces the input" with scenarios {
   with_arms(() => {
     refusal = failure(2, "the output would replace the input")
