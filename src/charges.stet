@@ -69,11 +69,7 @@ fn Ground.first_unexplained(self, charges: [Layer]) -> (Line, Line)? {
   }
 
   for y, row in @opening.rows {
-    invariant @is_explained_until(charges, 0, y)
-
     for x in row.start..row.end {
-      invariant @is_explained_until(charges, x, y)
-
       colour = @picture.pixel(x, y)
       if colour == @field or colour == @figure { continue }
       if not charges.any(charge => charge.shape.covers(@picture.frame, x, y)) { return (x, y) }

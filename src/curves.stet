@@ -26,7 +26,6 @@ pub fn reaches_of(swerves: [Measure]) -> List<u8>? {
 
   var found = List<u8>()
   for i, swerve in swerves {
-    invariant found.size == i
     invariant every reaches: List<u8> {
       if swerves == swerves_in(reaches) { found == reaches[..i] }
     }

@@ -185,9 +185,6 @@ fn Needs.samples(self) -> List<Sample> {
 
   var samples = List<Sample>()
   for y, row in @rows {
-    invariant every sample in samples { @has_sample(sample) }
-    invariant every earlier in 0..y { @is_row_sampled(earlier, samples) }
-
     x = row.find_where(need => need != :either) else continue
     samples.push(Sample { x, y, is_covered: row[x] == :covered })
   }
@@ -215,11 +212,7 @@ fn Needs.seams(self) -> List<Seam> {
 
   var seams = List<Seam>()
   for y in 1..@frame.height {
-    invariant every seam in seams { @has_seam(seam) }
-
     for changes in [true, false] {
-      invariant every seam in seams { @has_seam(seam) }
-
       if has_pair(@rows[y - 1], @rows[y], changes) {
         seams.push(Seam { above: y - 1, below: y, changes })
       }

@@ -198,6 +198,7 @@ fn cut_name(cut: Cut, frame: Frame) -> Text {
 
   var name = "", start = 0
   for y in 0..frame.height {
+    // The name has the groups that have ended, and `start` is where the next one began.
     invariant name.bytes == wording.of_rows(cut, frame, y)
     invariant y == frame.height or start == wording.first_like(cut, frame, y)
 

@@ -92,24 +92,6 @@ pub proof fn a_stack_shows_what_it_paints(stack: Stack, picture: Picture) {
   } by {
     the_top_colour_is_the_top_paint(frame, field, layers, at)
   }
-
-  if stack.shows(picture) {
-    prove every at in 0..frame.area() { picture.pixels[at] == stack.colour_at(at) } by {
-      prove picture.pixel(at % frame.width, at / frame.width) == picture.pixels[at]
-    }
-  }
-
-  if stack.paint() == picture {
-    prove every y in 0..frame.height {
-      every x in 0..frame.width {
-        picture.pixel(x, y) == (top_paint(layers, frame, x, y) else field)
-      }
-    } by {
-      at = y * frame.width + x
-      prove at % frame.width == x and at / frame.width == y
-      prove picture.pixel(x, y) == stack.colour_at(at)
-    }
-  }
 }
 
 proof fn the_top_colour_is_the_top_paint(frame: Frame, field: Colour, layers: [Layer], at: Int) {

@@ -12,12 +12,8 @@ pub fn with_stand_ins(stack: Stack) -> Stack {
   picture = stack.paint()
   var best = copy stack
   loop {
-    invariant best.paint() == picture and best.depth() <= stack.depth()
-
     var has_changed = false
     for i in reverse 0..best.layers.size {
-      invariant best.paint() == picture and best.depth() <= stack.depth()
-
       best = with_stand_in(best, i, picture) else continue
       has_changed = true
     }

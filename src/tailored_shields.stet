@@ -94,9 +94,6 @@ pub fn find_stack(picture: Picture) -> Stack? {
     }
   } by {
     a_tailored_shield_is_laid_out(shield, picture)
-    if candidates.first_where(guess => guess.is_right(shield, picture)) is some(guess) {
-      prove guess.stack(picture) is some(stack) and found.has(stack)
-    }
   }
 
   shortest = try found.min_by(stack => stack.depth())
@@ -173,10 +170,9 @@ fn few_colours(picture: Picture) -> List<Colour>? {
   }
 
   var found = List<Colour>()
-  for at, colour in picture.pixels {
+  for colour in picture.pixels {
     invariant found.all_distinct(other => other)
     invariant every other in found { picture.pixels.has(other) }
-    invariant every other in picture.pixels[..at] { found.has(other) }
 
     if found.has(colour) { continue }
     found.push(colour)
@@ -295,6 +291,5 @@ fn Guess.ordinaries(self, picture: Picture) -> List<Layer>? {
     if colour == @figure { :covered } else if colour == @field { :bare } else { :either }
   })
 
-  prove every shape: Shape { needs.are_met_by(shape) == @follows(shape, picture) }
   [Layer { shape: try needs.ordinary(), colour: @figure }]
 }

@@ -35,10 +35,6 @@ pub proof fn a_charge_stays_in_its_box(shape: Shape, box: Billet, frame: Frame) 
       if shape.covers(frame, x, y) { is_in(box, x, y) }
     }
   }
-
-  if simple_shields.square_of(shape) is some(square) {
-    simple_shields.a_charge_stays_in_its_square(shape, square, frame)
-  }
 }
 
 pub spec fn Ground.shows_at(self, charge: Layer, x: Int, y: Int) -> Bool {
@@ -107,8 +103,6 @@ pub proof fn a_charge_shows_whole(ground: Ground, charge: Layer) {
       }
     }
   }
-
-  if box_of(charge.shape) is some(box) { a_charge_stays_in_its_box(charge.shape, box, frame) }
 }
 
 proof fn another_charge_starts_there(
@@ -129,12 +123,10 @@ proof fn another_charge_starts_there(
   claim not found.has(charge) and found.size < charges.size
 
   a_charge_shows_whole(ground, charge)
-  prove not found.has(charge)
   prove every layer in found {
     simple_shields.are_apart(charge.shape, layer.shape, ground.picture.frame)
   }
 
-  distinct_push(found, charge, layer => layer)
   pigeonhole(found + [charge], layer => layer, charges)
 }
 
@@ -173,7 +165,6 @@ proof fn a_round_charge_stands_out(
   claim simple_shields.stands_out(charge, ground.picture)
   claim simple_shields.starts_at(charge, frame, x, y)
 
-  simple_shields.a_charge_stays_in_its_square(charge.shape, square, frame)
   simple_shields.its_top_row_is_centred(charge.shape, square, frame)
   first = square.left + simple_shields.top_margin(charge.shape, square, frame)
   prove charge.shape.covers(frame, first, square.top)
@@ -201,7 +192,6 @@ proof fn a_round_charge_is_no_billet(
   simple_shields.its_top_row_is_centred(charge.shape, square, frame)
   its_middle_row_is_broader(charge.shape, square, frame)
   prove charge.shape.covers(frame, x - 1, middle)
-  prove ground.shows_at(charge, x - 1, middle)
   billet = Layer {
     shape: :billet(Billet { left: x, top: y, breadth, depth }),
     colour: charge.colour,

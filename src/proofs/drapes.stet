@@ -57,10 +57,6 @@ proof fn a_row_is_narrowed_to_its_cloth(
   claim leaves(cut, picture.frame, y, row)
 
   (cloth, frame) = (Shape.cloth(cut), picture.frame)
-  if row.start < row.end {
-    prove not cloth.covers(frame, row.start, y) and not cloth.covers(frame, row.end - 1, y)
-  }
-
   if cut.reach(frame, y) is some(reach) {
     prove not cloth.covers(frame, reach.dexter, y)
     prove not cloth.covers(frame, frame.width - 1 - reach.sinister, y)

@@ -9,7 +9,7 @@ pub spec fn top_margin(shape: Shape, square: Square, frame: Frame) -> Int {
   shape.spans(frame, square.top)[0].start - square.left
 }
 
-pub proof fn a_charge_stays_in_its_square(shape: Shape, square: Square, frame: Frame) {
+proof fn a_charge_stays_in_its_square(shape: Shape, square: Square, frame: Frame) {
   require square_of(shape) == square, fits(square, frame)
 
   claim every y in 0..frame.height {

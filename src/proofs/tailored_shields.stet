@@ -27,9 +27,6 @@ proof fn three_parts_go_in_order(
   claim top_paint(lowest + middle + highest, frame, x, y)
     == (top_paint(highest, frame, x, y)
       else (top_paint(middle, frame, x, y) else top_paint(lowest, frame, x, y)))
-
-  stacks.later_layers_go_on_top(lowest + middle, highest, frame, x, y)
-  stacks.later_layers_go_on_top(lowest, middle, frame, x, y)
 }
 
 proof fn a_tailored_shield_is_laid_out(shield: Stack, picture: Picture) {
@@ -63,7 +60,6 @@ proof fn a_colour_appears_at_a_pixel(colour: Colour, picture: Picture) {
 
   if picture.pixels.find(colour) is some(at) {
     a_pixel_appears(picture, at % picture.frame.width, at / picture.frame.width)
-    prove picture.pixel(at % picture.frame.width, at / picture.frame.width) == colour
   }
 }
 
@@ -287,7 +283,6 @@ proof fn a_charge_is_set_off(
 
   prove charges.is_near(box, box.left - 1, box.top)
   prove top_paint(charges_of(shield), frame, box.left - 1, box.top) is none
-  prove picture.pixels.has(picture.pixel(box.left - 1, box.top))
 }
 
 proof fn its_ground_can_be_guessed(shield: Stack, picture: Picture, drape: Drape) {
@@ -360,8 +355,6 @@ proof fn its_parts_paint_the_picture(
     }
   } by {
     three_parts_go_in_order(ordinaries, found, guess.drape.cloths, frame, x, y)
-    prove guess.drape.is_right_at(picture, x, y)
-    prove guess.ground(picture).is_explained(found, x, y)
   }
 
   stacks.a_stack_shows_what_it_paints(stack, picture)
