@@ -122,7 +122,8 @@ fn compress(path: Path?, out: Path?, is_bespoke: Bool) fails Failure {
   // It's the file that's made without bespoke coats, unless they were asked for and it has fewer.
   claim before write(_, saved) {
     stack_file.decode(saved) returns stack and any compressor.compress(_, _) returned plain {
-      saved == plain.file or (is_bespoke and stack.depth() < plain.stack.depth())
+      plain.stack.paint() == stack.paint()
+        and (saved == plain.file or (is_bespoke and stack.depth() < plain.stack.depth()))
     }
   }
 
