@@ -37,26 +37,8 @@
       around each is at least a pixel clear of the others, the cloths and the picture's edge;
     - up to two cut cloths.
 
-    No two coats share a colour, unless both are charges.
+    No two coats share a colour, unless both are charges. README.md defines the new coats.
 11. My old files still open as they did.
-
-## The coats that `--bespoke` adds
-- A cut cloth reaches in any distance from each side, on each row. It covers both bottom corners, and
-  leaves at least a third of the picture bare, on consecutive rows. There are at most two, as the
-  last layers, and the lower reaches at least as far as the upper.
-- A pattern is barry, paly or chequy. It divides the whole picture into rows, columns or both, and
-  paints alternate pieces, leaving the top left one bare. Its rows have one depth and its columns one
-  breadth, from 1 up, though the first and last may be cut short.
-- A billet is any upright rectangle.
-- Where it takes fewer coats, a tailored shield is recited in the order of rule 10, with its charges
-  in the reading order of their boxes' top left corners.
-- A fess, pale, canton, quartering, outline or bordure is used wherever it would do in a new coat's
-  place. So is barry or paly in chequy's.
-- A cross, bend or chevron in any cut takes about as many coats as in the program's own outline. A
-  chequy fess, or a cross that stops short of the edges, takes a few.
-- A cut that's as smooth as a heater's costs at most a byte a row in the file.
-- A cloth's rows are recited from the top, and neighbours with the same reach go together. A row
-  that's wholly covered is "right across".
 
 ## Other rules
 - "Short" counts coats, and not bytes. The field is one, and so is each layer and each patch.
@@ -68,10 +50,19 @@
 - A PPM whose largest value isn't 255 is refused, since scaling would change its numbers.
 - A picture with a colour that isn't exactly a tincture can't be painted as letters. The herald
   names such a colour by the nearest tincture, and adds its hex code.
-- Only the 16 commonest colours can have layers. Any others are patched.
+- Only the 16 commonest colours can have layers, apart from a cut cloth or a pattern. Any others
+  are patched.
 - Patches are painted and recited after all the shapes, in reading order.
 - A simple shield's outline or bordure is painted and recited first, and then its charges, from the
-  top down. A charge may lie on either side of an outline.
+  top down, unless `--bespoke` finds fewer coats. A charge may lie on either side of an outline.
+- If a tailored shield can be read in several ways that are as short, the one with the fewest new
+  coats is taken, then the one with the fewest cloths, and then the one with the commonest field.
+  So three stripes are a fess or a pale, and a one-pixel charge is a billet and not a patch.
+- A fess or a pale that runs under a cloth is taken to run on to the picture's edge. Checks that
+  change only once across the picture are as broad as their broader piece.
+- A cloth that reaches in from one side only has "no paces" on the other.
+- A well-formed stack is accepted even if its cloths break the rules for cutting them, though
+  `compress` never writes one.
 - An existing output file is replaced without asking. A command whose output is its own input file
   is refused, even if that's by a link or a redirected stream.
 - The same picture always gives the same file, and the same seed the same shield.

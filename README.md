@@ -34,6 +34,7 @@ So it is blazoned, and let none bear the like on pain of ridicule. God save the 
 | Command | What it does |
 |-|-|
 | `compress PICTURE -o STACK` | Finds a picture's stack, and saves it |
+| `compress --bespoke PICTURE -o STACK` | The same, but may also use cut cloths, patterns and billets |
 | `paint STACK` | Repaints a saved stack |
 | `proclaim STACK` | Recites it. A pace is a pixel, a goutte is a one-pixel patch, and dexter is your left |
 | `invent SEED` | Paints a made-up shield |
@@ -47,7 +48,7 @@ quietly, with 141.
 
 An input is up to 4 MiB (4,194,304 bytes), from a file or standard input. A longer one is refused
 without waiting for its end, and nothing is written. A forged stack may have more coats than pixels,
-and 4 MiB of them can take a quarter of a minute or more to paint.
+and 4 MiB of them can take half a minute or more to paint.
 
 ## Pictures
 A picture is up to 256 pixels a side. It's a PPM (P3 or P6, with values up to 255) in any colours,
@@ -58,6 +59,37 @@ or rows of these letters:
 | `o` Or (gold) | `a` Argent (white) | `g` Gules (red) | `b` Azure (blue) |
 | `v` Vert (green) | `p` Purpure | `s` Sable (black) | `t` Tenné (orange) |
 | `m` Murrey (wine) | `c` Bleu Celeste | `e` Cendrée (grey) | `.` Parchment (backdrop) |
+
+## Shields that other hands have drawn
+`compress --bespoke` has three more kinds of coat:
+- **A cut cloth** reaches in any distance from each side, on each row. It covers both bottom corners,
+  and leaves at least a third of the picture bare, on consecutive rows. There are at most two, as the
+  last layers, and the lower reaches at least as far as the upper. So a drawn outline is one coat, and
+  a drawn border is another. One that's as smooth as a heater's costs at most a byte a row.
+- **A pattern** is barry, paly or chequy. It divides the whole picture into rows, columns or both,
+  and paints alternate pieces, leaving the top left one bare. Its rows have one depth and its columns
+  one breadth, though the first and last may be cut short.
+- **A billet** is any upright rectangle.
+
+```text
+  Item, chequy Azure, in checks four paces broad and five paces deep, first changing two paces from the dexter edge and five paces from the top.
+  Item, a billet Gules, long overdue, six paces broad and eleven paces deep, thirteen paces from the dexter edge and eight paces from the top.
+  Item, a cloth of honour Parchment, cut to measure from the top down: right across for one row, then one pace a side for twenty rows, then four paces dexter and two paces sinister for fifteen rows.
+```
+
+No picture takes more coats with the option, and unless it takes fewer, the file is the same. A fess,
+pale, canton, quartering, outline or bordure is used wherever it would do in a new coat's place, and
+so is barry or paly in chequy's. `paint` and `proclaim` need no option.
+
+A *tailored* shield has a field, at most one pattern, fess or pale, up to three charges that touch
+nothing, and up to two cut cloths. Rule 10 of NOTES.md gives their exact limits. It comes back in no
+more coats than it was painted in. If that's fewer than without the option, it's recited in that
+order, with its charges in the reading order of their boxes' top left corners.
+
+Other shields gain too. A cross, bend or chevron in any cut takes about as many coats as in the
+program's own outline, and a chequy fess or a cross that stops short of the edges takes a few. Piles,
+stars, odd slopes and uneven checks may stay long. So may a second pattern, and a chequy fess on a
+field that has the backdrop's own colour, with no border between them.
 
 ## How it works
 A *simple* shield has a field, up to three roundels or lozenges that touch nothing, and at most one
@@ -82,10 +114,16 @@ Made-up shields average 7 layers and 28 bytes, and 98 of the first hundred come 
 short as they were made. They're made from the catalogue's own kinds of shape, so a lion will cost
 far more. Noise comes back exactly, but can take nearly four times the bytes of its packed pixels.
 
-Dotted lines, chequers and diagonal stripes may stay long. A speck, which is a pixel with no
+Without `--bespoke`, dotted lines, chequers and diagonal stripes may stay long. A speck, which is a pixel with no
 neighbour of its colour, is patched before the search, the catalogue has no free rectangle, and its
 bends follow the frame's diagonals. Above 40 pixels a side, nudging can also miss a shape that's off
 the grid, so a shield that isn't simple can take dozens of coats for one roundel.
+
+With `--bespoke`, the picture is first compressed as usual. A tailored shield is then measured, by
+trying each way to share its colours among its coats (src/tailored_shields.stet). For any other, the
+cloths are traced and the search peels what they leave bare, with or without billets, down to a
+plain field or a pattern (src/bespoke_search.stet). Last, older shapes are put in wherever they would
+do (src/stand_ins.stet).
 
 ## Speed
 These are whole runs, on four cores with AVX-512. A tourney uses every core, and so does a picture
@@ -98,12 +136,19 @@ that's over 40 pixels a side.
 | A drawn shield of 256 by 256 | 0.2 s | 6 MB |
 | Two-colour noise at 256 by 256 | 1.2 s | 7 MB |
 | The slowest of 3,000 generated patterns | 3 s | 10 MB |
+| With `--bespoke`, a shield of 32 by 36 | 35 ms | 3 MB |
+| With `--bespoke`, a drawn shield of 256 by 256 | 1 s | 13 MB |
+| With `--bespoke`, the slowest of 80 busy pictures | 3.5 s | 19 MB |
 | A tourney of 4,000 | 0.6 s | 6 MB |
 
 To time a whole roll of arms:
 
     python3 bench/make_roll.py tmp/herald tmp/roll
     python3 bench/time_roll.py tmp/herald tmp/roll
+
+To check the times that `--bespoke` promises, which the gate doesn't:
+
+    PROGRAM=tmp/herald slow/bespoke_times.sh
 
 src/main.counts is a profile that saves a few percent. After rewriting the search, take it again
 with `stet build --profile`. Use a sample of the roll, on one core, as counting is very slow.
@@ -130,6 +175,10 @@ Proved, for every input:
 - **Simple shields.** What `compress` writes for a simple shield has no more coats than it was
   painted in, at every size (`is_simple`, in src/simple_shields.stet). A charge that lies outside an
   outline is only tested.
+- **Tailored shields.** What `compress --bespoke` writes for a tailored shield has no more coats than
+  it was painted in, at every size (`is_tailored`, in src/tailored_shields.stet).
+- **No worse for `--bespoke`.** What it writes has fewer coats than the file that's made without the
+  option, or else is that file, byte for byte.
 - **Length.** No stack that's measured or searched for is longer than a plain field, of any colour,
   with patches.
 - **Panics.** There are none in reading a picture, writing letters or PPM, or encoding, decoding or
@@ -138,9 +187,10 @@ Proved, for every input:
 Where those proofs stop:
 - They run from the bytes that main's `read` returns to those that its `write` is given. Those two
   short functions, and reading the command line, are only tested.
-- They take which pixels a shape covers from src/shapes.stet, and the tinctures' letters, colours and
-  names from the table in src/colours.stet.
-- They say nothing of a run that panics in the search or while reciting, or that runs out of memory.
+- They take which pixels a shape covers from src/shapes.stet, src/patterns.stet and src/cuts.stet,
+  and the tinctures' letters, colours and names from the table in src/colours.stet.
+- They say nothing of a run that panics in the search, in finding bespoke coats or while reciting, or
+  that runs out of memory.
 
 Checked on every run:
 - The search's indexes and sums are in range, apart from the counts that are meant to wrap.
@@ -153,6 +203,12 @@ Only tested:
   up to 256 by 256, on the pictures that push the counts highest.
 - That other pictures' stacks are short, and that any stack is found quickly. Rule 5 of NOTES.md
   names the pictures that may stay long.
+- That finding bespoke coats never panics, that its cloths keep the rules for cutting them, and that
+  older shapes are used wherever they would do. A plain version tries every such shape on small
+  pictures.
+- The order of a tailored shield's coats, that other shields gain from `--bespoke`, and what a smooth
+  cut costs.
+- That old files open as they did, and that `compress` still writes the same ones without the option.
 - That an input of over 4 MiB is refused with exit code 1, without waiting for its end.
 - That each shape looks as it should, and what's drawn on a terminal.
 - That the herald's words mean what they should, including numbers and hex codes. A listener
