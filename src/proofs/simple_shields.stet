@@ -323,6 +323,15 @@ proof fn its_ground_lacks_only_its_charges(shield: Stack, picture: Picture, grou
     }
   } by {
     a_pixel_shows_a_layer_or_the_field(ground, x, y)
+
+    // Taking the two cases apart keeps the search short.
+    if charges.first_where(charge => charge.shape.covers(frame, x, y)) is some(charge) {
+      prove shield.layers.has(charge) and picture.pixel(x, y) == charge.colour
+      prove not is_covered(ground.layers, frame, x, y)
+    } else {
+      prove is_covered(shield.layers, frame, x, y) == is_covered(ground.layers, frame, x, y)
+      prove shown(ground, x, y) == picture.pixel(x, y)
+    }
   }
 }
 
