@@ -65,7 +65,7 @@ test "so it does where the backdrop or the border has the field's colour" {
 test "so it does in any cut" (seed: u32) {
   set_time_limit(120s)
   var rng = random.new(seed)
-  frame = frames[0]
+  frame = Frame { width: 24, height: 24 }
   var layers: List<Layer> = [Layer { shape: ordinaries(frame)[rng.below(3)], colour: 1 }]
   for shape in tailored_samples.any_cloths(edit rng, frame, rng.between(1, 2)) {
     layers.push(Layer { shape, colour: u32(layers.size + 1) })
@@ -135,6 +135,16 @@ test "a fess in the backdrop's colour doesn't part the cloth" {
   frame = frames[0]
   fess = Layer { shape: :fess(Band { start: 12, thickness: 9 }), colour: 1 }
   expect stack_of(picture_of(frame, [fess, drawn_cloth(frame, 0, 1)])).depth() == 3
+}
+
+test "a border is one coat, though it only shows as specks" {
+  (frame, upper) = (frames[0], drawn_cloth(frames[0], 0, 3))
+  :cloth(cut) = upper.shape else panic("it's a cloth")
+  reaches =
+    List.filled_by(20, i => Reach { ..cut.reaches[i], dexter: cut.reaches[i].dexter + u8(i % 2) })
+  lower = Layer { shape: :cloth(Cut { ..cut, reaches: reaches + cut.reaches[20..] }), colour: 2 }
+  bend = Layer { shape: ordinaries(frame)[1], colour: 1 }
+  expect stack_of(picture_of(frame, [bend, lower, upper])).depth() == 4
 }
 
 test "a speck on the backdrop costs one patch" {

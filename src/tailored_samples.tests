@@ -1,5 +1,4 @@
 // Draws tailored shields, as rule 10 of NOTES.md describes them.
-import arrays
 import random { Rng }
 import ./cuts { Cut, Reach }
 import ./pictures { Frame }
@@ -132,11 +131,11 @@ fn any_cut(edit rng: Rng, frame: Frame) -> Cut {
 fn deepened(edit rng: Rng, cut: Cut, frame: Frame) -> Cut {
   (limit, is_even, skipped) = (rng.below(4), rng.chance(0.5), rng.below(3))
   further = cut.reaches[skipped..].map(reach => {
-    [dexter, sinister] = arrays.map([reach.dexter, reach.sinister], side => {
+    sides = [reach.dexter, reach.sinister].map(side => {
       u8(min(side + if is_even { limit } else { rng.between(0, limit) }, frame.width - 1))
     })
 
-    Reach { dexter, sinister }
+    Reach { dexter: sides[0], sinister: sides[1] }
   })
 
   Cut { top: cut.top + skipped, reaches: further }
