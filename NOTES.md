@@ -1,15 +1,20 @@
 # Notes
 
 ## Open questions
-- Cut cloths are the last layers, but an older shape is used wherever it would do. If one would do
-  for the upper cloth only, should it still be used? For now it is, so an outline, a bordure or a
-  base may be recited after a cut cloth.
+- Should `proclaim --brief` gather like charges that have another coat painted between them? Its
+  ticket puts them all "in the place of the first", but that would name the later ones out of
+  painting order, and the ticket doesn't lift rule 4. So for now only those that are painted one
+  straight after another are gathered. A roundel, a lozenge and a like roundel keep their three
+  lines, even if they don't touch. Gathering past a coat that overlaps them could describe another
+  picture.
 
 ## What must always hold
 1. My picture comes back pixel for pixel, even if it's random noise.
 2. A saved stack reads back as the stack that was saved.
-3. A damaged file is refused. It's never painted wrongly, and never crashes the program.
-4. The herald names every layer, and no others, in the order that they're painted.
+3. A damaged file is refused. It's never painted wrongly, and never crashes the program. Nothing of
+   it is recited, with or without `--brief`.
+4. The herald names every layer, and no others, in the order that they're painted, with or without
+   `--brief`.
 5. A simple shield comes back in no more coats than it was painted in, at every size. It's at least
    24 pixels a side, and has only:
    - a field;
@@ -39,6 +44,7 @@
 
     No two coats share a colour, unless both are charges. README.md defines the new coats.
 11. My old files still open as they did.
+12. Without `--brief`, the herald says word for word what he said before there was such an option.
 
 ## Other rules
 - "Short" counts coats, and not bytes. The field is one, and so is each layer and each patch.
@@ -60,9 +66,17 @@
   So three stripes are a fess or a pale, and a one-pixel charge is a billet and not a patch.
 - A fess or a pale that runs under a cloth is taken to run on to the picture's edge. Checks that
   change only once across the picture are as broad as their broader piece.
+- An older shape is used for the upper cloth wherever it would do. So an outline, a bordure or a base
+  may be recited after a cut cloth.
 - A cloth that reaches in from one side only has "no paces" on the other.
 - A well-formed stack is accepted even if its cloths break the rules for cutting them, though
   `compress` never writes one.
+- `proclaim --brief` gives one line to each run of two or more like charges. They're alike if they're
+  all roundels, all lozenges or all billets, of exactly the same colour and size. The line has their
+  number, kind, colour and size, and then each one's place, with no nickname or flourish. Each still
+  counts as a coat in the greeting and the farewell.
+- A charge's size is the one that's recited, even if the frame or a later coat hides some of it. Like
+  charges in the very same place are each counted.
 - An existing output file is replaced without asking. A command whose output is its own input file
   is refused, even if that's by a link or a redirected stream.
 - The same picture always gives the same file, and the same seed the same shield.
