@@ -79,7 +79,8 @@ or rows of these letters:
 
 No picture takes more coats with the option, and unless it takes fewer, the file is the same. A fess,
 pale, canton, quartering, outline or bordure is used wherever it would do in a new coat's place, and
-so is barry or paly in chequy's. `paint` and `proclaim` need no option.
+so is barry or paly in chequy's. That goes for the upper cloth too, even if it's then recited after a
+cut one. `paint` and `proclaim` need no option.
 
 A *tailored* shield has a field, at most one pattern, fess or pale, up to three charges that touch
 nothing, and up to two cut cloths. Rule 10 of NOTES.md gives their exact limits. It comes back in no

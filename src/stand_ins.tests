@@ -31,6 +31,12 @@ test "so is one that reaches a cloth" {
   expect replaced([billet(1, 1, 5, 2), cloth]) == [:fess(Band { start: 0, thickness: 3 }), cloth]
 }
 
+test "an older shape is used for the upper cloth, even after a cut one" {
+  lower = Shape.cloth(Cut { top: 1, reaches: List.filled(3, Reach { dexter: 1, sinister: 2 }) })
+  upper = Shape.cloth(Cut { top: 0, reaches: List.filled(5, Reach { dexter: 0, sinister: 0 }) })
+  expect replaced([lower, upper]) == [lower, :fess(Band { start: 5, thickness: 1 })]
+}
+
 test "chequy gives way to barry, paly or quarters" {
   (never_changing, thin) = (Stripes { breadth: 9, first: 9 }, Stripes { breadth: 2, first: 1 })
   once = Stripes { breadth: 9, first: 3 }
