@@ -138,7 +138,7 @@ fn Ground.stands_out(self, charge: Layer) -> Bool {
   true
 }
 
-fn box_around(shape: Shape) -> Billet? {
+pub fn box_around(shape: Shape) -> Billet? {
   match shape {
     :billet(billet) => billet
     :roundel(square) | :lozenge(square) => Billet {

@@ -7,6 +7,7 @@ import ./catalogues { Catalogue }
 import ./compressor
 import ./formats { Format }
 import ./invent
+import ./like_charges
 import ./pictures { Frame, Picture }
 import ./proclamation
 import ./simple_shields
@@ -22,7 +23,7 @@ const max_input_mib = 4
 type Command =
   | compress(picture: cli.FileOrDash, Saving)  // find a picture's stack, and save it
   | paint(stack: cli.FileOrDash, Painting)     // repaint a saved stack
-  | proclaim(stack: cli.FileOrDash)            // recite a saved stack
+  | proclaim(stack: cli.FileOrDash, Reciting)  // recite a saved stack
   | invent(seed: Int, Painting)                // paint a made-up shield
   | tourney(count: ShieldCount)                // compress that many made-up shields, and report
 
@@ -36,9 +37,14 @@ data Painting {
   format: Format?,       // by default ppm for a .ppm file, ansi on a terminal, or else letters
 }
 
+data Reciting {
+  brief: Bool,  // gather like charges that follow one another into one line
+}
+
 Command is cli.Cli
 Saving is cli.Cli { out as "-o --out FILE" }
 Painting is cli.Cli { out as "-o --out FILE", format as "--as" }
+Reciting is cli.Cli
 
 // Each has the message for the user.
 type Failure = refused(Text) | unusable(Text) | output_lost(Text)
@@ -73,7 +79,10 @@ fn report(exit_code: u8, message: Str) -> u8 {
 }
 
 fn run(command: Command) fails Failure {
-  claim if succeeds and command is :proclaim(file) { has_proclaimed(file.path()) }
+  claim if succeeds and command is :proclaim(file, reciting) {
+    has_proclaimed(file.path(), reciting.brief)
+  }
+
   claim if succeeds and command is :compress(file, saving) {
     compress(file.path(), saving.out.path(), saving.bespoke) returned _
   }
@@ -85,7 +94,7 @@ fn run(command: Command) fails Failure {
   match command {
     :compress(file, saving) => compress(file.path(), saving.out.path(), saving.bespoke)
     :paint(file, painting) => paint(file.path(), painting)
-    :proclaim(file) => proclaim(file.path())
+    :proclaim(file, reciting) => proclaim(file.path(), reciting.brief)
     :invent(seed, painting) => write_picture(invent.shield(seed).paint(), painting)
     :tourney(count) => print_lines(tourney.hold(count))
   }
@@ -170,23 +179,30 @@ spec fn is_for_a_terminal(painting: Painting) -> Bool {
       and Terminal.is_terminal returned true)
 }
 
-fn proclaim(path: Path?) fails Failure {
-  claim if succeeds { has_proclaimed(path) }
-  claim before print_proclamation(_) { keep_apart(path, none) returned _ }
+fn proclaim(path: Path?, is_brief: Bool) fails Failure {
+  claim if succeeds { has_proclaimed(path, is_brief) }
+  claim before print_proclamation(_, _) { keep_apart(path, none) returned _ }
+
+  // Nothing is recited unless the file decodes.
+  claim never uses Stdout except [print_proclamation]
+  claim before print_proclamation(stack, _) {
+    any read(source) returned file { source == path and stack_file.decode(file) == stack }
+  }
+
   claim if fails {
     has_file_trouble() or stack_file.decode failed or io.with_stdout failed
   }
 
   keep_apart(path, none)
-  print_proclamation(read_stack(path))
+  print_proclamation(read_stack(path), is_brief)
 }
 
 // All that has been printed is the proclamation of the stack in that file.
-spec fn has_proclaimed(path: Path?) -> Bool {
+spec fn has_proclaimed(path: Path?, is_brief: Bool) -> Bool {
   any read(source) returned file {
     source == path
       and stack_file.decode(file) returns stack
-      and io.printed() == wording.of_stack(stack)
+      and io.printed() == wording.of_stack(stack, is_brief)
   }
 }
 
@@ -244,11 +260,16 @@ fn default_format(out: Path?) -> Format {
   }
 }
 
-fn print_proclamation(stack: Stack) fails Failure {
-  claim if succeeds { io.printed() == wording.of_stack(stack) }
+fn print_proclamation(stack: Stack, is_brief: Bool) fails Failure {
+  claim if succeeds { io.printed() == wording.of_stack(stack, is_brief) }
 
   print_lines(proclamation.opening(stack))
-  print_layers(stack.layers, stack.frame)
+  if is_brief {
+    print_runs(like_charges.runs_in(stack.layers), stack.frame)
+  } else {
+    print_layers(stack.layers, stack.frame)
+  }
+
   print_patches(stack.patches, stack.frame)
   print_lines([proclamation.farewell(stack.depth())])
 }
@@ -257,6 +278,27 @@ fn print_layers(layers: [Layer], frame: Frame) fails Failure {
   claim if succeeds { io.printed() == wording.of_layers(layers, frame) }
 
   print_each(layers, layer => proclamation.layer_clause(layer, frame))
+}
+
+// A forged stack can have millions of charges in one run, so its line is made a place at a time.
+fn print_runs(runs: [[Layer]], frame: Frame) fails Failure {
+  claim if succeeds { io.printed() == wording.of_runs(runs, frame) }
+
+  io.with_stdout(add => {
+    for run in runs {
+      if run.size == 1 {
+        add(proclamation.layer_clause(run[0], frame))
+      } else {
+        add(proclamation.first_of_like(run[0], run.size))
+        for charge in run[1..] { add(proclamation.next_of_like(charge)) }
+        add(".")
+      }
+
+      add("\n")
+    }
+  }) catch e {
+    fail :output_lost("{e}")
+  }
 }
 
 fn print_patches(patches: [Patch], frame: Frame) fails Failure {

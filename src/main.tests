@@ -4,12 +4,13 @@ import server/scenarios {
   CommandResult, check_all_or_nothing, check_concurrent, read_file, read_file_bytes, run_command,
   write_file,
 }
+import ./brief_drawings { billets, courtenay, lozenges }
 import ./colours { Colour, Tincture }
 import ./drawings
 import ./listener
 import ./samples
 import ./shape_codes { kind_count }
-import ./shapes { Band, Outline, Shape, Square }
+import ./shapes { Band, Billet, Outline, Shape, Square }
 
 const arms = "ooooo\nggggg\nggsgg\nooooo\nooooo\n"
 
@@ -38,11 +39,11 @@ test "a saved stack is repainted and recited" with scenarios {
   })
 }
 
-fn speech_of(stack: Stack) -> Text {
+fn speech_of(stack: Stack, command: Str = "proclaim") -> Text {
   var speech = ""
   scenarios.run(main, autostart: false, () => {
     write_file("arms.coa", stack_file.encode(stack))
-    proclaimed = run_command("proclaim arms.coa")
+    proclaimed = run_command("{command} arms.coa")
     expect proclaimed.exit_code == 0 and proclaimed.stderr == ""
     speech = proclaimed.stdout
   })
@@ -172,6 +173,79 @@ test "a listener can repaint a long stack from its proclamation" (frame: Frame, 
   expect heard.paint() == stack.paint()
 }
 
+test "like charges are counted in one line" with scenarios {
+  (command, drawing) =
+    each(("compress", courtenay), ("compress --bespoke", billets), ("compress", lozenges))
+  scenarios.run(main, autostart: false, files: [("arms.txt", drawing.picture)], () => {
+    expect run_command("{command} arms.txt -o arms.coa") == CommandResult {}
+    expect run_command("proclaim --brief arms.coa") == CommandResult { stdout: drawing.speech }
+  })
+}
+
+test "they aren't counted unless that's asked for" with scenarios {
+  scenarios.run(main, autostart: false, files: [("arms.txt", courtenay.picture)], () => {
+    expect run_command("compress arms.txt -o arms.coa") == CommandResult {}
+    expect run_command("proclaim arms.coa").stdout == """
+      Oyez! Oyez! Oyez! Behold these arms, thirty-two paces broad and thirty-six paces tall, lawfully borne in five coats of paint!
+        Imprimis, a field Or, in token of wealth beyond counting.
+        Item, a cloth of honour Parchment, draped about a heater shield whose shoulder stands eighteen paces from the top.
+        Item, a roundel Gules, which the learned call a torteau, eight paces broad, four paces from the dexter edge and four paces from the top.
+        Item, a roundel Gules, which the learned call a torteau, eight paces broad, twenty paces from the dexter edge and four paces from the top.
+        Item, a roundel Gules, which the learned call a torteau, eight paces broad, twelve paces from the dexter edge and nineteen paces from the top.
+      So it is blazoned, and let none bear the like on pain of ridicule. God save the King!
+
+      """
+  })
+}
+
+test "dyes and distances of none are worded as ever, and gouttes aren't gathered" with scenarios {
+  billet = Billet { left: 0, top: 3, breadth: 1, depth: 2 }
+  stack = Stack {
+    frame: Frame { width: 9, height: 9 },
+    field: Tincture.azure.colour,
+    layers: [billet, Billet { ..billet, left: 1, top: 0 }].map(placed => Layer {
+      shape: :billet(placed),
+      colour: 0xff_0000,
+    }),
+    patches: [7, 8].map(at => Patch { at: u16(at), colour: Tincture.sable.colour }),
+  }
+
+  expect speech_of(stack, "proclaim --brief").lines()[2..5] == [
+    "  Item, two billets Gules of the dye #ff0000, each one pace broad and two paces deep: the first hard by the dexter edge and three paces from the top; the next one pace from the dexter edge and hard by the top.",
+    "  Item, a goutte Sable, entirely deliberate, seven paces from the dexter edge and hard by the top.",
+    "  Item, a goutte Sable, entirely deliberate, eight paces from the dexter edge and hard by the top.",
+  ]
+}
+
+// If the roundels were gathered, the second would seem to lie under the fess.
+test "no charge is gathered out of painting order" with scenarios {
+  under = Layer { shape: :roundel(Square { left: 1, top: 1, side: 6 }), colour: 1 }
+  fess = Layer { shape: :fess(Band { start: 3, thickness: 2 }), colour: 2 }
+  over = Layer { ..under, shape: :roundel(Square { left: 9, top: 1, side: 6 }) }
+  frame = Frame { width: 16, height: 8 }
+  stack = Stack { frame, field: 0, layers: [under, fess, over], patches: [] }
+  expect speech_of(stack, "proclaim --brief") == speech_of(stack)
+}
+
+test "a brief proclamation fails as a full one does" with scenarios {
+  with_arms(() => {
+    write_file("torn.coa", "CoA1 torn in the post")
+    expect run_command("proclaim --brief torn.coa")
+      == failure(1, "the file is damaged: its checksum is wrong")
+    expect run_command("proclaim --brief -", input: arms) == failure(1, "this isn't a saved stack")
+    expect run_command("proclaim --brief x") == failure(2, "\"x\": no such file or folder")
+  })
+}
+
+test "no other command takes --brief" with scenarios {
+  command = each("compress arms.txt -o new", "paint arms.coa -o new", "invent 7", "tourney 1")
+  with_arms(() => {
+    refusal = run_command("{command} --brief")
+    expect refusal.exit_code == 2 and refusal.stdout == "" and refusal.stderr.contains("--brief")
+    expect read_file_bytes("new") is none
+  })
+}
+
 test "a PPM keeps its own colours, which letters can't show" with scenarios {
   with_arms(() => {
     picture = "P6\n2 1\n255\nabcxyz"
@@ -208,6 +282,7 @@ test "a damaged stack is refused, and nothing is written" with scenarios {
     write_file("arms.coa", file)
     refusal = failure(1, "the file is damaged: its checksum is wrong")
     expect run_command("proclaim arms.coa") == refusal
+    expect run_command("proclaim --brief arms.coa") == refusal
     expect run_command("paint arms.coa -o arms.txt") == refusal
     expect read_file("arms.txt") == arms
   })
@@ -225,6 +300,7 @@ test "so is a damaged stack with bespoke coats" with scenarios {
         write_file("damaged.coa", damaged)
         expect run_command("paint damaged.coa") == refusal
         expect run_command("proclaim damaged.coa") == refusal
+        expect run_command("proclaim --brief damaged.coa") == refusal
       }
     }
   })

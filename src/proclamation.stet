@@ -1,4 +1,5 @@
 // Recites a stack as a herald would, with a clause for each coat of paint. A pace is a pixel.
+import ./charges
 import ./colours { Colour, Tincture }
 import ./cuts { Cut, Reach }
 import ./numerals
@@ -85,6 +86,32 @@ pub fn layer_clause(layer: Layer, frame: Frame) -> Text {
   }
 
   "  Item, {description}."
+}
+
+// The clause for `count` like charges, as far as the place of the first.
+pub fn first_of_like(charge: Layer, count: Size) -> Text {
+  claim result.bytes == wording.of_like(charge, count) + ": the first " + wording.of_place(charge)
+
+  (kind, size) = match charge.shape {
+    :roundel(square) => ("roundel", broad(square.side))
+    :lozenge(square) => ("lozenge", broad(square.side))
+    :billet(billet) => ("billet", "{broad(billet.breadth)} and {paces(billet.depth)} deep")
+    else => panic("only charges are alike")
+  }
+
+  name = "{numerals.count(count, kind)} {colour_name(charge.colour)}"
+  "  Item, {name}, each {size}: the first {charge_place(charge)}"
+}
+
+pub fn next_of_like(charge: Layer) -> Text {
+  claim result.bytes == "; the next " + wording.of_place(charge)
+
+  "; the next {charge_place(charge)}"
+}
+
+fn charge_place(charge: Layer) -> Text {
+  box = charges.box_around(charge.shape) else panic("only charges are alike")
+  point_name(box.left, box.top)
 }
 
 pub fn patch_clause(patch: Patch, frame: Frame) -> Text {

@@ -2,6 +2,7 @@
 // shape is put into words here without that code. Only the flourishes come from there.
 import ./colours { Colour }
 import ./cuts { Cut, Reach }
+import ./like_charges
 import ./numerals { counted }
 import ./pictures { Frame, Line }
 import ./proclamation { farewell, fess_name, pale_name, roundel_name, virtue }
@@ -9,18 +10,28 @@ import ./shapes { Band, Hand, Outline, Pitch }
 import ./stacks { Layer, Patch, Stack }
 
 // The whole proclamation has every coat, and no others, in painting order.
-pub spec fn of_stack(stack: Stack) -> [u8] {
+pub spec fn of_stack(stack: Stack, is_brief: Bool) -> [u8] {
   opaque
+
+  layers = if is_brief {
+    of_runs(like_charges.runs_of(stack.layers), stack.frame)
+  } else {
+    of_layers(stack.layers, stack.frame)
+  }
 
   line(of_greeting(stack))
     + line(of_field(stack.field))
-    + of_layers(stack.layers, stack.frame)
+    + layers
     + of_patches(stack.patches, stack.frame)
     + line(farewell(stack.depth()).bytes)
 }
 
 pub spec fn of_layers(layers: [Layer], frame: Frame) -> [u8] {
   layers.flat_map(layer => line(of_layer(layer, frame)))
+}
+
+pub spec fn of_runs(runs: [[Layer]], frame: Frame) -> [u8] {
+  runs.flat_map(run => line(of_run(run, frame)))
 }
 
 pub spec fn of_patches(patches: [Patch], frame: Frame) -> [u8] {
@@ -130,6 +141,37 @@ pub spec fn of_layer(layer: Layer, frame: Frame) -> [u8] {
   }
 
   "  Item, " + description + "."
+}
+
+spec fn of_run(run: [Layer], frame: Frame) -> [u8] {
+  first = run.first() else return []
+  if run.size == 1 { return of_layer(first, frame) }
+  others = run[1..].flat_map(charge => "; the next " + of_place(charge))
+  of_like(first, run.size) + ": the first " + of_place(first) + others + "."
+}
+
+// What that many charges like this one have in common.
+pub spec fn of_like(charge: Layer, count: Int) -> [u8] {
+  opaque
+
+  each_is = " " + of_colour(charge.colour) + ", each "
+  "  Item, " + match charge.shape {
+    :roundel(square) => counted(count, "roundel") + each_is + broad(square.side)
+    :lozenge(square) => counted(count, "lozenge") + each_is + broad(square.side)
+    :billet(billet) =>
+      counted(count, "billet") + each_is + broad(billet.breadth) + " and " + deep(billet.depth)
+    else => []
+  }
+}
+
+pub spec fn of_place(charge: Layer) -> [u8] {
+  opaque
+
+  match charge.shape {
+    :roundel(square) | :lozenge(square) => of_point(square.left, square.top)
+    :billet(billet) => of_point(billet.left, billet.top)
+    else => []
+  }
 }
 
 pub spec fn of_patch(patch: Patch, frame: Frame) -> [u8] {
