@@ -28,6 +28,21 @@ pub fn stack_in(speech: Str) -> Stack {
   Stack { frame, field: colour_in(lines[1]), layers, patches }
 }
 
+pub fn stack_in_brief(speech: Str) -> Stack {
+  stack_in(speech.lines().flat_map(clauses_in).join("\n"))
+}
+
+// A gathered line has a clause for each place, and has to have counted them rightly.
+fn clauses_in(line: Str) -> List<Text> {
+  (head, some(rest)) = line.cut_text(": the first ") else return [line]
+  places = rest.split_text("; the next ").list()
+  kind = ["roundel", "lozenge", "billet"].first_where(name => head.contains(" {name}s "))
+    else panic("only charges are gathered")
+  (count, some(likeness)) = head.cut_text(" {kind}s ") else panic("it was just found")
+  expect numbers_in("{count} coats") == [places.size]
+  places.map(place => "{kind} {likeness}, {place}")
+}
+
 const punctuation = ascii_set(" ,.!-")
 
 fn words_in(clause: Str) -> List<Str> { clause.split_in(punctuation).list() }

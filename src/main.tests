@@ -227,6 +227,36 @@ test "no charge is gathered out of painting order" with scenarios {
   expect speech_of(stack, "proclaim --brief") == speech_of(stack)
 }
 
+test "a listener can repaint a stack from its brief proclamation" (frame: Frame, seed: u32)
+    with scenarios {
+  var rng = random.new(seed), layers = List<Layer>(), line_count = 0
+  var previous: (Int, Colour, Int)? = none
+  dyes = [any_colour(edit rng), Tincture.gules.colour, Tincture.gules.colour + 1]
+  for _ in 0..rng.below(40) {
+    // There are few choices, so that many neighbours are alike or nearly so.
+    (kind, colour, breadth) = (rng.below(5), dyes[rng.below(dyes.size)], rng.below(2))
+    for _ in 0..[1, 1, 2, 25][rng.below(4)] {
+      square = Square { left: rng.below(frame.width), top: rng.below(frame.height), side: breadth }
+      shape: Shape = match kind {
+        0 => :cross(square)
+        1 => :roundel(square)
+        2 => :lozenge(square)
+        else => :billet(Billet { left: square.left, top: square.top, breadth, depth: kind })
+      }
+
+      layers.push(Layer { shape, colour })
+      if kind == 0 or previous != (kind, colour, breadth) { line_count += 1 }
+      previous = (kind, colour, breadth)
+    }
+  }
+
+  stack = Stack { frame, field: dyes[0], layers, patches: [Patch { at: 0, colour: dyes[1] }] }
+  (brief, full) = (speech_of(stack, "proclaim --brief"), speech_of(stack))
+  expect listener.stack_in_brief(brief) == stack
+  expect brief.lines().size == line_count + 4
+  expect brief.lines().all(line => line.contains(": the first ") or full.lines().has(line))
+}
+
 test "a brief proclamation fails as a full one does" with scenarios {
   with_arms(() => {
     write_file("torn.coa", "CoA1 torn in the post")
