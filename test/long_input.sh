@@ -36,7 +36,8 @@ stalled() {
 refused_from_pipe() { refused "$@" < pipe; }
 
 padded $((limit + 1)) > over
-for command in 'compress -o kept' 'compress -o new' 'compress -o -' 'paint -o kept' paint proclaim; do
+for command in 'compress -o kept' 'compress -o new' 'compress -o -' 'paint -o kept' paint proclaim \
+    'proclaim --brief'; do
   refused $command over
   refused $command - < over
   stalled refused $command pipe

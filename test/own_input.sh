@@ -34,7 +34,7 @@ for input in mine soft hard '- < mine' '- <> mine' '/dev/stdin < mine'; do
     check arms.coa 0 "paint $input -o $output"
   done
 
-  for command in paint proclaim; do
+  for command in paint proclaim 'proclaim --brief'; do
     check arms.coa 2 "$command $input >> mine"
     check arms.coa 0 "$command $input >> other"
   done

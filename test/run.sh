@@ -11,6 +11,11 @@ cmp arms.ppm again.ppm
 "$PROGRAM" invent 8 | "$PROGRAM" compress - -o - | "$PROGRAM" proclaim - > speech
 grep -q 'chevron Argent' speech
 
+# Its first two layers are like roundels, and nothing else changes.
+"$PROGRAM" proclaim --brief - < arms.coa > brief
+sed -n 3p brief | grep -q '^  Item, two roundels Argent, each five paces broad: the first '
+[ "$(sed 3d brief)" = "$(sed 3,4d speech)" ]
+
 head -c 20 arms.coa > torn.coa
 code=0
 "$PROGRAM" paint torn.coa > out 2> err || code=$?
@@ -20,7 +25,9 @@ grep -q damaged err
 
 # A proclamation that can't be printed doesn't pass for a whole one.
 if [ -w /dev/full ]; then
-  code=0
-  "$PROGRAM" proclaim arms.coa > /dev/full 2> err || code=$?
-  [ "$code" = 3 ]
+  for command in proclaim 'proclaim --brief'; do
+    code=0
+    "$PROGRAM" $command arms.coa > /dev/full 2> err || code=$?
+    [ "$code" = 3 ]
+  done
 fi
