@@ -1,25 +1,15 @@
-// Finds the like charges that the herald can count in one breath.
+// Finds the runs of like charges that the herald can count in one breath. Charges that have another
+// coat between them stay apart, since he has to keep to painting order.
 import ./shapes { Billet, Shape, Square }
 import ./stacks { Layer }
 
-// Splits the layers into runs of like charges. Any other layer is a run by itself. Charges that
-// have another coat between them stay apart, since the herald has to keep to painting order.
-pub fn runs_in(layers: [Layer]) -> List<[Layer]> {
-  claim result == runs_of(layers)
-
-  var runs = List<[Layer]>(), rest = layers
-  while not rest.is_empty() {
-    invariant runs + runs_of(rest) == runs_of(layers)
-
-    size = first_run_size(rest)
-    runs.push(rest[..size])
-    rest = rest[size..]
-  }
-
-  runs
+// Whether there's a layer there, which carries on a run.
+pub fn follows_its_like(layers: [Layer], at: Int) -> Bool {
+  0 < at < layers.size and are_alike(layers[at - 1], layers[at])
 }
 
-fn first_run_size(layers: [Layer]) -> Size {
+// A layer that isn't a charge is a run by itself.
+pub fn first_run_size(layers: [Layer]) -> Size {
   require not layers.is_empty()
 
   claim result == like_count(layers)
@@ -37,22 +27,8 @@ fn are_alike(a: Layer, b: Layer) -> Bool {
   }
 }
 
-pub spec fn runs_of(layers: [Layer]) -> [[Layer]] {
-  decreases layers.size
-
-  // No layer is dropped, repeated or moved, and none is counted with charges that aren't like it.
-  claim result.flat_map(run => run) == layers
-  claim every run in result {
-    run.size > 0 and every i in 1..run.size { differ_only_in_place(run[0], run[i]) }
-  }
-
-  if layers.is_empty() { return [] }
-  count = like_count(layers)
-  [layers[..count]] + runs_of(layers[count..])
-}
-
 // The first layer counts, and so does each that's like it, until one isn't.
-spec fn like_count(layers: [Layer]) -> Int {
+pub spec fn like_count(layers: [Layer]) -> Int {
   require layers.size > 0
 
   claim 1 <= result <= layers.size
@@ -65,7 +41,7 @@ spec fn like_count(layers: [Layer]) -> Int {
   if count == last and differ_only_in_place(layers[0], layers[last]) { count + 1 } else { count }
 }
 
-spec fn differ_only_in_place(a: Layer, b: Layer) -> Bool {
+pub spec fn differ_only_in_place(a: Layer, b: Layer) -> Bool {
   a.colour == b.colour and in_the_corner(a.shape) is some(moved) and in_the_corner(b.shape) == moved
 }
 

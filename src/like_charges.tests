@@ -18,7 +18,14 @@ fn billet(left: Int, breadth: Int = 6, depth: Int = 6) -> Layer {
 const fess = Layer { shape: :fess(Band { start: 1, thickness: 6 }), colour: gules }
 const cross = Layer { shape: :cross(Square { left: 1, top: 2, side: 6 }), colour: gules }
 
-fn run_sizes(layers: [Layer]) -> List<Int> { runs_in(layers).map(run => run.size) }
+fn run_sizes(layers: [Layer]) -> List<Int> {
+  var sizes = List<Int>()
+  for at in 0..layers.size {
+    if not follows_its_like(layers, at) { sizes.push(first_run_size(layers[at..])) }
+  }
+
+  sizes
+}
 
 expect run_sizes([]).is_empty()
 

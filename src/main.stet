@@ -7,7 +7,6 @@ import ./catalogues { Catalogue }
 import ./compressor
 import ./formats { Format }
 import ./invent
-import ./like_charges
 import ./pictures { Frame, Picture }
 import ./proclamation
 import ./simple_shields
@@ -264,38 +263,24 @@ fn print_proclamation(stack: Stack, is_brief: Bool) fails Failure {
   claim if succeeds { io.printed() == wording.of_stack(stack, is_brief) }
 
   print_lines(proclamation.opening(stack))
-  if is_brief {
-    print_runs(like_charges.runs_in(stack.layers), stack.frame)
-  } else {
-    print_layers(stack.layers, stack.frame)
-  }
-
+  print_layers(stack.layers, stack.frame, is_brief)
   print_patches(stack.patches, stack.frame)
   print_lines([proclamation.farewell(stack.depth())])
 }
 
-fn print_layers(layers: [Layer], frame: Frame) fails Failure {
-  claim if succeeds { io.printed() == wording.of_layers(layers, frame) }
+fn print_layers(layers: [Layer], frame: Frame, is_brief: Bool) fails Failure {
+  claim if succeeds { io.printed() == wording.of_layers(layers, frame, is_brief) }
 
+  if is_brief { return print_briefly(layers, frame) }
   print_each(layers, layer => proclamation.layer_clause(layer, frame))
 }
 
-// A forged stack can have millions of charges in one run, so its line is made a place at a time.
-fn print_runs(runs: [[Layer]], frame: Frame) fails Failure {
-  claim if succeeds { io.printed() == wording.of_runs(runs, frame) }
+// A forged stack can have millions of like charges, so their line is made a place at a time.
+fn print_briefly(layers: [Layer], frame: Frame) fails Failure {
+  claim if succeeds { io.printed() == wording.of_brief_layers(layers, frame) }
 
   io.with_stdout(add => {
-    for run in runs {
-      if run.size == 1 {
-        add(proclamation.layer_clause(run[0], frame))
-      } else {
-        add(proclamation.first_of_like(run[0], run.size))
-        for charge in run[1..] { add(proclamation.next_of_like(charge)) }
-        add(".")
-      }
-
-      add("\n")
-    }
+    for at in 0..layers.size { add(proclamation.brief_part(layers, at, frame)) }
   }) catch e {
     fail :output_lost("{e}")
   }

@@ -2,6 +2,7 @@
 import ./charges
 import ./colours { Colour, Tincture }
 import ./cuts { Cut, Reach }
+import ./like_charges
 import ./numerals
 import ./pictures { Frame }
 import ./shapes { Band, Base, Hand, Outline, Pitch, Square }
@@ -88,9 +89,32 @@ pub fn layer_clause(layer: Layer, frame: Frame) -> Text {
   "  Item, {description}."
 }
 
-// The clause for `count` like charges, as far as the place of the first.
-pub fn first_of_like(charge: Layer, count: Size) -> Text {
-  claim result.bytes == wording.of_like(charge, count) + ": the first " + wording.of_place(charge)
+// What's said of one layer with `--brief`. Like charges share a line, which the last of them ends.
+pub fn brief_part(layers: [Layer], at: Int, frame: Frame) -> Text {
+  require 0 <= at < layers.size
+
+  claim result.bytes == wording.of_brief_part(layers, at, frame)
+
+  layer = layers[at]
+  if like_charges.follows_its_like(layers, at) {
+    end = if like_charges.follows_its_like(layers, at + 1) { "" } else { ".\n" }
+    return "; the next {charge_place(layer)}{end}"
+  }
+
+  count = like_charges.first_run_size(layers[at..])
+  if count == 1 { return "{layer_clause(layer, frame)}\n" }
+  "  Item, {like_name(layer, count)}: the first {charge_place(layer)}"
+}
+
+fn charge_place(charge: Layer) -> Text {
+  claim result.bytes == wording.of_place(charge)
+
+  box = charges.box_around(charge.shape) else panic("only charges are alike")
+  point_name(box.left, box.top)
+}
+
+fn like_name(charge: Layer, count: Size) -> Text {
+  claim result.bytes == wording.of_like(charge, count)
 
   (kind, size) = match charge.shape {
     :roundel(square) => ("roundel", broad(square.side))
@@ -99,19 +123,7 @@ pub fn first_of_like(charge: Layer, count: Size) -> Text {
     else => panic("only charges are alike")
   }
 
-  name = "{numerals.count(count, kind)} {colour_name(charge.colour)}"
-  "  Item, {name}, each {size}: the first {charge_place(charge)}"
-}
-
-pub fn next_of_like(charge: Layer) -> Text {
-  claim result.bytes == "; the next " + wording.of_place(charge)
-
-  "; the next {charge_place(charge)}"
-}
-
-fn charge_place(charge: Layer) -> Text {
-  box = charges.box_around(charge.shape) else panic("only charges are alike")
-  point_name(box.left, box.top)
+  "{numerals.count(count, kind)} {colour_name(charge.colour)}, each {size}"
 }
 
 pub fn patch_clause(patch: Patch, frame: Frame) -> Text {

@@ -2,7 +2,7 @@
 // shape is put into words here without that code. Only the flourishes come from there.
 import ./colours { Colour }
 import ./cuts { Cut, Reach }
-import ./like_charges
+import ./like_charges { differ_only_in_place, like_count }
 import ./numerals { counted }
 import ./pictures { Frame, Line }
 import ./proclamation { farewell, fess_name, pale_name, roundel_name, virtue }
@@ -13,25 +13,23 @@ import ./stacks { Layer, Patch, Stack }
 pub spec fn of_stack(stack: Stack, is_brief: Bool) -> [u8] {
   opaque
 
-  layers = if is_brief {
-    of_runs(like_charges.runs_of(stack.layers), stack.frame)
-  } else {
-    of_layers(stack.layers, stack.frame)
-  }
-
   line(of_greeting(stack))
     + line(of_field(stack.field))
-    + layers
+    + of_layers(stack.layers, stack.frame, is_brief)
     + of_patches(stack.patches, stack.frame)
     + line(farewell(stack.depth()).bytes)
 }
 
-pub spec fn of_layers(layers: [Layer], frame: Frame) -> [u8] {
+pub spec fn of_layers(layers: [Layer], frame: Frame, is_brief: Bool) -> [u8] {
+  opaque
+
+  if is_brief { return of_brief_layers(layers, frame) }
   layers.flat_map(layer => line(of_layer(layer, frame)))
 }
 
-pub spec fn of_runs(runs: [[Layer]], frame: Frame) -> [u8] {
-  runs.flat_map(run => line(of_run(run, frame)))
+// Each layer still has its turn, in painting order.
+pub spec fn of_brief_layers(layers: [Layer], frame: Frame) -> [u8] {
+  range_list(0, layers.size).flat_map(at => of_brief_part(layers, at, frame))
 }
 
 pub spec fn of_patches(patches: [Patch], frame: Frame) -> [u8] {
@@ -143,11 +141,17 @@ pub spec fn of_layer(layer: Layer, frame: Frame) -> [u8] {
   "  Item, " + description + "."
 }
 
-spec fn of_run(run: [Layer], frame: Frame) -> [u8] {
-  first = run.first() else return []
-  if run.size == 1 { return of_layer(first, frame) }
-  others = run[1..].flat_map(charge => "; the next " + of_place(charge))
-  of_like(first, run.size) + ": the first " + of_place(first) + others + "."
+// A layer that's alone has its usual line. A run of like charges has one, with each of their places.
+pub spec fn of_brief_part(layers: [Layer], at: Int, frame: Frame) -> [u8] {
+  opaque
+
+  layer = layers.get(at) else return []
+  is_first = at == 0 or not differ_only_in_place(layers[at - 1], layer)
+  remaining = like_count(layers[at..])
+  if is_first and remaining == 1 { return line(of_layer(layer, frame)) }
+  if is_first { return "  Item, " + of_like(layer, remaining) + ": the first " + of_place(layer) }
+  next = "; the next " + of_place(layer)
+  if remaining > 1 { next } else { line(next + ".") }
 }
 
 // What that many charges like this one have in common.
@@ -155,7 +159,7 @@ pub spec fn of_like(charge: Layer, count: Int) -> [u8] {
   opaque
 
   each_is = " " + of_colour(charge.colour) + ", each "
-  "  Item, " + match charge.shape {
+  match charge.shape {
     :roundel(square) => counted(count, "roundel") + each_is + broad(square.side)
     :lozenge(square) => counted(count, "lozenge") + each_is + broad(square.side)
     :billet(billet) =>
