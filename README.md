@@ -37,6 +37,7 @@ So it is blazoned, and let none bear the like on pain of ridicule. God save the 
 | `compress --bespoke PICTURE -o STACK` | The same, but may also use cut cloths, patterns and billets |
 | `paint STACK` | Repaints a saved stack |
 | `proclaim STACK` | Recites it. A pace is a pixel, a goutte is a one-pixel patch, and dexter is your left |
+| `proclaim --brief STACK` | The same, but counts like charges in one line |
 | `invent SEED` | Paints a made-up shield |
 | `tourney COUNT` | Compresses that many made-up shields, and reports how short their stacks were |
 
@@ -49,6 +50,18 @@ quietly, with 141.
 An input is up to 4 MiB (4,194,304 bytes), from a file or standard input. A longer one is refused
 without waiting for its end, and nothing is written. A forged stack may have more coats than pixels,
 and 4 MiB of them can take half a minute or more to paint.
+
+## Counting like charges
+`tmp/herald proclaim --brief tmp/arms.coa` has one line for the two roundels above:
+
+```text
+  Item, two roundels Argent, each two paces broad: the first seven paces from the dexter edge and one pace from the top; the next one pace from the dexter edge and one pace from the top.
+```
+
+Charges are alike if they're all roundels, all lozenges or all billets, and have exactly the same
+colour and size. The herald keeps to painting order, so he gathers only those that are painted one
+straight after another. Any other coat between them ends the line. Every other line is as it is
+without the option, and each charge still counts as a coat.
 
 ## Pictures
 A picture is up to 256 pixels a side. It's a PPM (P3 or P6, with values up to 255) in any colours,
@@ -169,10 +182,12 @@ Proved, for every input:
   refused only for letters, when a colour isn't a tincture.
 - **Saving.** Every stack can be encoded, and decodes as itself.
 - **Damage.** A saved file is refused if it's cut short, has more after it or has any one byte
-  changed. So is any file whose checksum doesn't match. `paint` then writes nothing.
+  changed. So is any file whose checksum doesn't match. `paint` then writes nothing, and
+  `proclaim` recites nothing, with or without `--brief`.
 - **The proclamation.** If `proclaim` succeeds, all that it has printed is a greeting, a line for
   each coat in painting order, and a farewell. Each line has its coat's kind, colour and measures,
-  in the words of src/wording.stet.
+  in the words of src/wording.stet. With `--brief`, the coats come in the same order, but each run of
+  like charges shares one line, which has their number, kind, colour and size, and each one's place.
 - **Simple shields.** What `compress` writes for a simple shield has no more coats than it was
   painted in, at every size (`is_simple`, in src/simple_shields.stet). A charge that lies outside an
   outline is only tested.
