@@ -141,7 +141,7 @@ pub spec fn of_layer(layer: Layer, frame: Frame) -> [u8] {
   "  Item, " + description + "."
 }
 
-// A layer that's alone has its usual line. A run of like charges has one, with each of their places.
+// A layer that's alone has its usual line. A run of like charges shares one.
 pub spec fn of_brief_part(layers: [Layer], at: Int, frame: Frame) -> [u8] {
   opaque
 
@@ -149,7 +149,10 @@ pub spec fn of_brief_part(layers: [Layer], at: Int, frame: Frame) -> [u8] {
   is_first = at == 0 or not differ_only_in_place(layers[at - 1], layer)
   remaining = like_count(layers[at..])
   if is_first and remaining == 1 { return line(of_layer(layer, frame)) }
-  if is_first { return "  Item, " + of_like(layer, remaining) + ": the first " + of_place(layer) }
+  if is_first {
+    return "  Item, " + of_like(layer, remaining) + ": the first " + of_place(layer)
+  }
+
   next = "; the next " + of_place(layer)
   if remaining > 1 { next } else { line(next + ".") }
 }
