@@ -171,23 +171,25 @@ with `stet build --profile`. Use a sample of the roll, on one core, as counting 
 Proved, for every input:
 - **Pixel for pixel.** What `compress` writes is a stack that paints the picture in the file that it
   read. What `paint` writes, as letters or PPM, shows the picture that its file's stack paints.
-- **No needless refusals.** `compress`, `paint` and `proclaim` report a failure only if they can't
-  parse their input, show it as letters, read it within 4 MiB, write, or keep their output apart
-  from their input.
+- **No needless refusals.** `compress`, `paint` and `proclaim` refuse no valid picture or saved
+  stack, unless reading or writing fails, the input is over 4 MiB, the output seems to be the input,
+  or a colour has to be written as a letter and has none.
 - **Reading.** A run reads one input at most, and tells Stet's reader to stop past 4 MiB.
 - **Painting order.** A pixel has its patch's colour, or else that of the last layer that covers it,
   or else the field's.
-- **Pictures.** Letters, P3 and P6 are accepted just when they depict a picture, and are read as that
-  picture (`depicts`, in src/letters.stet and src/ppm.stet). What's written reads back. Writing is
-  refused only for letters, when a colour isn't a tincture.
+- **Pictures.** A well-formed picture of up to 256 a side, in letters or a PPM whose largest value is
+  255, is read as what it shows. Anything else is refused (`depicts`, in src/letters.stet and
+  src/ppm.stet). What's written reads back. Writing is refused only for letters, when a colour isn't
+  a tincture.
 - **Saving.** Every stack can be encoded, and decodes as itself.
 - **Damage.** A saved file is refused if it's cut short, has more after it or has any one byte
   changed. So is any file whose checksum doesn't match. `paint` then writes nothing, and
   `proclaim` recites nothing, with or without `--brief`.
 - **The proclamation.** If `proclaim` succeeds, all that it has printed is a greeting, a line for
   each coat in painting order, and a farewell. Each line has its coat's kind, colour and measures,
-  in the words of src/wording.stet. With `--brief`, the coats come in the same order, but each run of
-  like charges shares one line, which has their number, kind, colour and size, and each one's place.
+  in the words of src/wording.stet. With `--brief`, the order is the same, but like charges that are
+  painted one straight after another share a line. It has their number, kind, colour and size, and
+  each one's place.
 - **Simple shields.** What `compress` writes for a simple shield has no more coats than it was
   painted in, at every size (`is_simple`, in src/simple_shields.stet). A charge that lies outside an
   outline is only tested.
@@ -195,16 +197,18 @@ Proved, for every input:
   it was painted in, at every size (`is_tailored`, in src/tailored_shields.stet).
 - **No worse for `--bespoke`.** What it writes has fewer coats than the file that's made without the
   option, or else is that file, byte for byte.
-- **Length.** No stack that's measured or searched for is longer than a plain field, of any colour,
-  with patches.
+- **Length.** What `compress` writes never has more coats than a plain field, of any colour, with a
+  patch on each pixel that differs from it.
 - **Panics.** There are none in reading a picture, writing letters or PPM, or encoding, decoding or
   painting a stack. Nor are there in measuring a simple shield, given room for four nested calls.
 
 Where those proofs stop:
 - They run from the bytes that main's `read` returns to those that its `write` is given. Those two
-  short functions, and reading the command line, are only tested.
+  short functions are only tested. So are reading the command line, and telling whether the output is
+  the input.
 - They take which pixels a shape covers from src/shapes.stet, src/patterns.stet and src/cuts.stet,
-  and the tinctures' letters, colours and names from the table in src/colours.stet.
+  and the tinctures' letters, colours and names from the table in src/colours.stet. They also trust
+  the herald's choice of name for a fess or a pale, such as "chief" or "flank".
 - They say nothing of a run that panics in the search, in finding bespoke coats or while reciting, or
   that runs out of memory.
 
@@ -218,7 +222,8 @@ Only tested:
 - That its 16-bit counts are right, and that it finds the same stack as the plain one. Both are tried
   up to 256 by 256, on the pictures that push the counts highest.
 - That other pictures' stacks are short, and that any stack is found quickly. Rule 5 of NOTES.md
-  names the pictures that may stay long.
+  names the pictures that may stay long. REVIEWS.md has others that do, such as a small charge on a
+  saltire.
 - That finding bespoke coats never panics, that its cloths keep the rules for cutting them, and that
   older shapes are used wherever they would do. A plain version tries every such shape on small
   pictures.
@@ -233,4 +238,5 @@ Only tested:
   four billion of matching it, and it won't stop a forger.
 - That a crash or a failure leaves the old file or the new one.
 - That the output never replaces the input, though it's proved that the check comes before the write.
-  For a redirected stream, that check needs /dev/stdin or /dev/stdout.
+  For a redirected stream, that check needs /dev/stdin or /dev/stdout. It can't tell which file feeds
+  a pipe.
