@@ -72,3 +72,117 @@ README.md or NOTES.md already names each of these.
 - 404 of the largest and busiest pictures with `--bespoke`. The slowest took 4.6 s.
 - Links, FIFOs, devices, closed and full outputs, a write that fails part way, slow and endless input,
   an output that's the input, two stacks in one file, odd file names and odd PPM headers.
+
+## 2027-01-07, at a0374cc
+The same code, tried where the review above didn't look. Four more bugs, numbered on from its two.
+All four are needless coats. No picture came back wrong, and nothing panicked.
+
+Save what each script prints as arms.txt, and run `herald compress arms.txt -o - | herald proclaim -`,
+with `--bespoke` where the heading says so.
+
+### Bug 3: with `--bespoke`, one stray pixel in the bottom left corner costs up to hundreds of coats
+This draws a Gules field of 224 by 252 with an Argent cross, in a drawn outline on Parchment, and one
+Sable pixel in that corner.
+
+```python
+for y in range(252):
+    reach = 7 + max(0, y - 126) ** 2 // 154
+    print(''.join('s' if (x, y) == (0, 251)
+                  else '.' if not (7 <= y < 245 and reach <= x < 224 - reach)
+                  else 'a' if 91 <= x < 133 or 84 <= y < 126
+                  else 'g' for x in range(224)))
+```
+
+- **The right answer** is four coats: the field, the cross, a cut cloth and a goutte. README.md says
+  that a cross in any cut takes about as many coats as in the program's own outline, and that a speck
+  is patched. It takes 3 without the speck. It takes 4 with the speck one pixel up, one pixel to the
+  right, or in the bottom right corner.
+- **It gave** 100 coats, 76 of them gouttes, which is no fewer than without the option.
+
+With a speck there, 184 of 200 shields over 40 a side came back more than ten coats too long, and so
+did 70 of 400 smaller ones. The worst took 335 for 4.
+
+### Bug 4: with `--bespoke`, the herald recites gouttes that paint nothing
+This draws an Argent field of 32 by 36, barry Or, with a Gules saltire, in the program's own heater on
+an Argent backdrop.
+
+```python
+for y in range(36):
+    t = 2 * (y - 17) + 1
+    reach = 0 if y < 17 else (32 - 32 * (38 * 38 - t * t) // (38 * 38)) // 2
+    d = (2 * y + 1) * 4 // 9
+    print(''.join('a' if not reach <= x < 32 - reach
+                  else 'g' if -5 <= x - d < 5 or -5 <= 31 - x - d < 5
+                  else 'ao'[y // 5 % 2] for x in range(32)))
+```
+
+- **The right answer** is four coats. SPEC.md keeps patches for "whatever no shape fits".
+- **It gave** eight: those four, and then four Argent gouttes on the Argent cloth that it has just
+  recited, at columns 8 and 23 of rows 31 and 32. A listener is told of marks that aren't there. I
+  saved the same stack without them, and `paint` gave the same picture.
+
+35 of 6,000 shields with a pattern or a billet, an ordinary and an outline had such gouttes, four at
+most. A busier picture had twelve.
+
+### Bug 5: a roundel that runs off the picture's edge is lost
+This draws an Azure field of 32 by 36, with the top half of an Or roundel rising from its foot.
+
+```python
+for y in range(36):
+    print(''.join('o' if (2 * x - 31) ** 2 + (2 * y - 71) ** 2 <= 400
+                  else 'b' for x in range(32)))
+```
+
+- **The right answer** is two coats, or about that. A saved stack of the field and one roundel (left
+  6, top 26, 20 broad) paints this picture exactly. Rule 5 of NOTES.md promises a few coats for a few
+  shapes, and none of its exceptions applies at this size.
+- **It gave** 15: a chevron, a chief and twelve gouttes on the field. No roundel is named.
+  `--bespoke` takes 3.
+
+Losing one row is enough: a roundel 28 broad (left 2, top 9) takes 21. Of 400 small shields with half a
+roundel or lozenge, 251 came back more than three coats too long.
+
+### Bug 6: so is a bordure that's broader than a fifth of the picture
+This draws an Azure field of 32 by 36, in the program's own Or bordure, pointed and 8 broad. It looks
+like a small shield on a large one.
+
+```python
+for y in range(36):
+    reach = 8 if y < 18 else 8 + (16 - 16 * (55 - 2 * y) // 20) // 2
+    print(''.join('b' if 8 <= y < 28 and reach <= x < 32 - reach
+                  else 'o' for x in range(32)))
+```
+
+- **The right answer** is two coats, or about that, by rule 5 again. A saved stack of the field and
+  that bordure (shoulder 18) paints it exactly. At 6 broad it takes two. Neither README.md nor NOTES.md
+  limits a bordure's breadth, except in a simple shield.
+- **It gave** 14: a chevron, a base, two lozenges, three roundels and six gouttes on the field.
+  `--bespoke` takes 4.
+
+Of 400 small shields with such a bordure in an outline, 355 came back more than three coats too long.
+At 224 by 252, a pointed one 63 broad and its outline (shoulder 84) take 184 for 3, and 110 with
+`--bespoke`, though both measures are on the search's grid.
+
+### For the owner to decide
+README.md or NOTES.md already names each of these, but not how much it can cost.
+- **Shapes off the grid can take hundreds of coats,** where README.md says dozens. At 224 by 252, a
+  roundel (left 39, top 3, 145 broad) with another on it (66, 30, 91) in a heater (shoulder 88) takes
+  259 for 4, and 136 with `--bespoke`. Of 100 large shields with one charge on another, 38 came back
+  more than ten coats too long. So did 12 of 100 with an ordinary, a bordure and an outline, at worst
+  356 for 4.
+- **A wide margin turns `--bespoke` off, without a word.** A cloth has to leave a third of the picture
+  bare. A drawn shield with one bend that filled 33.29% of 224 by 252 took 207 coats, and not 3.
+
+### What I tried
+- Some 17,000 shields in 32 families, for their length, and each repainted exactly. They had edged,
+  paired and stacked shapes, crosses that stop short, chequy fesses, shared colours, specks and blots.
+  Another 1,500 were tiny, or long and thin.
+- 9,000 `--bespoke` stacks against a painter of my own. On 3,000 of them, I tried every older shape in
+  each bespoke coat's place, and none would have done. 400 smooth cuts cost under a byte a row.
+- 1,478 simple shields with a charge outside the outline, which is only tested. None came back long.
+- 150 large PPMs: smoothed edges, noisy colours, dithers, tiles, and more than 16 colours. With
+  `--bespoke`, the slowest took 3.6 s, and the three slowest were no slower on one core.
+- 1,000 pictures against a build of 6444d38, from before both options. The files, the repainting and
+  the words were the same.
+- Two runs saving to one file while a third read it, and runs killed part way, 200 times. The file was
+  always whole. Also extreme seeds and counts, wrong options, and odd line ends.
