@@ -8,6 +8,7 @@ import ./brief_drawings { billets, courtenay, lozenges }
 import ./colours { Colour, Tincture }
 import ./drawings
 import ./listener
+import ./lost_drawings
 import ./samples
 import ./shape_codes { kind_count }
 import ./shapes { Band, Billet, Outline, Shape, Square }
@@ -122,13 +123,21 @@ test "so is a lozenge" with scenarios {
   )
 }
 
-test "a drawn shield is recited in a few bespoke coats" with scenarios {
-  drawing = each(drawings.austria, drawings.chequy, drawings.grey, drawings.aragon)
+fn expect_recited(command: Str, drawing: drawings.Drawing) {
   scenarios.run(main, autostart: false, files: [("arms.txt", drawing.picture)], () => {
-    expect run_command("compress --bespoke arms.txt -o arms.coa") == CommandResult {}
+    expect run_command("{command} arms.txt -o arms.coa") == CommandResult {}
     expect run_command("proclaim arms.coa") == CommandResult { stdout: drawing.speech }
     expect run_command("paint arms.coa") == CommandResult { stdout: drawing.picture }
   })
+}
+
+test "a drawn shield is recited in a few bespoke coats" with scenarios {
+  drawing = each(drawings.austria, drawings.chequy, drawings.grey, drawings.aragon)
+  expect_recited("compress --bespoke", drawing)
+}
+
+test "a small lozenge on a saltire is named" with scenarios {
+  expect_recited("compress", lost_drawings.saltire)
 }
 
 test "there are no bespoke coats unless they're asked for" with scenarios {
