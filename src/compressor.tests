@@ -1,10 +1,12 @@
 import random
+import ./charged_samples
 import ./colours { Tincture }
 import ./pictures { Frame }
 import ./samples
 import ./shapes { Outline, Shape, Square }
 import ./simple_samples
 import ./stacks { Layer }
+import ./tailored_samples
 
 fn stack_of(picture: Picture) -> Stack { compress(picture, Catalogue(picture.frame)).stack }
 
@@ -97,4 +99,40 @@ test "bespoke coats give a shorter stack, or else the same file" (seed: u32) {
   found = with_bespoke_coats(plain, picture, catalogue)
   expect found.file == plain.file or found.stack.depth() < plain.stack.depth()
   expect stack_file.decode(found.file).paint() == picture
+}
+
+test "no goutte lies in a charge that shows whole" (seed: u32) {
+  set_time_limit(120s)
+  var rng = random.new(seed)
+  frame = Frame { width: rng.between(4, 40), height: rng.between(4, 40) }
+  for _ in 0..3 {
+    shield = charged_samples.shield(edit rng, frame)
+    charged_samples.expect_charges_named(shield, stack_of(shield.paint()))
+  }
+}
+
+test "nor does one at any step of the grid" {
+  set_time_limit(300s)
+  step = each(2..=7)
+  var rng = random.new(step)
+  for _ in 0..4 {
+    frame = Frame { width: min(40 * step, 256) - rng.below(16), height: rng.between(24, 120) }
+    shield = charged_samples.shield(edit rng, frame)
+    charged_samples.expect_charges_named(shield, stack_of(shield.paint()))
+  }
+}
+
+test "nor does one with bespoke coats, whose cloths stay on top" {
+  set_time_limit(300s)
+  var rng = random.new(each(1..=4))
+  frame = Frame { width: 32, height: 36 }
+  catalogue = Catalogue(frame)
+  for _ in 0..10 {
+    cloths = tailored_samples.any_cloths(edit rng, frame, rng.below(3))
+    shield = charged_samples.shield(edit rng, frame, cloths)
+    picture = shield.paint()
+    found = with_bespoke_coats(compress(picture, catalogue), picture, catalogue).stack
+    charged_samples.expect_charges_named(shield, found)
+    tailored_samples.expect_well_cut(found)
+  }
 }
