@@ -45,6 +45,9 @@
     No two coats share a colour, unless both are charges. README.md defines the new coats.
 11. My old files still open as they did.
 12. Without `--brief`, the herald says word for word what he said before there was such an option.
+13. No goutte lies in a charge that shows whole, unless that's shorter. That's any of the program's
+    roundels or lozenges that's at least 4 broad, is wholly in view, touches nothing else of its
+    colour, and has a colour that may have layers.
 
 ## Other rules
 - "Short" counts coats, and not bytes. The field is one, and so is each layer and each patch.
@@ -59,6 +62,9 @@
 - Only the 16 commonest colours can have layers, apart from a cut cloth or a pattern. Any others
   are patched.
 - Patches are painted and recited after all the shapes, in reading order.
+- A charge shows whole even if it meets its own colour at a pixel's corner. If the search misses one,
+  it's recited after the shapes that were found, but before any cut cloth. One that's 4 broad is
+  called a roundel, as a lozenge of that size has the same pixels.
 - A simple shield's outline or bordure is painted and recited first, and then its charges, from the
   top down, unless `--bespoke` finds fewer coats. A charge may lie on either side of an outline.
 - If a tailored shield can be read in several ways that are as short, the one with the fewest new

@@ -118,6 +118,10 @@ first as patches, so that what it has left is one colour. Above 40 pixels a side
 a grid, apart from its thinnest bands, and the best shapes are nudged into place. src/search.stet has
 the search, and src/stack_file.stet describes the file.
 
+The search can take a small charge for strays. So afterward, any roundel or lozenge that *shows whole*
+and has a patch in it is given its own layer (src/whole_charges.stet). Such a charge is at least 4
+broad, is wholly in view, touches nothing else of its colour, and has one of the 16 commonest colours.
+
 What remains of the picture is a set of bitmasks, and a shape is peeled off as a bitmask too
 (src/remains.stet). Candidates are weighed 32 at a time, from running sums over those masks
 (src/tallies.stet). After a peel, those that it didn't touch or that can't win are mostly skipped
@@ -222,8 +226,8 @@ Only tested:
 - That its 16-bit counts are right, and that it finds the same stack as the plain one. Both are tried
   up to 256 by 256, on the pictures that push the counts highest.
 - That other pictures' stacks are short, and that any stack is found quickly. Rule 5 of NOTES.md
-  names the pictures that may stay long. REVIEWS.md has others that do, such as a small charge on a
-  saltire.
+  names the pictures that may stay long.
+- That no goutte lies in a charge that shows whole, with or without `--bespoke`.
 - That finding bespoke coats never panics, that its cloths keep the rules for cutting them, and that
   older shapes are used wherever they would do. A plain version tries every such shape on small
   pictures.

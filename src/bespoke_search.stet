@@ -14,6 +14,7 @@ import ./stacks { Layer, Stack }
 import ./stand_ins
 import ./tidy
 import ./underlays { Underlay }
+import ./whole_charges
 
 // These keep the busiest pictures to a few seconds.
 const max_linings = 3
@@ -33,7 +34,8 @@ pub fn find_stack(picture: Picture, catalogue: Catalogue, plain: Stack) -> Stack
   leader = if goes_on { trial.plan.follow(picture, catalogue, final_peels) } else { trial }
 
   best = if leader.is_finished { leader.stack } else { backed(leader.stack, plain, picture) }
-  stand_ins.with_stand_ins(stacks.mend(picture, best.field, best.layers))
+  named = whole_charges.with_charges_named(stacks.mend(picture, best.field, best.layers), picture)
+  stand_ins.with_stand_ins(named)
 }
 
 // If a picture is too busy to search twice, the plain stack's layers may do the rest.

@@ -28,7 +28,11 @@ pub fn expect_charges_named(shield: Stack, found: Stack) {
   expect found.paint() == picture
   for charge in shield.layers.filter(layer => shows_whole(layer, picture)) {
     for patch in found.patches {
-      expect not charge.shape.covers(frame, Int(patch.at) % frame.width, Int(patch.at) / frame.width)
+      expect not charge.shape.covers(
+        frame,
+        Int(patch.at) % frame.width,
+        Int(patch.at) / frame.width,
+      )
     }
   }
 }

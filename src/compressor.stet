@@ -8,6 +8,7 @@ import ./simple_shields
 import ./stack_file
 import ./stacks { Stack }
 import ./tailored_shields
+import ./whole_charges
 
 pub data Compressed { stack: Stack, file: List<u8> }
 
@@ -25,7 +26,8 @@ pub fn compress(picture: Picture, catalogue: Catalogue) -> Compressed {
   claim stack_file.holds(result.file, result.stack)
   claim stack_file.decode(result.file) == result.stack
 
-  stack = simple_shields.find_stack(picture) else search.find_stack(picture, catalogue)
+  found = simple_shields.find_stack(picture) else search.find_stack(picture, catalogue)
+  stack = whole_charges.with_charges_named(found, picture)
   file = stack_file.encode(stack)
   Compressed { stack, file }
 }

@@ -254,9 +254,15 @@ fn first_difference(stack: Stack, picture: Picture) -> (Line, Line)? {
 }
 
 // The charge whose first pixel in reading order would be this one. That pixel's column runs the
-// whole height of the charge, and its row is centred. Only a lozenge starts with a point.
-pub fn charge_from(picture: Picture, x: Line, top: Line) -> Layer? {
-  require x < picture.frame.width, top < picture.frame.height
+// whole height of the charge, and its row is centred. Only a lozenge starts with a point, though
+// one that's 4 broad is a roundel too.
+pub fn charge_from(
+  picture: Picture,
+  x: Line,
+  top: Line,
+  narrowest: Size = narrowest_charge,
+) -> Layer? {
+  require x < picture.frame.width, top < picture.frame.height, narrowest <= narrowest_charge
 
   claim every charge: Layer {
     if stands_out(charge, picture) and starts_at(charge, picture.frame, x, top) { result == charge }
@@ -280,9 +286,9 @@ pub fn charge_from(picture: Picture, x: Line, top: Line) -> Layer? {
     }
   }
 
-  if side < narrowest_charge { return none }
+  if side < narrowest { return none }
   square = Square { left: try Measure.of(x - (side - tip) / 2), top, side }
-  Layer { shape: if tip <= 2 { :lozenge(square) } else { :roundel(square) }, colour }
+  Layer { shape: if tip <= 2 and side > 4 { :lozenge(square) } else { :roundel(square) }, colour }
 }
 
 pub inline fn run_length(limit: Size, goes_on: fn(Size) -> Bool) -> Size {
