@@ -50,3 +50,54 @@ pub const saltire = Drawing {
 
     """,
 }
+
+pub const speck = Drawing {
+  picture: """
+    ................................
+    .ggggggggggggaaaaaagggggggggggg.
+    .ggggggggggggaaaaaagggggggggggg.
+    .ggggggggggggaaaaaagggggggggggg.
+    .ggggggggggggaaaaaagggggggggggg.
+    .ggggggggggggaaaaaagggggggggggg.
+    .ggggggggggggaaaaaagggggggggggg.
+    .ggggggggggggaaaaaagggggggggggg.
+    .ggggggggggggaaaaaagggggggggggg.
+    .ggggggggggggaaaaaagggggggggggg.
+    .ggggggggggggaaaaaagggggggggggg.
+    .ggggggggggggaaaaaagggggggggggg.
+    .aaaaaaaaaaaaaaaaaaaaaaaaaaaaaa.
+    .aaaaaaaaaaaaaaaaaaaaaaaaaaaaaa.
+    .aaaaaaaaaaaaaaaaaaaaaaaaaaaaaa.
+    .aaaaaaaaaaaaaaaaaaaaaaaaaaaaaa.
+    .aaaaaaaaaaaaaaaaaaaaaaaaaaaaaa.
+    .aaaaaaaaaaaaaaaaaaaaaaaaaaaaaa.
+    .ggggggggggggaaaaaagggggggggggg.
+    .ggggggggggggaaaaaagggggggggggg.
+    .ggggggggggggaaaaaagggggggggggg.
+    .ggggggggggggaaaaaagggggggggggg.
+    .ggggggggggggaaaaaagggggggggggg.
+    ..gggggggggggaaaaaaggggggggggg..
+    ..gggggggggggaaaaaaggggggggggg..
+    ...ggggggggggaaaaaagggggggggg...
+    ...ggggggggggaaaaaagggggggggg...
+    ....gggggggggaaaaaaggggggggg....
+    .....ggggggggaaaaaagggggggg.....
+    ......gggggggaaaaaaggggggg......
+    .......ggggggaaaaaagggggg.......
+    ........gggggaaaaaaggggg........
+    .........ggggaaaaaagggg.........
+    ...........ggaaaaaagg...........
+    ............gaaaaaag............
+    s...............................
+
+    """,
+  speech: """
+    Oyez! Oyez! Oyez! Behold these arms, thirty-two paces broad and thirty-six paces tall, lawfully borne in four coats of paint!
+      Imprimis, a field Gules, in token of valour, and a short temper.
+      Item, a most solemn cross Argent, its arms six paces broad, meeting thirteen paces from the dexter edge and twelve paces from the top.
+      Item, a cloth of honour Parchment, cut to measure from the top down: right across for one row, then one pace a side for twenty-two rows, then two paces a side for two rows, then three paces a side for two rows, then four paces a side for one row, then five paces a side for one row, then six paces a side for one row, then seven paces a side for one row, then eight paces a side for one row, then nine paces a side for one row, then eleven paces a side for one row, then twelve paces a side for one row, then right across for one row.
+      Item, a goutte Sable, entirely deliberate, hard by the dexter edge and thirty-five paces from the top.
+    So it is blazoned, and let none bear the like on pain of ridicule. God save the King!
+
+    """,
+}

@@ -140,6 +140,10 @@ test "a small lozenge on a saltire is named" with scenarios {
   expect_recited("compress", lost_drawings.saltire)
 }
 
+test "a speck in the bottom left corner is one goutte on the cloth" with scenarios {
+  expect_recited("compress --bespoke", lost_drawings.speck)
+}
+
 test "there are no bespoke coats unless they're asked for" with scenarios {
   scenarios.run(main, autostart: false, files: [("arms.txt", drawings.austria.picture)], () => {
     expect run_command("compress arms.txt -o arms.coa") == CommandResult {}
