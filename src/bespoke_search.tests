@@ -154,6 +154,60 @@ test "a speck on the backdrop costs one patch" {
   expect stack_of(picture).depth() == 3
 }
 
+// Puts a speck of a colour of its own on each of those pixels.
+fn expect_a_coat_for_each_speck(picture: Picture, places: [(Int, Int)]) {
+  var specked = copy picture
+  for (x, y) in places { specked.pixels[y * picture.frame.width + x] = 9 }
+  found = stack_of(specked)
+  expect found.depth() <= stack_of(picture).depth() + places.size
+  tailored_samples.expect_well_cut(found)
+}
+
+fn corners(frame: Frame) -> List<(Int, Int)> {
+  (right, foot) = (frame.width - 1, frame.height - 1)
+  [(0, 0), (right, 0), (0, foot), (right, foot)]
+}
+
+test "so does one in any corner, or in several, with or without a border" {
+  set_time_limit(120s)
+  frame = frames[0]
+  var layers: List<Layer> = [Layer { shape: ordinaries(frame)[0], colour: 1 }]
+  if each(false, true) { layers.push(drawn_cloth(frame, 2, 3)) }
+  picture = picture_of(frame, layers + [drawn_cloth(frame, 0, 2)])
+  places = corners(frame)
+  expect_a_coat_for_each_speck(
+    picture,
+    each(places[..1], places[1..2], places[2..3], places[3..], places[2..], places[..]),
+  )
+}
+
+test "so does one in a bottom corner of any cut" {
+  set_time_limit(300s)
+  var rng = random.new(each(1..=4))
+  frame = Frame { width: 24, height: 24 }
+  for _ in 0..6 {
+    var layers: List<Layer> = [Layer { shape: ordinaries(frame)[rng.below(3)], colour: 1 }]
+    for shape in tailored_samples.any_cloths(edit rng, frame, rng.between(1, 2)) {
+      layers.push(Layer { shape, colour: u32(layers.size + 1) })
+    }
+
+    picture = picture_of(frame, layers)
+    for place in corners(frame)[2..] { expect_a_coat_for_each_speck(picture, [place]) }
+  }
+}
+
+test "so does one that hides all of the cloth on its side of the last row" {
+  frame = frames[0]
+  reaches =
+    List.filled_by(frame.height, y => Reach { dexter: u8(3 - y % 3), sinister: u8(1 + y % 5) })
+  layers: List<Layer> = [
+    Layer { shape: ordinaries(frame)[0], colour: 1 },
+    Layer { shape: :cloth(Cut { top: 0, reaches }), colour: 2 },
+  ]
+
+  expect_a_coat_for_each_speck(picture_of(frame, layers), [each(corners(frame)[2..])])
+}
+
 test "a picture with more shapes than a trial peels is searched to its end" {
   set_time_limit(120s)
   frame = frames[1]
