@@ -74,6 +74,8 @@
   change only once across the picture are as broad as their broader piece.
 - An older shape is used for the upper cloth wherever it would do. So an outline, a bordure or a base
   may be recited after a cut cloth.
+- With `--bespoke`, a speck in a bottom corner is a goutte on the cloth, and costs one coat. That
+  needs the cloth to show in the next pixel of that row, or as more than a speck in the other corner.
 - A cloth that reaches in from one side only has "no paces" on the other.
 - A well-formed stack is accepted even if its cloths break the rules for cutting them, though
   `compress` never writes one.

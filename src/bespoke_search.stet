@@ -7,7 +7,7 @@ import ./bit_rows { Mask }
 import ./catalogues { Catalogue }
 import ./colours { Colour }
 import ./drapes { Drape, Opening }
-import ./pictures { Picture }
+import ./pictures { Frame, Line, Picture }
 import ./remains { Remains }
 import ./search { Terms }
 import ./stacks { Layer, Stack }
@@ -70,14 +70,28 @@ data Tracing { colour: Colour, opening: Opening }
 // No cloth, the backdrop alone, and the backdrop with each of the commonest colours just inside it.
 fn plans_for(picture: Picture) -> List<Plan> {
   undraped = Drape.undraped(picture.frame)
-  backdrop = picture.pixel(0, picture.frame.height - 1)
   var plans = plans_under(undraped, picture)
-  upper = add_cloth_plans(edit plans, undraped, backdrop, picture) else return plans
-  for colour in underlays.commonest(colours_at_edge(picture, upper.opening), max_linings) {
-    _ = add_cloth_plans(edit plans, upper, colour, picture)
+  for backdrop in backdrops(picture) {
+    upper = add_cloth_plans(edit plans, undraped, backdrop, picture) else continue
+    for colour in underlays.commonest(colours_at_edge(picture, upper.opening), max_linings) {
+      _ = add_cloth_plans(edit plans, upper, colour, picture)
+    }
   }
 
   plans
+}
+
+// A cloth covers both bottom corners, so it has their colour. But a speck in the left one may be a
+// stray, so then the right one is tried too, or the next pixel if that's also a speck.
+fn backdrops(picture: Picture) -> List<Colour> {
+  (right, foot) = (picture.frame.width - 1, picture.frame.height - 1)
+  solid = Mask.without_specks(picture)
+  var colours: List<Colour> = [picture.pixel(0, foot)]
+  if solid.has(0, foot) { return colours }
+  colours.push_unique(
+    picture.pixel(if solid.has(right, foot) { right } else { min(1, right) }, foot)
+  )
+  colours
 }
 
 fn plans_under(drape: Drape, picture: Picture) -> List<Plan> {
@@ -104,13 +118,22 @@ fn add_cloth_plans(
 }
 
 // A speck that's between two of the cloth's pixels doesn't stop it, as it needs its patch anyway.
+// Nor does one in a bottom corner, if the cloth plainly has the other.
 fn traced(picture: Picture, outer: Opening, colour: Colour) -> Opening {
   solid = Mask.without_specks(picture)
   outer.narrowed((x, y) => {
-    row = picture.row(y)
-    row[x] == colour
-      or (not solid.has(x, y) and [x - 1, x + 1].all(side => (row.get(side) else colour) == colour))
+    (row, opposite) = (picture.row(y), picture.frame.width - 1 - x)
+    if row[x] == colour { return true }
+    if solid.has(x, y) { return false }
+    [x - 1, x + 1].all(side => (row.get(side) else colour) == colour)
+      or (is_bottom_corner(picture.frame, x, y)
+        and row[opposite] == colour
+        and solid.has(opposite, y))
   })
+}
+
+fn is_bottom_corner(frame: Frame, x: Line, y: Line) -> Bool {
+  y == frame.height - 1 and (x == 0 or x == frame.width - 1)
 }
 
 fn colours_at_edge(picture: Picture, opening: Opening) -> Map<Colour, Int> {
@@ -176,8 +199,7 @@ fn Tracing.cloths_over(self, layers: [Layer], drape: Drape) -> List<Layer> {
   frame = @opening.frame
   under = Stack { frame, field: @colour, layers, patches: [] }.paint()
   opening = @opening.let_out((x, y) => {
-    is_corner = y == frame.height - 1 and (x == 0 or x == frame.width - 1)
-    under.pixel(x, y) == @colour and drape.opening.has(x, y) and not is_corner
+    under.pixel(x, y) == @colour and drape.opening.has(x, y) and not is_bottom_corner(frame, x, y)
   })
 
   drape.over(opening.bridged(drape.opening), @colour)?.cloths else drape.cloths
