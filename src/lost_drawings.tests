@@ -101,3 +101,52 @@ pub const speck = Drawing {
 
     """,
 }
+
+pub const bordure = Drawing {
+  picture: """
+    oooooooooooooooooooooooooooooooo
+    oooooooooooooooooooooooooooooooo
+    oooooooooooooooooooooooooooooooo
+    oooooooooooooooooooooooooooooooo
+    oooooooooooooooooooooooooooooooo
+    oooooooooooooooooooooooooooooooo
+    oooooooooooooooooooooooooooooooo
+    oooooooooooooooooooooooooooooooo
+    oooooooobbbbbbbbbbbbbbbboooooooo
+    oooooooobbbbbbbbbbbbbbbboooooooo
+    oooooooobbbbbbbbbbbbbbbboooooooo
+    oooooooobbbbbbbbbbbbbbbboooooooo
+    oooooooobbbbbbbbbbbbbbbboooooooo
+    oooooooobbbbbbbbbbbbbbbboooooooo
+    oooooooobbbbbbbbbbbbbbbboooooooo
+    oooooooobbbbbbbbbbbbbbbboooooooo
+    oooooooobbbbbbbbbbbbbbbboooooooo
+    oooooooobbbbbbbbbbbbbbbboooooooo
+    oooooooobbbbbbbbbbbbbbbboooooooo
+    ooooooooobbbbbbbbbbbbbbooooooooo
+    oooooooooobbbbbbbbbbbboooooooooo
+    ooooooooooobbbbbbbbbbooooooooooo
+    oooooooooooobbbbbbbboooooooooooo
+    oooooooooooobbbbbbbboooooooooooo
+    ooooooooooooobbbbbbooooooooooooo
+    oooooooooooooobbbboooooooooooooo
+    ooooooooooooooobbooooooooooooooo
+    oooooooooooooooooooooooooooooooo
+    oooooooooooooooooooooooooooooooo
+    oooooooooooooooooooooooooooooooo
+    oooooooooooooooooooooooooooooooo
+    oooooooooooooooooooooooooooooooo
+    oooooooooooooooooooooooooooooooo
+    oooooooooooooooooooooooooooooooo
+    oooooooooooooooooooooooooooooooo
+    oooooooooooooooooooooooooooooooo
+
+    """,
+  speech: """
+    Oyez! Oyez! Oyez! Behold these arms, thirty-two paces broad and thirty-six paces tall, lawfully borne in two coats of paint!
+      Imprimis, a field Azure, in token of loyalty to whoever is winning.
+      Item, an impregnable bordure Or, eight paces broad, within a pointed shield whose shoulder stands eighteen paces from the top.
+    So it is blazoned, and let none bear the like on pain of ridicule. God save the King!
+
+    """,
+}

@@ -115,6 +115,14 @@ test "so is a bordure" with scenarios {
   )
 }
 
+test "so is a roundel that runs off the foot" with scenarios {
+  expect_recited_alone(
+    :roundel(Square { left: 6, top: 26, side: 20 }),
+    Frame { width: 32, height: 36 },
+    "a roundel Or, which the learned call a bezant, twenty paces broad, six paces from the dexter edge and twenty-six paces from the top",
+  )
+}
+
 test "so is a lozenge" with scenarios {
   expect_recited_alone(
     :lozenge(Square { left: 10, top: 21, side: 118 }),
@@ -143,6 +151,8 @@ test "a small lozenge on a saltire is named" with scenarios {
 test "a speck in the bottom left corner is one goutte on the cloth" with scenarios {
   expect_recited("compress --bespoke", lost_drawings.speck)
 }
+
+test "a broad bordure is named" with scenarios { expect_recited("compress", lost_drawings.bordure) }
 
 test "there are no bespoke coats unless they're asked for" with scenarios {
   scenarios.run(main, autostart: false, files: [("arms.txt", drawings.austria.picture)], () => {
