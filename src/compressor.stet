@@ -2,6 +2,7 @@
 import ./bespoke_search
 import ./catalogues { Catalogue }
 import ./colours { Colour }
+import ./lone_shapes
 import ./pictures { Picture }
 import ./search
 import ./simple_shields
@@ -19,6 +20,12 @@ pub fn compress(picture: Picture, catalogue: Catalogue) -> Compressed {
   claim every colour: Colour { result.stack.depth() <= stacks.bare_depth(picture, colour) }
   claim every shield: Stack {
     if simple_shields.is_simple(shield) and shield.paint() == picture {
+      result.stack.depth() <= shield.depth()
+    }
+  }
+
+  claim every shield: Stack {
+    if lone_shapes.is_lone(shield) and shield.paint() == picture {
       result.stack.depth() <= shield.depth()
     }
   }

@@ -74,6 +74,41 @@ test "a lone roundel is found though it touches the foot, and its colour is the 
   }
 }
 
+// Most are small, since the search is slow on a large one.
+fn lone_frame(edit rng: random.Rng) -> Frame {
+  if rng.chance(0.1) { return simple_samples.any_frame(edit rng) }
+  Frame { width: rng.between(24, 44), height: rng.between(24, 44) }
+}
+
+// There are few colours, so two coats often share one.
+test "so does a bordure of any breadth, alone or in its outline" (seed: u32) {
+  set_time_limit(120s)
+  var rng = random.new(seed)
+  frame = lone_frame(edit rng)
+  outline = simple_samples.any_outline(edit rng, frame)
+  thickness = simple_samples.often_extreme(edit rng, 0, min(frame.width, frame.height) / 2 + 1)
+  shapes =
+    [Shape.bordure(outline, thickness), Shape.surround(outline)].first_items(rng.between(1, 2))
+  layers = shapes.map(shape => Layer { shape, colour: u32(rng.below(5)) })
+  expect_no_more_coats(Stack { frame, field: 0, layers, patches: [] })
+}
+
+test "so does a charge that runs off the foot or the right edge, if half of it shows" (seed: u32) {
+  set_time_limit(120s)
+  var rng = random.new(seed)
+  frame = lone_frame(edit rng)
+  side = simple_samples.often_extreme(edit rng, 6, min(frame.width, frame.height))
+  left = simple_samples.often_extreme(edit rng, 0, frame.width - side.ceil_div(2))
+  top = simple_samples.often_extreme(edit rng, 0, frame.height - side.ceil_div(2))
+  square = Square { left, top, side }
+  layer = Layer {
+    shape: if rng.chance(0.5) { :roundel(square) } else { :lozenge(square) },
+    colour: 1,
+  }
+
+  expect_no_more_coats(Stack { frame, field: 0, layers: [layer], patches: [] })
+}
+
 test "pictures of other shapes come back no longer than the search would make them" {
   set_time_limit(120s)
   var rng = random.new(each(1..=4))

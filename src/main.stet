@@ -7,6 +7,7 @@ import ./catalogues { Catalogue }
 import ./compressor
 import ./formats { Format }
 import ./invent
+import ./lone_shapes
 import ./pictures { Frame, Picture }
 import ./proclamation
 import ./simple_shields
@@ -113,6 +114,15 @@ fn compress(path: Path?, out: Path?, is_bespoke: Bool) fails Failure {
   claim before write(_, saved) {
     stack_file.decode(saved) returns stack and every shield: Stack {
       if simple_shields.is_simple(shield) and shield.paint() == stack.paint() {
+        stack.depth() <= shield.depth()
+      }
+    }
+  }
+
+  // So it has if that's a lone shape on a plain field.
+  claim before write(_, saved) {
+    stack_file.decode(saved) returns stack and every shield: Stack {
+      if lone_shapes.is_lone(shield) and shield.paint() == stack.paint() {
         stack.depth() <= shield.depth()
       }
     }

@@ -25,7 +25,7 @@ pub fn any_frame(edit rng: Rng) -> Frame {
   Frame { width: often_extreme(edit rng, 24, 256), height: often_extreme(edit rng, 24, 256) }
 }
 
-fn often_extreme(edit rng: Rng, low: Int, high: Int) -> Int {
+pub fn often_extreme(edit rng: Rng, low: Int, high: Int) -> Int {
   match rng.below(8) {
     0 => low
     1 => high
@@ -33,9 +33,13 @@ fn often_extreme(edit rng: Rng, low: Int, high: Int) -> Int {
   }
 }
 
-fn any_rim(edit rng: Rng, frame: Frame) -> Shape {
+pub fn any_outline(edit rng: Rng, frame: Frame) -> Outline {
   shoulder = often_extreme(edit rng, frame.height / 4, (3 * frame.height).ceil_div(4))
-  outline = Outline { base: Base.all[rng.below(3)], shoulder }
+  Outline { base: Base.all[rng.below(3)], shoulder }
+}
+
+fn any_rim(edit rng: Rng, frame: Frame) -> Shape {
+  outline = any_outline(edit rng, frame)
   if rng.chance(0.4) { return :surround(outline) }
   :bordure(outline, often_extreme(edit rng, 2, min(frame.width, frame.height) / 8))
 }

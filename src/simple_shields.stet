@@ -66,7 +66,7 @@ spec fn is_rim(shape: Shape, frame: Frame) -> Bool {
 }
 
 // A quarter that isn't whole is rounded outward.
-spec fn is_in_middle_half(row: Int, height: Int) -> Bool { height - 4 < 4 * row < 3 * height + 4 }
+pub spec fn is_in_middle_half(row: Int, height: Int) -> Bool { height - 4 < 4 * row < 3 * height + 4 }
 
 // Returns none if the picture has to be left to the search.
 pub fn find_stack(picture: Picture) -> Stack? {
