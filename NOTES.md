@@ -48,6 +48,12 @@
 13. No goutte lies in a charge that shows whole, unless that's shorter. That's any of the program's
     roundels or lozenges that's at least 4 broad, is wholly in view, touches nothing else of its
     colour, and has a colour that may have layers.
+14. A lone shape comes back in no more coats than it was painted in, at every size. Its picture is at
+    least 24 pixels a side, and has a plain field with just one of these:
+    - a bordure of any breadth, with its shoulder in the middle half of the height, and perhaps inside
+      an outline of the same base and shoulder;
+    - a roundel or a lozenge, from 6 to the shorter side broad. It may run off the foot or the right
+      edge, if at least half of it shows.
 
 ## Other rules
 - "Short" counts coats, and not bytes. The field is one, and so is each layer and each patch.

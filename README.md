@@ -111,6 +111,10 @@ outline or bordure. Rule 5 of NOTES.md gives their exact limits. Its shapes are 
 the picture (src/simple_shields.stet), so it comes back in no more coats than it was painted in, at
 every size. Any other picture is searched.
 
+A *lone shape* on a plain field is measured too, and is taken if that's shorter (src/lone_shapes.stet).
+It's a bordure of any breadth, alone or inside its outline, or a roundel or lozenge that may run half
+off the foot or the right edge. Rule 14 of NOTES.md gives their exact limits.
+
 The catalogue has bands (fesses, pales and bends), crosses, saltires, chevrons, roundels, lozenges,
 cantons, quarters, bordures and shield outlines: 42,001 shapes for a picture of 32 by 36. Each peel
 takes the one whose border best follows the changes of colour. Any stray pixels inside it come off
@@ -197,6 +201,8 @@ Proved, for every input:
 - **Simple shields.** What `compress` writes for a simple shield has no more coats than it was
   painted in, at every size (`is_simple`, in src/simple_shields.stet). A charge that lies outside an
   outline is only tested.
+- **Lone shapes.** What `compress` writes for a lone shape on a plain field has no more coats than it
+  was painted in, at every size (`is_lone`, in src/lone_shapes.stet).
 - **Tailored shields.** What `compress --bespoke` writes for a tailored shield has no more coats than
   it was painted in, at every size (`is_tailored`, in src/tailored_shields.stet).
 - **No worse for `--bespoke`.** What it writes has fewer coats than the file that's made without the

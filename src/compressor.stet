@@ -19,13 +19,8 @@ pub fn compress(picture: Picture, catalogue: Catalogue) -> Compressed {
   claim result.stack.paint() == picture
   claim every colour: Colour { result.stack.depth() <= stacks.bare_depth(picture, colour) }
   claim every shield: Stack {
-    if simple_shields.is_simple(shield) and shield.paint() == picture {
-      result.stack.depth() <= shield.depth()
-    }
-  }
-
-  claim every shield: Stack {
-    if lone_shapes.is_lone(shield) and shield.paint() == picture {
+    if (simple_shields.is_simple(shield) or lone_shapes.is_lone(shield))
+        and shield.paint() == picture {
       result.stack.depth() <= shield.depth()
     }
   }
@@ -34,7 +29,8 @@ pub fn compress(picture: Picture, catalogue: Catalogue) -> Compressed {
   claim stack_file.decode(result.file) == result.stack
 
   found = simple_shields.find_stack(picture) else search.find_stack(picture, catalogue)
-  stack = whole_charges.with_charges_named(found, picture)
+  named = whole_charges.with_charges_named(found, picture)
+  stack = lone_shapes.or_lone(named, picture)
   file = stack_file.encode(stack)
   Compressed { stack, file }
 }

@@ -110,19 +110,11 @@ fn compress(path: Path?, out: Path?, is_bespoke: Bool) fails Failure {
     }
   }
 
-  // If that's a simple shield, the stack has no more coats than it was painted in.
+  // If that's a simple shield or a lone shape, the stack has no more coats than it was painted in.
   claim before write(_, saved) {
     stack_file.decode(saved) returns stack and every shield: Stack {
-      if simple_shields.is_simple(shield) and shield.paint() == stack.paint() {
-        stack.depth() <= shield.depth()
-      }
-    }
-  }
-
-  // So it has if that's a lone shape on a plain field.
-  claim before write(_, saved) {
-    stack_file.decode(saved) returns stack and every shield: Stack {
-      if lone_shapes.is_lone(shield) and shield.paint() == stack.paint() {
+      if (simple_shields.is_simple(shield) or lone_shapes.is_lone(shield))
+          and shield.paint() == stack.paint() {
         stack.depth() <= shield.depth()
       }
     }

@@ -12,7 +12,7 @@ import ./stacks { Layer, Stack }
 part proofs/simple_shields
 
 const max_charges = 3
-const narrowest_charge = 6
+pub const narrowest_charge = 6
 
 // Rule 5 of NOTES.md. The layers may be in any order.
 pub spec fn is_simple(shield: Stack) -> Bool {
@@ -66,7 +66,9 @@ spec fn is_rim(shape: Shape, frame: Frame) -> Bool {
 }
 
 // A quarter that isn't whole is rounded outward.
-pub spec fn is_in_middle_half(row: Int, height: Int) -> Bool { height - 4 < 4 * row < 3 * height + 4 }
+pub spec fn is_in_middle_half(row: Int, height: Int) -> Bool {
+  height - 4 < 4 * row < 3 * height + 4
+}
 
 // Returns none if the picture has to be left to the search.
 pub fn find_stack(picture: Picture) -> Stack? {
@@ -158,23 +160,30 @@ fn rim_thickness(picture: Picture, colour: Colour) -> Line? {
   none
 }
 
+// Those whose shoulder is in the middle half of the height, from the highest down.
+pub fn outlines(frame: Frame) -> List<Outline> {
+  claim every outline: Outline {
+    if is_in_middle_half(outline.shoulder, frame.height) { result.has(outline) }
+  }
+
+  var found = List<Outline>()
+  for shoulder in frame.height / 4..(3 * frame.height).ceil_div(4) + 1 {
+    invariant every outline: Outline {
+      if frame.height / 4 <= outline.shoulder < shoulder { found.has(outline) }
+    }
+
+    found.extend(Base.all.map(base => Outline { base, shoulder }))
+  }
+
+  found
+}
+
 fn rim_shapes(frame: Frame, thickness: Measure) -> List<Shape> {
   claim every shape: Shape {
     if is_rim(shape, frame) and thickness_of(shape) == thickness { result.has(shape) }
   }
 
-  var shapes = List<Shape>()
-  for shoulder in frame.height / 4..(3 * frame.height).ceil_div(4) + 1 {
-    invariant every outline: Outline {
-      if frame.height / 4 <= outline.shoulder < shoulder {
-        shapes.has(rim_shape(outline, thickness))
-      }
-    }
-
-    shapes.extend(Base.all.map(base => rim_shape(Outline { base, shoulder }, thickness)))
-  }
-
-  shapes
+  outlines(frame).map(outline => rim_shape(outline, thickness))
 }
 
 // A rim of no thickness is a surround.
@@ -234,7 +243,7 @@ fn with_charges(stack: Stack, room: Size, picture: Picture) -> Stack? {
 }
 
 // The first pixel, in reading order, that the stack gets wrong.
-fn first_difference(stack: Stack, picture: Picture) -> (Line, Line)? {
+pub fn first_difference(stack: Stack, picture: Picture) -> (Line, Line)? {
   require stack.frame == picture.frame
 
   claim if result is none { stack.paint() == picture }

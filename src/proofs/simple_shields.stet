@@ -43,7 +43,7 @@ proof fn no_row_is_narrower(shape: Shape, square: Square, frame: Frame, x: Line,
   roots_keep_order(2 * side - 1, (side - rise) * (side + rise))
 }
 
-proof fn roots_keep_order(low: Size, high: Size) {
+pub proof fn roots_keep_order(low: Size, high: Size) {
   require low <= high
 
   claim low.isqrt() <= high.isqrt()
@@ -53,7 +53,7 @@ spec fn thickness_of(rim: Shape) -> Int {
   if rim is :bordure(_, thickness) { thickness } else { 0 }
 }
 
-proof fn a_rim_covers_the_foot(shape: Shape, frame: Frame) {
+pub proof fn a_rim_covers_the_foot(shape: Shape, frame: Frame) {
   require is_rim(shape, frame), frame.width >= 24, frame.height >= 24
 
   claim shape.covers(frame, 0, frame.height - 1)
@@ -119,7 +119,7 @@ spec fn is_covered(layers: [Layer], frame: Frame, x: Line, y: Line) -> Bool {
   any layer in layers { layer.shape.covers(frame, x, y) }
 }
 
-proof fn a_pixel_shows_a_layer_or_the_field(stack: Stack, x: Line, y: Line) {
+pub proof fn a_pixel_shows_a_layer_or_the_field(stack: Stack, x: Line, y: Line) {
   require stack.patches.is_empty(), x < stack.frame.width, y < stack.frame.height
 
   claim if is_covered(stack.layers, stack.frame, x, y) {
