@@ -150,3 +150,54 @@ pub const bordure = Drawing {
 
     """,
 }
+
+pub const barry = Drawing {
+  picture: """
+    gggggaaaaaaaaaaaaaaaaaaaaaaggggg
+    ggggggaaaaaaaaaaaaaaaaaaaagggggg
+    gggggggaaaaaaaaaaaaaaaaaaggggggg
+    ggggggggaaaaaaaaaaaaaaaagggggggg
+    gggggggggaaaaaaaaaaaaaaggggggggg
+    gggggggggooooooooooooooggggggggg
+    ggggggggggoooooooooooogggggggggg
+    oggggggggggooooooooooggggggggggo
+    ooggggggggggooooooooggggggggggoo
+    oooggggggggggooooooggggggggggooo
+    aaaaggggggggggaaaaggggggggggaaaa
+    aaaaaggggggggggaaggggggggggaaaaa
+    aaaaaaggggggggggggggggggggaaaaaa
+    aaaaaaaggggggggggggggggggaaaaaaa
+    aaaaaaaggggggggggggggggggaaaaaaa
+    ooooooooggggggggggggggggoooooooo
+    oooooooooggggggggggggggooooooooo
+    ooooooooooggggggggggggoooooooooo
+    oooooooooooggggggggggooooooooooo
+    ooooooooooggggggggggggoooooooooo
+    aaaaaaaaaggggggggggggggaaaaaaaaa
+    aaaaaaaaggggggggggggggggaaaaaaaa
+    aaaaaaaggggggggggggggggggaaaaaaa
+    aaaaaaaggggggggggggggggggaaaaaaa
+    aaaaaaggggggggggggggggggggaaaaaa
+    aaaooggggggggggooggggggggggooaaa
+    aaaaggggggggggooooggggggggggaaaa
+    aaaaaggggggggooooooggggggggaaaaa
+    aaaaaaggggggooooooooggggggaaaaaa
+    aaaaaaaggggooooooooooggggaaaaaaa
+    aaaaaaaaggaaaaaaaaaaaaggaaaaaaaa
+    aaaaaaaaaaaaaaaaaaaaaaaaaaaaaaaa
+    aaaaaaaaaaaaaaaaaaaaaaaaaaaaaaaa
+    aaaaaaaaaaaaaaaaaaaaaaaaaaaaaaaa
+    aaaaaaaaaaaaaaaaaaaaaaaaaaaaaaaa
+    aaaaaaaaaaaaaaaooaaaaaaaaaaaaaaa
+
+    """,
+  speech: """
+    Oyez! Oyez! Oyez! Behold these arms, thirty-two paces broad and thirty-six paces tall, lawfully borne in four coats of paint!
+      Imprimis, a field Argent, in token of a conscience as yet unused.
+      Item, barry Or, in bars five paces deep, first changing five paces from the top.
+      Item, a defiant saltire Gules, its arms ten paces broad.
+      Item, a cloth of honour Argent, draped about a heater shield whose shoulder stands seventeen paces from the top.
+    So it is blazoned, and let none bear the like on pain of ridicule. God save the King!
+
+    """,
+}

@@ -154,6 +154,10 @@ test "a speck in the bottom left corner is one goutte on the cloth" with scenari
 
 test "a broad bordure is named" with scenarios { expect_recited("compress", lost_drawings.bordure) }
 
+test "no goutte is recited on a cloth of its own colour" with scenarios {
+  expect_recited("compress --bespoke", lost_drawings.barry)
+}
+
 test "there are no bespoke coats unless they're asked for" with scenarios {
   scenarios.run(main, autostart: false, files: [("arms.txt", drawings.austria.picture)], () => {
     expect run_command("compress arms.txt -o arms.coa") == CommandResult {}
