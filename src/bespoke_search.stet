@@ -27,7 +27,7 @@ const billet_peels = 48
 pub fn find_stack(picture: Picture, catalogue: Catalogue, plain: Stack) -> Stack {
   require catalogue.frame == picture.frame
 
-  claim result.paint() == picture
+  claim result.paint() == picture and result.needs_its_patches()
 
   trial = best_trial(picture, catalogue)
   goes_on = not trial.is_finished and plain.layers.size < final_peels

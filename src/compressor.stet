@@ -17,6 +17,7 @@ pub fn compress(picture: Picture, catalogue: Catalogue) -> Compressed {
   require catalogue.frame == picture.frame
 
   claim result.stack.paint() == picture
+  claim result.stack.needs_its_patches()
   claim every colour: Colour { result.stack.depth() <= stacks.bare_depth(picture, colour) }
   claim every shield: Stack {
     if (simple_shields.is_simple(shield) or lone_shapes.is_lone(shield))
@@ -42,6 +43,7 @@ pub fn with_bespoke_coats(plain: Compressed, picture: Picture, catalogue: Catalo
 
   claim result == plain or result.stack.depth() < plain.stack.depth()
   claim result == plain or result.stack.paint() == picture
+  claim result == plain or result.stack.needs_its_patches()
   claim every shield: Stack {
     if tailored_shields.is_tailored(shield) and shield.paint() == picture {
       result.stack.depth() <= shield.depth()

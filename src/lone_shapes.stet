@@ -41,6 +41,7 @@ spec fn is_a_charge(layers: [Layer], frame: Frame) -> Bool {
 // Returns the stack, unless a lone shape paints the picture in fewer coats.
 pub fn or_lone(take stack: Stack, picture: Picture) -> Stack {
   claim if (old stack).paint() == picture { result.paint() == picture }
+  claim if (old stack).needs_its_patches() { result.needs_its_patches() }
   claim result.depth() <= (old stack).depth()
   claim every shield: Stack {
     if is_lone(shield) and shield.paint() == picture { result.depth() <= shield.depth() }
@@ -63,7 +64,7 @@ fn first_shortest(take best: Stack, guesses: [Stack], picture: Picture) -> Stack
     guess.frame == picture.frame and guess.patches.is_empty()
   }
 
-  claim result == old best or result.paint() == picture
+  claim result == old best or (result.paint() == picture and result.patches.is_empty())
   claim result.depth() <= (old best).depth()
   claim every guess in guesses {
     if guess.shows(picture) { result.depth() <= guess.depth() }
@@ -71,7 +72,7 @@ fn first_shortest(take best: Stack, guesses: [Stack], picture: Picture) -> Stack
 
   var telltales = List<(Line, Line)>()
   for i, guess in guesses {
-    invariant best == old best or best.paint() == picture
+    invariant best == old best or (best.paint() == picture and best.patches.is_empty())
     invariant best.depth() <= (old best).depth()
     invariant every place in telltales {
       place.0 < picture.frame.width and place.1 < picture.frame.height

@@ -101,16 +101,20 @@ fn run(command: Command) fails Failure {
 }
 
 fn compress(path: Path?, out: Path?, is_bespoke: Bool) fails Failure {
-  // What's saved is a stack that paints the picture in the user's file.
+  // What's saved is a stack that paints the picture in the user's file, and each of its gouttes
+  // changes its pixel.
   claim before write(target, saved) {
     target == out and any read(source) returned file {
       source == path and any stack: Stack {
-        stack_file.holds(saved, stack) and formats.depicts(file, stack.paint())
+        stack_file.holds(saved, stack)
+          and formats.depicts(file, stack.paint())
+          and stack.needs_its_patches()
       }
     }
   }
 
-  // If that's a simple shield or a lone shape, the stack has no more coats than it was painted in.
+  // If that's a simple shield or a lone shape, the stack has no more coats than it was
+  // painted in.
   claim before write(_, saved) {
     stack_file.decode(saved) returns stack and every shield: Stack {
       if (simple_shields.is_simple(shield) or lone_shapes.is_lone(shield))

@@ -23,7 +23,7 @@ import ./tidy
 pub fn find_stack(picture: Picture, catalogue: Catalogue) -> Stack {
   require catalogue.frame == picture.frame
 
-  claim result.paint() == picture
+  claim result.paint() == picture and result.needs_its_patches()
   claim every colour: Colour { result.depth() <= stacks.bare_depth(picture, colour) }
 
   var remains = Remains(picture)

@@ -72,7 +72,7 @@ pub spec fn is_in_middle_half(row: Int, height: Int) -> Bool {
 
 // Returns none if the picture has to be left to the search.
 pub fn find_stack(picture: Picture) -> Stack? {
-  claim if result is some(stack) { stack.paint() == picture }
+  claim if result is some(stack) { stack.paint() == picture and stack.needs_its_patches() }
   claim if result is some(stack) {
     every colour: Colour { stack.depth() <= stacks.bare_depth(picture, colour) }
   }
@@ -106,7 +106,7 @@ pub fn find_stack(picture: Picture) -> Stack? {
 // What may lie under the charges: a plain field, or a field and any rim whose edge is in the
 // picture.
 fn grounds(picture: Picture) -> List<Stack> {
-  claim every ground in result { ground.frame == picture.frame }
+  claim every ground in result { ground.frame == picture.frame and ground.patches.is_empty() }
   claim has_ground(result, picture.pixel(0, 0), [])
   claim every rim: Layer {
     every field: Colour {
@@ -210,7 +210,7 @@ fn shows_edge(picture: Picture, rim: Layer, field: Colour) -> Bool {
 fn with_charges(stack: Stack, room: Size, picture: Picture) -> Stack? {
   require stack.frame == picture.frame
 
-  claim if result is some(found) { found.paint() == picture }
+  claim if result is some(found) { found.paint() == picture and found.patches == stack.patches }
   claim every charges: List<Layer> {
     if charges.size <= room and lacks_only(stack, charges, picture) {
       result is some(found) and found.depth() <= stack.depth() + charges.size

@@ -27,6 +27,15 @@ pub spec fn Stack.colour_at(self, at: Int) -> Colour {
   top_colour(@frame, @field, @layers, at)
 }
 
+// Every patch changes its pixel.
+pub spec fn Stack.needs_its_patches(self) -> Bool {
+  opaque
+
+  every patch in @patches {
+    patch.colour != top_colour(@frame, @field, @layers, patch.at)
+  }
+}
+
 spec fn top_colour(frame: Frame, field: Colour, layers: [Layer], at: Int) -> Colour {
   require 0 <= at < frame.area()
 
@@ -117,6 +126,7 @@ pub fn Stack.paint(self) -> Picture {
 // choosing the layers can make a stack longer, but can't spoil its picture.
 pub fn mend(picture: Picture, field: Colour, layers: [Layer]) -> Stack {
   claim result.paint() == picture
+  claim result.needs_its_patches()
   claim if layers.is_empty() { result.depth() == bare_depth(picture, field) }
 
   painted = undercoat(picture.frame, field, layers)
@@ -134,6 +144,7 @@ pub fn mend(picture: Picture, field: Colour, layers: [Layer]) -> Stack {
 // Returns the stack, unless that field and patches would do as well.
 pub fn or_bare(take stack: Stack, picture: Picture, field: Colour) -> Stack {
   claim if (old stack).paint() == picture { result.paint() == picture }
+  claim if (old stack).needs_its_patches() { result.needs_its_patches() }
   claim result.depth() == min((old stack).depth(), bare_depth(picture, field))
 
   patch_count = picture.pixels.count(pixel => pixel != field)

@@ -8,6 +8,7 @@ import ./stacks { Layer, Stack }
 // A stand-in changes what the other layers have to do, so this goes on until there are no more.
 pub fn with_stand_ins(stack: Stack) -> Stack {
   claim result.paint() == stack.paint() and result.depth() <= stack.depth()
+  claim result.patches == stack.patches
 
   picture = stack.paint()
   var best = copy stack
@@ -27,6 +28,7 @@ fn with_stand_in(stack: Stack, i: Size, picture: Picture) -> Stack? {
   require stack.frame == picture.frame, i < stack.layers.size
 
   claim if result is some(found) { found.paint() == picture and found.depth() <= stack.depth() }
+  claim if result is some(found) { found.patches == stack.patches }
 
   if not stack.layers[i].shape.is_bespoke() { return none }
   var without = copy stack

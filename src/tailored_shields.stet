@@ -79,7 +79,7 @@ spec fn reaches_as_far(lower: Shape, upper: Shape, frame: Frame) -> Bool {
 
 // Returns none if the picture has to be left to the search.
 pub fn find_stack(picture: Picture) -> Stack? {
-  claim if result is some(stack) { stack.paint() == picture }
+  claim if result is some(stack) { stack.paint() == picture and stack.patches.is_empty() }
   claim every shield: Stack {
     if is_tailored(shield) and shield.paint() == picture {
       result is some(stack) and stack.depth() <= shield.depth()
@@ -246,7 +246,7 @@ fn drapes_of(picture: Picture, colours: [Colour]) -> List<Drape> {
 fn Guess.stack(self, picture: Picture) -> Stack? {
   require @drape.opening.frame == picture.frame
 
-  claim if result is some(stack) { stack.paint() == picture }
+  claim if result is some(stack) { stack.paint() == picture and stack.patches.is_empty() }
   claim every shield: Stack {
     if @is_right(shield, picture) { result is some(stack) and stack.depth() <= shield.depth() }
   }

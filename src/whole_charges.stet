@@ -17,6 +17,7 @@ pub fn with_charges_named(take stack: Stack, picture: Picture) -> Stack {
   require stack.frame == picture.frame
 
   claim if (old stack).paint() == picture { result.paint() == picture }
+  claim if (old stack).needs_its_patches() { result.needs_its_patches() }
   claim result.depth() <= (old stack).depth()
 
   if stack.patches.is_empty() { return stack }
