@@ -54,6 +54,7 @@
       an outline of the same base and shoulder;
     - a roundel or a lozenge, from 6 to the shorter side broad. It may run off the foot or the right
       edge, if at least half of it shows.
+15. Every goutte that `compress` writes changes its pixel.
 
 ## Other rules
 - "Short" counts coats, and not bytes. The field is one, and so is each layer and each patch.

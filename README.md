@@ -207,6 +207,8 @@ Proved, for every input:
   it was painted in, at every size (`is_tailored`, in src/tailored_shields.stet).
 - **No worse for `--bespoke`.** What it writes has fewer coats than the file that's made without the
   option, or else is that file, byte for byte.
+- **No idle gouttes.** Every goutte that `compress` writes changes its pixel, with or without
+  `--bespoke`.
 - **Length.** What `compress` writes never has more coats than a plain field, of any colour, with a
   patch on each pixel that differs from it.
 - **Panics.** There are none in reading a picture, writing letters or PPM, or encoding, decoding or

@@ -35,7 +35,9 @@ pub fn find_stack(picture: Picture, catalogue: Catalogue, plain: Stack) -> Stack
 
   best = if leader.is_finished { leader.stack } else { backed(leader.stack, plain, picture) }
   named = whole_charges.with_charges_named(stacks.mend(picture, best.field, best.layers), picture)
-  stand_ins.with_stand_ins(named)
+
+  // A stand-in may paint a pixel that had a patch, so the patches are chosen again.
+  stacks.mend(picture, named.field, stand_ins.with_stand_ins(named).layers)
 }
 
 // If a picture is too busy to search twice, the plain stack's layers may do the rest.
