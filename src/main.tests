@@ -1,4 +1,5 @@
 // These tests run the real main on a simulated machine.
+import codec
 import random
 import server/scenarios {
   CommandResult, check_all_or_nothing, check_concurrent, read_file, read_file_bytes, run_command,
@@ -312,6 +313,27 @@ test "a PPM keeps its own colours, which letters can't show" with scenarios {
     expect read_file("own.ppm") == picture
     expect run_command("paint own.coa --as letters")
       == failure(1, "this picture has colours that no letter stands for, so use --as ppm")
+  })
+}
+
+test "a .png file isn't given letters" with scenarios {
+  with_arms(() => {
+    expect run_command("paint arms.coa -o arms.png")
+      == failure(2, "pictures are written as PPM or letters, so use a name such as arms.ppm")
+    expect read_file_bytes("arms.png") is none
+  })
+}
+
+// One red pixel.
+const png_hex: Text = "89504e470d0a1a0a0000000d4948445200000001000000010802000000907753de"
+  + "0000000c49444154789c63f8cfc0000003010100c9fe92ef0000000049454e44ae426082"
+
+test "a PNG is refused as one" with scenarios {
+  with_arms(() => {
+    write_file("arms.png", codec.from_hex(png_hex) else panic("it's hex"))
+    expect run_command(each("compress", "compress --bespoke") + " arms.png -o new")
+      == failure(1, "this is a PNG, and pictures must be PPM or letters")
+    expect read_file_bytes("new") is none
   })
 }
 
