@@ -92,6 +92,8 @@
   counts as a coat in the greeting and the farewell.
 - A charge's size is the one that's recited, even if the frame or a later coat hides some of it. Like
   charges in the very same place are each counted.
+- An output's name that promises another format is refused before the stack is read. Only `paint` and
+  `invent` look at the name. A PNG is known by its first bytes, whatever it's called.
 - An existing output file is replaced without asking. A command whose output is its own input file
   is refused, even if that's by a link or a redirected stream.
 - The same picture always gives the same file, and the same seed the same shield.

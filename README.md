@@ -43,7 +43,8 @@ So it is blazoned, and let none bear the like on pain of ridicule. God save the 
 
 A file may be `-`, for standard input or output. `paint` and `invent` take `-o FILE`, and `--as`
 with `letters`, `ppm` or `ansi`. Without `--as`, they write PPM to a .ppm file, draw in colour on a
-terminal, and otherwise write letters. The exit code is 1 if the input is refused, 2 for a wrong
+terminal, and otherwise write letters. But they refuse a name that ends in .png, .jpg, .jpeg or .gif,
+in either case, as a wrong command line. The exit code is 1 if the input is refused, 2 for a wrong
 command line or a file that can't be read, and 3 if the output was lost. A closed pipe ends it
 quietly, with 141.
 
@@ -72,6 +73,8 @@ or rows of these letters:
 | `o` Or (gold) | `a` Argent (white) | `g` Gules (red) | `b` Azure (blue) |
 | `v` Vert (green) | `p` Purpure | `s` Sable (black) | `t` Tenné (orange) |
 | `m` Murrey (wine) | `c` Bleu Celeste | `e` Cendrée (grey) | `.` Parchment (backdrop) |
+
+A PNG is refused, with a message that says what it is.
 
 ## Shields that other hands have drawn
 `compress --bespoke` has three more kinds of coat:
@@ -181,7 +184,8 @@ Proved, for every input:
   read. What `paint` writes, as letters or PPM, shows the picture that its file's stack paints.
 - **No needless refusals.** `compress`, `paint` and `proclaim` refuse no valid picture or saved
   stack, unless reading or writing fails, the input is over 4 MiB, the output seems to be the input,
-  or a colour has to be written as a letter and has none.
+  or a colour has to be written as a letter and has none. Without `--as`, `paint` may also refuse
+  the output's name. Which names it refuses is only tested.
 - **Reading.** A run reads one input at most, and tells Stet's reader to stop past 4 MiB.
 - **Painting order.** A pixel has its patch's colour, or else that of the last layer that covers it,
   or else the field's.

@@ -14,6 +14,14 @@ pub NoLetterForColour is Shown {
   }
 }
 
+const png_signature: [u8; 8] = [0x89, 'P', 'N', 'G', '\r', '\n', 0x1a, '\n']
+
+pub type IsAPng {}
+
+pub IsAPng is Shown {
+  fn text(self) -> Text { "this is a PNG, and pictures must be PPM or letters" }
+}
+
 pub spec fn depicts(file: [u8], picture: Picture) -> Bool {
   opaque
 
@@ -29,7 +37,11 @@ pub fn parse(input: [u8]) -> Picture {
 
   claim never panics
 
-  if input.starts_with("P") { ppm.parse(input) } else { letters.parse(input) }
+  if input.starts_with("P") { return ppm.parse(input) }
+  letters.parse(input) catch e {
+    if input.starts_with(png_signature) { fail IsAPng {} }
+    fail e
+  }
 }
 
 pub fn write(picture: Picture, format: Format) -> List<u8> {

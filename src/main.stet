@@ -95,7 +95,10 @@ fn run(command: Command) fails Failure {
     :compress(file, saving) => compress(file.path(), saving.out.path(), saving.bespoke)
     :paint(file, painting) => paint(file.path(), painting)
     :proclaim(file, reciting) => proclaim(file.path(), reciting.brief)
-    :invent(seed, painting) => write_picture(invent.shield(seed).paint(), painting)
+    :invent(seed, painting) => {
+      check_name(painting)
+      write_picture(invent.shield(seed).paint(), painting)
+    }
     :tourney(count) => print_lines(tourney.hold(count))
   }
 }
@@ -167,12 +170,14 @@ fn paint(path: Path?, painting: Painting) fails Failure {
     target == painting.out?.path() and keep_apart(path, target) returned _
   }
 
+  claim before write(_, _) { check_name(painting) returned _ }
   claim before formats.write(_, format) { painting.format is none or painting.format == format }
   claim if succeeds { write returned _ }
   claim if fails {
-    has_file_trouble() or stack_file.decode failed or formats.write failed
+    has_file_trouble() or check_name failed or stack_file.decode failed or formats.write failed
   }
 
+  check_name(painting)
   keep_apart(path, painting.out?.path())
   write_picture(read_stack(path).paint(), painting)
 }
@@ -248,6 +253,18 @@ fn read(path: Path?) -> List<u8> fails Failure {
   (io.reader_or_stdin(path).read_all(max_input_mib << 20)) catch e {
     if e.reason is :too_large { fail :refused("the input is over {max_input_mib} MiB") }
     fail :unusable("{e}")
+  }
+}
+
+// No viewer would open letters under a name that promises one of these formats.
+fn check_name(painting: Painting) fails Failure {
+  claim if fails { painting.format is none and painting.out?.path() is not none }
+
+  if painting.format is not none { return }
+  name = painting.out?.path()?.display() else return
+  (stem, some(extension)) = name.cut_last('.') else return
+  if extension.lower_ascii() is "png" | "jpg" | "jpeg" | "gif" {
+    fail :unusable("pictures are written as PPM or letters, so use a name such as {stem}.ppm")
   }
 }
 
