@@ -47,6 +47,8 @@ pub fn or_lone(take stack: Stack, picture: Picture) -> Stack {
     if is_lone(shield) and shield.paint() == picture { result.depth() <= shield.depth() }
   }
 
+  claim never panics
+
   candidates = bordures(picture) + charges(picture)
   prove every shield: Stack {
     if is_lone(shield) and shield.paint() == picture { has_match(candidates, shield, picture) }
