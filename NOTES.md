@@ -1,12 +1,7 @@
 # Notes
 
 ## Open questions
-- Should `proclaim --brief` gather like charges that have another coat painted between them? Its
-  ticket puts them all "in the place of the first", but that would name the later ones out of
-  painting order, and the ticket doesn't lift rule 4. So for now only those that are painted one
-  straight after another are gathered. A roundel, a lozenge and a like roundel keep their three
-  lines, even if they don't touch. Gathering past a coat that overlaps them could describe another
-  picture.
+None.
 
 ## What must always hold
 1. My picture comes back pixel for pixel, even if it's random noise.
@@ -25,9 +20,17 @@
    No shape has the field's colour. The square around each charge is at least a pixel clear of the
    others, of the outline or bordure, and of the picture's edge.
 
-   Any other shield of a few shapes comes back as a few coats too, with these exceptions: dotted
-   lines, chequers, diagonal stripes and, above 40 pixels a side, shapes that are off the search's
-   grid or finer than it. No picture takes more coats than a plain field with patches would.
+   Any other shield of a few shapes comes back as a few coats too, with these exceptions:
+   - dotted lines, chequers and diagonal stripes;
+   - a charge that runs off the picture, unless rule 14 covers it. It can take dozens of coats, and
+     about 150 on a large shield;
+   - above 40 pixels a side, shapes that are off the search's grid or finer than it. Large ones can
+     take hundreds of coats;
+   - with `--bespoke`, a bend in a drawn border, which can take nearly 50 coats for 4;
+   - with `--bespoke`, a drawn shield that fills under a third of its picture. It gets no cut cloth,
+     and can take 200 coats for 3, so crop it first.
+
+   No picture takes more coats than a plain field with patches would.
 6. A hundred made-up shields take seconds, and a simple shield of 256 by 256 takes under a second.
    With `--bespoke`, a hundred small shields still take seconds, and no picture takes over ten.
 7. A run that fails leaves my files as they were, and the output never replaces the input.
@@ -55,6 +58,7 @@
     - a roundel or a lozenge, from 6 to the shorter side broad. It may run off the foot or the right
       edge, if at least half of it shows.
 15. Every goutte that `compress` writes changes its pixel.
+16. No change makes made-up shields take more coats on average, or noticeably longer to compress.
 
 ## Other rules
 - "Short" counts coats, and not bytes. The field is one, and so is each layer and each patch.
@@ -89,7 +93,8 @@
 - `proclaim --brief` gives one line to each run of two or more like charges. They're alike if they're
   all roundels, all lozenges or all billets, of exactly the same colour and size. The line has their
   number, kind, colour and size, and then each one's place, with no nickname or flourish. Each still
-  counts as a coat in the greeting and the farewell.
+  counts as a coat in the greeting and the farewell. Any other coat that's painted between two like
+  charges ends the run, even if it touches neither.
 - A charge's size is the one that's recited, even if the frame or a later coat hides some of it. Like
   charges in the very same place are each counted.
 - An output's name that promises another format is refused before the stack is read. Only `paint` and

@@ -41,8 +41,8 @@ So it is blazoned, and let none bear the like on pain of ridicule. God save the 
 | `invent SEED` | Paints a made-up shield |
 | `tourney COUNT` | Compresses that many made-up shields, and reports how short their stacks were |
 
-A file may be `-`, for standard input or output. `paint` and `invent` take `-o FILE`, and `--as`
-with `letters`, `ppm` or `ansi`. Without `--as`, they write PPM to a .ppm file, draw in colour on a
+A file may be `-`, for standard input or output. `paint` and `invent` take `-o FILE`, and `--as` with
+`letters`, `ppm` or `ansi`. Without `--as`, they write PPM to a .ppm file, draw in colour on a
 terminal, and otherwise write letters. But they refuse a name that ends in .png, .jpg, .jpeg or .gif,
 in either case, as a wrong command line. The exit code is 1 if the input is refused, 2 for a wrong
 command line or a file that can't be read, and 3 if the output was lost. A closed pipe ends it
@@ -103,10 +103,11 @@ nothing, and up to two cut cloths. Rule 10 of NOTES.md gives their exact limits.
 more coats than it was painted in. If that's fewer than without the option, it's recited in that
 order, with its charges in the reading order of their boxes' top left corners.
 
-Other shields gain too. A cross, bend or chevron in any cut takes about as many coats as in the
-program's own outline, and a chequy fess or a cross that stops short of the edges takes a few. Piles,
-stars, odd slopes and uneven checks may stay long. So may a second pattern, and a chequy fess on a
-field that has the backdrop's own colour, with no border between them.
+Other shields gain too. A cross, bend or chevron in a cut nearly always takes about as many coats as
+in the program's own outline, and a chequy fess or a cross that stops short of the edges takes a few.
+Piles, stars, odd slopes and uneven checks may stay long. So may a second pattern, and a chequy fess
+on a field that has the backdrop's own colour, with no border between them. "What may stay long" has
+more.
 
 ## How it works
 A *simple* shield has a field, up to three roundels or lozenges that touch nothing, and at most one
@@ -114,9 +115,10 @@ outline or bordure. Rule 5 of NOTES.md gives their exact limits. Its shapes are 
 the picture (src/simple_shields.stet), so it comes back in no more coats than it was painted in, at
 every size. Any other picture is searched.
 
-A *lone shape* on a plain field is measured too, and is taken if that's shorter (src/lone_shapes.stet).
-It's a bordure of any breadth, alone or inside its outline, or a roundel or lozenge that may run half
-off the foot or the right edge. Rule 14 of NOTES.md gives their exact limits.
+A *lone shape* on a plain field is measured too, and is taken if that's shorter
+(src/lone_shapes.stet). It's a bordure of any breadth, alone or inside its outline, or a roundel or
+lozenge that may run up to half off the foot or the right edge. Rule 14 of NOTES.md gives their exact
+limits.
 
 The catalogue has bands (fesses, pales and bends), crosses, saltires, chevrons, roundels, lozenges,
 cantons, quarters, bordures and shield outlines: 42,001 shapes for a picture of 32 by 36. Each peel
@@ -139,16 +141,26 @@ Made-up shields average 7 layers and 28 bytes, and 98 of the first hundred come 
 short as they were made. They're made from the catalogue's own kinds of shape, so a lion will cost
 far more. Noise comes back exactly, but can take nearly four times the bytes of its packed pixels.
 
-Without `--bespoke`, dotted lines, chequers and diagonal stripes may stay long. A speck, which is a pixel with no
-neighbour of its colour, is patched before the search, the catalogue has no free rectangle, and its
-bends follow the frame's diagonals. Above 40 pixels a side, nudging can also miss a shape that's off
-the grid, so a shield that isn't simple can take dozens of coats for one roundel.
-
 With `--bespoke`, the picture is first compressed as usual. A tailored shield is then measured, by
 trying each way to share its colours among its coats (src/tailored_shields.stet). For any other, the
 cloths are traced and the search peels what they leave bare, with or without billets, down to a
 plain field or a pattern (src/bespoke_search.stet). Last, older shapes are put in wherever they would
 do (src/stand_ins.stet).
+
+## What may stay long
+These all come back exactly, but in more coats than they look. The figures are the worst that have
+been seen, and not bounds.
+- **Dotted lines, chequers and diagonal stripes,** without `--bespoke`. A speck, which is a pixel with
+  no neighbour of its colour, is patched before the search, the catalogue has no free rectangle, and
+  its bends follow the frame's diagonals.
+- **A charge that runs off the picture,** unless it's a lone shape. One that runs off the top, or that
+  shares its shield with a chief, has taken 35 coats at 32 by 36, and 149 at 224 by 252.
+- **Large shapes that are off the grid.** Above 40 pixels a side, nudging can miss a shape, and it can
+  then take hundreds of coats. At 224 by 252, a cross, a bordure and an outline have taken 370 for 4.
+- **A bend in a drawn border,** with `--bespoke`. About one in fifty takes 8 coats or more for 4, and
+  the worst took 47.
+- **A drawn shield that fills under a third of its picture** gets no cut cloth, so crop it first. One
+  with just a bend has taken 207 coats for 3.
 
 ## Speed
 These are whole runs, on four cores with AVX-512. A tourney uses every core, and so does a picture
@@ -216,7 +228,8 @@ Proved, for every input:
 - **Length.** What `compress` writes never has more coats than a plain field, of any colour, with a
   patch on each pixel that differs from it.
 - **Panics.** There are none in reading a picture, writing letters or PPM, or encoding, decoding or
-  painting a stack. Nor are there in measuring a simple shield, given room for four nested calls.
+  painting a stack. Nor are there in measuring a lone shape, or a simple shield given room for four
+  nested calls.
 
 Where those proofs stop:
 - They run from the bytes that main's `read` returns to those that its `write` is given. Those two
@@ -225,8 +238,8 @@ Where those proofs stop:
 - They take which pixels a shape covers from src/shapes.stet, src/patterns.stet and src/cuts.stet,
   and the tinctures' letters, colours and names from the table in src/colours.stet. They also trust
   the herald's choice of name for a fess or a pale, such as "chief" or "flank".
-- They say nothing of a run that panics in the search, in finding bespoke coats or while reciting, or
-  that runs out of memory.
+- They say nothing of a run that panics in the search, in naming the charges that it missed, in
+  finding bespoke coats or while reciting, or that runs out of memory.
 
 Checked on every run:
 - The search's indexes and sums are in range, apart from the counts that are meant to wrap.
@@ -239,7 +252,8 @@ Only tested:
   up to 256 by 256, on the pictures that push the counts highest.
 - That other pictures' stacks are short, and that any stack is found quickly. Rule 5 of NOTES.md
   names the pictures that may stay long.
-- That no goutte lies in a charge that shows whole, with or without `--bespoke`.
+- That no goutte lies in a charge that shows whole, with or without `--bespoke`, and that a speck in a
+  cloth's corner costs one coat.
 - That finding bespoke coats never panics, that its cloths keep the rules for cutting them, and that
   older shapes are used wherever they would do. A plain version tries every such shape on small
   pictures.

@@ -1,4 +1,6 @@
 # Reviews
+Bugs 1, 3, 4, 5 and 6 have since been fixed. Bug 2 and the long stacks that were left to the owner stay
+as limits, which README.md names under "What may stay long". `--brief` stays as it is.
 
 ## 2027-01-07, at 675f0cb
 Two bugs, both of them stacks that are far longer than promised. No picture came back wrong, no
