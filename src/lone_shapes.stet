@@ -73,15 +73,9 @@ fn first_shortest(take best: Stack, guesses: [Stack], picture: Picture) -> Stack
   }
 
   var telltales = List<(Line, Line)>()
-  for i, guess in guesses {
-    invariant best == old best or (best.paint() == picture and best.patches.is_empty())
-    invariant best.depth() <= (old best).depth()
+  for guess in guesses {
     invariant every place in telltales {
       place.0 < picture.frame.width and place.1 < picture.frame.height
-    }
-
-    invariant every earlier in guesses[..i] {
-      if earlier.shows(picture) { best.depth() <= earlier.depth() }
     }
 
     if guess.depth() >= best.depth() { continue }
@@ -100,9 +94,7 @@ fn unpatched_colour(stack: Stack, x: Line, y: Line) -> Colour {
   claim result == (stacks.top_paint(stack.layers, stack.frame, x, y) else stack.field)
 
   var colour = stack.field
-  for i, layer in stack.layers {
-    invariant colour == (stacks.top_paint(stack.layers[..i], stack.frame, x, y) else stack.field)
-
+  for layer in stack.layers {
     if layer.shape.covers(stack.frame, x, y) { colour = layer.colour }
   }
 

@@ -29,11 +29,6 @@ proof fn half_way_down_is_open(width: Int, depth: Int, full: Int) {
   claim width * squares / (full * full) >= 1
   claim (width * width * squares).isqrt() / full >= 1
   claim width * (full - depth) / full >= 1
-
-  prove 2 * squares >= full * full
-  prove width * squares >= full * full
-  prove width * width * squares >= full * full
-  prove (width * width * squares).isqrt() >= full
 }
 
 // A bordure is at its most open in the middle of the row below its top.
@@ -65,7 +60,6 @@ proof fn a_base_only_narrows(width: Int, high: Int, low: Int, full: Int) {
   claim 0 <= (width * width * below).isqrt() / full <= (width * width * above).isqrt() / full
   claim 0 <= width * (full - low) / full <= width * (full - high) / full
 
-  prove 0 <= below <= above
   simple_shields.roots_keep_order(width * width * below, width * width * above)
 }
 
@@ -131,14 +125,10 @@ proof fn the_middle_column_measures_it(
     }
 
     prove bordure.shape.covers(frame, middle, measured.thickness)
-    prove measured.field == bordure.colour
   } else {
-    prove picture.pixel(middle, thickness) == field
     prove if measured.thickness < thickness {
       bordure.shape.covers(frame, middle, measured.thickness)
     }
-
-    prove measured.field == bordure.colour or measured.field == field
   }
 }
 
@@ -183,7 +173,6 @@ proof fn its_outline_gives_a_match(
       picture.pixel(x, y) == (stacks.top_paint(guess.layers, frame, x, y) else guess.field)
     }
   } by {
-    a_pixel_shows_the_top_of_two(shield, x, y)
     a_pixel_shows_the_top_of_two(guess, x, y)
   }
 }
@@ -240,7 +229,6 @@ proof fn it_starts_at_the_first_difference(
   (frame, shape) = (shield.frame, shield.layers[0].shape)
   first = square.left + top_margin(shape is :roundel(_), square.side, frame)
   its_top_row_shows(shape, square, frame)
-  a_pixel_shows_the_top_of_two(shield, 0, 0)
   a_pixel_shows_the_top_of_two(shield, x, y)
   a_pixel_shows_the_top_of_two(shield, first, square.top)
   simple_shields.a_pixel_shows_a_layer_or_the_field(bare, x, y)
