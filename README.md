@@ -99,7 +99,7 @@ so is barry or paly in chequy's. That goes for the upper cloth too, even if it's
 cut one. `paint` and `proclaim` need no option.
 
 A *tailored* shield has a field, at most one pattern, fess or pale, up to three charges that touch
-nothing, and up to two cut cloths. Rule 10 of NOTES.md gives their exact limits. It comes back in no
+nothing, and up to two cut cloths. Rule 5 of NOTES.md gives their exact limits. It comes back in no
 more coats than it was painted in. If that's fewer than without the option, it's recited in that
 order, with its charges in the reading order of their boxes' top left corners.
 
@@ -117,7 +117,7 @@ every size. Any other picture is searched.
 
 A *lone shape* on a plain field is measured too, and is taken if that's shorter
 (src/lone_shapes.stet). It's a bordure of any breadth, alone or inside its outline, or a roundel or
-lozenge that may run up to half off the foot or the right edge. Rule 14 of NOTES.md gives their exact
+lozenge that may run up to half off the foot or the right edge. Rule 5 of NOTES.md gives their exact
 limits.
 
 The catalogue has bands (fesses, pales and bends), crosses, saltires, chevrons, roundels, lozenges,
@@ -250,8 +250,8 @@ Only tested:
 - That the search never panics. It's tried at every width and every height, but not every pair.
 - That its 16-bit counts are right, and that it finds the same stack as the plain one. Both are tried
   up to 256 by 256, on the pictures that push the counts highest.
-- That other pictures' stacks are short, and that any stack is found quickly. Rule 5 of NOTES.md
-  names the pictures that may stay long.
+- That other pictures' stacks are short, and that any stack is found quickly. "What may stay long"
+  names the exceptions.
 - That no goutte lies in a charge that shows whole, with or without `--bespoke`, and that a speck in a
   cloth's corner costs one coat.
 - That finding bespoke coats never panics, that its cloths keep the rules for cutting them, and that

@@ -10,7 +10,7 @@ import ./stacks { Layer, Stack }
 
 part proofs/lone_shapes
 
-// Rule 14 of NOTES.md.
+// The limits that rule 5 of NOTES.md gives.
 pub spec fn is_lone(shield: Stack) -> Bool {
   opaque
 

@@ -142,7 +142,7 @@ test "the catalogue's smallest shapes of each kind aren't left to patches" {
     block = catalogue.blocks.first_where(block => block.kind == kind) else panic("every kind fits")
     for batch in block.batches[..min(block.size, 2)] {
       picture = picture_of(catalogue.code(kind, batch, rng.below(batch.size)).shape(), frame)
-      if speck_count(picture) > 0 { continue }  // A dotted line is patched (see NOTES.md).
+      if speck_count(picture) > 0 { continue }  // A dotted line is patched (see README.md).
 
       // Two patches are one coat more than a layer, which is what peeling the field first may cost.
       found = find_stack(picture, catalogue)

@@ -14,7 +14,7 @@ part proofs/simple_shields
 const max_charges = 3
 pub const narrowest_charge = 6
 
-// Rule 5 of NOTES.md. The layers may be in any order.
+// The limits that rule 5 of NOTES.md gives. The layers may be in any order.
 pub spec fn is_simple(shield: Stack) -> Bool {
   Stack { frame, field, layers, patches } = shield
   min(frame.width, frame.height) >= 24

@@ -1,4 +1,4 @@
-// Draws tailored shields, as rule 10 of NOTES.md describes them.
+// Draws tailored shields, as rule 5 of NOTES.md describes them.
 import random { Rng }
 import ./cuts { Cut, Reach }
 import ./pictures { Frame }

@@ -19,7 +19,7 @@ part proofs/tailored_shields
 
 const max_coats = 7
 
-// Rule 10 of NOTES.md.
+// The limits that rule 5 of NOTES.md gives.
 pub spec fn is_tailored(shield: Stack) -> Bool {
   Stack { frame, field, layers, patches } = shield
   (ordinaries, its_charges, cloths) = (ordinaries_of(shield), charges_of(shield), cloths_of(shield))
