@@ -6,14 +6,14 @@
 import ./bit_rows { Part, Run }
 import ./channels { Change, Channel }
 import ./pictures { Frame, Rect }
-import ./shape_codes { Kind }
-import ./shapes { Pitch, Span }
+import ./shape_codes { Kind, kinds }
+import ./shapes { Hand, Pitch, Span }
 import ./vectors { Lanes, add_to, lane_count, lanes_of, load }
 
 pub type BandSums {
   frame: Frame,
-  diagonals: List<Int>,  // the column where the diagonal crosses each row
-  families: List<Family>,
+  diagonals: List<Int>,    // the column where the diagonal crosses each row
+  families: List<Family>,  // by the number of their kind. Only a band's has any sums
   cells: List<u16>,
   slopes: List<u16>,  // scratch space, which is all zeros between uses
 }
@@ -28,29 +28,25 @@ data Family {
   sum_size: Size,
 }
 
-pub fn is_band(kind: Kind) -> Bool { kind is 0..=3 | 6..=11 }
-
 // How far a band of this kind can start or end from level 0.
 pub fn length(kind: Kind, frame: Frame) -> Size {
   match kind {
-    1 => frame.width
-    2 | 3 => 2 * frame.width
+    :pale => frame.width
+    :bend(_) => 2 * frame.width
     else => frame.height
   }
 }
 
-fn fall(kind: Kind) -> Size { Pitch.all[(kind - 6) % 3].fall }
-
 pub fn BandSums.new(frame: Frame, paint_count: Size) -> BandSums {
-  var families = List<Family>(), start = 0
-  for kind in 0..12 {
+  var families = List<Family>(), start = 0, longest_sum = 0
+  for kind in kinds {
     // From row to row, a diagonal moves over by this many columns, or by one more.
     stride = frame.width / frame.height
     has_two_strides = frame.width % frame.height != 0
     var rises: [Size; 3] = [1, 0, 0], rise_count = 1
     for rise in [2, stride, stride + 1] {
-      is_of_bends = kind is 2 | 3 and stride <= rise <= stride + Int(has_two_strides)
-      is_of_steep_chevrons = kind is 8 | 11 and rise == 2
+      is_of_bends = kind is :bend(_) and stride <= rise <= stride + Int(has_two_strides)
+      is_of_steep_chevrons = kind is :chevron(:steep) | :chevron_reversed(:steep) and rise == 2
       if (is_of_bends or is_of_steep_chevrons) and not rises.has(rise) and rise > 0 {
         rises[rise_count] = rise
         rise_count += 1
@@ -58,19 +54,22 @@ pub fn BandSums.new(frame: Frame, paint_count: Size) -> BandSums {
     }
 
     depth = max(rises[rise_count - 1], 2)
-    sum_size = if is_band(kind) { depth + length(kind, frame) + 2 + lane_count } else { 0 }
+    sum_size = if kind.is_band() { depth + length(kind, frame) + 2 + lane_count } else { 0 }
     families.push(Family { length: length(kind, frame), rises, rise_count, depth, start, sum_size })
     start += sum_size * (2 * rise_count + 1 + paint_count)
+    longest_sum = max(longest_sum, sum_size)
   }
 
   BandSums {
     frame,
     diagonals: List.filled_by(frame.height, y => shapes.diagonal(frame, y)),
     cells: List.filled(start, 0),
-    slopes: List.filled(max(families[0].sum_size, families[2].sum_size), 0),
+    slopes: List.filled(longest_sum, 0),
     families,
   }
 }
+
+inline fn BandSums.family(self, kind: Kind) -> Family { @families[kind.number()] }
 
 // Where a sum starts. `rise_place` is a place in the family's rises, and is 0 for pixels.
 inline fn Family.sum_at(self, channel: Channel, rise_place: Size) -> Size {
@@ -87,17 +86,18 @@ inline fn Family.sum_at(self, channel: Channel, rise_place: Size) -> Size {
 pub simd fn BandSums.apply(edit self, change: Change, folded: [Run]) {
   if change.part is not :seam_beside { @apply_to_fesses(change) }
   if change.part is not :seam_below { @apply_to_pales(change) }
-  for kind in 2..=3 {
-    rise_count = if change.part is :seam_below { @families[kind].rise_count } else { 1 }
-    for rise_place in 0..rise_count { @apply_to_bends(kind, rise_place, change) }
+  for hand in Hand.all {
+    rise_count = if change.part is :seam_below { @family(:bend(hand)).rise_count } else { 1 }
+    for rise_place in 0..rise_count { @apply_to_bends(hand, rise_place, change) }
   }
 
-  @apply_to_chevrons(6, 1, change, folded)
-  @apply_to_chevrons(7, 2, change, folded)
-  @apply_to_chevrons(8, 4, change, folded)
-  @apply_to_chevrons(9, 1, change, folded)
-  @apply_to_chevrons(10, 2, change, folded)
-  @apply_to_chevrons(11, 4, change, folded)
+  // These are written out, so that each is compiled for its own pitch.
+  @apply_to_chevrons(:shallow, is_reversed: false, change, folded)
+  @apply_to_chevrons(:square, is_reversed: false, change, folded)
+  @apply_to_chevrons(:steep, is_reversed: false, change, folded)
+  @apply_to_chevrons(:shallow, is_reversed: true, change, folded)
+  @apply_to_chevrons(:square, is_reversed: true, change, folded)
+  @apply_to_chevrons(:steep, is_reversed: true, change, folded)
 }
 
 // A run adds to a range of levels. Only the range's ends are noted, in `slopes`, and they're summed
@@ -111,7 +111,7 @@ inline fn Noted.add(edit self, edit slopes: [u16], start: Int, end: Int, amount:
 }
 
 inline fn BandSums.apply_to_fesses(edit self, change: Change) {
-  family = @families[0]
+  family = @family(:fess)
   var noted = Noted {}
   for run in change.runs {
     level = family.depth + run.y
@@ -122,7 +122,7 @@ inline fn BandSums.apply_to_fesses(edit self, change: Change) {
 }
 
 inline fn BandSums.apply_to_pales(edit self, change: Change) {
-  family = @families[1]
+  family = @family(:pale)
   var noted = Noted {}
   for run in change.runs {
     noted.add(edit @slopes, family.depth + run.start, family.depth + run.end, change.sign)
@@ -131,8 +131,8 @@ inline fn BandSums.apply_to_pales(edit self, change: Change) {
   @sum_up(family, family.sum_at(change.channel, 0), noted, 1)
 }
 
-inline fn BandSums.apply_to_bends(edit self, kind: Kind, rise_place: Size, change: Change) {
-  family = @families[kind]
+inline fn BandSums.apply_to_bends(edit self, hand: Hand, rise_place: Size, change: Change) {
+  family = @family(:bend(hand))
   mirror = @frame.width - Int(change.part is :seam_beside)
   var noted = Noted {}
   for run in change.runs {
@@ -143,7 +143,7 @@ inline fn BandSums.apply_to_bends(edit self, kind: Kind, rise_place: Size, chang
     }
 
     shift = family.depth + @frame.width - diagonal
-    start = if kind == 2 { Int(run.start) } else { mirror - run.end }
+    start = if hand is :dexter { Int(run.start) } else { mirror - run.end }
     noted.add(edit @slopes, shift + start, shift + start + (run.end - run.start), change.sign)
   }
 
@@ -153,18 +153,19 @@ inline fn BandSums.apply_to_bends(edit self, kind: Kind, rise_place: Size, chang
 // A pixel's level is its row, less half of `fall` for each column that it is from the middle.
 inline fn BandSums.apply_to_chevrons(
   edit self,
-  kind: Kind,
-  fall: Size,
+  pitch: Pitch,
+  is_reversed: Bool,
   change: Change,
   folded: [Run],
 ) {
-  family = @families[kind]
+  family = @family(if is_reversed { :chevron_reversed(pitch) } else { :chevron(pitch) })
+  fall = pitch.fall
   outward = Int(change.part is :seam_beside)  // The outer pixel is the lower.
   last_row = @frame.height - 1 - Int(change.part is :seam_below)
   stride = max(fall / 2, 1)
   var noted = Noted {}
   for run in folded {
-    row = family.depth + (if kind < 9 { Int(run.y) } else { last_row - run.y })
+    row = family.depth + (if is_reversed { last_row - run.y } else { Int(run.y) })
     start = run.start + outward
     end = min(run.end + outward, 2 * row / fall + 1)  // Any further is too low to matter.
     if start >= end { continue }
@@ -181,7 +182,7 @@ inline fn BandSums.apply_to_chevrons(
     }
   }
 
-  rise_place = if fall == 4 { outward } else { 0 }
+  rise_place = if pitch is :steep { outward } else { 0 }
   @sum_up(family, family.sum_at(change.channel, rise_place), noted, stride)
 }
 
@@ -213,7 +214,7 @@ inline fn crossings(rise: Size, start: u16, below_start: u16, end: u16, below_en
 
 // Counts one band, which may run past the last level.
 pub inline fn BandSums.count(self, kind: Kind, channel: Channel, start: Size, end: Size) -> u16 {
-  family = @families[kind]
+  family = @family(kind)
   (low, high) = (family.depth + min(start, family.length), family.depth + min(end, family.length))
   if low == high { return 0 }
   if not channels.is_of_seams(channel) {
@@ -246,7 +247,7 @@ pub inline fn BandSums.count_lanes(
   thickness: Size,
   step: Size,
 ) -> Lanes {
-  family = @families[kind]
+  family = @family(kind)
   end = start + thickness
   if not channels.is_of_seams(channel) {
     at = family.sum_at(channel, 0) + family.depth
@@ -285,7 +286,7 @@ pub fn Marks.new() -> Marks { Marks { sums: [] } }
 
 // Fills in the marks for the seams, for all pixels, and for each paint that has a bit in `paints`.
 pub simd fn BandSums.mark(self, kind: Kind, step: Size, paints: u32, edit marks: Marks) {
-  family = @families[kind]
+  family = @family(kind)
   wanted = (paints << channels.of_paint(0)) | 0b111
   marks.sums.grow_to(u64(wanted).bit_width(), [0; 192])
   for channel, edit sums in marks.sums {
@@ -343,7 +344,8 @@ inline fn BandSums.each_mark(
 
 // The marks only serve for bands that are this thick, so that no seam can leap one.
 pub fn BandSums.thinnest_marked(self, kind: Kind) -> Size {
-  @families[kind].rises[@families[kind].rise_count - 1]
+  family = @family(kind)
+  family.rises[family.rise_count - 1]
 }
 
 // Counts a batch of bands of one thickness, that start at each of the marks from `start` on. Those
@@ -362,17 +364,23 @@ pub fn BandSums.levels(self, kind: Kind, rect: Rect) -> Span {
   Frame { width, height } = @frame
   Rect { left, top, right, bottom } = rect
   match kind {
-    0 => Span { start: top, end: bottom }
-    1 => Span { start: left, end: right }
-    2 | 3 => {
-      (start, end) = if kind == 2 { (left, right) } else { (width - right, width - left) }
+    :fess => Span { start: top, end: bottom }
+    :pale => Span { start: left, end: right }
+    :bend(hand) => {
+      (start, end) = if hand is :dexter { (left, right) } else { (width - right, width - left) }
       Span { start: start + width - @diagonals[bottom - 1], end: end + width - @diagonals[top] }
     }
-    else => {
-      (start, end) = if kind < 9 { (top, bottom) } else { (height - bottom, height - top) }
+    :chevron(pitch) | :chevron_reversed(pitch) => {
+      (start, end) = if kind is :chevron(_) {
+        (top, bottom)
+      } else {
+        (height - bottom, height - top)
+      }
+
       nearest = max(max(left, width - right) - width / 2, 0)
       furthest = max(right - 1, width - 1 - left) - width / 2
-      Span { start: start - furthest * fall(kind) / 2, end: end - nearest * fall(kind) / 2 }
+      Span { start: start - furthest * pitch.fall / 2, end: end - nearest * pitch.fall / 2 }
     }
+    else => panic("only a band has levels")
   }
 }

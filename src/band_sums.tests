@@ -4,7 +4,9 @@ import ./scatters { Scatter }
 import ./shape_codes { Code }
 import ./shapes { Shape }
 
-const band_kinds: List<Kind> = [0, 1, 2, 3, 6, 7, 8, 9, 10, 11]
+const band_kinds: List<Kind> = kinds.filter(kind => kind.is_band())
+
+expect band_kinds.size == 10
 
 fn band(kind: Kind, start: Size, end: Size) -> Shape {
   Code { kind, measures: [start, end - start, 0] }.shape()
@@ -75,8 +77,8 @@ test "a band is counted exactly where the sums of seams wrap" {
   }
 
   // Each side of this bend is a staircase, of 199 steps and of 212.
-  expect sums.count(2, channels.cuts, 200, 300) == 2 * 199 + 2 * 212
+  expect sums.count(:bend(:dexter), channels.cuts, 200, 300) == 2 * 199 + 2 * 212
   var marks = Marks()
-  sums.mark(2, 10, 0, edit marks)
+  sums.mark(:bend(:dexter), 10, 0, edit marks)
   expect marks.count(channels.cuts, 20, 10)[0] == 2 * 199 + 2 * 212
 }

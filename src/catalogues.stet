@@ -6,8 +6,8 @@
 import ./band_sums { Mark }
 import ./mirror_counts { Mirrors, Rim }
 import ./pictures { Frame, Rect }
-import ./shape_codes { Code, Kind, kind_count }
-import ./shapes { Base, Outline }
+import ./shape_codes { Code, Kind, kinds }
+import ./shapes { Base, Outline, Span }
 import ./vectors { LaneBits, Lanes, lane_count }
 
 // `measures` are the first shape's. A charge's `slot` is its side in steps, and a saltire's or an
@@ -35,7 +35,7 @@ pub type Catalogue {
   pub readonly frame: Frame,
   pub readonly step: Size,
   pub readonly shape_count: Size,
-  pub readonly blocks: List<Block>,  // in order of kind
+  pub readonly blocks: List<Block>,  // in the order of their kinds' numbers
   pub readonly mirrors: Mirrors,
 }
 
@@ -45,14 +45,14 @@ pub fn grid_step(frame: Frame) -> Size { max(frame.width, frame.height).ceil_div
 
 pub fn Catalogue.new(frame: Frame) -> Catalogue {
   var draft = Draft { frame, step: grid_step(frame) }
-  for kind in 0..kind_count {
+  for kind in kinds {
     match kind {
-      4 => draft.add_crosses()
-      5 => draft.add_saltires()
-      12 | 13 => draft.add_charges(kind)
-      14..=16 => draft.add_corners(kind)
-      17..=22 => draft.add_outlines(kind)
-      else => draft.add_bands(kind)
+      :fess | :pale | :bend(_) | :chevron(_) | :chevron_reversed(_) => draft.add_bands(kind)
+      :cross => draft.add_crosses()
+      :saltire => draft.add_saltires()
+      :roundel | :lozenge => draft.add_charges(kind)
+      :canton(_) | :quarters => draft.add_corners(kind)
+      :bordure(base) | :surround(base) => draft.add_rims(kind, base)
     }
   }
 
@@ -60,7 +60,7 @@ pub fn Catalogue.new(frame: Frame) -> Catalogue {
   saltire_count = if draft.step == 1 { frame.width / 2 } else { mirror_counts.full_saltire(frame) }
   mirrors = Mirrors(frame, draft.rims, saltire_count)
   for edit block in draft.blocks {
-    if block.kind != 5 { continue }
+    if block.kind is not :saltire { continue }
     for edit batch in block.batches[..block.size] {
       batch.slot = u16(mirrors.saltire_slot(batch.measures[0]))
     }
@@ -75,6 +75,14 @@ pub fn Catalogue.new(frame: Frame) -> Catalogue {
   }
 }
 
+// The range of blocks that have the shapes of one kind.
+pub fn Catalogue.blocks_of(self, kind: Kind) -> Span {
+  Span {
+    start: @blocks.partition_point(block => block.kind.number() < kind.number()),
+    end: @blocks.partition_point(block => block.kind.number() <= kind.number()),
+  }
+}
+
 // How many pixels out the nearest shape on the grid may be, rounded up.
 pub type Slack = Int where 1 <= it <= 4
 
@@ -83,7 +91,7 @@ pub inline fn Catalogue.slack(self) -> Slack { @step.ceil_div(2) }
 // How many pixels apart a batch's shapes are. A band that's thinner than a step could lie between
 // the grid's marks, so it's tried at every place.
 pub inline fn Catalogue.spacing(self, kind: Kind, batch: Batch) -> Size {
-  if band_sums.is_band(kind) and batch.measures[1] < @step { 1 } else { @step }
+  if kind.is_band() and batch.measures[1] < @step { 1 } else { @step }
 }
 
 // One of a batch's shapes. A band's end and an outline's shoulder stop at the frame's edge, even if
@@ -92,10 +100,10 @@ pub fn Catalogue.code(self, kind: Kind, batch: Batch, lane: Size) -> Code {
   [first, second, third] = batch.measures
   shift = lane * @spacing(kind, batch)
   measures: [Int; 3] = match kind {
-    4 | 12..=14 | 16 => [first + shift, second, third]
-    15 => [first - shift, second, 0]
-    5 => [first + lane, 0, 0]
-    17..=22 => [min(first + shift, @frame.height), second, 0]
+    :cross | :roundel | :lozenge | :canton(:dexter) | :quarters => [first + shift, second, third]
+    :canton(:sinister) => [first - shift, second, 0]
+    :saltire => [first + lane, 0, 0]
+    :bordure(_) | :surround(_) => [min(first + shift, @frame.height), second, 0]
     else => [first + shift, min(second, band_sums.length(kind, @frame) - first - shift), 0]
   }
 
@@ -115,7 +123,7 @@ pub inline fn Block.each(self, wanted: LaneBits, visit: fn(Size, Batch)) {
 // Among shapes of one kind, the search settles a tie in favour of the lower rank.
 pub fn rank(code: Code) -> Int {
   [first, second, third] = code.measures
-  if shape_codes.measure_count(code.kind) == 3 {
+  if code.kind.measure_count() == 3 {
     (third << 20) + (second << 10) + first
   } else {
     (first << 10) + second
@@ -123,7 +131,7 @@ pub fn rank(code: Code) -> Int {
 }
 
 // Whether rank falls from each lane of a batch to the next.
-pub fn ranks_backward(kind: Kind) -> Bool { kind == 15 }
+pub fn ranks_backward(kind: Kind) -> Bool { kind is :canton(:sinister) }
 
 type Draft {
   frame: Frame,
@@ -148,7 +156,7 @@ inline fn Draft.add(edit self, kind: Kind, count: Int, describe: fn(Int, Int) ->
     block.batches[at] = Batch {
       measures: [u16(measures[0]), u16(measures[1]), u16(measures[2])],
       size: u16(size),
-      slot: u16(if kind is 12 | 13 { measures[2] / @step } else { @rims.size + first }),
+      slot: u16(if kind.is_charge() { measures[2] / @step } else { @rims.size + first }),
       marks: [u8(measures[0] / @step), u8(measures[1] / @step)],
     }
 
@@ -189,20 +197,20 @@ fn Draft.add_crosses(edit self) {
     count = ((3 * frame.width - 2 * side) / 4 - left).floor_div(step) + 1
     highest = (frame.height - 2 * side).ceil_div(4).round_up(step)
     for top in highest..=(3 * frame.height - 2 * side) / 4 by step {
-      @add(4, count, (first, _) => ([left + first * step, top, side], whole(frame)))
+      @add(:cross, count, (first, _) => ([left + first * step, top, side], whole(frame)))
     }
   }
 }
 
 fn Draft.add_saltires(edit self) {
   frame = @frame
-  @add(5, frame.width / 2, (first, _) => ([first + 1, 0, 0], whole(frame)))
+  @add(:saltire, frame.width / 2, (first, _) => ([first + 1, 0, 0], whole(frame)))
 }
 
 // Any smaller, and a roundel would be a patch, and a lozenge would be a roundel.
 fn Draft.add_charges(edit self, kind: Kind) {
   (step, frame) = (@step, @frame)
-  smallest = if kind == 12 { 2 } else { 3 }
+  smallest = if kind is :roundel { 2 } else { 3 }
   for side in smallest.round_up(step)..=min(frame.width, frame.height) by step {
     count = (frame.width - side) / step + 1
     for top in 0..=frame.height - side by step {
@@ -224,10 +232,10 @@ fn Draft.add_corners(edit self, kind: Kind) {
   count = (frame.width - 1) / step
   for y in step..frame.height by step {
     @add(kind, count, (first, last) => {
-      x = if kind == 15 { (count - first) * step } else { (first + 1) * step }
+      x = if kind is :canton(:sinister) { (count - first) * step } else { (first + 1) * step }
       rect = match kind {
-        14 => Rect { left: 0, top: 0, right: (last + 1) * step, bottom: y }
-        15 => Rect { left: frame.width - x, top: 0, right: frame.width, bottom: y }
+        :canton(:dexter) => Rect { left: 0, top: 0, right: (last + 1) * step, bottom: y }
+        :canton(:sinister) => Rect { left: frame.width - x, top: 0, right: frame.width, bottom: y }
         else => whole(frame)
       }
 
@@ -236,14 +244,19 @@ fn Draft.add_corners(edit self, kind: Kind) {
   }
 }
 
-fn Draft.add_outlines(edit self, kind: Kind) {
+fn Draft.add_rims(edit self, kind: Kind, base: Base) {
   (step, frame) = (@step, @frame)
-  (thinnest, thickest) = if kind < 20 { (step, min(frame.width, frame.height) / 5) } else { (0, 0) }
+  (thinnest, thickest) = if kind is :bordure(_) {
+    (step, min(frame.width, frame.height) / 5)
+  } else {
+    (0, 0)
+  }
+
   count = frame.height.ceil_div(step) + 1
   for thickness in thinnest..=thickest by step {
     @add(kind, count, (first, _) => ([min(first * step, frame.height), thickness, 0], whole(frame)))
     for i in 0..count {
-      outline = Outline { base: Base.all[(kind - 17) % 3], shoulder: min(i * step, frame.height) }
+      outline = Outline { base, shoulder: min(i * step, frame.height) }
       @rims.push(Rim { outline, thickness })
     }
   }

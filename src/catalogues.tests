@@ -16,8 +16,8 @@ fn expect_plain_shapes(frame: Frame) {
   catalogue = Catalogue(frame)
   plain = plain_catalogues.shapes_for(frame).map(shape => Code.of(shape))
   expect catalogue.shape_count == plain.size
-  expect catalogue.codes().sorted_by(code => (code.kind, rank(code)))
-    == plain.sorted_by(code => code.kind)
+  expect catalogue.codes().sorted_by(code => (code.kind.number(), rank(code)))
+    == plain.sorted_by(code => code.kind.number())
 }
 
 test "the batches have the plain catalogue's shapes, ranked in its order" (blots: Blots) {

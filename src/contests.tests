@@ -2,13 +2,13 @@ import random
 import ./catalogues { Catalogue }
 import ./judging
 import ./samples { Blots }
+import ./shape_codes { Kind }
 
 test "after any peels, each winner is the one that weighing every charge gives" (blots: Blots) {
   catalogue = Catalogue(blots.frame())
   var rng = random.new(blots.seed), kept: Bracket? = none
-  kind = rng.between(12, 13)
-  start = catalogue.blocks.partition_point(block => block.kind < kind)
-  end = min(start + 3, catalogue.blocks.partition_point(block => block.kind <= kind))
+  blocks = catalogue.blocks_of([Kind.roundel, Kind.lozenge][rng.below(2)])
+  (start, end) = (blocks.start, min(blocks.start + 3, blocks.end))
   judging.peel_a_few(blots.picture(), catalogue, edit rng, scene => {
     var bracket = kept.take() else Bracket(Span { start, end }, scene)
     bracket.decide(scene)

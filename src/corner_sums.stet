@@ -399,14 +399,14 @@ pub data Parts { on_left: Corners, on_right: Corners }
 
 pub inline fn CornerSums.locate_parts(self, kind: Kind, first: Size, y: Size) -> Parts {
   Frame { width, height } = @frame
-  x = if kind == 15 { width - first } else { first }
+  x = if kind is :canton(:sinister) { width - first } else { first }
   (top, bottom) = match kind {
-    14 => (0, y)
-    15 => (0, 0)
+    :canton(:dexter) => (0, y)
+    :canton(:sinister) => (0, 0)
     else => (y, height)
   }
 
-  right_bottom = if kind == 14 { 0 } else { y }
+  right_bottom = if kind is :canton(:dexter) { 0 } else { y }
   Parts {
     on_left: @corners(Rect { left: 0, top, right: x, bottom }),
     on_right: @corners(Rect { left: x, top: 0, right: width, bottom: right_bottom }),

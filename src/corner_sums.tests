@@ -1,13 +1,14 @@
 import random
 import ./samples { Blots }
 import ./scatters { Scatter }
+import ./shape_codes { kinds }
 
 test "a shape's corners give the same counts as its pixels" (blots: Blots) {
   frame = blots.frame()
   var rng = random.new(blots.seed)
   var sums = CornerSums(frame, rng.between(1, 7), 1)
   scatter = Scatter(edit rng, frame, change => sums.apply(change))
-  for kind in [4, 12, 13, 14, 15, 16, 17, 18, 19, 20, 21, 22] {
+  for kind in kinds.filter(kind => not kind.is_band() and kind is not :saltire) {
     shape = samples.any_code(edit rng, kind, frame).shape()
     expect sums.count(shape, 0) == scatter.counts(shape)
   }
@@ -27,12 +28,15 @@ test "each lane is a step further right" {
       (pair.count_charges(roundel, sums.point(3, 2)), Shape.roundel(square)),
       (pair.count_charges(lozenge, sums.point(3, 2)), Shape.lozenge(square)),
       (pair.count_crosses(sums.locate_cross(3, 2, 7)), Shape.cross(square)),
-      (pair.count_parts(sums.locate_parts(14, 3, 5)), Shape.canton(:dexter, square.left, 5)),
       (
-        pair.count_parts(sums.locate_parts(15, 20, 5)),
+        pair.count_parts(sums.locate_parts(:canton(:dexter), 3, 5)),
+        Shape.canton(:dexter, square.left, 5),
+      ),
+      (
+        pair.count_parts(sums.locate_parts(:canton(:sinister), 20, 5)),
         Shape.canton(:sinister, 23 - square.left, 5),
       ),
-      (pair.count_parts(sums.locate_parts(16, 3, 5)), Shape.quarters(square.left, 5)),
+      (pair.count_parts(sums.locate_parts(:quarters, 3, 5)), Shape.quarters(square.left, 5)),
     ] {
       expect lanes[k] == scatter.count(shape, channel)
     }

@@ -65,8 +65,8 @@ pub fn Choice.beats(self, rival: Choice?) -> Bool {
   other = rival else return true
   lead = @fit.merit() * other.fit.burden() - other.fit.merit() * @fit.burden()
   if lead != 0 { return lead > 0 }
-  (@paint, @code.kind, catalogues.rank(@code))
-    < (other.paint, other.code.kind, catalogues.rank(other.code))
+  (@paint, @code.kind.number(), catalogues.rank(@code))
+    < (other.paint, other.code.kind.number(), catalogues.rank(other.code))
 }
 
 // A shape that saves coats has fewer strays than matches, and at most four cuts for each pixel. So

@@ -11,7 +11,7 @@ import ./drawings
 import ./listener
 import ./lost_drawings
 import ./samples
-import ./shape_codes { kind_count }
+import ./shape_codes { kinds }
 import ./shapes { Band, Billet, Outline, Shape, Square }
 
 const arms = "ooooo\nggggg\nggsgg\nooooo\nooooo\n"
@@ -181,8 +181,8 @@ fn any_colour(edit rng: random.Rng) -> Colour {
 test "a listener can repaint a long stack from its proclamation" (frame: Frame, seed: u32)
     with scenarios {
   var rng = random.new(seed), layers = List<Layer>(), patches = List<Patch>()
-  for i in 0..2 * kind_count {
-    shape = samples.any_code(edit rng, i % kind_count, frame).shape()
+  for i in 0..2 * kinds.size {
+    shape = samples.any_code(edit rng, kinds[i % kinds.size], frame).shape()
     layers.push(Layer { shape, colour: any_colour(edit rng) })
   }
 

@@ -7,7 +7,7 @@ test "the running counts are the same as a count by pixels" (blots: Blots) {
   frame = blots.frame()
   var rng = random.new(blots.seed)
   rims = Base.all.map(base => {
-    [shoulder, thickness, _] = samples.any_code(edit rng, 17, frame).measures
+    [shoulder, thickness, _] = samples.any_code(edit rng, :bordure(:heater), frame).measures
     Rim { outline: Outline { base, shoulder }, thickness }
   })
 

@@ -114,7 +114,7 @@ inline fn with_code(choice: Choice, code: Code, scene: Scene) -> Choice {
 data Neighbourhood { centre: Code, stride: Int, reaches: [Int; 3] }
 
 fn Neighbourhood.new(centre: Code, stride: Int) -> Neighbourhood {
-  reaches = match shape_codes.measure_count(centre.kind) {
+  reaches = match centre.kind.measure_count() {
     1 => [2, 0, 0]
     2 => [1, 2, 0]
     else => [1, 1, 2]

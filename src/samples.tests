@@ -4,7 +4,7 @@ import ./colours { Colour, Tincture }
 import ./cuts { Cut, Reach }
 import ./patterns { Stripes }
 import ./pictures { Frame, Picture }
-import ./shape_codes { Code, Kind, kind_count }
+import ./shape_codes { Code, Kind, kinds }
 import ./shapes { Billet, Shape, Square }
 import ./stacks { Layer, Stack }
 
@@ -91,7 +91,7 @@ pub fn blotted(edit rng: Rng, frame: Frame) -> Picture {
 }
 
 pub fn any_shape(edit rng: Rng, frame: Frame) -> Shape {
-  kind = rng.below(kind_count)
+  kind = kinds[rng.below(kinds.size)]
   any_code(edit rng, kind, frame).shape()
 }
 
@@ -100,7 +100,7 @@ pub fn any_code(edit rng: Rng, kind: Kind, frame: Frame) -> Code {
   Frame { width, height } = frame
   limits = [3, width / 2, height / 2, width, height, width, height, 2 * width, 1023]
   var code = Code { kind, measures: [0, 0, 0] }
-  for i in 0..shape_codes.measure_count(kind) {
+  for i in 0..kind.measure_count() {
     code.measures[i] = rng.between(0, limits[rng.below(limits.size)])
   }
 

@@ -1,5 +1,4 @@
 // What the search for the next layer has to go on.
-import ./band_sums
 import ./catalogues { Block, Catalogue }
 import ./channels { Paint }
 import ./pictures { Rect }
@@ -26,7 +25,7 @@ pub fn Scene.has_reweighed(self, paint: Paint) -> Bool {
 // For each block, sets a bit for each batch whose counts the last peel may have changed.
 pub simd fn Scene.find_touched(self, blocks: [Block], edit touched: [LaneBits]) {
   peel = @last_peel else return
-  var kind = -1, extent = peel.loss.rect
+  var kind: Kind? = none, extent = peel.loss.rect
   for at, block in blocks {
     if block.kind != kind {
       (kind, extent) = (block.kind, @extent_for(block.kind, peel.loss.rect))
@@ -43,7 +42,7 @@ pub simd fn Scene.find_touched(self, blocks: [Block], edit touched: [LaneBits]) 
 
 // Gives a rectangle in the terms that a block of this kind uses.
 fn Scene.extent_for(self, kind: Kind, rect: Rect) -> Rect {
-  if not band_sums.is_band(kind) { return rect }
+  if not kind.is_band() { return rect }
   levels = @tallies.bands.levels(kind, rect)
   Rect { ..rect, left: max(levels.start, 0), right: max(levels.end, 0) }
 }

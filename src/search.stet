@@ -89,7 +89,29 @@ type Judge = quick(Shortlists) | slow(Bracket)
 
 // The heats share the cores, which finish soonest if the long ones start first.
 const slowest_first: [Kind; kind_count] = [
-  12, 13, 4, 17, 18, 19, 2, 3, 20, 21, 22, 16, 14, 15, 0, 1, 5, 6, 7, 8, 9, 10, 11,
+  :roundel,
+  :lozenge,
+  :cross,
+  :bordure(:heater),
+  :bordure(:round),
+  :bordure(:pointed),
+  :bend(:dexter),
+  :bend(:sinister),
+  :surround(:heater),
+  :surround(:round),
+  :surround(:pointed),
+  :quarters,
+  :canton(:dexter),
+  :canton(:sinister),
+  :fess,
+  :pale,
+  :saltire,
+  :chevron(:shallow),
+  :chevron(:square),
+  :chevron(:steep),
+  :chevron_reversed(:shallow),
+  :chevron_reversed(:square),
+  :chevron_reversed(:steep),
 ]
 
 expect Set.of(slowest_first).size == kind_count
@@ -97,18 +119,15 @@ expect Set.of(slowest_first).size == kind_count
 // A small frame needs just the best shape of all. On a grid, the best of each kind in each paint is
 // nudged into place before they're compared.
 fn heats_for(scene: Scene) -> List<Heat> {
-  blocks = scene.catalogue.blocks
   if scene.catalogue.step == 1 {
-    return [
-      Heat { judge: :quick(Shortlists(Span { start: 0, end: blocks.size }, scene)), refiners: [] },
-    ]
+    all = Span { start: 0, end: scene.catalogue.blocks.size }
+    return [Heat { judge: :quick(Shortlists(all, scene)), refiners: [] }]
   }
 
   slowest_first.map(kind => {
-    start = blocks.partition_point(block => block.kind < kind)
-    span = Span { start, end: blocks.partition_point(block => block.kind <= kind) }
+    span = scene.catalogue.blocks_of(kind)
     Heat {
-      judge: if tallies.is_charge(kind) {
+      judge: if kind.is_charge() {
         :slow(Bracket(span, scene))
       } else {
         :quick(Shortlists(span, scene))

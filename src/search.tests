@@ -8,7 +8,7 @@ import ./pictures { Frame }
 import ./plain/catalogues as plain_catalogues
 import ./plain/search as plain_search
 import ./samples { Blots, Noise, Pattern }
-import ./shape_codes { Code }
+import ./shape_codes { Code, kinds }
 import ./shapes { Band, Shape, Square }
 
 fn stack_of(picture: Picture) -> Stack { find_stack(picture, Catalogue(picture.frame)) }
@@ -107,10 +107,10 @@ test "a thin band of any kind is found wherever it lies, at each step of the gri
   set_time_limit(300s)
   step = each(2..=7)
   var rng = random.new(step)
-  for kind in 0..kind_count {
-    if not band_sums.is_band(kind) { continue }
+  for kind in kinds {
+    if not kind.is_band() { continue }
     (long, short) = (min(40 * step, 256) - rng.below(16), rng.between(48, 64))
-    frame = if kind is 1..=3 {
+    frame = if kind is :pale | :bend(_) {
       Frame { width: long, height: short }
     } else {
       Frame { width: short, height: long }
@@ -138,7 +138,7 @@ test "the catalogue's smallest shapes of each kind aren't left to patches" {
   frame = Frame { width: each(16, 40, 80), height: 40 }
   catalogue = Catalogue(frame)
   var rng = random.new(frame.width)
-  for kind in 0..kind_count {
+  for kind in kinds {
     block = catalogue.blocks.first_where(block => block.kind == kind) else panic("every kind fits")
     for batch in block.batches[..min(block.size, 2)] {
       picture = picture_of(catalogue.code(kind, batch, rng.below(batch.size)).shape(), frame)

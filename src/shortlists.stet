@@ -9,6 +9,7 @@ import ./channels { Channel, Paint, max_paints }
 import ./estimates { Estimate, only_in }
 import ./fits { Choice, lowest_score }
 import ./scenes { Scene }
+import ./shape_codes { Kind }
 import ./shapes { Span }
 import ./sieves
 import ./small_sums
@@ -127,11 +128,11 @@ data Round { scene: read Scene, block: read Block, at: Size, batches: LaneBits, 
 
 // Counts the touched batches, and enters the best of each in each of these paints.
 fn Shortlists.skim(edit self, scene: Scene, blocks: [Block], paints: Paints) {
-  var marked_kind = -1
+  var marked_kind: Kind? = none
   for at, block in blocks {
     var batches = @touched[at]
     if batches == 0 { continue }
-    is_band = band_sums.is_band(block.kind)
+    is_band = block.kind.is_band()
     if is_band and block.kind != marked_kind {
       scene.tallies.bands.mark(block.kind, scene.catalogue.step, paints, edit @marks)
       marked_kind = block.kind
@@ -144,9 +145,9 @@ fn Shortlists.skim(edit self, scene: Scene, blocks: [Block], paints: Paints) {
 
     round = Round { scene, block, at, batches, paints }
     match block.kind {
-      4 => weigh_crosses(edit @lists, round)
-      12 | 13 => weigh_small_charges(edit @lists, round)
-      14..=16 => weigh_corners(edit @lists, round)
+      :cross => weigh_crosses(edit @lists, round)
+      :roundel | :lozenge => weigh_small_charges(edit @lists, round)
+      :canton(_) | :quarters => weigh_corners(edit @lists, round)
       _ if is_band => weigh_bands(edit @lists, round, @marks)
       else => weigh_any(edit @lists, round)
     }

@@ -2,14 +2,13 @@ import random
 import ./catalogues { Catalogue }
 import ./judging
 import ./samples { Blots }
-import ./tallies
 
 test "after any peels, each winner is the one that weighing every shape gives" (blots: Blots) {
   catalogue = Catalogue(blots.frame())
   var rng = random.new(blots.seed), kept: Shortlists? = none
   start = rng.below(catalogue.blocks.size)
   is_small = catalogue.step == 1
-  if tallies.is_charge(catalogue.blocks[start].kind) and not is_small { return }
+  if catalogue.blocks[start].kind.is_charge() and not is_small { return }
   end = if is_small { min(start + 2, catalogue.blocks.size) } else { start + 1 }
   judging.peel_a_few(blots.picture(), catalogue, edit rng, scene => {
     var lists = kept.take() else Shortlists(Span { start, end }, scene)

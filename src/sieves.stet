@@ -14,11 +14,11 @@ import ./vectors { LaneBits, Lanes, bits_where, lane_count }
 pub fn sift(counter: Tallies, marks: Marks, block: Block, wanted: LaneBits, bar: F32) -> LaneBits {
   whole_bar = u16(bar.to_int_clamped(0, 255))  // A lower bar only keeps more.
   match block.kind {
-    4 => sift_crosses(counter, block, wanted, whole_bar)
-    12 => sift_roundels(counter, block, wanted, whole_bar)
-    13 => sift_lozenges(counter, block, wanted, whole_bar)
-    14..=16 => sift_corners(counter, block, wanted, whole_bar)
-    5 | 17..=22 => wanted
+    :cross => sift_crosses(counter, block, wanted, whole_bar)
+    :roundel => sift_roundels(counter, block, wanted, whole_bar)
+    :lozenge => sift_lozenges(counter, block, wanted, whole_bar)
+    :canton(_) | :quarters => sift_corners(counter, block, wanted, whole_bar)
+    :saltire | :bordure(_) | :surround(_) => wanted
     else => sift_bands(marks, counter.bands.thinnest_marked(block.kind), block, wanted, whole_bar)
   }
 }
@@ -56,11 +56,11 @@ simd fn sift_corners(counter: Tallies, block: Block, wanted: LaneBits, bar: u16)
 }
 
 simd fn sift_roundels(counter: Tallies, block: Block, wanted: LaneBits, bar: u16) -> LaneBits {
-  keep(block, wanted, batch => charge_may_reach(counter, 12, batch, bar))
+  keep(block, wanted, batch => charge_may_reach(counter, :roundel, batch, bar))
 }
 
 simd fn sift_lozenges(counter: Tallies, block: Block, wanted: LaneBits, bar: u16) -> LaneBits {
-  keep(block, wanted, batch => charge_may_reach(counter, 13, batch, bar))
+  keep(block, wanted, batch => charge_may_reach(counter, :lozenge, batch, bar))
 }
 
 // Most charges wouldn't reach the bar even if none of their pixels had been peeled.

@@ -24,7 +24,7 @@ import ./colours { Colour, Tincture }
 import ./palettes { Palette }
 import ./pictures { Frame }
 import ./seals
-import ./shape_codes { Code, Kind }
+import ./shape_codes { Code, Kind, KindNumber, kinds }
 import ./shapes { Measure, Shape }
 import ./stacks { Layer, Patch, Stack }
 
@@ -476,7 +476,7 @@ spec fn shape_bits(shape: Shape, width: MeasureBits) -> [Int] {
 
   match kind_of(shape) {
     some(kind) => binary(kind, kind_bits) + numbers_bits(numbers_in(shape))
-    none => binary(Code.of(shape).kind, kind_bits) + measures_bits(Code.of(shape), width)
+    none => binary(Code.of(shape).kind.number(), kind_bits) + measures_bits(Code.of(shape), width)
   }
 }
 
@@ -494,7 +494,7 @@ fn write_shape(edit writer: Writer, shape: Shape, width: MeasureBits) {
     write_numbers(edit writer, bespoke_codes.numbers_of(shape))
   } else {
     code = Code.of(shape)
-    writer.put(code.kind, kind_bits)
+    writer.put(code.kind.number(), kind_bits)
     write_measures(edit writer, code, width)
   }
 }
@@ -511,7 +511,10 @@ fn read_shape(edit reader: Reader, width: MeasureBits) -> Shape {
   }
 
   number = reader.next(kind_bits)
-  if Kind.of(number) is some(kind) { return read_measures(edit reader, kind, width).shape() }
+  if KindNumber.of(number) is some(place) {
+    return read_measures(edit reader, kinds[place], width).shape()
+  }
+
   read_bespoke(edit reader, BespokeKind.of(number) else fail Refusal.malformed)
 }
 
@@ -543,7 +546,7 @@ spec fn code_fits(code: Code, width: MeasureBits) -> Bool {
 
 // A measure that a kind doesn't have takes no bits.
 fn measure_width(kind: Kind, i: Int, width: MeasureBits) -> MeasureBits {
-  if i < shape_codes.measure_count(kind) { width } else { 0 }
+  if i < kind.measure_count() { width } else { 0 }
 }
 
 fn write_measures(edit writer: Writer, code: Code, width: MeasureBits) {

@@ -1,4 +1,5 @@
 // Counts what remains of a picture under any shape, in whichever way suits the shape's kind.
+import arrays
 import ./band_sums { BandSums }
 import ./bit_rows { Run }
 import ./catalogues { Batch, Catalogue }
@@ -19,13 +20,15 @@ pub type Tallies {
   pub readonly mirrors: MirrorCounts,
   pub readonly small_sums: SmallSums,  // only for a frame that has no grid
   strips: LozengeStrips,               // only for one that has
-  stencils: List<Stencil>,             // a roundel's and a lozenge's for each side on the grid
+  stencils: List<Stencils>,            // for each side on the grid, from one step up
   stencil_corners: List<Corners>,
   folded: List<Run> = [],  // scratch space
 }
 
 // The range of `stencil_corners` that a charge has.
 data Stencil { start: Size, end: Size, area: u16 }
+
+data Stencils { roundel: Stencil, lozenge: Stencil }
 
 pub fn Tallies.new(remains: Remains, catalogue: Catalogue) -> Tallies {
   claim terminates
@@ -35,9 +38,9 @@ pub fn Tallies.new(remains: Remains, catalogue: Catalogue) -> Tallies {
   while paint_count > 0 and not remains.is_worth_a_layer(paint_count - 1) { paint_count -= 1 }
 
   corners = CornerSums(frame, step, paint_count)
-  var stencils = List<Stencil>(), stencil_corners = List<Corners>()
+  var stencils = List<Stencils>(), stencil_corners = List<Corners>()
   for side in step..=min(frame.width, frame.height) by step {
-    for is_round in [true, false] {
+    [roundel, lozenge] = arrays.map([true, false], is_round => {
       start = stencil_corners.size
       area = corners.add_stencil(side, is_round, edit stencil_corners)
       if step > 1 and not is_round {
@@ -45,8 +48,10 @@ pub fn Tallies.new(remains: Remains, catalogue: Catalogue) -> Tallies {
         corners.add_middle_stencil(side, side / step / 2 * step, edit stencil_corners)
       }
 
-      stencils.push(Stencil { start, end: stencil_corners.size, area: u16(area) })
-    }
+      Stencil { start, end: stencil_corners.size, area: u16(area) }
+    })
+
+    stencils.push(Stencils { roundel, lozenge })
   }
 
   var tallies = Tallies {
@@ -93,7 +98,7 @@ fn Tallies.apply(edit self, change: Change, catalogue: Catalogue) {
 // Counts one shape. In a frame that has a grid, the shape needn't be in the catalogue.
 pub fn Tallies.count(self, catalogue: Catalogue, code: Code, paint: Paint) -> Counts {
   [first, second, _] = code.measures
-  if band_sums.is_band(code.kind) {
+  if code.kind.is_band() {
     return Counts.of(paint, channel => @bands.count(code.kind, channel, first, first + second))
   }
 
@@ -102,8 +107,6 @@ pub fn Tallies.count(self, catalogue: Catalogue, code: Code, paint: Paint) -> Co
   slot = catalogue.mirrors.saltire_slot(min(first, mirror_counts.full_saltire(catalogue.frame)))
   Counts.of(paint, channel => @mirrors.count(channel, slot))
 }
-
-pub fn is_charge(kind: Kind) -> Bool { kind is 12 | 13 }
 
 // The cross that has a batch's first measures.
 pub inline fn Tallies.cross_at(self, batch: Batch) -> Cross {
@@ -115,7 +118,8 @@ pub inline fn Tallies.parts_at(self, kind: Kind, batch: Batch) -> Parts {
 }
 
 inline fn Tallies.stencil(self, kind: Kind, batch: Batch) -> Stencil {
-  @stencils[2 * Int(batch.slot) + kind - 14]
+  both = @stencils[Int(batch.slot) - 1]
+  if kind is :roundel { both.roundel } else { both.lozenge }
 }
 
 inline fn Tallies.corners_of(self, kind: Kind, batch: Batch) -> [Corners] {
@@ -131,7 +135,7 @@ pub inline fn Tallies.charge_area(self, kind: Kind, batch: Batch) -> u16 {
 pub inline fn Tallies.count_charges(self, kind: Kind, batch: Batch, channel: Channel) -> Lanes {
   origin = @corners.point(batch.measures[0], batch.measures[1])
   by_corners = @corners.pair(channel).count_charges(@corners_of(kind, batch), origin)
-  if kind == 12 or not @strips.are_in_use() { return by_corners }
+  if kind is :roundel or not @strips.are_in_use() { return by_corners }
   by_strips = @strips.count(channel, batch.marks[0], batch.marks[1], batch.slot)
   lanes_of(k => by_corners[k] +% by_strips[k])
 }
@@ -143,8 +147,8 @@ pub inline fn Tallies.small_charge_tables(
   kind: Kind,
   batch: Batch,
 ) -> (Pair, Pair, [Corners]) {
-  if kind == 12 {
-    return (@small_sums.seams(), @corners.pair(channels.pixels), @corners_of(12, batch))
+  if kind is :roundel {
+    return (@small_sums.seams(), @corners.pair(channels.pixels), @corners_of(:roundel, batch))
   }
 
   (@small_sums.lozenge_seams(), @small_sums.lozenge_pixels(), @small_sums.lozenge(batch.slot))
@@ -159,10 +163,10 @@ pub simd fn Tallies.count_batch(
   channel: Channel,
 ) -> Lanes {
   match kind {
-    12 | 13 => @count_charges(kind, batch, channel)
-    4 => @corners.pair(channel).count_crosses(@cross_at(batch))
-    14..=16 => @corners.pair(channel).count_parts(@parts_at(kind, batch))
-    5 | 17..=22 => @mirrors.count_lanes(channel, batch.slot)
+    :roundel | :lozenge => @count_charges(kind, batch, channel)
+    :cross => @corners.pair(channel).count_crosses(@cross_at(batch))
+    :canton(_) | :quarters => @corners.pair(channel).count_parts(@parts_at(kind, batch))
+    :saltire | :bordure(_) | :surround(_) => @mirrors.count_lanes(channel, batch.slot)
     else => {
       [start, thickness, _] = batch.measures
       @bands.count_lanes(kind, channel, start, thickness, catalogue.spacing(kind, batch))

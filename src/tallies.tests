@@ -123,7 +123,7 @@ test "a shape that covers all 65,536 pixels has its true matches and strays" {
   var rng = random.new(0)
   picture = Pattern.nearly_plain.picture(Frame { width: 256, height: 256 }, edit rng)
   catalogue = Catalogue(picture.frame)
-  whole = Code { kind: 0, measures: [0, 256, 0] }
+  whole = Code { kind: :fess, measures: [0, 256, 0] }
   fit = widened(Tallies(Remains(picture), catalogue).count(catalogue, whole, 0))
   expect fit.matches == 65_534 and fit.strays == 2
 }
@@ -137,7 +137,7 @@ test "without a grid, no shape that's sifted has over 250 seams on its border" {
   expect catalogue.step == 1 and catalogues.grid_step(Frame { width: 41, height: 1 }) > 1
   tallies = Tallies(Remains(Pattern.chequers.picture(frame, edit rng)), catalogue)
   for block in catalogue.blocks {
-    if block.kind is 5 | 17..=22 { continue }
+    if block.kind is :saltire | :bordure(_) | :surround(_) { continue }
     for batch in block.batches[..block.size] {
       seams = tallies.count_batch(catalogue, block.kind, batch, channels.edges)
       expect seams[..batch.size].all(count => count <= 250)

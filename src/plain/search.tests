@@ -158,7 +158,7 @@ fn Remains.best_of_each_kind(
     strays = Int(@pixels.overlaps[i]) - matches
     if not saves_coats(matches, strays) { continue }
     fit = Fit { matches, strays, edges: @edges.overlaps[i], cuts: @smooth.overlaps[i], is_field }
-    kind = catalogue.kinds[i]
+    kind = catalogue.kinds[i].number()
     if not fit.is_idle(catalogue.frame) and fit.score() > scores[kind] {
       scores[kind] = fit.score()
       best[kind] = Choice { shape: catalogue.shapes[i], paint, fit }
@@ -235,7 +235,7 @@ fn Remains.peel(edit self, shape: Shape, catalogue: Catalogue) {
 // change by two strides, so that a shape can grow or shrink about its centre.
 pub fn neighbours(shape: Shape, stride: Int) -> List<Shape> {
   var codes: List<Code> = [Code.of(shape)]
-  count = shape_codes.measure_count(codes[0].kind)
+  count = codes[0].kind.measure_count()
   for i in 0..count {
     reach = if i == count - 1 { 2 } else { 1 }
     var moved = List<Code>()
