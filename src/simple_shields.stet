@@ -250,7 +250,7 @@ pub fn first_difference(stack: Stack, picture: Picture) -> (Line, Line)? {
   claim if result is some((x, y)) {
     x < picture.frame.width
       and y < picture.frame.height
-      and shown(stack, x, y) != picture.pixel(x, y)
+      and stack.colour_at(x, y) != picture.pixel(x, y)
       and is_right_until(stack, picture, x, y)
   }
 

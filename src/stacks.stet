@@ -20,11 +20,30 @@ pub fn Stack.depth(self) -> Int { 1 + @layers.size + @patches.size }
 
 // What painting order means: a pixel shows its patch, or else the last layer that covers it, or
 // else the field.
-pub spec fn Stack.colour_at(self, at: Int) -> Colour {
-  require 0 <= at < @frame.area()
+pub spec fn Stack.colour_at(self, x: Line, y: Line) -> Colour {
+  require x < @frame.width, y < @frame.height
 
+  at = y * @frame.width + x
   if @patches.find_where(patch => patch.at == at) is some(i) { return @patches[i].colour }
-  top_colour(@frame, @field, @layers, at)
+  top_paint(@layers, @frame, x, y) else @field
+}
+
+pub spec fn Stack.shows(self, picture: Picture) -> Bool {
+  @frame == picture.frame and every y in 0..@frame.height {
+    every x in 0..@frame.width { picture.pixel(x, y) == @colour_at(x, y) }
+  }
+}
+
+// No other picture has those pixels, so a proof can go either way.
+pub proof fn a_stack_shows_what_it_paints(stack: Stack, picture: Picture) {
+  claim stack.shows(picture) == (stack.paint() == picture)
+
+  (painted, width) = (stack.paint(), stack.frame.width)
+  if stack.shows(picture) {
+    prove every at in 0..stack.frame.area() { painted.pixels[at] == picture.pixels[at] } by {
+      prove painted.pixel(at % width, at / width) == picture.pixel(at % width, at / width)
+    }
+  }
 }
 
 // Every patch changes its pixel.
@@ -32,22 +51,9 @@ pub spec fn Stack.needs_its_patches(self) -> Bool {
   opaque
 
   every patch in @patches {
-    patch.colour != top_colour(@frame, @field, @layers, patch.at)
+    (x, y) = (Int(patch.at) % @frame.width, Int(patch.at) / @frame.width)
+    patch.colour != (top_paint(@layers, @frame, x, y) else @field)
   }
-}
-
-spec fn top_colour(frame: Frame, field: Colour, layers: [Layer], at: Int) -> Colour {
-  require 0 <= at < frame.area()
-
-  last = layers.last() else return field
-  if covers(last.shape, frame, at) { return last.colour }
-  top_colour(frame, field, layers[..layers.size - 1], at)
-}
-
-spec fn covers(shape: Shape, frame: Frame, at: Int) -> Bool {
-  require 0 <= at < frame.area()
-
-  shape.covers(frame, at % frame.width, at / frame.width)
 }
 
 // The colour of the last layer that covers a pixel.
@@ -81,38 +87,8 @@ pub proof fn later_layers_go_on_top(
   }
 }
 
-// Whether the field and the layers paint the picture, with no patches.
-pub spec fn Stack.shows(self, picture: Picture) -> Bool {
-  @frame == picture.frame and every y in 0..@frame.height {
-    every x in 0..@frame.width {
-      picture.pixel(x, y) == (top_paint(@layers, @frame, x, y) else @field)
-    }
-  }
-}
-
-pub proof fn a_stack_shows_what_it_paints(stack: Stack, picture: Picture) {
-  require stack.patches.is_empty()
-
-  claim stack.shows(picture) == (stack.paint() == picture)
-
-  Stack { frame, field, layers, .. } = stack
-  prove every at in 0..frame.area() {
-    stack.colour_at(at) == (top_paint(layers, frame, at % frame.width, at / frame.width) else field)
-  } by {
-    the_top_colour_is_the_top_paint(frame, field, layers, at)
-  }
-}
-
-proof fn the_top_colour_is_the_top_paint(frame: Frame, field: Colour, layers: [Layer], at: Int) {
-  require 0 <= at < frame.area()
-
-  claim top_colour(frame, field, layers, at)
-    == (top_paint(layers, frame, at % frame.width, at / frame.width) else field)
-}
-
 pub fn Stack.paint(self) -> Picture {
-  claim result.frame == @frame
-  claim every at, colour in result.pixels { colour == @colour_at(at) }
+  claim @shows(result)
   claim result.pixels == patched(undercoat(@frame, @field, @layers), @patches)
   claim never panics
 
@@ -159,7 +135,9 @@ pub spec fn bare_depth(picture: Picture, field: Colour) -> Int {
 // The pixels as they are before any patches.
 fn undercoat(frame: Frame, field: Colour, layers: [Layer]) -> List<Colour> {
   claim result.size == frame.area()
-  claim every at, colour in result { colour == top_colour(frame, field, layers, at) }
+  claim every at, colour in result {
+    colour == (top_paint(layers, frame, at % frame.width, at / frame.width) else field)
+  }
 
   var pixels = List.filled(frame.area(), field)
   for layer in layers { layer.paint(frame, edit pixels) }
@@ -171,7 +149,12 @@ fn Layer.paint(self, frame: Frame, edit pixels: [Colour]) {
   require pixels.size == frame.area()
 
   claim every at, colour in pixels {
-    colour == if covers(@shape, frame, at) { @colour } else { (old pixels)[at] }
+    colour
+      == if @shape.covers(frame, at % frame.width, at / frame.width) {
+        @colour
+      } else {
+        (old pixels)[at]
+      }
   }
 
   if @shape is :pattern(pattern) { return paint_pattern(pattern, @colour, frame, edit pixels) }
@@ -179,7 +162,7 @@ fn Layer.paint(self, frame: Frame, edit pixels: [Colour]) {
   for y in rows.start..rows.end {
     invariant every at, colour in pixels {
       colour
-        == if at / frame.width < y and covers(@shape, frame, at) {
+        == if at / frame.width < y and @shape.covers(frame, at % frame.width, at / frame.width) {
           @colour
         } else {
           (old pixels)[at]
@@ -195,7 +178,7 @@ inline fn Layer.paint_row(self, frame: Frame, y: Line, edit pixels: [Colour]) {
 
   claim every at, colour in pixels {
     colour
-      == if at / frame.width == y and covers(@shape, frame, at) {
+      == if at / frame.width == y and @shape.covers(frame, at % frame.width, at / frame.width) {
         @colour
       } else {
         (old pixels)[at]

@@ -75,10 +75,11 @@ spec fn Bordure.is_measured_from(self, picture: Picture) -> Bool {
 }
 
 proof fn a_pixel_shows_the_top_of_two(stack: Stack, x: Line, y: Line) {
-  require 1 <= stack.layers.size <= 2
+  require 1 <= stack.layers.size <= 2, stack.patches.is_empty()
+  require x < stack.frame.width, y < stack.frame.height
 
   spec (lower, upper) = (stack.layers[0], stack.layers[stack.layers.size - 1])
-  claim (stacks.top_paint(stack.layers, stack.frame, x, y) else stack.field)
+  claim stack.colour_at(x, y)
     == if upper.shape.covers(stack.frame, x, y) {
       upper.colour
     } else if lower.shape.covers(stack.frame, x, y) {
@@ -169,9 +170,7 @@ proof fn its_outline_gives_a_match(
   }
 
   prove every y in 0..frame.height {
-    every x in 0..frame.width {
-      picture.pixel(x, y) == (stacks.top_paint(guess.layers, frame, x, y) else guess.field)
-    }
+    every x in 0..frame.width { picture.pixel(x, y) == guess.colour_at(x, y) }
   } by {
     a_pixel_shows_the_top_of_two(guess, x, y)
   }

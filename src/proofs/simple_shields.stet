@@ -95,26 +95,6 @@ proof fn a_rim_ends_at_its_edge(shape: Shape, frame: Frame, y: Line) {
 
 // What the picture of a simple shield looks like
 
-spec fn shown(stack: Stack, x: Int, y: Int) -> Colour {
-  opaque
-
-  require 0 <= x < stack.frame.width, 0 <= y < stack.frame.height
-
-  stack.colour_at(y * stack.frame.width + x)
-}
-
-spec fn paints(stack: Stack, picture: Picture) -> Bool {
-  stack.frame == picture.frame and every y in 0..picture.frame.height {
-    every x in 0..picture.frame.width { picture.pixel(x, y) == shown(stack, x, y) }
-  }
-}
-
-proof fn a_stack_paints_its_picture(stack: Stack, picture: Picture) {
-  require stack.paint() == picture
-
-  claim paints(stack, picture)
-}
-
 spec fn is_covered(layers: [Layer], frame: Frame, x: Line, y: Line) -> Bool {
   any layer in layers { layer.shape.covers(frame, x, y) }
 }
@@ -124,10 +104,10 @@ pub proof fn a_pixel_shows_a_layer_or_the_field(stack: Stack, x: Line, y: Line) 
 
   claim if is_covered(stack.layers, stack.frame, x, y) {
     any layer in stack.layers {
-      layer.shape.covers(stack.frame, x, y) and shown(stack, x, y) == layer.colour
+      layer.shape.covers(stack.frame, x, y) and stack.colour_at(x, y) == layer.colour
     }
   } else {
-    shown(stack, x, y) == stack.field
+    stack.colour_at(x, y) == stack.field
   }
 }
 
@@ -138,8 +118,8 @@ proof fn a_new_layer_goes_on_top(before: Stack, layer: Layer, after: Stack, x: L
     after.patches.is_empty()
   require x < before.frame.width, y < before.frame.height
 
-  claim shown(after, x, y)
-    == if layer.shape.covers(before.frame, x, y) { layer.colour } else { shown(before, x, y) }
+  claim after.colour_at(x, y)
+    == if layer.shape.covers(before.frame, x, y) { layer.colour } else { before.colour_at(x, y) }
 }
 
 pub spec fn are_apart(a: Shape, b: Shape, frame: Frame) -> Bool {
@@ -182,7 +162,7 @@ spec fn shows_whole(shield: Stack, picture: Picture) -> Bool {
 }
 
 proof fn a_simple_shield_shows_whole(shield: Stack, picture: Picture) {
-  require is_simple(shield), paints(shield, picture)
+  require is_simple(shield), shield.shows(picture)
 
   claim shows_whole(shield, picture)
 
@@ -295,7 +275,7 @@ spec fn lacks_only(stack: Stack, charges: [Layer], picture: Picture) -> Bool {
     })
     and every y in 0..frame.height {
       every x in 0..frame.width {
-        (shown(stack, x, y) != picture.pixel(x, y)) == is_covered(charges, frame, x, y)
+        (stack.colour_at(x, y) != picture.pixel(x, y)) == is_covered(charges, frame, x, y)
       }
     }
 }
@@ -319,7 +299,7 @@ proof fn its_ground_lacks_only_its_charges(shield: Stack, picture: Picture, grou
   prove every charge in charges { stands_out(charge, picture) }
   prove every y in 0..frame.height {
     every x in 0..frame.width {
-      (shown(ground, x, y) != picture.pixel(x, y)) == is_covered(charges, frame, x, y)
+      (ground.colour_at(x, y) != picture.pixel(x, y)) == is_covered(charges, frame, x, y)
     }
   } by {
     a_pixel_shows_a_layer_or_the_field(ground, x, y)
@@ -330,7 +310,7 @@ proof fn its_ground_lacks_only_its_charges(shield: Stack, picture: Picture, grou
       prove not is_covered(ground.layers, frame, x, y)
     } else {
       prove is_covered(shield.layers, frame, x, y) == is_covered(ground.layers, frame, x, y)
-      prove shown(ground, x, y) == picture.pixel(x, y)
+      prove ground.colour_at(x, y) == picture.pixel(x, y)
     }
   }
 }
@@ -349,7 +329,7 @@ spec fn is_right_until(stack: Stack, picture: Picture, end_x: Int, end_y: Int) -
 
   every y in 0..picture.frame.height {
     every x in 0..picture.frame.width {
-      if y < end_y or (y == end_y and x < end_x) { shown(stack, x, y) == picture.pixel(x, y) }
+      if y < end_y or (y == end_y and x < end_x) { stack.colour_at(x, y) == picture.pixel(x, y) }
     }
   }
 }
@@ -428,7 +408,7 @@ proof fn one_charge_fewer(
 
   prove every y in 0..frame.height {
     every x in 0..frame.width {
-      (shown(after, x, y) != picture.pixel(x, y)) == is_covered(rest, frame, x, y)
+      (after.colour_at(x, y) != picture.pixel(x, y)) == is_covered(rest, frame, x, y)
     }
   } by {
     a_new_layer_goes_on_top(before, charge, after, x, y)
@@ -448,7 +428,7 @@ proof fn a_simple_shield_has_a_ground(shield: Stack, picture: Picture) {
     has_rim(picture, rims[0], shield.field)
   }
 
-  a_stack_paints_its_picture(shield, picture)
+  stacks.a_stack_shows_what_it_paints(shield, picture)
   a_simple_shield_shows_whole(shield, picture)
   if rims.is_empty() {
     the_field_shows_inside_the_rim(shield, picture, 0, 0)

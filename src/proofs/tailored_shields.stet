@@ -2,15 +2,16 @@ part of tailored_shields
 
 // What the picture of a tailored shield looks like
 
-// A pixel shows a cloth, or else a charge, or else the ordinary, or else the field.
 spec fn is_laid_out(shield: Stack, picture: Picture) -> Bool {
   frame = picture.frame
   is_tailored(shield) and shield.frame == frame and every y in 0..frame.height {
-    every x in 0..frame.width { picture.pixel(x, y) == shown(shield, x, y) }
+    every x in 0..frame.width { picture.pixel(x, y) == colour_by_parts(shield, x, y) }
   }
 }
 
-spec fn shown(shield: Stack, x: Line, y: Line) -> Colour {
+// What `colour_at` comes to here: a cloth, or else a charge, or else the ordinary, or else the
+// field.
+spec fn colour_by_parts(shield: Stack, x: Line, y: Line) -> Colour {
   if top_paint(cloths_of(shield), shield.frame, x, y) is some(colour) { return colour }
   if top_paint(charges_of(shield), shield.frame, x, y) is some(colour) { return colour }
   top_paint(ordinaries_of(shield), shield.frame, x, y) else shield.field
@@ -36,7 +37,7 @@ proof fn a_tailored_shield_is_laid_out(shield: Stack, picture: Picture) {
 
   stacks.a_stack_shows_what_it_paints(shield, picture)
   prove every y in 0..picture.frame.height {
-    every x in 0..picture.frame.width { picture.pixel(x, y) == shown(shield, x, y) }
+    every x in 0..picture.frame.width { picture.pixel(x, y) == colour_by_parts(shield, x, y) }
   } by {
     three_parts_go_in_order(
       ordinaries_of(shield),
@@ -124,7 +125,7 @@ proof fn its_upper_cloth_shows(
   prove cloths_of(shield).has(cloth) and shield.layers.has(cloth)
   prove every y in 0..frame.height {
     every x in 0..frame.width {
-      cloth.shape.covers(frame, x, y) == (shown(shield, x, y) == cloth.colour)
+      cloth.shape.covers(frame, x, y) == (colour_by_parts(shield, x, y) == cloth.colour)
     }
   }
 
@@ -144,7 +145,7 @@ proof fn its_lower_cloth_shows(shield: Stack, picture: Picture, opening: Opening
   prove every y in 0..frame.height {
     every x in 0..frame.width {
       upper.shape.covers(frame, x, y)
-        or lower.shape.covers(frame, x, y) == (shown(shield, x, y) == lower.colour)
+        or lower.shape.covers(frame, x, y) == (colour_by_parts(shield, x, y) == lower.colour)
     }
   }
 }
@@ -350,9 +351,7 @@ proof fn its_parts_paint_the_picture(
   }
 
   prove every y in 0..frame.height {
-    every x in 0..frame.width {
-      picture.pixel(x, y) == (top_paint(stack.layers, frame, x, y) else stack.field)
-    }
+    every x in 0..frame.width { picture.pixel(x, y) == stack.colour_at(x, y) }
   } by {
     three_parts_go_in_order(ordinaries, found, guess.drape.cloths, frame, x, y)
   }
