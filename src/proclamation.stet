@@ -1,5 +1,4 @@
 // Recites a stack as a herald would, with a clause for each coat of paint. A pace is a pixel.
-import ./charges
 import ./colours { Colour, Tincture }
 import ./cuts { Cut, Reach }
 import ./like_charges
@@ -109,7 +108,7 @@ pub fn brief_part(layers: [Layer], at: Int, frame: Frame) -> Text {
 fn charge_place(charge: Layer) -> Text {
   claim result.bytes == wording.of_place(charge)
 
-  box = charges.box_around(charge.shape) else panic("only charges are alike")
+  box = charge.shape.box() else panic("only charges are alike")
   point_name(box.left, box.top)
 }
 

@@ -55,6 +55,20 @@ pub type Shape =
 // Whether only `compress --bespoke` may use the shape.
 pub fn Shape.is_bespoke(self) -> Bool { self is :billet(_) | :pattern(_) | :cloth(_) }
 
+// The upright rectangle that a charge just fits in. No other shape has one.
+pub fn Shape.box(self) -> Billet? {
+  match self {
+    :billet(billet) => billet
+    :roundel(square) | :lozenge(square) => Billet {
+      left: square.left,
+      top: square.top,
+      breadth: square.side,
+      depth: square.side,
+    }
+    else => none
+  }
+}
+
 // The columns or rows from `start` up to, but not including, `end`.
 pub data Span { start: Int, end: Int }
 

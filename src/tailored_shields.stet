@@ -3,7 +3,7 @@
 // It has few colours, and each belongs to one kind of coat. Once it's known which are the cloths',
 // the field's and the ordinary's, every coat is in plain view. So each way to share them out is
 // tried. Here an ordinary is a fess, a pale or a pattern.
-import ./charges { Ground, box_of }
+import ./tailored_charges { Ground, box_of }
 import ./colours { Colour }
 import ./cuts { Cut }
 import ./drapes { Drape, Opening }
@@ -57,14 +57,15 @@ spec fn cloths_of(shield: Stack) -> [Layer] {
 // The box around it is at least a pixel clear of the others, the cloths and the picture's edge.
 spec fn is_clear(charge: Layer, others: [Layer], cloths: [Layer], frame: Frame) -> Bool {
   box_of(charge.shape) is some(box)
-    and charges.is_clear_of_the_edge(box, frame)
+    and tailored_charges.is_clear_of_the_edge(box, frame)
     and every y in 0..frame.height {
       every x in 0..frame.width {
-        if charges.is_near(box, x, y) {
+        if tailored_charges.is_near(box, x, y) {
           (every cloth in cloths { not cloth.shape.covers(frame, x, y) })
             and every other in others {
               other == charge
-                or not (box_of(other.shape) is some(its_box) and charges.is_in(its_box, x, y))
+                or not (box_of(other.shape) is some(its_box)
+                  and tailored_charges.is_in(its_box, x, y))
             }
         }
       }

@@ -260,29 +260,30 @@ proof fn a_charge_is_set_off(
 
   its_ground_is_plain(shield, picture, guess.drape)
   prove is_clear(charge, charges_of(shield), cloths_of(shield), frame)
-  charges.a_charge_stays_in_its_box(charge.shape, box, frame)
+  tailored_charges.a_charge_stays_in_its_box(charge.shape, box, frame)
   prove every other in charges_of(shield) {
     every y in 0..frame.height {
       every x in 0..frame.width {
-        other == charge or not (charges.is_near(box, x, y) and other.shape.covers(frame, x, y))
+        other == charge
+          or not (tailored_charges.is_near(box, x, y) and other.shape.covers(frame, x, y))
       }
     }
   } by {
     if box_of(other.shape) is some(its_box) {
-      charges.a_charge_stays_in_its_box(other.shape, its_box, frame)
+      tailored_charges.a_charge_stays_in_its_box(other.shape, its_box, frame)
     }
   }
 
   prove every y in 0..frame.height {
     every x in 0..frame.width {
-      if charges.is_near(box, x, y) { guess.ground(picture).shows_at(charge, x, y) }
+      if tailored_charges.is_near(box, x, y) { guess.ground(picture).shows_at(charge, x, y) }
     }
   } by {
     prove guess.drape.opening.has(x, y)
     prove top_paint(cloths_of(shield), frame, x, y) is none
   }
 
-  prove charges.is_near(box, box.left - 1, box.top)
+  prove tailored_charges.is_near(box, box.left - 1, box.top)
   prove top_paint(charges_of(shield), frame, box.left - 1, box.top) is none
 }
 
@@ -347,7 +348,7 @@ proof fn its_parts_paint_the_picture(
 
   frame = picture.frame
   prove every charge in found { shows_whole(charge, picture) } by {
-    charges.a_charge_shows_whole(guess.ground(picture), charge)
+    tailored_charges.a_charge_shows_whole(guess.ground(picture), charge)
   }
 
   prove every y in 0..frame.height {

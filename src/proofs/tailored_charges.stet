@@ -1,4 +1,4 @@
-part of charges
+part of tailored_charges
 
 // A billet has some paint, and a roundel or a lozenge is at least 6 broad. Nothing else is a
 // charge.
@@ -44,7 +44,7 @@ pub spec fn Ground.shows_at(self, charge: Layer, x: Int, y: Int) -> Bool {
 
 // Its box is bare for a pixel all round, and has its colour just where it covers.
 pub spec fn Ground.shows_alone(self, charge: Layer) -> Bool {
-  box_around(charge.shape) is some(box) and every y in box.top - 1..box.top + box.depth + 1 {
+  charge.shape.box() is some(box) and every y in box.top - 1..box.top + box.depth + 1 {
     every x in box.left - 1..box.left + box.breadth + 1 { @shows_at(charge, x, y) }
   }
 }

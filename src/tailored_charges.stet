@@ -1,5 +1,5 @@
-// Measures the billets, roundels and lozenges that lie clear of all else on a ground of two
-// colours.
+// Measures a tailored shield's charges: the billets, roundels and lozenges that lie clear of all
+// else on a ground of two colours.
 import ./colours { Colour }
 import ./drapes { Opening }
 import ./pictures { Frame, Line, Picture }
@@ -7,7 +7,7 @@ import ./shapes { Billet, Measure, Shape, Square }
 import ./simple_shields { run_length }
 import ./stacks { Layer }
 
-part proofs/charges
+part proofs/tailored_charges
 
 const max_charges = 3
 
@@ -55,7 +55,7 @@ pub fn Ground.charges(self) -> List<Layer>? {
     found.push(layer)
   }
 
-  found.sorted_by(layer => box_around(layer.shape).map(box => (box.top, box.left)) else (0, 0))
+  found.sorted_by(layer => layer.shape.box().map(box => (box.top, box.left)) else (0, 0))
 }
 
 // The first pixel in the opening that has neither of the ground's colours, and isn't in a charge.
@@ -119,7 +119,7 @@ fn Ground.stands_out(self, charge: Layer) -> Bool {
   claim if result { @shows_alone(charge) }
   claim if @sets_off(charge) { result }
 
-  box = box_around(charge.shape) else return false
+  box = charge.shape.box() else return false
   for y in box.top - 1..box.top + box.depth + 1 {
     invariant every above in box.top - 1..y {
       every x in box.left - 1..box.left + box.breadth + 1 { @shows_at(charge, x, above) }
@@ -136,17 +136,4 @@ fn Ground.stands_out(self, charge: Layer) -> Bool {
   }
 
   true
-}
-
-pub fn box_around(shape: Shape) -> Billet? {
-  match shape {
-    :billet(billet) => billet
-    :roundel(square) | :lozenge(square) => Billet {
-      left: square.left,
-      top: square.top,
-      breadth: square.side,
-      depth: square.side,
-    }
-    else => none
-  }
 }
