@@ -3,9 +3,10 @@
 // The catalogue has no broad bordures, and no charges that run off the picture. But a few pixels
 // give all of a lone shape's measures except its outline or its breadth, so each of those is tried.
 import ./colours { Colour }
-import ./pictures { Frame, Line, Picture }
+import ./pictures { Frame, Line, Picture, run_length }
+import ./rims { is_in_middle_half }
 import ./shapes { Measure, Outline, Shape, Square }
-import ./simple_shields { is_in_middle_half, narrowest_charge, run_length, square_of }
+import ./simple_shields { narrowest_charge, square_of }
 import ./stacks { Layer, Stack }
 
 part proofs/lone_shapes
@@ -81,7 +82,7 @@ fn first_shortest(take best: Stack, guesses: [Stack], picture: Picture) -> Stack
     if guess.depth() >= best.depth() { continue }
     if telltales.any(((x, y)) => unpatched_colour(guess, x, y) != picture.pixel(x, y)) { continue }
     proof stacks.a_stack_shows_what_it_paints(guess, picture)
-    match simple_shields.first_difference(guess, picture) {
+    match guess.first_difference(picture) {
       some(place) => telltales.push(place)
       none => best = guess
     }
@@ -137,7 +138,7 @@ fn bordures(picture: Picture) -> List<Stack> {
     }
   }
 
-  (bordure, outlines) = (Bordure.of(picture), simple_shields.outlines(picture.frame).reversed())
+  (bordure, outlines) = (Bordure.of(picture), rims.middle_outlines(picture.frame).reversed())
   alone = outlines.map(outline => bordure.stack(outline, false))
   surrounded = outlines.map(outline => bordure.stack(outline, true))
   prove every shield: Stack {
@@ -166,7 +167,7 @@ fn charges(picture: Picture) -> List<Stack> {
 
   frame = picture.frame
   bare = Stack { frame, field: picture.pixel(0, 0), layers: [], patches: [] }
-  difference = simple_shields.first_difference(bare, picture)
+  difference = bare.first_difference(picture)
   proof stacks.a_stack_shows_what_it_paints(bare, picture)
   (x, top) = difference else return [bare]
   var guesses = List<Stack>()

@@ -32,3 +32,17 @@ pub fn Picture.pixel(self, x: Int, y: Int) -> Colour {
 
   @pixels[y * @frame.width + x]
 }
+
+// How far something goes on from 0, such as one colour along a row or down a column.
+pub inline fn run_length(limit: Size, goes_on: fn(Size) -> Bool) -> Size {
+  claim result <= limit and every i in 0..result { goes_on(i) }
+  claim result == limit or not goes_on(result)
+
+  for i in 0..limit {
+    invariant every earlier in 0..i { goes_on(earlier) }
+
+    if not goes_on(i) { return i }
+  }
+
+  limit
+}

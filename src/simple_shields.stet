@@ -1,13 +1,14 @@
 // Measures a simple shield straight off its picture: a field, perhaps a rim, and up to three
-// charges that touch nothing. A rim is an outline's surround or a bordure.
+// charges that touch nothing.
 //
 // The search can't promise to find those, as it's greedy and may start from a grid. But each of
 // them is in plain view, so there's nothing to weigh.
 import ./colours { Colour }
-import ./pictures { Frame, Line, Picture }
+import ./pictures { Frame, Line, Picture, run_length }
 import ./remains
-import ./shapes { Base, Measure, Outline, Shape, Square }
-import ./stacks { Layer, Stack }
+import ./rims { is_in_middle_half }
+import ./shapes { Measure, Shape, Square }
+import ./stacks { Layer, Stack, is_covered }
 
 part proofs/simple_shields
 
@@ -63,11 +64,6 @@ spec fn is_rim(shape: Shape, frame: Frame) -> Bool {
     }
     else => false
   }
-}
-
-// A quarter that isn't whole is rounded outward.
-pub spec fn is_in_middle_half(row: Int, height: Int) -> Bool {
-  height - 4 < 4 * row < 3 * height + 4
 }
 
 // Returns none if the picture has to be left to the search.
@@ -160,35 +156,12 @@ fn rim_thickness(picture: Picture, colour: Colour) -> Line? {
   none
 }
 
-// Those whose shoulder is in the middle half of the height, from the highest down.
-pub fn outlines(frame: Frame) -> List<Outline> {
-  claim every outline: Outline {
-    if is_in_middle_half(outline.shoulder, frame.height) { result.has(outline) }
-  }
-
-  var found = List<Outline>()
-  for shoulder in frame.height / 4..(3 * frame.height).ceil_div(4) + 1 {
-    invariant every outline: Outline {
-      if frame.height / 4 <= outline.shoulder < shoulder { found.has(outline) }
-    }
-
-    found.extend(Base.all.map(base => Outline { base, shoulder }))
-  }
-
-  found
-}
-
 fn rim_shapes(frame: Frame, thickness: Measure) -> List<Shape> {
   claim every shape: Shape {
     if is_rim(shape, frame) and thickness_of(shape) == thickness { result.has(shape) }
   }
 
-  outlines(frame).map(outline => rim_shape(outline, thickness))
-}
-
-// A rim of no thickness is a surround.
-pub fn rim_shape(outline: Outline, thickness: Measure) -> Shape {
-  if thickness == 0 { :surround(outline) } else { :bordure(outline, thickness) }
+  rims.middle_outlines(frame).map(outline => rims.shape_of(outline, thickness))
 }
 
 // Whether the rim gives way to the field just where it should, down the dexter side. Outlines
@@ -217,7 +190,7 @@ fn with_charges(stack: Stack, room: Size, picture: Picture) -> Stack? {
     }
   }
 
-  (x, y) = first_difference(stack, picture) else return stack
+  (x, y) = stack.first_difference(picture) else return stack
   if room == 0 { return none }
   charge = charge_from(picture, x, y)
   prove every charges: List<Layer> {
@@ -240,26 +213,6 @@ fn with_charges(stack: Stack, room: Size, picture: Picture) -> Stack? {
   }
 
   best
-}
-
-// The first pixel, in reading order, that the stack gets wrong.
-pub fn first_difference(stack: Stack, picture: Picture) -> (Line, Line)? {
-  require stack.frame == picture.frame
-
-  claim if result is none { stack.paint() == picture }
-  claim if result is some((x, y)) {
-    x < picture.frame.width
-      and y < picture.frame.height
-      and stack.colour_at(x, y) != picture.pixel(x, y)
-      and is_right_until(stack, picture, x, y)
-  }
-
-  painted = stack.paint()
-  for at, colour in picture.pixels {
-    if painted.pixels[at] != colour { return (at % picture.frame.width, at / picture.frame.width) }
-  }
-
-  none
 }
 
 // The charge whose first pixel in reading order would be this one. That pixel's column runs the
@@ -298,17 +251,4 @@ pub fn charge_from(
   if side < narrowest { return none }
   square = Square { left: try Measure.of(x - (side - tip) / 2), top, side }
   Layer { shape: if tip <= 2 and side > 4 { :lozenge(square) } else { :roundel(square) }, colour }
-}
-
-pub inline fn run_length(limit: Size, goes_on: fn(Size) -> Bool) -> Size {
-  claim result <= limit and every i in 0..result { goes_on(i) }
-  claim result == limit or not goes_on(result)
-
-  for i in 0..limit {
-    invariant every earlier in 0..i { goes_on(earlier) }
-
-    if not goes_on(i) { return i }
-  }
-
-  limit
 }

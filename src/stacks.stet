@@ -70,6 +70,22 @@ pub spec fn top_paint(layers: [Layer], frame: Frame, x: Line, y: Line) -> Colour
   top_paint(layers[..layers.size - 1], frame, x, y)
 }
 
+pub spec fn is_covered(layers: [Layer], frame: Frame, x: Line, y: Line) -> Bool {
+  any layer in layers { layer.shape.covers(frame, x, y) }
+}
+
+pub proof fn a_pixel_shows_a_layer_or_the_field(stack: Stack, x: Line, y: Line) {
+  require stack.patches.is_empty(), x < stack.frame.width, y < stack.frame.height
+
+  claim if is_covered(stack.layers, stack.frame, x, y) {
+    any layer in stack.layers {
+      layer.shape.covers(stack.frame, x, y) and stack.colour_at(x, y) == layer.colour
+    }
+  } else {
+    stack.colour_at(x, y) == stack.field
+  }
+}
+
 pub proof fn later_layers_go_on_top(
   lower: [Layer],
   upper: [Layer],
@@ -96,6 +112,37 @@ pub fn Stack.paint(self) -> Picture {
   for patch in @patches { pixels[patch.at] = patch.colour }
 
   Picture { frame: @frame, pixels }
+}
+
+// The first pixel, in reading order, that the stack gets wrong.
+pub fn Stack.first_difference(self, picture: Picture) -> (Line, Line)? {
+  require @frame == picture.frame
+
+  claim if result is none { @paint() == picture }
+  claim if result is some((x, y)) {
+    x < picture.frame.width
+      and y < picture.frame.height
+      and @colour_at(x, y) != picture.pixel(x, y)
+      and @is_right_until(picture, x, y)
+  }
+
+  painted = @paint()
+  for at, colour in picture.pixels {
+    if painted.pixels[at] != colour { return (at % picture.frame.width, at / picture.frame.width) }
+  }
+
+  none
+}
+
+// The pixels before this one, in reading order, are right.
+pub spec fn Stack.is_right_until(self, picture: Picture, end_x: Int, end_y: Int) -> Bool {
+  require @frame == picture.frame
+
+  every y in 0..picture.frame.height {
+    every x in 0..picture.frame.width {
+      if y < end_y or (y == end_y and x < end_x) { @colour_at(x, y) == picture.pixel(x, y) }
+    }
+  }
 }
 
 // Makes a stack from the layers, with a patch on each pixel that they get wrong. So a mistake in

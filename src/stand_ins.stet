@@ -1,8 +1,8 @@
 // Puts an older shape in a bespoke one's place wherever it would do, and barry or paly in chequy's.
 import ./needs { Need, Needs }
 import ./pictures { Frame, Picture }
+import ./rims
 import ./shapes { Band, Base, Outline, Shape, Span }
-import ./simple_shields
 import ./stacks { Layer, Stack }
 
 // A stand-in changes what the other layers have to do, so this goes on until there are no more.
@@ -136,7 +136,7 @@ fn rim(needs: Needs) -> Shape? {
   for thickness in 0..=thickest {
     for shoulder in reverse 0..=frame.height {
       for base in Base.all {
-        shape = simple_shields.rim_shape(Outline { base, shoulder }, thickness)
+        shape = rims.shape_of(Outline { base, shoulder }, thickness)
         if reaches_between(shape, frame, least, most) { return shape }
       }
     }

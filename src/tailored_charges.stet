@@ -2,9 +2,9 @@
 // else on a ground of two colours.
 import ./colours { Colour }
 import ./drapes { Opening }
-import ./pictures { Frame, Line, Picture }
+import ./pictures { Frame, Line, Picture, run_length }
 import ./shapes { Billet, Measure, Shape, Square }
-import ./simple_shields { run_length }
+import ./simple_shields
 import ./stacks { Layer }
 
 part proofs/tailored_charges

@@ -165,7 +165,7 @@ proof fn its_outline_gives_a_match(
 
   the_middle_column_measures_it(bordure, outline, thickness, shield.field, picture, measured)
   prove if shield.layers.size == 2 { measured.backdrop == shield.layers[1].colour } by {
-    simple_shields.a_rim_covers_the_foot(shield.layers[1].shape, frame)
+    rims.a_surround_covers_the_foot(outline, frame)
     a_pixel_shows_the_top_of_two(shield, 0, frame.height - 1)
   }
 
@@ -221,7 +221,7 @@ proof fn it_starts_at_the_first_difference(
     bare.field == picture.pixel(0, 0),
     bare.layers.is_empty(),
     bare.patches.is_empty()
-  require simple_shields.first_difference(bare, picture) == (x, y)
+  require bare.first_difference(picture) == (x, y)
 
   claim starts_at(shield, picture, x, y)
 
@@ -230,6 +230,6 @@ proof fn it_starts_at_the_first_difference(
   its_top_row_shows(shape, square, frame)
   a_pixel_shows_the_top_of_two(shield, x, y)
   a_pixel_shows_the_top_of_two(shield, first, square.top)
-  simple_shields.a_pixel_shows_a_layer_or_the_field(bare, x, y)
-  simple_shields.a_pixel_shows_a_layer_or_the_field(bare, first, square.top)
+  stacks.a_pixel_shows_a_layer_or_the_field(bare, x, y)
+  stacks.a_pixel_shows_a_layer_or_the_field(bare, first, square.top)
 }

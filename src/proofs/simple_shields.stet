@@ -53,28 +53,12 @@ spec fn thickness_of(rim: Shape) -> Int {
   if rim is :bordure(_, thickness) { thickness } else { 0 }
 }
 
-pub proof fn a_rim_covers_the_foot(shape: Shape, frame: Frame) {
+proof fn a_rim_covers_the_foot(shape: Shape, frame: Frame) {
   require is_rim(shape, frame), frame.width >= 24, frame.height >= 24
 
   claim shape.covers(frame, 0, frame.height - 1)
 
-  if shape is :surround(outline) {
-    (width, depth) = (frame.width, 2 * (frame.height - outline.shoulder))
-    the_last_row_is_narrow(width, depth)
-  }
-}
-
-// These are the widths that each base leaves open, where `depth` is in half pixels.
-proof fn the_last_row_is_narrow(width: Int, depth: Int) {
-  require 24 <= width <= 256, 8 <= depth <= 512
-
-  claim width * (2 * depth - 1) / (depth * depth) <= width - 2
-  claim (width * width * (2 * depth - 1)).isqrt() / depth <= width - 2
-  claim width / depth <= width - 2
-
-  root = (width * width * (2 * depth - 1)).isqrt()
-  prove (2 * root) * (2 * root) <= (width * depth) * (width * depth)
-  prove 2 * root <= width * depth
+  if shape is :surround(outline) { rims.a_surround_covers_the_foot(outline, frame) }
 }
 
 proof fn a_rim_starts_the_diagonal(shape: Shape, frame: Frame) {
@@ -94,22 +78,6 @@ proof fn a_rim_ends_at_its_edge(shape: Shape, frame: Frame, y: Line) {
 }
 
 // What the picture of a simple shield looks like
-
-spec fn is_covered(layers: [Layer], frame: Frame, x: Line, y: Line) -> Bool {
-  any layer in layers { layer.shape.covers(frame, x, y) }
-}
-
-pub proof fn a_pixel_shows_a_layer_or_the_field(stack: Stack, x: Line, y: Line) {
-  require stack.patches.is_empty(), x < stack.frame.width, y < stack.frame.height
-
-  claim if is_covered(stack.layers, stack.frame, x, y) {
-    any layer in stack.layers {
-      layer.shape.covers(stack.frame, x, y) and stack.colour_at(x, y) == layer.colour
-    }
-  } else {
-    stack.colour_at(x, y) == stack.field
-  }
-}
 
 proof fn a_new_layer_goes_on_top(before: Stack, layer: Layer, after: Stack, x: Line, y: Line) {
   require after.frame == before.frame, after.field == before.field
@@ -183,7 +151,7 @@ proof fn a_simple_shield_shows_whole(shield: Stack, picture: Picture) {
         }
     }
   } by {
-    a_pixel_shows_a_layer_or_the_field(shield, x, y)
+    stacks.a_pixel_shows_a_layer_or_the_field(shield, x, y)
   }
 }
 
@@ -244,8 +212,8 @@ proof fn its_rim_shows(shield: Stack, picture: Picture, rim: Layer) {
   }
 }
 
-spec fn is_ground(stack: Stack, field: Colour, rims: [Layer]) -> Bool {
-  stack.field == field and stack.layers == rims and stack.patches.is_empty()
+spec fn is_ground(stack: Stack, field: Colour, its_rims: [Layer]) -> Bool {
+  stack.field == field and stack.layers == its_rims and stack.patches.is_empty()
 }
 
 // Finding the charges
@@ -302,7 +270,7 @@ proof fn its_ground_lacks_only_its_charges(shield: Stack, picture: Picture, grou
       (ground.colour_at(x, y) != picture.pixel(x, y)) == is_covered(charges, frame, x, y)
     }
   } by {
-    a_pixel_shows_a_layer_or_the_field(ground, x, y)
+    stacks.a_pixel_shows_a_layer_or_the_field(ground, x, y)
 
     // Taking the two cases apart keeps the search short.
     if charges.first_where(charge => charge.shape.covers(frame, x, y)) is some(charge) {
@@ -323,17 +291,6 @@ pub spec fn starts_at(charge: Layer, frame: Frame, x: Line, y: Line) -> Bool {
     and x == square.left + top_margin(charge.shape, square, frame)
 }
 
-// The pixels before this one, in reading order, are right.
-spec fn is_right_until(stack: Stack, picture: Picture, end_x: Int, end_y: Int) -> Bool {
-  require stack.frame == picture.frame
-
-  every y in 0..picture.frame.height {
-    every x in 0..picture.frame.width {
-      if y < end_y or (y == end_y and x < end_x) { stack.colour_at(x, y) == picture.pixel(x, y) }
-    }
-  }
-}
-
 proof fn a_charge_starts_at_the_first_difference(
   stack: Stack,
   charges: [Layer],
@@ -342,7 +299,7 @@ proof fn a_charge_starts_at_the_first_difference(
   x: Line,
   y: Line,
 ) {
-  require lacks_only(stack, charges, picture), is_right_until(stack, picture, x, y)
+  require lacks_only(stack, charges, picture), stack.is_right_until(picture, x, y)
   require x < picture.frame.width, y < picture.frame.height
   require charges.has(charge), charge.shape.covers(picture.frame, x, y)
 
@@ -418,27 +375,27 @@ proof fn one_charge_fewer(
 proof fn a_simple_shield_has_a_ground(shield: Stack, picture: Picture) {
   require is_simple(shield), shield.paint() == picture
 
-  spec rims = rims_of(shield)
+  spec its_rims = rims_of(shield)
   claim shows_whole(shield, picture)
-  claim rims.size <= 1 and charges_of(shield).size <= 3
-  claim rims.size + charges_of(shield).size == shield.layers.size
-  claim if rims.is_empty() {
+  claim its_rims.size <= 1 and charges_of(shield).size <= 3
+  claim its_rims.size + charges_of(shield).size == shield.layers.size
+  claim if its_rims.is_empty() {
     picture.pixel(0, 0) == shield.field
   } else {
-    has_rim(picture, rims[0], shield.field)
+    has_rim(picture, its_rims[0], shield.field)
   }
 
   stacks.a_stack_shows_what_it_paints(shield, picture)
   a_simple_shield_shows_whole(shield, picture)
-  if rims.is_empty() {
+  if its_rims.is_empty() {
     the_field_shows_inside_the_rim(shield, picture, 0, 0)
   } else {
-    its_rim_shows(shield, picture, rims[0])
+    its_rim_shows(shield, picture, its_rims[0])
   }
 }
 
-spec fn has_ground(grounds: [Stack], field: Colour, rims: [Layer]) -> Bool {
-  any ground in grounds { is_ground(ground, field, rims) }
+spec fn has_ground(grounds: [Stack], field: Colour, its_rims: [Layer]) -> Bool {
+  any ground in grounds { is_ground(ground, field, its_rims) }
 }
 
 // The rule would hold for nothing if `is_simple` asked too much.
