@@ -2,11 +2,11 @@
 //
 // The catalogue has no broad bordures, and no charges that run off the picture. But a few pixels
 // give all of a lone shape's measures except its outline or its breadth, so each of those is tried.
+import ./charge_measures { narrowest_promised, square_of }
 import ./colours { Colour }
 import ./pictures { Frame, Line, Picture, run_length }
 import ./rims { is_in_middle_half }
 import ./shapes { Measure, Outline, Shape, Square }
-import ./simple_shields { narrowest_charge, square_of }
 import ./stacks { Layer, Stack }
 
 part proofs/lone_shapes
@@ -171,7 +171,7 @@ fn charges(picture: Picture) -> List<Stack> {
   proof stacks.a_stack_shows_what_it_paints(bare, picture)
   (x, top) = difference else return [bare]
   var guesses = List<Stack>()
-  for side in reverse narrowest_charge..min(frame.width, frame.height) + 1 {
+  for side in reverse narrowest_promised..min(frame.width, frame.height) + 1 {
     invariant every guess in guesses { guess.frame == frame and guess.patches.is_empty() }
     invariant every shield: Stack {
       if starts_at(shield, picture, x, top)

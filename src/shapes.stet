@@ -82,6 +82,12 @@ pub fn Shape.covers(self, frame: Frame, x: Line, y: Line) -> Bool {
   @spans(frame, y).any(span => span.start <= x < span.end)
 }
 
+pub spec fn are_apart(a: Shape, b: Shape, frame: Frame) -> Bool {
+  every y in 0..frame.height {
+    every x in 0..frame.width { not (a.covers(frame, x, y) and b.covers(frame, x, y)) }
+  }
+}
+
 // The shape covers nothing outside these rows.
 pub fn Shape.rows(self, frame: Frame) -> Span {
   claim 0 <= result.start <= result.end <= frame.height
@@ -219,4 +225,11 @@ fn Outline.outside(self, inset: Measure, frame: Frame, y: Line) -> Spans {
   }
 
   run(0, inset + (width - inside) / 2).with_mirror(frame)
+}
+
+// A roundel and a round base are both drawn with square roots.
+pub proof fn roots_keep_order(low: Size, high: Size) {
+  require low <= high
+
+  claim low.isqrt() <= high.isqrt()
 }

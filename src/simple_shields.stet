@@ -3,17 +3,17 @@
 //
 // The search can't promise to find those, as it's greedy and may start from a grid. But each of
 // them is in plain view, so there's nothing to weigh.
+import ./charge_measures { fits, is_near, narrowest_promised, square_of, stands_out, starts_at }
 import ./colours { Colour }
-import ./pictures { Frame, Line, Picture, run_length }
+import ./pictures { Frame, Line, Picture }
 import ./remains
 import ./rims { is_in_middle_half }
-import ./shapes { Measure, Shape, Square }
+import ./shapes { Measure, Shape, Square, are_apart }
 import ./stacks { Layer, Stack, is_covered }
 
 part proofs/simple_shields
 
 const max_charges = 3
-pub const narrowest_charge = 6
 
 // The limits that rule 5 of NOTES.md gives. The layers may be in any order.
 pub spec fn is_simple(shield: Stack) -> Bool {
@@ -31,28 +31,10 @@ pub spec fn is_simple(shield: Stack) -> Bool {
     }
 }
 
-pub spec fn square_of(shape: Shape) -> Square? {
-  match shape {
-    :roundel(square) | :lozenge(square) => square
-    else => none
-  }
-}
-
-pub spec fn fits(square: Square, frame: Frame) -> Bool {
-  square.side >= 6
-    and 1 <= square.left < frame.width - square.side
-    and 1 <= square.top < frame.height - square.side
-}
-
 spec fn is_clear_of(square: Square, shape: Shape, frame: Frame) -> Bool {
   every y in 0..frame.height {
     every x in 0..frame.width { not (is_near(square, x, y) and shape.covers(frame, x, y)) }
   }
-}
-
-spec fn is_near(square: Square, x: Int, y: Int) -> Bool {
-  square.left - 1 <= x <= square.left + square.side
-    and square.top - 1 <= y <= square.top + square.side
 }
 
 spec fn is_rim(shape: Shape, frame: Frame) -> Bool {
@@ -192,7 +174,7 @@ fn with_charges(stack: Stack, room: Size, picture: Picture) -> Stack? {
 
   (x, y) = stack.first_difference(picture) else return stack
   if room == 0 { return none }
-  charge = charge_from(picture, x, y)
+  charge = charge_measures.charge_from(picture, x, y)
   prove every charges: List<Layer> {
     if lacks_only(stack, charges, picture) { charge is some(layer) and charges.has(layer) }
   } by {
@@ -202,6 +184,7 @@ fn with_charges(stack: Stack, room: Size, picture: Picture) -> Stack? {
   }
 
   layer = try charge
+  if not charge_measures.is_at_least(layer, narrowest_promised) { return none }
   charged = Stack { ..stack, layers: stack.layers + [layer] }
   best = with_charges(charged, room - 1, picture)
   prove every charges: List<Layer> {
@@ -213,42 +196,4 @@ fn with_charges(stack: Stack, room: Size, picture: Picture) -> Stack? {
   }
 
   best
-}
-
-// The charge whose first pixel in reading order would be this one. That pixel's column runs the
-// whole height of the charge, and its row is centred. Only a lozenge starts with a point, though
-// one that's 4 broad is a roundel too.
-pub fn charge_from(
-  picture: Picture,
-  x: Line,
-  top: Line,
-  narrowest: Size = narrowest_charge,
-) -> Layer? {
-  require x < picture.frame.width, top < picture.frame.height, narrowest <= narrowest_charge
-
-  claim every charge: Layer {
-    if stands_out(charge, picture) and starts_at(charge, picture.frame, x, top) { result == charge }
-  }
-
-  colour = picture.pixel(x, top)
-  side = run_length(picture.frame.height - top, i => picture.pixel(x, top + i) == colour)
-  tip = run_length(picture.frame.width - x, i => picture.pixel(x + i, top) == colour)
-  prove every charge: Layer {
-    if stands_out(charge, picture) and starts_at(charge, picture.frame, x, top) {
-      square_of(charge.shape) is some(its)
-        and colour == charge.colour
-        and its.side == side
-        and its.top == top
-        and tip == side - 2 * (x - its.left)
-        and (tip <= 2) == (charge.shape is :lozenge(_))
-    }
-  } by {
-    if square_of(charge.shape) is some(its) {
-      its_runs_give_its_measures(charge, its, picture, x, top)
-    }
-  }
-
-  if side < narrowest { return none }
-  square = Square { left: try Measure.of(x - (side - tip) / 2), top, side }
-  Layer { shape: if tip <= 2 and side > 4 { :lozenge(square) } else { :roundel(square) }, colour }
 }

@@ -1,10 +1,10 @@
 // Measures a tailored shield's charges: the billets, roundels and lozenges that lie clear of all
 // else on a ground of two colours.
+import ./charge_measures { narrowest_promised, square_of }
 import ./colours { Colour }
 import ./drapes { Opening }
 import ./pictures { Frame, Line, Picture, run_length }
-import ./shapes { Billet, Measure, Shape, Square }
-import ./simple_shields
+import ./shapes { Billet, Measure, Shape, Square, are_apart }
 import ./stacks { Layer }
 
 part proofs/tailored_charges
@@ -92,7 +92,7 @@ fn Ground.charge_from(self, x: Line, y: Line) -> Layer? {
   breadth = run_length(width - x, i => @picture.pixel(x + i, y) == colour)
   depth = run_length(height - y, i => @picture.pixel(x, y + i) == colour)
   billet = Layer { shape: :billet(Billet { left: x, top: y, breadth, depth }), colour }
-  other = simple_shields.charge_from(@picture, x, y)
+  other = charge_measures.charge_from(@picture, x, y)
   prove every charge: Layer {
     if @sets_off(charge) and is_first_pixel(charge.shape, @picture.frame, x, y) {
       if charge.shape is :billet(_) {
@@ -103,15 +103,16 @@ fn Ground.charge_from(self, x: Line, y: Line) -> Layer? {
     }
   } by {
     if charge.shape is :billet(box) { a_billet_has_its_runs(self, charge, box, x, y) }
-    if simple_shields.square_of(charge.shape) is some(square) {
+    if square_of(charge.shape) is some(square) {
       a_round_charge_stands_out(self, charge, square, x, y)
-      simple_shields.its_runs_give_its_measures(charge, square, @picture, x, y)
+      charge_measures.its_runs_give_its_measures(charge, square, @picture, x, y)
       a_round_charge_is_no_billet(self, charge, square, x, y, breadth, depth)
     }
   }
 
   if @stands_out(billet) { return billet }
   layer = try other
+  if not charge_measures.is_at_least(layer, narrowest_promised) { return none }
   if @stands_out(layer) { layer } else { none }
 }
 

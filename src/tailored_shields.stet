@@ -3,17 +3,16 @@
 // It has few colours, and each belongs to one kind of coat. Once it's known which are the cloths',
 // the field's and the ordinary's, every coat is in plain view. So each way to share them out is
 // tried. Here an ordinary is a fess, a pale or a pattern.
-import ./tailored_charges { Ground, box_of }
 import ./colours { Colour }
 import ./cuts { Cut }
 import ./drapes { Drape, Opening }
 import ./needs { Needs }
 import ./patterns { Pattern }
 import ./pictures { Frame, Line, Picture }
-import ./shapes { Billet, Shape }
-import ./simple_shields
+import ./shapes { Billet, Shape, are_apart }
 import ./stacks { Layer, Stack, top_paint }
 import ./stand_ins
+import ./tailored_charges { Ground, box_of }
 
 part proofs/tailored_shields
 

@@ -3,14 +3,15 @@
 // A long shape can outscore a small charge that lies on it, and is then peeled first, with the
 // charge as its strays. But a charge that shows whole can be measured straight off the picture,
 // and nothing has to be painted over it.
+import ./charge_measures
 import ./pictures { Frame, Line, Picture }
 import ./remains
 import ./shapes { Shape }
-import ./simple_shields
 import ./stacks { Layer, Stack }
 import ./tidy
 
-const narrowest_charge = 4
+// Rule 8 of NOTES.md leaves any narrower charge to patches.
+const narrowest_named = 4
 
 // Gives a layer to each charge that shows whole and has a patch in it, unless patches are shorter.
 pub fn with_charges_named(take stack: Stack, picture: Picture) -> Stack {
@@ -54,7 +55,8 @@ fn charges_in(picture: Picture) -> List<Layer> {
         continue
       }
 
-      charge = simple_shields.charge_from(picture, x, y, narrowest_charge) else continue
+      charge = charge_measures.charge_from(picture, x, y) else continue
+      if not charge_measures.is_at_least(charge, narrowest_named) { continue }
       if shows_whole(charge, picture) { found.push(charge) }
     }
   }

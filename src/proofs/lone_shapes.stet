@@ -60,7 +60,7 @@ proof fn a_base_only_narrows(width: Int, high: Int, low: Int, full: Int) {
   claim 0 <= (width * width * below).isqrt() / full <= (width * width * above).isqrt() / full
   claim 0 <= width * (full - low) / full <= width * (full - high) / full
 
-  simple_shields.roots_keep_order(width * width * below, width * width * above)
+  shapes.roots_keep_order(width * width * below, width * width * above)
 }
 
 spec fn Bordure.is_measured_from(self, picture: Picture) -> Bool {

@@ -1,53 +1,6 @@
 part of simple_shields
 
-// Shapes
-
-// How far a charge's top row is from each side of its square.
-pub spec fn top_margin(shape: Shape, square: Square, frame: Frame) -> Int {
-  require fits(square, frame)
-
-  shape.spans(frame, square.top)[0].start - square.left
-}
-
-proof fn a_charge_stays_in_its_square(shape: Shape, square: Square, frame: Frame) {
-  require square_of(shape) == square, fits(square, frame)
-
-  claim every y in 0..frame.height {
-    every x in 0..frame.width {
-      if shape.covers(frame, x, y) {
-        square.left <= x < square.left + square.side and square.top <= y < square.top + square.side
-      }
-    }
-  }
-}
-
-pub proof fn its_top_row_is_centred(shape: Shape, square: Square, frame: Frame) {
-  require square_of(shape) == square, fits(square, frame)
-
-  spec margin = top_margin(shape, square, frame)
-  claim 0 <= 2 * margin < square.side
-  claim (square.side - 2 * margin <= 2) == (shape is :lozenge(_))
-  claim every x in 0..frame.width {
-    shape.covers(frame, x, square.top)
-      == (square.left + margin <= x < square.left + square.side - margin)
-  }
-}
-
-proof fn no_row_is_narrower(shape: Shape, square: Square, frame: Frame, x: Line, y: Line) {
-  require square_of(shape) == square, fits(square, frame)
-  require shape.covers(frame, x, square.top), square.top <= y < square.top + square.side
-
-  claim shape.covers(frame, x, y)
-
-  (side, rise) = (square.side, (2 * (y - square.top) + 1 - square.side).abs())
-  roots_keep_order(2 * side - 1, (side - rise) * (side + rise))
-}
-
-pub proof fn roots_keep_order(low: Size, high: Size) {
-  require low <= high
-
-  claim low.isqrt() <= high.isqrt()
-}
+// Rims
 
 spec fn thickness_of(rim: Shape) -> Int {
   if rim is :bordure(_, thickness) { thickness } else { 0 }
@@ -90,12 +43,6 @@ proof fn a_new_layer_goes_on_top(before: Stack, layer: Layer, after: Stack, x: L
     == if layer.shape.covers(before.frame, x, y) { layer.colour } else { before.colour_at(x, y) }
 }
 
-pub spec fn are_apart(a: Shape, b: Shape, frame: Frame) -> Bool {
-  every y in 0..frame.height {
-    every x in 0..frame.width { not (a.covers(frame, x, y) and b.covers(frame, x, y)) }
-  }
-}
-
 spec fn charges_of(shield: Stack) -> [Layer] {
   shield.layers.filter(layer => square_of(layer.shape) is not none)
 }
@@ -110,9 +57,9 @@ proof fn its_layers_are_apart(shield: Stack, a: Layer, b: Layer) {
   claim are_apart(a.shape, b.shape, shield.frame)
 
   if square_of(a.shape) is some(square) {
-    a_charge_stays_in_its_square(a.shape, square, shield.frame)
+    charge_measures.a_charge_stays_in_its_square(a.shape, square, shield.frame)
   } else if square_of(b.shape) is some(square) {
-    a_charge_stays_in_its_square(b.shape, square, shield.frame)
+    charge_measures.a_charge_stays_in_its_square(b.shape, square, shield.frame)
   }
 }
 
@@ -189,7 +136,7 @@ proof fn the_field_shows_inside_the_rim(shield: Stack, picture: Picture, x: Line
 
   prove every layer in shield.layers { not layer.shape.covers(shield.frame, x, y) } by {
     if square_of(layer.shape) is some(square) {
-      a_charge_stays_in_its_square(layer.shape, square, shield.frame)
+      charge_measures.a_charge_stays_in_its_square(layer.shape, square, shield.frame)
     }
   }
 }
@@ -217,18 +164,6 @@ spec fn is_ground(stack: Stack, field: Colour, its_rims: [Layer]) -> Bool {
 }
 
 // Finding the charges
-
-// In its square and for a pixel all round, the charge's colour is just where the charge is.
-pub spec fn stands_out(charge: Layer, picture: Picture) -> Bool {
-  frame = picture.frame
-  square_of(charge.shape) is some(square) and fits(square, frame) and every y in 0..frame.height {
-    every x in 0..frame.width {
-      if is_near(square, x, y) {
-        (picture.pixel(x, y) == charge.colour) == charge.shape.covers(frame, x, y)
-      }
-    }
-  }
-}
 
 // The stack would paint the picture if it had these charges too.
 spec fn lacks_only(stack: Stack, charges: [Layer], picture: Picture) -> Bool {
@@ -283,14 +218,6 @@ proof fn its_ground_lacks_only_its_charges(shield: Stack, picture: Picture, grou
   }
 }
 
-// The pixel is the first of the charge's, in reading order.
-pub spec fn starts_at(charge: Layer, frame: Frame, x: Line, y: Line) -> Bool {
-  square_of(charge.shape) is some(square)
-    and fits(square, frame)
-    and y == square.top
-    and x == square.left + top_margin(charge.shape, square, frame)
-}
-
 proof fn a_charge_starts_at_the_first_difference(
   stack: Stack,
   charges: [Layer],
@@ -307,42 +234,11 @@ proof fn a_charge_starts_at_the_first_difference(
 
   frame = picture.frame
   if square_of(charge.shape) is some(square) {
-    a_charge_stays_in_its_square(charge.shape, square, frame)
-    its_top_row_is_centred(charge.shape, square, frame)
-    first = square.left + top_margin(charge.shape, square, frame)
+    charge_measures.a_charge_stays_in_its_square(charge.shape, square, frame)
+    charge_measures.its_top_row_is_centred(charge.shape, square, frame)
+    first = square.left + charge_measures.top_margin(charge.shape, square, frame)
     prove charge.shape.covers(frame, first, square.top)
   }
-}
-
-pub proof fn its_runs_give_its_measures(
-  charge: Layer,
-  square: Square,
-  picture: Picture,
-  x: Line,
-  top: Line,
-) {
-  require square_of(charge.shape) == square
-  require stands_out(charge, picture), starts_at(charge, picture.frame, x, top)
-
-  spec tip = square.side - 2 * (x - square.left)
-  claim 0 < tip <= square.side and (tip <= 2) == (charge.shape is :lozenge(_))
-  claim every i in 0..=square.side {
-    (picture.pixel(x, top + i) == charge.colour) == (i < square.side)
-  }
-
-  claim every i in 0..=tip { (picture.pixel(x + i, top) == charge.colour) == (i < tip) }
-
-  frame = picture.frame
-  its_top_row_is_centred(charge.shape, square, frame)
-  prove every y in top..top + square.side { charge.shape.covers(frame, x, y) } by {
-    no_row_is_narrower(charge.shape, square, frame, x, y)
-  }
-
-  prove every i in 0..square.side { picture.pixel(x, top + i) == charge.colour } by {
-    prove charge.shape.covers(frame, x, top + i)
-  }
-
-  prove not charge.shape.covers(frame, x, top + square.side)
 }
 
 proof fn one_charge_fewer(
@@ -360,7 +256,7 @@ proof fn one_charge_fewer(
 
   frame = picture.frame
   if square_of(charge.shape) is some(square) {
-    a_charge_stays_in_its_square(charge.shape, square, frame)
+    charge_measures.a_charge_stays_in_its_square(charge.shape, square, frame)
   }
 
   prove every y in 0..frame.height {

@@ -79,7 +79,7 @@ pub spec fn Ground.has_just(self, charges: [Layer]) -> Bool {
         and charge.colour != @field
         and charge.colour != @figure
         and every other in charges {
-          other == charge or simple_shields.are_apart(charge.shape, other.shape, @picture.frame)
+          other == charge or are_apart(charge.shape, other.shape, @picture.frame)
         }
     }
 }
@@ -123,9 +123,7 @@ proof fn another_charge_starts_there(
   claim not found.has(charge) and found.size < charges.size
 
   a_charge_shows_whole(ground, charge)
-  prove every layer in found {
-    simple_shields.are_apart(charge.shape, layer.shape, ground.picture.frame)
-  }
+  prove every layer in found { are_apart(charge.shape, layer.shape, ground.picture.frame) }
 
   pigeonhole(found + [charge], layer => layer, charges)
 }
@@ -157,16 +155,16 @@ proof fn a_round_charge_stands_out(
   x: Line,
   y: Line,
 ) {
-  require ground.sets_off(charge), simple_shields.square_of(charge.shape) == square
+  require ground.sets_off(charge), square_of(charge.shape) == square
   require x < ground.picture.frame.width, y < ground.picture.frame.height
   require is_first_pixel(charge.shape, ground.picture.frame, x, y)
 
   spec frame = ground.picture.frame
-  claim simple_shields.stands_out(charge, ground.picture)
-  claim simple_shields.starts_at(charge, frame, x, y)
+  claim charge_measures.stands_out(charge, ground.picture)
+  claim charge_measures.starts_at(charge, frame, x, y)
 
-  simple_shields.its_top_row_is_centred(charge.shape, square, frame)
-  first = square.left + simple_shields.top_margin(charge.shape, square, frame)
+  charge_measures.its_top_row_is_centred(charge.shape, square, frame)
+  first = square.left + charge_measures.top_margin(charge.shape, square, frame)
   prove charge.shape.covers(frame, first, square.top)
 }
 
@@ -180,8 +178,8 @@ proof fn a_round_charge_is_no_billet(
   breadth: Measure,
   depth: Measure,
 ) {
-  require ground.sets_off(charge), simple_shields.square_of(charge.shape) == square
-  require simple_shields.starts_at(charge, ground.picture.frame, x, y), depth == square.side
+  require ground.sets_off(charge), square_of(charge.shape) == square
+  require charge_measures.starts_at(charge, ground.picture.frame, x, y), depth == square.side
 
   claim not ground.shows_alone(Layer {
     shape: :billet(Billet { left: x, top: y, breadth, depth }),
@@ -189,7 +187,7 @@ proof fn a_round_charge_is_no_billet(
   })
 
   (frame, middle) = (ground.picture.frame, square.top + square.side / 2)
-  simple_shields.its_top_row_is_centred(charge.shape, square, frame)
+  charge_measures.its_top_row_is_centred(charge.shape, square, frame)
   its_middle_row_is_broader(charge.shape, square, frame)
   prove charge.shape.covers(frame, x - 1, middle)
   billet = Layer {
@@ -201,9 +199,9 @@ proof fn a_round_charge_is_no_billet(
 }
 
 proof fn its_middle_row_is_broader(shape: Shape, square: Square, frame: Frame) {
-  require simple_shields.square_of(shape) == square, simple_shields.fits(square, frame)
+  require square_of(shape) == square, charge_measures.fits(square, frame)
 
-  claim simple_shields.top_margin(shape, square, frame) > 0
+  claim charge_measures.top_margin(shape, square, frame) > 0
   claim every x in square.left..square.left + square.side {
     shape.covers(frame, x, square.top + square.side / 2)
   }

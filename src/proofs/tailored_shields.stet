@@ -253,7 +253,7 @@ proof fn a_charge_is_set_off(
   spec frame = picture.frame
   claim guess.ground(picture).sets_off(charge)
   claim every other in charges_of(shield) {
-    other == charge or simple_shields.are_apart(charge.shape, other.shape, frame)
+    other == charge or are_apart(charge.shape, other.shape, frame)
   }
 
   claim picture.pixels.has(shield.field) or picture.pixels.has(figure_of(shield))
@@ -305,7 +305,7 @@ proof fn its_ground_can_be_guessed(shield: Stack, picture: Picture, drape: Drape
       and charge.colour != guess.field
       and charge.colour != guess.figure
       and every other in charges_of(shield) {
-        other == charge or simple_shields.are_apart(charge.shape, other.shape, frame)
+        other == charge or are_apart(charge.shape, other.shape, frame)
       }
   } by {
     if box_of(charge.shape) is some(box) {
