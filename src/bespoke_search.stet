@@ -34,7 +34,7 @@ pub fn find_stack(picture: Picture, catalogue: Catalogue, plain: Stack) -> Stack
   leader = if goes_on { trial.plan.follow(picture, catalogue, final_peels) } else { trial }
 
   best = if leader.is_finished { leader.stack } else { backed(leader.stack, plain, picture) }
-  named = whole_charges.with_charges_named(stacks.mend(picture, best.field, best.layers), picture)
+  named = whole_charges.with_charges_named(best, picture)
 
   // A stand-in may paint a pixel that had a patch, so the patches are chosen again.
   stacks.mend(picture, named.field, stand_ins.with_stand_ins(named).layers)
@@ -42,7 +42,7 @@ pub fn find_stack(picture: Picture, catalogue: Catalogue, plain: Stack) -> Stack
 
 // If a picture is too busy to search twice, the plain stack's layers may do the rest.
 fn backed(stack: Stack, plain: Stack, picture: Picture) -> Stack {
-  both = mended(picture, plain.field, plain.layers + stack.layers)
+  both = tidy.stack_from(picture, plain.field, plain.layers + stack.layers)
   if both.depth() < stack.depth() { both } else { stack }
 }
 
@@ -159,11 +159,11 @@ fn Plan.follow(self, picture: Picture, catalogue: Catalogue, max_peels: Size) ->
   terms = Terms { max_peels, billet_peels: if @has_billets { billet_peels } else { 0 } }
   peeled = search.peel_layers(edit remains, catalogue, terms).reversed()
   stack = match @ground {
-    :plain => mended(picture, remains.colours[remains.field()], peeled + @drape.cloths)
+    :plain => tidy.stack_from(picture, remains.colours[remains.field()], peeled + @drape.cloths)
     :patterned(underlay) =>
-      mended(picture, underlay.field, [underlay.layer()] + peeled + @drape.cloths)
+      tidy.stack_from(picture, underlay.field, [underlay.layer()] + peeled + @drape.cloths)
     :cloth_coloured(tracing) =>
-      mended(picture, tracing.colour, peeled + tracing.cloths_over(peeled, @drape))
+      tidy.stack_from(picture, tracing.colour, peeled + tracing.cloths_over(peeled, @drape))
   }
 
   Outcome { plan: self, stack, is_finished: peeled.size < max_peels }
@@ -205,8 +205,4 @@ fn Tracing.cloths_over(self, layers: [Layer], drape: Drape) -> List<Layer> {
   })
 
   drape.over(opening.bridged(drape.opening), @colour)?.cloths else drape.cloths
-}
-
-fn mended(picture: Picture, field: Colour, layers: [Layer]) -> Stack {
-  stacks.mend(picture, field, tidy.without_idle_layers(picture, field, layers))
 }

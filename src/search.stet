@@ -29,8 +29,7 @@ pub fn find_stack(picture: Picture, catalogue: Catalogue) -> Stack {
   var remains = Remains(picture)
   commonest = remains.colours[0]
   layers = peel_layers(edit remains, catalogue, Terms {}).reversed()
-  field = remains.colours[remains.field()]
-  peeled = stacks.mend(picture, field, tidy.without_idle_layers(picture, field, layers))
+  peeled = tidy.stack_from(picture, remains.colours[remains.field()], layers)
 
   // In noise, the peeling can end on a field that does worse than the commonest colour alone.
   stacks.or_bare(peeled, picture, commonest)

@@ -2,7 +2,14 @@
 import ./bit_rows { Mask }
 import ./colours { Colour }
 import ./pictures { Frame, Picture }
-import ./stacks { Layer }
+import ./stacks { Layer, Stack }
+
+// Makes a stack from the layers that aren't idle, with a patch on each pixel that they get wrong.
+pub fn stack_from(picture: Picture, field: Colour, take layers: List<Layer>) -> Stack {
+  claim result.paint() == picture and result.needs_its_patches()
+
+  stacks.mend(picture, field, without_idle_layers(picture, field, layers))
+}
 
 // Leaves out layers until each that's left saves at least two patches.
 pub fn without_idle_layers(
