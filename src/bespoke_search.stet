@@ -3,16 +3,16 @@
 // Cloths are traced first, and the usual search peels what they leave bare. It ends on a plain
 // field or on a pattern. Nothing says which cloths or ending are best, and billets can mislead a
 // greedy search. So a few plans each get a short trial, and the best of them is then carried on.
-import ./bit_rows { Mask }
 import ./catalogues { Catalogue }
 import ./colours { Colour }
-import ./drapes { Drape, Opening }
-import ./pictures { Frame, Line, Picture }
+import ./drapes { Drape }
+import ./pictures { Picture }
 import ./remains { Remains }
 import ./search { Terms }
 import ./stacks { Layer, Stack }
 import ./stand_ins
 import ./tidy
+import ./tracings { Tracer, Tracing }
 import ./underlays { Underlay }
 import ./whole_charges
 
@@ -66,34 +66,19 @@ type Ground =
   | patterned(Underlay)
   | cloth_coloured(Tracing)  // a field that can't be told from one more cloth
 
-// A cloth that goes in as far as its colour does.
-data Tracing { colour: Colour, opening: Opening }
-
 // No cloth, the backdrop alone, and the backdrop with each of the commonest colours just inside it.
 fn plans_for(picture: Picture) -> List<Plan> {
-  undraped = Drape.undraped(picture.frame)
+  (tracer, undraped) = (Tracer(picture), Drape.undraped(picture.frame))
   var plans = plans_under(undraped, picture)
-  for backdrop in backdrops(picture) {
-    upper = add_cloth_plans(edit plans, undraped, backdrop, picture) else continue
-    for colour in underlays.commonest(colours_at_edge(picture, upper.opening), max_linings) {
-      _ = add_cloth_plans(edit plans, upper, colour, picture)
+  for backdrop in tracer.backdrops() {
+    outer = tracer.trace(undraped.opening, backdrop)
+    upper = add_cloth_plans(edit plans, undraped, outer, picture) else continue
+    for lining in tracer.linings(upper.opening, max_linings) {
+      _ = add_cloth_plans(edit plans, upper, tracer.trace(upper.opening, lining), picture)
     }
   }
 
   plans
-}
-
-// A cloth covers both bottom corners, so it has their colour. But a speck in the left one may be a
-// stray, so then the right one is tried too, or the next pixel if that's also a speck.
-fn backdrops(picture: Picture) -> List<Colour> {
-  (right, foot) = (picture.frame.width - 1, picture.frame.height - 1)
-  solid = Mask.without_specks(picture)
-  var colours: List<Colour> = [picture.pixel(0, foot)]
-  if solid.has(0, foot) { return colours }
-  colours.push_unique(
-    picture.pixel(if solid.has(right, foot) { right } else { min(1, right) }, foot)
-  )
-  colours
 }
 
 fn plans_under(drape: Drape, picture: Picture) -> List<Plan> {
@@ -102,51 +87,20 @@ fn plans_under(drape: Drape, picture: Picture) -> List<Plan> {
   ([Ground.plain] + patterned).map(ground => Plan { drape, ground })
 }
 
-// Returns the drape with a cloth of that colour under it, if the cloth can be cut as it's traced.
+// Returns the drape with that cloth under it, if the cloth may be cut as it's traced.
 fn add_cloth_plans(
   edit plans: List<Plan>,
   drape: Drape,
-  colour: Colour,
+  tracing: Tracing,
   picture: Picture,
 ) -> Drape? {
-  opening = traced(picture, drape.opening, colour)
-  deeper = drape.over(opening.bridged(drape.opening), colour)
+  deeper = tracing.hung_under(drape)
   match deeper {
     some(found) => plans += plans_under(found, picture)
-    none => plans.push(Plan { drape, ground: :cloth_coloured(Tracing { colour, opening }) })
+    none => plans.push(Plan { drape, ground: :cloth_coloured(tracing) })
   }
 
   deeper
-}
-
-// A speck that's between two of the cloth's pixels doesn't stop it, as it needs its patch anyway.
-// Nor does one in a bottom corner, if the cloth plainly has the other.
-fn traced(picture: Picture, outer: Opening, colour: Colour) -> Opening {
-  solid = Mask.without_specks(picture)
-  outer.narrowed((x, y) => {
-    (row, opposite) = (picture.row(y), picture.frame.width - 1 - x)
-    if row[x] == colour { return true }
-    if solid.has(x, y) { return false }
-    [x - 1, x + 1].all(side => (row.get(side) else colour) == colour)
-      or (is_bottom_corner(picture.frame, x, y)
-        and row[opposite] == colour
-        and solid.has(opposite, y))
-  })
-}
-
-fn is_bottom_corner(frame: Frame, x: Line, y: Line) -> Bool {
-  y == frame.height - 1 and (x == 0 or x == frame.width - 1)
-}
-
-fn colours_at_edge(picture: Picture, opening: Opening) -> Map<Colour, Int> {
-  var counts = Map<Colour, Int>()
-  for y, row in opening.rows {
-    if row.start == row.end { continue }
-    counts.increment(picture.pixel(row.start, y))
-    counts.increment(picture.pixel(row.end - 1, y))
-  }
-
-  counts
 }
 
 data Outcome { plan: Plan, stack: Stack, is_finished: Bool }
@@ -193,16 +147,4 @@ fn unused_colour(picture: Picture) -> Colour {
   var colour: Colour = 0
   while used.has(colour) { colour += 1 }
   colour
-}
-
-// As it was traced, the cloth left too little bare. So it's let out wherever the layers leave the
-// field showing, and goes under the drape's cloths if that's enough.
-fn Tracing.cloths_over(self, layers: [Layer], drape: Drape) -> List<Layer> {
-  frame = @opening.frame
-  under = Stack { frame, field: @colour, layers, patches: [] }.paint()
-  opening = @opening.let_out((x, y) => {
-    under.pixel(x, y) == @colour and drape.opening.has(x, y) and not is_bottom_corner(frame, x, y)
-  })
-
-  drape.over(opening.bridged(drape.opening), @colour)?.cloths else drape.cloths
 }
