@@ -73,12 +73,12 @@ test "a band is counted exactly where the sums of seams wrap" {
   for part in [Part.seam_beside, Part.seam_below] {
     (width, height) = if part is :seam_beside { (255, 256) } else { (256, 255) }
     runs = List.filled_by(height, y => Run { y: u16(y), start: 0, end: u16(width) })
-    sums.apply(Change { channel: channels.cuts, part, runs, sign: channels.gain }, [])
+    sums.apply(Change { channel: channels.splits, part, runs, sign: channels.gain }, [])
   }
 
   // Each side of this bend is a staircase, of 199 steps and of 212.
-  expect sums.count(:bend(:dexter), channels.cuts, 200, 300) == 2 * 199 + 2 * 212
+  expect sums.count(:bend(:dexter), channels.splits, 200, 300) == 2 * 199 + 2 * 212
   var marks = Marks()
   sums.mark(:bend(:dexter), 10, 0, edit marks)
-  expect marks.count(channels.cuts, 20, 10)[0] == 2 * 199 + 2 * 212
+  expect marks.count(channels.splits, 20, 10)[0] == 2 * 199 + 2 * 212
 }

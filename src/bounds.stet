@@ -2,7 +2,7 @@
 // search pass over most batches without counting anything.
 //
 // A peel only takes things away. So a shape's merit never rises, and its burden falls by no more
-// than the cuts and strays that were taken.
+// than the splits and strays that were taken.
 import ./estimates { Estimate }
 import ./fits { area_weight, least_burden }
 import ./vectors { LaneBits, Lanes, bits_where, lane_count, lanes_of }
@@ -56,7 +56,7 @@ pub inline fn Bounds.record(edit self, lane: Size, estimate: Estimate) {
 
   var burden = u16.max_value(), strays: u16 = 0, excess = hopeless
   for k in 0..lane_count {
-    its_burden = estimate.cuts[k].saturating_add(estimate.strays[k]).saturating_add(least_burden)
+    its_burden = estimate.splits[k].saturating_add(estimate.strays[k]).saturating_add(least_burden)
     burden = min(burden, if estimate.matches[k] < 2 { hopeless } else { its_burden })
     strays = max(strays, if estimate.matches[k] < 2 { 0 } else { estimate.strays[k] })
     excess = min(excess, excesses[k])
@@ -76,13 +76,13 @@ inline fn highest(scores: Scores) -> F32 {
   F32.from_bits(bits)
 }
 
-// Allows for a peel that may have taken this many cuts and strays from each batch in `touched`.
-pub inline fn Bounds.loosen(edit self, touched: LaneBits, cuts: u16, strays: u16) {
+// Allows for a peel that may have taken this many splits and strays from each batch in `touched`.
+pub inline fn Bounds.loosen(edit self, touched: LaneBits, splits: u16, strays: u16) {
   @stale |= touched
-  lost_cuts = lanes_of(k => if (touched >> k) & 1 == 1 { cuts } else { 0 })
+  lost_splits = lanes_of(k => if (touched >> k) & 1 == 1 { splits } else { 0 })
   lost_strays = lanes_of(k => if (touched >> k) & 1 == 1 { strays } else { 0 })
   @burdens = lanes_of(k => {
-    @burdens[k].saturating_sub(lost_cuts[k]).saturating_sub(min(lost_strays[k], @strays[k]))
+    @burdens[k].saturating_sub(lost_splits[k]).saturating_sub(min(lost_strays[k], @strays[k]))
   })
 
   @strays = lanes_of(k => @strays[k].saturating_sub(lost_strays[k]))

@@ -10,15 +10,15 @@ fn any_fits(edit rng: Rng) -> List<Fit> {
   is_field = rng.chance(0.5)
   List.filled_by(rng.between(1, lane_count), _ => {
     (matches, strays) = (any_count(edit rng), any_count(edit rng))
-    (edges, cuts) = (any_count(edit rng) / 16, any_count(edit rng) / 16)
-    Fit { matches, strays, edges, cuts, is_field }
+    (edges, splits) = (any_count(edit rng) / 16, any_count(edit rng) / 16)
+    Fit { matches, strays, edges, splits, is_field }
   })
 }
 
 fn estimate_of(batch: [Fit]) -> Estimate {
   Estimate {
     edges: lanes_of(k => batch.get(k)?.edges else 9),
-    cuts: lanes_of(k => batch.get(k)?.cuts else 0),
+    splits: lanes_of(k => batch.get(k)?.splits else 0),
     strays: lanes_of(k => batch.get(k)?.strays else 0),
     matches: lanes_of(k => batch.get(k)?.matches else 0),
     is_field: batch[0].is_field,
@@ -45,12 +45,12 @@ test "whatever the peels take, no shape that could win is passed over" (seed: u3
   var rng = random.new(seed), bounds = Bounds(1), batch = any_fits(edit rng)
   bounds.record(0, estimate_of(batch))
   for _ in 0..4 {
-    (cuts, strays) = (any_count(edit rng), any_count(edit rng))
-    bounds.loosen(1, cuts, strays)
+    (splits, strays) = (any_count(edit rng), any_count(edit rng))
+    bounds.loosen(1, splits, strays)
     stops_being_field = batch[0].is_field and rng.chance(0.3)
     if stops_being_field { bounds.reweigh() }
     for edit fit in batch {
-      fit.cuts = fit.cuts.saturating_sub(cuts)
+      fit.splits = fit.splits.saturating_sub(splits)
       fit.strays = fit.strays.saturating_sub(strays)
       if stops_being_field { fit.is_field = false }
       if fit.saves_coats(slack) { expect bounds.stale_contenders(bar_for(fit.score())) == 1 }

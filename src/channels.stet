@@ -15,7 +15,7 @@ pub type Paint = Int where 0 <= it < max_paints
 // Seams are counted along a shape's border, and pixels inside it.
 pub type Channel = Int where 0 <= it < 3 + max_paints
 
-pub const cuts: Channel = 0    // the seams within one colour
+pub const splits: Channel = 0  // the seams within one colour, which a border there would split
 pub const edges: Channel = 1   // the seams between two
 pub const pixels: Channel = 2  // the pixels of any colour
 
@@ -24,14 +24,14 @@ pub fn of_paint(paint: Paint) -> Channel { 3 + paint }
 pub fn is_of_seams(channel: Channel) -> Bool { channel < pixels }
 
 // What one shape has in the channels that matter to one paint.
-pub data Counts { matches: u16 = 0, pixels: u16 = 0, edges: u16 = 0, cuts: u16 = 0 }
+pub data Counts { matches: u16 = 0, pixels: u16 = 0, edges: u16 = 0, splits: u16 = 0 }
 
 pub inline fn Counts.of(paint: Paint, count: fn(Channel) -> u16) -> Counts {
   Counts {
     matches: count(of_paint(paint)),
     pixels: count(pixels),
     edges: count(edges),
-    cuts: count(cuts),
+    splits: count(splits),
   }
 }
 
@@ -40,7 +40,7 @@ pub inline fn Counts.plus(self, other: Counts) -> Counts {
     matches: @matches +% other.matches,
     pixels: @pixels +% other.pixels,
     edges: @edges +% other.edges,
-    cuts: @cuts +% other.cuts,
+    splits: @splits +% other.splits,
   }
 }
 
@@ -49,7 +49,7 @@ pub inline fn Counts.minus(self, other: Counts) -> Counts {
     matches: @matches -% other.matches,
     pixels: @pixels -% other.pixels,
     edges: @edges -% other.edges,
-    cuts: @cuts -% other.cuts,
+    splits: @splits -% other.splits,
   }
 }
 

@@ -96,10 +96,10 @@ pub simd fn Bracket.decide(edit self, scene: Scene) {
 inline fn Contest.loosen(edit self, paint: Paint, peel: Peel, scene: Scene, touched: [LaneBits]) {
   // A charge's border crosses each row and each column at most twice.
   rect = peel.loss.rect
-  cuts = u16(min(peel.loss.cuts, 2 * (rect.right - rect.left + rect.bottom - rect.top)))
+  splits = u16(min(peel.loss.splits, 2 * (rect.right - rect.left + rect.bottom - rect.top)))
   strays = u16(min(peel.loss.pixels - peel.loss.of_paint[paint], 0xffff))
   for at, batches in touched {
-    if batches != 0 { @bounds[at].loosen(batches, cuts, strays) }
+    if batches != 0 { @bounds[at].loosen(batches, splits, strays) }
   }
 
   @is_open = scene.has_reweighed(paint)
@@ -142,8 +142,8 @@ fn Contest.finish_round(edit self) {
 simd fn Bracket.weigh(edit self, scene: Scene, block: Block, at: Size, wanted: Wanted) {
   var any: LaneBits = 0
   for batches in wanted { any |= batches }
-  var cuts = [[u16(0); lane_count]; lane_count], edges = copy cuts, pixels = copy cuts
-  count_all(scene, block, any, channels.cuts, edit cuts)
+  var splits = [[u16(0); lane_count]; lane_count], edges = copy splits, pixels = copy splits
+  count_all(scene, block, any, channels.splits, edit splits)
   count_all(scene, block, any, channels.edges, edit edges)
   count_all(scene, block, any, channels.pixels, edit pixels)
 
@@ -163,7 +163,7 @@ simd fn Bracket.weigh(edit self, scene: Scene, block: Block, at: Size, wanted: W
         matches: most,
         strays: lanes_of(k => pixels[lane][k] -% most[k]),
         edges: edges[lane],
-        cuts: cuts[lane],
+        splits: splits[lane],
         is_field: paint == scene.field,
         slack: scene.catalogue.slack(),
       }

@@ -17,7 +17,7 @@ import ./vectors { Lanes, add_to, lane_count, lanes_of, load }
 // corner of a batch of shapes that are next to each other on the catalogue's grid.
 pub type CornerSums {
   frame: Frame,
-  pub readonly pitch: Pitch,
+  pub readonly row_size: RowSize,
   pub readonly table_size: Size,
   places: [Place; 257],  // the cell in a row for each x
   columns: List<u16>,    // the x for each cell in a row
@@ -26,11 +26,11 @@ pub type CornerSums {
 }
 
 // The most cells in a row, and in a table, of any frame.
-const max_pitch = 288
-const max_table_size = 257 * max_pitch
+const max_row_size = 288
+const max_table_size = 257 * max_row_size
 
-type Pitch = Int where 0 < it <= max_pitch
-type Place = u16 where it < max_pitch
+type RowSize = Int where 0 < it <= max_row_size
+type Place = u16 where it < max_row_size
 pub type Offset = u32 where it < max_table_size
 
 // A table is read through a window that would hold the largest, so that no offset needs checking.
@@ -44,16 +44,24 @@ pub fn CornerSums.new(frame: Frame, step: Size, paint_count: Size) -> CornerSums
   require 1 <= step <= 7
 
   per_phase = frame.width / step + 2
-  pitch = (step * per_phase).round_up(lane_count)
-  var places: [Place; 257] = [0; 257], columns = List.filled(pitch, u16(0))
+  row_size = (step * per_phase).round_up(lane_count)
+  var places: [Place; 257] = [0; 257], columns = List.filled(row_size, u16(0))
   for x in 0..=frame.width {
     places[x] = u16(x % step * per_phase + x / step)
     columns[places[x]] = u16(x)
   }
 
-  table_size = pitch * (frame.height + 1)
+  table_size = row_size * (frame.height + 1)
   cells = List.filled(table_size * (5 + paint_count) + window_size, u16(0))
-  CornerSums { frame, pitch, table_size, places, columns, cells, increase: List.filled(pitch, 0) }
+  CornerSums {
+    frame,
+    row_size,
+    table_size,
+    places,
+    columns,
+    cells,
+    increase: List.filled(row_size, 0),
+  }
 }
 
 // Where the table starts for corners like the top left and the bottom right.
@@ -70,8 +78,8 @@ pub simd fn CornerSums.apply(edit self, change: Change) {
     :pixel => @sweep(change, main, none, (run, x) => count_left_of(run, x))
     :seam_beside => @sweep(change, main, cross, (run, x) => u16((run.start < x) & (x <= run.end)))
     :seam_below => for run in change.runs {
-      row = (run.y + 1) * @pitch
-      for at in 0..@pitch by lane_count {
+      row = (run.y + 1) * @row_size
+      for at in 0..@row_size by lane_count {
         columns = load(@columns, at)
         amounts = lanes_of(k => change.sign *% count_left_of(run, columns[k]))
         add_to(edit @cells, main + row + at, amounts)
@@ -111,7 +119,7 @@ inline fn CornerSums.sweep(
 }
 
 inline fn CornerSums.raise(edit self, run: Run, sign: u16, amount: fn(Run, u16) -> u16) {
-  for at in 0..@pitch by lane_count {
+  for at in 0..@row_size by lane_count {
     columns = load(@columns, at)
     add_to(edit @increase, at, lanes_of(k => sign *% amount(run, columns[k])))
   }
@@ -119,8 +127,8 @@ inline fn CornerSums.raise(edit self, run: Run, sign: u16, amount: fn(Run, u16) 
 
 inline fn CornerSums.add_rows(edit self, start: Int, end: Int, table: Size, twin: Size?) {
   for y in start..end {
-    row = y * @pitch
-    for at in 0..@pitch by lane_count {
+    row = y * @row_size
+    for at in 0..@row_size by lane_count {
       amounts = load(@increase, at)
       add_to(edit @cells, table + row + at, amounts)
       if twin is some(other) { add_to(edit @cells, other + row + at, amounts) }
@@ -131,7 +139,7 @@ inline fn CornerSums.add_rows(edit self, start: Int, end: Int, table: Size, twin
 // Any part of the rectangle that's past the frame is cut off.
 inline fn CornerSums.corners(self, rect: Rect) -> Corners {
   Frame { width, height } = @frame
-  (top, bottom) = (min(rect.top, height) * @pitch, min(rect.bottom, height) * @pitch)
+  (top, bottom) = (min(rect.top, height) * @row_size, min(rect.bottom, height) * @row_size)
   (left, right) = (@places[min(rect.left, width)], @places[min(rect.right, width)])
   Corners {
     top_left: u32(top + left),
@@ -179,9 +187,9 @@ pub inline fn CornerSums.rows_from(
   y: Size,
 ) -> ([u16], [u16]) {
   at = (if is_main { @main_table(channel) } else { @cross_table(channel) })
-    + y * @pitch
+    + y * @row_size
     + @places[x]
-  (@cells[at..at + 2 * lane_count], @cells[at + @pitch..at + @pitch + 2 * lane_count])
+  (@cells[at..at + 2 * lane_count], @cells[at + @row_size..at + @row_size + 2 * lane_count])
 }
 
 // The tables that one paint needs.
@@ -190,15 +198,15 @@ data Tables {
   pixels: [u16],
   edges: [u16],
   cross_edges: [u16],
-  cuts: [u16],
-  cross_cuts: [u16],
+  splits: [u16],
+  cross_splits: [u16],
 }
   where matches.size == window_size,
     pixels.size == window_size,
     edges.size == window_size,
     cross_edges.size == window_size,
-    cuts.size == window_size,
-    cross_cuts.size == window_size
+    splits.size == window_size,
+    cross_splits.size == window_size
 
 inline fn CornerSums.table(self, start: Size) -> [u16] { @cells[start..start + window_size] }
 
@@ -208,8 +216,8 @@ inline fn CornerSums.tables(self, paint: Paint) -> Tables {
     pixels: @table(@main_table(channels.pixels)),
     edges: @table(@main_table(channels.edges)),
     cross_edges: @table(@cross_table(channels.edges)),
-    cuts: @table(@main_table(channels.cuts)),
-    cross_cuts: @table(@cross_table(channels.cuts)),
+    splits: @table(@main_table(channels.splits)),
+    cross_splits: @table(@cross_table(channels.splits)),
   }
 }
 
@@ -220,7 +228,7 @@ inline fn Tables.ledge(self, left: Offset, right: Offset) -> Counts {
     matches: @matches[right] -% @matches[left],
     pixels: @pixels[right] -% @pixels[left],
     edges: @edges[right] +% @cross_edges[left],
-    cuts: @cuts[right] +% @cross_cuts[left],
+    splits: @splits[right] +% @cross_splits[left],
   }
 }
 
@@ -229,7 +237,7 @@ inline fn Tables.lintel(self, left: Offset, right: Offset) -> Counts {
     matches: @matches[right] -% @matches[left],
     pixels: @pixels[right] -% @pixels[left],
     edges: @cross_edges[right] +% @edges[left],
-    cuts: @cross_cuts[right] +% @cuts[left],
+    splits: @cross_splits[right] +% @splits[left],
   }
 }
 
@@ -287,7 +295,7 @@ simd fn CornerSums.count_outside(self, outline: Outline, inset: Measure, paint: 
   (middle, mirror) = (width / 2, channels.half_width(@frame))
   var inside = Counts {}
   if inset < height and openings[inset] > 0 {
-    var row = u32(inset * @pitch)
+    var row = u32(inset * @row_size)
     var left = @places[mirror - openings[inset]], right = @places[middle + openings[inset]]
     inside = inside.minus(tables.lintel(row + left, row + right))
     for block in inset..height by 32 {
@@ -296,7 +304,7 @@ simd fn CornerSums.count_outside(self, outline: Outline, inset: Measure, paint: 
       while changes != 0 {
         y = block + 1 + masks.first_set_bit(changes)
         changes = masks.clear_first_set_bit(changes)
-        row = u32(y * @pitch)
+        row = u32(y * @row_size)
         inside = inside.plus(tables.ledge(row + left, row + right))
         if openings[y] == 0 { break }
         (left, right) = (@places[mirror - openings[y]], @places[middle + openings[y]])
@@ -306,7 +314,7 @@ simd fn CornerSums.count_outside(self, outline: Outline, inset: Measure, paint: 
   }
 
   whole = tables.rect(@corners(Rect { left: 0, top: 0, right: width, bottom: height }))
-  Counts { ..whole.minus(inside), edges: inside.edges, cuts: inside.cuts }
+  Counts { ..whole.minus(inside), edges: inside.edges, splits: inside.splits }
 }
 
 // The rest of this file counts one channel of a batch. The first shape has the measures given, and
@@ -353,7 +361,7 @@ pub inline fn CornerSums.pair(self, channel: Channel) -> Pair {
   }
 }
 
-pub inline fn CornerSums.point(self, x: Size, y: Size) -> Size { y * @pitch + @places[x] }
+pub inline fn CornerSums.point(self, x: Size, y: Size) -> Size { y * @row_size + @places[x] }
 
 // `origin` is the point at the first charge's top left, which has to be on the grid.
 pub inline fn Pair.count_charges(self, stencil: [Corners], origin: Size) -> Lanes {

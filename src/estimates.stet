@@ -8,7 +8,7 @@ pub data Estimate {
   matches: Lanes,
   strays: Lanes,
   edges: Lanes,
-  cuts: Lanes,
+  splits: Lanes,
   is_field: Bool,
   slack: Slack,
 }
@@ -27,7 +27,7 @@ pub inline fn Estimate.merit(self, k: Size) -> F32 {
 }
 
 pub inline fn Estimate.burden(self, k: Size) -> F32 {
-  F32(least_burden + i32(@cuts[k]) + i32(@strays[k]))
+  F32(least_burden + i32(@splits[k]) + i32(@strays[k]))
 }
 
 // A bit for each shape that may save coats.
@@ -69,7 +69,7 @@ inline fn Estimate.fit(self, k: Size) -> Fit {
     matches: @matches[k],
     strays: @strays[k],
     edges: @edges[k],
-    cuts: @cuts[k],
+    splits: @splits[k],
     is_field: @is_field,
   }
 }

@@ -8,15 +8,15 @@ pub data Fit {
   matches: u16,    // its pixels of that colour
   strays: u16,     // its other pixels, which have to come off first as patches
   edges: u16,      // the seams on its border where the colour changes
-  cuts: u16,       // the seams on its border where it doesn't
+  splits: u16,     // the seams on its border where it doesn't
   is_field: Bool,  // whether that colour is the field's
 }
 
 pub data Choice { code: Code, paint: Paint, fit: Fit }
 
 pub fn Fit.of(counts: Counts, is_field: Bool) -> Fit {
-  Counts { matches, pixels, edges, cuts } = counts
-  Fit { matches, strays: pixels -% matches, edges, cuts, is_field }
+  Counts { matches, pixels, edges, splits } = counts
+  Fit { matches, strays: pixels -% matches, edges, splits, is_field }
 }
 
 // A layer is one coat, and each stray is another. Together they have to beat patching the matches.
@@ -36,7 +36,7 @@ pub fn Fit.merit(self) -> Int {
   edge_weight * Int(@edges) + (if @is_field { 1 } else { area_weight }) * Int(@matches)
 }
 
-pub fn Fit.burden(self) -> Int { least_burden + Int(@cuts) + @strays }
+pub fn Fit.burden(self) -> Int { least_burden + Int(@splits) + @strays }
 
 pub fn Fit.score(self) -> F64 { F64(@merit()) / F64(@burden()) }
 
@@ -69,6 +69,6 @@ pub fn Choice.beats(self, rival: Choice?) -> Bool {
     < (other.paint, other.code.kind.number(), catalogues.rank(other.code))
 }
 
-// A shape that saves coats has fewer strays than matches, and at most four cuts for each pixel. So
-// its score is higher than this.
+// A shape that saves coats has fewer strays than matches, and at most four splits for each pixel.
+// So its score is higher than this.
 pub const lowest_score: F32 = 0.1

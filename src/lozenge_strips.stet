@@ -12,7 +12,7 @@ import ./vectors { Lanes, lane_count, lanes_of, load }
 
 // There's a table for each channel and edge, for lozenges that are an even number of strips tall,
 // and another for the odd ones. It has a row for each strip, and a cell for each step along it.
-pub type LozengeStrips { step: Size, strip_count: Size, pitch: Size, cells: List<u16> }
+pub type LozengeStrips { step: Size, strip_count: Size, row_size: Size, cells: List<u16> }
 
 table Edge    | is_left: Bool | falls_left: Bool {
   upper_left  | true          | true
@@ -27,9 +27,9 @@ pub fn LozengeStrips.new(frame: Frame, step: Size, paint_count: Size) -> Lozenge
   // A frame with no grid, or with no room for a lozenge that's two strips tall, has no use for
   // them.
   strip_count = if step > 1 and frame.width >= 2 * step { frame.height / step } else { 0 }
-  pitch = (frame.width / step + 1).round_up(lane_count)
-  cells = List.filled((3 + paint_count) * 8 * strip_count * pitch + lane_count, u16(0))
-  LozengeStrips { step, strip_count, pitch, cells }
+  row_size = (frame.width / step + 1).round_up(lane_count)
+  cells = List.filled((3 + paint_count) * 8 * strip_count * row_size + lane_count, u16(0))
+  LozengeStrips { step, strip_count, row_size, cells }
 }
 
 pub fn LozengeStrips.are_in_use(self) -> Bool { @strip_count > 0 }
@@ -41,7 +41,7 @@ inline fn LozengeStrips.row_at(
   edge: Edge,
   strip: Size,
 ) -> Size {
-  (((channel * 2 + steps % 2) * 4 + Int(edge)) * @strip_count + strip) * @pitch
+  (((channel * 2 + steps % 2) * 4 + Int(edge)) * @strip_count + strip) * @row_size
 }
 
 // For a lozenge that's this many steps broad, the column where an edge leaves the top or the
@@ -70,7 +70,7 @@ pub simd fn LozengeStrips.refresh(edit self, sums: CornerSums, channel: Channel,
         }
 
         for part in 0..2 {
-          if part * lane_count < @pitch {
+          if part * lane_count < @row_size {
             vectors.store(edit @cells, start + part * lane_count, totals[part])
           }
         }
@@ -99,7 +99,7 @@ pub inline fn LozengeStrips.count(
   lower_right = @row_at(channel, steps, :lower_right, bottom) + on_right
   var lefts = [u16(0); lane_count], rights = [u16(0); lane_count]
   for i in 0..steps / 2 {
-    (falling_left, falling_right) = (i * (@pitch - 1), i * (@pitch + 1))
+    (falling_left, falling_right) = (i * (@row_size - 1), i * (@row_size + 1))
     (a, b) = (load(@cells, upper_left + falling_left), load(@cells, lower_left - falling_right))
     (c, d) = (load(@cells, upper_right + falling_right), load(@cells, lower_right - falling_left))
     lefts = lanes_of(k => lefts[k] +% a[k] +% b[k])

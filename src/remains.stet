@@ -18,7 +18,7 @@ pub type Remains {
 type Sheet { channel: Channel, part: Part, mask: Mask, lost: List<Run> = [] }
 
 // How much a peel took. It can only have changed the counts of shapes that have a pixel in `rect`.
-pub data Loss { rect: Rect, cuts: Int, pixels: Int, of_paint: [Int; max_paints] }
+pub data Loss { rect: Rect, splits: Int, pixels: Int, of_paint: [Int; max_paints] }
 
 // Specks come off first, or shapes would bend to avoid them, and they'd still need their patches.
 pub fn Remains.new(picture: Picture) -> Remains {
@@ -35,10 +35,10 @@ pub fn Remains.new(picture: Picture) -> Remains {
 
   amounts = sheets.map(sheet => sheet.mask.count())
   for part in [Part.seam_beside, Part.seam_below] {
-    var cuts = Mask.empty(picture.frame), edges = everything.inner_seams(part)
-    for sheet in sheets[..colours.size] { cuts.add(sheet.mask.inner_seams(part)) }
-    edges.remove(cuts)
-    sheets.push(Sheet { channel: channels.cuts, part, mask: cuts })
+    var splits = Mask.empty(picture.frame), edges = everything.inner_seams(part)
+    for sheet in sheets[..colours.size] { splits.add(sheet.mask.inner_seams(part)) }
+    edges.remove(splits)
+    sheets.push(Sheet { channel: channels.splits, part, mask: splits })
     sheets.push(Sheet { channel: channels.edges, part, mask: edges })
   }
 
@@ -136,10 +136,10 @@ pub simd fn Remains.peel(edit self, shape: Shape) -> Loss {
   claim terminates
 
   (cover, rows) = (Mask.of_shape(shape, @frame), shape.rows(@frame))
-  var cuts = 0, of_paint = [0; max_paints]
+  var splits = 0, of_paint = [0; max_paints]
   for place, edit sheet in @sheets {
     sheet.mask.peel(sheet.part, cover, rows, edit sheet.lost)
-    if sheet.channel == channels.cuts { cuts += length_of(sheet.lost) }
+    if sheet.channel == channels.splits { splits += length_of(sheet.lost) }
     if place < @amounts.size {
       of_paint[place] = length_of(sheet.lost)
       @amounts[place] -= of_paint[place]
@@ -147,7 +147,7 @@ pub simd fn Remains.peel(edit self, shape: Shape) -> Loss {
   }
 
   pixels = @sheets[@sheets.size - 1].lost
-  Loss { rect: @around(pixels), cuts, pixels: length_of(pixels), of_paint }
+  Loss { rect: @around(pixels), splits, pixels: length_of(pixels), of_paint }
 }
 
 inline fn length_of(runs: [Run]) -> Int { runs.sum(run => Int(run.end) - run.start) }

@@ -50,7 +50,7 @@ pub fn Blots.shape(self) -> Shape {
 // Pictures that push the search's counts as high as they go. Only blots can have specks, so in the
 // others every pixel is counted.
 pub type Pattern =
-  | nearly_plain  // the most matches and cuts
+  | nearly_plain  // the most matches and splits
   | chequers      // the most edges
   | stripes
   | halves  // as many strays as matches

@@ -99,7 +99,7 @@ pub fn Shape.rows(self, frame: Frame) -> Span {
 
   claim never panics
 
-  uncut = match self {
+  unclipped = match self {
     :fess(band) => run(band.start, band.thickness)
     :roundel(square) | :lozenge(square) => run(square.top, square.side)
     :canton(_, _, height) => run(0, height)
@@ -107,7 +107,7 @@ pub fn Shape.rows(self, frame: Frame) -> Span {
     else => run(0, frame.height)
   }
 
-  Span { start: min(uncut.start, frame.height), end: min(uncut.end, frame.height) }
+  Span { start: min(unclipped.start, frame.height), end: min(unclipped.end, frame.height) }
 }
 
 // The part of row y that the shape covers. A pattern has the whole row, but only covers pieces of
@@ -116,11 +116,11 @@ pub fn Shape.spans(self, frame: Frame, y: Line) -> Spans {
   claim every span in result { 0 <= span.start <= span.end <= frame.width }
   claim never panics
 
-  [first, second] = @uncut_spans(frame, y)
-  [first.cut_to(frame), second.cut_to(frame)]
+  [first, second] = @unclipped_spans(frame, y)
+  [first.clipped_to(frame), second.clipped_to(frame)]
 }
 
-fn Shape.uncut_spans(self, frame: Frame, y: Line) -> Spans {
+fn Shape.unclipped_spans(self, frame: Frame, y: Line) -> Spans {
   whole_row = Span { start: 0, end: frame.width }
   match self {
     :fess(band) => [if band.has(y) { whole_row } else { nothing }, nothing]
@@ -163,7 +163,7 @@ fn Band.has(self, at: Int) -> Bool { @start <= at < @start + @thickness }
 
 fn run(start: Int, length: Int) -> Span { Span { start, end: start + length } }
 
-fn Span.cut_to(self, frame: Frame) -> Span {
+fn Span.clipped_to(self, frame: Frame) -> Span {
   start = @start.clamp(0, frame.width)
   Span { start, end: @end.clamp(start, frame.width) }
 }

@@ -197,7 +197,7 @@ simd fn weigh_small_charges(edit lists: [Shortlist], round: Round) {
     origin = counter.corners.point(batch.measures[0], batch.measures[1])
     packed = seams.count_charges(stencil, origin)
     weigh(edit lists, round, lane, channel => match channel {
-      channels.cuts => small_sums.cuts_in(packed)
+      channels.splits => small_sums.splits_in(packed)
       channels.edges => small_sums.edges_in(packed)
       channels.pixels => pixels.count_charges(stencil, origin)
       else => counter.count_charges(round.block.kind, batch, channel)
@@ -219,7 +219,7 @@ simd fn weigh_any(edit lists: [Shortlist], round: Round) {
 
 inline fn weigh(edit lists: [Shortlist], round: Round, lane: Size, count: fn(Channel) -> Lanes) {
   batch = round.block.batches[lane]
-  (cuts, edges, pixels) = (count(channels.cuts), count(channels.edges), count(channels.pixels))
+  (splits, edges, pixels) = (count(channels.splits), count(channels.edges), count(channels.pixels))
   var unseen = round.paints, claimed = [u16(0); lane_count]
   while unseen != 0 {
     paint = unseen.trailing_zeros()
@@ -230,7 +230,7 @@ inline fn weigh(edit lists: [Shortlist], round: Round, lane: Size, count: fn(Cha
       matches,
       strays,
       edges,
-      cuts,
+      splits,
       is_field: paint == round.scene.field,
       slack: round.scene.catalogue.slack(),
     }

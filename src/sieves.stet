@@ -32,9 +32,11 @@ simd fn sift_bands(
 ) -> LaneBits {
   keep(block, wanted, batch => {
     [start, thickness] = batch.marks
-    (cuts, edges) =
-      (marks.count(channels.cuts, start, thickness), marks.count(channels.edges, start, thickness))
-    may_reach(bar, batch, marks.count(channels.pixels, start, thickness), edges, cuts)
+    (splits, edges) = (
+      marks.count(channels.splits, start, thickness),
+      marks.count(channels.edges, start, thickness),
+    )
+    may_reach(bar, batch, marks.count(channels.pixels, start, thickness), edges, splits)
       | (thickness < thinnest)
   })
 }
@@ -66,7 +68,7 @@ simd fn sift_lozenges(counter: Tallies, block: Block, wanted: LaneBits, bar: u16
 // Most charges wouldn't reach the bar even if none of their pixels had been peeled.
 inline fn charge_may_reach(counter: Tallies, kind: Kind, batch: Batch, bar: u16) -> Bool {
   (seams, pixels, stencil) = counter.small_charge_tables(kind, batch)
-  origin = Int(batch.marks[1]) * counter.corners.pitch + batch.marks[0]
+  origin = Int(batch.marks[1]) * counter.corners.row_size + batch.marks[0]
   packed = seams.count_charges(stencil, origin)
   may_reach_packed(bar, batch, [counter.charge_area(kind, batch); lane_count], packed)
     and may_reach_packed(bar, batch, pixels.count_charges(stencil, origin), packed)
@@ -79,14 +81,14 @@ inline fn keep(block: Block, wanted: LaneBits, is_kept: fn(Batch) -> Bool) -> La
 }
 
 inline fn may_reach_packed(bar: u16, batch: Batch, pixels: Lanes, seams: Lanes) -> Bool {
-  may_reach(bar, batch, pixels, small_sums.edges_in(seams), small_sums.cuts_in(seams))
+  may_reach(bar, batch, pixels, small_sums.edges_in(seams), small_sums.splits_in(seams))
 }
 
 // No border here has over 250 seams, so only the lanes that have no shape can wrap.
-inline fn may_reach(bar: u16, batch: Batch, pixels: Lanes, edges: Lanes, cuts: Lanes) -> Bool {
+inline fn may_reach(bar: u16, batch: Batch, pixels: Lanes, edges: Lanes, splits: Lanes) -> Bool {
   reaching = bits_where(k => {
     merit = edge_weight *% edges[k] +% area_weight *% pixels[k]
-    merit > (bar *% (least_burden +% cuts[k])).saturating_sub(1)
+    merit > (bar *% (least_burden +% splits[k])).saturating_sub(1)
   })
 
   reaching.trailing_zeros() < batch.size

@@ -2,7 +2,7 @@
 // into better forms after every peel.
 //
 // A shape there that's counted by its corners has fewer than 256 seams on its border, so one count
-// can have its cuts in the low byte and its edges in the high byte. And a lozenge's corners lie
+// can have its splits in the low byte and its edges in the high byte. And a lozenge's corners lie
 // along four diagonals, so with tables that are summed along their diagonals, it takes sixteen
 // looks whatever its size.
 import ./channels
@@ -10,7 +10,7 @@ import ./corner_sums { CornerSums, Corners, Pair, window_size }
 import ./vectors { Lanes, lane_count, lanes_of, load }
 
 pub type SmallSums {
-  pitch: Size,
+  row_size: Size,
   table_size: Size,
   cells: List<u16>,
   lozenges: List<[Corners; 4]>,  // the stencil for each side from 1 up
@@ -25,36 +25,36 @@ pub fn SmallSums.new(sums: CornerSums, longest_side: Size) -> SmallSums {
   require longest_side <= 40
 
   // Each table starts with two spare rows, since a slanted sum looks just past a lozenge's top.
-  table_size = sums.table_size + 2 * sums.pitch
+  table_size = sums.table_size + 2 * sums.row_size
   SmallSums {
-    pitch: sums.pitch,
+    row_size: sums.row_size,
     table_size,
     cells: List.filled(6 * table_size + window_size, 0),
-    lozenges: List.filled_by(longest_side, i => lozenge_stencil(i + 1, sums.pitch)),
+    lozenges: List.filled_by(longest_side, i => lozenge_stencil(i + 1, sums.row_size)),
   }
 }
 
 // A lozenge is some rectangles, less the overlaps of each with the next (see corner_sums.stet).
 // Each kind of corner of each of those is a stretch of a diagonal, which is the difference between
 // the sum at its end and the sum just before its start.
-fn lozenge_stencil(side: Size, pitch: Size) -> [Corners; 4] {
+fn lozenge_stencil(side: Size, row_size: Size) -> [Corners; 4] {
   half = (side + 1) / 2
   rest = side - half
   [
-    corners_at([(-1, half), (-1, rest), (rest, -1), (rest, side + 1)], pitch),
-    corners_at([(half - 1, 0), (half - 1, side), (side, half - 1), (side, rest + 1)], pitch),
+    corners_at([(-1, half), (-1, rest), (rest, -1), (rest, side + 1)], row_size),
+    corners_at([(half - 1, 0), (half - 1, side), (side, half - 1), (side, rest + 1)], row_size),
     corners_at(
       [(half - 1, 1), (half - 1, side - 1), (side - 1, half - 1), (side - 1, rest + 1)],
-      pitch,
+      row_size,
     ),
-    corners_at([(0, half), (0, rest), (rest, 0), (rest, side)], pitch),
+    corners_at([(0, half), (0, rest), (rest, 0), (rest, side)], row_size),
   ]
 }
 
 // Each point is a row and a column.
-fn corners_at(points: [(Int, Int); 4], pitch: Size) -> Corners {
+fn corners_at(points: [(Int, Int); 4], row_size: Size) -> Corners {
   var offsets = [u32(0); 4]
-  for i, (y, x) in points { offsets[i] = u32((y + 2) * pitch + x) }
+  for i, (y, x) in points { offsets[i] = u32((y + 2) * row_size + x) }
   Corners {
     top_left: offsets[0],
     top_right: offsets[1],
@@ -65,11 +65,11 @@ fn corners_at(points: [(Int, Int); 4], pitch: Size) -> Corners {
 
 // This has to be called whenever the sums have changed.
 pub simd fn SmallSums.refresh(edit self, sums: CornerSums) {
-  (cuts, edges) = (sums.pair(channels.cuts), sums.pair(channels.edges))
+  (splits, edges) = (sums.pair(channels.splits), sums.pair(channels.edges))
   pixels = sums.pair(channels.pixels).main
   for at in 0..sums.table_size by lane_count {
-    main = pack(load(cuts.main, at), load(edges.main, at))
-    cross = pack(load(cuts.cross, at), load(edges.cross, at))
+    main = pack(load(splits.main, at), load(edges.main, at))
+    cross = pack(load(splits.cross, at), load(edges.cross, at))
     @put(both_seams, at, main)
     @put(both_seams + 1, at, cross)
     @put_slanted(slanted_seams, at, main, cross)
@@ -77,13 +77,15 @@ pub simd fn SmallSums.refresh(edit self, sums: CornerSums) {
   }
 }
 
-inline fn pack(cuts: Lanes, edges: Lanes) -> Lanes { lanes_of(k => cuts[k] +% (edges[k] <<% 8)) }
+inline fn pack(splits: Lanes, edges: Lanes) -> Lanes {
+  lanes_of(k => splits[k] +% (edges[k] <<% 8))
+}
 
-pub inline fn cuts_in(packed: Lanes) -> Lanes { lanes_of(k => packed[k] & 0xff) }
+pub inline fn splits_in(packed: Lanes) -> Lanes { lanes_of(k => packed[k] & 0xff) }
 
 pub inline fn edges_in(packed: Lanes) -> Lanes { lanes_of(k => packed[k] >> 8) }
 
-inline fn SmallSums.start_of(self, table: Size) -> Size { table * @table_size + 2 * @pitch }
+inline fn SmallSums.start_of(self, table: Size) -> Size { table * @table_size + 2 * @row_size }
 
 inline fn SmallSums.put(edit self, table: Size, at: Size, values: Lanes) {
   vectors.store(edit @cells, @start_of(table) + at, values)
@@ -91,8 +93,8 @@ inline fn SmallSums.put(edit self, table: Size, at: Size, values: Lanes) {
 
 // The main table is summed down to the left, and the cross table down to the right.
 inline fn SmallSums.put_slanted(edit self, pair: Size, at: Size, main: Lanes, cross: Lanes) {
-  above_right = load(@cells, @start_of(pair) + at - @pitch + 1)
-  above_left = load(@cells, @start_of(pair + 1) + at - @pitch - 1)
+  above_right = load(@cells, @start_of(pair) + at - @row_size + 1)
+  above_left = load(@cells, @start_of(pair + 1) + at - @row_size - 1)
   @put(pair, at, lanes_of(k => main[k] +% above_right[k]))
   @put(pair + 1, at, lanes_of(k => cross[k] +% above_left[k]))
 }

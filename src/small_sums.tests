@@ -24,9 +24,9 @@ test "the quick counts are the same as a count by pixels" (
     (roundel, lozenge) = (scatter.counts(:roundel(square)), scatter.counts(:lozenge(square)))
     (origin, slanted) = (sums.point(left, top), charges.lozenge(side))
     expect charges.seams().count_charges(stencil, origin)[lane]
-      == roundel.cuts + 256 * roundel.edges
+      == roundel.splits + 256 * roundel.edges
     expect charges.lozenge_seams().count_charges(slanted, origin)[lane]
-      == lozenge.cuts + 256 * lozenge.edges
+      == lozenge.splits + 256 * lozenge.edges
     expect charges.lozenge_pixels().count_charges(slanted, origin)[lane] == lozenge.pixels
   }
 }

@@ -26,8 +26,8 @@ fn plain_counts(
       if next_x == frame.width or next_y == frame.height { continue }
       if is_wild[next_y * frame.width + next_x] { continue }
       if shape.covers(frame, next_x, next_y) == is_inside { continue }
-      is_cut = picture.row(next_y)[next_x] == pixel and paints.has(pixel)
-      if is_cut { counts.cuts += 1 } else { counts.edges += 1 }
+      is_split = picture.row(next_y)[next_x] == pixel and paints.has(pixel)
+      if is_split { counts.splits += 1 } else { counts.edges += 1 }
     }
   }
 
@@ -66,8 +66,8 @@ test "after any peels, the tallies match a count by pixels" (blots: Blots) {
 
 // A fit in numbers that can't wrap.
 fn widened(counts: Counts) -> search.Fit {
-  Fit { matches, strays, edges, cuts, is_field } = Fit.of(counts, false)
-  search.Fit { matches, strays, edges, cuts, is_field }
+  Fit { matches, strays, edges, splits, is_field } = Fit.of(counts, false)
+  search.Fit { matches, strays, edges, splits, is_field }
 }
 
 // Checks the largest shape of every kind and some others, before a peel and after it.

@@ -36,7 +36,7 @@ pub data Fit {
   matches: Int,    // its pixels of that colour
   strays: Int,     // its other pixels, which have to come off first as patches
   edges: Int,      // the seams on its border where the colour changes
-  cuts: Int,       // the seams on its border where it doesn't
+  splits: Int,     // the seams on its border where it doesn't
   is_field: Bool,  // whether that colour is the field's
 }
 
@@ -53,7 +53,7 @@ fn Fit.is_idle(self, frame: Frame) -> Bool {
 // Area in the field's colour counts for less, since the field may well paint it for nothing.
 fn Fit.score(self) -> F64 {
   area_weight = if @is_field { 1 } else { 4 }
-  F64(64 * @edges + area_weight * @matches) / F64(4 + @cuts + @strays)
+  F64(64 * @edges + area_weight * @matches) / F64(4 + @splits + @strays)
 }
 
 // `paint` is a place in the Remains' paints.
@@ -157,7 +157,7 @@ fn Remains.best_of_each_kind(
   for i, matches in @paints[paint].pixels.overlaps {
     strays = Int(@pixels.overlaps[i]) - matches
     if not saves_coats(matches, strays) { continue }
-    fit = Fit { matches, strays, edges: @edges.overlaps[i], cuts: @smooth.overlaps[i], is_field }
+    fit = Fit { matches, strays, edges: @edges.overlaps[i], splits: @smooth.overlaps[i], is_field }
     kind = catalogue.kinds[i].number()
     if not fit.is_idle(catalogue.frame) and fit.score() > scores[kind] {
       scores[kind] = fit.score()
@@ -211,7 +211,7 @@ fn Remains.with_shape(self, choice: Choice, shape: Shape, frame: Frame) -> Choic
     matches,
     strays: mask.count_shared(@pixels.mask) - matches,
     edges: border.count_shared(@edges.mask),
-    cuts: border.count_shared(@smooth.mask),
+    splits: border.count_shared(@smooth.mask),
     is_field: choice.fit.is_field,
   }
 
@@ -282,7 +282,7 @@ pub fn Scales.weigh(self, shape: Shape) -> Fit {
     matches,
     strays: mask.count_shared(@pixels) - matches,
     edges: border.count_shared(@edges),
-    cuts: border.count_shared(@smooth),
+    splits: border.count_shared(@smooth),
     is_field: false,
   }
 }
@@ -294,7 +294,7 @@ fn is_wild(picture: Picture, peeled: [Shape], x: Line, y: Line) -> Bool {
 // Works out a fit a pixel at a time, with no masks.
 fn plain_fit(picture: Picture, peeled: [Shape], shape: Shape, colour: Colour) -> Fit {
   frame = picture.frame
-  var fit = Fit { matches: 0, strays: 0, edges: 0, cuts: 0, is_field: false }
+  var fit = Fit { matches: 0, strays: 0, edges: 0, splits: 0, is_field: false }
   for at, pixel in picture.pixels {
     (x, y) = (at % frame.width, at / frame.width)
     if is_wild(picture, peeled, x, y) { continue }
@@ -307,7 +307,7 @@ fn plain_fit(picture: Picture, peeled: [Shape], shape: Shape, colour: Colour) ->
       if next_x == frame.width or next_y == frame.height { continue }
       if is_wild(picture, peeled, next_x, next_y) { continue }
       if shape.covers(frame, next_x, next_y) == is_inside { continue }
-      if picture.row(next_y)[next_x] == pixel { fit.cuts += 1 } else { fit.edges += 1 }
+      if picture.row(next_y)[next_x] == pixel { fit.splits += 1 } else { fit.edges += 1 }
     }
   }
 
@@ -329,7 +329,7 @@ test "after any peels, the tallies match a count by pixels" (
     fit = plain_fit(picture, peeled, catalogue.shapes[i], paint.colour)
     expect paint.pixels.overlaps[i] == fit.matches
     expect remains.pixels.overlaps[i] == fit.matches + fit.strays
-    expect remains.edges.overlaps[i] == fit.edges and remains.smooth.overlaps[i] == fit.cuts
+    expect remains.edges.overlaps[i] == fit.edges and remains.smooth.overlaps[i] == fit.splits
 
     choice = Choice { shape: catalogue.shapes[i], paint: place, fit }
     expect remains.with_shape(choice, choice.shape, picture.frame) == choice
