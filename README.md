@@ -94,7 +94,7 @@ A PNG is refused, with a message that says what it is.
 ```
 
 No picture takes more coats with the option, and unless it takes fewer, the file is the same. A fess,
-pale, canton, quartering, outline or bordure is used wherever it would do in a new coat's place, and
+pale, canton, quartering, outline or bordure is used wherever it would do in a bespoke coat's place, and
 so is barry or paly in chequy's. That goes for the upper cloth too, even if it's then recited after a
 cut one. `paint` and `proclaim` need no option.
 
@@ -144,7 +144,7 @@ far more. Noise comes back exactly, but can take nearly four times the bytes of 
 With `--bespoke`, the picture is first compressed as usual. A tailored shield is then measured, by
 trying each way to share its colours among its coats (src/tailored_shields.stet). For any other, the
 cloths are traced and the search peels what they leave bare, with or without billets, down to a
-plain field or a pattern (src/bespoke_search.stet). Last, older shapes are put in wherever they would
+plain field or a pattern (src/bespoke_search.stet). Last, stock shapes are put in wherever they would
 do (src/stand_ins.stet).
 
 ## What may stay long
@@ -255,7 +255,7 @@ Only tested:
 - That no goutte lies in a charge that shows whole, with or without `--bespoke`, and that a speck in a
   cloth's corner costs one coat.
 - That finding bespoke coats never panics, that its cloths keep the rules for cutting them, and that
-  older shapes are used wherever they would do. A plain version tries every such shape on small
+  stock shapes are used wherever they would do. A plain version tries every such shape on small
   pictures.
 - The order of a tailored shield's coats, that other shields gain from `--bespoke`, and what a smooth
   cut costs.

@@ -1,6 +1,6 @@
 // Searches for a short stack with bespoke coats, for a picture that isn't a tailored shield.
 //
-// Cloths are traced first, and the usual search peels what they leave bare. It ends on a plain
+// Cloths are traced first, and search.stet peels what they leave bare. It ends on a plain
 // field or on a pattern. Nothing says which cloths or ending are best, and billets can mislead a
 // greedy search. So a few plans each get a short trial, and the best of them is then carried on.
 import ./catalogues { Catalogue }
@@ -58,10 +58,10 @@ fn best_trial(picture: Picture, catalogue: Catalogue) -> Outcome {
   trials.min_by(trial => trial.stack.depth()) else panic("there's a plan with no cloths")
 }
 
-data Plan { drape: Drape, ground: Ground, has_billets: Bool = false }
+data Plan { drape: Drape, ending: Ending, has_billets: Bool = false }
 
 // What a plan expects to find under the layers that it peels.
-type Ground =
+type Ending =
   | plain
   | patterned(Underlay)
   | cloth_coloured(Tracing)  // a field that can't be told from one more cloth
@@ -83,8 +83,8 @@ fn plans_for(picture: Picture) -> List<Plan> {
 
 fn plans_under(drape: Drape, picture: Picture) -> List<Plan> {
   patterned =
-    underlays.likeliest(picture, drape.opening).map(underlay => Ground.patterned(underlay))
-  ([Ground.plain] + patterned).map(ground => Plan { drape, ground })
+    underlays.likeliest(picture, drape.opening).map(underlay => Ending.patterned(underlay))
+  ([Ending.plain] + patterned).map(ending => Plan { drape, ending })
 }
 
 // Returns the drape with that cloth under it, if the cloth may be cut as it's traced.
@@ -97,7 +97,7 @@ fn add_cloth_plans(
   deeper = tracing.hung_under(drape)
   match deeper {
     some(found) => plans += plans_under(found, picture)
-    none => plans.push(Plan { drape, ground: :cloth_coloured(tracing) })
+    none => plans.push(Plan { drape, ending: :cloth_coloured(tracing) })
   }
 
   deeper
@@ -108,11 +108,11 @@ data Outcome { plan: Plan, stack: Stack, is_finished: Bool }
 fn Plan.follow(self, picture: Picture, catalogue: Catalogue, max_peels: Size) -> Outcome {
   require catalogue.frame == picture.frame
 
-  var remains = @ground.remains(picture, catalogue)
+  var remains = @ending.remains(picture, catalogue)
   if @drape.cloths.first() is some(lowest) { _ = remains.peel(lowest.shape) }
   terms = Terms { max_peels, billet_peels: if @has_billets { billet_peels } else { 0 } }
   peeled = search.peel_layers(edit remains, catalogue, terms).reversed()
-  stack = match @ground {
+  stack = match @ending {
     :plain => tidy.stack_from(picture, remains.colours[remains.field()], peeled + @drape.cloths)
     :patterned(underlay) =>
       tidy.stack_from(picture, underlay.field, [underlay.layer()] + peeled + @drape.cloths)
@@ -123,7 +123,7 @@ fn Plan.follow(self, picture: Picture, catalogue: Catalogue, max_peels: Size) ->
   Outcome { plan: self, stack, is_finished: peeled.size < max_peels }
 }
 
-fn Ground.remains(self, picture: Picture, catalogue: Catalogue) -> Remains {
+fn Ending.remains(self, picture: Picture, catalogue: Catalogue) -> Remains {
   match self {
     :plain => Remains(picture)
     :patterned(underlay) => {

@@ -49,7 +49,7 @@ pub fn Blots.shape(self) -> Shape {
 
 // Pictures that push the search's counts as high as they go. Only blots can have specks, so in the
 // others every pixel is counted.
-pub type Pattern =
+pub type Extreme =
   | nearly_plain  // the most matches and splits
   | chequers      // the most edges
   | stripes
@@ -57,7 +57,7 @@ pub type Pattern =
   | rimmed  // a charge that's as large as can be
   | blots
 
-pub fn Pattern.picture(self, frame: Frame, edit rng: Rng) -> Picture {
+pub fn Extreme.picture(self, frame: Frame, edit rng: Rng) -> Picture {
   if self is :blots { return blotted(edit rng, frame) }
   roundel = Shape.roundel(Square { left: 0, top: 0, side: min(frame.width, frame.height) })
   pixels = List.filled_by(frame.area(), at => {

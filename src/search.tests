@@ -7,7 +7,7 @@ import ./letters
 import ./pictures { Frame }
 import ./plain/catalogues as plain_catalogues
 import ./plain/search as plain_search
-import ./samples { Blots, Noise, Pattern }
+import ./samples { Blots, Noise, Extreme }
 import ./shape_codes { Code, kinds }
 import ./shapes { Band, Shape, Square }
 
@@ -182,21 +182,21 @@ test "so it is for noise" (noise: Noise) {
   expect stack_of(noise.picture()) == plain_stack_of(noise.picture())
 }
 
-fn expect_plain_stacks(frame: Frame, patterns: [Pattern], seed: Int) {
+fn expect_plain_stacks(frame: Frame, extremes: [Extreme], seed: Int) {
   var rng = random.new(seed)
   catalogue = plain_catalogues.Catalogue(frame)
-  for pattern in patterns {
-    picture = pattern.picture(frame, edit rng)
+  for extreme in extremes {
+    picture = extreme.picture(frame, edit rng)
     expect stack_of(picture) == plain_search.find_stack(picture, catalogue)
   }
 }
 
 test "so it is where the counts are highest, with no grid" {
   set_time_limit(300s)
-  expect_plain_stacks(Frame { width: 40, height: 40 }, Pattern.all, 1)
+  expect_plain_stacks(Frame { width: 40, height: 40 }, Extreme.all, 1)
 }
 
-// The plain search is slow on the other patterns, so test/same_stacks.sh has those.
+// The plain search is slow on the other extremes, so test/same_stacks.sh has those.
 test "so it is where the counts are highest, in the largest frame" {
   set_time_limit(600s)
   expect_plain_stacks(Frame { width: 256, height: 256 }, [:nearly_plain, :halves, :rimmed], 1)

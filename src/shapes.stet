@@ -52,7 +52,7 @@ pub type Shape =
   | pattern(Pattern)
   | cloth(Cut)
 
-// Whether only `compress --bespoke` may use the shape.
+// Whether only `compress --bespoke` may use the shape. All the others are stock shapes.
 pub fn Shape.is_bespoke(self) -> Bool { self is :billet(_) | :pattern(_) | :cloth(_) }
 
 // The upright rectangle that a charge just fits in. No other shape has one.

@@ -63,17 +63,17 @@ pub fn find_stack(picture: Picture) -> Stack? {
 
   claim never panics except ["deep recursion"]  // It goes a call deeper for each charge.
 
-  candidates = grounds(picture)
-  found = candidates.filter_map(ground => with_charges(ground, max_charges, picture))
+  candidates = uncharged_stacks(picture)
+  found = candidates.filter_map(uncharged => with_charges(uncharged, max_charges, picture))
   prove every shield: Stack {
     if is_simple(shield) and shield.paint() == picture {
       any stack in found { stack.depth() <= shield.depth() }
     }
   } by {
-    a_simple_shield_has_a_ground(shield, picture)
-    if candidates.first_where(ground => is_ground(ground, shield.field, rims_of(shield)))
-        is some(ground) {
-      its_ground_lacks_only_its_charges(shield, picture, ground)
+    its_field_and_rim_show(shield, picture)
+    if candidates.first_where(uncharged => is_just(uncharged, shield.field, rims_of(shield)))
+        is some(uncharged) {
+      it_lacks_only_its_charges(shield, picture, uncharged)
     }
   }
 
@@ -83,12 +83,15 @@ pub fn find_stack(picture: Picture) -> Stack? {
 
 // What may lie under the charges: a plain field, or a field and any rim whose edge is in the
 // picture.
-fn grounds(picture: Picture) -> List<Stack> {
-  claim every ground in result { ground.frame == picture.frame and ground.patches.is_empty() }
-  claim has_ground(result, picture.pixel(0, 0), [])
+fn uncharged_stacks(picture: Picture) -> List<Stack> {
+  claim every uncharged in result {
+    uncharged.frame == picture.frame and uncharged.patches.is_empty()
+  }
+
+  claim has_uncharged(result, picture.pixel(0, 0), [])
   claim every rim: Layer {
     every field: Colour {
-      if has_rim(picture, rim, field) { has_ground(result, field, [rim]) }
+      if has_rim(picture, rim, field) { has_uncharged(result, field, [rim]) }
     }
   }
 
@@ -102,7 +105,7 @@ fn grounds(picture: Picture) -> List<Stack> {
   for i, shape in shapes {
     invariant every earlier in shapes[..i] {
       if has_rim(picture, Layer { shape: earlier, colour }, field) {
-        has_ground(found, field, [Layer { shape: earlier, colour }])
+        has_uncharged(found, field, [Layer { shape: earlier, colour }])
       }
     }
 

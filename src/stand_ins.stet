@@ -1,4 +1,6 @@
-// Puts an older shape in a bespoke one's place wherever it would do, and barry or paly in chequy's.
+// Puts a stock shape in a bespoke one's place wherever it would do, and barry or paly in chequy's.
+// A stock shape is one that needs no `--bespoke`. Those tried are fesses, pales, cantons, quarters
+// and rims.
 import ./needs { Need, Needs }
 import ./pictures { Frame, Picture }
 import ./rims

@@ -31,7 +31,7 @@ test "so is one that reaches a cloth" {
   expect replaced([billet(1, 1, 5, 2), cloth]) == [:fess(Band { start: 0, thickness: 3 }), cloth]
 }
 
-test "an older shape is used for the upper cloth, even after a cut one" {
+test "a stock shape is used for the upper cloth, even after a cut one" {
   lower = Shape.cloth(Cut { top: 1, reaches: List.filled(3, Reach { dexter: 1, sinister: 2 }) })
   upper = Shape.cloth(Cut { top: 0, reaches: List.filled(5, Reach { dexter: 0, sinister: 0 }) })
   expect replaced([lower, upper]) == [lower, :fess(Band { start: 5, thickness: 1 })]
@@ -49,7 +49,7 @@ test "a bespoke layer that does nothing is left out" {
   expect replaced([billet(2, 2, 1, 1), billet(1, 1, 3, 3)]) == [billet(1, 1, 3, 3)]
 }
 
-test "no bespoke shape is left where an older one would do" (seed: u32) {
+test "no bespoke shape is left where a stock one would do" (seed: u32) {
   set_time_limit(120s)
   var rng = random.new(seed)
   frame = Frame { width: rng.between(1, 10), height: rng.between(1, 10) }

@@ -104,9 +104,9 @@ fn Ground.charge_from(self, x: Line, y: Line) -> Layer? {
   } by {
     if charge.shape is :billet(box) { a_billet_has_its_runs(self, charge, box, x, y) }
     if square_of(charge.shape) is some(square) {
-      a_round_charge_stands_out(self, charge, square, x, y)
+      a_roundel_or_lozenge_stands_out(self, charge, square, x, y)
       charge_measures.its_runs_give_its_measures(charge, square, @picture, x, y)
-      a_round_charge_is_no_billet(self, charge, square, x, y, breadth, depth)
+      a_roundel_or_lozenge_is_no_billet(self, charge, square, x, y, breadth, depth)
     }
   }
 

@@ -100,12 +100,12 @@ pub fn find_stack(picture: Picture) -> Stack? {
   found
     .filter(stack => stack.depth() == shortest.depth())
     .map(stack => stand_ins.with_stand_ins(stack))
-    .min_by(stack => (stack.depth(), novelty(stack)))
+    .min_by(stack => (stack.depth(), bespoke_count(stack)))
 }
 
 // A picture may be read in several ways, such as a fess on one colour or barry on the other. The
 // way with the fewest bespoke coats is taken, and chequy counts twice.
-fn novelty(stack: Stack) -> Int {
+fn bespoke_count(stack: Stack) -> Int {
   stack.layers.count(layer => layer.shape.is_bespoke())
     + stack.layers.count(layer => layer.shape is :pattern(:chequy(_, _)))
 }

@@ -57,7 +57,7 @@ test "so are those of every width and every height" {
   }
 }
 
-test "none keeps a bespoke coat where an older one would do" (seed: u32) {
+test "none keeps a bespoke coat where a stock one would do" (seed: u32) {
   set_time_limit(120s)
   var rng = random.new(seed)
   found = expect_measured(tailored_samples.shield(edit rng, Frame { width: 24, height: 24 }))

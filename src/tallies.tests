@@ -2,7 +2,7 @@ import random
 import ./colours { Colour }
 import ./fits { Fit }
 import ./pictures { Frame, Line, Picture }
-import ./samples { Blots, Pattern }
+import ./samples { Blots, Extreme }
 import ./plain/search
 import ./shapes { Shape }
 
@@ -107,21 +107,21 @@ test "no fit wraps in the largest frame, or in the largest that has no grid" {
   set_time_limit(120s)
   side = each(40, 256)
   var rng = random.new(side)
-  picture = each(Pattern.all).picture(Frame { width: side, height: side }, edit rng)
+  picture = each(Extreme.all).picture(Frame { width: side, height: side }, edit rng)
   check_fits(picture, edit rng)
 }
 
-test "nor in a frame of any size" (pattern: Pattern, seed: u32) {
+test "nor in a frame of any size" (extreme: Extreme, seed: u32) {
   set_time_limit(120s)
   var rng = random.new(seed)
   frame = Frame { width: rng.between(2, 256), height: rng.between(2, 256) }
-  picture = pattern.picture(frame, edit rng)
+  picture = extreme.picture(frame, edit rng)
   check_fits(picture, edit rng)
 }
 
 test "a shape that covers all 65,536 pixels has its true matches and strays" {
   var rng = random.new(0)
-  picture = Pattern.nearly_plain.picture(Frame { width: 256, height: 256 }, edit rng)
+  picture = Extreme.nearly_plain.picture(Frame { width: 256, height: 256 }, edit rng)
   catalogue = Catalogue(picture.frame)
   whole = Code { kind: :fess, measures: [0, 256, 0] }
   fit = widened(Tallies(Remains(picture), catalogue).count(catalogue, whole, 0))
@@ -135,7 +135,7 @@ test "without a grid, no shape that's sifted has over 250 seams on its border" {
   var rng = random.new(0)
   catalogue = Catalogue(frame)
   expect catalogue.step == 1 and catalogues.grid_step(Frame { width: 41, height: 1 }) > 1
-  tallies = Tallies(Remains(Pattern.chequers.picture(frame, edit rng)), catalogue)
+  tallies = Tallies(Remains(Extreme.chequers.picture(frame, edit rng)), catalogue)
   for block in catalogue.blocks {
     if block.kind is :saltire | :bordure(_) | :surround(_) { continue }
     for batch in block.batches[..block.size] {

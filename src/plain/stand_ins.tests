@@ -8,7 +8,7 @@ pub fn missed_stand_in(stack: Stack) -> Shape? {
   (frame, picture) = (stack.frame, stack.paint())
   for i, layer in stack.layers {
     if not layer.shape.is_bespoke() { continue }
-    var shapes = older_shapes(frame), trial = copy stack
+    var shapes = stock_shapes(frame), trial = copy stack
     if layer.shape is :pattern(:chequy(_, _)) { shapes.extend(striped_shapes(frame)) }
     for shape in shapes {
       trial.layers[i] = Layer { shape, colour: layer.colour }
@@ -19,7 +19,7 @@ pub fn missed_stand_in(stack: Stack) -> Shape? {
   none
 }
 
-fn older_shapes(frame: Frame) -> List<Shape> {
+fn stock_shapes(frame: Frame) -> List<Shape> {
   longest = max(frame.width, frame.height)
   var shapes = List<Shape>()
   for a in 0..=longest {

@@ -64,7 +64,7 @@ proof fn its_layers_are_apart(shield: Stack, a: Layer, b: Layer) {
 }
 
 // No layer hides any of another.
-spec fn shows_whole(shield: Stack, picture: Picture) -> Bool {
+spec fn hides_nothing(shield: Stack, picture: Picture) -> Bool {
   frame = picture.frame
   shield.frame == frame and every y in 0..frame.height {
     every x in 0..frame.width {
@@ -76,10 +76,10 @@ spec fn shows_whole(shield: Stack, picture: Picture) -> Bool {
   }
 }
 
-proof fn a_simple_shield_shows_whole(shield: Stack, picture: Picture) {
+proof fn a_simple_shield_hides_nothing(shield: Stack, picture: Picture) {
   require is_simple(shield), shield.shows(picture)
 
-  claim shows_whole(shield, picture)
+  claim hides_nothing(shield, picture)
 
   frame = picture.frame
   prove every a in shield.layers {
@@ -102,7 +102,7 @@ proof fn a_simple_shield_shows_whole(shield: Stack, picture: Picture) {
   }
 }
 
-// Finding the ground
+// Finding the field and the rim
 
 spec fn has_edge(picture: Picture, rim: Layer, field: Colour, y: Line) -> Bool {
   require y < picture.frame.height
@@ -126,7 +126,7 @@ spec fn has_rim(picture: Picture, rim: Layer, field: Colour) -> Bool {
 // No charge comes up to the picture's edge, or to the rim.
 proof fn the_field_shows_inside_the_rim(shield: Stack, picture: Picture, x: Line, y: Line) {
   require is_simple(shield),
-    shows_whole(shield, picture),
+    hides_nothing(shield, picture),
     x < shield.frame.width,
     y < shield.frame.height
   require not is_covered(rims_of(shield), shield.frame, x, y)
@@ -142,7 +142,7 @@ proof fn the_field_shows_inside_the_rim(shield: Stack, picture: Picture, x: Line
 }
 
 proof fn its_rim_shows(shield: Stack, picture: Picture, rim: Layer) {
-  require is_simple(shield), shows_whole(shield, picture), rims_of(shield) == [rim]
+  require is_simple(shield), hides_nothing(shield, picture), rims_of(shield) == [rim]
 
   claim has_rim(picture, rim, shield.field)
 
@@ -159,7 +159,7 @@ proof fn its_rim_shows(shield: Stack, picture: Picture, rim: Layer) {
   }
 }
 
-spec fn is_ground(stack: Stack, field: Colour, its_rims: [Layer]) -> Bool {
+spec fn is_just(stack: Stack, field: Colour, its_rims: [Layer]) -> Bool {
   stack.field == field and stack.layers == its_rims and stack.patches.is_empty()
 }
 
@@ -183,11 +183,11 @@ spec fn lacks_only(stack: Stack, charges: [Layer], picture: Picture) -> Bool {
     }
 }
 
-proof fn its_ground_lacks_only_its_charges(shield: Stack, picture: Picture, ground: Stack) {
-  require is_simple(shield), shows_whole(shield, picture)
-  require ground.frame == shield.frame, is_ground(ground, shield.field, rims_of(shield))
+proof fn it_lacks_only_its_charges(shield: Stack, picture: Picture, uncharged: Stack) {
+  require is_simple(shield), hides_nothing(shield, picture)
+  require uncharged.frame == shield.frame, is_just(uncharged, shield.field, rims_of(shield))
 
-  claim lacks_only(ground, charges_of(shield), picture)
+  claim lacks_only(uncharged, charges_of(shield), picture)
 
   (frame, charges) = (shield.frame, charges_of(shield))
   prove every a in shield.layers {
@@ -198,22 +198,22 @@ proof fn its_ground_lacks_only_its_charges(shield: Stack, picture: Picture, grou
     its_layers_are_apart(shield, a, b)
   }
 
-  prove every layer in shield.layers { charges.has(layer) != ground.layers.has(layer) }
+  prove every layer in shield.layers { charges.has(layer) != uncharged.layers.has(layer) }
   prove every charge in charges { stands_out(charge, picture) }
   prove every y in 0..frame.height {
     every x in 0..frame.width {
-      (ground.colour_at(x, y) != picture.pixel(x, y)) == is_covered(charges, frame, x, y)
+      (uncharged.colour_at(x, y) != picture.pixel(x, y)) == is_covered(charges, frame, x, y)
     }
   } by {
-    stacks.a_pixel_shows_a_layer_or_the_field(ground, x, y)
+    stacks.a_pixel_shows_a_layer_or_the_field(uncharged, x, y)
 
     // Taking the two cases apart keeps the search short.
     if charges.first_where(charge => charge.shape.covers(frame, x, y)) is some(charge) {
       prove shield.layers.has(charge) and picture.pixel(x, y) == charge.colour
-      prove not is_covered(ground.layers, frame, x, y)
+      prove not is_covered(uncharged.layers, frame, x, y)
     } else {
-      prove is_covered(shield.layers, frame, x, y) == is_covered(ground.layers, frame, x, y)
-      prove ground.colour_at(x, y) == picture.pixel(x, y)
+      prove is_covered(shield.layers, frame, x, y) == is_covered(uncharged.layers, frame, x, y)
+      prove uncharged.colour_at(x, y) == picture.pixel(x, y)
     }
   }
 }
@@ -249,7 +249,7 @@ proof fn one_charge_fewer(
   after: Stack,
 ) {
   require lacks_only(before, charges, picture), charges.has(charge)
-  require after.frame == before.frame, is_ground(after, before.field, before.layers + [charge])
+  require after.frame == before.frame, is_just(after, before.field, before.layers + [charge])
 
   spec rest = charges.filter(other => other != charge)
   claim lacks_only(after, rest, picture) and rest.size < charges.size
@@ -268,11 +268,11 @@ proof fn one_charge_fewer(
   }
 }
 
-proof fn a_simple_shield_has_a_ground(shield: Stack, picture: Picture) {
+proof fn its_field_and_rim_show(shield: Stack, picture: Picture) {
   require is_simple(shield), shield.paint() == picture
 
   spec its_rims = rims_of(shield)
-  claim shows_whole(shield, picture)
+  claim hides_nothing(shield, picture)
   claim its_rims.size <= 1 and charges_of(shield).size <= 3
   claim its_rims.size + charges_of(shield).size == shield.layers.size
   claim if its_rims.is_empty() {
@@ -282,7 +282,7 @@ proof fn a_simple_shield_has_a_ground(shield: Stack, picture: Picture) {
   }
 
   stacks.a_stack_shows_what_it_paints(shield, picture)
-  a_simple_shield_shows_whole(shield, picture)
+  a_simple_shield_hides_nothing(shield, picture)
   if its_rims.is_empty() {
     the_field_shows_inside_the_rim(shield, picture, 0, 0)
   } else {
@@ -290,12 +290,12 @@ proof fn a_simple_shield_has_a_ground(shield: Stack, picture: Picture) {
   }
 }
 
-spec fn has_ground(grounds: [Stack], field: Colour, its_rims: [Layer]) -> Bool {
-  any ground in grounds { is_ground(ground, field, its_rims) }
+spec fn has_uncharged(candidates: [Stack], field: Colour, its_rims: [Layer]) -> Bool {
+  any uncharged in candidates { is_just(uncharged, field, its_rims) }
 }
 
 // The rule would hold for nothing if `is_simple` asked too much.
-pub proof fn a_lone_charge_is_simple(shield: Stack, charge: Layer, square: Square) {
+pub proof fn one_clear_charge_makes_a_simple_shield(shield: Stack, charge: Layer, square: Square) {
   require shield.layers == [charge], shield.patches.is_empty(), charge.colour != shield.field
   require charge.shape == :roundel(square) or charge.shape == :lozenge(square)
   require shield.frame.width >= 24, shield.frame.height >= 24, square.side >= 6

@@ -92,7 +92,7 @@ spec fn is_first_pixel(shape: Shape, frame: Frame, first_x: Line, first_y: Line)
   }
 }
 
-pub proof fn a_charge_shows_whole(ground: Ground, charge: Layer) {
+pub proof fn a_charge_is_in_view(ground: Ground, charge: Layer) {
   require ground.sets_off(charge)
 
   spec frame = ground.picture.frame
@@ -122,7 +122,7 @@ proof fn another_charge_starts_there(
   claim is_first_pixel(charge.shape, ground.picture.frame, x, y)
   claim not found.has(charge) and found.size < charges.size
 
-  a_charge_shows_whole(ground, charge)
+  a_charge_is_in_view(ground, charge)
   prove every layer in found { are_apart(charge.shape, layer.shape, ground.picture.frame) }
 
   pigeonhole(found + [charge], layer => layer, charges)
@@ -148,7 +148,7 @@ proof fn a_billet_has_its_runs(ground: Ground, charge: Layer, box: Billet, x: Li
   prove every i in 0..=box.depth { ground.shows_at(charge, x, y + i) }
 }
 
-proof fn a_round_charge_stands_out(
+proof fn a_roundel_or_lozenge_stands_out(
   ground: Ground,
   charge: Layer,
   square: Square,
@@ -169,7 +169,7 @@ proof fn a_round_charge_stands_out(
 }
 
 // Its middle row reaches past its top row.
-proof fn a_round_charge_is_no_billet(
+proof fn a_roundel_or_lozenge_is_no_billet(
   ground: Ground,
   charge: Layer,
   square: Square,

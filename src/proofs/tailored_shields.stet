@@ -322,7 +322,7 @@ proof fn its_ground_can_be_guessed(shield: Stack, picture: Picture, drape: Drape
 
 // Putting them together
 
-spec fn shows_whole(charge: Layer, picture: Picture) -> Bool {
+spec fn is_in_view(charge: Layer, picture: Picture) -> Bool {
   every y in 0..picture.frame.height {
     every x in 0..picture.frame.width {
       if charge.shape.covers(picture.frame, x, y) { picture.pixel(x, y) == charge.colour }
@@ -347,8 +347,8 @@ proof fn its_parts_paint_the_picture(
   claim stack.paint() == picture
 
   frame = picture.frame
-  prove every charge in found { shows_whole(charge, picture) } by {
-    tailored_charges.a_charge_shows_whole(guess.ground(picture), charge)
+  prove every charge in found { is_in_view(charge, picture) } by {
+    tailored_charges.a_charge_is_in_view(guess.ground(picture), charge)
   }
 
   prove every y in 0..frame.height {
