@@ -5,11 +5,9 @@ import server/scenarios {
   CommandResult, check_all_or_nothing, check_concurrent, read_file, read_file_bytes, run_command,
   write_file,
 }
-import ./brief_drawings { billets, courtenay, lozenges }
 import ./colours { Colour, Tincture }
-import ./drawings
+import ./drawings { Drawing }
 import ./listener
-import ./lost_drawings
 import ./samples
 import ./shape_codes { kinds }
 import ./shapes { Band, Billet, Outline, Shape, Square }
@@ -132,31 +130,30 @@ test "so is a lozenge" with scenarios {
   )
 }
 
-fn expect_recited(command: Str, drawing: drawings.Drawing) {
+fn expect_recited(drawing: Drawing) {
+  compressing = if drawing.is_bespoke { "compress --bespoke" } else { "compress" }
+  proclaiming = if drawing.is_brief { "proclaim --brief" } else { "proclaim" }
   scenarios.run(main, autostart: false, files: [("arms.txt", drawing.picture)], () => {
-    expect run_command("{command} arms.txt -o arms.coa") == CommandResult {}
-    expect run_command("proclaim arms.coa") == CommandResult { stdout: drawing.speech }
+    expect run_command("{compressing} arms.txt -o arms.coa") == CommandResult {}
+    expect run_command("{proclaiming} arms.coa") == CommandResult { stdout: drawing.speech }
     expect run_command("paint arms.coa") == CommandResult { stdout: drawing.picture }
   })
 }
 
 test "a drawn shield is recited in a few bespoke coats" with scenarios {
-  drawing = each(drawings.austria, drawings.chequy, drawings.grey, drawings.aragon)
-  expect_recited("compress --bespoke", drawing)
+  expect_recited(each(drawings.austria, drawings.chequy, drawings.grey, drawings.aragon))
 }
 
-test "a small lozenge on a saltire is named" with scenarios {
-  expect_recited("compress", lost_drawings.saltire)
-}
+test "a small lozenge on a saltire is named" with scenarios { expect_recited(drawings.saltire) }
 
 test "a speck in the bottom left corner is one goutte on the cloth" with scenarios {
-  expect_recited("compress --bespoke", lost_drawings.speck)
+  expect_recited(drawings.speck)
 }
 
-test "a broad bordure is named" with scenarios { expect_recited("compress", lost_drawings.bordure) }
+test "a broad bordure is named" with scenarios { expect_recited(drawings.bordure) }
 
 test "no goutte is recited on a cloth of its own colour" with scenarios {
-  expect_recited("compress --bespoke", lost_drawings.barry)
+  expect_recited(drawings.barry)
 }
 
 test "there are no bespoke coats unless they're asked for" with scenarios {
@@ -202,16 +199,11 @@ test "a listener can repaint a long stack from its proclamation" (frame: Frame, 
 }
 
 test "like charges are counted in one line" with scenarios {
-  (command, drawing) =
-    each(("compress", courtenay), ("compress --bespoke", billets), ("compress", lozenges))
-  scenarios.run(main, autostart: false, files: [("arms.txt", drawing.picture)], () => {
-    expect run_command("{command} arms.txt -o arms.coa") == CommandResult {}
-    expect run_command("proclaim --brief arms.coa") == CommandResult { stdout: drawing.speech }
-  })
+  expect_recited(each(drawings.courtenay, drawings.billets, drawings.lozenges))
 }
 
 test "they aren't counted unless that's asked for" with scenarios {
-  scenarios.run(main, autostart: false, files: [("arms.txt", courtenay.picture)], () => {
+  scenarios.run(main, autostart: false, files: [("arms.txt", drawings.courtenay.picture)], () => {
     expect run_command("compress arms.txt -o arms.coa") == CommandResult {}
     expect run_command("proclaim arms.coa").stdout == """
       Oyez! Oyez! Oyez! Behold these arms, thirty-two paces broad and thirty-six paces tall, lawfully borne in five coats of paint!
