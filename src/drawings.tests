@@ -555,3 +555,52 @@ pub const barry = Drawing {
 
     """,
 }
+
+pub const half_roundel = Drawing {
+  picture: """
+    bbbbbbbbbbbbbbbbbbbbbbbbbbbbbbbb
+    bbbbbbbbbbbbbbbbbbbbbbbbbbbbbbbb
+    bbbbbbbbbbbbbbbbbbbbbbbbbbbbbbbb
+    bbbbbbbbbbbbbbbbbbbbbbbbbbbbbbbb
+    bbbbbbbbbbbbbbbbbbbbbbbbbbbbbbbb
+    bbbbbbbbbbbbbbbbbbbbbbbbbbbbbbbb
+    bbbbbbbbbbbbbbbbbbbbbbbbbbbbbbbb
+    bbbbbbbbbbbbbbbbbbbbbbbbbbbbbbbb
+    bbbbbbbbbbbbbbbbbbbbbbbbbbbbbbbb
+    bbbbbbbbbbbbbbbbbbbbbbbbbbbbbbbb
+    bbbbbbbbbbbbbbbbbbbbbbbbbbbbbbbb
+    bbbbbbbbbbbbbbbbbbbbbbbbbbbbbbbb
+    bbbbbbbbbbbbbbbbbbbbbbbbbbbbbbbb
+    bbbbbbbbbbbbbbbbbbbbbbbbbbbbbbbb
+    bbbbbbbbbbbbbbbbbbbbbbbbbbbbbbbb
+    bbbbbbbbbbbbbbbbbbbbbbbbbbbbbbbb
+    bbbbbbbbbbbbbbbbbbbbbbbbbbbbbbbb
+    bbbbbbbbbbbbbbbbbbbbbbbbbbbbbbbb
+    bbbbbbbbbbbbbbbbbbbbbbbbbbbbbbbb
+    bbbbbbbbbbbbbbbbbbbbbbbbbbbbbbbb
+    bbbbbbbbbbbbbbbbbbbbbbbbbbbbbbbb
+    bbbbbbbbbbbbbbbbbbbbbbbbbbbbbbbb
+    bbbbbbbbbbbbbbbbbbbbbbbbbbbbbbbb
+    bbbbbbbbbbbbbbbbbbbbbbbbbbbbbbbb
+    bbbbbbbbbbbbbbbbbbbbbbbbbbbbbbbb
+    bbbbbbbbbbbbbbbbbbbbbbbbbbbbbbbb
+    bbbbbbbbbbbbboooooobbbbbbbbbbbbb
+    bbbbbbbbbbboooooooooobbbbbbbbbbb
+    bbbbbbbbboooooooooooooobbbbbbbbb
+    bbbbbbbboooooooooooooooobbbbbbbb
+    bbbbbbbboooooooooooooooobbbbbbbb
+    bbbbbbboooooooooooooooooobbbbbbb
+    bbbbbbboooooooooooooooooobbbbbbb
+    bbbbbboooooooooooooooooooobbbbbb
+    bbbbbboooooooooooooooooooobbbbbb
+    bbbbbboooooooooooooooooooobbbbbb
+
+    """,
+  speech: """
+    Oyez! Oyez! Oyez! Behold these arms, thirty-two paces broad and thirty-six paces tall, lawfully borne in two coats of paint!
+      Imprimis, a field Azure, in token of loyalty to whoever is winning.
+      Item, a roundel Or, which the learned call a bezant, twenty paces broad, six paces from the dexter edge and twenty-six paces from the top.
+    So it is blazoned, and let none bear the like on pain of ridicule. God save the King!
+
+    """,
+}

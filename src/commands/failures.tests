@@ -59,6 +59,7 @@ test "no other command takes --brief" with scenarios {
 test "the output never replaces the input" with scenarios {
   with_arms(() => {
     refusal = failure(2, "the output would replace the input")
+    expect run_command("compress arms.txt -o arms.txt") == refusal
     expect run_command("compress arms.txt -o ./arms.txt") == refusal
     expect run_command("paint arms.coa -o arms.coa") == refusal
     expect read_file("arms.txt") == arms

@@ -15,6 +15,22 @@ test "a PPM keeps its own colours, which letters can't show" with scenarios {
   })
 }
 
+test "a plain PPM with a comment is read from standard input, and keeps its dye" with scenarios {
+  picture = "P3\n# by hand\n3 2\n255\n255 0 0  255 0 0  255 0 0\n255 0 0  255 0 0  255 255 255\n"
+  with_files([], () => {
+    expect run_command("compress - -o dyed.coa", input: picture) == CommandResult {}
+    expect run_command("proclaim dyed.coa").stdout == """
+      Oyez! Oyez! Oyez! Behold these arms, three paces broad and two paces tall, lawfully borne in two coats of paint!
+        Imprimis, a field Gules of the dye #ff0000, in token of valour, and a short temper.
+        Item, a goutte Argent, entirely deliberate, two paces from the dexter edge and one pace from the top.
+      So it is blazoned, and let none bear the like on pain of ridicule. God save the King!
+
+      """
+    expect run_command("paint dyed.coa --as letters")
+      == failure(1, "this picture has colours that no letter stands for, so use --as ppm")
+  })
+}
+
 test "a .png file isn't given letters" with scenarios {
   with_arms(() => {
     expect run_command("paint arms.coa -o arms.png")

@@ -66,6 +66,10 @@ test "so is a lozenge" with scenarios {
   )
 }
 
+test "half a roundel is named, and repainted" with scenarios {
+  expect_recited(drawings.half_roundel)
+}
+
 test "a broad bordure is named" with scenarios { expect_recited(drawings.bordure) }
 
 test "a small lozenge on a saltire is named" with scenarios { expect_recited(drawings.saltire) }
