@@ -4,7 +4,7 @@ import ./cuts { Cut, Reach }
 import ./patterns { Stripes }
 import ./pictures { Frame }
 import ./plain/stand_ins as plain_stand_ins
-import ./samples { Blots }
+import ./samples { Blots, picture_of }
 import ./shapes { Band, Billet, Outline, Shape, Square }
 import ./tailored_samples
 
@@ -13,11 +13,6 @@ fn stack_of(picture: Picture) -> Stack {
   found = find_stack(picture, catalogue, compressor.compress(picture, catalogue).stack)
   expect found.paint() == picture
   found
-}
-
-// The field's colour is 0.
-fn picture_of(frame: Frame, layers: [Layer]) -> Picture {
-  Stack { frame, field: 0, layers, patches: [] }.paint()
 }
 
 // A notched shield with a margin, whose outline is none of the program's.

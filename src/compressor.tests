@@ -119,7 +119,7 @@ test "pictures of other shapes come back no longer than the search would make th
       colour: u32(rng.below(3)),
     })
 
-    picture = Stack { frame, field: 0, layers, patches: [] }.paint()
+    picture = samples.picture_of(frame, layers)
     expect stack_of(picture).paint() == picture
     expect stack_of(picture).depth() <= search.find_stack(picture, Catalogue(frame)).depth()
   }

@@ -8,6 +8,11 @@ import ./shape_codes { Code, Kind, kinds }
 import ./shapes { Billet, Shape, Square }
 import ./stacks { Layer, Stack }
 
+// The field's colour is 0.
+pub fn picture_of(frame: Frame, layers: [Layer]) -> Picture {
+  Stack { frame, field: 0, layers, patches: [] }.paint()
+}
+
 pub type SmallSide = Int where 1 <= it <= 12
 pub type ColourCount = Int where 1 <= it <= 12
 
@@ -82,7 +87,7 @@ pub fn blotted(edit rng: Rng, frame: Frame) -> Picture {
     layers.push(Layer { shape, colour: u32(rng.below(colour_count)) })
   }
 
-  var picture = Stack { frame, field: 0, layers, patches: [] }.paint()
+  var picture = picture_of(frame, layers)
   for _ in 0..[0, 3, frame.area() / 10, frame.area()][rng.below(4)] {
     picture.pixels[rng.below(frame.area())] = u32(rng.below(colour_count))
   }

@@ -7,9 +7,9 @@ import ./letters
 import ./pictures { Frame }
 import ./plain/catalogues as plain_catalogues
 import ./plain/search as plain_search
-import ./samples { Blots, Noise, Extreme }
+import ./samples { Blots, Extreme, Noise, picture_of }
 import ./shape_codes { Code, kinds }
-import ./shapes { Band, Shape, Square }
+import ./shapes { Band, Square }
 
 fn stack_of(picture: Picture) -> Stack { find_stack(picture, Catalogue(picture.frame)) }
 
@@ -95,10 +95,6 @@ test "stripes that are finer than the grid take no more than a coat each" {
   expect stack_of(picture).depth() <= 30
 }
 
-fn picture_of(shape: Shape, frame: Frame) -> Picture {
-  Stack { frame, field: 0, layers: [Layer { shape, colour: 1 }], patches: [] }.paint()
-}
-
 fn speck_count(picture: Picture) -> Int {
   picture.frame.area() - Mask.without_specks(picture).count()
 }
@@ -119,7 +115,8 @@ test "a thin band of any kind is found wherever it lies, at each step of the gri
     catalogue = Catalogue(frame)
     for thickness in 1..=step {
       start = rng.between(0, band_sums.length(kind, frame) - thickness)
-      picture = picture_of(Code { kind, measures: [start, thickness, 0] }.shape(), frame)
+      band = Code { kind, measures: [start, thickness, 0] }.shape()
+      picture = picture_of(frame, [Layer { shape: band, colour: 1 }])
 
       // The field may be peeled first, from one side. A band so thin that it's dotted is all
       // specks.
@@ -129,8 +126,8 @@ test "a thin band of any kind is found wherever it lies, at each step of the gri
 }
 
 test "a small roundel on a large field is a layer, and not a heap of patches" {
-  roundel = Shape.roundel(Square { left: 8, top: 100, side: 4 })
-  expect stack_of(picture_of(roundel, Frame { width: 128, height: 144 })).depth() == 2
+  roundel = Layer { shape: :roundel(Square { left: 8, top: 100, side: 4 }), colour: 1 }
+  expect stack_of(picture_of(Frame { width: 128, height: 144 }, [roundel])).depth() == 2
 }
 
 test "the catalogue's smallest shapes of each kind aren't left to patches" {
@@ -141,7 +138,8 @@ test "the catalogue's smallest shapes of each kind aren't left to patches" {
   for kind in kinds {
     block = catalogue.blocks.first_where(block => block.kind == kind) else panic("every kind fits")
     for batch in block.batches[..min(block.size, 2)] {
-      picture = picture_of(catalogue.code(kind, batch, rng.below(batch.size)).shape(), frame)
+      shape = catalogue.code(kind, batch, rng.below(batch.size)).shape()
+      picture = picture_of(frame, [Layer { shape, colour: 1 }])
       if speck_count(picture) > 0 { continue }  // A dotted line is patched (see README.md).
 
       // Two patches are one coat more than a layer, which is what peeling the field first may cost.
@@ -152,8 +150,8 @@ test "the catalogue's smallest shapes of each kind aren't left to patches" {
 }
 
 test "a roundel that's off the grid is found, though its colour is the commonest" {
-  roundel = Shape.roundel(Square { left: 4, top: 9, side: 247 })
-  expect stack_of(picture_of(roundel, Frame { width: 256, height: 256 })).depth() == 2
+  roundel = Layer { shape: :roundel(Square { left: 4, top: 9, side: 247 }), colour: 1 }
+  expect stack_of(picture_of(Frame { width: 256, height: 256 }, [roundel])).depth() == 2
 }
 
 // Alone, these are all measured (see compressor.tests). Among other shapes, they rely on nudging.
@@ -162,8 +160,12 @@ test "so are nine in ten such roundels, as nudging misses a few" {
   catalogue = Catalogue(Frame { width: 256, height: 256 })
   var found = 0
   for side in 206..256 {
-    roundel = Shape.roundel(Square { left: (256 - side) / 2, top: 256 - side, side })
-    if find_stack(picture_of(roundel, catalogue.frame), catalogue).depth() == 2 { found += 1 }
+    roundel = Layer {
+      shape: :roundel(Square { left: (256 - side) / 2, top: 256 - side, side }),
+      colour: 1,
+    }
+
+    if find_stack(picture_of(catalogue.frame, [roundel]), catalogue).depth() == 2 { found += 1 }
   }
 
   expect found >= 46

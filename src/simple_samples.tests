@@ -2,18 +2,20 @@
 import random { Rng }
 import ./colours { Colour }
 import ./pictures { Frame }
-import ./shapes { Base, Outline, Shape, Square }
+import ./rooms { Room }
+import ./shapes { Base, Billet, Outline, Shape, Square }
 import ./stacks { Layer, Stack }
 
 // There are few colours, so shapes often share one.
 pub fn shield(edit rng: Rng, frame: Frame) -> Stack {
   field = Colour(u32(rng.below(4)))
-  rim: Shape? = if rng.chance(0.75) { any_rim(edit rng, frame) } else { none }
-  var shapes = List<Shape>(), room = Room { frame, rim, taken: [] }
-  if rim is some(shape) { shapes.push(shape) }
+  var shapes = List<Shape>()
+  if rng.chance(0.75) { shapes.push(any_rim(edit rng, frame)) }
+  var room = Room { frame, borders: shapes }
   for _ in 0..rng.below(4) {
-    square = room.any_square(edit rng) else continue
-    room.taken.push(square)
+    box = any_box(edit rng, room) else continue
+    room.taken.push(box)
+    square = Square { left: box.left, top: box.top, side: box.breadth }
     shapes.push(if rng.chance(0.5) { :roundel(square) } else { :lozenge(square) })
   }
 
@@ -44,43 +46,14 @@ fn any_rim(edit rng: Rng, frame: Frame) -> Shape {
   :bordure(outline, often_extreme(edit rng, 2, min(frame.width, frame.height) / 8))
 }
 
-// What a new charge has to keep clear of.
-data Room { frame: Frame, rim: Shape?, taken: List<Square> }
-
-// Half of the squares are pushed along until they're just a pixel clear of something.
-fn Room.any_square(self, edit rng: Rng) -> Square? {
+fn any_box(edit rng: Rng, room: Room) -> Billet? {
+  Frame { width, height } = room.frame
   for _ in 0..50 {
-    side = often_extreme(edit rng, 6, min(@frame.width, @frame.height) - 2)
-    left = rng.between(1, @frame.width - side - 1)
-    var square = Square { left, top: rng.between(1, @frame.height - side - 1), side }
-    if not @has_space_for(square) { continue }
-    if rng.chance(0.5) { return square }
-
-    (across, down) = [(-1, 0), (1, 0), (0, -1), (0, 1)][rng.below(4)]
-    loop {
-      next = Square { left: square.left + across, top: square.top + down, side }
-      if not @has_space_for(next) { return square }
-      square = next
-    }
+    side = often_extreme(edit rng, 6, min(width, height) - 2)
+    left = rng.between(1, width - side - 1)
+    box = Billet { left, top: rng.between(1, height - side - 1), breadth: side, depth: side }
+    if room.place(edit rng, box) is some(placed) { return placed }
   }
 
   none
-}
-
-fn Room.has_space_for(self, square: Square) -> Bool {
-  (left, top) = (square.left - 1, square.top - 1)
-  (right, bottom) = (square.left + square.side + 1, square.top + square.side + 1)
-  if left < 0 or top < 0 or right > @frame.width or bottom > @frame.height { return false }
-  for other in @taken {
-    if max(left, other.left) < min(right, other.left + other.side)
-        and max(top, other.top) < min(bottom, other.top + other.side) {
-      return false
-    }
-  }
-
-  rim = @rim else return true
-  rows = List.filled_by(bottom - top, i => rim.spans(@frame, top + i))
-  is_inside = rows.all(row => row.all(span => max(left, span.start) >= min(right, span.end)))
-  is_outside = rows.all(row => row.any(span => span.start <= left and right <= span.end))
-  is_inside or (is_outside and rim is :surround(_))
 }

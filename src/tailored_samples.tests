@@ -2,20 +2,21 @@
 import random { Rng }
 import ./cuts { Cut, Reach }
 import ./pictures { Frame }
+import ./rooms { Room }
 import ./samples
 import ./shapes { Band, Base, Billet, Outline, Shape, Square }
 import ./stacks { Layer, Stack }
 
 pub fn shield(edit rng: Rng, frame: Frame) -> Stack {
   cloths = any_cloths(edit rng, frame, rng.below(3))
-  var layers = List<Layer>(), boxes = List<Billet>()
+  var layers = List<Layer>(), room = Room { frame, borders: cloths }
   if rng.chance(0.8) {
     layers.push(Layer { shape: any_ordinary(edit rng, frame), colour: 1 })
   }
 
   for _ in 0..rng.below(4) {
-    (shape, box) = any_charge(edit rng, frame, boxes, cloths) else continue
-    boxes.push(box)
+    (shape, box) = any_charge(edit rng, room) else continue
+    room.taken.push(box)
     layers.push(Layer { shape, colour: u32(rng.between(2, 4)) })
   }
 
@@ -35,52 +36,21 @@ fn any_ordinary(edit rng: Rng, frame: Frame) -> Shape {
   }
 }
 
-// Half of the boxes are pushed along until they're just a pixel clear of something.
-fn any_charge(edit rng: Rng, frame: Frame, boxes: [Billet], cloths: [Shape]) -> (Shape, Billet)? {
+fn any_charge(edit rng: Rng, room: Room) -> (Shape, Billet)? {
+  frame = room.frame
   for _ in 0..50 {
     kind = rng.below(3)
     limit = [6, 12, min(frame.width, frame.height) - 2][rng.below(3)]
     breadth = rng.between(if kind == 0 { 1 } else { 6 }, limit)
     depth = if kind == 0 { rng.between(1, limit) } else { breadth }
     left = rng.between(1, frame.width - breadth - 1)
-    var box = Billet { left, top: rng.between(1, frame.height - depth - 1), breadth, depth }
-    if not is_clear(box, frame, boxes, cloths) { continue }
-    if rng.chance(0.5) {
-      (across, down) = [(-1, 0), (1, 0), (0, -1), (0, 1)][rng.below(4)]
-      loop {
-        next = Billet { ..box, left: box.left + across, top: box.top + down }
-        if not is_clear(next, frame, boxes, cloths) { break }
-        box = next
-      }
-    }
-
+    top = rng.between(1, frame.height - depth - 1)
+    box = room.place(edit rng, Billet { left, top, breadth, depth }) else continue
     square = Square { left: box.left, top: box.top, side: breadth }
     return ([Shape.billet(box), Shape.roundel(square), Shape.lozenge(square)][kind], box)
   }
 
   none
-}
-
-fn is_clear(box: Billet, frame: Frame, boxes: [Billet], cloths: [Shape]) -> Bool {
-  (left, top) = (box.left - 1, box.top - 1)
-  (right, bottom) = (box.left + box.breadth + 1, box.top + box.depth + 1)
-  if left < 0 or top < 0 or right > frame.width or bottom > frame.height { return false }
-  for other in boxes {
-    if max(left, other.left) < min(right, other.left + other.breadth)
-        and max(top, other.top) < min(bottom, other.top + other.depth) {
-      return false
-    }
-  }
-
-  for y in top..bottom {
-    for cloth in cloths {
-      if cloth.spans(frame, y).any(span => max(left, span.start) < min(right, span.end)) {
-        return false
-      }
-    }
-  }
-
-  true
 }
 
 // Returns them in painting order. The lower may be hidden in places, or altogether.

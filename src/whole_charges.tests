@@ -1,9 +1,8 @@
 import ./colours { Colour }
+import ./samples { picture_of }
 import ./shapes { Band, Square }
 
 const frame = Frame { width: 20, height: 20 }
-
-fn picture_of(layers: [Layer]) -> Picture { Stack { frame, field: 0, layers, patches: [] }.paint() }
 
 // What's made of a stack that has only the `found` layers, and patches.
 fn named(picture: Picture, found: [Layer]) -> Stack {
@@ -17,11 +16,12 @@ fn roundel(left: Int, top: Int, side: Int, colour: Colour = 1) -> Layer {
 test "charges are named from the top down, and one that's 4 broad is a roundel" {
   lozenge = Layer { shape: :lozenge(Square { left: 0, top: 15, side: 5 }), colour: 1 }
   layers = [roundel(16, 0, 4), roundel(3, 3, 5), lozenge]
-  expect named(picture_of(layers), []) == Stack { frame, field: 0, layers, patches: [] }
+  expect named(picture_of(frame, layers), []) == Stack { frame, field: 0, layers, patches: [] }
 }
 
 test "a layer that stood for part of a charge is left out" {
-  expect named(picture_of([roundel(3, 3, 9)]), [roundel(4, 4, 7)]).layers == [roundel(3, 3, 9)]
+  expect named(picture_of(frame, [roundel(3, 3, 9)]), [roundel(4, 4, 7)]).layers
+    == [roundel(3, 3, 9)]
 }
 
 test "a charge is named even if it only saves one patch" {
@@ -47,6 +47,6 @@ test "a colour that's not among the 16 commonest stays as patches" {
     colour: u32(y + 2),
   })
 
-  found = named(picture_of(bars + [roundel(3, 16, 4)]), bars)
+  found = named(picture_of(frame, bars + [roundel(3, 16, 4)]), bars)
   expect found.patches.size == if others == 14 { 0 } else { 12 }
 }
