@@ -49,7 +49,7 @@ test "a cross, a bend or a chevron takes one coat in a drawn outline, with or wi
   expect stack_of(picture_of(frame, [ordinary, drawn_cloth(frame, 2, 3), backdrop])).depth() == 4
 }
 
-test "so it does where the backdrop or the border has the field's colour" {
+test "an ordinary takes one coat where the backdrop or the border has the field's colour" {
   frame = frames[0]
   ordinary = Layer { shape: each(ordinaries(frame)), colour: 1 }
   expect stack_of(picture_of(frame, [ordinary, drawn_cloth(frame, 0, 0)])).depth() == 3
@@ -57,7 +57,7 @@ test "so it does where the backdrop or the border has the field's colour" {
   expect stack_of(picture_of(frame, bordered)).depth() == 4
 }
 
-test "so it does in any cut" (seed: u32) {
+test "a cross, a bend or a chevron in any cut costs at most one coat too many" (seed: u32) {
   set_time_limit(120s)
   var rng = random.new(seed)
   frame = Frame { width: 24, height: 24 }
@@ -100,7 +100,7 @@ test "a chequy fess is a pattern, a chief and a base, whatever colour they are" 
   expect stack_of(picture_of(frame, layers + [drawn_cloth(frame, 0, 3)])).depth() <= 5
 }
 
-test "so is one whose first and last checks are cut short" {
+test "a chequy fess takes four coats, though its first and last checks are cut short" {
   (columns, rows) = (Stripes { breadth: 4, first: 4 }, Stripes { breadth: 3, first: 3 })
   layers: List<Layer> = [
     Layer { shape: :pattern(:chequy(columns, rows)), colour: 1 },
@@ -163,7 +163,7 @@ fn corners(frame: Frame) -> List<(Int, Int)> {
   [(0, 0), (right, 0), (0, foot), (right, foot)]
 }
 
-test "so does one in any corner, or in several, with or without a border" {
+test "a speck in any corner, or in several, costs one patch, with or without a border" {
   set_time_limit(120s)
   frame = frames[0]
   var layers: List<Layer> = [Layer { shape: ordinaries(frame)[0], colour: 1 }]
@@ -176,7 +176,7 @@ test "so does one in any corner, or in several, with or without a border" {
   )
 }
 
-test "so does one in a bottom corner of any cut" {
+test "a speck in a bottom corner of any cut costs one patch" {
   set_time_limit(300s)
   var rng = random.new(each(1..=4))
   frame = Frame { width: 24, height: 24 }
@@ -191,7 +191,7 @@ test "so does one in a bottom corner of any cut" {
   }
 }
 
-test "so does one that hides all of the cloth on its side of the last row" {
+test "a corner speck costs one patch, though it hides all of the cloth on its side" {
   frame = frames[0]
   reaches =
     List.filled_by(frame.height, y => Reach { dexter: u8(3 - y % 3), sinister: u8(1 + y % 5) })

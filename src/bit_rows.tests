@@ -24,7 +24,7 @@ test "a shape's mask has just the pixels that it covers" (blots: Blots) {
   Mask.of_shape(shape, frame).expect_just(frame, (x, y) => shape.covers(frame, x, y))
 }
 
-test "so has a bespoke shape's" (blots: Blots) {
+test "a bespoke shape's mask has just the pixels that it covers" (blots: Blots) {
   var rng = random.new(blots.seed)
   frame = blots.frame()
   for shape in samples.bespoke_shapes(edit rng, frame) {

@@ -58,7 +58,7 @@ test "whatever the peels take, no shape that could win is passed over" (seed: u3
   }
 }
 
-test "nor is one passed over when its paint stops being the field's" (seed: u32) {
+test "no shape that could win is passed over when its paint stops being the field's" (seed: u32) {
   var rng = random.new(seed), bounds = Bounds(1)
   batch = any_fits(edit rng).map(fit => Fit { ..fit, is_field: false })
   bounds.record(0, Estimate { ..estimate_of(batch), is_field: true })

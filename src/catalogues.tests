@@ -24,7 +24,7 @@ test "the batches have the plain catalogue's shapes, ranked in its order" (blots
   expect_plain_shapes(blots.frame())
 }
 
-test "so do those of the smallest frame, a shield's and the largest" {
+test "the smallest frame, a shield's and the largest have the plain catalogue's shapes" {
   (width, height) = each((1, 1), (32, 36), (200, 225), (256, 256))
   expect_plain_shapes(Frame { width, height })
 }

@@ -40,7 +40,7 @@ test "a simple shield comes back in no more coats than it was painted in" (seed:
   expect_no_more_coats(simple_samples.shield(edit rng, frame))
 }
 
-test "so it does at every width and every height" {
+test "a simple shield takes no extra coats at any width or height" {
   set_time_limit(300s)
   for side in each(24, 25, 26, 27)..=256 by 4 {
     var rng = random.new(side)
@@ -53,7 +53,7 @@ test "so it does at every width and every height" {
   }
 }
 
-test "so does a lone roundel or lozenge of every breadth" {
+test "a lone roundel or lozenge takes no extra coats at any breadth" {
   set_time_limit(300s)
   (frame, is_round) = (Frame { width: 256, height: 256 }, each(true, false))
   var rng = random.new(1)
@@ -81,7 +81,7 @@ fn lone_frame(edit rng: random.Rng) -> Frame {
 }
 
 // There are few colours, so two coats often share one.
-test "so does a bordure of any breadth, alone or in its outline" (seed: u32) {
+test "a bordure of any breadth takes no extra coats, alone or in its outline" (seed: u32) {
   set_time_limit(120s)
   var rng = random.new(seed)
   frame = lone_frame(edit rng)
@@ -93,7 +93,9 @@ test "so does a bordure of any breadth, alone or in its outline" (seed: u32) {
   expect_no_more_coats(Stack { frame, field: 0, layers, patches: [] })
 }
 
-test "so does a charge that runs off the foot or the right edge, if half of it shows" (seed: u32) {
+test "a charge that runs up to half off the foot or the right edge takes no extra coats" (
+  seed: u32,
+) {
   set_time_limit(120s)
   var rng = random.new(seed)
   frame = lone_frame(edit rng)
@@ -146,7 +148,7 @@ test "no goutte lies in a charge that shows whole" (seed: u32) {
   }
 }
 
-test "nor does one at any step of the grid" {
+test "no goutte lies in a charge that shows whole, at any step of the grid" {
   set_time_limit(300s)
   step = each(2..=7)
   var rng = random.new(step)
@@ -157,7 +159,7 @@ test "nor does one at any step of the grid" {
   }
 }
 
-test "nor does one with bespoke coats, whose cloths stay on top" {
+test "with bespoke coats, no goutte lies in a charge that shows whole, and cloths stay on top" {
   set_time_limit(300s)
   var rng = random.new(each(1..=4))
   frame = Frame { width: 32, height: 36 }

@@ -20,7 +20,7 @@ test "any bordure has the openings that its spans leave" (
   expect_as_defined(Outline { base, shoulder }, inset / 4, frame)
 }
 
-test "so does each outline of the largest frames, and of a small one" {
+test "each outline has the openings that its spans leave, in the largest frames and a small one" {
   (width, height) = each((256, 256), (255, 256), (32, 36))
   base = each(Base.all)
   for shoulder in 0..=height + 1 {

@@ -1,7 +1,7 @@
 import random
 import ./samples { Noise }
 
-test "both kinds give the same picture" {
+test "a plain PPM and a raw one give the same picture" {
   picture = Picture { frame: Frame { width: 2, height: 1 }, pixels: [0x0a_2023, 0x41_4243] }
   expect parse("P3\n# by hand\n2 1\n255\n10 32 35 # first\r\n65 66 67\n") == picture
 

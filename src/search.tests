@@ -155,7 +155,7 @@ test "a roundel that's off the grid is found, though its colour is the commonest
 }
 
 // Alone, these are all measured (see compressor.tests). Among other shapes, they rely on nudging.
-test "so are nine in ten such roundels, as nudging misses a few" {
+test "nine in ten large roundels that are off the grid are found, as nudging misses a few" {
   set_time_limit(300s)
   catalogue = Catalogue(Frame { width: 256, height: 256 })
   var found = 0
@@ -180,7 +180,7 @@ test "the stack is the one that the plain search finds" (blots: Blots) {
   expect stack_of(blots.picture()) == plain_stack_of(blots.picture())
 }
 
-test "so it is for noise" (noise: Noise) {
+test "noise gets the plain search's stack" (noise: Noise) {
   expect stack_of(noise.picture()) == plain_stack_of(noise.picture())
 }
 
@@ -193,18 +193,18 @@ fn expect_plain_stacks(frame: Frame, extremes: [Extreme], seed: Int) {
   }
 }
 
-test "so it is where the counts are highest, with no grid" {
+test "the highest counts give the plain search's stack, with no grid" {
   set_time_limit(300s)
   expect_plain_stacks(Frame { width: 40, height: 40 }, Extreme.all, 1)
 }
 
 // The plain search is slow on the other extremes, so test/same_stacks.sh has those.
-test "so it is where the counts are highest, in the largest frame" {
+test "the highest counts give the plain search's stack, in the largest frame" {
   set_time_limit(600s)
   expect_plain_stacks(Frame { width: 256, height: 256 }, [:nearly_plain, :halves, :rimmed], 1)
 }
 
-test "so it is for blots that are both wide and tall, at each step of the grid" {
+test "blots that are wide and tall get the plain search's stack, at each step of the grid" {
   set_time_limit(600s)
   step = each(2..=7)
   var rng = random.new(step)

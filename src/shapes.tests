@@ -12,7 +12,7 @@ fn sketch_row(shape: Shape, frame: Frame, y: Int) -> Text {
   List.filled_by(frame.width, x => if shape.covers(frame, x, y) { "#" } else { "." }).join("")
 }
 
-test "bands and corners" {
+test "bands and corners look as they should" {
   band = Band { start: 1, thickness: 2 }
   on_diagonal = Band { start: 4, thickness: 2 }
   shapes: List<Shape> = [
@@ -33,7 +33,7 @@ test "bands and corners" {
     """
 }
 
-test "crosses and chevrons" {
+test "crosses and chevrons look as they should" {
   band = Band { start: 1, thickness: 2 }
   shapes: List<Shape> = [
     :cross(Square { left: 1, top: 2, side: 1 }),
@@ -53,7 +53,7 @@ test "crosses and chevrons" {
     """
 }
 
-test "charges, which the frame may cut off" {
+test "charges look as they should, and the frame may cut them off" {
   shapes: List<Shape> = [
     :roundel(Square { left: 0, top: 0, side: 7 }),
     :roundel(Square { left: 1, top: 2, side: 4 }),
@@ -72,7 +72,7 @@ test "charges, which the frame may cut off" {
     """
 }
 
-test "the edges of shields" {
+test "the edges of shields look as they should" {
   shapes: List<Shape> = [
     :surround(Outline { base: :heater, shoulder: 2 }),
     :surround(Outline { base: :round, shoulder: 2 }),
@@ -91,7 +91,7 @@ test "the edges of shields" {
     """
 }
 
-test "billets" {
+test "billets look as they should" {
   shapes: List<Shape> = [
     :billet(Billet { left: 1, top: 1, breadth: 2, depth: 1 }),
     :billet(Billet { left: 3, top: 1, breadth: 5, depth: 5 }),
@@ -104,7 +104,7 @@ test "billets" {
     """
 }
 
-test "patterns, whose first and last pieces may be cut short" {
+test "a pattern's pieces alternate, and the first and last may be cut short" {
   (whole, short) = (Stripes { breadth: 2, first: 2 }, Stripes { breadth: 3, first: 1 })
   thin = Stripes { breadth: 1, first: 1 }
   shapes: List<Shape> = [

@@ -26,7 +26,7 @@ test "a billet that reaches the frame is a fess, a pale or a canton" {
   expect replaced([billet(0, 1, 3, 2)]) == [billet(0, 1, 3, 2)]
 }
 
-test "so is one that reaches a cloth" {
+test "a billet that reaches a cloth on each side is a fess" {
   cloth = Shape.cloth(Cut { top: 1, reaches: List.filled(4, Reach { dexter: 1, sinister: 2 }) })
   expect replaced([billet(1, 1, 5, 2), cloth]) == [:fess(Band { start: 0, thickness: 3 }), cloth]
 }

@@ -46,7 +46,7 @@ test "small tailored shields are measured" {
   }
 }
 
-test "so are those of every width and every height" {
+test "tailored shields of every width and every height are measured" {
   set_time_limit(300s)
   for side in each(24, 25, 26, 27)..=256 by 4 {
     var rng = random.new(side)
@@ -57,7 +57,7 @@ test "so are those of every width and every height" {
   }
 }
 
-test "none keeps a bespoke coat where a stock one would do" (seed: u32) {
+test "no tailored shield keeps a bespoke coat where a stock one would do" (seed: u32) {
   set_time_limit(120s)
   var rng = random.new(seed)
   found = expect_measured(tailored_samples.shield(edit rng, Frame { width: 24, height: 24 }))

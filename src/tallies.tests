@@ -111,7 +111,7 @@ test "no fit wraps in the largest frame, or in the largest that has no grid" {
   check_fits(picture, edit rng)
 }
 
-test "nor in a frame of any size" (extreme: Extreme, seed: u32) {
+test "no fit wraps in a frame of any size" (extreme: Extreme, seed: u32) {
   set_time_limit(120s)
   var rng = random.new(seed)
   frame = Frame { width: rng.between(2, 256), height: rng.between(2, 256) }

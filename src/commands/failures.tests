@@ -19,7 +19,7 @@ test "a damaged stack is refused, and nothing is written" with scenarios {
   })
 }
 
-test "so is a damaged stack with bespoke coats" with scenarios {
+test "a damaged stack with bespoke coats is refused" with scenarios {
   with_files([("arms.txt", drawings.aragon.picture)], () => {
     expect run_command("compress --bespoke arms.txt -o arms.coa") == CommandResult {}
     file = read_file_bytes("arms.coa") else panic("it was just saved")

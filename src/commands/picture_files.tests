@@ -39,7 +39,7 @@ test "a .png file isn't given letters" with scenarios {
   })
 }
 
-test "nor is any name that promises another format, so the old file stays" with scenarios {
+test "any name that promises another format is refused, and the old file stays" with scenarios {
   command = each("paint arms.coa", "paint plain.txt", "invent 7")
   extension = each("png", "jpg", "jpeg", "gif", "PNG", "JPG", "JPEG", "GIF", "Jpeg")
   with_arms(() => {
@@ -60,7 +60,7 @@ test "with --as, any name gets the format that was asked for" with scenarios {
   })
 }
 
-test "other names still get letters" with scenarios {
+test "a name that promises no format gets letters" with scenarios {
   name = each("png", "armsgif", "arms.png.txt", "arms.pngs")
   with_arms(() => {
     expect run_command("paint arms.coa -o {name}") == CommandResult {}
@@ -81,7 +81,8 @@ test "a PNG is refused as one" with scenarios {
   })
 }
 
-test "so is any other, whatever it holds and whatever it's called" (body: List<u8>) with scenarios {
+test "any PNG is refused, whatever it holds and whatever it's called" (body: List<u8>)
+    with scenarios {
   line_ends = "\n".repeat(each(0, 300))  // This many would be too many rows of letters.
   with_files([], () => {
     write_file("arms.txt", concat([[0x89], "PNG\r\n\u{1a}\n", body, line_ends, "IEND"]))

@@ -64,7 +64,7 @@ test "like charges are counted in one line" with scenarios {
   expect_recited(each(drawings.courtenay, drawings.billets, drawings.lozenges))
 }
 
-test "they aren't counted unless that's asked for" with scenarios {
+test "like charges aren't counted without --brief" with scenarios {
   with_files([("arms.txt", drawings.courtenay.picture)], () => {
     expect run_command("compress arms.txt -o arms.coa") == CommandResult {}
     expect run_command("proclaim arms.coa").stdout == """
@@ -80,7 +80,8 @@ test "they aren't counted unless that's asked for" with scenarios {
   })
 }
 
-test "dyes and distances of none are worded as ever, and gouttes aren't gathered" with scenarios {
+test "a brief line has its dye and its distances of none, and gouttes aren't gathered"
+    with scenarios {
   billet = Billet { left: 0, top: 3, breadth: 1, depth: 2 }
   stack = Stack {
     frame: Frame { width: 9, height: 9 },

@@ -34,7 +34,7 @@ test "a lone roundel on a large shield is recited as one" with scenarios {
   )
 }
 
-test "so is a larger roundel" with scenarios {
+test "a lone roundel on a shield of 128 by 144 is recited as one" with scenarios {
   expect_recited_alone(
     :roundel(Square { left: 34, top: 30, side: 93 }),
     Frame { width: 128, height: 144 },
@@ -42,7 +42,7 @@ test "so is a larger roundel" with scenarios {
   )
 }
 
-test "so is a bordure" with scenarios {
+test "a lone bordure on a large shield is recited as one" with scenarios {
   expect_recited_alone(
     :bordure(Outline { base: :heater, shoulder: 92 }, 19),
     Frame { width: 128, height: 144 },
@@ -50,7 +50,7 @@ test "so is a bordure" with scenarios {
   )
 }
 
-test "so is a roundel that runs off the foot" with scenarios {
+test "a lone roundel that runs off the foot is recited as one" with scenarios {
   expect_recited_alone(
     :roundel(Square { left: 6, top: 26, side: 20 }),
     Frame { width: 32, height: 36 },
@@ -58,7 +58,7 @@ test "so is a roundel that runs off the foot" with scenarios {
   )
 }
 
-test "so is a lozenge" with scenarios {
+test "a lone lozenge on a large shield is recited as one" with scenarios {
   expect_recited_alone(
     :lozenge(Square { left: 10, top: 21, side: 118 }),
     Frame { width: 128, height: 144 },
