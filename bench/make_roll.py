@@ -1,4 +1,4 @@
-"""Draws the roll of arms that TICKET.md describes: make_roll.py HERALD FOLDER [SEED]
+"""Draws a roll of arms to time the program on: make_roll.py HERALD FOLDER [SEED]
 
 Pictures are named GROUP-NUMBER.txt or .ppm. HERALD is only used to paint the catalogue's shapes.
 """
