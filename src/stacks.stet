@@ -171,6 +171,7 @@ pub fn or_bare(take stack: Stack, picture: Picture, field: Colour) -> Stack {
   claim result.depth() == min((old stack).depth(), bare_depth(picture, field))
 
   patch_count = picture.pixels.count(pixel => pixel != field)
+  prove 1 + patch_count == bare_depth(picture, field)
   if stack.depth() < 1 + patch_count { stack } else { mend(picture, field, []) }
 }
 

@@ -198,24 +198,55 @@ proof fn it_lacks_only_its_charges(shield: Stack, picture: Picture, uncharged: S
     its_layers_are_apart(shield, a, b)
   }
 
-  prove every layer in shield.layers { charges.has(layer) != uncharged.layers.has(layer) }
-  prove every charge in charges { stands_out(charge, picture) }
+  prove every charge in charges { stands_out(charge, picture) } by {
+    its_charge_stands_out(shield, picture, charge)
+  }
+
   prove every y in 0..frame.height {
     every x in 0..frame.width {
       (uncharged.colour_at(x, y) != picture.pixel(x, y)) == is_covered(charges, frame, x, y)
     }
   } by {
-    stacks.a_pixel_shows_a_layer_or_the_field(uncharged, x, y)
-
     // Taking the two cases apart keeps the search short.
     if charges.first_where(charge => charge.shape.covers(frame, x, y)) is some(charge) {
-      prove shield.layers.has(charge) and picture.pixel(x, y) == charge.colour
-      prove not is_covered(uncharged.layers, frame, x, y)
+      a_charge_differs_from_the_field(shield, picture, uncharged, charge, x, y)
     } else {
+      stacks.a_pixel_shows_a_layer_or_the_field(uncharged, x, y)
       prove is_covered(shield.layers, frame, x, y) == is_covered(uncharged.layers, frame, x, y)
       prove uncharged.colour_at(x, y) == picture.pixel(x, y)
     }
   }
+}
+
+proof fn its_charge_stands_out(shield: Stack, picture: Picture, charge: Layer) {
+  require is_simple(shield), hides_nothing(shield, picture), charges_of(shield).has(charge)
+
+  claim stands_out(charge, picture)
+
+  prove shield.layers.has(charge) and charge.colour != shield.field
+}
+
+proof fn a_charge_differs_from_the_field(
+  shield: Stack,
+  picture: Picture,
+  uncharged: Stack,
+  charge: Layer,
+  x: Line,
+  y: Line,
+) {
+  require is_simple(shield), hides_nothing(shield, picture)
+  require uncharged.frame == shield.frame, is_just(uncharged, shield.field, rims_of(shield))
+  require x < shield.frame.width, y < shield.frame.height
+  require charges_of(shield).has(charge), charge.shape.covers(shield.frame, x, y)
+
+  claim uncharged.colour_at(x, y) != picture.pixel(x, y)
+
+  prove shield.layers.has(charge) and picture.pixel(x, y) == charge.colour
+  prove every rim in uncharged.layers { not rim.shape.covers(shield.frame, x, y) } by {
+    its_layers_are_apart(shield, charge, rim)
+  }
+
+  stacks.a_pixel_shows_a_layer_or_the_field(uncharged, x, y)
 }
 
 proof fn a_charge_starts_at_the_first_difference(
