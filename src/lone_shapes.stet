@@ -50,14 +50,7 @@ pub fn or_lone(take stack: Stack, picture: Picture) -> Stack {
 
   claim never panics
 
-  candidates = bordures(picture) + charges(picture)
-  prove every shield: Stack {
-    if is_lone(shield) and shield.paint() == picture { has_match(candidates, shield, picture) }
-  } by {
-    stacks.a_stack_shows_what_it_paints(shield, picture)
-  }
-
-  first_shortest(stack, candidates, picture)
+  first_shortest(stack, bordures(picture) + charges(picture), picture)
 }
 
 // A pixel that one guess gets wrong rules out many others, so few have to be painted. That works
@@ -81,7 +74,6 @@ fn first_shortest(take best: Stack, guesses: [Stack], picture: Picture) -> Stack
 
     if guess.depth() >= best.depth() { continue }
     if telltales.any(((x, y)) => unpatched_colour(guess, x, y) != picture.pixel(x, y)) { continue }
-    proof stacks.a_stack_shows_what_it_paints(guess, picture)
     match guess.first_difference(picture) {
       some(place) => telltales.push(place)
       none => best = guess

@@ -45,8 +45,4 @@ proof fn the_last_row_is_narrow(width: Int, depth: Int) {
   claim width * (2 * depth - 1) / (depth * depth) <= width - 2
   claim (width * width * (2 * depth - 1)).isqrt() / depth <= width - 2
   claim width / depth <= width - 2
-
-  root = (width * width * (2 * depth - 1)).isqrt()
-  prove (2 * root) * (2 * root) <= (width * depth) * (width * depth)
-  prove 2 * root <= width * depth
 }

@@ -37,13 +37,6 @@ pub spec fn Stack.shows(self, picture: Picture) -> Bool {
 // No other picture has those pixels, so a proof can go either way.
 pub proof fn a_stack_shows_what_it_paints(stack: Stack, picture: Picture) {
   claim stack.shows(picture) == (stack.paint() == picture)
-
-  (painted, width) = (stack.paint(), stack.frame.width)
-  if stack.shows(picture) {
-    prove every at in 0..stack.frame.area() { painted.pixels[at] == picture.pixels[at] } by {
-      prove painted.pixel(at % width, at / width) == picture.pixel(at % width, at / width)
-    }
-  }
 }
 
 // Every patch changes its pixel.

@@ -160,19 +160,12 @@ proof fn its_outline_gives_a_match(
       == if bordure.shape.covers(frame, middle, y) { bordure.colour } else { shield.field }
   } by {
     an_outline_leaves_the_middle_bare(outline, frame, y)
-    a_pixel_shows_the_top_of_two(shield, middle, y)
   }
 
   the_middle_column_measures_it(bordure, outline, thickness, shield.field, picture, measured)
   prove if shield.layers.size == 2 { measured.backdrop == shield.layers[1].colour } by {
     rims.a_surround_covers_the_foot(outline, frame)
     a_pixel_shows_the_top_of_two(shield, 0, frame.height - 1)
-  }
-
-  prove every y in 0..frame.height {
-    every x in 0..frame.width { picture.pixel(x, y) == guess.colour_at(x, y) }
-  } by {
-    a_pixel_shows_the_top_of_two(guess, x, y)
   }
 }
 

@@ -89,17 +89,6 @@ proof fn a_simple_shield_hides_nothing(shield: Stack, picture: Picture) {
   } by {
     its_layers_are_apart(shield, a, b)
   }
-
-  prove every y in 0..frame.height {
-    every x in 0..frame.width {
-      (is_covered(shield.layers, frame, x, y) or picture.pixel(x, y) == shield.field)
-        and every layer in shield.layers {
-          if layer.shape.covers(frame, x, y) { picture.pixel(x, y) == layer.colour }
-        }
-    }
-  } by {
-    stacks.a_pixel_shows_a_layer_or_the_field(shield, x, y)
-  }
 }
 
 // Finding the field and the rim
@@ -241,12 +230,9 @@ proof fn a_charge_differs_from_the_field(
 
   claim uncharged.colour_at(x, y) != picture.pixel(x, y)
 
-  prove shield.layers.has(charge) and picture.pixel(x, y) == charge.colour
   prove every rim in uncharged.layers { not rim.shape.covers(shield.frame, x, y) } by {
     its_layers_are_apart(shield, charge, rim)
   }
-
-  stacks.a_pixel_shows_a_layer_or_the_field(uncharged, x, y)
 }
 
 proof fn a_charge_starts_at_the_first_difference(

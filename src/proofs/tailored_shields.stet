@@ -35,7 +35,6 @@ proof fn a_tailored_shield_is_laid_out(shield: Stack, picture: Picture) {
 
   claim is_laid_out(shield, picture)
 
-  stacks.a_stack_shows_what_it_paints(shield, picture)
   prove every y in 0..picture.frame.height {
     every x in 0..picture.frame.width { picture.pixel(x, y) == colour_by_parts(shield, x, y) }
   } by {
@@ -356,8 +355,6 @@ proof fn its_parts_paint_the_picture(
   } by {
     three_parts_go_in_order(ordinaries, found, guess.drape.cloths, frame, x, y)
   }
-
-  stacks.a_stack_shows_what_it_paints(stack, picture)
 }
 
 // The rule would hold for nothing if `is_tailored` asked too much.
