@@ -65,7 +65,7 @@ A layer usually has one of these *stock shapes*:
 
 | Shape | What it covers |
 |-|-|
-| Fess, pale, bend | A band across, down or along a diagonal |
+| Fess, pale, bend | A band across, down or along a diagonal. A fess along the top is a chief |
 | Cross, saltire, chevron | A +, an X, or a V either way up |
 | Roundel, lozenge | A disc or a diamond. These are *charges* |
 | Canton, quarters | One top corner, or two opposite corners |
