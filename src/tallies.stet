@@ -1,5 +1,4 @@
 // Counts what remains of a picture under any shape, in whichever way suits the shape's kind.
-import arrays
 import ./band_sums { BandSums }
 import ./bit_rows { Run }
 import ./catalogues { Batch, Catalogue }
@@ -9,7 +8,7 @@ import ./lozenge_strips { LozengeStrips }
 import ./mirror_counts { MirrorCounts }
 import ./remains { Loss, Remains }
 import ./shape_codes { Code, Kind }
-import ./shapes { Span }
+import ./shapes { Measure, Span }
 import ./small_sums { SmallSums }
 import ./vectors { Lanes, lanes_of }
 
@@ -40,17 +39,8 @@ pub fn Tallies.new(remains: Remains, catalogue: Catalogue) -> Tallies {
   corners = CornerSums(frame, step, paint_count)
   var stencils = List<Stencils>(), stencil_corners = List<Corners>()
   for side in step..=min(frame.width, frame.height) by step {
-    [roundel, lozenge] = arrays.map([true, false], is_round => {
-      start = stencil_corners.size
-      area = corners.add_stencil(side, is_round, edit stencil_corners)
-      if step > 1 and not is_round {
-        stencil_corners.truncate(start)
-        corners.add_middle_stencil(side, side / step / 2 * step, edit stencil_corners)
-      }
-
-      Stencil { start, end: stencil_corners.size, area: u16(area) }
-    })
-
+    roundel = add_stencil(corners, :roundel, side, step, edit stencil_corners)
+    lozenge = add_stencil(corners, :lozenge, side, step, edit stencil_corners)
     stencils.push(Stencils { roundel, lozenge })
   }
 
@@ -72,6 +62,24 @@ pub fn Tallies.new(remains: Remains, catalogue: Catalogue) -> Tallies {
   }
 
   tallies
+}
+
+// On a grid, the strips count most of a lozenge, so its stencil has just its middle.
+fn add_stencil(
+  sums: CornerSums,
+  kind: Kind,
+  side: Measure,
+  step: Size,
+  edit all: List<Corners>,
+) -> Stencil {
+  start = all.size
+  area = sums.add_stencil(side, kind is :roundel, edit all)
+  if step > 1 and kind is :lozenge {
+    all.truncate(start)
+    sums.add_middle_stencil(side, side / step / 2 * step, edit all)
+  }
+
+  Stencil { start, end: all.size, area: u16(area) }
 }
 
 // This has to be called after each peel.
